@@ -1,0 +1,61 @@
+// These tests run the real main on a simulated network, disk and clock.
+import tasks
+import server/scenarios { power_loss, start, write_bytes }
+
+with scenarios
+
+fn with_server(scenario: fn()) {
+  scenarios.run(main, settings: ["--listen", "127.0.0.1:8090"], scenario)
+}
+
+// Sends text on the named connection, which stays open, and returns what arrives. Line breaks
+// become spaces, so that a test doesn't depend on where the prose is wrapped.
+fn send(connection: Str, text: Str) -> Text {
+  write_bytes(connection, text, 1s).bytes().utf8_lossy().words().list().join(" ")
+}
+
+fn enter(connection: Str, line: Str) -> Text { send(connection, "{line}\n") }
+
+// Joins on a connection with the player's name, and returns the line that signs them in again.
+fn join(name: Str) -> Text {
+  (_, rest) = enter(name, "join {name}").cut_text("resume {name} ")
+  "resume {name} {(rest else panic("{name} couldn't join")).first_bytes(32)}"
+}
+
+test "a name and its key survive a power failure" {
+  with_server(() => {
+    resume = join("ann")
+    power_loss()
+    start([])
+    expect enter("other", "join Ann").contains("That name is taken.")
+    expect enter("other", resume).contains("Welcome to Brimstead, ann.")
+  })
+}
+
+test "a key only works for its own name, and a wrong one closes the connection" {
+  with_server(() => {
+    _ = join("ann")
+    stolen = join("bob").replace("bob", each("ann", "nobody", "!"))
+    reply = write_bytes("thief", "{stolen}\njoin eve\n", 1s)
+    expect reply.bytes().ends_with("That name and key don't go together.\n")
+    expect reply.is_closed()
+  })
+}
+
+test "a bad name can be tried again, but a stranger's protocol can't" {
+  with_server(() => {
+    expect enter("a", "join r2d2").ends_with("A name is 2 to 16 letters, from a to z.")
+    expect enter("a", "join artoo").contains("Welcome to Brimstead, artoo.")
+
+    reply = write_bytes("b", "EHLO there\njoin eve\n", 1s)
+    expect reply.is_closed() and not reply.bytes().contains("Welcome")
+  })
+}
+
+test "when several players ask for one name at once, one gets it" {
+  with_server(() => {
+    replies = simulate(only: [], () => tasks.map_index(3, i => enter("client-{i}", "join ann")))
+    expect replies.count(reply => reply.contains("Welcome")) == 1
+    expect replies.count(reply => reply.contains("That name is taken.")) == 2
+  })
+}
