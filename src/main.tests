@@ -1,6 +1,6 @@
 // These tests run the real main on a simulated network, disk and clock.
 import tasks
-import server/scenarios { power_loss, start, write_bytes }
+import server/scenarios { power_loss, start, wait, write_bytes }
 
 with scenarios
 
@@ -15,6 +15,8 @@ fn send(connection: Str, text: Str) -> Text {
 }
 
 fn enter(connection: Str, line: Str) -> Text { send(connection, "{line}\n") }
+
+fn receive(connection: Str) -> Text { send(connection, "") }
 
 // Joins on a connection with the player's name, and returns the line that signs them in again.
 fn join(name: Str) -> Text {
@@ -57,5 +59,61 @@ test "when several players ask for one name at once, one gets it" {
     replies = simulate(only: [], () => tasks.map_index(3, i => enter("client-{i}", "join ann")))
     expect replies.count(reply => reply.contains("Welcome")) == 1
     expect replies.count(reply => reply.contains("That name is taken.")) == 2
+  })
+}
+
+test "players see what happens where they are, and not elsewhere" {
+  with_server(() => {
+    for name in ["ann", "bob", "cat"] { _ = join(name) }
+    expect enter("cat", "go tower").contains("== The Tower ==")
+    _ = receive("bob")
+
+    expect enter("ann", "say hello\u{1b}[2J\rthere").ends_with("You said: hello [2J there")
+    expect receive("bob") == "* ann said: hello [2J there"
+    expect receive("cat") == ""
+  })
+}
+
+test "when several players reach for one hat at once, one gets it" {
+  with_server(() => {
+    players = ["ann", "bob", "cat"]
+    for name in players {
+      _ = join(name)
+      _ = enter(name, "go meadow")
+    }
+
+    replies = simulate(only: [], () => tasks.map(players, name => enter(name, "wear straw")))
+    expect replies.count(reply => reply.contains("You put on the straw hat")) == 1
+    expect replies.count(reply => reply.contains("Somebody is under the straw hat.")) == 2
+  })
+}
+
+test "a player who quits leaves their hat behind" {
+  with_server(() => {
+    _ = join("ann")
+    _ = join("bob")
+    _ = enter("ann", "go meadow\nwear straw\ngo market")
+    expect write_bytes("ann", "quit\n", 1s).is_closed()
+    expect receive("bob").ends_with("* ann left the straw hat at the Market. * ann left town.")
+  })
+}
+
+test "signing in again takes over from the older connection, hat and all" {
+  with_server(() => {
+    resume = join("ann")
+    _ = enter("ann", "go meadow\nwear straw")
+    expect enter("laptop", "{resume}\ntown").contains("straw Farmer meadow on you")
+
+    reply = write_bytes("ann", "", 1s)
+    expect reply.bytes() == "You've signed in somewhere else.\n" and reply.is_closed()
+  })
+}
+
+test "a flood of commands is slowed, and none is dropped" {
+  with_server(() => {
+    _ = join("ann")
+    at_once = send("ann", "say hi\n".repeat(60)).count("You said")
+    wait(10s)
+    expect at_once < 40 and at_once + receive("ann").count("You said") == 60
   })
 }

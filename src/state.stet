@@ -2,14 +2,22 @@
 import sha256
 import server/saved_state
 import server/store
+import ./events { Turn }
 import ./names { Name }
+import ./notices { Notices }
+import ./town { Action, Town }
 
 const max_players = 10_000
+const max_in_town = 200
 
-// Only the hash of a player's key is saved.
-data Player { key_hash: [u8; 32] }
+// Only the hash of a player's key is saved. `visit` goes up whenever a visit begins or ends.
+data Player { key_hash: [u8; 32], visit: Int = 0 }
 
-pub type State { players: store.Table<Name, Player> = store.Table(max_rows: max_players) }
+pub type State {
+  pub readonly town: Town = Town(),
+  players: store.Table<Name, Player> = store.Table(max_rows: max_players),
+  notices: Notices = Notices(),
+}
 
 pub State is store.Tables
 
@@ -25,12 +33,15 @@ pub State is saved_state.Stored {
   }
 }
 
+// ## Signing in
+
 // Proof that a connection speaks for a player. Only joining or showing the right key makes one.
 pub type Pass { pub readonly name: Name }
 
 pub table Turnaway | message: Str {
   name_taken       | "That name is taken. If it's yours, type: resume NAME KEY"
   register_full    | "The kingdom's register has no room for another name."
+  town_full        | "The town is full to the brim. Try again soon."
 }
 
 pub fn State.register(edit self, name: Name, key: Str) -> Pass {
@@ -43,4 +54,57 @@ pub fn State.register(edit self, name: Name, key: Str) -> Pass {
 pub fn State.check_key(self, name: Name, key: Str) -> Pass? {
   player = try @players.get(name)
   if sha256.constant_time_eq(sha256.sha256(key), player.key_hash) { Pass { name } } else { none }
+}
+
+// ## Visits
+
+// One connection's stay in town. It's over once the player leaves or signs in somewhere else.
+pub type Visit { pub readonly name: Name, number: Int, pub readonly first_notice: Int }
+
+pub data VisitIsOver {}
+
+pub fn State.begin_visit(edit self, pass: Pass) -> Visit {
+  name = pass.name
+  if not @town.crowd.has(:player(name)) and @town.players().size >= max_in_town {
+    fail Turnaway.town_full
+  }
+
+  @take_turn((town, turn) => town.admit(edit turn, name))
+  @player_to_edit(name).visit += 1
+  Visit { name, number: @player(name).visit, first_notice: @notices.next_number() }
+}
+
+pub fn State.is_current(self, visit: Visit) -> Bool { @player(visit.name).visit == visit.number }
+
+pub fn State.end_visit(edit self, visit: Visit) {
+  if not @is_current(visit) { return }
+  @take_turn((town, turn) => town.dismiss(edit turn, visit.name))
+  @player_to_edit(visit.name).visit += 1
+}
+
+pub fn State.act(edit self, visit: Visit, action: Action) {
+  if not @is_current(visit) { fail VisitIsOver {} }
+  @take_turn((town, turn) => town.act(edit turn, :player(visit.name), action))
+}
+
+pub fn State.next_notice(self) -> Int { @notices.next_number() }
+
+pub fn State.notices_since(self, visit: Visit, first: Int) -> List<Text> {
+  @notices.since(first, visit.name)
+}
+
+fn State.player(self, name: Name) -> Player {
+  @players.get(name) else panic("a player is never removed")
+}
+
+fn State.player_to_edit(edit self, name: Name) -> edit Player {
+  edit player = @players.get_to_edit(name) else panic("a player is never removed")
+  player
+}
+
+// Every change to the town goes through here, so that players hear of it.
+fn State.take_turn<E>(edit self, change: fn(edit Town, edit Turn) fails E) {
+  var turn = Turn {}
+  change(edit @town, edit turn)
+  for event in turn.events { @notices.announce(event) }
 }

@@ -1,11 +1,27 @@
 // Handles one player's connection.
 import error
 import net
+import rate_limit { Bucket, BucketLimit }
+import tasks
 import server/listener
+import server/rules
+import ./commands
 import ./door
+import ./refusals { Refusal }
 import ./screen
+import ./state { database, State, Turnaway, Visit, VisitIsOver }
+import ./town { Action }
+import ./views { View }
 
-pub const options: listener.Options = listener.Options { shutdown_timeout: 4s, idle_timeout: 5m }
+const idle_timeout_in_town = 30m
+const command_pace = BucketLimit { n: 4, per: 1s, burst: 30 }
+const advice = "Type `town` to find a hat, and `help` for the rest."
+
+pub const options: listener.Options = listener.Options {
+  shutdown_timeout: 4s,
+  idle_timeout: 5m,
+  files_per_connection: 0,
+}
 
 pub fn handle_connection(edit connection: listener.Connection) {
   serve(edit connection) catch error.Error(failure) {
@@ -14,9 +30,88 @@ pub fn handle_connection(edit connection: listener.Connection) {
   }
 }
 
+// `next_notice` is the number of the first notice that this connection hasn't seen.
+type Session { visit: Visit, next_notice: Int }
+
 fn serve(edit connection: listener.Connection) {
   pass = door.sign_in(edit connection) else return
-  screen.show(edit connection, "Welcome to Brimstead, {pass.name}.")
+  visit = database.change(
+    rules.no_caller(),
+    (state, _) => state.begin_visit(pass),
+  ) catch Turnaway(why) {
+    return screen.show(edit connection, why.message)
+  }
+
+  connection.idle_timeout = idle_timeout_in_town
+  var session = Session { visit, next_notice: visit.first_notice }
+  session.play(edit connection) catch VisitIsOver(_) {
+    screen.show(edit connection, "You've signed in somewhere else.")
+  }
+}
+
+fn Session.play(edit self, edit connection: listener.Connection) {
+  screen.show(edit connection, "\nWelcome to Brimstead, {@visit.name}. {advice}\n\n{@view(:look)}")
+  var pace = Bucket.full(command_pace, Clock.monotonic())
+  loop {
+    @catch_up(edit connection)
+    (visit, seen) = (@visit, @next_notice)
+    news = database.watch(state => state.next_notice() != seen or not state.is_current(visit))
+    connection.mark_idle()
+    typed =
+      connection.read_line_or(screen.max_line_size, news.key, () => news.is_due()) else continue
+
+    wait_for_turn(edit connection, edit pace)
+    line = screen.clean(typed)
+    if line.is_empty() { continue }
+    command = commands.parse(line) catch puzzled {
+      screen.show(edit connection, puzzled.hint)
+      continue
+    }
+
+    match command {
+      :view(view) => screen.show(edit connection, @view(view))
+      :act(action) => @act(edit connection, action)
+      :help => screen.show(edit connection, commands.help())
+      :quit => {
+        database.change(rules.no_caller(), (state, _) => state.end_visit(visit))
+        return screen.show(edit connection, "You slip out of the gate. Nobody notices.")
+      }
+    }
+  }
+}
+
+// Slows a client that types faster than a person can, so that it can't flood the others.
+fn wait_for_turn(edit connection: listener.Connection, edit pace: Bucket) {
+  while pace.try_take(command_pace, Clock.monotonic()) is :wait(delay) {
+    connection.flush()
+    if tasks.sleep(delay) is not :woke { fail listener.EndReason.aborted }
+  }
+}
+
+// Returns the saved state, in which the player is in town.
+fn Session.state(self) -> Frozen<State> {
+  state = database.state()
+  if not state.is_current(@visit) { fail VisitIsOver {} }
+  state
+}
+
+fn Session.view(self, view: View) -> Text { views.describe(@state().town, @visit.name, view) }
+
+fn Session.catch_up(edit self, edit connection: listener.Connection) {
+  state = @state()
+  lines = state.notices_since(@visit, @next_notice)
+  @next_notice = state.next_notice()
+  screen.show(edit connection, lines.join("\n"))
+}
+
+// The player hears of their own action from its notices, which only appear once it's saved.
+fn Session.act(edit self, edit connection: listener.Connection, action: Action) {
+  database.change(rules.no_caller(), (state, _) => state.act(@visit, action)) catch Refusal(why) {
+    return screen.show(edit connection, why.message())
+  }
+
+  @catch_up(edit connection)
+  if action is :go(_) { screen.show(edit connection, @view(:look)) }
 }
 
 pub fn send_goodbye(socket: net.Conn, reason: listener.EndReason) {

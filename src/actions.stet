@@ -1,0 +1,55 @@
+// What someone in town can do.
+part of town
+
+pub type Action = go(Place) | say(Text) | wear(Hat) | doff
+
+// An action that's refused changes nothing.
+pub fn Town.act(edit self, edit turn: Turn, head: Head, action: Action) fails Refusal {
+  match action {
+    :go(place) => {
+      if @crowd.place_of(head) == place { fail Refusal.already_there(place) }
+      @walk(edit turn, head, place)
+    }
+    :say(words) => @report(edit turn, :said(words), @figure(head))
+    :wear(hat) => @wear(edit turn, head, hat)
+    :doff => {
+      _ = @own_hat(head)
+      @take_off(edit turn, head)
+    }
+  }
+}
+
+fn Town.own_hat(self, head: Head) -> Hat { @crowd.hat_on(head) else fail Refusal.bareheaded }
+
+// Fails unless the hat is at the same place as the head, and isn't on it.
+fn Town.check_near(self, head: Head, hat: Hat) {
+  if @crowd.wearer(hat) == head { fail Refusal.own_hat }
+  place = @crowd.place_of_hat(hat)
+  if place != @crowd.place_of(head) { fail Refusal.elsewhere(hat, place) }
+}
+
+fn Town.walk(edit self, edit turn: Turn, head: Head, place: Place) {
+  if @crowd.place_of(head) == place { return }
+  @report(edit turn, :set_off(place), @figure(head))
+  @crowd.move(head, place)
+  @report(edit turn, :arrived, @figure(head))
+}
+
+fn Town.wear(edit self, edit turn: Turn, head: Head, hat: Hat) {
+  @check_near(head, hat)
+  if @crowd.spot(hat) is :worn(_) { fail Refusal.is_worn(hat) }
+  @put_on(edit turn, head, hat, :put_on(hat))
+}
+
+// `deed` says how they came by the hat.
+fn Town.put_on(edit self, edit turn: Turn, head: Head, hat: Hat, deed: Deed) {
+  @take_off(edit turn, head)
+  @report(edit turn, deed, :bareheaded(head), @figure_in(hat))
+  @crowd.put_on(head, hat)
+}
+
+fn Town.take_off(edit self, edit turn: Turn, head: Head) {
+  hat = @crowd.hat_on(head) else return
+  @crowd.take_off(head)
+  @report(edit turn, :took_off(hat), :bareheaded(head))
+}

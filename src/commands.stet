@@ -1,0 +1,68 @@
+// Turns a line that a player typed into a command.
+import ./hats { Hat }
+import ./places { Place }
+import ./town { Action }
+import ./views { View }
+
+pub type Command = view(View) | act(Action) | help | quit
+
+pub data Puzzled { hint: Text }
+
+table Verb | argument: Str | summary: Str {
+  look     | ""            | "see who and what is here"
+  town     | ""            | "see where every hat is"
+  go       | "PLACE"       | "walk to another place"
+  say      | "WORDS"       | "talk to the players who are here"
+  wear     | "HAT"         | "put on a hat that's lying here"
+  doff     | ""            | "take your hat off, and leave it here"
+  help     | ""            | "show this list"
+  quit     | ""            | "go home, leaving your hat behind"
+}
+
+fn Verb.usage(self) -> Text { "{@name} {@argument}".trim_end() }
+
+pub fn help() -> Text {
+  lines = Verb.all.map(verb => "  {verb.usage().pad_end(14)}{verb.summary}")
+  "{lines.join("\n")}\nA HAT can be called by its name or its role, as in `crown` or `king`."
+}
+
+pub fn parse(line: Str) -> Command fails Puzzled {
+  (first, rest) = line.cut(' ')
+  verb = Verb.from_name(first.lower_ascii()) else fail Puzzled { hint: "Eh? Type `help`." }
+  argument = (rest else "").trim()
+  if argument.is_empty() and not verb.argument.is_empty() {
+    fail Puzzled { hint: "Type: {verb.usage()}" }
+  }
+
+  match verb {
+    :look => :view(:look)
+    :town => :view(:town)
+    :go => :act(:go(parse_place(argument)))
+    :say => :act(:say(argument))
+    :wear => :act(:wear(parse_hat(argument)))
+    :doff => :act(:doff)
+    :help => :help
+    :quit => :quit
+  }
+}
+
+// Picks out the word that matters in "to the Bakery" or "the straw hat".
+fn noun(phrase: Str) -> Text {
+  phrase.lower_ascii().words().list().last_where(word => word != "hat") else ""
+}
+
+fn parse_place(phrase: Str) -> Place {
+  Place.from_name(noun(phrase))
+    else fail Puzzled { hint: "The places are: {Place.all.map(place => place.name).join(", ")}." }
+}
+
+fn parse_hat(phrase: Str) -> Hat {
+  word = noun(phrase)
+  Hat.all.first_where(hat => hat.is_called(word))
+    else fail Puzzled { hint: "The hats are: {Hat.all.map(hat => hat.name).join(", ")}." }
+}
+
+expect parse("Go to the Bakery") == :act(:go(:bakery))
+expect parse(each("wear straw", "wear the straw hat", "WEAR Farmer")) == :act(:wear(:straw))
+expect parse("say  Hats OFF") == :act(:say("Hats OFF"))
+expect parse(each("dance", "go", "go moon", "wear hat", "say")) fails Puzzled { .. }

@@ -1,0 +1,12 @@
+// What can happen in town. A deed may name hats and places, but never a head.
+import ./hats { Hat }
+import ./places { Place }
+
+pub type Deed =
+  | came_to_town
+  | left_town
+  | set_off(Place)
+  | arrived
+  | said(Text)
+  | put_on(Hat)
+  | took_off(Hat)

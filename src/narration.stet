@@ -1,0 +1,41 @@
+// Puts events into words for players, who can see who is under a hat. It's all in the past tense,
+// where a verb is the same for "I", "you" and "Agnes".
+import ./crowd { Head }
+import ./events { Event, Figure }
+import ./names { Name }
+
+pub type Voice = onlooker | second_person(Name)
+
+pub fn capitalize(text: Str) -> Text { text.first_bytes(1).upper_ascii() + text[1..] }
+
+pub fn Voice.call(self, figure: Figure) -> Text {
+  match figure {
+    :hatted(head, hat) => "{@call_head(head)} (the {hat.role})"
+    :bareheaded(head) => @call_head(head)
+    :empty(hat) => "the {hat.role} (an empty hat)"
+  }
+}
+
+fn Voice.call_head(self, head: Head) -> Text {
+  if self is :second_person(name) and head == :player(name) { "you" } else { head.title() }
+}
+
+// A player's name stays in lower case, even at the start of a sentence.
+fn Voice.begin_with(self, figure: Figure) -> Text {
+  words = @call(figure)
+  if figure.head() is some(:player(name)) and self != :second_person(name) { return words }
+  capitalize(words)
+}
+
+pub fn Voice.tell(self, event: Event) -> Text {
+  doer = @begin_with(event.doer)
+  match event.deed {
+    :came_to_town => "{doer} came to town."
+    :left_town => "{doer} left town."
+    :set_off(place) => "{doer} set off for {place.title}."
+    :arrived => "{doer} came by."
+    :said(words) => "{doer} said: {words}"
+    :put_on(hat) => "{doer} put on {hat.title}, and became the {hat.role}."
+    :took_off(hat) => "{doer} left {hat.title} at {event.place.title}."
+  }
+}

@@ -1,0 +1,57 @@
+// The kingdom as one value, and the rules by which it changes. Nothing here waits or does I/O.
+part actions
+
+import server/store
+import ./crowd { Crowd, Head }
+import ./deeds { Deed }
+import ./events { Event, Figure, Turn }
+import ./hats { Hat }
+import ./names { Name }
+import ./places { Place }
+import ./refusals { Refusal }
+
+pub type Town { pub readonly crowd: Crowd = Crowd() }
+
+pub Town is store.Row
+
+pub fn Town.new() -> Town { Town {} }
+
+pub fn Town.players(self) -> List<Name> { player_names(@crowd.heads()) }
+
+fn player_names(heads: [Head]) -> List<Name> {
+  heads.filter_map(head => if head is :player(name) { name } else { none })
+}
+
+// A player who is still in town stays as they are.
+pub fn Town.admit(edit self, edit turn: Turn, name: Name) {
+  if @crowd.has(:player(name)) { return }
+  @crowd.move(:player(name), :market)
+  @report(edit turn, :came_to_town, @figure(:player(name)))
+}
+
+pub fn Town.dismiss(edit self, edit turn: Turn, name: Name) {
+  head = Head.player(name)
+  @take_off(edit turn, head)
+  @report(edit turn, :left_town, @figure(head))
+  @crowd.leave(head)
+}
+
+pub fn Town.figure(self, head: Head) -> Figure {
+  if @crowd.hat_on(head) is some(hat) { :hatted(head, hat) } else { :bareheaded(head) }
+}
+
+pub fn Town.figure_in(self, hat: Hat) -> Figure {
+  if @crowd.wearer(hat) is some(head) { :hatted(head, hat) } else { :empty(hat) }
+}
+
+// Records an event at the doer's place. It's heard there, and by whoever it's done to.
+fn Town.report(self, edit turn: Turn, deed: Deed, doer: Figure, other: Figure? = none) {
+  place = match doer {
+    :hatted(head, _) | :bareheaded(head) => @crowd.place_of(head)
+    :empty(hat) => @crowd.place_of_hat(hat)
+  }
+
+  var audience = player_names(@crowd.heads_at(place))
+  if other is some(figure) and figure.head() is some(:player(name)) { audience.push_unique(name) }
+  turn.events.push(Event { place, deed, doer, other, audience })
+}
