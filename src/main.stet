@@ -1,4 +1,4 @@
-// hats --listen HOST:PORT [--data DIR]
+// hats --listen HOST:PORT [--data DIR] [--hour DURATION]
 //
 // The server for Whoever Wears the Hat. README.md says how to play.
 import cli
@@ -7,12 +7,17 @@ import system
 import tasks
 import server/listener
 import server/saved_state
+import ./bell
+import ./lobby { Lobby, Seats }
 import ./state { database }
 import ./talk
 
+type HourLength = Duration where it >= 10ms, "must be at least 10ms"
+
 data Options is cli.Cli {
-  listen: net.Address,  // where players connect
-  data: cli.File?,      // the folder that holds the kingdom (data by default)
+  listen: net.Address,     // where players connect
+  data: cli.File?,         // the folder that holds the kingdom (data by default)
+  hour: HourLength = 20s,  // how long an hour in the kingdom lasts
 }
 
 fn serve(options: Options) {
@@ -24,6 +29,7 @@ fn serve(options: Options) {
     port => Console.line("listening on {address.line_with_port(port)}"),
     connection => talk.handle_connection(edit connection),
     talk.send_goodbye,
+    background: () => bell.keep_ringing(options.hour),
   )
   if not has_listened { tasks.quit(1) }
 }
@@ -32,7 +38,7 @@ fn main() {
   system.private_file_modes()  // so that this machine's other users can't read the diaries
   options = cli.read<Options>("hats")
   data: Path = options.data?.path() else "data"
-  with saved_state.Store = database.open_in(data, saved_state.Options {}) {
+  with saved_state.Store = database.open_in(data, saved_state.Options {}), Lobby = Seats() {
     database.upkeep().run(() => serve(options))
   }
 }

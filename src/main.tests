@@ -1,11 +1,13 @@
 // These tests run the real main on a simulated network, disk and clock.
 import tasks
-import server/scenarios { power_loss, start, wait, write_bytes }
+import server/scenarios { close, power_loss, start, wait, write_bytes }
 
 with scenarios
 
+const hour = 30s
+
 fn with_server(scenario: fn()) {
-  scenarios.run(main, settings: ["--listen", "127.0.0.1:8090"], scenario)
+  scenarios.run(main, settings: ["--listen", "127.0.0.1:8090", "--hour", "{hour}"], scenario)
 }
 
 // Sends text on the named connection, which stays open, and returns what arrives. Line breaks
@@ -65,7 +67,7 @@ test "when several players ask for one name at once, one gets it" {
 test "players see what happens where they are, and not elsewhere" {
   with_server(() => {
     for name in ["ann", "bob", "cat"] { _ = join(name) }
-    expect enter("cat", "go tower").contains("== The Tower ==")
+    expect enter("cat", "go tower").contains("== The Tower, day 1, 8 am ==")
     _ = receive("bob")
 
     expect enter("ann", "say hello\u{1b}[2J\rthere").ends_with("You said: hello [2J there")
@@ -115,5 +117,32 @@ test "a flood of commands is slowed, and none is dropped" {
     at_once = send("ann", "say hi\n".repeat(60)).count("You said")
     wait(10s)
     expect at_once < 40 and at_once + receive("ann").count("You said") == 60
+  })
+}
+
+test "the bell rings the hours, but not for an empty town" {
+  with_server(() => {
+    wait(hour * 3)
+    _ = join("ann")
+    wait(hour)
+    expect receive("ann").starts_with("-- The bell rings: day 1, 9 am --")
+  })
+}
+
+test "a player whose connection is lost goes home at the next bell" {
+  with_server(() => {
+    resume = join("ann")
+    _ = enter("ann", "go meadow\nwear straw\ngo market")
+    if each(true, false) {
+      close("ann")
+    } else {
+      power_loss()
+      start([])
+    }
+
+    _ = join("bob")
+    wait(hour)
+    expect receive("bob").contains("* ann left the straw hat at the Market. * ann left town.")
+    expect enter("again", resume).contains("The straw hat is lying here.")
   })
 }

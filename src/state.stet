@@ -2,6 +2,7 @@
 import sha256
 import server/saved_state
 import server/store
+import ./calendar
 import ./events { Turn }
 import ./names { Name }
 import ./notices { Notices }
@@ -59,11 +60,12 @@ pub fn State.check_key(self, name: Name, key: Str) -> Pass? {
 // ## Visits
 
 // One connection's stay in town. It's over once the player leaves or signs in somewhere else.
-pub type Visit { pub readonly name: Name, number: Int, pub readonly first_notice: Int }
+pub type Visit { pub readonly name: Name, number: Int }
 
 pub data VisitIsOver {}
 
-pub fn State.begin_visit(edit self, pass: Pass) -> Visit {
+// Also returns the number of the visit's first notice.
+pub fn State.begin_visit(edit self, pass: Pass) -> (Visit, Int) {
   name = pass.name
   if not @town.crowd.has(:player(name)) and @town.players().size >= max_in_town {
     fail Turnaway.town_full
@@ -71,15 +73,18 @@ pub fn State.begin_visit(edit self, pass: Pass) -> Visit {
 
   @take_turn((town, turn) => town.admit(edit turn, name))
   @player_to_edit(name).visit += 1
-  Visit { name, number: @player(name).visit, first_notice: @notices.next_number() }
+  (Visit { name, number: @player(name).visit }, @notices.next_number())
 }
 
 pub fn State.is_current(self, visit: Visit) -> Bool { @player(visit.name).visit == visit.number }
 
 pub fn State.end_visit(edit self, visit: Visit) {
-  if not @is_current(visit) { return }
-  @take_turn((town, turn) => town.dismiss(edit turn, visit.name))
-  @player_to_edit(visit.name).visit += 1
+  if @is_current(visit) { @send_home(visit.name) }
+}
+
+fn State.send_home(edit self, name: Name) {
+  @take_turn((town, turn) => town.dismiss(edit turn, name))
+  @player_to_edit(name).visit += 1
 }
 
 pub fn State.act(edit self, visit: Visit, action: Action) {
@@ -92,6 +97,29 @@ pub fn State.next_notice(self) -> Int { @notices.next_number() }
 pub fn State.notices_since(self, visit: Visit, first: Int) -> List<Text> {
   @notices.since(first, visit.name)
 }
+
+// ## Time
+
+// Names a visit, but doesn't let its holder act or read for the player.
+pub data Stay { name: Name, visit: Int }
+
+pub fn State.stays(self) -> List<Stay> {
+  @town.players().map(name => Stay { name, visit: @player(name).visit })
+}
+
+// Ends the abandoned stays, except for players who have come back since. Then an hour passes, if
+// anyone is left to see it.
+pub fn State.ring_bell(edit self, abandoned: [Stay]) {
+  for stay in abandoned {
+    if @player(stay.name).visit == stay.visit { @send_home(stay.name) }
+  }
+
+  if @town.players().is_empty() { return }
+  @notices.post(@town.players(), "-- The bell rings: {calendar.stamp(@town.now + 1)} --")
+  @take_turn((town, turn) => town.pass_hour(edit turn))
+}
+
+// ## Helpers
 
 fn State.player(self, name: Name) -> Player {
   @players.get(name) else panic("a player is never removed")

@@ -7,6 +7,7 @@ import server/listener
 import server/rules
 import ./commands
 import ./door
+import ./lobby { Lobby }
 import ./refusals { Refusal }
 import ./screen
 import ./state { database, State, Turnaway, Visit, VisitIsOver }
@@ -35,7 +36,8 @@ type Session { visit: Visit, next_notice: Int }
 
 fn serve(edit connection: listener.Connection) {
   pass = door.sign_in(edit connection) else return
-  visit = database.change(
+  _seat = Lobby.take_seat(pass.name)
+  (visit, next_notice) = database.change(
     rules.no_caller(),
     (state, _) => state.begin_visit(pass),
   ) catch Turnaway(why) {
@@ -43,7 +45,7 @@ fn serve(edit connection: listener.Connection) {
   }
 
   connection.idle_timeout = idle_timeout_in_town
-  var session = Session { visit, next_notice: visit.first_notice }
+  var session = Session { visit, next_notice }
   session.play(edit connection) catch VisitIsOver(_) {
     screen.show(edit connection, "You've signed in somewhere else.")
   }

@@ -1,8 +1,10 @@
 // The kingdom as one value, and the rules by which it changes. Nothing here waits or does I/O.
-part actions
+part actions, hours
 
 import server/store
-import ./crowd { Crowd, Head }
+import ./calendar { Time }
+import ./citizens { Posture, Scene, Sighting }
+import ./crowd { Citizen, Crowd, Head }
 import ./deeds { Deed }
 import ./events { Event, Figure, Turn }
 import ./hats { Hat }
@@ -10,11 +12,21 @@ import ./names { Name }
 import ./places { Place }
 import ./refusals { Refusal }
 
-pub type Town { pub readonly crowd: Crowd = Crowd() }
+pub type Town { pub readonly now: Time = 0, pub readonly crowd: Crowd = Crowd() }
 
 pub Town is store.Row
 
-pub fn Town.new() -> Town { Town {} }
+// There are fewer citizens than hats, so the humblest hats start on their pegs.
+pub fn Town.new() -> Town {
+  var town = Town {}
+  for index, citizen in Citizen.all {
+    hat = Hat.all[index]
+    town.crowd.move(:citizen(citizen), citizens.stop_on_round(hat, 0))
+    town.crowd.put_on(:citizen(citizen), hat)
+  }
+
+  town
+}
 
 pub fn Town.players(self) -> List<Name> { player_names(@crowd.heads()) }
 

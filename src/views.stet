@@ -1,4 +1,5 @@
 // What a player can ask to see.
+import ./calendar
 import ./crowd { Head }
 import ./hats { Hat }
 import ./names { Name }
@@ -18,7 +19,8 @@ pub fn describe(town: Town, name: Name, view: View) -> Text {
 fn look(town: Town, name: Name) -> Text {
   me = Head.player(name)
   place = town.crowd.place_of(me)
-  var lines: List<Text> = ["== {narration.capitalize(place.title)} ==", place.description]
+  heading = "== {narration.capitalize(place.title)}, {calendar.stamp(town.now)} =="
+  var lines: List<Text> = [heading, place.description]
 
   others = town.crowd.heads_at(place).filter(head => head != me)
   if not others.is_empty() {

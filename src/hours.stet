@@ -1,0 +1,41 @@
+// What happens by itself as the hours pass.
+part of town
+
+pub fn Town.pass_hour(edit self, edit turn: Turn) {
+  // Citizens take their turns in the order of the hats, so it doesn't matter who is under which.
+  for hat in Hat.all {
+    if @crowd.wearer(hat) is some(head) and head is :citizen(_) {
+      @run_errand(edit turn, head, hat)
+    }
+  }
+
+  for citizen in Citizen.all {
+    if @crowd.hat_on(:citizen(citizen)) is none { @fetch_hat(edit turn, :citizen(citizen)) }
+  }
+
+  @now += 1
+}
+
+// The town as citizens see it.
+pub fn Town.scene(self) -> Scene {
+  Scene { now: @now, sightings: Hat.all.map(hat => @sighting(hat)) }
+}
+
+fn Town.sighting(self, hat: Hat) -> Sighting {
+  posture: Posture = match @crowd.spot(hat) {
+    :worn(_) => :worn
+    :lying(_) => :lying
+  }
+
+  Sighting { place: @crowd.place_of_hat(hat), posture }
+}
+
+fn Town.run_errand(edit self, edit turn: Turn, head: Head, hat: Hat) {
+  @walk(edit turn, head, citizens.errand(@scene(), hat))
+}
+
+fn Town.fetch_hat(edit self, edit turn: Turn, head: Head) {
+  hat = citizens.hat_to_fetch(@scene()) else return
+  @walk(edit turn, head, @crowd.place_of_hat(hat))
+  @put_on(edit turn, head, hat, :put_on(hat))
+}

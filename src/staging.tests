@@ -1,0 +1,32 @@
+// Helpers for the tests that play in a Town.
+import ./events { Turn }
+import ./hats { Hat }
+import ./names { Name }
+import ./narration { Voice }
+import ./town { Action, Town }
+
+fn told(turn: Turn) -> List<Text> { turn.events.map(event => Voice.onlooker.tell(event)) }
+
+pub fn town_with(players: [Name]) -> Town {
+  var town = Town(), turn = Turn {}
+  for name in players { town.admit(edit turn, name) }
+  town
+}
+
+// Returns what an onlooker would be told.
+pub fn play(edit town: Town, name: Name, action: Action) -> List<Text> {
+  var turn = Turn {}
+  town.act(edit turn, :player(name), action)
+  told(turn)
+}
+
+pub fn pass_hours(edit town: Town, count: Int) -> List<Text> {
+  var turn = Turn {}
+  for _ in 0..count { town.pass_hour(edit turn) }
+  told(turn)
+}
+
+pub fn go_to(edit town: Town, name: Name, hat: Hat) {
+  place = town.crowd.place_of_hat(hat)
+  if town.crowd.place_of(:player(name)) != place { _ = play(edit town, name, :go(place)) }
+}

@@ -1,0 +1,26 @@
+fn State.sign_up(edit self, name: Name) -> Visit { @begin_visit(@register(name, "{name}'s key")).0 }
+
+test "a player who comes back just as the bell rings isn't sent home" {
+  var state = State {}
+  first = state.sign_up("ann")
+  abandoned = state.stays()
+  (second, _) = state.begin_visit(state.check_key("ann", "ann's key") else panic("it's her key"))
+
+  state.ring_bell(abandoned)
+  expect state.is_current(second) and state.town.players() == ["ann"]
+  expect state.act(first, :go(:tower)) fails VisitIsOver {}
+}
+
+test "a full town turns newcomers away, until someone leaves" {
+  var state = State {}
+  first = state.sign_up("ann")
+  for n in 1..max_in_town {
+    _ = state.sign_up("{Char(u8(97 + n / 26))}{Char(u8(97 + n % 26))}")
+  }
+
+  late = state.register("late", "key")
+  expect state.begin_visit(late) fails :town_full
+
+  state.end_visit(first)
+  expect state.is_current(state.begin_visit(late).0)
+}
