@@ -1,7 +1,7 @@
 // What someone in town can do.
 part of town
 
-pub type Action = go(Place) | say(Text) | wear(Hat) | doff
+pub type Action = go(Place) | say(Text) | wear(Hat) | doff | chase(Hat)
 
 // An action that's refused changes nothing.
 pub fn Town.act(edit self, edit turn: Turn, head: Head, action: Action) fails Refusal {
@@ -12,6 +12,7 @@ pub fn Town.act(edit self, edit turn: Turn, head: Head, action: Action) fails Re
     }
     :say(words) => @report(edit turn, :said(words), @figure(head))
     :wear(hat) => @wear(edit turn, head, hat)
+    :chase(hat) => @chase(edit turn, head, hat)
     :doff => {
       _ = @own_hat(head)
       @take_off(edit turn, head)
@@ -37,8 +38,11 @@ fn Town.walk(edit self, edit turn: Turn, head: Head, place: Place) {
 
 fn Town.wear(edit self, edit turn: Turn, head: Head, hat: Hat) {
   @check_near(head, hat)
-  if @crowd.spot(hat) is :worn(_) { fail Refusal.is_worn(hat) }
-  @put_on(edit turn, head, hat, :put_on(hat))
+  match @crowd.spot(hat) {
+    :worn(_) => fail Refusal.is_worn(hat)
+    :tumbling(_, _) => fail Refusal.is_tumbling(hat)
+    :lying(_) => @put_on(edit turn, head, hat, :put_on(hat))
+  }
 }
 
 // `deed` says how they came by the hat.

@@ -4,7 +4,7 @@ import ./calendar { Time }
 import ./hats { Hat }
 import ./places { Place }
 
-pub type Posture = worn | lying
+pub type Posture = worn | lying | tumbling
 
 pub data Sighting { place: Place, posture: Posture }
 
@@ -35,7 +35,8 @@ pub fn stop_on_round(hat: Hat, time: Time) -> Place {
 // Where the citizen who is under this hat goes as the hour ends.
 pub fn errand(scene: Scene, hat: Hat) -> Place { stop_on_round(hat, scene.now + 1) }
 
-// A bareheaded citizen goes for the grandest hat that's free.
+// A bareheaded citizen goes for the grandest hat that's free, and only runs if they have to.
 pub fn hat_to_fetch(scene: Scene) -> Hat? {
   Hat.all.first_where(hat => scene.sighting(hat).posture is :lying)
+    else Hat.all.first_where(hat => scene.sighting(hat).posture is :tumbling)
 }

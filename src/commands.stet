@@ -15,6 +15,7 @@ table Verb | argument: Str | summary: Str {
   say      | "WORDS"       | "talk to the players who are here"
   wear     | "HAT"         | "put on a hat that's lying here"
   doff     | ""            | "take your hat off, and leave it here"
+  chase    | "HAT"         | "run after a windblown hat, wherever it is"
   help     | ""            | "show this list"
   quit     | ""            | "go home, leaving your hat behind"
 }
@@ -41,6 +42,7 @@ pub fn parse(line: Str) -> Command fails Puzzled {
     :say => :act(:say(argument))
     :wear => :act(:wear(parse_hat(argument)))
     :doff => :act(:doff)
+    :chase => :act(:chase(parse_hat(argument)))
     :help => :help
     :quit => :quit
   }

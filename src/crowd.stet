@@ -24,8 +24,9 @@ pub fn Head.title(self) -> Text {
   }
 }
 
-// A hat is in exactly one spot, so it can't have two wearers, or be lost.
-pub type Spot = worn(Head) | lying(Place)
+// A hat is in exactly one spot, so it can't have two wearers, or be lost. One that's tumbling
+// comes to rest after `hops` more places.
+pub type Spot = worn(Head) | lying(Place) | tumbling(place: Place, hops: Int)
 
 // A hat that has no entry in `spots` has never left its peg.
 pub type Crowd { places: Map<Head, Place> = Map(), spots: Map<Hat, Spot> = Map() }
@@ -78,7 +79,7 @@ pub fn Crowd.hat_on(self, head: Head) -> Hat? {
 pub fn Crowd.place_of_hat(self, hat: Hat) -> Place {
   match @spot(hat) {
     :worn(head) => @place_of(head)
-    :lying(place) => place
+    :lying(place) | :tumbling(place, _) => place
   }
 }
 
@@ -120,6 +121,16 @@ pub fn Crowd.put_on(edit self, head: Head, hat: Hat) {
 
   @take_off(head)
   @spots[hat] = :worn(head)
+}
+
+// Takes the hat from wherever it is, and leaves it on nobody's head.
+pub fn Crowd.set_loose(edit self, hat: Hat, spot: Spot) {
+  require spot is not :worn(_)
+  claim every other: Hat {
+    @spot(other) == if other == hat { spot } else { (old self).spot(other) }
+  }
+
+  @spots[hat] = spot
 }
 
 // Puts each of two hats where the other was.

@@ -10,3 +10,9 @@ pub type Deed =
   | said(Text)
   | put_on(Hat)
   | took_off(Hat)
+  | blew_away(hat: Hat, toward: Place)
+  | tumbled_in(Hat)
+  | came_to_rest(Hat)
+  | was_landed_on(Hat)
+  | missed(hat: Hat, toward: Place)
+  | caught(Hat)

@@ -1,4 +1,5 @@
 // The true record of what happens in town, with the people under the hats.
+import random
 import ./crowd { Head }
 import ./deeds { Deed }
 import ./hats { Hat }
@@ -24,5 +25,9 @@ pub fn Event.involves(self, name: Name) -> Bool {
   @is_by(name) or (@other is some(other) and other.head() == :player(name))
 }
 
-// One change to the town, which collects the events that it causes.
-pub data Turn { events: List<Event> = [] }
+// One change to the town, with the luck that it draws on and the events that it causes.
+pub data Turn { rng: random.Rng, events: List<Event> = [] }
+
+pub fn Turn.new(seed: Int) -> Turn { Turn { rng: random.new(seed) } }
+
+pub fn Turn.pick<T: Copy>(edit self, choices: [T]) -> T { choices[@rng.below(choices.size)] }

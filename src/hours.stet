@@ -1,7 +1,7 @@
 // What happens by itself as the hours pass.
 part of town
 
-pub fn Town.pass_hour(edit self, edit turn: Turn) {
+pub fn Town.pass_hour(edit self, edit turn: Turn, weather: Weather) {
   // Citizens take their turns in the order of the hats, so it doesn't matter who is under which.
   for hat in Hat.all {
     if @crowd.wearer(hat) is some(head) and head is :citizen(_) {
@@ -14,6 +14,7 @@ pub fn Town.pass_hour(edit self, edit turn: Turn) {
   }
 
   @now += 1
+  @blow_wind(edit turn, weather)
 }
 
 // The town as citizens see it.
@@ -25,6 +26,7 @@ fn Town.sighting(self, hat: Hat) -> Sighting {
   posture: Posture = match @crowd.spot(hat) {
     :worn(_) => :worn
     :lying(_) => :lying
+    :tumbling(_, _) => :tumbling
   }
 
   Sighting { place: @crowd.place_of_hat(hat), posture }
@@ -35,7 +37,5 @@ fn Town.run_errand(edit self, edit turn: Turn, head: Head, hat: Hat) {
 }
 
 fn Town.fetch_hat(edit self, edit turn: Turn, head: Head) {
-  hat = citizens.hat_to_fetch(@scene()) else return
-  @walk(edit turn, head, @crowd.place_of_hat(hat))
-  @put_on(edit turn, head, hat, :put_on(hat))
+  if citizens.hat_to_fetch(@scene()) is some(hat) { @run_after(edit turn, head, hat) }
 }

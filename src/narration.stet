@@ -37,5 +37,15 @@ pub fn Voice.tell(self, event: Event) -> Text {
     :said(words) => "{doer} said: {words}"
     :put_on(hat) => "{doer} put on {hat.title}, and became the {hat.role}."
     :took_off(hat) => "{doer} left {hat.title} at {event.place.title}."
+    :blew_away(hat, toward) => {
+      from = if event.doer.head() is some(head) { @call_head(head) } else { "the ground" }
+      "A gust took {hat.title} off {from}, and bowled it to {toward.title}!"
+    }
+    :tumbled_in(hat) => "{capitalize(hat.title)} came tumbling in."
+    :came_to_rest(hat) => "{capitalize(hat.title)} rolled in, wobbled, and lay still."
+    :was_landed_on(hat) =>
+      "{doer} looked up just as {hat.title} came down, and became the {hat.role}."
+    :missed(hat, toward) => "{doer} dived for {hat.title}, but it skipped on to {toward.title}."
+    :caught(hat) => "{doer} caught {hat.title}, and became the {hat.role}."
   }
 }

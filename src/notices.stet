@@ -27,16 +27,13 @@ pub fn Notices.post(edit self, take readers: List<Name>, take text: Text) {
   @log.remove(number - max_kept)
 }
 
-// A star marks what the reader didn't do themselves.
-pub fn Notices.announce(edit self, event: Event) {
+// A star marks each event, except for the player whose command caused it.
+pub fn Notices.announce(edit self, event: Event, commander: Name?) {
   @post(event.audience.filter(name => not event.involves(name)), "* {Voice.onlooker.tell(event)}")
-  for name in event.audience {
+  for name in event.audience.filter(name => event.involves(name)) {
+    if event.deed is :arrived { continue }  // They've just been told that they set off.
     text = Voice.second_person(name).tell(event)
-    if event.is_by(name) {
-      if event.deed is not :arrived { @post([name], text) }
-    } else if event.involves(name) {
-      @post([name], "* {text}")
-    }
+    @post([name], if commander == name { text } else { "* {text}" })
   }
 }
 

@@ -8,6 +8,7 @@ pub type Refusal =
   | elsewhere(Hat, Place)
   | own_hat
   | is_worn(Hat)
+  | is_tumbling(Hat)
 
 pub fn Refusal.message(self) -> Text {
   match self {
@@ -16,5 +17,6 @@ pub fn Refusal.message(self) -> Text {
     :elsewhere(hat, place) => "You'll find {hat.title} at {place.title}."
     :own_hat => "That's the hat on your own head."
     :is_worn(hat) => "Somebody is under {hat.title}."
+    :is_tumbling(hat) => "It won't hold still. (chase {hat.name})"
   }
 }

@@ -8,21 +8,22 @@ import ./town { Action, Town }
 fn told(turn: Turn) -> List<Text> { turn.events.map(event => Voice.onlooker.tell(event)) }
 
 pub fn town_with(players: [Name]) -> Town {
-  var town = Town(), turn = Turn {}
+  var town = Town(), turn = Turn(0)
   for name in players { town.admit(edit turn, name) }
   town
 }
 
 // Returns what an onlooker would be told.
-pub fn play(edit town: Town, name: Name, action: Action) -> List<Text> {
-  var turn = Turn {}
+pub fn play(edit town: Town, name: Name, action: Action, seed: Int = 0) -> List<Text> {
+  var turn = Turn(seed)
   town.act(edit turn, :player(name), action)
   told(turn)
 }
 
+// No new gust blows in these hours.
 pub fn pass_hours(edit town: Town, count: Int) -> List<Text> {
-  var turn = Turn {}
-  for _ in 0..count { town.pass_hour(edit turn) }
+  var turn = Turn(0)
+  for _ in 0..count { town.pass_hour(edit turn, :still) }
   told(turn)
 }
 

@@ -6,7 +6,7 @@ import ./calendar
 import ./events { Turn }
 import ./names { Name }
 import ./notices { Notices }
-import ./town { Action, Town }
+import ./town { Action, Town, Weather }
 
 const max_players = 10_000
 const max_in_town = 200
@@ -71,7 +71,7 @@ pub fn State.begin_visit(edit self, pass: Pass) -> (Visit, Int) {
     fail Turnaway.town_full
   }
 
-  @take_turn((town, turn) => town.admit(edit turn, name))
+  @take_turn(none, (town, turn) => town.admit(edit turn, name))
   @player_to_edit(name).visit += 1
   (Visit { name, number: @player(name).visit }, @notices.next_number())
 }
@@ -83,13 +83,13 @@ pub fn State.end_visit(edit self, visit: Visit) {
 }
 
 fn State.send_home(edit self, name: Name) {
-  @take_turn((town, turn) => town.dismiss(edit turn, name))
+  @take_turn(none, (town, turn) => town.dismiss(edit turn, name))
   @player_to_edit(name).visit += 1
 }
 
 pub fn State.act(edit self, visit: Visit, action: Action) {
   if not @is_current(visit) { fail VisitIsOver {} }
-  @take_turn((town, turn) => town.act(edit turn, :player(visit.name), action))
+  @take_turn(visit.name, (town, turn) => town.act(edit turn, :player(visit.name), action))
 }
 
 pub fn State.next_notice(self) -> Int { @notices.next_number() }
@@ -116,7 +116,7 @@ pub fn State.ring_bell(edit self, abandoned: [Stay]) {
 
   if @town.players().is_empty() { return }
   @notices.post(@town.players(), "-- The bell rings: {calendar.stamp(@town.now + 1)} --")
-  @take_turn((town, turn) => town.pass_hour(edit turn))
+  @take_turn(none, (town, turn) => town.pass_hour(edit turn, turn.pick(Weather.all)))
 }
 
 // ## Helpers
@@ -131,8 +131,8 @@ fn State.player_to_edit(edit self, name: Name) -> edit Player {
 }
 
 // Every change to the town goes through here, so that players hear of it.
-fn State.take_turn<E>(edit self, change: fn(edit Town, edit Turn) fails E) {
-  var turn = Turn {}
+fn State.take_turn<E>(edit self, commander: Name?, change: fn(edit Town, edit Turn) fails E) {
+  var turn = Turn(Random.below(1 << 62))
   change(edit @town, edit turn)
-  for event in turn.events { @notices.announce(event) }
+  for event in turn.events { @notices.announce(event, commander) }
 }

@@ -1,5 +1,5 @@
 // The kingdom as one value, and the rules by which it changes. Nothing here waits or does I/O.
-part actions, hours
+part actions, hours, wind
 
 import server/store
 import ./calendar { Time }
@@ -66,4 +66,10 @@ fn Town.report(self, edit turn: Turn, deed: Deed, doer: Figure, other: Figure? =
   var audience = player_names(@crowd.heads_at(place))
   if other is some(figure) and figure.head() is some(:player(name)) { audience.push_unique(name) }
   turn.events.push(Event { place, deed, doer, other, audience })
+}
+
+// Records an event that the whole town hears of.
+fn Town.proclaim(self, edit turn: Turn, deed: Deed, doer: Figure, other: Figure? = none) {
+  @report(edit turn, deed, doer, other)
+  turn.events[turn.events.size - 1].audience = @players()
 }

@@ -29,3 +29,39 @@ test "a hat has to be here, and free, to be put on" {
   expect play(edit town, "ann", :wear(:bonnet)) fails :is_worn(:bonnet)
   expect play(edit town, "ann", :doff) fails :bareheaded
 }
+
+// ## Wind
+
+fn Town.gust(edit self, hat: Hat) {
+  var turn = Turn(0)
+  @blow_away(edit turn, hat)
+}
+
+test "a windblown hat tumbles along the road, and comes to rest" {
+  var town = Town()
+  town.gust(:straw)
+  expect town.crowd.spot(:straw) == :tumbling(:tavern, 3)
+  expect pass_hours(edit town, 3).has("The straw hat rolled in, wobbled, and lay still.")
+  expect town.crowd.spot(:straw) == :lying(:palace)
+}
+
+test "a windblown hat lands on a bare head in its path" {
+  var town = town_with(["ann"])
+  town.gust(:straw)
+  _ = pass_hours(edit town, 1)
+  expect town.crowd.hat_on(ann) == :straw
+}
+
+test "a windblown hat can't just be put on, but three tries always catch it" (seed: u16) {
+  var town = town_with(["ann"])
+  town.gust(:crown)
+  go_to(edit town, "ann", :crown)
+  expect play(edit town, "ann", :wear(:crown)) fails :is_tumbling(:crown)
+  expect play(edit town, "ann", :chase(:wig)) fails :is_worn(:wig)
+
+  for attempt in 0..3 {
+    if town.crowd.hat_on(ann) is none { _ = play(edit town, "ann", :chase(:crown), seed + attempt) }
+  }
+
+  expect town.crowd.hat_on(ann) == :crown
+}

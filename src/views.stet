@@ -28,8 +28,12 @@ fn look(town: Town, name: Name) -> Text {
   }
 
   for hat in Hat.all {
-    if town.crowd.spot(hat) == :lying(place) {
-      lines.push("{narration.capitalize(hat.title)} is lying here. (wear {hat.name})")
+    if town.crowd.place_of_hat(hat) != place { continue }
+    title = narration.capitalize(hat.title)
+    match town.crowd.spot(hat) {
+      :worn(_) => {}
+      :lying(_) => lines.push("{title} is lying here. (wear {hat.name})")
+      :tumbling(_, _) => lines.push("{title} is tumbling about. (chase {hat.name})")
     }
   }
 
@@ -43,6 +47,7 @@ fn survey(town: Town, name: Name) -> Text {
     whereabouts = match town.crowd.spot(hat) {
       :worn(head) => "on {voice.call(:bareheaded(head))}"
       :lying(_) => "lying there"
+      :tumbling(place, _) => "blowing toward {place.downwind().title}"
     }
 
     place = town.crowd.place_of_hat(hat)
