@@ -1,7 +1,15 @@
 // What someone in town can do.
 part of town
 
-pub type Action = go(Place) | say(Text) | wear(Hat) | doff | chase(Hat)
+pub type Action =
+  | go(Place)
+  | say(Text)
+  | wear(Hat)
+  | doff
+  | chase(Hat)
+  | promise(Hat)
+  | work
+  | deliver
 
 // An action that's refused changes nothing.
 pub fn Town.act(edit self, edit turn: Turn, head: Head, action: Action) fails Refusal {
@@ -13,6 +21,9 @@ pub fn Town.act(edit self, edit turn: Turn, head: Head, action: Action) fails Re
     :say(words) => @report(edit turn, :said(words), @figure(head))
     :wear(hat) => @wear(edit turn, head, hat)
     :chase(hat) => @chase(edit turn, head, hat)
+    :promise(creditor) => @promise(edit turn, head, creditor)
+    :work => @work(edit turn, head)
+    :deliver => @deliver(edit turn, head)
     :doff => {
       _ = @own_hat(head)
       @take_off(edit turn, head)

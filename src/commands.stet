@@ -10,17 +10,23 @@ pub data Puzzled { hint: Text }
 
 table Verb | argument: Str | summary: Str {
   look     | ""            | "see who and what is here"
+  hat      | "[HAT]"       | "see what your hat, or another, can do and owes"
   town     | ""            | "see where every hat is"
   go       | "PLACE"       | "walk to another place"
   say      | "WORDS"       | "talk to the players who are here"
   wear     | "HAT"         | "put on a hat that's lying here"
   doff     | ""            | "take your hat off, and leave it here"
   chase    | "HAT"         | "run after a windblown hat, wherever it is"
+  promise  | "HAT"         | "promise your hat's wares to a hat that's here"
+  work     | ""            | "make what your hat owes, at its workplace"
+  deliver  | ""            | "hand what you've made to the hats that are here"
   help     | ""            | "show this list"
   quit     | ""            | "go home, leaving your hat behind"
 }
 
 fn Verb.usage(self) -> Text { "{@name} {@argument}".trim_end() }
+
+fn Verb.needs_argument(self) -> Bool { not (@argument.is_empty() or @argument.starts_with("[")) }
 
 pub fn help() -> Text {
   lines = Verb.all.map(verb => "  {verb.usage().pad_end(14)}{verb.summary}")
@@ -31,18 +37,20 @@ pub fn parse(line: Str) -> Command fails Puzzled {
   (first, rest) = line.cut(' ')
   verb = Verb.from_name(first.lower_ascii()) else fail Puzzled { hint: "Eh? Type `help`." }
   argument = (rest else "").trim()
-  if argument.is_empty() and not verb.argument.is_empty() {
-    fail Puzzled { hint: "Type: {verb.usage()}" }
-  }
+  if argument.is_empty() and verb.needs_argument() { fail Puzzled { hint: "Type: {verb.usage()}" } }
 
   match verb {
     :look => :view(:look)
+    :hat => :view(if argument.is_empty() { :own_hat } else { :hat(parse_hat(argument)) })
     :town => :view(:town)
     :go => :act(:go(parse_place(argument)))
     :say => :act(:say(argument))
     :wear => :act(:wear(parse_hat(argument)))
     :doff => :act(:doff)
     :chase => :act(:chase(parse_hat(argument)))
+    :promise => :act(:promise(parse_hat(argument)))
+    :work => :act(:work)
+    :deliver => :act(:deliver)
     :help => :help
     :quit => :quit
   }

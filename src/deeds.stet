@@ -1,6 +1,7 @@
 // What can happen in town. A deed may name hats and places, but never a head.
 import ./hats { Hat }
 import ./places { Place }
+import ./promises { Promise }
 
 pub type Deed =
   | came_to_town
@@ -16,3 +17,7 @@ pub type Deed =
   | was_landed_on(Hat)
   | missed(hat: Hat, toward: Place)
   | caught(Hat)
+  | promised(Promise)
+  | prepared(Promise)
+  | kept(Promise)
+  | broke(Promise)

@@ -1,5 +1,6 @@
 // The true record of what happens in town, with the people under the hats.
 import random
+import ./calendar { Time }
 import ./crowd { Head }
 import ./deeds { Deed }
 import ./hats { Hat }
@@ -17,7 +18,14 @@ pub fn Figure.head(self) -> Head? {
 }
 
 // `audience` is the players who are told of it as it happens.
-pub data Event { place: Place, deed: Deed, doer: Figure, other: Figure?, audience: List<Name> }
+pub data Event {
+  time: Time,
+  place: Place,
+  deed: Deed,
+  doer: Figure,
+  other: Figure?,
+  audience: List<Name>,
+}
 
 pub fn Event.is_by(self, name: Name) -> Bool { @doer.head() == :player(name) }
 

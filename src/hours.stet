@@ -2,6 +2,8 @@
 part of town
 
 pub fn Town.pass_hour(edit self, edit turn: Turn, weather: Weather) {
+  @promises.forget_kept()
+
   // Citizens take their turns in the order of the hats, so it doesn't matter who is under which.
   for hat in Hat.all {
     if @crowd.wearer(hat) is some(head) and head is :citizen(_) {
@@ -14,6 +16,7 @@ pub fn Town.pass_hour(edit self, edit turn: Turn, weather: Weather) {
   }
 
   @now += 1
+  @expire_promises(edit turn)
   @blow_wind(edit turn, weather)
 }
 

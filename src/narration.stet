@@ -1,8 +1,10 @@
 // Puts events into words for players, who can see who is under a hat. It's all in the past tense,
 // where a verb is the same for "I", "you" and "Agnes".
+import ./calendar { Time }
 import ./crowd { Head }
 import ./events { Event, Figure }
 import ./names { Name }
+import ./promises { Promise }
 
 pub type Voice = onlooker | second_person(Name)
 
@@ -27,8 +29,17 @@ fn Voice.begin_with(self, figure: Figure) -> Text {
   capitalize(words)
 }
 
+// Says what the debtor has promised to do. `creditor` is how to refer to the other hat.
+pub fn terms(promise: Promise, creditor: Str, now: Time) -> Text {
+  due = calendar.upcoming(promise.due, now)
+  match promise.duty {
+    :goods => "bring {creditor} {promise.debtor.trade().goods} by {due}"
+  }
+}
+
 pub fn Voice.tell(self, event: Event) -> Text {
   doer = @begin_with(event.doer)
+  other = if event.other is some(figure) { @call(figure) } else { "nobody" }
   match event.deed {
     :came_to_town => "{doer} came to town."
     :left_town => "{doer} left town."
@@ -47,5 +58,14 @@ pub fn Voice.tell(self, event: Event) -> Text {
       "{doer} looked up just as {hat.title} came down, and became the {hat.role}."
     :missed(hat, toward) => "{doer} dived for {hat.title}, but it skipped on to {toward.title}."
     :caught(hat) => "{doer} caught {hat.title}, and became the {hat.role}."
+    :promised(promise) => "{doer} promised to {terms(promise, other, event.time)}."
+    :prepared(promise) => {
+      trade = promise.debtor.trade()
+      "{doer} {trade.labor} {trade.goods} for the {promise.creditor.role}."
+    }
+    :kept(promise) => match promise.duty {
+      :goods => "{doer} brought {other} {promise.debtor.trade().goods}, as promised."
+    }
+    :broke(promise) => "{doer} failed to {terms(promise, other, event.time)}."
   }
 }

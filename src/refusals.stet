@@ -9,6 +9,10 @@ pub type Refusal =
   | own_hat
   | is_worn(Hat)
   | is_tumbling(Hat)
+  | already_promised(debtor: Hat, creditor: Hat)
+  | nothing_to_make
+  | away_from_work(Hat)
+  | nothing_to_deliver
 
 pub fn Refusal.message(self) -> Text {
   match self {
@@ -18,5 +22,10 @@ pub fn Refusal.message(self) -> Text {
     :own_hat => "That's the hat on your own head."
     :is_worn(hat) => "Somebody is under {hat.title}."
     :is_tumbling(hat) => "It won't hold still. (chase {hat.name})"
+    :already_promised(debtor, creditor) =>
+      "The {debtor.role} has already promised that to the {creditor.role}."
+    :nothing_to_make => "Your hat owes nothing that has yet to be made."
+    :away_from_work(hat) => "The {hat.role} works at {hat.home.title}."
+    :nothing_to_deliver => "There's nothing under your hat to deliver."
   }
 }

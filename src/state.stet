@@ -31,6 +31,9 @@ pub State is saved_state.Stored {
       (_, was, now) => was is none or was?.key_hash == now?.key_hash,
     )
     tx.guard_rule("a name always belongs to the same key", keys_are_fixed)
+
+    promises_stay = after.town.promises.follow_from(before.town.promises, after.town.now)
+    tx.guard_rule("a promise stays with its hat until it's fulfilled or expires", promises_stay)
   }
 }
 

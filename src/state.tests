@@ -24,3 +24,14 @@ test "a full town turns newcomers away, until someone leaves" {
   state.end_visit(first)
   expect state.is_current(state.begin_visit(late).0)
 }
+
+test "a change that drops a promise isn't saved" {
+  var before = State {}
+  ann = before.sign_up("ann")
+  for action in [Action.go(:tavern), :wear(:cap), :promise(:hood)] { before.act(ann, action) }
+
+  var tx = saved_state.fake_tx("", Moment.epoch())
+  after = State { ..copy before, town: Town() }
+  saved_state.run_rules(before, after, edit tx)
+  expect tx.broken_rule is some(rule) and "{rule}".contains("a promise stays with its hat")
+}

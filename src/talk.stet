@@ -7,6 +7,7 @@ import server/listener
 import server/rules
 import ./commands
 import ./door
+import ./hats { Hat }
 import ./lobby { Lobby }
 import ./refusals { Refusal }
 import ./screen
@@ -31,8 +32,9 @@ pub fn handle_connection(edit connection: listener.Connection) {
   }
 }
 
-// `next_notice` is the number of the first notice that this connection hasn't seen.
-type Session { visit: Visit, next_notice: Int }
+// `next_notice` is the number of the first notice that this connection hasn't seen, and `hat` is
+// the one that the player was last known to have on.
+type Session { visit: Visit, next_notice: Int, hat: Hat? = none }
 
 fn serve(edit connection: listener.Connection) {
   pass = door.sign_in(edit connection) else return
@@ -104,6 +106,14 @@ fn Session.catch_up(edit self, edit connection: listener.Connection) {
   lines = state.notices_since(@visit, @next_notice)
   @next_notice = state.next_notice()
   screen.show(edit connection, lines.join("\n"))
+
+  // A player who finds themselves in a new hat is told what comes with it.
+  hat = state.town.crowd.hat_on(:player(@visit.name))
+  if hat != @hat and hat is not none {
+    screen.show(edit connection, views.describe(state.town, @visit.name, :own_hat))
+  }
+
+  @hat = hat
 }
 
 // The player hears of their own action from its notices, which only appear once it's saved.

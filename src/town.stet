@@ -1,5 +1,5 @@
 // The kingdom as one value, and the rules by which it changes. Nothing here waits or does I/O.
-part actions, hours, wind
+part actions, duties, hours, wind
 
 import server/store
 import ./calendar { Time }
@@ -10,9 +10,14 @@ import ./events { Event, Figure, Turn }
 import ./hats { Hat }
 import ./names { Name }
 import ./places { Place }
+import ./promises { Promise, Promises }
 import ./refusals { Refusal }
 
-pub type Town { pub readonly now: Time = 0, pub readonly crowd: Crowd = Crowd() }
+pub type Town {
+  pub readonly now: Time = 0,
+  pub readonly crowd: Crowd = Crowd(),
+  pub readonly promises: Promises = Promises(),
+}
 
 pub Town is store.Row
 
@@ -64,8 +69,12 @@ fn Town.report(self, edit turn: Turn, deed: Deed, doer: Figure, other: Figure? =
   }
 
   var audience = player_names(@crowd.heads_at(place))
-  if other is some(figure) and figure.head() is some(:player(name)) { audience.push_unique(name) }
-  turn.events.push(Event { place, deed, doer, other, audience })
+  if other?.head() is some(:player(name)) { audience.push_unique(name) }
+  turn.events.push(Event { time: @now, place, deed, doer, other, audience })
+}
+
+fn Town.report_between(self, edit turn: Turn, deed: Deed, doer: Hat, other: Hat) {
+  @report(edit turn, deed, @figure_in(doer), @figure_in(other))
 }
 
 // Records an event that the whole town hears of.

@@ -65,3 +65,59 @@ test "a windblown hat can't just be put on, but three tries always catch it" (se
 
   expect town.crowd.hat_on(ann) == :crown
 }
+
+// ## Promises
+
+// Ann, as the Baker, promises a banquet to Bob, as the King. Cat looks on.
+fn town_with_banquet() -> Town {
+  var town = town_with(["ann", "bob", "cat"])
+  town.dress("ann", :toque)
+  town.dress("bob", :crown)
+  go_to(edit town, "ann", :crown)
+  expect play(edit town, "ann", :promise(:crown))
+    == ["ann (the Baker) promised to bring bob (the King) a banquet by 4 pm."]
+  town
+}
+
+const banquet = Promise { debtor: :toque, creditor: :crown, duty: :goods, due: 8 }
+
+test "goods are made at the workplace, and delivered in person" {
+  var town = town_with_banquet()
+  expect play(edit town, "ann", :promise(:crown)) fails :already_promised(:toque, :crown)
+  expect play(edit town, "ann", :deliver) fails :nothing_to_deliver
+  expect play(edit town, "ann", :work) fails :away_from_work(:toque)
+
+  _ = play(edit town, "ann", :go(:bakery))
+  expect play(edit town, "ann", :work) == ["ann (the Baker) baked a banquet for the King."]
+  expect play(edit town, "ann", :work) fails :nothing_to_make
+  expect play(edit town, "ann", :deliver) fails :elsewhere(:crown, :palace)
+
+  _ = play(edit town, "ann", :go(:palace))
+  expect play(edit town, "ann", :deliver)
+    == ["ann (the Baker) brought bob (the King) a banquet, as promised."]
+  expect not town.promises.open.has(banquet)
+}
+
+test "a promise and its goods pass to the next wearer, and are owed even to an empty hat" {
+  var town = town_with_banquet()
+  for action in [Action.go(:bakery), :work, :go(:market), :doff] {
+    _ = play(edit town, "ann", action)
+  }
+
+  _ = play(edit town, "bob", :doff)
+  expect play(edit town, "ann", :deliver) fails :bareheaded
+
+  for action in [Action.wear(:toque), :go(:palace)] { _ = play(edit town, "cat", action) }
+  expect play(edit town, "cat", :deliver)
+    == ["cat (the Baker) brought the King (an empty hat) a banquet, as promised."]
+}
+
+test "a promise expires at its hour and not before, and whoever has the hat then is blamed" {
+  var town = town_with_banquet()
+  town.dress("cat", :toque)
+  _ = pass_hours(edit town, 7)
+  expect town.promises.open.has(banquet)
+  expect pass_hours(edit town, 1)
+    .has("cat (the Baker) failed to bring bob (the King) a banquet by 4 pm.")
+  expect not town.promises.open.has(banquet)
+}

@@ -5,14 +5,21 @@ import ./hats { Hat }
 import ./names { Name }
 import ./narration { Voice }
 import ./places { Place }
+import ./promises { Promise }
+import ./refusals { Refusal }
 import ./town { Town }
 
-pub type View = look | town
+pub type View = look | town | own_hat | hat(Hat)
 
 pub fn describe(town: Town, name: Name, view: View) -> Text {
   match view {
     :look => look(town, name)
     :town => survey(town, name)
+    :own_hat => {
+      hat = town.crowd.hat_on(:player(name)) else return Refusal.bareheaded.message()
+      dossier(town, hat)
+    }
+    :hat(hat) => dossier(town, hat)
   }
 }
 
@@ -57,4 +64,30 @@ fn survey(town: Town, name: Name) -> Text {
   lines.push("Places: {Place.all.map(place => place.name).join(", ")}.")
   lines.push("Players in town: {town.players().join(", ")}.")
   lines.join("\n")
+}
+
+// All that comes with a hat.
+fn dossier(town: Town, hat: Hat) -> Text {
+  var lines: List<Text> = ["== The {hat.role} ({hat.name}) =="]
+  lines.push("Trade: can promise {hat.trade().goods}, and works at {hat.home.title}.")
+
+  for promise in town.promises.owed_by(hat).sorted_by(it => it.due) {
+    terms = narration.terms(promise, "the {promise.creditor.role}", town.now)
+    lines.push("Owes: {terms}. ({next_step(town, promise)})")
+  }
+
+  for promise in town.promises.owed_to(hat).filter(it => it.duty is :goods) {
+    due = calendar.upcoming(promise.due, town.now)
+    lines.push("Expects: {promise.debtor.trade().goods} from the {promise.debtor.role} by {due}.")
+  }
+
+  lines.join("\n")
+}
+
+fn next_step(town: Town, promise: Promise) -> Text {
+  match promise.duty {
+    :goods if town.promises.ready.has(promise) =>
+      "go {town.crowd.place_of_hat(promise.creditor).name}, deliver"
+    :goods => "go {promise.debtor.home.name}, work"
+  }
 }
