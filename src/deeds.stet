@@ -21,3 +21,5 @@ pub type Deed =
   | prepared(Promise)
   | kept(Promise)
   | broke(Promise)
+  | woke_owing(Promise)
+  | was_reminded(Promise)

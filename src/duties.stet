@@ -44,13 +44,42 @@ fn Town.deliver(edit self, edit turn: Turn, head: Head) {
   for promise in here { @keep(edit turn, promise) }
 }
 
+// Goods also make up for whatever their customer held against the hat.
 fn Town.keep(edit self, edit turn: Turn, promise: Promise) {
   @promises.fulfill(promise)
+  if promise.duty is :goods { @grudges.forgive(promise.creditor, promise.debtor) }
   @report_between(edit turn, :kept(promise), promise.debtor, promise.creditor)
 }
 
-fn Town.expire_promises(edit self, edit turn: Turn) {
+// Whether a promise is kept just by where its hat is as the bell rings.
+fn Town.is_honored(self, promise: Promise) -> Bool {
+  hat = promise.debtor
+  match promise.duty {
+    :goods => false
+    :appointment(place) =>
+      promise.due == @now and @crowd.wearer(hat) is not none and @crowd.place_of_hat(hat) == place
+  }
+}
+
+fn Town.settle_promises(edit self, edit turn: Turn) {
+  for promise in @promises.open.filter(it => @is_honored(it)) { @keep(edit turn, promise) }
+
   for promise in @promises.expire(@now) {
+    @grudges.take_offense(promise.creditor, promise.debtor, :broken_promise, @now)
     @report_between(edit turn, :broke(promise), promise.debtor, promise.creditor)
+  }
+}
+
+fn Town.remind_wearers(self, edit turn: Turn) {
+  for promise in @promises.open.filter(it => it.due == @now + 1) {
+    @confide(edit turn, :was_reminded(promise), promise.debtor, promise.creditor)
+  }
+}
+
+fn Town.hand_out_agenda(edit self, edit turn: Turn) {
+  for promise in agenda.for_day(@now) {
+    if @promises.make(promise) {
+      @confide(edit turn, :woke_owing(promise), promise.debtor, promise.creditor)
+    }
   }
 }

@@ -16,8 +16,11 @@ pub fn Town.pass_hour(edit self, edit turn: Turn, weather: Weather) {
   }
 
   @now += 1
-  @expire_promises(edit turn)
+  @grudges.fade(@now)
+  @settle_promises(edit turn)
   @blow_wind(edit turn, weather)
+  if calendar.is_dawn(@now) { @hand_out_agenda(edit turn) }
+  @remind_wearers(edit turn)
 }
 
 // The town as citizens see it.

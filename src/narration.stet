@@ -34,6 +34,7 @@ pub fn terms(promise: Promise, creditor: Str, now: Time) -> Text {
   due = calendar.upcoming(promise.due, now)
   match promise.duty {
     :goods => "bring {creditor} {promise.debtor.trade().goods} by {due}"
+    :appointment(place) => "meet {creditor} at {place.title} at {due}"
   }
 }
 
@@ -65,7 +66,10 @@ pub fn Voice.tell(self, event: Event) -> Text {
     }
     :kept(promise) => match promise.duty {
       :goods => "{doer} brought {other} {promise.debtor.trade().goods}, as promised."
+      :appointment(_) => "{doer} kept an appointment with {other}."
     }
-    :broke(promise) => "{doer} failed to {terms(promise, other, event.time)}."
+    :broke(promise) => "{doer} failed to {terms(promise, other, event.time)}, and earned a grudge."
+    :woke_owing(promise) => "{doer} woke up bound to {terms(promise, other, event.time)}."
+    :was_reminded(promise) => "{doer} had one hour left to {terms(promise, other, event.time)}."
   }
 }

@@ -2,9 +2,11 @@
 import server/store
 import ./calendar { Time }
 import ./hats { Hat }
+import ./places { Place }
 
-// `goods` are the debtor's wares, which have to be made and then delivered.
-pub type Duty = goods
+// `goods` are the debtor's wares, which have to be made and then delivered. An appointment
+// is kept if the hat is being worn at that place when it falls due.
+pub type Duty = goods | appointment(Place)
 
 // A hat's promises are told apart by their terms, which never change.
 pub data Promise { debtor: Hat, creditor: Hat, duty: Duty, due: Time }

@@ -2,11 +2,13 @@
 part actions, duties, hours, wind
 
 import server/store
+import ./agenda
 import ./calendar { Time }
 import ./citizens { Posture, Scene, Sighting }
 import ./crowd { Citizen, Crowd, Head }
 import ./deeds { Deed }
 import ./events { Event, Figure, Turn }
+import ./grudges { Grudges }
 import ./hats { Hat }
 import ./names { Name }
 import ./places { Place }
@@ -17,6 +19,7 @@ pub type Town {
   pub readonly now: Time = 0,
   pub readonly crowd: Crowd = Crowd(),
   pub readonly promises: Promises = Promises(),
+  pub readonly grudges: Grudges = Grudges(),
 }
 
 pub Town is store.Row
@@ -30,6 +33,7 @@ pub fn Town.new() -> Town {
     town.crowd.put_on(:citizen(citizen), hat)
   }
 
+  for promise in agenda.for_day(0) { _ = town.promises.make(promise) }
   town
 }
 
@@ -81,4 +85,11 @@ fn Town.report_between(self, edit turn: Turn, deed: Deed, doer: Hat, other: Hat)
 fn Town.proclaim(self, edit turn: Turn, deed: Deed, doer: Figure, other: Figure? = none) {
   @report(edit turn, deed, doer, other)
   turn.events[turn.events.size - 1].audience = @players()
+}
+
+// Records an event that only the hat's wearer notices.
+fn Town.confide(self, edit turn: Turn, deed: Deed, hat: Hat, other: Hat) {
+  some(:player(name)) = @crowd.wearer(hat) else return
+  @report_between(edit turn, deed, hat, other)
+  turn.events[turn.events.size - 1].audience = [name]
 }

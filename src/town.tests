@@ -2,6 +2,13 @@ import ./staging { go_to, pass_hours, play, town_with }
 
 const ann = Head.player("ann")
 
+// A town where nobody owes anything yet.
+fn quiet_town(players: [Name]) -> Town {
+  var town = town_with(players)
+  town.promises = Promises()
+  town
+}
+
 // Puts a hat on a player, wherever it was, without asking anyone.
 fn Town.dress(edit self, name: Name, hat: Hat) {
   go_to(edit self, name, hat)
@@ -17,14 +24,14 @@ test "citizens follow the rounds of their hats" {
 }
 
 test "a citizen who has lost their hat finds another, and takes up its round" {
-  var town = town_with(["ann"])
+  var town = quiet_town(["ann"])
   town.dress("ann", :crown)
   expect pass_hours(edit town, 3).has("Agnes (the Jester) set off for the Palace.")
   expect town.crowd.hat_on(ann) == :crown and town.crowd.place_of(ann) == :palace
 }
 
 test "a hat has to be here, and free, to be put on" {
-  var town = town_with(["ann"])
+  var town = quiet_town(["ann"])
   expect play(edit town, "ann", :wear(:straw)) fails :elsewhere(:straw, :meadow)
   expect play(edit town, "ann", :wear(:bonnet)) fails :is_worn(:bonnet)
   expect play(edit town, "ann", :doff) fails :bareheaded
@@ -46,14 +53,14 @@ test "a windblown hat tumbles along the road, and comes to rest" {
 }
 
 test "a windblown hat lands on a bare head in its path" {
-  var town = town_with(["ann"])
+  var town = quiet_town(["ann"])
   town.gust(:straw)
   _ = pass_hours(edit town, 1)
   expect town.crowd.hat_on(ann) == :straw
 }
 
 test "a windblown hat can't just be put on, but three tries always catch it" (seed: u16) {
-  var town = town_with(["ann"])
+  var town = quiet_town(["ann"])
   town.gust(:crown)
   go_to(edit town, "ann", :crown)
   expect play(edit town, "ann", :wear(:crown)) fails :is_tumbling(:crown)
@@ -70,7 +77,7 @@ test "a windblown hat can't just be put on, but three tries always catch it" (se
 
 // Ann, as the Baker, promises a banquet to Bob, as the King. Cat looks on.
 fn town_with_banquet() -> Town {
-  var town = town_with(["ann", "bob", "cat"])
+  var town = quiet_town(["ann", "bob", "cat"])
   town.dress("ann", :toque)
   town.dress("bob", :crown)
   go_to(edit town, "ann", :crown)
@@ -118,6 +125,41 @@ test "a promise expires at its hour and not before, and whoever has the hat then
   _ = pass_hours(edit town, 7)
   expect town.promises.open.has(banquet)
   expect pass_hours(edit town, 1)
-    .has("cat (the Baker) failed to bring bob (the King) a banquet by 4 pm.")
+    .has("cat (the Baker) failed to bring bob (the King) a banquet by 4 pm, and earned a grudge.")
   expect not town.promises.open.has(banquet)
+}
+
+test "a broken promise earns the hat a grudge, which a delivery mends" {
+  var town = town_with_banquet()
+  _ = pass_hours(edit town, 8)
+  expect town.grudges.between(:crown, :toque)?.cause == :broken_promise
+
+  for action in [Action.promise(:crown), :go(:bakery), :work, :go(:palace), :deliver] {
+    expect town.grudges.between(:crown, :toque) is not none
+    _ = play(edit town, "ann", action)
+  }
+
+  expect town.grudges.between(:crown, :toque) is none
+}
+
+test "an appointment needs the hat on a head, at the right place, at the right bell" {
+  var town = town_with(["ann"])
+  town.dress("ann", :straw)
+  _ = play(edit town, "ann", :go(:tower))
+  expect pass_hours(edit town, 3)
+    .any(line => line.starts_with("ann (the Farmer) had one hour left"))
+
+  action = each(Action.say("I'm early"), Action.go(:meadow), Action.doff)
+  _ = play(edit town, "ann", action)
+  _ = pass_hours(edit town, 1)
+  expect town.promises.kept.any(it => it.debtor == :straw) == (action is :say(_))
+  expect (town.grudges.between(:cone, :straw) is none) == (action is :say(_))
+}
+
+test "each dawn brings new jobs and appointments" {
+  var town = quiet_town([])
+  _ = pass_hours(edit town, 11)
+  expect town.promises.open.is_empty()
+  _ = pass_hours(edit town, 1)
+  expect town.promises.open == agenda.for_day(12)
 }

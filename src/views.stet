@@ -1,6 +1,7 @@
 // What a player can ask to see.
 import ./calendar
 import ./crowd { Head }
+import ./grudges { Grudge }
 import ./hats { Hat }
 import ./names { Name }
 import ./narration { Voice }
@@ -81,6 +82,13 @@ fn dossier(town: Town, hat: Hat) -> Text {
     lines.push("Expects: {promise.debtor.trade().goods} from the {promise.debtor.role} by {due}.")
   }
 
+  for Grudge { holder, target, cause, .. } in town.grudges.all {
+    if holder == hat { lines.push("Resents: the {target.role}, for {cause.title}.") }
+    if target == hat {
+      lines.push("Resented by: the {holder.role}, for {cause.title}.")
+    }
+  }
+
   lines.join("\n")
 }
 
@@ -89,5 +97,6 @@ fn next_step(town: Town, promise: Promise) -> Text {
     :goods if town.promises.ready.has(promise) =>
       "go {town.crowd.place_of_hat(promise.creditor).name}, deliver"
     :goods => "go {promise.debtor.home.name}, work"
+    :appointment(place) => "go {place.name}, and wait for that bell"
   }
 }
