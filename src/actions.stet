@@ -4,6 +4,7 @@ part of town
 pub type Action =
   | go(Place)
   | say(Text)
+  | greet(Hat)
   | wear(Hat)
   | doff
   | chase(Hat)
@@ -19,6 +20,7 @@ pub fn Town.act(edit self, edit turn: Turn, head: Head, action: Action) fails Re
       @walk(edit turn, head, place)
     }
     :say(words) => @report(edit turn, :said(words), @figure(head))
+    :greet(hat) => @greet(edit turn, head, hat)
     :wear(hat) => @wear(edit turn, head, hat)
     :chase(hat) => @chase(edit turn, head, hat)
     :promise(creditor) => @promise(edit turn, head, creditor)
@@ -45,6 +47,15 @@ fn Town.walk(edit self, edit turn: Turn, head: Head, place: Place) {
   @report(edit turn, :set_off(place), @figure(head))
   @crowd.move(head, place)
   @report(edit turn, :arrived, @figure(head))
+}
+
+fn Town.greet(self, edit turn: Turn, head: Head, hat: Hat) {
+  @check_near(head, hat)
+  @report(edit turn, :greeted, @figure(head), @figure_in(hat))
+  if @crowd.wearer(hat) is some(:citizen(_)) {
+    remark = citizens.answer_greeting(@scene(), hat, @crowd.hat_on(head))
+    @report(edit turn, :remarked(remark), @figure_in(hat), @figure(head))
+  }
 }
 
 fn Town.wear(edit self, edit turn: Turn, head: Head, hat: Hat) {

@@ -1,15 +1,23 @@
 // How citizens make up their minds. All that they know is a Scene, which has hats in it but no
 // heads, so they can't treat two wearers of a hat differently.
 import ./calendar { Time }
+import ./grudges { Grudges }
 import ./hats { Hat }
 import ./places { Place }
+import ./promises { Promise, Promises }
+import ./remarks { Remark }
+
+// Citizens put off their work, which gives players time to take it on.
+const hours_left_when_work_starts = 4
+const hours_between_demands = 4
+const hours_between_reproaches = 6
 
 pub type Posture = worn | lying | tumbling
 
 pub data Sighting { place: Place, posture: Posture }
 
 // There's a sighting for each hat, in the order of Hat.all.
-pub data Scene { now: Time, sightings: List<Sighting> }
+pub data Scene { now: Time, sightings: List<Sighting>, promises: Promises, grudges: Grudges }
 
 fn Scene.sighting(self, hat: Hat) -> Sighting { @sightings[Int(hat)] }
 
@@ -32,8 +40,70 @@ pub fn stop_on_round(hat: Hat, time: Time) -> Place {
   stops[calendar.hours_since_dawn(time) * stops.size / calendar.hours_per_day]
 }
 
-// Where the citizen who is under this hat goes as the hour ends.
-pub fn errand(scene: Scene, hat: Hat) -> Place { stop_on_round(hat, scene.now + 1) }
+pub type Business = stroll | work | deliver | accost(Hat, Remark)
+
+pub data Errand { place: Place, business: Business }
+
+// What the citizen who is under this hat does as the hour ends.
+pub fn errand(scene: Scene, hat: Hat) -> Errand {
+  scene.promise_to_keep(hat)
+    else scene.grudge_to_pursue(hat)
+    else scene.debt_to_pursue(hat)
+    else Errand { place: stop_on_round(hat, scene.now + 1), business: :stroll }
+}
+
+fn Scene.promise_to_keep(self, hat: Hat) -> Errand? {
+  by_urgency = @promises.owed_by(hat).sorted_by(it => it.due)
+  by_urgency.filter_map(promise => @step_toward(promise)).first()
+}
+
+// Returns none if the promise can wait.
+fn Scene.step_toward(self, promise: Promise) -> Errand? {
+  hours_left = promise.due - @now
+  match promise.duty {
+    :appointment(place) => if hours_left == 1 { Errand { place, business: :stroll } } else { none }
+    :goods if @promises.ready.has(promise) => Errand {
+      place: @sighting(promise.creditor).place,
+      business: :deliver,
+    }
+    :goods if hours_left <= hours_left_when_work_starts => Errand {
+      place: promise.debtor.home,
+      business: :work,
+    }
+    :goods => none
+  }
+}
+
+// The hats take turns, so that the whole town isn't complaining in the same hour.
+fn Scene.is_turn_of(self, hat: Hat, period: Int) -> Bool { (@now + Int(hat)) % period == 0 }
+
+fn Scene.debt_to_pursue(self, hat: Hat) -> Errand? {
+  if not @is_turn_of(hat, hours_between_demands) { return none }
+  promise = try @promises.owed_to(hat).filter(it => it.duty is :goods).min_by(it => it.due)
+  @accost(promise.debtor, :demand(promise))
+}
+
+fn Scene.grudge_to_pursue(self, hat: Hat) -> Errand? {
+  if not @is_turn_of(hat, hours_between_reproaches) { return none }
+  grudge = try @grudges.all.last_where(it => it.holder == hat)
+  @accost(grudge.target, :reproach(grudge))
+}
+
+fn Scene.accost(self, hat: Hat, remark: Remark) -> Errand {
+  Errand { place: @sighting(hat).place, business: :accost(hat, remark) }
+}
+
+// What the citizen under `hat` says when greeted. `caller` is none for someone bareheaded.
+pub fn answer_greeting(scene: Scene, hat: Hat, caller: Hat?) -> Remark {
+  listener = caller else return :ignore
+  if scene.grudges.between(hat, listener) is some(grudge) { return :reproach(grudge) }
+  for promise in scene.promises.open.filter(it => it.duty is :goods) {
+    if promise.debtor == listener and promise.creditor == hat { return :demand(promise) }
+    if promise.debtor == hat and promise.creditor == listener { return :excuse(promise) }
+  }
+
+  :pleasantry(hat, listener)
+}
 
 // A bareheaded citizen goes for the grandest hat that's free, and only runs if they have to.
 pub fn hat_to_fetch(scene: Scene) -> Hat? {

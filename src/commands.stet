@@ -14,6 +14,7 @@ table Verb | argument: Str | summary: Str {
   town     | ""            | "see where every hat is"
   go       | "PLACE"       | "walk to another place"
   say      | "WORDS"       | "talk to the players who are here"
+  greet    | "HAT"         | "hear what a citizen has to say to your hat"
   wear     | "HAT"         | "put on a hat that's lying here"
   doff     | ""            | "take your hat off, and leave it here"
   chase    | "HAT"         | "run after a windblown hat, wherever it is"
@@ -45,6 +46,7 @@ pub fn parse(line: Str) -> Command fails Puzzled {
     :town => :view(:town)
     :go => :act(:go(parse_place(argument)))
     :say => :act(:say(argument))
+    :greet => :act(:greet(parse_hat(argument)))
     :wear => :act(:wear(parse_hat(argument)))
     :doff => :act(:doff)
     :chase => :act(:chase(parse_hat(argument)))

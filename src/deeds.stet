@@ -2,6 +2,7 @@
 import ./hats { Hat }
 import ./places { Place }
 import ./promises { Promise }
+import ./remarks { Remark }
 
 pub type Deed =
   | came_to_town
@@ -9,6 +10,8 @@ pub type Deed =
   | set_off(Place)
   | arrived
   | said(Text)
+  | greeted
+  | remarked(Remark)
   | put_on(Hat)
   | took_off(Hat)
   | blew_away(hat: Hat, toward: Place)

@@ -6,7 +6,7 @@ import ./hats { Hat }
 const hours_to_fade = 2 * calendar.hours_per_day
 
 pub table Cause  | title: Str {
-  broken_promise | "a broken promise"
+  broken_promise | "that broken promise"
 }
 
 pub data Grudge { holder: Hat, target: Hat, cause: Cause, fades: Time }

@@ -25,7 +25,12 @@ pub fn Town.pass_hour(edit self, edit turn: Turn, weather: Weather) {
 
 // The town as citizens see it.
 pub fn Town.scene(self) -> Scene {
-  Scene { now: @now, sightings: Hat.all.map(hat => @sighting(hat)) }
+  Scene {
+    now: @now,
+    sightings: Hat.all.map(hat => @sighting(hat)),
+    promises: @promises,
+    grudges: @grudges,
+  }
 }
 
 fn Town.sighting(self, hat: Hat) -> Sighting {
@@ -39,7 +44,18 @@ fn Town.sighting(self, hat: Hat) -> Sighting {
 }
 
 fn Town.run_errand(edit self, edit turn: Turn, head: Head, hat: Hat) {
-  @walk(edit turn, head, citizens.errand(@scene(), hat))
+  errand = citizens.errand(@scene(), hat)
+  @walk(edit turn, head, errand.place)
+  {
+    match errand.business {
+      :stroll => {}
+      :work => @work(edit turn, head)
+      :deliver => @deliver(edit turn, head)
+      :accost(other, remark) => @report_between(edit turn, :remarked(remark), hat, other)
+    }
+  } catch _ {
+    panic("a citizen only sets out to do what's allowed")
+  }
 }
 
 fn Town.fetch_hat(edit self, edit turn: Turn, head: Head) {

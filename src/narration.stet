@@ -47,6 +47,8 @@ pub fn Voice.tell(self, event: Event) -> Text {
     :set_off(place) => "{doer} set off for {place.title}."
     :arrived => "{doer} came by."
     :said(words) => "{doer} said: {words}"
+    :greeted => "{doer} bowed to {other}."
+    :remarked(remark) => "{doer} told {other}: \"{remark.words(event.time)}\""
     :put_on(hat) => "{doer} put on {hat.title}, and became the {hat.role}."
     :took_off(hat) => "{doer} left {hat.title} at {event.place.title}."
     :blew_away(hat, toward) => {

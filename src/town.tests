@@ -18,7 +18,7 @@ fn Town.dress(edit self, name: Name, hat: Hat) {
 // ## Rounds
 
 test "citizens follow the rounds of their hats" {
-  var town = Town()
+  var town = quiet_town([])
   expect not pass_hours(edit town, 2).has("Agnes (the King) set off for the Market.")
   expect pass_hours(edit town, 1).has("Agnes (the King) set off for the Market.")
 }
@@ -162,4 +162,41 @@ test "each dawn brings new jobs and appointments" {
   expect town.promises.open.is_empty()
   _ = pass_hours(edit town, 1)
   expect town.promises.open == agenda.for_day(12)
+}
+
+// ## Citizens
+
+test "left alone, citizens keep all the promises of the hats that they wear" {
+  var town = Town()
+  lines = pass_hours(edit town, 11)
+  expect lines.has("Fenella (the Baker) brought Hester (the Gossip) a banquet, as promised.")
+  expect town.promises.open.is_empty()
+  expect town.grudges.all.all(it => it.target is :cap | :straw)
+}
+
+test "a citizen tracks down whoever has the hat that owes them" {
+  var town = quiet_town(["ann", "bob"])
+  town.dress("ann", :straw)
+  go_to(edit town, "ann", :crown)
+  _ = play(edit town, "ann", :promise(:crown))
+  town.dress("bob", :straw)
+  _ = play(edit town, "bob", :go(:tower))
+
+  demand = "You promised me a prize turnip by 4 pm, neighbor. I remember it well."
+  expect pass_hours(edit town, 1).has("Agnes (the King) told bob (the Farmer): \"{demand}\"")
+  expect town.crowd.place_of_hat(:crown) == :tower
+
+  reproach = "I'd know you anywhere, neighbor, and I haven't forgotten that broken promise."
+  expect pass_hours(edit town, 12).has("Agnes (the King) told bob (the Farmer): \"{reproach}\"")
+}
+
+test "a citizen answers the hat that greets them" {
+  var town = quiet_town(["ann"])
+  expect play(edit town, "ann", :greet(:bonnet))[1].contains("sworn that somebody spoke")
+
+  town.dress("ann", :crown)
+  go_to(edit town, "ann", :bonnet)
+  expect play(edit town, "ann", :greet(:bonnet))[1].contains("Good day, Your Majesty.")
+  _ = play(edit town, "ann", :promise(:bonnet))
+  expect play(edit town, "ann", :greet(:bonnet))[1].contains("You promised me a knighthood")
 }
