@@ -8,6 +8,7 @@ pub type Action =
   | wear(Hat)
   | doff
   | chase(Hat)
+  | swap(Hat)
   | promise(Hat)
   | work
   | deliver
@@ -23,6 +24,7 @@ pub fn Town.act(edit self, edit turn: Turn, head: Head, action: Action) fails Re
     :greet(hat) => @greet(edit turn, head, hat)
     :wear(hat) => @wear(edit turn, head, hat)
     :chase(hat) => @chase(edit turn, head, hat)
+    :swap(hat) => @swap(edit turn, head, hat)
     :promise(creditor) => @promise(edit turn, head, creditor)
     :work => @work(edit turn, head)
     :deliver => @deliver(edit turn, head)
@@ -72,10 +74,12 @@ fn Town.put_on(edit self, edit turn: Turn, head: Head, hat: Hat, deed: Deed) {
   @take_off(edit turn, head)
   @report(edit turn, deed, :bareheaded(head), @figure_in(hat))
   @crowd.put_on(head, hat)
+  @marks.add(hat, :warm, @now)
 }
 
 fn Town.take_off(edit self, edit turn: Turn, head: Head) {
   hat = @crowd.hat_on(head) else return
   @crowd.take_off(head)
+  @marks.add(hat, :warm, @now)
   @report(edit turn, :took_off(hat), :bareheaded(head))
 }

@@ -3,6 +3,7 @@
 import ./calendar { Time }
 import ./grudges { Grudges }
 import ./hats { Hat }
+import ./marks { Marks }
 import ./places { Place }
 import ./promises { Promise, Promises }
 import ./remarks { Remark }
@@ -11,13 +12,20 @@ import ./remarks { Remark }
 const hours_left_when_work_starts = 4
 const hours_between_demands = 4
 const hours_between_reproaches = 6
+const orders_too_many = 2
 
 pub type Posture = worn | lying | tumbling
 
 pub data Sighting { place: Place, posture: Posture }
 
 // There's a sighting for each hat, in the order of Hat.all.
-pub data Scene { now: Time, sightings: List<Sighting>, promises: Promises, grudges: Grudges }
+pub data Scene {
+  now: Time,
+  sightings: List<Sighting>,
+  promises: Promises,
+  grudges: Grudges,
+  marks: Marks,
+}
 
 fn Scene.sighting(self, hat: Hat) -> Sighting { @sightings[Int(hat)] }
 
@@ -105,8 +113,18 @@ pub fn answer_greeting(scene: Scene, hat: Hat, caller: Hat?) -> Remark {
   :pleasantry(hat, listener)
 }
 
+// Returns none if the citizen under `hat` will swap it for `offered`. They'll step down by one
+// rank, or by any number to be rid of an overworked hat.
+pub fn objection_to_swap(scene: Scene, hat: Hat, offered: Hat) -> Remark? {
+  if scene.grudges.between(hat, offered) is some(grudge) { return :reproach(grudge) }
+  is_overworked = scene.promises.owed_by(hat).count(it => it.duty is :goods) >= orders_too_many
+  if offered.rank() < hat.rank() - 1 and not is_overworked { return :too_lowly(offered) }
+  if scene.marks.has(offered, :warm) { :too_warm } else { none }
+}
+
 // A bareheaded citizen goes for the grandest hat that's free, and only runs if they have to.
 pub fn hat_to_fetch(scene: Scene) -> Hat? {
-  Hat.all.first_where(hat => scene.sighting(hat).posture is :lying)
-    else Hat.all.first_where(hat => scene.sighting(hat).posture is :tumbling)
+  cool = Hat.all.filter(hat => not scene.marks.has(hat, :warm))
+  cool.first_where(hat => scene.sighting(hat).posture is :lying)
+    else cool.first_where(hat => scene.sighting(hat).posture is :tumbling)
 }

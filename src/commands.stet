@@ -18,6 +18,7 @@ table Verb | argument: Str | summary: Str {
   wear     | "HAT"         | "put on a hat that's lying here"
   doff     | ""            | "take your hat off, and leave it here"
   chase    | "HAT"         | "run after a windblown hat, wherever it is"
+  swap     | "HAT"         | "offer your hat for one that's here, or accept an offer"
   promise  | "HAT"         | "promise your hat's wares to a hat that's here"
   work     | ""            | "make what your hat owes, at its workplace"
   deliver  | ""            | "hand what you've made to the hats that are here"
@@ -50,6 +51,7 @@ pub fn parse(line: Str) -> Command fails Puzzled {
     :wear => :act(:wear(parse_hat(argument)))
     :doff => :act(:doff)
     :chase => :act(:chase(parse_hat(argument)))
+    :swap => :act(:swap(parse_hat(argument)))
     :promise => :act(:promise(parse_hat(argument)))
     :work => :act(:work)
     :deliver => :act(:deliver)

@@ -14,6 +14,8 @@ pub type Deed =
   | remarked(Remark)
   | put_on(Hat)
   | took_off(Hat)
+  | offered_swap(Hat)
+  | swapped(gave: Hat, got: Hat)
   | blew_away(hat: Hat, toward: Place)
   | tumbled_in(Hat)
   | came_to_rest(Hat)

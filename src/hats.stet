@@ -15,6 +15,13 @@ pub table Hat | title: Str         | role: Str   | home: Place {
   straw       | "the straw hat"    | "Farmer"    | :meadow
 }
 
+pub table Hat.rank(self) -> Int {
+  :crown                     => 4
+  :wig or :mitre or :cone    => 3
+  :helmet or :toque or :hood => 2
+  :bonnet or :cap or :straw  => 1
+}
+
 // What a hat can promise. `labor` is how it's made, at the hat's home.
 pub data Trade { word: Str, goods: Str, labor: Str }
 

@@ -17,6 +17,8 @@ pub fn Town.pass_hour(edit self, edit turn: Turn, weather: Weather) {
 
   @now += 1
   @grudges.fade(@now)
+  @marks.wear_off(@now)
+  @offers.retain((_, offer) => @now < offer.lapses)
   @settle_promises(edit turn)
   @blow_wind(edit turn, weather)
   if calendar.is_dawn(@now) { @hand_out_agenda(edit turn) }
@@ -30,6 +32,7 @@ pub fn Town.scene(self) -> Scene {
     sightings: Hat.all.map(hat => @sighting(hat)),
     promises: @promises,
     grudges: @grudges,
+    marks: @marks,
   }
 }
 

@@ -51,6 +51,9 @@ pub fn Voice.tell(self, event: Event) -> Text {
     :remarked(remark) => "{doer} told {other}: \"{remark.words(event.time)}\""
     :put_on(hat) => "{doer} put on {hat.title}, and became the {hat.role}."
     :took_off(hat) => "{doer} left {hat.title} at {event.place.title}."
+    :offered_swap(offered) =>
+      "{doer} offered to swap hats with {other}, who could `swap {offered.name}`."
+    :swapped(_, _) => "{doer} swapped hats with {other}."
     :blew_away(hat, toward) => {
       from = if event.doer.head() is some(head) { @call_head(head) } else { "the ground" }
       "A gust took {hat.title} off {from}, and bowled it to {toward.title}!"

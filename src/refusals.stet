@@ -8,6 +8,7 @@ pub type Refusal =
   | elsewhere(Hat, Place)
   | own_hat
   | is_worn(Hat)
+  | is_not_worn(Hat)
   | is_tumbling(Hat)
   | already_promised(debtor: Hat, creditor: Hat)
   | nothing_to_make
@@ -20,7 +21,8 @@ pub fn Refusal.message(self) -> Text {
     :bareheaded => "You have no hat, so you're nobody."
     :elsewhere(hat, place) => "You'll find {hat.title} at {place.title}."
     :own_hat => "That's the hat on your own head."
-    :is_worn(hat) => "Somebody is under {hat.title}."
+    :is_worn(hat) => "Somebody is under {hat.title}. You could ask to `swap`."
+    :is_not_worn(hat) => "Nobody is under {hat.title}. (chase {hat.name})"
     :is_tumbling(hat) => "It won't hold still. (chase {hat.name})"
     :already_promised(debtor, creditor) =>
       "The {debtor.role} has already promised that to the {creditor.role}."

@@ -10,6 +10,8 @@ pub type Remark =
   | demand(Promise)
   | excuse(Promise)
   | reproach(Grudge)
+  | too_warm
+  | too_lowly(Hat)
 
 table address(hat: Hat) -> Str {
   :crown  => "Your Majesty"
@@ -51,6 +53,8 @@ pub fn Remark.words(self, now: Time) -> Text {
       goods = promise.debtor.trade().goods
       "You'll have {goods} by {due}, {address(promise.creditor)}. Don't rush me."
     }
+    :too_warm => "Swap? That one's still warm! Ask me after the bell."
+    :too_lowly(offered) => "Swap with a mere {offered.role}? Come back in something grander."
     :reproach(grudge) => "I'd know you anywhere, {address(grudge.target)}, and I haven't forgotten {grudge.cause.title}."
   }
 }

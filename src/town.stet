@@ -1,5 +1,5 @@
 // The kingdom as one value, and the rules by which it changes. Nothing here waits or does I/O.
-part actions, duties, hours, wind
+part actions, bargains, duties, hours, wind
 
 import server/store
 import ./agenda
@@ -10,6 +10,7 @@ import ./deeds { Deed }
 import ./events { Event, Figure, Turn }
 import ./grudges { Grudges }
 import ./hats { Hat }
+import ./marks { Marks }
 import ./names { Name }
 import ./places { Place }
 import ./promises { Promise, Promises }
@@ -20,6 +21,8 @@ pub type Town {
   pub readonly crowd: Crowd = Crowd(),
   pub readonly promises: Promises = Promises(),
   pub readonly grudges: Grudges = Grudges(),
+  pub readonly marks: Marks = Marks(),
+  offers: Map<Head, Offer> = Map(),
 }
 
 pub Town is store.Row
@@ -55,6 +58,7 @@ pub fn Town.dismiss(edit self, edit turn: Turn, name: Name) {
   @take_off(edit turn, head)
   @report(edit turn, :left_town, @figure(head))
   @crowd.leave(head)
+  @offers.swap_remove(head)
 }
 
 pub fn Town.figure(self, head: Head) -> Figure {

@@ -200,3 +200,68 @@ test "a citizen answers the hat that greets them" {
   _ = play(edit town, "ann", :promise(:bonnet))
   expect play(edit town, "ann", :greet(:bonnet))[1].contains("You promised me a knighthood")
 }
+
+// ## Swapping
+
+test "a citizen swaps for a hat that's at most one rank down" {
+  var town = quiet_town(["ann"])
+  town.dress("ann", :cap)
+  go_to(edit town, "ann", :wig)
+  expect play(edit town, "ann", :swap(:wig))[0].contains("Swap with a mere Jester?")
+
+  go_to(edit town, "ann", :toque)
+  expect play(edit town, "ann", :swap(:toque))
+    == ["ann (the Jester) swapped hats with Fenella (the Baker)."]
+  expect town.crowd.hat_on(ann) == :toque and town.crowd.wearer(:cap) == :citizen(:fenella)
+}
+
+test "a hat has to cool before a citizen will take it" {
+  var town = quiet_town(["ann"])
+  for action in [Action.chase(:cap), :go(:market)] { _ = play(edit town, "ann", action) }
+  expect play(edit town, "ann", :swap(:bonnet))[0].contains("still warm")
+  _ = pass_hours(edit town, 1)
+  _ = play(edit town, "ann", :swap(:bonnet))
+  expect town.crowd.hat_on(ann) == :bonnet
+}
+
+test "an overworked King takes any hat, except one that he resents" {
+  var town = quiet_town(["ann"])
+  for creditor in [Hat.wig, :cone] { _ = town.promises.make(town.goods_promise(:crown, creditor)) }
+  town.grudges.take_offense(:crown, :straw, :broken_promise, 0)
+  hat = each(Hat.cap, Hat.straw)
+  town.dress("ann", hat)
+  go_to(edit town, "ann", :crown)
+  _ = play(edit town, "ann", :swap(:crown))
+  expect (town.crowd.hat_on(ann) == :crown) == (hat == :cap)
+}
+
+// Ann, as the Jester, has offered to swap with Bob, as the King.
+fn town_with_offer() -> Town {
+  var town = quiet_town(["ann", "bob"])
+  town.dress("ann", :cap)
+  town.dress("bob", :crown)
+  go_to(edit town, "ann", :crown)
+  _ = play(edit town, "ann", :swap(:crown))
+  town
+}
+
+test "players swap only when both have asked" {
+  var town = town_with_offer()
+  _ = play(edit town, "ann", :swap(:crown))
+  expect town.crowd.hat_on(ann) == :cap
+  _ = play(edit town, "bob", :swap(:cap))
+  expect town.crowd.hat_on(ann) == :crown
+
+  // The offer is used up, so swapping back takes both of them too.
+  _ = play(edit town, "ann", :swap(:cap))
+  expect town.crowd.hat_on(ann) == :crown
+}
+
+test "an offer is no good for another hat, or two hours later" {
+  var town = town_with_offer()
+  if each(true, false) { town.dress("ann", :wig) } else { _ = pass_hours(edit town, 2) }
+  hat = town.crowd.hat_on(ann) else panic("there was no wind")
+  go_to(edit town, "bob", hat)
+  _ = play(edit town, "bob", :swap(hat))
+  expect town.crowd.hat_on(ann) == hat
+}

@@ -3,6 +3,7 @@ import ./calendar
 import ./crowd { Head }
 import ./grudges { Grudge }
 import ./hats { Hat }
+import ./marks { Mark }
 import ./names { Name }
 import ./narration { Voice }
 import ./places { Place }
@@ -69,7 +70,7 @@ fn survey(town: Town, name: Name) -> Text {
 
 // All that comes with a hat.
 fn dossier(town: Town, hat: Hat) -> Text {
-  var lines: List<Text> = ["== The {hat.role} ({hat.name}) =="]
+  var lines: List<Text> = ["== The {hat.role} ({hat.name}, rank {hat.rank()}) =="]
   lines.push("Trade: can promise {hat.trade().goods}, and works at {hat.home.title}.")
 
   for promise in town.promises.owed_by(hat).sorted_by(it => it.due) {
@@ -80,6 +81,11 @@ fn dossier(town: Town, hat: Hat) -> Text {
   for promise in town.promises.owed_to(hat).filter(it => it.duty is :goods) {
     due = calendar.upcoming(promise.due, town.now)
     lines.push("Expects: {promise.debtor.trade().goods} from the {promise.debtor.role} by {due}.")
+  }
+
+  for mark in Mark.all {
+    end = town.marks.end_of(hat, mark) else continue
+    lines.push("Until {calendar.upcoming(end, town.now)}: {mark.description}.")
   }
 
   for Grudge { holder, target, cause, .. } in town.grudges.all {

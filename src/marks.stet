@@ -1,0 +1,24 @@
+// The passing states of a hat, each of which wears off at a bell.
+import server/store
+import ./calendar { Time }
+import ./hats { Hat }
+
+pub table Mark | hours: Int | description: Str {
+  warm         | 1          | "still warm from its last head, so no citizen will take it"
+}
+
+pub type Marks { ends: Map<(Hat, Mark), Time> = Map() }
+
+pub Marks is store.Row
+
+pub fn Marks.new() -> Marks { Marks {} }
+
+pub fn Marks.has(self, hat: Hat, mark: Mark) -> Bool { @ends.has((hat, mark)) }
+
+pub fn Marks.end_of(self, hat: Hat, mark: Mark) -> Time? { @ends.get((hat, mark)) }
+
+pub fn Marks.add(edit self, hat: Hat, mark: Mark, now: Time) {
+  @ends[(hat, mark)] = now + mark.hours
+}
+
+pub fn Marks.wear_off(edit self, now: Time) { @ends.retain((_, end) => now < end) }
