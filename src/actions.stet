@@ -9,6 +9,8 @@ pub type Action =
   | doff
   | chase(Hat)
   | swap(Hat)
+  | borrow(Hat)
+  | lend(Name)
   | promise(Hat)
   | work
   | deliver
@@ -23,15 +25,14 @@ pub fn Town.act(edit self, edit turn: Turn, head: Head, action: Action) fails Re
     :say(words) => @report(edit turn, :said(words), @figure(head))
     :greet(hat) => @greet(edit turn, head, hat)
     :wear(hat) => @wear(edit turn, head, hat)
+    :doff => @doff(edit turn, head)
     :chase(hat) => @chase(edit turn, head, hat)
     :swap(hat) => @swap(edit turn, head, hat)
+    :borrow(hat) => @borrow(edit turn, head, hat)
+    :lend(name) => @lend(edit turn, head, name)
     :promise(creditor) => @promise(edit turn, head, creditor)
     :work => @work(edit turn, head)
     :deliver => @deliver(edit turn, head)
-    :doff => {
-      _ = @own_hat(head)
-      @take_off(edit turn, head)
-    }
   }
 }
 

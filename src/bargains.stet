@@ -2,11 +2,13 @@
 part of town
 
 const hours_to_answer = 2
+const hours_on_loan = 8
 
 // A player's standing request for the `wanted` hat, in return for the one that they had on.
-data Offer { offered: Hat, wanted: Hat, lapses: Time }
+// If they had none, it's a request to borrow.
+data Offer { offered: Hat?, wanted: Hat, lapses: Time }
 
-fn Town.has_offered(self, head: Head, offered: Hat, wanted: Hat) -> Bool {
+fn Town.has_offered(self, head: Head, offered: Hat?, wanted: Hat) -> Bool {
   @offers.get(head) is some(offer) and offer.offered == offered and offer.wanted == wanted
 }
 
@@ -38,4 +40,48 @@ fn Town.exchange(edit self, first: Hat, second: Hat) {
   @crowd.exchange(first, second)
   for hat in [first, second] { @marks.add(hat, :warm, @now) }
   @offers.retain((_, offer) => offer.offered != first and offer.offered != second)
+}
+
+fn Town.borrow(edit self, edit turn: Turn, head: Head, wanted: Hat) {
+  if @crowd.hat_on(head) is not none { fail Refusal.has_hat }
+  wearer = @wearer_nearby(head, wanted)
+  @check_lendable(wanted)
+  match wearer {
+    :citizen(_) => match citizens.objection_to_lending(wanted) {
+      some(remark) => @report(edit turn, :remarked(remark), @figure(wearer), @figure(head))
+      none => @hand_over(edit turn, head, wanted)
+    }
+    :player(_) => {
+      @offers[head] = Offer { offered: none, wanted, lapses: @now + hours_to_answer }
+      @report(edit turn, :asked_to_borrow, @figure(head), @figure(wearer))
+    }
+  }
+}
+
+fn Town.lend(edit self, edit turn: Turn, head: Head, name: Name) {
+  hat = @own_hat(head)
+  borrower = Head.player(name)
+  is_asking = @has_offered(borrower, none, hat)
+    and @crowd.hat_on(borrower) is none
+    and @crowd.place_of(borrower) == @crowd.place_of(head)
+  if not is_asking { fail Refusal.is_not_asking(name) }
+  @check_lendable(hat)
+  @hand_over(edit turn, borrower, hat)
+}
+
+// Neither borrower nor lender can be recognized without the hat. So it's the hat itself that
+// promises to be back on its peg, and the promise is made to the law.
+fn Town.loan_promise(self, hat: Hat) -> Promise {
+  creditor: Hat = if hat is :helmet { :wig } else { :helmet }
+  Promise { debtor: hat, creditor, duty: :loan, due: @now + hours_on_loan }
+}
+
+fn Town.check_lendable(self, hat: Hat) {
+  if @promises.would_repeat(@loan_promise(hat)) { fail Refusal.just_lent(hat) }
+}
+
+fn Town.hand_over(edit self, edit turn: Turn, borrower: Head, hat: Hat) {
+  _ = @promises.make(@loan_promise(hat))
+  @offers.swap_remove(borrower)
+  @put_on(edit turn, borrower, hat, :borrowed(hat))
 }

@@ -13,6 +13,7 @@ const hours_left_when_work_starts = 4
 const hours_between_demands = 4
 const hours_between_reproaches = 6
 const orders_too_many = 2
+const highest_rank_to_lend = 2
 
 pub type Posture = worn | lying | tumbling
 
@@ -48,7 +49,7 @@ pub fn stop_on_round(hat: Hat, time: Time) -> Place {
   stops[calendar.hours_since_dawn(time) * stops.size / calendar.hours_per_day]
 }
 
-pub type Business = stroll | work | deliver | accost(Hat, Remark)
+pub type Business = stroll | work | deliver | hang_up | accost(Hat, Remark)
 
 pub data Errand { place: Place, business: Business }
 
@@ -78,7 +79,8 @@ fn Scene.step_toward(self, promise: Promise) -> Errand? {
       place: promise.debtor.home,
       business: :work,
     }
-    :goods => none
+    :loan if hours_left <= 2 => Errand { place: promise.debtor.home, business: :hang_up }
+    :goods | :loan => none
   }
 }
 
@@ -120,6 +122,11 @@ pub fn objection_to_swap(scene: Scene, hat: Hat, offered: Hat) -> Remark? {
   is_overworked = scene.promises.owed_by(hat).count(it => it.duty is :goods) >= orders_too_many
   if offered.rank() < hat.rank() - 1 and not is_overworked { return :too_lowly(offered) }
   if scene.marks.has(offered, :warm) { :too_warm } else { none }
+}
+
+// Returns none if the citizen under `hat` will lend it. One bare head is as good as another.
+pub fn objection_to_lending(hat: Hat) -> Remark? {
+  if hat.rank() > highest_rank_to_lend { :too_grand(hat) } else { none }
 }
 
 // A bareheaded citizen goes for the grandest hat that's free, and only runs if they have to.

@@ -1,5 +1,6 @@
 // Turns a line that a player typed into a command.
 import ./hats { Hat }
+import ./names
 import ./places { Place }
 import ./town { Action }
 import ./views { View }
@@ -19,6 +20,8 @@ table Verb | argument: Str | summary: Str {
   doff     | ""            | "take your hat off, and leave it here"
   chase    | "HAT"         | "run after a windblown hat, wherever it is"
   swap     | "HAT"         | "offer your hat for one that's here, or accept an offer"
+  borrow   | "HAT"         | "ask for the loan of a hat, if you have none"
+  lend     | "NAME"        | "lend your hat to a player who has asked for it"
   promise  | "HAT"         | "promise your hat's wares to a hat that's here"
   work     | ""            | "make what your hat owes, at its workplace"
   deliver  | ""            | "hand what you've made to the hats that are here"
@@ -52,6 +55,9 @@ pub fn parse(line: Str) -> Command fails Puzzled {
     :doff => :act(:doff)
     :chase => :act(:chase(parse_hat(argument)))
     :swap => :act(:swap(parse_hat(argument)))
+    :borrow => :act(:borrow(parse_hat(argument)))
+    :lend =>
+      :act(:lend(names.parse(argument) else fail Puzzled { hint: "That's no player's name." }))
     :promise => :act(:promise(parse_hat(argument)))
     :work => :act(:work)
     :deliver => :act(:deliver)

@@ -16,6 +16,8 @@ pub type Deed =
   | took_off(Hat)
   | offered_swap(Hat)
   | swapped(gave: Hat, got: Hat)
+  | asked_to_borrow
+  | borrowed(Hat)
   | blew_away(hat: Hat, toward: Place)
   | tumbled_in(Hat)
   | came_to_rest(Hat)

@@ -51,14 +51,25 @@ fn Town.keep(edit self, edit turn: Turn, promise: Promise) {
   @report_between(edit turn, :kept(promise), promise.debtor, promise.creditor)
 }
 
-// Whether a promise is kept just by where its hat is as the bell rings.
+// Whether a promise is kept just by where its hat is at this moment.
 fn Town.is_honored(self, promise: Promise) -> Bool {
   hat = promise.debtor
   match promise.duty {
     :goods => false
+    :loan => @crowd.spot(hat) == :lying(hat.home)
     :appointment(place) =>
       promise.due == @now and @crowd.wearer(hat) is not none and @crowd.place_of_hat(hat) == place
   }
+}
+
+// Whoever hangs up a borrowed hat gets the credit for returning it.
+fn Town.doff(edit self, edit turn: Turn, head: Head) {
+  hat = @own_hat(head)
+  wearer = @figure(head)
+  @take_off(edit turn, head)
+  loan = @promises.owed_by(hat).first_where(it => it.duty is :loan and @is_honored(it)) else return
+  @promises.fulfill(loan)
+  @report(edit turn, :kept(loan), wearer)
 }
 
 fn Town.settle_promises(edit self, edit turn: Turn) {

@@ -54,6 +54,7 @@ fn Town.run_errand(edit self, edit turn: Turn, head: Head, hat: Hat) {
       :stroll => {}
       :work => @work(edit turn, head)
       :deliver => @deliver(edit turn, head)
+      :hang_up => @doff(edit turn, head)
       :accost(other, remark) => @report_between(edit turn, :remarked(remark), hat, other)
     }
   } catch _ {

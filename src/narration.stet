@@ -35,6 +35,7 @@ pub fn terms(promise: Promise, creditor: Str, now: Time) -> Text {
   match promise.duty {
     :goods => "bring {creditor} {promise.debtor.trade().goods} by {due}"
     :appointment(place) => "meet {creditor} at {place.title} at {due}"
+    :loan => "return the borrowed hat to {promise.debtor.home.title} by {due}"
   }
 }
 
@@ -54,6 +55,11 @@ pub fn Voice.tell(self, event: Event) -> Text {
     :offered_swap(offered) =>
       "{doer} offered to swap hats with {other}, who could `swap {offered.name}`."
     :swapped(_, _) => "{doer} swapped hats with {other}."
+    :asked_to_borrow => {
+      asker = event.doer.head() else panic("an empty hat asks for nothing")
+      "{doer} asked to borrow a hat from {other}, who could `lend {asker.title()}`."
+    }
+    :borrowed(hat) => "{doer} borrowed {hat.title} from {other}."
     :blew_away(hat, toward) => {
       from = if event.doer.head() is some(head) { @call_head(head) } else { "the ground" }
       "A gust took {hat.title} off {from}, and bowled it to {toward.title}!"
@@ -72,6 +78,7 @@ pub fn Voice.tell(self, event: Event) -> Text {
     :kept(promise) => match promise.duty {
       :goods => "{doer} brought {other} {promise.debtor.trade().goods}, as promised."
       :appointment(_) => "{doer} kept an appointment with {other}."
+      :loan => "{doer} got back to the right peg in time, and the loan was over."
     }
     :broke(promise) => "{doer} failed to {terms(promise, other, event.time)}, and earned a grudge."
     :woke_owing(promise) => "{doer} woke up bound to {terms(promise, other, event.time)}."

@@ -5,8 +5,9 @@ import ./hats { Hat }
 import ./places { Place }
 
 // `goods` are the debtor's wares, which have to be made and then delivered. An appointment
-// is kept if the hat is being worn at that place when it falls due.
-pub type Duty = goods | appointment(Place)
+// is kept if the hat is being worn at that place when it falls due. A loan is kept by leaving
+// the hat at its home.
+pub type Duty = goods | appointment(Place) | loan
 
 // A hat's promises are told apart by their terms, which never change.
 pub data Promise { debtor: Hat, creditor: Hat, duty: Duty, due: Time }

@@ -1,5 +1,6 @@
 // Why something can't be done.
 import ./hats { Hat }
+import ./names { Name }
 import ./places { Place }
 
 pub type Refusal =
@@ -11,6 +12,9 @@ pub type Refusal =
   | is_not_worn(Hat)
   | is_tumbling(Hat)
   | already_promised(debtor: Hat, creditor: Hat)
+  | has_hat
+  | just_lent(Hat)
+  | is_not_asking(Name)
   | nothing_to_make
   | away_from_work(Hat)
   | nothing_to_deliver
@@ -21,11 +25,14 @@ pub fn Refusal.message(self) -> Text {
     :bareheaded => "You have no hat, so you're nobody."
     :elsewhere(hat, place) => "You'll find {hat.title} at {place.title}."
     :own_hat => "That's the hat on your own head."
-    :is_worn(hat) => "Somebody is under {hat.title}. You could ask to `swap`."
+    :is_worn(hat) => "Somebody is under {hat.title}. You could ask to `swap` or `borrow`."
     :is_not_worn(hat) => "Nobody is under {hat.title}. (chase {hat.name})"
     :is_tumbling(hat) => "It won't hold still. (chase {hat.name})"
     :already_promised(debtor, creditor) =>
       "The {debtor.role} has already promised that to the {creditor.role}."
+    :has_hat => "Only the bareheaded can borrow. You could `doff`, or ask to `swap`."
+    :just_lent(hat) => "The {hat.role} is on loan already, or only just back."
+    :is_not_asking(name) => "Nobody here called {name} is asking to borrow your hat."
     :nothing_to_make => "Your hat owes nothing that has yet to be made."
     :away_from_work(hat) => "The {hat.role} works at {hat.home.title}."
     :nothing_to_deliver => "There's nothing under your hat to deliver."

@@ -11,6 +11,7 @@ pub type Remark =
   | excuse(Promise)
   | reproach(Grudge)
   | too_warm
+  | too_grand(Hat)
   | too_lowly(Hat)
 
 table address(hat: Hat) -> Str {
@@ -53,6 +54,7 @@ pub fn Remark.words(self, now: Time) -> Text {
       goods = promise.debtor.trade().goods
       "You'll have {goods} by {due}, {address(promise.creditor)}. Don't rush me."
     }
+    :too_grand(hat) => "Lend {hat.title} to a nobody? Try someone humbler."
     :too_warm => "Swap? That one's still warm! Ask me after the bell."
     :too_lowly(offered) => "Swap with a mere {offered.role}? Come back in something grander."
     :reproach(grudge) => "I'd know you anywhere, {address(grudge.target)}, and I haven't forgotten {grudge.cause.title}."

@@ -265,3 +265,51 @@ test "an offer is no good for another hat, or two hours later" {
   _ = play(edit town, "bob", :swap(hat))
   expect town.crowd.hat_on(ann) == hat
 }
+
+// ## Borrowing
+
+fn town_with_loan() -> Town {
+  var town = quiet_town(["ann"])
+  expect play(edit town, "ann", :borrow(:bonnet))
+    == ["ann borrowed the bonnet from Hester (the Gossip)."]
+  town
+}
+
+test "citizens lend only humble hats, and only to the bareheaded" {
+  var town = town_with_loan()
+  expect play(edit town, "ann", :borrow(:helmet)) fails :has_hat
+  for action in [Action.go(:palace), :doff] { _ = play(edit town, "ann", action) }
+  expect play(edit town, "ann", :borrow(:crown))[0].contains("Lend the crown to a nobody?")
+  expect town.crowd.hat_on(ann) is none
+}
+
+test "a loan ends when the hat is left at its home, and otherwise the Constable resents it" {
+  var town = town_with_loan()
+  is_returned = each(true, false)
+  if is_returned {
+    expect play(edit town, "ann", :doff)[1].ends_with("the loan was over.")
+  }
+
+  _ = pass_hours(edit town, 8)
+  expect (town.grudges.between(:helmet, :bonnet) is none) == is_returned
+}
+
+test "a citizen who ends up in a borrowed hat takes it back" {
+  var town = town_with_loan()
+  town.crowd.exchange(:bonnet, :crown)
+  expect pass_hours(edit town, 8).has("Agnes left the bonnet at the Market.")
+  expect town.grudges.all.is_empty() and town.promises.open.is_empty()
+}
+
+test "a player's hat is lent only when one has asked and the other agrees" {
+  var town = quiet_town(["ann", "bob", "cat"])
+  town.dress("bob", :crown)
+  _ = play(edit town, "bob", :go(:market))
+  expect play(edit town, "bob", :lend(each("ann", "bob", "nobody"))) fails :is_not_asking(_)
+
+  _ = play(edit town, "ann", :borrow(:crown))
+  expect town.crowd.hat_on(ann) is none
+  _ = play(edit town, "bob", :lend("ann"))
+  expect town.crowd.hat_on(ann) == :crown and town.crowd.hat_on(:player("bob")) is none
+  expect play(edit town, "cat", :borrow(:crown)) fails :just_lent(:crown)
+}

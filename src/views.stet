@@ -103,6 +103,7 @@ fn next_step(town: Town, promise: Promise) -> Text {
     :goods if town.promises.ready.has(promise) =>
       "go {town.crowd.place_of_hat(promise.creditor).name}, deliver"
     :goods => "go {promise.debtor.home.name}, work"
+    :loan => "go {promise.debtor.home.name}, doff"
     :appointment(place) => "go {place.name}, and wait for that bell"
   }
 }
