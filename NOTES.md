@@ -12,5 +12,5 @@ SPEC.md is a short brief, so these were decided without the owner.
 3. Citizens treat me just as they'd treat anyone else in this hat.
 4. The gazette tells what the hats did, and never who was underneath.
 5. Nobody else can read my diary or my goals, or play as me.
-6. Another player can't swap or borrow my hat unless I agree.
+6. Another player can't swap or borrow my hat unless I agree. The Thief's pinch and the Wizard's gust are the only ways to take it.
 7. What the server has told me happened is still so after a crash.

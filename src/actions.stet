@@ -14,6 +14,7 @@ pub type Action =
   | promise(Hat)
   | work
   | deliver
+  | wield(power: Power, target: Hat)
 
 // An action that's refused changes nothing.
 pub fn Town.act(edit self, edit turn: Turn, head: Head, action: Action) fails Refusal {
@@ -33,6 +34,7 @@ pub fn Town.act(edit self, edit turn: Turn, head: Head, action: Action) fails Re
     :promise(creditor) => @promise(edit turn, head, creditor)
     :work => @work(edit turn, head)
     :deliver => @deliver(edit turn, head)
+    :wield(power, target) => @wield(edit turn, head, power, target)
   }
 }
 

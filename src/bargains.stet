@@ -47,7 +47,7 @@ fn Town.borrow(edit self, edit turn: Turn, head: Head, wanted: Hat) {
   wearer = @wearer_nearby(head, wanted)
   @check_lendable(wanted)
   match wearer {
-    :citizen(_) => match citizens.objection_to_lending(wanted) {
+    :citizen(_) => match citizens.objection_to_lending(@scene(), wanted) {
       some(remark) => @report(edit turn, :remarked(remark), @figure(wearer), @figure(head))
       none => @hand_over(edit turn, head, wanted)
     }

@@ -5,6 +5,7 @@ import ./grudges { Grudges }
 import ./hats { Hat }
 import ./marks { Marks }
 import ./places { Place }
+import ./powers
 import ./promises { Promise, Promises }
 import ./remarks { Remark }
 
@@ -49,13 +50,17 @@ pub fn stop_on_round(hat: Hat, time: Time) -> Place {
   stops[calendar.hours_since_dawn(time) * stops.size / calendar.hours_per_day]
 }
 
-pub type Business = stroll | work | deliver | hang_up | accost(Hat, Remark)
+// A sudden urge for one hat to use its power on another.
+pub data Whim { schemer: Hat, victim: Hat }
+
+pub type Business = stroll | work | deliver | hang_up | wield(Hat) | accost(Hat, Remark)
 
 pub data Errand { place: Place, business: Business }
 
 // What the citizen who is under this hat does as the hour ends.
-pub fn errand(scene: Scene, hat: Hat) -> Errand {
+pub fn errand(scene: Scene, hat: Hat, whim: Whim?) -> Errand {
   scene.promise_to_keep(hat)
+    else scene.power_to_wield(hat, whim)
     else scene.grudge_to_pursue(hat)
     else scene.debt_to_pursue(hat)
     else Errand { place: stop_on_round(hat, scene.now + 1), business: :stroll }
@@ -86,6 +91,27 @@ fn Scene.step_toward(self, promise: Promise) -> Errand? {
 
 // The hats take turns, so that the whole town isn't complaining in the same hour.
 fn Scene.is_turn_of(self, hat: Hat, period: Int) -> Bool { (@now + Int(hat)) % period == 0 }
+
+// A hostile power is aimed at a resented hat if there is one.
+fn Scene.power_to_wield(self, hat: Hat, whim: Whim?) -> Errand? {
+  Whim { schemer, victim } = try whim
+  if schemer != hat or @marks.has(hat, :resting) { return none }
+  target = match powers.of(hat) {
+    :pardon => (try @grudges.all.first()).target
+    :treat => (try @grudges.all.first()).holder
+    :bless | :order => victim
+    :conjure | :summon | :pinch | :slander | :mock | :goose =>
+      @grudges.all.first_where(it => it.holder == hat)?.target else victim
+  }
+
+  place = if powers.of(hat).reaches_far {
+    stop_on_round(hat, @now + 1)
+  } else {
+    @sighting(target).place
+  }
+
+  Errand { place, business: :wield(target) }
+}
 
 fn Scene.debt_to_pursue(self, hat: Hat) -> Errand? {
   if not @is_turn_of(hat, hours_between_demands) { return none }
@@ -120,13 +146,14 @@ pub fn answer_greeting(scene: Scene, hat: Hat, caller: Hat?) -> Remark {
 pub fn objection_to_swap(scene: Scene, hat: Hat, offered: Hat) -> Remark? {
   if scene.grudges.between(hat, offered) is some(grudge) { return :reproach(grudge) }
   is_overworked = scene.promises.owed_by(hat).count(it => it.duty is :goods) >= orders_too_many
-  if offered.rank() < hat.rank() - 1 and not is_overworked { return :too_lowly(offered) }
+  is_beneath = scene.marks.rank_of(offered) < scene.marks.rank_of(hat) - 1
+  if is_beneath and not is_overworked { return :too_lowly(offered) }
   if scene.marks.has(offered, :warm) { :too_warm } else { none }
 }
 
 // Returns none if the citizen under `hat` will lend it. One bare head is as good as another.
-pub fn objection_to_lending(hat: Hat) -> Remark? {
-  if hat.rank() > highest_rank_to_lend { :too_grand(hat) } else { none }
+pub fn objection_to_lending(scene: Scene, hat: Hat) -> Remark? {
+  if scene.marks.rank_of(hat) > highest_rank_to_lend { :too_grand(hat) } else { none }
 }
 
 // A bareheaded citizen goes for the grandest hat that's free, and only runs if they have to.

@@ -2,6 +2,7 @@
 import ./hats { Hat }
 import ./names
 import ./places { Place }
+import ./powers { Power }
 import ./town { Action }
 import ./views { View }
 
@@ -35,13 +36,19 @@ fn Verb.needs_argument(self) -> Bool { not (@argument.is_empty() or @argument.st
 
 pub fn help() -> Text {
   lines = Verb.all.map(verb => "  {verb.usage().pad_end(14)}{verb.summary}")
-  "{lines.join("\n")}\nA HAT can be called by its name or its role, as in `crown` or `king`."
+  """
+    {lines.join("\n")}
+    Each hat also has a command of its own, which `hat` shows.
+    A HAT can be called by its name, role or wares: `toque`, `baker` or `banquet`.
+    """
 }
 
 pub fn parse(line: Str) -> Command fails Puzzled {
   (first, rest) = line.cut(' ')
-  verb = Verb.from_name(first.lower_ascii()) else fail Puzzled { hint: "Eh? Type `help`." }
-  argument = (rest else "").trim()
+  (word, argument) = (first.lower_ascii(), (rest else "").trim())
+  if Power.from_name(word) is some(power) { return :act(:wield(power, parse_hat(argument))) }
+
+  verb = Verb.from_name(word) else fail Puzzled { hint: "Eh? Type `help`." }
   if argument.is_empty() and verb.needs_argument() { fail Puzzled { hint: "Type: {verb.usage()}" } }
 
   match verb {
@@ -86,3 +93,4 @@ expect parse("Go to the Bakery") == :act(:go(:bakery))
 expect parse(each("wear straw", "wear the straw hat", "WEAR Farmer")) == :act(:wear(:straw))
 expect parse("say  Hats OFF") == :act(:say("Hats OFF"))
 expect parse(each("dance", "go", "go moon", "wear hat", "say")) fails Puzzled { .. }
+expect parse("order a banquet") == :act(:wield(:order, :toque))

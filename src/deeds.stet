@@ -1,6 +1,7 @@
 // What can happen in town. A deed may name hats and places, but never a head.
 import ./hats { Hat }
 import ./places { Place }
+import ./powers { Power }
 import ./promises { Promise }
 import ./remarks { Remark }
 
@@ -28,5 +29,6 @@ pub type Deed =
   | prepared(Promise)
   | kept(Promise)
   | broke(Promise)
-  | woke_owing(Promise)
+  | was_bound(Promise)
   | was_reminded(Promise)
+  | wielded(power: Power, target: Hat)

@@ -88,9 +88,12 @@ fn Town.remind_wearers(self, edit turn: Turn) {
 }
 
 fn Town.hand_out_agenda(edit self, edit turn: Turn) {
-  for promise in agenda.for_day(@now) {
-    if @promises.make(promise) {
-      @confide(edit turn, :woke_owing(promise), promise.debtor, promise.creditor)
-    }
+  for promise in agenda.for_day(@now) { @impose(edit turn, promise) }
+}
+
+// Binds a hat without asking its wearer, unless it's bound to the same thing already.
+fn Town.impose(edit self, edit turn: Turn, promise: Promise) {
+  if @promises.make(promise) {
+    @confide(edit turn, :was_bound(promise), promise.debtor, promise.creditor)
   }
 }

@@ -7,6 +7,11 @@ const hours_to_fade = 2 * calendar.hours_per_day
 
 pub table Cause  | title: Str {
   broken_promise | "that broken promise"
+  rumor          | "what the Gossip said"
+  gust           | "that conjured gust"
+  theft          | "that jostle in the street"
+  mockery        | "that song"
+  goose          | "the business with the goose"
 }
 
 pub data Grudge { holder: Hat, target: Hat, cause: Cause, fades: Time }

@@ -1,13 +1,24 @@
 // What happens by itself as the hours pass.
 part of town
 
-pub fn Town.pass_hour(edit self, edit turn: Turn, weather: Weather) {
+const gust_chance = 0.5
+
+// What chance has in store for an hour. `gust` is the hat that the wind takes.
+pub data Fortune { gust: Hat? = none, whim: Whim? = none }
+
+pub fn Fortune.draw(edit turn: Turn) -> Fortune {
+  gust: Hat? = if turn.rng.chance(gust_chance) { turn.pick(Hat.all) } else { none }
+  schemer = turn.pick(Hat.all)
+  Fortune { gust, whim: Whim { schemer, victim: turn.pick(Hat.all.filter(it => it != schemer)) } }
+}
+
+pub fn Town.pass_hour(edit self, edit turn: Turn, fortune: Fortune) {
   @promises.forget_kept()
 
   // Citizens take their turns in the order of the hats, so it doesn't matter who is under which.
   for hat in Hat.all {
     if @crowd.wearer(hat) is some(head) and head is :citizen(_) {
-      @run_errand(edit turn, head, hat)
+      @run_errand(edit turn, head, hat, citizens.errand(@scene(), hat, fortune.whim))
     }
   }
 
@@ -20,7 +31,7 @@ pub fn Town.pass_hour(edit self, edit turn: Turn, weather: Weather) {
   @marks.wear_off(@now)
   @offers.retain((_, offer) => @now < offer.lapses)
   @settle_promises(edit turn)
-  @blow_wind(edit turn, weather)
+  @blow_wind(edit turn, fortune.gust)
   if calendar.is_dawn(@now) { @hand_out_agenda(edit turn) }
   @remind_wearers(edit turn)
 }
@@ -46,8 +57,7 @@ fn Town.sighting(self, hat: Hat) -> Sighting {
   Sighting { place: @crowd.place_of_hat(hat), posture }
 }
 
-fn Town.run_errand(edit self, edit turn: Turn, head: Head, hat: Hat) {
-  errand = citizens.errand(@scene(), hat)
+fn Town.run_errand(edit self, edit turn: Turn, head: Head, hat: Hat, errand: Errand) {
   @walk(edit turn, head, errand.place)
   {
     match errand.business {
@@ -55,6 +65,8 @@ fn Town.run_errand(edit self, edit turn: Turn, head: Head, hat: Hat) {
       :work => @work(edit turn, head)
       :deliver => @deliver(edit turn, head)
       :hang_up => @doff(edit turn, head)
+      // A citizen doesn't know beforehand whether a power will work, and shrugs if it doesn't.
+      :wield(target) => @wield(edit turn, head, powers.of(hat), target) catch _ {}
       :accost(other, remark) => @report_between(edit turn, :remarked(remark), hat, other)
     }
   } catch _ {

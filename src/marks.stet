@@ -5,6 +5,9 @@ import ./hats { Hat }
 
 pub table Mark | hours: Int | description: Str {
   warm         | 1          | "still warm from its last head, so no citizen will take it"
+  resting      | 4          | "its power is resting"
+  blessed      | 3          | "blessed, and so safe from wind and thieves"
+  mocked       | 4          | "a laughingstock, and so only of rank 1"
 }
 
 pub type Marks { ends: Map<(Hat, Mark), Time> = Map() }
@@ -16,6 +19,11 @@ pub fn Marks.new() -> Marks { Marks {} }
 pub fn Marks.has(self, hat: Hat, mark: Mark) -> Bool { @ends.has((hat, mark)) }
 
 pub fn Marks.end_of(self, hat: Hat, mark: Mark) -> Time? { @ends.get((hat, mark)) }
+
+// The rank that citizens give the hat at present.
+pub fn Marks.rank_of(self, hat: Hat) -> Int {
+  if @has(hat, :mocked) { 1 } else { hat.rank() }
+}
 
 pub fn Marks.add(edit self, hat: Hat, mark: Mark, now: Time) {
   @ends[(hat, mark)] = now + mark.hours

@@ -3,7 +3,9 @@
 import ./calendar { Time }
 import ./crowd { Head }
 import ./events { Event, Figure }
+import ./hats { Hat }
 import ./names { Name }
+import ./powers { Power }
 import ./promises { Promise }
 
 pub type Voice = onlooker | second_person(Name)
@@ -81,7 +83,23 @@ pub fn Voice.tell(self, event: Event) -> Text {
       :loan => "{doer} got back to the right peg in time, and the loan was over."
     }
     :broke(promise) => "{doer} failed to {terms(promise, other, event.time)}, and earned a grudge."
-    :woke_owing(promise) => "{doer} woke up bound to {terms(promise, other, event.time)}."
+    :was_bound(promise) => "{doer} became bound to {terms(promise, other, event.time)}."
+    :wielded(power, target) => "{doer} {tell_power(power, target, other)}."
     :was_reminded(promise) => "{doer} had one hour left to {terms(promise, other, event.time)}."
+  }
+}
+
+fn tell_power(power: Power, target: Hat, other: Str) -> Text {
+  match power {
+    :order => "ordered {target.trade().goods} from {other}"
+    :pardon => "pardoned {other}"
+    :bless => "blessed {other}"
+    :conjure => "whistled up a wind against {other}"
+    :summon => "summoned {other} to the Court"
+    :treat => "sweetened {other} with a bun"
+    :pinch => "jostled {other}, and came away in {target.title}"
+    :slander => "spread a dreadful story about {other}"
+    :mock => "sang a rude song about {other}"
+    :goose => "set the goose on {other}"
   }
 }

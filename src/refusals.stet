@@ -2,6 +2,7 @@
 import ./hats { Hat }
 import ./names { Name }
 import ./places { Place }
+import ./powers { Power }
 
 pub type Refusal =
   | already_there(Place)
@@ -18,6 +19,12 @@ pub type Refusal =
   | nothing_to_make
   | away_from_work(Hat)
   | nothing_to_deliver
+  | lacks_power(Power)
+  | is_resting
+  | is_blessed(Hat)
+  | not_resented(Hat)
+  | not_resentful(Hat)
+  | nobody_listening
 
 pub fn Refusal.message(self) -> Text {
   match self {
@@ -36,5 +43,11 @@ pub fn Refusal.message(self) -> Text {
     :nothing_to_make => "Your hat owes nothing that has yet to be made."
     :away_from_work(hat) => "The {hat.role} works at {hat.home.title}."
     :nothing_to_deliver => "There's nothing under your hat to deliver."
+    :lacks_power(power) => "Only the {power.hat().role} can do that."
+    :is_resting => "Your hat's power is resting. Type `hat` to see until when."
+    :is_blessed(hat) => "The {hat.role} is blessed, and {hat.title} won't budge."
+    :not_resented(hat) => "Nobody holds anything against the {hat.role}."
+    :not_resentful(hat) => "The {hat.role} has no grudge to sweeten."
+    :nobody_listening => "There's no other hat here to tell."
   }
 }

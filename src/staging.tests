@@ -3,7 +3,7 @@ import ./events { Turn }
 import ./hats { Hat }
 import ./names { Name }
 import ./narration { Voice }
-import ./town { Action, Town }
+import ./town { Action, Fortune, Town }
 
 fn told(turn: Turn) -> List<Text> { turn.events.map(event => Voice.onlooker.tell(event)) }
 
@@ -20,10 +20,10 @@ pub fn play(edit town: Town, name: Name, action: Action, seed: Int = 0) -> List<
   told(turn)
 }
 
-// No new gust blows in these hours.
-pub fn pass_hours(edit town: Town, count: Int) -> List<Text> {
+// By default, there are no gusts and no whims.
+pub fn pass_hours(edit town: Town, count: Int, fortune: Fortune = Fortune {}) -> List<Text> {
   var turn = Turn(0)
-  for _ in 0..count { town.pass_hour(edit turn, :still) }
+  for _ in 0..count { town.pass_hour(edit turn, fortune) }
   told(turn)
 }
 

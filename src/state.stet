@@ -6,7 +6,7 @@ import ./calendar
 import ./events { Turn }
 import ./names { Name }
 import ./notices { Notices }
-import ./town { Action, Town, Weather }
+import ./town { Action, Fortune, Town }
 
 const max_players = 10_000
 const max_in_town = 200
@@ -119,7 +119,10 @@ pub fn State.ring_bell(edit self, abandoned: [Stay]) {
 
   if @town.players().is_empty() { return }
   @notices.post(@town.players(), "-- The bell rings: {calendar.stamp(@town.now + 1)} --")
-  @take_turn(none, (town, turn) => town.pass_hour(edit turn, turn.pick(Weather.all)))
+  @take_turn(none, (town, turn) => {
+    fortune = Fortune.draw(edit turn)
+    town.pass_hour(edit turn, fortune)
+  })
 }
 
 // ## Helpers

@@ -1,10 +1,10 @@
 // The kingdom as one value, and the rules by which it changes. Nothing here waits or does I/O.
-part actions, bargains, duties, hours, wind
+part actions, bargains, duties, hours, wielding, wind
 
 import server/store
 import ./agenda
 import ./calendar { Time }
-import ./citizens { Posture, Scene, Sighting }
+import ./citizens { Errand, Posture, Scene, Sighting, Whim }
 import ./crowd { Citizen, Crowd, Head }
 import ./deeds { Deed }
 import ./events { Event, Figure, Turn }
@@ -13,6 +13,7 @@ import ./hats { Hat }
 import ./marks { Marks }
 import ./names { Name }
 import ./places { Place }
+import ./powers { Power }
 import ./promises { Promise, Promises }
 import ./refusals { Refusal }
 

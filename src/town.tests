@@ -1,3 +1,4 @@
+import ./grudges { Cause }
 import ./staging { go_to, pass_hours, play, town_with }
 
 const ann = Head.player("ann")
@@ -312,4 +313,100 @@ test "a player's hat is lent only when one has asked and the other agrees" {
   _ = play(edit town, "bob", :lend("ann"))
   expect town.crowd.hat_on(ann) == :crown and town.crowd.hat_on(:player("bob")) is none
   expect play(edit town, "cat", :borrow(:crown)) fails :just_lent(:crown)
+}
+
+// ## Powers
+
+// Puts Ann in the power's hat, takes her to the target, and uses it.
+fn Town.ann_wields(edit self, power: Power, target: Hat) -> List<Text> {
+  @dress("ann", power.hat())
+  go_to(edit self, "ann", target)
+  play(edit self, "ann", :wield(power, target))
+}
+
+test "the King orders a banquet, and then finds that she has to bake it" {
+  var town = quiet_town(["ann"])
+  expect town.ann_wields(:order, :toque)[0]
+    == "ann (the King) ordered a banquet from Fenella (the Baker)."
+  expect play(edit town, "ann", :wield(:order, :straw)) fails :is_resting
+  _ = play(edit town, "ann", :swap(:toque))
+  expect play(edit town, "ann", :wield(:order, :straw)) fails :lacks_power(:order)
+
+  _ = play(edit town, "ann", :work)
+  expect play(edit town, "ann", :deliver)
+    == ["ann (the Baker) brought Fenella (the King) a banquet, as promised."]
+}
+
+test "a power rests for four hours, whoever has the hat" {
+  var town = quiet_town(["ann", "bob"])
+  _ = town.ann_wields(:summon, :crown)
+  town.dress("bob", :helmet)
+  _ = pass_hours(edit town, 3)
+  expect town.promises.kept.has(Promise {
+    debtor: :crown,
+    creditor: :helmet,
+    duty: :appointment(:court),
+    due: 3,
+  })
+
+  expect play(edit town, "bob", :wield(:summon, :wig)) fails :is_resting
+  _ = pass_hours(edit town, 1)
+  _ = play(edit town, "bob", :wield(:summon, :wig))
+}
+
+test "a pardon ends the grudges against a hat, and a bun ends those that it holds" {
+  var town = quiet_town(["ann"])
+  expect town.ann_wields(:pardon, :crown) fails :not_resented(:crown)
+  expect town.ann_wields(:treat, :crown) fails :not_resentful(:crown)
+  town.grudges.take_offense(:crown, :cap, :mockery, 0)
+  town.grudges.take_offense(:cap, :crown, :rumor, 0)
+
+  power = each(Power.pardon, Power.treat)
+  _ = town.ann_wields(power, :crown)
+  expect town.grudges.all.map(it => it.cause)
+    == [if power is :pardon { Cause.mockery } else { Cause.rumor }]
+}
+
+test "wind and thieves can take any hat that isn't blessed" {
+  var town = quiet_town(["ann"])
+  power = each(Power.conjure, Power.pinch)
+  _ = town.ann_wields(:bless, :crown)
+  town.gust(:crown)
+  expect town.ann_wields(power, :crown) fails :is_blessed(:crown)
+  expect town.crowd.wearer(:crown) == :citizen(:agnes)
+
+  _ = town.ann_wields(power, :wig)
+  expect town.crowd.wearer(:wig) == if power is :pinch { some(ann) } else { none }
+  expect town.grudges.between(:wig, power.hat()) is not none
+}
+
+test "slander is believed by the hats that hear it" {
+  var town = quiet_town(["ann"])
+  town.dress("ann", :bonnet)
+  _ = play(edit town, "ann", :wield(:slander, :crown))
+  expect town.grudges.all.map(it => (it.holder, it.target)) == [(Hat.helmet, Hat.crown)]
+}
+
+test "a King who has been mocked will lend his crown to anyone" {
+  var town = quiet_town(["ann"])
+  _ = town.ann_wields(:mock, :crown)
+  for action in [Action.doff, :borrow(:crown)] { _ = play(edit town, "ann", action) }
+  expect town.crowd.hat_on(ann) == :crown
+}
+
+test "the goose only chases those who are near" {
+  var town = quiet_town(["ann"])
+  town.dress("ann", :straw)
+  expect play(edit town, "ann", :wield(:goose, :crown)) fails :elsewhere(:crown, :palace)
+  expect play(edit town, "ann", :wield(:goose, :straw)) fails :own_hat
+  _ = town.ann_wields(:goose, :crown)
+  expect town.crowd.place_of_hat(:crown) == :meadow
+}
+
+test "a citizen uses their hat's power when the whim takes them" {
+  var town = quiet_town(["ann"])
+  town.dress("ann", :crown)
+  lines = pass_hours(edit town, 1, Fortune { whim: Whim { schemer: :hood, victim: :crown } })
+  expect lines.has("Godfrey (the Thief) jostled ann (the King), and came away in the crown.")
+  expect town.crowd.hat_on(ann) == :hood
 }

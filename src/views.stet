@@ -7,6 +7,7 @@ import ./marks { Mark }
 import ./names { Name }
 import ./narration { Voice }
 import ./places { Place }
+import ./powers
 import ./promises { Promise }
 import ./refusals { Refusal }
 import ./town { Town }
@@ -71,6 +72,8 @@ fn survey(town: Town, name: Name) -> Text {
 // All that comes with a hat.
 fn dossier(town: Town, hat: Hat) -> Text {
   var lines: List<Text> = ["== The {hat.role} ({hat.name}, rank {hat.rank()}) =="]
+  power = powers.of(hat)
+  lines.push("Power: `{power.name} HAT`, to {power.summary}.")
   lines.push("Trade: can promise {hat.trade().goods}, and works at {hat.home.title}.")
 
   for promise in town.promises.owed_by(hat).sorted_by(it => it.due) {

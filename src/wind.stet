@@ -4,16 +4,13 @@ part of town
 const catch_chance = 0.4
 const hops_per_gust = 3
 
-// In a gusty hour, the wind takes one hat.
-pub type Weather = still | gusty
-
-fn Town.blow_wind(edit self, edit turn: Turn, weather: Weather) {
+fn Town.blow_wind(edit self, edit turn: Turn, gust: Hat?) {
   for hat in Hat.all { @tumble_on(edit turn, hat) }
-  if weather is :gusty { @blow_away(edit turn, turn.pick(Hat.all)) }
+  if gust is some(hat) { @blow_away(edit turn, hat) }
 }
 
 fn Town.blow_away(edit self, edit turn: Turn, hat: Hat) {
-  if @crowd.spot(hat) is :tumbling(_, _) { return }
+  if @crowd.spot(hat) is :tumbling(_, _) or @marks.has(hat, :blessed) { return }
   place = @crowd.place_of_hat(hat).downwind()
   @proclaim(edit turn, :blew_away(hat, place), @figure_in(hat))
   @crowd.set_loose(hat, :tumbling(place, hops_per_gust))

@@ -1,0 +1,85 @@
+// What the hats' powers do.
+part of town
+
+const hours_to_answer_summons = 3
+
+// Only a kind power can be used on its own hat.
+fn Town.wield(edit self, edit turn: Turn, head: Head, power: Power, target: Hat) {
+  hat = @own_hat(head)
+  if powers.of(hat) != power { fail Refusal.lacks_power(power) }
+  if @marks.has(hat, :resting) { fail Refusal.is_resting }
+  if target == hat and not power.is_kind { fail Refusal.own_hat }
+  if target != hat and not power.reaches_far { @check_near(head, target) }
+  @check_effect(hat, target)
+
+  @proclaim(edit turn, :wielded(power, target), @figure(head), @figure_in(target))
+  @marks.add(hat, :resting, @now)
+  @take_effect(edit turn, hat, target)
+}
+
+// Fails if the power would do nothing, so that it isn't wasted.
+fn Town.check_effect(self, hat: Hat, target: Hat) {
+  power = powers.of(hat)
+  if power is :conjure | :pinch and @marks.has(target, :blessed) { fail Refusal.is_blessed(target) }
+  if power is :pinch | :goose and @crowd.wearer(target) is none { fail Refusal.is_not_worn(target) }
+
+  match power {
+    :order => @check_new(@goods_promise(target, hat))
+    :summon => @check_new(@summons(target, hat))
+    :pardon => if not @grudges.all.any(it => it.target == target) {
+      fail Refusal.not_resented(target)
+    }
+    :treat => if not @grudges.all.any(it => it.holder == target) {
+      fail Refusal.not_resentful(target)
+    }
+    :conjure => if @crowd.spot(target) is :tumbling(_, _) { fail Refusal.is_tumbling(target) }
+    :slander => if @listeners(hat, target).is_empty() { fail Refusal.nobody_listening }
+    :goose => if @crowd.place_of_hat(target) == :meadow { fail Refusal.already_there(:meadow) }
+    :bless | :pinch | :mock => {}
+  }
+}
+
+fn Town.take_effect(edit self, edit turn: Turn, hat: Hat, target: Hat) {
+  match powers.of(hat) {
+    :order => @impose(edit turn, @goods_promise(target, hat))
+    :summon => @impose(edit turn, @summons(target, hat))
+    :pardon => for holder in Hat.all { @grudges.forgive(holder, target) }
+    :treat => for offender in Hat.all { @grudges.forgive(target, offender) }
+    :bless => @marks.add(target, :blessed, @now)
+    :slander => for listener in @listeners(hat, target) {
+      @grudges.take_offense(listener, target, :rumor, @now)
+    }
+    :conjure => {
+      @grudges.take_offense(target, hat, :gust, @now)
+      @blow_away(edit turn, target)
+    }
+    :pinch => {
+      @grudges.take_offense(target, hat, :theft, @now)
+      @exchange(hat, target)
+    }
+    :mock => {
+      @grudges.take_offense(target, hat, :mockery, @now)
+      @marks.add(target, :mocked, @now)
+    }
+    :goose => {
+      @grudges.take_offense(target, hat, :goose, @now)
+      @walk(edit turn, @crowd.wearer(target) else panic("check_effect found a wearer"), :meadow)
+    }
+  }
+}
+
+fn Town.summons(self, debtor: Hat, creditor: Hat) -> Promise {
+  Promise { debtor, creditor, duty: :appointment(:court), due: @now + hours_to_answer_summons }
+}
+
+fn Town.check_new(self, promise: Promise) {
+  if @promises.would_repeat(promise) {
+    fail Refusal.already_promised(promise.debtor, promise.creditor)
+  }
+}
+
+// The hats that would hear one hat talk about another.
+fn Town.listeners(self, speaker: Hat, subject: Hat) -> List<Hat> {
+  present = @crowd.heads_at(@crowd.place_of_hat(speaker)).filter_map(head => @crowd.hat_on(head))
+  Hat.all.filter(hat => present.has(hat) and hat != speaker and hat != subject)
+}
