@@ -6,7 +6,7 @@ import ./powers { Power }
 import ./town { Action }
 import ./views { View }
 
-pub type Command = view(View) | act(Action) | help | quit
+pub type Command = view(View) | act(Action) | gazette | help | quit
 
 pub data Puzzled { hint: Text }
 
@@ -26,6 +26,7 @@ table Verb | argument: Str | summary: Str {
   promise  | "HAT"         | "promise your hat's wares to a hat that's here"
   work     | ""            | "make what your hat owes, at its workplace"
   deliver  | ""            | "hand what you've made to the hats that are here"
+  gazette  | ""            | "read the latest evening paper"
   help     | ""            | "show this list"
   quit     | ""            | "go home, leaving your hat behind"
 }
@@ -68,6 +69,7 @@ pub fn parse(line: Str) -> Command fails Puzzled {
     :promise => :act(:promise(parse_hat(argument)))
     :work => :act(:work)
     :deliver => :act(:deliver)
+    :gazette => :gazette
     :help => :help
     :quit => :quit
   }

@@ -146,3 +146,17 @@ test "a player whose connection is lost goes home at the next bell" {
     expect enter("again", resume).contains("The straw hat is lying here.")
   })
 }
+
+test "the gazette comes out in the evening, and names no one" {
+  with_server(() => {
+    _ = join("ann")
+    expect enter("ann", "gazette").ends_with("The first gazette comes out at 7 pm.")
+    _ = enter("ann", "chase straw\nsay I am ann\ngo palace\npromise king")
+    wait(hour * 11)
+    expect receive("ann").contains("THE BRIMSTEAD GAZETTE, evening of day 1")
+
+    gazette = enter("ann", "gazette")
+    expect gazette.contains("FARMER PROMISES KING A PRIZE TURNIP (8 am)")
+    expect not gazette.lower_ascii().words().any(word => word is "ann" | "agnes")
+  })
+}

@@ -6,6 +6,7 @@ import ./calendar
 import ./events { Turn }
 import ./names { Name }
 import ./notices { Notices }
+import ./press { Press }
 import ./town { Action, Fortune, Town }
 
 const max_players = 10_000
@@ -17,6 +18,7 @@ data Player { key_hash: [u8; 32], visit: Int = 0 }
 pub type State {
   pub readonly town: Town = Town(),
   players: store.Table<Name, Player> = store.Table(max_rows: max_players),
+  pub readonly press: Press = Press(),
   notices: Notices = Notices(),
 }
 
@@ -123,6 +125,8 @@ pub fn State.ring_bell(edit self, abandoned: [Stay]) {
     fortune = Fortune.draw(edit turn)
     town.pass_hour(edit turn, fortune)
   })
+
+  if calendar.is_evening(@town.now) { @notices.post(@town.players(), @press.publish(@town.now)) }
 }
 
 // ## Helpers
@@ -140,5 +144,8 @@ fn State.player_to_edit(edit self, name: Name) -> edit Player {
 fn State.take_turn<E>(edit self, commander: Name?, change: fn(edit Town, edit Turn) fails E) {
   var turn = Turn(Random.below(1 << 62))
   change(edit @town, edit turn)
-  for event in turn.events { @notices.announce(event, commander) }
+  for event in turn.events {
+    @notices.announce(event, commander)
+    @press.note(event)
+  }
 }

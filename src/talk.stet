@@ -17,6 +17,7 @@ import ./views { View }
 
 const idle_timeout_in_town = 30m
 const command_pace = BucketLimit { n: 4, per: 1s, burst: 30 }
+const no_gazette = "The first gazette comes out at 7 pm."
 const advice = "Type `town` to find a hat, and `help` for the rest."
 
 pub const options: listener.Options = listener.Options {
@@ -75,6 +76,7 @@ fn Session.play(edit self, edit connection: listener.Connection) {
     match command {
       :view(view) => screen.show(edit connection, @view(view))
       :act(action) => @act(edit connection, action)
+      :gazette => screen.show(edit connection, @state().press.latest else no_gazette)
       :help => screen.show(edit connection, commands.help())
       :quit => {
         database.change(rules.no_caller(), (state, _) => state.end_visit(visit))

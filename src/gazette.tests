@@ -1,0 +1,32 @@
+fn at(time: Time, deed: Deed) -> Report { Report { time, place: :market, deed } }
+
+test "the gazette tells what the hats did, in order" {
+  banquet = Promise { debtor: :toque, creditor: :crown, duty: :goods, due: 9 }
+  edition = print(1, [
+    at(0, :said("I am Ann")),
+    at(0, :blew_away(:crown, :bakery)),
+    at(1, :wielded(:order, :toque)),
+    at(2, :swapped(:crown, :toque)),
+    at(9, :broke(banquet)),
+  ])
+
+  expect edition.sources.map(source => source.0) == [1, 2, 4]
+  expect edition.text == """
+    ======== THE BRIMSTEAD GAZETTE, evening of day 1 ========
+    KING TAKES TO THE AIR (8 am)
+      Witnesses at the Market admired the cartwheels toward the Bakery.
+    KING ORDERS A BANQUET (9 am)
+      The Baker is said to be thrilled.
+    BAKER LETS KING DOWN (5 pm)
+      No sign of a banquet. Friends call it quite out of character.
+    Promises kept: 0. Broken: 1. Everyone remains exactly who they were.
+    """
+}
+
+test "a busy day doesn't crowd out the King, or repeat a headline" (busy: List<Report>) {
+  others = busy.filter(report => report.deed is not :wielded(:order, _))
+  edition = print(1, others + [at(9, :wielded(:order, :toque))])
+  headlines = edition.sources.map(source => source.1)
+  expect headlines.has("KING ORDERS A BANQUET")
+  expect headlines.size <= max_stories and Set.of(headlines).size == headlines.size
+}
