@@ -1,4 +1,5 @@
 // Turns a line that a player typed into a command.
+import ./diaries { Page }
 import ./hats { Hat }
 import ./names
 import ./places { Place }
@@ -6,7 +7,7 @@ import ./powers { Power }
 import ./town { Action }
 import ./views { View }
 
-pub type Command = view(View) | act(Action) | gazette | help | quit
+pub type Command = view(View) | act(Action) | gazette | diary(Page) | help | quit
 
 pub data Puzzled { hint: Text }
 
@@ -27,6 +28,7 @@ table Verb | argument: Str | summary: Str {
   work     | ""            | "make what your hat owes, at its workplace"
   deliver  | ""            | "hand what you've made to the hats that are here"
   gazette  | ""            | "read the latest evening paper"
+  diary    | "[PAGE]"      | "read what really happened"
   help     | ""            | "show this list"
   quit     | ""            | "go home, leaving your hat behind"
 }
@@ -70,6 +72,7 @@ pub fn parse(line: Str) -> Command fails Puzzled {
     :work => :act(:work)
     :deliver => :act(:deliver)
     :gazette => :gazette
+    :diary => :diary(if argument.is_empty() { 1 } else { parse_page(argument) })
     :help => :help
     :quit => :quit
   }
@@ -78,6 +81,11 @@ pub fn parse(line: Str) -> Command fails Puzzled {
 // Picks out the word that matters in "to the Bakery" or "the straw hat".
 fn noun(phrase: Str) -> Text {
   phrase.lower_ascii().words().list().last_where(word => word != "hat") else ""
+}
+
+fn parse_page(word: Str) -> Page {
+  if word.to_int() is some(number) and Page.of(number) is some(page) { return page }
+  fail Puzzled { hint: "Your diary's pages go from 1, the latest, to {diaries.max_pages}." }
 }
 
 fn parse_place(phrase: Str) -> Place {
@@ -94,5 +102,9 @@ fn parse_hat(phrase: Str) -> Hat {
 expect parse("Go to the Bakery") == :act(:go(:bakery))
 expect parse(each("wear straw", "wear the straw hat", "WEAR Farmer")) == :act(:wear(:straw))
 expect parse("say  Hats OFF") == :act(:say("Hats OFF"))
-expect parse(each("dance", "go", "go moon", "wear hat", "say")) fails Puzzled { .. }
+
+expect parse(
+  each("dance", "go", "go moon", "wear hat", "say", "diary 0", "diary bob")
+) fails Puzzled { .. }
+
 expect parse("order a banquet") == :act(:wield(:order, :toque))

@@ -160,3 +160,21 @@ test "the gazette comes out in the evening, and names no one" {
     expect not gazette.lower_ascii().words().any(word => word is "ann" | "agnes")
   })
 }
+
+test "each diary tells its owner who was really under the hats" {
+  with_server(() => {
+    for name in ["ann", "bob", "cat"] { _ = join(name) }
+    _ = enter("ann", "chase straw\ngo palace")
+    _ = enter("bob", "chase cap\ngo palace\nswap straw")
+    _ = enter("ann", "swap cap")
+    expect enter("ann", "diary").contains("I (the Farmer) swapped hats with bob (the Jester).")
+    expect enter("bob", "promise king\ndiary")
+      .contains("ann (the Farmer) swapped hats with me (the Jester).")
+    expect not enter("cat", "diary").contains("swapped")
+
+    wait(hour * 11)
+    expect enter("cat", "diary").contains(
+      "\"FARMER PROMISES KING A PRIZE TURNIP\"? Really: bob (the Farmer) promised to bring Agnes"
+    )
+  })
+}

@@ -8,7 +8,7 @@ import ./names { Name }
 import ./powers { Power }
 import ./promises { Promise }
 
-pub type Voice = onlooker | second_person(Name)
+pub type Voice = onlooker | first_person(Name) | second_person(Name)
 
 pub fn capitalize(text: Str) -> Text { text.first_bytes(1).upper_ascii() + text[1..] }
 
@@ -21,14 +21,19 @@ pub fn Voice.call(self, figure: Figure) -> Text {
 }
 
 fn Voice.call_head(self, head: Head) -> Text {
-  if self is :second_person(name) and head == :player(name) { "you" } else { head.title() }
+  match self {
+    :first_person(name) if head == :player(name) => "me"
+    :second_person(name) if head == :player(name) => "you"
+    else => head.title()
+  }
 }
 
 // A player's name stays in lower case, even at the start of a sentence.
 fn Voice.begin_with(self, figure: Figure) -> Text {
   words = @call(figure)
-  if figure.head() is some(:player(name)) and self != :second_person(name) { return words }
-  capitalize(words)
+  some(:player(name)) = figure.head() else return capitalize(words)
+  if self == :first_person(name) { return "I" + words.trim_prefix("me") }
+  if self == :second_person(name) { capitalize(words) } else { words }
 }
 
 // Says what the debtor has promised to do. `creditor` is how to refer to the other hat.

@@ -20,11 +20,17 @@ pub fn Press.note(edit self, event: Event) {
   @news.insert(@news.size(), Event { ..copy event, audience: [] })
 }
 
-// Prints all that has been noted since the last edition.
-pub fn Press.publish(edit self, now: Time) -> Text {
+// The event behind one of the gazette's headlines.
+pub data Source { headline: Text, event: Event }
+
+// Prints what has been noted since the last edition, and returns the text and its sources.
+pub fn Press.publish(edit self, now: Time) -> (Text, List<Source>) {
   events = @news.all().values()
   @news.clear()
   edition = gazette.print(calendar.day(now), events.map(report_of))
   @latest = edition.text
-  edition.text
+  (
+    edition.text,
+    edition.sources.map(((index, headline)) => Source { headline, event: events[index] }),
+  )
 }

@@ -3,6 +3,7 @@ import sha256
 import server/saved_state
 import server/store
 import ./calendar
+import ./diaries { Diaries, Page }
 import ./events { Turn }
 import ./names { Name }
 import ./notices { Notices }
@@ -19,6 +20,7 @@ pub type State {
   pub readonly town: Town = Town(),
   players: store.Table<Name, Player> = store.Table(max_rows: max_players),
   pub readonly press: Press = Press(),
+  diaries: Diaries = Diaries(),
   notices: Notices = Notices(),
 }
 
@@ -97,6 +99,8 @@ pub fn State.act(edit self, visit: Visit, action: Action) {
   @take_turn(visit.name, (town, turn) => town.act(edit turn, :player(visit.name), action))
 }
 
+pub fn State.diary(self, visit: Visit, page: Page) -> Text { @diaries.read(visit.name, page) }
+
 pub fn State.next_notice(self) -> Int { @notices.next_number() }
 
 pub fn State.notices_since(self, visit: Visit, first: Int) -> List<Text> {
@@ -126,7 +130,13 @@ pub fn State.ring_bell(edit self, abandoned: [Stay]) {
     town.pass_hour(edit turn, fortune)
   })
 
-  if calendar.is_evening(@town.now) { @notices.post(@town.players(), @press.publish(@town.now)) }
+  if calendar.is_evening(@town.now) { @publish_gazette() }
+}
+
+fn State.publish_gazette(edit self) {
+  (text, sources) = @press.publish(@town.now)
+  @notices.post(@town.players(), "{text}\n(Your `diary` has what really happened.)")
+  for name in @town.players() { @diaries.correct_gazette(name, @town.now, sources) }
 }
 
 // ## Helpers
@@ -147,5 +157,6 @@ fn State.take_turn<E>(edit self, commander: Name?, change: fn(edit Town, edit Tu
   for event in turn.events {
     @notices.announce(event, commander)
     @press.note(event)
+    @diaries.note(event)
   }
 }

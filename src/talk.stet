@@ -77,6 +77,7 @@ fn Session.play(edit self, edit connection: listener.Connection) {
       :view(view) => screen.show(edit connection, @view(view))
       :act(action) => @act(edit connection, action)
       :gazette => screen.show(edit connection, @state().press.latest else no_gazette)
+      :diary(page) => screen.show(edit connection, @state().diary(visit, page))
       :help => screen.show(edit connection, commands.help())
       :quit => {
         database.change(rules.no_caller(), (state, _) => state.end_visit(visit))

@@ -1,0 +1,88 @@
+// Each player's private record of what really happened.
+import server/store
+import ./calendar { Time }
+import ./deeds { Deed }
+import ./events { Event }
+import ./names { Name }
+import ./narration { Voice }
+import ./press { Source }
+
+const entries_per_page = 20
+pub const max_pages = 15
+
+// The first page is the latest.
+pub type Page = Int where 1 <= it <= max_pages
+
+data Entry { time: Time, text: Text }
+
+// A player's entries are numbered in order.
+pub type Diaries { entries: store.Table<(Name, Int), Entry> = store.Table() }
+
+pub Diaries is store.Tables
+
+pub fn Diaries.new() -> Diaries { Diaries {} }
+
+fn Diaries.next_number(self, name: Name) -> Int {
+  (_, last) = @entries.all().under(name).reversed().limit(1).keys().first() else return 0
+  last + 1
+}
+
+// Drops the oldest entry if the diary is full.
+pub fn Diaries.write(edit self, name: Name, time: Time, take text: Text) {
+  number = @next_number(name)
+  @entries.insert((name, number), Entry { time, text })
+  @entries.remove((name, number - max_pages * entries_per_page))
+}
+
+fn is_memorable(deed: Deed) -> Bool {
+  match deed {
+    :came_to_town | :left_town | :put_on(_) | :took_off(_) | :swapped(_, _) | :borrowed(_) => true
+    :blew_away(_, _) | :was_landed_on(_) | :caught(_) | :wielded(_, _) => true
+    :promised(_) | :was_bound(_) | :prepared(_) | :kept(_) | :broke(_) => true
+    :set_off(_) | :arrived | :said(_) | :greeted | :remarked(_) | :was_reminded(_) => false
+    :offered_swap(_) | :asked_to_borrow | :tumbled_in(_) | :came_to_rest(_) | :missed(_, _) => false
+  }
+}
+
+// Writes an event in the diary of each player who did it, or had it done to them.
+pub fn Diaries.note(edit self, event: Event) {
+  if not is_memorable(event.deed) { return }
+  for name in event.audience.filter(name => event.involves(name)) {
+    @write(name, event.time, Voice.first_person(name).tell(event))
+  }
+}
+
+pub fn Diaries.correct_gazette(edit self, name: Name, now: Time, sources: [Source]) {
+  for Source { headline, event } in sources {
+    @write(name, now, "\"{headline}\"? Really: {Voice.first_person(name).tell(event)}")
+  }
+}
+
+pub fn Diaries.read(self, name: Name, page: Page) -> Text {
+  end = @next_number(name) - (page - 1) * entries_per_page
+  start = end - entries_per_page
+  entries = @entries.all().from((name, start)).before((name, end)).values()
+  if entries.is_empty() { return "That page is blank." }
+
+  var lines: List<Text> = ["== The private diary of {name} =="]
+  for hour in entries.chunks_by(entry => entry.time) {
+    lines.push("On {calendar.stamp(hour[0].time)}:")
+    for entry in hour { lines.push("  {entry.text}") }
+  }
+
+  if @entries.has((name, start - 1)) { lines.push("(For earlier entries: diary {page + 1})") }
+  lines.join("\n")
+}
+
+test "a diary has only its owner's latest entries, even beside a similar name" {
+  var diaries = Diaries()
+  for n in 0..=300 {
+    for name in ["an", "ann", "anna"] { diaries.write(name, n, "{name} wrote {n}.") }
+  }
+
+  pages = List.filled_by(max_pages, index => diaries.read("ann", index + 1))
+  expect pages.all(page => page.count(" wrote ") == 20 and page.count(" ann wrote ") == 20)
+  expect pages[0].ends_with("ann wrote 300.\n(For earlier entries: diary 2)")
+  expect pages[14].contains("wrote 1.") and pages[14].ends_with("wrote 20.")
+  expect diaries.read("bob", 1) == "That page is blank."
+}
