@@ -7,7 +7,7 @@ import ./powers { Power }
 import ./town { Action }
 import ./views { View }
 
-pub type Command = view(View) | act(Action) | gazette | diary(Page) | help | quit
+pub type Command = view(View) | act(Action) | goals | gazette | diary(Page) | help | quit
 
 pub data Puzzled { hint: Text }
 
@@ -27,6 +27,7 @@ table Verb | argument: Str | summary: Str {
   promise  | "HAT"         | "promise your hat's wares to a hat that's here"
   work     | ""            | "make what your hat owes, at its workplace"
   deliver  | ""            | "hand what you've made to the hats that are here"
+  goals    | ""            | "see your secret goals"
   gazette  | ""            | "read the latest evening paper"
   diary    | "[PAGE]"      | "read what really happened"
   help     | ""            | "show this list"
@@ -71,6 +72,7 @@ pub fn parse(line: Str) -> Command fails Puzzled {
     :promise => :act(:promise(parse_hat(argument)))
     :work => :act(:work)
     :deliver => :act(:deliver)
+    :goals => :goals
     :gazette => :gazette
     :diary => :diary(if argument.is_empty() { 1 } else { parse_page(argument) })
     :help => :help

@@ -178,3 +178,19 @@ test "each diary tells its owner who was really under the hats" {
     )
   })
 }
+
+test "ordering a banquet as the King and then baking it earns a feather, in private" {
+  with_server(() => {
+    _ = join("ann")
+    _ = join("bob")
+    _ = enter("bob", "go palace")
+    _ = enter("ann", "chase cap\ngo palace\nmock king\ndoff\nborrow crown\norder banquet")
+    _ = enter("ann", "go bakery\ndoff\nborrow toque\nwork")
+    expect enter("ann", "deliver").contains("Your secret goal was to order a banquet as the King")
+    expect enter("ann", "diary").contains("I earned a feather, having set out to order a banquet")
+
+    seen = enter("bob", "goals")
+    expect seen.contains("* ann (the King) ordered a banquet from Fenella (the Baker).")
+    expect seen.contains("(0 feathers earned)") and not seen.contains("A feather")
+  })
+}

@@ -1,10 +1,12 @@
 // Everything that's saved, and the rules that each change to it has to follow.
+import random
 import sha256
 import server/saved_state
 import server/store
 import ./calendar
 import ./diaries { Diaries, Page }
 import ./events { Turn }
+import ./goals { Ambitions, Goal }
 import ./names { Name }
 import ./notices { Notices }
 import ./press { Press }
@@ -14,7 +16,7 @@ const max_players = 10_000
 const max_in_town = 200
 
 // Only the hash of a player's key is saved. `visit` goes up whenever a visit begins or ends.
-data Player { key_hash: [u8; 32], visit: Int = 0 }
+data Player { key_hash: [u8; 32], ambitions: Ambitions, visit: Int = 0 }
 
 pub type State {
   pub readonly town: Town = Town(),
@@ -55,7 +57,8 @@ pub table Turnaway | message: Str {
 pub fn State.register(edit self, name: Name, key: Str) -> Pass {
   if @players.has(name) { fail Turnaway.name_taken }
   if @players.size() >= max_players { fail Turnaway.register_full }
-  @players.insert(name, Player { key_hash: sha256.sha256(key) })
+  var rng = random.new(fresh_seed())
+  @players.insert(name, Player { key_hash: sha256.sha256(key), ambitions: Ambitions(edit rng) })
   Pass { name }
 }
 
@@ -101,6 +104,8 @@ pub fn State.act(edit self, visit: Visit, action: Action) {
 
 pub fn State.diary(self, visit: Visit, page: Page) -> Text { @diaries.read(visit.name, page) }
 
+pub fn State.goals(self, visit: Visit) -> Text { @player(visit.name).ambitions.describe() }
+
 pub fn State.next_notice(self) -> Int { @notices.next_number() }
 
 pub fn State.notices_since(self, visit: Visit, first: Int) -> List<Text> {
@@ -130,7 +135,14 @@ pub fn State.ring_bell(edit self, abandoned: [Stay]) {
     town.pass_hour(edit turn, fortune)
   })
 
-  if calendar.is_evening(@town.now) { @publish_gazette() }
+  if calendar.is_dawn(@town.now) { @dream_up_goals() }
+  if calendar.is_evening(@town.now) {
+    @publish_gazette()
+    for name in @town.players() {
+      hat = @town.crowd.hat_on(:player(name)) else continue
+      @pursue_goals(name, ambitions => ambitions.end_day(hat))
+    }
+  }
 }
 
 fn State.publish_gazette(edit self) {
@@ -139,7 +151,35 @@ fn State.publish_gazette(edit self) {
   for name in @town.players() { @diaries.correct_gazette(name, @town.now, sources) }
 }
 
+// ## Goals
+
+fn State.dream_up_goals(edit self) {
+  var rng = random.new(fresh_seed())
+  for name in @town.players() {
+    for goal in @player_to_edit(name).ambitions.top_up(edit rng) {
+      @notices.post([name], "* You woke with a new secret goal: {goal.describe()}.")
+    }
+  }
+}
+
+// `step` returns the goals that it achieves.
+fn State.pursue_goals(edit self, name: Name, step: fn(edit Ambitions) -> List<Goal>) {
+  // A row that's edited is saved again, and most events are nothing to most players.
+  before = @player(name).ambitions
+  var ambitions = copy before
+  achieved = step(edit ambitions)
+  if ambitions == before { return }
+
+  @player_to_edit(name).ambitions = ambitions
+  for goal in achieved {
+    @notices.post([name], "*** A feather for you! Your secret goal was to {goal.describe()}.")
+    @diaries.write(name, @town.now, "I earned a feather, having set out to {goal.describe()}.")
+  }
+}
+
 // ## Helpers
+
+fn fresh_seed() -> Int { Random.below(1 << 62) }
 
 fn State.player(self, name: Name) -> Player {
   @players.get(name) else panic("a player is never removed")
@@ -152,11 +192,15 @@ fn State.player_to_edit(edit self, name: Name) -> edit Player {
 
 // Every change to the town goes through here, so that players hear of it.
 fn State.take_turn<E>(edit self, commander: Name?, change: fn(edit Town, edit Turn) fails E) {
-  var turn = Turn(Random.below(1 << 62))
+  var turn = Turn(fresh_seed())
   change(edit @town, edit turn)
   for event in turn.events {
     @notices.announce(event, commander)
     @press.note(event)
     @diaries.note(event)
+  }
+
+  for name in @town.players() {
+    @pursue_goals(name, ambitions => turn.events.flat_map(event => ambitions.observe(name, event)))
   }
 }

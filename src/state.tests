@@ -35,3 +35,29 @@ test "a change that drops a promise isn't saved" {
   saved_state.run_rules(before, after, edit tx)
   expect tx.broken_rule is some(rule) and "{rule}".contains("a promise stays with its hat")
 }
+
+test "goals that were achieved are replaced at dawn" {
+  var state = State {}
+  ann = state.sign_up("ann")
+  banquet: List<Action> = [
+    :chase(:cap),
+    :go(:palace),
+    :wield(:mock, :crown),
+    :doff,
+    :borrow(:crown),
+    :wield(:order, :toque),
+    :go(:bakery),
+    :doff,
+    :borrow(:toque),
+    :work,
+    :deliver,
+  ]
+
+  for action in banquet { state.act(ann, action) }
+  for _ in 0..11 { state.ring_bell([]) }
+  expect state.goals(ann).ends_with("You'll think of more at dawn.")
+  state.ring_bell([])
+  expect state.notices_since(ann, 0)
+    .any(text => text.starts_with("* You woke with a new secret goal"))
+  expect state.goals(ann).count("  - ") == 3
+}

@@ -55,7 +55,11 @@ fn serve(edit connection: listener.Connection) {
 }
 
 fn Session.play(edit self, edit connection: listener.Connection) {
-  screen.show(edit connection, "\nWelcome to Brimstead, {@visit.name}. {advice}\n\n{@view(:look)}")
+  goals = @state().goals(@visit)
+  screen.show(
+    edit connection,
+    "\nWelcome to Brimstead, {@visit.name}. {advice}\n\n{goals}\n\n{@view(:look)}",
+  )
   var pace = Bucket.full(command_pace, Clock.monotonic())
   loop {
     @catch_up(edit connection)
@@ -76,6 +80,7 @@ fn Session.play(edit self, edit connection: listener.Connection) {
     match command {
       :view(view) => screen.show(edit connection, @view(view))
       :act(action) => @act(edit connection, action)
+      :goals => screen.show(edit connection, @state().goals(visit))
       :gazette => screen.show(edit connection, @state().press.latest else no_gazette)
       :diary(page) => screen.show(edit connection, @state().diary(visit, page))
       :help => screen.show(edit connection, commands.help())
