@@ -32,7 +32,7 @@ pub data Scene {
 fn Scene.sighting(self, hat: Hat) -> Sighting { @sightings[Int(hat)] }
 
 // The stops on a hat's daily round, at each of which it spends an equal part of the day.
-table round(hat: Hat) -> [Place; 4] {
+pub table round(hat: Hat) -> [Place; 4] {
   :crown  => [:palace, :market, :chapel, :palace]
   :wig    => [:court, :palace, :court, :tavern]
   :mitre  => [:chapel, :bakery, :chapel, :meadow]

@@ -42,6 +42,7 @@ pub fn help() -> Text {
   lines = Verb.all.map(verb => "  {verb.usage().pad_end(14)}{verb.summary}")
   """
     {lines.join("\n")}
+    Citizens lend hats up to rank 2, and swap for one at most a rank below theirs.
     Each hat also has a command of its own, which `hat` shows.
     A HAT can be called by its name, role or wares: `toque`, `baker` or `banquet`.
     """

@@ -54,8 +54,10 @@ fn turn_away(edit connection: listener.Connection, why: Str) -> Pass? {
 }
 
 fn join(edit connection: listener.Connection, word: Str) -> Pass? {
-  name = names.parse(word)
-    else return turn_away(edit connection, "A name is 2 to 16 letters, from a to z.")
+  name = names.parse(word) else return turn_away(
+    edit connection,
+    "A name is 2 to 16 letters, from a to z, and not \"you\" or \"me\".",
+  )
 
   if not rate.spend(joins_per_address, "{connection.source()}", 1) {
     return turn_away(edit connection, "Too many have joined from your address today.")

@@ -9,6 +9,7 @@ import ./promises { Promise }
 
 const max_stories = 7
 const max_stories_in_a_column = 2
+const max_briefs = 10
 
 pub data Report { time: Time, place: Place, deed: Deed }
 
@@ -112,7 +113,8 @@ pub fn print(day: Int, reports: [Report]) -> Edition {
     if story(report) is some(news) { candidates.push((index, news)) }
   }
 
-  for (index, news) in candidates.sorted_by(((_, news)) => Int(news.column)) {
+  by_interest = candidates.sorted_by(((_, news)) => Int(news.column))
+  for (index, news) in by_interest {
     column = chosen.filter(((_, other)) => other.column == news.column)
     has_room = chosen.size < max_stories and column.size < max_stories_in_a_column
     if has_room and column.all(((_, other)) => other.headline != news.headline) {
@@ -125,6 +127,16 @@ pub fn print(day: Int, reports: [Report]) -> Edition {
   for (index, news) in chosen {
     lines.push("{news.headline} ({calendar.clock(reports[index].time)})\n  {news.comment}")
   }
+
+  var briefs = List<Text>()
+  for (_, news) in by_interest {
+    is_printed = chosen.any(((_, other)) => other.headline == news.headline)
+    if not is_printed and news.column is not :society and briefs.size < max_briefs {
+      briefs.push_unique(news.headline)
+    }
+  }
+
+  if not briefs.is_empty() { lines.push("In brief: {briefs.join(" / ")}") }
 
   kept = reports.count(report => report.deed is :kept(_))
   broken = reports.count(report => report.deed is :broke(_))

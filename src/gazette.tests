@@ -30,3 +30,8 @@ test "a busy day doesn't crowd out the King, or repeat a headline" (busy: List<R
   expect headlines.has("KING ORDERS A BANQUET")
   expect headlines.size <= max_stories and Set.of(headlines).size == headlines.size
 }
+
+test "what doesn't fit in its column is mentioned in brief" {
+  reports = [Hat.crown, :wig, :mitre, :mitre, :crown].map(hat => at(0, :wielded(:mock, hat)))
+  expect print(1, reports).text.contains("\nIn brief: JESTER MOCKS BISHOP\n")
+}

@@ -48,7 +48,8 @@ test "a key only works for its own name, and a wrong one closes the connection" 
 
 test "a bad name can be tried again, but a stranger's protocol can't" {
   with_server(() => {
-    expect enter("a", "join r2d2").ends_with("A name is 2 to 16 letters, from a to z.")
+    expect enter("a", "join r2d2")
+      .ends_with("A name is 2 to 16 letters, from a to z, and not \"you\" or \"me\".")
     expect enter("a", "join artoo").contains("Welcome to Brimstead, artoo.")
 
     reply = write_bytes("b", "EHLO there\njoin eve\n", 1s)
@@ -104,7 +105,7 @@ test "signing in again takes over from the older connection, hat and all" {
   with_server(() => {
     resume = join("ann")
     _ = enter("ann", "go meadow\nwear straw")
-    expect enter("laptop", "{resume}\ntown").contains("straw Farmer meadow on you")
+    expect enter("laptop", "{resume}\ntown").contains("straw Farmer rank 1 meadow on you")
 
     reply = write_bytes("ann", "", 1s)
     expect reply.bytes() == "You've signed in somewhere else.\n" and reply.is_closed()

@@ -1,5 +1,6 @@
 // What a player can ask to see.
 import ./calendar
+import ./citizens
 import ./crowd { Head }
 import ./grudges { Grudge }
 import ./hats { Hat }
@@ -61,7 +62,9 @@ fn survey(town: Town, name: Name) -> Text {
     }
 
     place = town.crowd.place_of_hat(hat)
-    lines.push("  {hat.name.pad_end(8)}{hat.role.pad_end(11)}{place.name.pad_end(8)}{whereabouts}")
+    lines.push(
+      "  {hat.name.pad_end(8)}{hat.role.pad_end(11)}rank {town.marks.rank_of(hat)}  {place.name.pad_end(8)}{whereabouts}"
+    )
   }
 
   lines.push("Places: {Place.all.map(place => place.name).join(", ")}.")
@@ -75,6 +78,7 @@ fn dossier(town: Town, hat: Hat) -> Text {
   power = powers.of(hat)
   lines.push("Power: `{power.name} HAT`, to {power.summary}.")
   lines.push("Trade: can promise {hat.trade().goods}, and works at {hat.home.title}.")
+  lines.push("Daily round: {citizens.round(hat).map(place => place.name).join(", ")}.")
 
   for promise in town.promises.owed_by(hat).sorted_by(it => it.due) {
     terms = narration.terms(promise, "the {promise.creditor.role}", town.now)
@@ -107,6 +111,6 @@ fn next_step(town: Town, promise: Promise) -> Text {
       "go {town.crowd.place_of_hat(promise.creditor).name}, deliver"
     :goods => "go {promise.debtor.home.name}, work"
     :loan => "go {promise.debtor.home.name}, doff"
-    :appointment(place) => "go {place.name}, and wait for that bell"
+    :appointment(place) => "go {place.name}"
   }
 }
