@@ -18,6 +18,25 @@ pub type Action =
 
 // An action that's refused changes nothing.
 pub fn Town.act(edit self, edit turn: Turn, head: Head, action: Action) fails Refusal {
+  // Nobody gets out of a promise by changing hats. Only a delivery or a return ends one early.
+  claim every promise in old @promises.open {
+    @promises.open.has(promise)
+      or ((old self).crowd.wearer(promise.debtor) == head and action is :deliver | :doff)
+  }
+
+  // Another player keeps their hat, unless they offered it for this head's, or a power takes it.
+  claim every hat: Hat {
+    if (old self).crowd.wearer(hat) is some(other) and other is :player(_) and other != head {
+      @crowd.wearer(hat) == other
+        or (action == :swap(hat) and (old self).would_trade(other, hat, head))
+        or action == :wield(:pinch, hat)
+        or action == :wield(:conjure, hat)
+    }
+  }
+
+  // Nobody can make an offer in someone else's name.
+  claim every other, offer in @offers { other == head or (old @offers).get(other) == offer }
+
   match action {
     :go(place) => {
       if @crowd.place_of(head) == place { fail Refusal.already_there(place) }

@@ -12,6 +12,11 @@ fn Town.has_offered(self, head: Head, offered: Hat?, wanted: Hat) -> Bool {
   @offers.get(head) is some(offer) and offer.offered == offered and offer.wanted == wanted
 }
 
+// Whether `owner` has a standing offer of this hat for the one that's on `head`.
+spec fn Town.would_trade(self, owner: Head, hat: Hat, head: Head) -> Bool {
+  @offers.get(owner) is some(offer) and offer.offered == hat and @crowd.wearer(offer.wanted) == head
+}
+
 // Returns the wearer of a hat that's within reach.
 fn Town.wearer_nearby(self, head: Head, hat: Hat) -> Head {
   @check_near(head, hat)

@@ -33,6 +33,15 @@ fn Town.work(edit self, edit turn: Turn, head: Head) {
 
 // Goods can be delivered to a hat that nobody is wearing, since that's who they were promised to.
 fn Town.deliver(edit self, edit turn: Turn, head: Head) {
+  // This ends only promises of the deliverer's hat, whose goods are made and whose creditor is
+  // here.
+  claim every promise in old @promises.open {
+    @promises.open.has(promise)
+      or (@crowd.wearer(promise.debtor) == head
+        and (old @promises.ready).has(promise)
+        and @crowd.place_of_hat(promise.creditor) == @crowd.place_of(head))
+  }
+
   hat = @own_hat(head)
   made = @goods_owed_by(hat).filter(promise => @promises.ready.has(promise))
   first = made.first() else fail Refusal.nothing_to_deliver

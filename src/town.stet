@@ -25,6 +25,13 @@ pub type Town {
   pub readonly marks: Marks = Marks(),
   offers: Map<Head, Offer> = Map(),
 }
+  // Whatever happens, a promise stays open, on the same hat, until it's fulfilled or its time is
+  // up.
+  claim every method {
+    @now >= old @now and every promise in old @promises.open {
+      @promises.open.has(promise) or @promises.kept.has(promise) or promise.due <= @now
+    }
+  }
 
 pub Town is store.Row
 
