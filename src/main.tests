@@ -1,6 +1,8 @@
 // These tests run the real main on a simulated network, disk and clock.
 import tasks
-import server/scenarios { close, power_loss, start, wait, write_bytes }
+import server/scenarios {
+  checkpoint, close, power_loss, send_sigterm, set_disk_fault, start, wait, write_bytes,
+}
 
 with scenarios
 
@@ -193,5 +195,69 @@ test "ordering a banquet as the King and then baking it earns a feather, in priv
     seen = enter("bob", "goals")
     expect seen.contains("* ann (the King) ordered a banquet from Fenella (the Baker).")
     expect seen.contains("(0 feathers earned)") and not seen.contains("A feather")
+  })
+}
+
+test "when two players offer to swap at once, they swap exactly once" {
+  with_server(() => {
+    for name in ["ann", "bob"] { _ = join(name) }
+    _ = enter("ann", "chase straw\ngo tower")
+    _ = enter("bob", "chase cap\ngo tower")
+    _ = simulate(
+      only: [],
+      () => tasks.all(() => enter("ann", "swap cap"), () => enter("bob", "swap straw")),
+    )
+    town = enter("ann", "town")
+    expect town.contains("Jester rank 1 tower on you")
+      and town.contains("Farmer rank 1 tower on bob")
+  })
+}
+
+// This runs many times, with a crash, a power loss or a bad disk at each write in turn.
+test "whatever fails, a promise and its diary entry are saved together, and a confirmed one is kept" {
+  scenarios.run(main, settings: ["--listen", "127.0.0.1:8090", "--hour", "1000h"], () => {
+    resume = join("ann")
+    _ = enter("ann", "chase straw\ngo palace")
+    reply = simulate(() => enter("ann", "promise king"))
+
+    after = enter("again", "{resume}\nhat farmer\ndiary")
+    is_owed = after.contains("Owes: bring the King a prize turnip by 4 pm.")
+    expect after.contains("The private diary of ann")
+    expect is_owed == after.contains("I (the Farmer) promised to bring Agnes (the King)")
+    expect is_owed or not reply.contains("You (the Farmer) promised")
+  })
+}
+
+test "while the disk is full, nothing is announced and time stands still" {
+  with_server(() => {
+    for name in ["ann", "bob"] { _ = join(name) }
+    set_disk_fault(:full)
+    expect enter("ann", "borrow bonnet").ends_with("so that may not have happened.")
+    wait(hour * 2)
+    expect receive("bob") == ""
+
+    set_disk_fault(:ok)
+    wait(hour)
+    expect receive("bob").contains("-- The bell rings: day 1, 9 am --")
+  })
+}
+
+test "a player who stops reading holds nobody up" {
+  with_server(() => {
+    for name in ["ann", "deaf"] { _ = join(name) }
+    for _ in 0..20 {
+      expect send("ann", "say {"hats ".repeat(100)}\n".repeat(8)).count("You said") == 8
+      wait(2s)
+    }
+  })
+}
+
+test "a shutdown says goodbye, and doesn't wait for players" {
+  with_server(() => {
+    _ = join("ann")
+    since = checkpoint()
+    send_sigterm()
+    expect since.exit_codes() == [0] and checkpoint().at - since.at < 3000
+    expect receive("ann") == "The kingdom is closing for a while. Come back soon."
   })
 }

@@ -1,3 +1,5 @@
+import random
+import ./bustle { step }
 import ./grudges { Cause }
 import ./staging { go_to, pass_hours, play, town_with }
 
@@ -409,4 +411,28 @@ test "a citizen uses their hat's power when the whim takes them" {
   lines = pass_hours(edit town, 1, Fortune { whim: Whim { schemer: :hood, victim: :crown } })
   expect lines.has("Godfrey (the Thief) jostled ann (the King), and came away in the crown.")
   expect town.crowd.hat_on(ann) == :hood
+}
+
+// ## Wearers are all alike
+
+// Returns what was done, leaving out who did it and what they said.
+fn deeds_of(events: [Event]) -> List<(Place, Deed)> {
+  events.filter(event => event.deed is not :said(_)).map(event => (event.place, event.deed))
+}
+
+test "a stranger who steps into Ann's hat gets just what she would have, whatever her past" {
+  var rng = random.new(each(0..8)), town = town_with(["ann"])
+  while town.now < 30 or town.crowd.hat_on(ann) is none {
+    _ = step(edit town, "ann", rng.below(1 << 62))
+  }
+
+  var twin = copy town
+  twin.crowd.move(:player("stranger"), town.crowd.place_of(ann))
+  twin.crowd.put_on(:player("stranger"), town.crowd.hat_on(ann) else panic("she has one"))
+  twin.crowd.leave(ann)
+
+  for _ in 0..200 {
+    seed = rng.below(1 << 62)
+    expect deeds_of(step(edit town, "ann", seed)) == deeds_of(step(edit twin, "stranger", seed))
+  }
 }

@@ -1,0 +1,96 @@
+// Long games of random play, with the kingdom's rules checked from outside at each step.
+import random
+import ./calendar
+import ./crowd { Citizen, Head }
+import ./events { Event, Turn }
+import ./hats { Hat }
+import ./names { Name }
+import ./narration { Voice }
+import ./places { Place }
+import ./powers
+import ./press { Press }
+import ./staging { town_with }
+import ./town { Action, Fortune, Town }
+
+const players: List<Name> = ["quentin", "roxanne", "xavier"]
+
+// Picks an action, and the place where it's likeliest to be allowed.
+fn random_move(town: Town, name: Name, edit turn: Turn) -> (Place, Action) {
+  hat = turn.pick(Hat.all)
+  own = town.crowd.hat_on(:player(name)) else hat
+  there = town.crowd.place_of_hat(hat)
+  moves: List<(Place, Action)> = [
+    (there, :say("I am {name}")),
+    (there, :greet(hat)),
+    (there, :wear(hat)),
+    (there, :chase(hat)),
+    (there, :swap(hat)),
+    (there, :borrow(hat)),
+    (there, :lend(turn.pick(players))),
+    (there, :promise(hat)),
+    (there, :deliver),
+    (there, :wield(powers.of(own), hat)),
+    (own.home, :work),
+    (own.home, :doff),
+  ]
+
+  turn.pick(moves)
+}
+
+fn try_action(edit town: Town, edit turn: Turn, name: Name, action: Action) {
+  (before, event_count) = (copy town, turn.events.size)
+  town.act(edit turn, :player(name), action) catch _ {
+    expect town == before and turn.events.size == event_count
+  }
+}
+
+// Either an hour passes, or the player comes, goes or tries something.
+pub fn step(edit town: Town, name: Name, seed: Int) -> List<Event> {
+  var turn = Turn(seed)
+  if not town.players().has(name) {
+    town.admit(edit turn, name)
+  } else if turn.rng.chance(0.2) {
+    fortune = Fortune.draw(edit turn)
+    town.pass_hour(edit turn, fortune)
+  } else if turn.rng.chance(0.02) {
+    town.dismiss(edit turn, name)
+  } else {
+    (place, action) = random_move(town, name, edit turn)
+    try_action(edit town, edit turn, name, :go(place))
+    try_action(edit town, edit turn, name, action)
+  }
+
+  turn.events
+}
+
+test "hats and promises are always accounted for, and the gazette names nobody" {
+  var rng = random.new(each(0..8)), town = town_with(players), press = Press()
+  for _ in 0..600 {
+    before = copy town
+    events = step(edit town, players[rng.below(players.size)], rng.below(1 << 62))
+
+    wearers = Hat.all.filter_map(hat => town.crowd.wearer(hat))
+    expect Set.of(wearers).size == wearers.size and wearers.all(head => town.crowd.has(head))
+
+    // A promise that's gone was either kept or broken, in public, and only broken when it was due.
+    for promise in before.promises.open {
+      kept = events.count(event => event.deed == :kept(promise))
+      broken = events.count(event => event.deed == :broke(promise))
+      expect kept + broken == if town.promises.open.has(promise) { 0 } else { 1 }
+      expect broken == 0 or promise.due == town.now
+    }
+
+    expect town.promises.open.all(it => town.now < it.due and it.debtor != it.creditor)
+
+    for event in events {
+      expect not Voice.onlooker.tell(event).is_empty()
+      press.note(event)
+    }
+
+    if town.now != before.now and calendar.is_evening(town.now) {
+      gazette = press.publish(town.now).0.lower_ascii()
+      expect not players.any(name => gazette.contains(name))
+      expect not Citizen.all.any(citizen => gazette.contains(citizen.name))
+    }
+  }
+}
