@@ -261,3 +261,11 @@ test "a shutdown says goodbye, and doesn't wait for players" {
     expect receive("ann") == "The kingdom is closing for a while. Come back soon."
   })
 }
+
+test "a player isn't thrown out for a line that's too long, and none of it is run" {
+  with_server(() => {
+    _ = join("ann")
+    expect enter("ann", "say {"hat ".repeat(5000)}quit\nsay hi")
+      == "That line is too long. You said: hi"
+  })
+}

@@ -66,9 +66,17 @@ fn Session.play(edit self, edit connection: listener.Connection) {
     (visit, seen) = (@visit, @next_notice)
     news = database.watch(state => state.next_notice() != seen or not state.is_current(visit))
     connection.mark_idle()
-    typed =
-      connection.read_line_or(screen.max_line_size, news.key, () => news.is_due()) else continue
+    input = connection.read_line_or(
+      screen.max_line_size,
+      news.key,
+      () => news.is_due(),
+    ) catch :too_long {
+      connection.skip_line()
+      screen.show(edit connection, "That line is too long.")
+      continue
+    }
 
+    typed = input else continue
     wait_for_turn(edit connection, edit pace)
     line = screen.clean(typed)
     if line.is_empty() { continue }
