@@ -26,6 +26,7 @@ fn Town.work(edit self, edit turn: Turn, head: Head) {
   if unmade.is_empty() { fail Refusal.nothing_to_make }
   if @crowd.place_of(head) != hat.home { fail Refusal.away_from_work(hat) }
   for promise in unmade {
+    // allow(slow-guard): Only a few promises are open between any two hats.
     @promises.prepare(promise)
     @report(edit turn, :prepared(promise), @figure(head))
   }
@@ -55,6 +56,7 @@ fn Town.deliver(edit self, edit turn: Turn, head: Head) {
 
 // Goods also make up for whatever their customer held against the hat.
 fn Town.keep(edit self, edit turn: Turn, promise: Promise) {
+  // allow(slow-guard): Only a few promises are open between any two hats.
   @promises.fulfill(promise)
   if promise.duty is :goods { @grudges.forgive(promise.creditor, promise.debtor) }
   @report_between(edit turn, :kept(promise), promise.debtor, promise.creditor)
@@ -77,6 +79,8 @@ fn Town.doff(edit self, edit turn: Turn, head: Head) {
   wearer = @figure(head)
   @take_off(edit turn, head)
   loan = @promises.owed_by(hat).first_where(it => it.duty is :loan and @is_honored(it)) else return
+
+  // allow(slow-guard): Only a few promises are open between any two hats.
   @promises.fulfill(loan)
   @report(edit turn, :kept(loan), wearer)
 }

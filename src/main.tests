@@ -214,7 +214,7 @@ test "when two players offer to swap at once, they swap exactly once" {
 }
 
 // This runs many times, with a crash, a power loss or a bad disk at each write in turn.
-test "whatever fails, a promise and its diary entry are saved together, and a confirmed one is kept" {
+test "whatever fails, a promise is saved with its diary entry, and a confirmed one is kept" {
   scenarios.run(main, settings: ["--listen", "127.0.0.1:8090", "--hour", "1000h"], () => {
     resume = join("ann")
     _ = enter("ann", "chase straw\ngo palace")

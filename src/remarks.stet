@@ -57,6 +57,7 @@ pub fn Remark.words(self, now: Time) -> Text {
     :too_grand(hat) => "Lend {hat.title} to a nobody? Try someone humbler."
     :too_warm => "Swap? That one's still warm! Ask me after the bell."
     :too_lowly(offered) => "Swap with a mere {offered.role}? Come back in something grander."
-    :reproach(grudge) => "I'd know you anywhere, {address(grudge.target)}, and I haven't forgotten {grudge.cause.title}."
+    :reproach(Grudge { target, cause, .. }) =>
+      "I'd know you anywhere, {address(target)}, and I haven't forgotten {cause.title}."
   }
 }

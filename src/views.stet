@@ -62,9 +62,8 @@ fn survey(town: Town, name: Name) -> Text {
     }
 
     place = town.crowd.place_of_hat(hat)
-    lines.push(
-      "  {hat.name.pad_end(8)}{hat.role.pad_end(11)}rank {town.marks.rank_of(hat)}  {place.name.pad_end(8)}{whereabouts}"
-    )
+    label = "{hat.name.pad_end(8)}{hat.role.pad_end(11)}rank {town.marks.rank_of(hat)}"
+    lines.push("  {label}  {place.name.pad_end(8)}{whereabouts}")
   }
 
   lines.push("Places: {Place.all.map(place => place.name).join(", ")}.")
