@@ -56,12 +56,23 @@ fn player_names(heads: [Head]) -> List<Name> {
 
 // A player who is still in town stays as they are.
 pub fn Town.admit(edit self, edit turn: Turn, name: Name) {
+  claim @promises.open == old @promises.open and identical(@offers, old @offers)
+  claim every hat: Hat { @crowd.spot(hat) == (old self).crowd.spot(hat) }
+
   if @crowd.has(:player(name)) { return }
   @crowd.move(:player(name), :market)
   @report(edit turn, :came_to_town, @figure(:player(name)))
 }
 
 pub fn Town.dismiss(edit self, edit turn: Turn, name: Name) {
+  // Going home gets no hat out of a promise, and disturbs nobody else's hat or offer.
+  claim @promises.open == old @promises.open
+  claim every hat: Hat {
+    (old self).crowd.wearer(hat) == :player(name) or @crowd.spot(hat) == (old self).crowd.spot(hat)
+  }
+
+  claim every other, offer in @offers { (old @offers).get(other) == offer }
+
   head = Head.player(name)
   @take_off(edit turn, head)
   @report(edit turn, :left_town, @figure(head))
