@@ -5,6 +5,7 @@ SPEC.md is a short brief, so these were decided without the owner.
 - **Do citizens wear the same hats that players do?** Taken as yes. A citizen does the job of whichever hat they're under, so the kingdom is lively even with one player.
 - **Can players see who is underneath?** Taken as yes. Only the citizens and the gazette can't.
 - **Does time pass while nobody is playing?** Taken as no, so the kingdom is as the last player left it.
+- **Should a crowd of players get more hats?** Taken as no. There are ten, which suits up to about eight players, and any others wait bareheaded for the wind.
 
 ## Rules that must always hold
 1. No hat is on two heads, no head is under two hats, and no hat is ever lost.
@@ -12,5 +13,38 @@ SPEC.md is a short brief, so these were decided without the owner.
 3. Citizens treat me just as they'd treat anyone else in this hat.
 4. The gazette tells what the hats did, and never who was underneath.
 5. Nobody else can read my diary or my goals, or play as me.
-6. Another player can't swap or borrow my hat unless I agree. The Thief's pinch and the Wizard's gust are the only ways to take it.
+6. Another player can't swap or borrow my hat unless I agree. The Thief's pinch and the Wizard's gust are their only ways to take it.
 7. What the server has told me happened is still so after a crash.
+
+## Other rules
+**Time**
+- A day runs from 8 am to 7 pm. Players act at any moment, and citizens act once at the end of each hour.
+- About every other bell, a gust takes a hat. It tumbles one place an hour for three hours, and lands on any bare head in its way. Chasing it takes three tries at most.
+
+**Promises**
+- At dawn each hat gets an appointment, and on two days in three an order that's due at 6 pm. Other orders and loans are due in eight hours, and a summons in three.
+- Goods are made at the hat's workplace, stay with the hat, and can be delivered to an empty hat.
+- An appointment is kept if the hat is being worn at its place when that bell rings, whether or not the other hat comes.
+- A borrowed hat goes back to its own peg, and not to the lender. That's owed to the Constable, or for the helmet to the Judge.
+- A hat can't repeat a promise that's still open, or that it kept in this hour.
+- Citizens start on an order when four hours are left.
+
+**Grudges and powers**
+- A broken promise or a hostile power earns a grudge, except that an order or a summons doesn't, and slander turns the listeners against its subject. A grudge fades in two days, or ends with a delivery, a pardon or a bun.
+- A power rests for four hours after use. A blessing lasts three hours, and mockery four.
+
+**Swapping and borrowing**
+- A citizen swaps for a hat that's at most one rank lower, or for any rank if their own owes two orders. They refuse a hat that theirs resents, or that has been put on or taken off since the last bell.
+- A citizen lends a hat of rank 1 or 2 to anyone bareheaded, unless it's on loan already or came back in this hour.
+- A player's offer to swap or request to borrow lapses at the second bell, and a new one replaces it.
+
+**Goals, the gazette and diaries**
+- A player has three goals, and those that they achieve are replaced at the next dawn that they see.
+- Only the latest gazette is kept. It has up to seven stories, and ten more in brief.
+- A diary keeps its latest 300 entries: what its owner did or had done to them, and the truth behind the stories in each gazette that they were in town for.
+
+**Connections**
+- A player who leaves drops their hat where they stand. After a lost connection or a restart, that happens at the next bell, unless they're back by then.
+- Signing in again closes the older connection. A lost key can't be recovered.
+- Before sign-in, a wrong key or a line that isn't `join` or `resume` closes the connection. So does silence, after 5 minutes at the gate or 30 in town.
+- The limits are 200 players in town, 10,000 names, 200 tries at joining per address per day, and 512 bytes in a line. After a burst of 30, a player's commands are slowed to four a second.
