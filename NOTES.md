@@ -1,11 +1,7 @@
 # Notes
 
 ## Open questions
-SPEC.md is a short brief, so these were decided without the owner.
-- **Do citizens wear the same hats that players do?** Taken as yes. A citizen does the job of whichever hat they're under, so the kingdom is lively even with one player.
-- **Can players see who is underneath?** Taken as yes. Only the citizens and the gazette can't.
-- **Does time pass while nobody is playing?** Taken as no, so the kingdom is as the last player left it.
-- **Should a crowd of players get more hats?** Taken as no. There are ten, which suits up to about eight players, and any others wait bareheaded for the wind.
+None.
 
 ## Rules that must always hold
 1. No hat is on two heads, no head is under two hats, and no hat is ever lost.
@@ -17,7 +13,13 @@ SPEC.md is a short brief, so these were decided without the owner.
 7. What the server has told me happened is still so after a crash.
 
 ## Other rules
+**Hats and heads**
+- Citizens wear the same hats that players do, and do the job of whichever hat they're under.
+- Players can see who is underneath. Only the citizens and the gazette can't.
+- There are ten hats however many play, which suits up to about eight players. Any others wait bareheaded for the wind.
+
 **Time**
+- Time doesn't pass while nobody is playing, so the kingdom is as the last player left it.
 - A day runs from 8 am to 7 pm. Players act at any moment, and citizens act once at the end of each hour.
 - About every other bell, a gust takes a hat. It tumbles one place an hour for three hours, and lands on any bare head in its way. Chasing it takes three tries at most.
 
