@@ -129,11 +129,13 @@ pub fn State.ring_bell(edit self, abandoned: [Stay]) {
   }
 
   if @town.players().is_empty() { return }
+  var turn = Turn(fresh_seed())
+  @pass_hour(Fortune.draw(edit turn))
+}
+
+fn State.pass_hour(edit self, fortune: Fortune) {
   @notices.post(@town.players(), "-- The bell rings: {calendar.stamp(@town.now + 1)} --")
-  @take_turn(none, (town, turn) => {
-    fortune = Fortune.draw(edit turn)
-    town.pass_hour(edit turn, fortune)
-  })
+  @take_turn(none, (town, turn) => town.pass_hour(edit turn, fortune))
 
   if calendar.is_dawn(@town.now) { @dream_up_goals() }
   if calendar.is_evening(@town.now) {
