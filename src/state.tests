@@ -1,3 +1,6 @@
+import ./citizens { Whim }
+import ./views
+
 fn State.sign_up(edit self, name: Name) -> Visit { @begin_visit(@register(name, "{name}'s key")).0 }
 
 test "a player who comes back just as the bell rings isn't sent home" {
@@ -60,4 +63,100 @@ test "goals that were achieved are replaced at dawn" {
   expect state.notices_since(ann, 0)
     .any(text => text.starts_with("* You woke with a new secret goal"))
   expect state.goals(ann).count("  - ") == 3
+}
+
+// ## The screen, the gazette and the diary
+
+// Returns a new kingdom in which Ann has the Jester's cap, and these hours have gone by.
+fn jester_after(hours: Int) -> (State, Visit) {
+  var state = State {}
+  ann = state.sign_up("ann")
+  state.act(ann, :chase(:cap))
+  state.pass_calm_hours(hours)
+  (state, ann)
+}
+
+fn State.pass_calm_hours(edit self, count: Int) {
+  for _ in 0..count { @pass_hour(Fortune {}) }
+}
+
+// Returns what's on the screen from the bell line for this hour up to the next one.
+fn State.shown_at(self, visit: Visit, stamp: Str) -> Text {
+  (_, rest) = @notices_since(visit, 0).join("\n").cut_text("-- The bell rings: {stamp} --\n")
+  (rest else "").cut_text("-- The bell rings").0
+}
+
+// Returns the entries under this hour's heading, on the diary's latest page.
+fn State.written_at(self, visit: Visit, stamp: Str) -> Text {
+  (_, rest) = @diary(visit, 1).cut_text("On {stamp}:\n")
+  (rest else "").cut_text("\nOn day").0
+}
+
+// On day 1 at 7 pm, Ann promises the Baker a joke.
+fn evening_promise() -> (State, Visit) {
+  var (state, ann) = jester_after(11)
+  state.act(ann, :go(state.town.crowd.place_of_hat(:toque)))
+  state.act(ann, :promise(:toque))
+  (state, ann)
+}
+
+test "a demand that's made as the day ends is shown before the morning's bell" {
+  var (state, ann) = evening_promise()
+  state.pass_calm_hours(1)
+
+  evening = state.shown_at(ann, "day 1, 7 pm")
+  expect evening.contains("promised to bring Fenella (the Baker) a new joke by 3 pm tomorrow.")
+  expect evening.contains(
+    "You promised me a new joke by 3 pm tomorrow, you fool. I remember it well."
+  )
+  expect state.shown_at(ann, "day 2, 8 am")
+    .contains("became bound to meet Fenella (the Baker) at the Market at 2 pm.")
+  expect views.describe(state.town, "ann", :own_hat)
+    .contains("Owes: bring the Baker a new joke by 3 pm.")
+}
+
+test "an order that's given as the day ends falls due when it said" {
+  var (state, ann) = jester_after(11)
+  state.pass_hour(Fortune { whim: Whim { schemer: :crown, victim: :cap } })
+  state.pass_calm_hours(11)
+
+  expect state.shown_at(ann, "day 1, 7 pm")
+    .contains("became bound to bring Agnes (the King) a new joke by 3 pm tomorrow.")
+  expect state.shown_at(ann, "day 2, 3 pm")
+    .starts_with("* You (the Jester) failed to bring Agnes (the King) a new joke by 3 pm,")
+}
+
+test "a citizen's pinch has the same hour on the screen, in the diary and in the gazette" {
+  var (state, ann) = jester_after(3)
+  state.pass_hour(Fortune { whim: Whim { schemer: :hood, victim: :cap } })
+  expect state.shown_at(ann, "day 1, 11 am").contains("Godfrey (the Thief) jostled you")
+  expect state.written_at(ann, "day 1, 11 am").contains("Godfrey (the Thief) jostled me")
+
+  state.pass_calm_hours(7)
+  expect state.shown_at(ann, "day 1, 7 pm").contains("THIEF JOSTLES JESTER (11 am)")
+}
+
+test "a feather for a citizen's deed has that deed's hour" {
+  var (state, ann) = jester_after(3)
+  var rng = random.new(0), ambitions = Ambitions(edit rng)
+  while not ambitions.describe().contains("four different hats") { ambitions = Ambitions(edit rng) }
+  state.player_to_edit("ann").ambitions = ambitions
+  for action in [Action.chase(:straw), :chase(:cap), :doff, :go(:bakery), :borrow(:bonnet)] {
+    state.act(ann, action)
+  }
+
+  state.pass_hour(Fortune { whim: Whim { schemer: :hood, victim: :bonnet } })
+  expect state.written_at(ann, "day 1, 11 am").contains("having set out to get into four")
+  expect state.shown_at(ann, "day 1, 11 am").contains("Your secret goal was to get into four")
+}
+
+test "a gust at the evening's bell is in that evening's gazette, and no other" {
+  var (state, ann) = jester_after(10)
+  state.pass_hour(Fortune { gust: :cap })
+  state.pass_calm_hours(12)
+
+  (news, gazette) = state.shown_at(ann, "day 1, 7 pm").cut_text("THE BRIMSTEAD GAZETTE")
+  expect news.contains("A gust took the jingling cap off you")
+  expect gazette is some(text) and text.contains("JESTER TAKES TO THE AIR (7 pm)\n")
+  expect state.press.latest is some(next) and not next.contains("JESTER TAKES TO THE AIR")
 }
