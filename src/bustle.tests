@@ -15,7 +15,7 @@ import ./town { Action, Fortune, Town }
 const players: List<Name> = ["quentin", "roxanne", "xavier"]
 
 // Picks an action, and the place where it's likeliest to be allowed.
-fn random_move(town: Town, name: Name, edit turn: Turn) -> (Place, Action) {
+pub fn random_move(town: Town, name: Name, edit turn: Turn) -> (Place, Action) {
   hat = turn.pick(Hat.all)
   own = town.crowd.hat_on(:player(name)) else hat
   there = town.crowd.place_of_hat(hat)

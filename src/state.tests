@@ -1,6 +1,9 @@
 import ./citizens { Whim }
 import ./views
 
+// This is for other modules' tests, which can't build a State.
+pub fn new_kingdom() -> State { State {} }
+
 fn State.sign_up(edit self, name: Name) -> Visit { @begin_visit(@register(name, "{name}'s key")).0 }
 
 test "a player who comes back just as the bell rings isn't sent home" {

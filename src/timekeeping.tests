@@ -1,0 +1,135 @@
+// Games of random play, read as a player would read them: each line belongs to the bell line or the
+// heading above it.
+import ./bustle { random_move }
+import ./calendar
+import ./diaries
+import ./events { Turn }
+import ./names { Name }
+import ./promises { Promise }
+import ./refusals { Refusal }
+import ./state { new_kingdom, State, Visit }
+
+const players: List<Name> = ["quentin", "roxanne", "xavier"]
+
+data Hour { day: Int, clock: Text }
+
+// The text calls its reader READER, and has each deadline in full, as in "by <day 2, 3 pm>".
+data Line { hour: Hour, text: Text }
+
+// Reads a stamp such as "day 2, 3 pm".
+fn read_hour(stamp: Str) -> Hour {
+  (day, clock) = stamp.trim_prefix("day ").cut_text(", ")
+  Hour { day: day.to_int() else panic("no day"), clock: clock else panic("no hour") }
+}
+
+fn read_line(hour: Hour, text: Str) -> Line {
+  words = text.trim_prefix("* ").words().list()
+  var read = List<Text>(), at = 0
+  while at < words.size {
+    word = words[at]
+    at += 1
+    read.push(if word is "I" | "me" | "You" | "you" { "READER" } else { word })
+    if word is not ("by" | "at") { continue }
+
+    rest = words[at..].map(it => it.trim_suffix(".").trim_suffix(","))
+    clock = match rest {
+      ["noon", ..] => rest[..1]
+      [_, "am" | "pm", ..] => rest[..2]
+      else => continue
+    }
+
+    days_ahead = if rest.get(clock.size) == "tomorrow" { 1 } else { 0 }
+    read.push("<day {hour.day + days_ahead}, {clock.join(" ")}>")
+    at += clock.size + days_ahead
+  }
+
+  Line { hour, text: read.join(" ") }
+}
+
+expect read_line(read_hour("day 1, 7 pm"), "* You came by. Be here at noon tomorrow.").text
+  == "READER came by. Be here at <day 2, noon>"
+
+// `promises` has every one that was ever open.
+data Game { state: State, visits: List<Visit>, promises: Set<Promise> }
+
+// Everyone signs in on day 1 at 8 am, and stays for four days.
+fn play(seed: Int) -> Game {
+  var state = new_kingdom(), turn = Turn(seed), promises = Set<Promise>()
+  visits = players.map(name => state.begin_visit(state.register(name, "key")).0)
+  while state.town.now < 4 * calendar.hours_per_day {
+    if turn.rng.chance(0.2) {
+      state.ring_bell([])
+    } else {
+      visit = turn.pick(visits)
+      (place, action) = random_move(state.town, visit.name, edit turn)
+      state.act(visit, :go(place)) catch Refusal(_) {}
+      state.act(visit, action) catch Refusal(_) {}
+    }
+
+    promises.extend(state.town.promises.open)
+  }
+
+  Game { state, visits, promises }
+}
+
+fn Game.screen(self, visit: Visit) -> List<Line> {
+  var hour = read_hour("day 1, 8 am"), lines = List<Line>()
+  for text in @state.notices_since(visit, 0).join("\n").lines() {
+    match text.strip_prefix("-- The bell rings: ") {
+      some(stamp) => hour = read_hour(stamp.trim_suffix(" --"))
+      none => lines.push(read_line(hour, text))
+    }
+  }
+
+  lines
+}
+
+fn Game.diary(self, visit: Visit) -> List<Line> {
+  var lines = List<Line>()
+  for page in 1..=diaries.max_pages {
+    for section in @state.diary(visit, page).split_text("\nOn ").list()[1..] {
+      texts = section.lines()
+      hour = read_hour(texts[0].trim_suffix(":"))
+      for text in texts.filter(it => it.starts_with("  ")) { lines.push(read_line(hour, text)) }
+    }
+  }
+
+  lines
+}
+
+// Whether a promise of the kind that the line speaks of really falls due when it says.
+fn Game.has_true_deadline(self, line: Line) -> Bool {
+  @promises.any(promise => {
+    subject = match promise.duty {
+      :goods => "{promise.debtor.trade().goods} by"
+      :appointment(place) => "{place.title} at"
+      :loan => "{promise.debtor.home.title} by"
+    }
+
+    line.text.contains("{subject} <{calendar.stamp(promise.due)}>")
+  })
+}
+
+test "every deadline that a player is told is when the promise falls due" {
+  game = play(each(0..24))
+  for visit in game.visits {
+    deadlines = game.screen(visit).filter(line => line.text.contains("<day"))
+    expect not deadlines.is_empty()
+    for line in deadlines { expect game.has_true_deadline(line) }
+  }
+}
+
+test "a deed has the same day and hour wherever it's told" {
+  game = play(each(0..24))
+  for visit in game.visits {
+    screen = game.screen(visit)
+    for Line { hour, text } in game.diary(visit) {
+      if text.contains("Really:") { continue }
+      shown = text.replace(
+        "READER earned a feather, having set out to",
+        "*** A feather for you! Your secret goal was to",
+      )
+      expect screen.has(Line { hour, text: shown })
+    }
+  }
+}
