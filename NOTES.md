@@ -11,6 +11,8 @@ None.
 5. Nobody else can read my diary or my goals, or play as me.
 6. Another player can't swap or borrow my hat unless I agree. The Thief's pinch and the Wizard's gust are their only ways to take it.
 7. What the server has told me happened is still so after a crash.
+8. Every deadline that I'm told is the day and hour at which the promise really falls due.
+9. The screen, the gazette and my diary give the same day and hour for the same deed.
 
 ## Other rules
 **Hats and heads**
@@ -21,6 +23,7 @@ None.
 **Time**
 - Time doesn't pass while nobody is playing, so the kingdom is as the last player left it.
 - A day runs from 8 am to 7 pm. Players act at any moment, and citizens act once at the end of each hour.
+- What citizens do as an hour ends belongs to that hour, and is shown before the next bell's line, with any feather that it earns a player. What comes with the bell is shown after it: appointments kept, promises broken, the wind, the dawn's new duties and goals, reminders and the gazette.
 - About every other bell, a gust takes a hat. It tumbles one place an hour for three hours, and lands on any bare head in its way. Chasing it takes three tries at most.
 
 **Promises**

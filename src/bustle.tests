@@ -51,7 +51,8 @@ pub fn step(edit town: Town, name: Name, seed: Int) -> List<Event> {
     town.admit(edit turn, name)
   } else if turn.rng.chance(0.2) {
     fortune = Fortune.draw(edit turn)
-    town.pass_hour(edit turn, fortune)
+    town.end_hour(edit turn, fortune)
+    town.begin_hour(edit turn, fortune)
   } else if turn.rng.chance(0.02) {
     town.dismiss(edit turn, name)
   } else {

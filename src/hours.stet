@@ -12,7 +12,8 @@ pub fn Fortune.draw(edit turn: Turn) -> Fortune {
   Fortune { gust, whim: Whim { schemer, victim: turn.pick(Hat.all.filter(it => it != schemer)) } }
 }
 
-pub fn Town.pass_hour(edit self, edit turn: Turn, fortune: Fortune) {
+// What citizens do before the bell, in the hour that's ending.
+pub fn Town.end_hour(edit self, edit turn: Turn, fortune: Fortune) {
   @promises.forget_kept()
 
   // Citizens take their turns in the order of the hats, so it doesn't matter who is under which.
@@ -25,7 +26,10 @@ pub fn Town.pass_hour(edit self, edit turn: Turn, fortune: Fortune) {
   for citizen in Citizen.all {
     if @crowd.hat_on(:citizen(citizen)) is none { @fetch_hat(edit turn, :citizen(citizen)) }
   }
+}
 
+// What comes with the bell, in the hour that it rings in.
+pub fn Town.begin_hour(edit self, edit turn: Turn, fortune: Fortune) {
   @now += 1
   @grudges.fade(@now)
   @marks.wear_off(@now)

@@ -128,7 +128,8 @@ test "the bell rings the hours, but not for an empty town" {
     wait(hour * 3)
     _ = join("ann")
     wait(hour)
-    expect receive("ann").starts_with("-- The bell rings: day 1, 9 am --")
+    (_, first_bell) = receive("ann").cut_text("-- The bell rings: ")
+    expect first_bell is some(text) and text.starts_with("day 1, 9 am --")
   })
 }
 

@@ -23,7 +23,11 @@ pub fn play(edit town: Town, name: Name, action: Action, seed: Int = 0) -> List<
 // By default, there are no gusts and no whims.
 pub fn pass_hours(edit town: Town, count: Int, fortune: Fortune = Fortune {}) -> List<Text> {
   var turn = Turn(0)
-  for _ in 0..count { town.pass_hour(edit turn, fortune) }
+  for _ in 0..count {
+    town.end_hour(edit turn, fortune)
+    town.begin_hour(edit turn, fortune)
+  }
+
   told(turn)
 }
 

@@ -133,9 +133,11 @@ pub fn State.ring_bell(edit self, abandoned: [Stay]) {
   @pass_hour(Fortune.draw(edit turn))
 }
 
+// Players date what they read by the bell line above it, so that comes between the two hours.
 fn State.pass_hour(edit self, fortune: Fortune) {
+  @take_turn(none, (town, turn) => town.end_hour(edit turn, fortune))
   @notices.post(@town.players(), "-- The bell rings: {calendar.stamp(@town.now + 1)} --")
-  @take_turn(none, (town, turn) => town.pass_hour(edit turn, fortune))
+  @take_turn(none, (town, turn) => town.begin_hour(edit turn, fortune))
 
   if calendar.is_dawn(@town.now) { @dream_up_goals() }
   if calendar.is_evening(@town.now) {

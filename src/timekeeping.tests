@@ -13,7 +13,8 @@ const players: List<Name> = ["quentin", "roxanne", "xavier"]
 
 data Hour { day: Int, clock: Text }
 
-// The text calls its reader READER, and has each deadline in full, as in "by <day 2, 3 pm>".
+// The text is just the words. It calls its reader READER, and has each deadline in full, as in
+// "by <day 2, 3 pm>".
 data Line { hour: Hour, text: Text }
 
 // Reads a stamp such as "day 2, 3 pm".
@@ -23,7 +24,7 @@ fn read_hour(stamp: Str) -> Hour {
 }
 
 fn read_line(hour: Hour, text: Str) -> Line {
-  words = text.trim_prefix("* ").words().list()
+  words = text.trim_prefix("* ").words().map(word => word.trim_suffix(".").trim_suffix(","))
   var read = List<Text>(), at = 0
   while at < words.size {
     word = words[at]
@@ -31,7 +32,7 @@ fn read_line(hour: Hour, text: Str) -> Line {
     read.push(if word is "I" | "me" | "You" | "you" { "READER" } else { word })
     if word is not ("by" | "at") { continue }
 
-    rest = words[at..].map(it => it.trim_suffix(".").trim_suffix(","))
+    rest = words[at..]
     clock = match rest {
       ["noon", ..] => rest[..1]
       [_, "am" | "pm", ..] => rest[..2]
@@ -47,7 +48,7 @@ fn read_line(hour: Hour, text: Str) -> Line {
 }
 
 expect read_line(read_hour("day 1, 7 pm"), "* You came by. Be here at noon tomorrow.").text
-  == "READER came by. Be here at <day 2, noon>"
+  == "READER came by Be here at <day 2, noon>"
 
 // `promises` has every one that was ever open.
 data Game { state: State, visits: List<Visit>, promises: Set<Promise> }
@@ -126,7 +127,7 @@ test "a deed has the same day and hour wherever it's told" {
     for Line { hour, text } in game.diary(visit) {
       if text.contains("Really:") { continue }
       shown = text.replace(
-        "READER earned a feather, having set out to",
+        "READER earned a feather having set out to",
         "*** A feather for you! Your secret goal was to",
       )
       expect screen.has(Line { hour, text: shown })
