@@ -118,6 +118,13 @@ test "a demand that's made as the day ends is shown before the morning's bell" {
     .contains("Owes: bring the Baker a new joke by 3 pm.")
 }
 
+test "a promise that's made after the gazette opens the next one, as yesterday's news" {
+  var (state, ann) = evening_promise()
+  state.pass_calm_hours(12)
+  expect state.shown_at(ann, "day 2, 7 pm")
+    .contains("evening of day 2 ========\nJESTER PROMISES BAKER A NEW JOKE (7 pm yesterday)\n")
+}
+
 test "an order that's given as the day ends falls due when it said" {
   var (state, ann) = jester_after(11)
   state.pass_hour(Fortune { whim: Whim { schemer: :crown, victim: :cap } })
@@ -127,6 +134,7 @@ test "an order that's given as the day ends falls due when it said" {
     .contains("became bound to bring Agnes (the King) a new joke by 3 pm tomorrow.")
   expect state.shown_at(ann, "day 2, 3 pm")
     .starts_with("* You (the Jester) failed to bring Agnes (the King) a new joke by 3 pm,")
+  expect state.shown_at(ann, "day 2, 7 pm").contains("KING ORDERS A NEW JOKE (7 pm yesterday)")
 }
 
 test "a citizen's pinch has the same hour on the screen, in the diary and in the gazette" {
