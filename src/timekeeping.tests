@@ -98,6 +98,17 @@ fn Game.diary(self, visit: Visit) -> List<Line> {
   lines
 }
 
+// Returns the hour that a day's gazette gives for one of its headlines.
+fn hour_of_story(screen: [Line], day: Int, headline: Str) -> Hour {
+  story = screen.first_where(line => line.hour.day == day and line.text.starts_with("{headline} ("))
+    else panic("the gazette has no such story")
+  time = story.text.trim_prefix("{headline} (").trim_suffix(")")
+  match time.strip_suffix(" yesterday") {
+    some(clock) => Hour { day: day - 1, clock }
+    none => Hour { day, clock: time }
+  }
+}
+
 // Whether a promise of the kind that the line speaks of really falls due when it says.
 fn Game.has_true_deadline(self, line: Line) -> Bool {
   @promises.any(promise => {
@@ -131,6 +142,20 @@ test "a deed has the same day and hour wherever it's told" {
         "*** A feather for you! Your secret goal was to",
       )
       expect screen.has(Line { hour, text: shown })
+    }
+  }
+}
+
+test "a gazette story has the day and hour at which its players saw it happen" {
+  game = play(each(0..24))
+  for visit in game.visits {
+    screen = game.screen(visit)
+    for entry in game.diary(visit) {
+      (quoted, some(truth)) = entry.text.cut_text("\"? Really: ") else continue
+      if not truth.contains("READER") { continue }
+      hour = hour_of_story(screen, entry.hour.day, quoted.trim_prefix("\""))
+      deed = truth.cut('<').0
+      expect screen.any(line => line.hour == hour and line.text.starts_with(deed))
     }
   }
 }
