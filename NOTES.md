@@ -1,7 +1,7 @@
 # Notes
 
 ## Open questions
-None.
+- **Should the gazette's "In brief" mark what happened yesterday?** Taken as no, since it gives only headlines and no times.
 
 ## Rules that must always hold
 1. No hat is on two heads, no head is under two hats, and no hat is ever lost.
@@ -46,6 +46,7 @@ None.
 **Goals, the gazette and diaries**
 - A player has three goals, and those that they achieve are replaced at the next dawn that they see.
 - Only the latest gazette is kept. It has up to seven stories, and ten more in brief.
+- What's done after the 7 pm bell goes in the next day's gazette, where its story is marked "(7 pm yesterday)".
 - A diary keeps its latest 300 entries: what its owner did or had done to them, and the truth behind the stories in each gazette that they were in town for.
 
 **Connections**

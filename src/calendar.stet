@@ -25,13 +25,19 @@ pub fn clock(time: Time) -> Text {
   }
 }
 
-// For a time that's less than a day away.
-pub fn upcoming(time: Time, now: Time) -> Text {
-  if day(time) == day(now) { clock(time) } else { "{clock(time)} tomorrow" }
+// Words a time for a reader who is in the same day as `now`.
+pub fn relative(time: Time, now: Time) -> Text {
+  match day(time) - day(now) {
+    -1 => "{clock(time)} yesterday"
+    0 => clock(time)
+    1 => "{clock(time)} tomorrow"
+    else => stamp(time)
+  }
 }
 
 pub fn stamp(time: Time) -> Text { "day {day(time)}, {clock(time)}" }
 
 expect stamp(0) == "day 1, 8 am" and stamp(4) == "day 1, noon" and stamp(12) == "day 2, 8 am"
 expect stamp(11) == "day 1, 7 pm" and is_evening(11) and is_dawn(12)
-expect upcoming(11, 6) == "7 pm" and upcoming(13, 6) == "9 am tomorrow"
+expect relative(11, 6) == "7 pm" and relative(13, 6) == "9 am tomorrow"
+expect relative(11, 12) == "7 pm yesterday" and relative(24, 11) == "day 3, 8 am"

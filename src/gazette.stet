@@ -106,8 +106,9 @@ fn broken_story(promise: Promise) -> Story {
 // `sources` has the position of the report behind each story, and the story's headline.
 pub data Edition { text: Text, sources: List<(Int, Text)> }
 
-// Picks the best of a day's reports, and prints them in the order that they happened.
-pub fn print(day: Int, reports: [Report]) -> Edition {
+// Picks the best of the reports since the last evening, and prints them in the order that they
+// happened.
+pub fn print(now: Time, reports: [Report]) -> Edition {
   var candidates = List<(Int, Story)>(), chosen = List<(Int, Story)>()
   for index, report in reports {
     if story(report) is some(news) { candidates.push((index, news)) }
@@ -123,9 +124,10 @@ pub fn print(day: Int, reports: [Report]) -> Edition {
   }
 
   chosen.sort_by(((index, _)) => index)
+  day = calendar.day(now)
   var lines: List<Text> = ["======== THE BRIMSTEAD GAZETTE, evening of day {day} ========"]
   for (index, news) in chosen {
-    lines.push("{news.headline} ({calendar.clock(reports[index].time)})\n  {news.comment}")
+    lines.push("{news.headline} ({calendar.relative(reports[index].time, now)})\n  {news.comment}")
   }
 
   var briefs = List<Text>()

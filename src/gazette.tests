@@ -1,8 +1,10 @@
+const first_evening = 11
+
 fn at(time: Time, deed: Deed) -> Report { Report { time, place: :market, deed } }
 
 test "the gazette tells what the hats did, in order" {
   banquet = Promise { debtor: :toque, creditor: :crown, duty: :goods, due: 9 }
-  edition = print(1, [
+  edition = print(first_evening, [
     at(0, :said("I am Ann")),
     at(0, :blew_away(:crown, :bakery)),
     at(1, :wielded(:order, :toque)),
@@ -25,7 +27,7 @@ test "the gazette tells what the hats did, in order" {
 
 test "a busy day doesn't crowd out the King, or repeat a headline" (busy: List<Report>) {
   others = busy.filter(report => report.deed is not :wielded(:order, _))
-  edition = print(1, others + [at(9, :wielded(:order, :toque))])
+  edition = print(first_evening, others + [at(9, :wielded(:order, :toque))])
   headlines = edition.sources.map(source => source.1)
   expect headlines.has("KING ORDERS A BANQUET")
   expect headlines.size <= max_stories and Set.of(headlines).size == headlines.size
@@ -33,5 +35,5 @@ test "a busy day doesn't crowd out the King, or repeat a headline" (busy: List<R
 
 test "what doesn't fit in its column is mentioned in brief" {
   reports = [Hat.crown, :wig, :mitre, :mitre, :crown].map(hat => at(0, :wielded(:mock, hat)))
-  expect print(1, reports).text.contains("\nIn brief: JESTER MOCKS BISHOP\n")
+  expect print(first_evening, reports).text.contains("\nIn brief: JESTER MOCKS BISHOP\n")
 }

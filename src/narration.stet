@@ -38,7 +38,7 @@ fn Voice.begin_with(self, figure: Figure) -> Text {
 
 // Says what the debtor has promised to do. `creditor` is how to refer to the other hat.
 pub fn terms(promise: Promise, creditor: Str, now: Time) -> Text {
-  due = calendar.upcoming(promise.due, now)
+  due = calendar.relative(promise.due, now)
   match promise.duty {
     :goods => "bring {creditor} {promise.debtor.trade().goods} by {due}"
     :appointment(place) => "meet {creditor} at {place.title} at {due}"

@@ -27,7 +27,7 @@ pub data Source { headline: Text, event: Event }
 pub fn Press.publish(edit self, now: Time) -> (Text, List<Source>) {
   events = @news.all().values()
   @news.clear()
-  edition = gazette.print(calendar.day(now), events.map(report_of))
+  edition = gazette.print(now, events.map(report_of))
   @latest = edition.text
   (
     edition.text,

@@ -45,12 +45,12 @@ pub fn Remark.words(self, now: Time) -> Text {
     :ignore => "Odd. I could have sworn that somebody spoke."
     :pleasantry(speaker, listener) => "Good day, {address(listener)}. {small_talk(speaker)}"
     :demand(promise) => {
-      due = calendar.upcoming(promise.due, now)
+      due = calendar.relative(promise.due, now)
       goods = promise.debtor.trade().goods
       "You promised me {goods} by {due}, {address(promise.debtor)}. I remember it well."
     }
     :excuse(promise) => {
-      due = calendar.upcoming(promise.due, now)
+      due = calendar.relative(promise.due, now)
       goods = promise.debtor.trade().goods
       "You'll have {goods} by {due}, {address(promise.creditor)}. Don't rush me."
     }

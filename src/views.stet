@@ -85,13 +85,13 @@ fn dossier(town: Town, hat: Hat) -> Text {
   }
 
   for promise in town.promises.owed_to(hat).filter(it => it.duty is :goods) {
-    due = calendar.upcoming(promise.due, town.now)
+    due = calendar.relative(promise.due, town.now)
     lines.push("Expects: {promise.debtor.trade().goods} from the {promise.debtor.role} by {due}.")
   }
 
   for mark in Mark.all {
     end = town.marks.end_of(hat, mark) else continue
-    lines.push("Until {calendar.upcoming(end, town.now)}: {mark.description}.")
+    lines.push("Until {calendar.relative(end, town.now)}: {mark.description}.")
   }
 
   for Grudge { holder, target, cause, .. } in town.grudges.all {
