@@ -125,6 +125,16 @@ test "a promise that's made after the gazette opens the next one, as yesterday's
     .contains("evening of day 2 ========\nJESTER PROMISES BAKER A NEW JOKE (7 pm yesterday)\n")
 }
 
+test "a deadline in the diary is worded for the day of its heading" {
+  var (state, ann) = evening_promise()
+  state.pass_calm_hours(12)
+
+  promised = "I (the Jester) promised to bring Fenella (the Baker) a new joke by 3 pm"
+  expect state.written_at(ann, "day 2, 7 pm")
+    .contains("\"JESTER PROMISES BAKER A NEW JOKE\"? Really: {promised}.")
+  expect state.written_at(ann, "day 1, 7 pm").ends_with("{promised} tomorrow.")
+}
+
 test "an order that's given as the day ends falls due when it said" {
   var (state, ann) = jester_after(11)
   state.pass_hour(Fortune { whim: Whim { schemer: :crown, victim: :cap } })
