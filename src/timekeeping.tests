@@ -125,7 +125,8 @@ fn Game.has_true_deadline(self, line: Line) -> Bool {
 test "every deadline that a player is told is when the promise falls due" {
   game = play(each(0..24))
   for visit in game.visits {
-    deadlines = game.screen(visit).filter(line => line.text.contains("<day"))
+    lines = game.screen(visit) + game.diary(visit)
+    deadlines = lines.filter(line => line.text.contains("<day"))
     expect not deadlines.is_empty()
     for line in deadlines { expect game.has_true_deadline(line) }
   }
@@ -154,8 +155,7 @@ test "a gazette story has the day and hour at which its players saw it happen" {
       (quoted, some(truth)) = entry.text.cut_text("\"? Really: ") else continue
       if not truth.contains("READER") { continue }
       hour = hour_of_story(screen, entry.hour.day, quoted.trim_prefix("\""))
-      deed = truth.cut('<').0
-      expect screen.any(line => line.hour == hour and line.text.starts_with(deed))
+      expect screen.has(Line { hour, text: truth })
     }
   }
 }
