@@ -24,6 +24,7 @@
 - Time doesn't pass while nobody is playing, so the kingdom is as the last player left it.
 - A day runs from 8 am to 7 pm. Players act at any moment, and citizens act once at the end of each hour.
 - What citizens do as an hour ends belongs to that hour, and is shown before the next bell's line, with any feather that it earns a player. What comes with the bell is shown after it: appointments kept, promises broken, the wind, the dawn's new duties and goals, reminders and the gazette.
+- A deadline says "tomorrow" only if it falls on the day after the one that the reader is in. On screen, that's the day of the last bell line, or of signing in if there's been none. In the diary, it's the day of the heading above.
 - About every other bell, a gust takes a hat. It tumbles one place an hour for three hours, and lands on any bare head in its way. Chasing it takes three tries at most.
 
 **Promises**

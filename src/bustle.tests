@@ -84,7 +84,7 @@ test "hats and promises are always accounted for, and the gazette names nobody" 
     expect town.promises.open.all(it => town.now < it.due and it.debtor != it.creditor)
 
     for event in events {
-      expect not Voice.onlooker.tell(event).is_empty()
+      expect not Voice.onlooker.tell(event, event.time).is_empty()
       press.note(event)
     }
 

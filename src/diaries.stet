@@ -48,13 +48,13 @@ fn is_memorable(deed: Deed) -> Bool {
 pub fn Diaries.note(edit self, event: Event) {
   if not is_memorable(event.deed) { return }
   for name in event.audience.filter(name => event.involves(name)) {
-    @write(name, event.time, Voice.first_person(name).tell(event))
+    @write(name, event.time, Voice.first_person(name).tell(event, event.time))
   }
 }
 
 pub fn Diaries.correct_gazette(edit self, name: Name, now: Time, sources: [Source]) {
   for Source { headline, event } in sources {
-    @write(name, now, "\"{headline}\"? Really: {Voice.first_person(name).tell(event)}")
+    @write(name, now, "\"{headline}\"? Really: {Voice.first_person(name).tell(event, now)}")
   }
 }
 

@@ -46,7 +46,8 @@ pub fn terms(promise: Promise, creditor: Str, now: Time) -> Text {
   }
 }
 
-pub fn Voice.tell(self, event: Event) -> Text {
+// `now` is the time of the bell line or the heading that the words will be under.
+pub fn Voice.tell(self, event: Event, now: Time) -> Text {
   doer = @begin_with(event.doer)
   other = if event.other is some(figure) { @call(figure) } else { "nobody" }
   match event.deed {
@@ -56,7 +57,7 @@ pub fn Voice.tell(self, event: Event) -> Text {
     :arrived => "{doer} came by."
     :said(words) => "{doer} said: {words}"
     :greeted => "{doer} bowed to {other}."
-    :remarked(remark) => "{doer} told {other}: \"{remark.words(event.time)}\""
+    :remarked(remark) => "{doer} told {other}: \"{remark.words(now)}\""
     :put_on(hat) => "{doer} put on {hat.title}, and became the {hat.role}."
     :took_off(hat) => "{doer} left {hat.title} at {event.place.title}."
     :offered_swap(offered) =>
@@ -77,7 +78,7 @@ pub fn Voice.tell(self, event: Event) -> Text {
       "{doer} looked up just as {hat.title} came down, and became the {hat.role}."
     :missed(hat, toward) => "{doer} dived for {hat.title}, but it skipped on to {toward.title}."
     :caught(hat) => "{doer} caught {hat.title}, and became the {hat.role}."
-    :promised(promise) => "{doer} promised to {terms(promise, other, event.time)}."
+    :promised(promise) => "{doer} promised to {terms(promise, other, now)}."
     :prepared(promise) => {
       trade = promise.debtor.trade()
       "{doer} {trade.labor} {trade.goods} for the {promise.creditor.role}."
@@ -87,10 +88,10 @@ pub fn Voice.tell(self, event: Event) -> Text {
       :appointment(_) => "{doer} kept an appointment with {other}."
       :loan => "{doer} got back to the right peg in time, and the loan was over."
     }
-    :broke(promise) => "{doer} failed to {terms(promise, other, event.time)}, and earned a grudge."
-    :was_bound(promise) => "{doer} became bound to {terms(promise, other, event.time)}."
+    :broke(promise) => "{doer} failed to {terms(promise, other, now)}, and earned a grudge."
+    :was_bound(promise) => "{doer} became bound to {terms(promise, other, now)}."
     :wielded(power, target) => "{doer} {tell_power(power, target, other)}."
-    :was_reminded(promise) => "{doer} had one hour left to {terms(promise, other, event.time)}."
+    :was_reminded(promise) => "{doer} had one hour left to {terms(promise, other, now)}."
   }
 }
 

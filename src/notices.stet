@@ -29,10 +29,13 @@ pub fn Notices.post(edit self, take readers: List<Name>, take text: Text) {
 
 // A star marks each event, except for the player whose command caused it.
 pub fn Notices.announce(edit self, event: Event, commander: Name?) {
-  @post(event.audience.filter(name => not event.involves(name)), "* {Voice.onlooker.tell(event)}")
+  @post(
+    event.audience.filter(name => not event.involves(name)),
+    "* {Voice.onlooker.tell(event, event.time)}",
+  )
   for name in event.audience.filter(name => event.involves(name)) {
     if event.deed is :arrived { continue }  // They've just been told that they set off.
-    text = Voice.second_person(name).tell(event)
+    text = Voice.second_person(name).tell(event, event.time)
     @post([name], if commander == name { text } else { "* {text}" })
   }
 }

@@ -5,7 +5,9 @@ import ./names { Name }
 import ./narration { Voice }
 import ./town { Action, Fortune, Town }
 
-fn told(turn: Turn) -> List<Text> { turn.events.map(event => Voice.onlooker.tell(event)) }
+fn told(turn: Turn) -> List<Text> {
+  turn.events.map(event => Voice.onlooker.tell(event, event.time))
+}
 
 pub fn town_with(players: [Name]) -> Town {
   var town = Town(), turn = Turn(0)
