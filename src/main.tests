@@ -270,3 +270,24 @@ test "a player isn't thrown out for a line that's too long, and none of it is ru
       == "That line is too long. You said: hi"
   })
 }
+
+// Types a command more often than the pace allows, so that one is waiting its turn as the bell
+// rings. Returns the screen before and after that bell's line.
+fn repeat_across_bell(connection: Str, command: Str) -> (Text, Text) {
+  at_once = send(connection, "{command}\n".repeat(70))
+  wait(15s)
+  screen = "{at_once} {receive(connection)}"
+  (before, after) = screen.cut_text("-- The bell rings:")
+  (before, after else panic("the bell didn't ring"))
+}
+
+test "the morning's appointments aren't shown before the morning's bell line" {
+  with_server(() => {
+    _ = join("ann")
+    wait(hour * 12 - 6s)
+    _ = receive("ann")
+    (evening, morning) = repeat_across_bell("ann", "hat king")
+    appointment = "Owes: meet the Judge at the Palace at 11 am."
+    expect morning.contains(appointment) and not evening.contains(appointment)
+  })
+}
