@@ -291,3 +291,20 @@ test "the morning's appointments aren't shown before the morning's bell line" {
     expect morning.contains(appointment) and not evening.contains(appointment)
   })
 }
+
+// Ann is alone, so only the end of the hour can change an answer.
+test "until the next bell line, every answer is the one for the hour that the screen is in" {
+  with_server(() => {
+    _ = join("ann")
+    _ = enter("ann", "chase cap")
+    wait(hour * each(11, 12) - 6s)
+    _ = receive("ann")
+
+    command = each("look", "town", "hat", "hat king", "goals", "gazette", "diary")
+    answer = enter("ann", command)
+    (before, _) = repeat_across_bell("ann", command)
+    notices = before.replace(answer, "").trim()
+    expect before.starts_with(answer) and (notices.is_empty() or notices.starts_with("*"))
+    expect not notices.contains("==")
+  })
+}
