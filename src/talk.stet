@@ -13,7 +13,7 @@ import ./refusals { Refusal }
 import ./screen
 import ./state { database, State, Turnaway, Visit, VisitIsOver }
 import ./town { Action }
-import ./views { View }
+import ./views
 
 const idle_timeout_in_town = 30m
 const command_pace = BucketLimit { n: 4, per: 1s, burst: 30 }
@@ -40,29 +40,31 @@ type Session { visit: Visit, next_notice: Int, hat: Hat? = none }
 fn serve(edit connection: listener.Connection) {
   pass = door.sign_in(edit connection) else return
   _seat = Lobby.take_seat(pass.name)
-  (visit, next_notice) = database.change(
-    rules.no_caller(),
-    (state, _) => state.begin_visit(pass),
-  ) catch Turnaway(why) {
+  ((visit, next_notice), greeting) = database.change(rules.no_caller(), (state, _) => {
+    begun = state.begin_visit(pass)
+    (begun, welcome(state, begun.0))
+  }) catch Turnaway(why) {
     return screen.show(edit connection, why.message)
   }
 
   connection.idle_timeout = idle_timeout_in_town
+  screen.show(edit connection, greeting)
   var session = Session { visit, next_notice }
   session.play(edit connection) catch VisitIsOver(_) {
     screen.show(edit connection, "You've signed in somewhere else.")
   }
 }
 
+// This gives the hour that a visit's first notices belong to, so it's written as the visit begins.
+fn welcome(state: State, visit: Visit) -> Text {
+  look = views.describe(state.town, visit.name, :look)
+  "\nWelcome to Brimstead, {visit.name}. {advice}\n\n{state.goals(visit)}\n\n{look}"
+}
+
 fn Session.play(edit self, edit connection: listener.Connection) {
-  goals = @state().goals(@visit)
-  screen.show(
-    edit connection,
-    "\nWelcome to Brimstead, {@visit.name}. {advice}\n\n{goals}\n\n{@view(:look)}",
-  )
   var pace = Bucket.full(command_pace, Clock.monotonic())
   loop {
-    @catch_up(edit connection)
+    _ = @catch_up(edit connection)
     (visit, seen) = (@visit, @next_notice)
     news = database.watch(state => state.next_notice() != seen or not state.is_current(visit))
     connection.mark_idle()
@@ -86,11 +88,11 @@ fn Session.play(edit self, edit connection: listener.Connection) {
     }
 
     match command {
-      :view(view) => screen.show(edit connection, @view(view))
+      :view(view) => @answer(edit connection, state => views.describe(state.town, visit.name, view))
       :act(action) => @act(edit connection, action)
-      :goals => screen.show(edit connection, @state().goals(visit))
-      :gazette => screen.show(edit connection, @state().press.latest else no_gazette)
-      :diary(page) => screen.show(edit connection, @state().diary(visit, page))
+      :goals => @answer(edit connection, state => state.goals(visit))
+      :gazette => @answer(edit connection, state => state.press.latest else no_gazette)
+      :diary(page) => @answer(edit connection, state => state.diary(visit, page))
       :help => screen.show(edit connection, commands.help())
       :quit => {
         database.change(rules.no_caller(), (state, _) => state.end_visit(visit))
@@ -108,17 +110,16 @@ fn wait_for_turn(edit connection: listener.Connection, edit pace: Bucket) {
   }
 }
 
-// Returns the saved state, in which the player is in town.
-fn Session.state(self) -> Frozen<State> {
-  state = database.state()
-  if not state.is_current(@visit) { fail VisitIsOver {} }
-  state
+fn Session.answer(edit self, edit connection: listener.Connection, describe: fn(State) -> Text) {
+  state = @catch_up(edit connection)
+  screen.show(edit connection, describe(state))
 }
 
-fn Session.view(self, view: View) -> Text { views.describe(@state().town, @visit.name, view) }
-
-fn Session.catch_up(edit self, edit connection: listener.Connection) {
-  state = @state()
+// Shows the news, and returns the saved state that it leads up to, in which the player is in town.
+// Answer only from that, since a later one may be past a bell whose line isn't on the screen yet.
+fn Session.catch_up(edit self, edit connection: listener.Connection) -> Frozen<State> {
+  state = database.state()
+  if not state.is_current(@visit) { fail VisitIsOver {} }
   lines = state.notices_since(@visit, @next_notice)
   @next_notice = state.next_notice()
   screen.show(edit connection, lines.join("\n"))
@@ -130,6 +131,7 @@ fn Session.catch_up(edit self, edit connection: listener.Connection) {
   }
 
   @hat = hat
+  state
 }
 
 // The player hears of their own action from its notices, which only appear once it's saved.
@@ -138,8 +140,10 @@ fn Session.act(edit self, edit connection: listener.Connection, action: Action) 
     return screen.show(edit connection, why.message())
   }
 
-  @catch_up(edit connection)
-  if action is :go(_) { screen.show(edit connection, @view(:look)) }
+  state = @catch_up(edit connection)
+  if action is :go(_) {
+    screen.show(edit connection, views.describe(state.town, @visit.name, :look))
+  }
 }
 
 pub fn send_goodbye(socket: net.Conn, reason: listener.EndReason) {
