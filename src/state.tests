@@ -181,3 +181,16 @@ test "a gust at the evening's bell is in that evening's gazette, and no other" {
   expect gazette is some(text) and text.contains("JESTER TAKES TO THE AIR (7 pm)\n")
   expect state.press.latest is some(next) and not next.contains("JESTER TAKES TO THE AIR")
 }
+
+test "a player who misses the dawn by falling behind is still shown its bell line" {
+  var (state, ann) = jester_after(11)
+  seen = state.next_notice()
+  state.pass_calm_hours(1)
+  for _ in 0..4_000 { state.act(ann, :say("Hats!")) }
+
+  expect state.notices_since(ann, seen)[..3] == [
+    "* You daydreamed, and missed a few things.",
+    "-- The bell rings: day 2, 8 am --",
+    "You (the Jester) said: Hats!",
+  ]
+}
