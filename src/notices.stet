@@ -5,7 +5,7 @@ import ./events { Event }
 import ./names { Name }
 import ./narration { Voice }
 
-const max_kept = 4_000
+pub const max_kept = 4_000
 
 data Notice { readers: List<Name>, text: Text }
 

@@ -5,6 +5,7 @@ import ./calendar
 import ./diaries
 import ./events { Turn }
 import ./names { Name }
+import ./notices
 import ./promises { Promise }
 import ./refusals { Refusal }
 import ./state { new_kingdom, State, Visit }
@@ -158,4 +159,22 @@ test "a gazette story has the day and hour at which its players saw it happen" {
       expect screen.has(Line { hour, text: truth })
     }
   }
+}
+
+test "however many lines a slow reader misses, the rest have the same day and hour" {
+  seed = each(0..24)
+  var game = play(seed), turn = Turn(seed)
+  (reader, talker) = (game.visits[0], game.visits[1])
+
+  // Another player talks, out of earshot, until the start of the game has been dropped.
+  place = game.state.town.crowd.place_of(:player(reader.name))
+  game.state.act(talker, :go(place.downwind())) catch Refusal(_) {}
+  whole = game.screen(reader)
+  missed = 1 + turn.rng.below(game.state.next_notice())
+  while game.state.next_notice() < notices.max_kept + missed {
+    game.state.act(talker, :say("Hats!"))
+  }
+
+  rest = game.screen(reader)[1..]
+  expect rest == whole.last_items(rest.size)
 }
