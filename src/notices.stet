@@ -1,13 +1,14 @@
 // What players are told as it happens. Every connection follows one log at its own pace, so a slow
 // client holds nobody up.
 import server/store
+import ./calendar { Time }
 import ./events { Event }
 import ./names { Name }
 import ./narration { Voice }
 
 pub const max_kept = 4_000
 
-data Notice { readers: List<Name>, text: Text }
+data Notice { readers: List<Name>, text: Text, is_bell: Bool = false }
 
 // Notices are numbered in order.
 pub type Notices { log: store.Table<Int, Notice, store.Unsaved> = store.Table() }
@@ -21,10 +22,25 @@ pub fn Notices.next_number(self) -> Int {
 }
 
 pub fn Notices.post(edit self, take readers: List<Name>, take text: Text) {
-  if readers.is_empty() { return }
+  @add(Notice { readers, text })
+}
+
+pub fn Notices.ring_bell(edit self, take readers: List<Name>, time: Time) {
+  @add(Notice { readers, text: "-- The bell rings: {calendar.stamp(time)} --", is_bell: true })
+}
+
+// An old bell line is kept until the next one is old too, since it dates the notices in between.
+fn Notices.add(edit self, take notice: Notice) {
+  if notice.readers.is_empty() { return }
   number = @next_number()
-  @log.insert(number, Notice { readers, text })
-  @log.remove(number - max_kept)
+  @log.insert(number, notice)
+
+  expired = number - max_kept
+  if @log.get(expired)?.is_bell == true {
+    for earlier in @log.all().before(expired).keys() { @log.remove(earlier) }
+  } else {
+    @log.remove(expired)
+  }
 }
 
 // A star marks each event, except for the player whose command caused it.
@@ -61,4 +77,11 @@ test "a reader gets only their own notices, and is told if some were dropped" {
   for _ in 1..max_kept { notices.post(["bob"], "more") }
   expect notices.since(0, "ann") == ["* You daydreamed, and missed a few things."]
   expect notices.since(1, "bob").size == max_kept
+}
+
+test "only the latest of the old bell lines is kept" {
+  var notices = Notices()
+  for time in 1..=3 { notices.ring_bell(["ann"], time) }
+  for _ in 0..max_kept { notices.post(["bob"], "more") }
+  expect notices.since(0, "ann")[1..] == ["-- The bell rings: day 1, 11 am --"]
 }

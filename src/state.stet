@@ -136,7 +136,7 @@ pub fn State.ring_bell(edit self, abandoned: [Stay]) {
 // Players date what they read by the bell line above it, so that comes between the two hours.
 fn State.pass_hour(edit self, fortune: Fortune) {
   @take_turn(none, (town, turn) => town.end_hour(edit turn, fortune))
-  @notices.post(@town.players(), "-- The bell rings: {calendar.stamp(@town.now + 1)} --")
+  @notices.ring_bell(@town.players(), @town.now + 1)
   @take_turn(none, (town, turn) => town.begin_hour(edit turn, fortune))
 
   if calendar.is_dawn(@town.now) { @dream_up_goals() }
