@@ -18,10 +18,10 @@ pub type Action =
 
 // An action that's refused changes nothing.
 pub fn Town.act(edit self, edit turn: Turn, head: Head, action: Action) fails Refusal {
-  // Nobody gets out of a promise by changing hats. Only a delivery or a return ends one early.
+  // Nobody gets out of a promise by changing hats. It ends early only if its hat's wearer delivers
+  // the goods, or hangs a borrowed hat on its peg.
   claim every promise in old @promises.open {
-    @promises.open.has(promise)
-      or ((old self).crowd.wearer(promise.debtor) == head and action is :deliver | :doff)
+    @promises.open.has(promise) or (old self).would_fulfill(head, action, promise)
   }
 
   // Another player keeps their hat, unless they offered it for this head's, or a power takes it.
@@ -54,6 +54,14 @@ pub fn Town.act(edit self, edit turn: Turn, head: Head, action: Action) fails Re
     :work => @work(edit turn, head)
     :deliver => @deliver(edit turn, head)
     :wield(power, target) => @wield(edit turn, head, power, target)
+  }
+}
+
+spec fn Town.would_fulfill(self, head: Head, action: Action, promise: Promise) -> Bool {
+  @crowd.wearer(promise.debtor) == head and match promise.duty {
+    :goods => action is :deliver and @has_met_terms(promise)
+    :loan => action is :doff and @crowd.place_of_hat(promise.debtor) == promise.debtor.home
+    :appointment(_) => false
   }
 }
 

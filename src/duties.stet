@@ -34,13 +34,10 @@ fn Town.work(edit self, edit turn: Turn, head: Head) {
 
 // Goods can be delivered to a hat that nobody is wearing, since that's who they were promised to.
 fn Town.deliver(edit self, edit turn: Turn, head: Head) {
-  // This ends only promises of the deliverer's hat, whose goods are made and whose creditor is
-  // here.
+  // This ends all the orders of the deliverer's hat whose goods are made and whose creditor is
+  // here, and no other promise.
   claim every promise in old @promises.open {
-    @promises.open.has(promise)
-      or (@crowd.wearer(promise.debtor) == head
-        and (old @promises.ready).has(promise)
-        and @crowd.place_of_hat(promise.creditor) == @crowd.place_of(head))
+    @promises.open.has(promise) != (old self).would_fulfill(head, :deliver, promise)
   }
 
   hat = @own_hat(head)
@@ -51,7 +48,15 @@ fn Town.deliver(edit self, edit turn: Turn, head: Head) {
     fail Refusal.elsewhere(first.creditor, @crowd.place_of_hat(first.creditor))
   }
 
-  for promise in here { @keep(edit turn, promise) }
+  spec before = self
+  for done, promise in here {
+    invariant identical(@crowd, before.crowd)
+    invariant every it: Promise {
+      @promises.open.has(it) == (before.promises.open.has(it) and not here[..done].has(it))
+    }
+
+    @keep(edit turn, promise)
+  }
 }
 
 // Goods also make up for whatever their customer held against the hat.
@@ -60,6 +65,20 @@ fn Town.keep(edit self, edit turn: Turn, promise: Promise) {
   @promises.fulfill(promise)
   if promise.duty is :goods { @grudges.forgive(promise.creditor, promise.debtor) }
   @report_between(edit turn, :kept(promise), promise.debtor, promise.creditor)
+}
+
+// What it takes to keep a promise. The claims use this, so that they don't share a slip with
+// `is_honored` or `deliver`.
+spec fn Town.has_met_terms(self, promise: Promise) -> Bool {
+  hat = promise.debtor
+  is_worn = @crowd.spot(hat) is :worn(_)
+  place = @crowd.place_of_hat(hat)
+  match promise.duty {
+    :goods =>
+      is_worn and @promises.ready.has(promise) and place == @crowd.place_of_hat(promise.creditor)
+    :loan => @crowd.spot(hat) is :lying(_) and place == hat.home
+    :appointment(venue) => is_worn and place == venue and @now == promise.due
+  }
 }
 
 // Whether a promise is kept just by where its hat is at this moment.
@@ -75,6 +94,10 @@ fn Town.is_honored(self, promise: Promise) -> Bool {
 
 // Whoever hangs up a borrowed hat gets the credit for returning it.
 fn Town.doff(edit self, edit turn: Turn, head: Head) {
+  claim every promise in old @promises.open {
+    @promises.open.has(promise) or (old self).would_fulfill(head, :doff, promise)
+  }
+
   hat = @own_hat(head)
   wearer = @figure(head)
   @take_off(edit turn, head)

@@ -297,6 +297,17 @@ test "a loan ends when the hat is left at its home, and otherwise the Constable 
   expect (town.grudges.between(:helmet, :bonnet) is none) == is_returned
 }
 
+test "taking a hat off ends its loan only at its peg, and never ends another promise" {
+  var town = town_with_loan()
+  for action in [Action.promise(:helmet), :work] { _ = play(edit town, "ann", action) }
+  _ = town.promises.make(town.summons(:bonnet, :helmet))
+  place = each(Place.all)
+  town.crowd.move(ann, place)
+  _ = play(edit town, "ann", :doff)
+  expect town.promises.open.count(it => it.duty is :loan) == if place is :market { 0 } else { 1 }
+  expect town.promises.open.count(it => it.duty is not :loan) == 2
+}
+
 test "a citizen who ends up in a borrowed hat takes it back" {
   var town = town_with_loan()
   town.crowd.exchange(:bonnet, :crown)
