@@ -59,7 +59,7 @@ pub fn Town.act(edit self, edit turn: Turn, head: Head, action: Action) fails Re
 
 spec fn Town.would_fulfill(self, head: Head, action: Action, promise: Promise) -> Bool {
   @crowd.wearer(promise.debtor) == head and match promise.duty {
-    :goods => action is :deliver and @has_met_terms(promise)
+    :goods => action is :deliver and @has_met_terms(promise, @now)
     :loan => action is :doff and @crowd.place_of_hat(promise.debtor) == promise.debtor.home
     :appointment(_) => false
   }

@@ -49,10 +49,15 @@ fn Town.deliver(edit self, edit turn: Turn, head: Head) {
   }
 
   spec before = self
+  prove every promise in here { @has_met_terms(promise, @now) and promise.duty is :goods }
   for done, promise in here {
     invariant identical(@crowd, before.crowd)
     invariant every it: Promise {
       @promises.open.has(it) == (before.promises.open.has(it) and not here[..done].has(it))
+    }
+
+    invariant every it: Promise {
+      if @promises.open.has(it) { @promises.ready.has(it) == before.promises.ready.has(it) }
     }
 
     @keep(edit turn, promise)
@@ -61,15 +66,29 @@ fn Town.deliver(edit self, edit turn: Turn, head: Head) {
 
 // Goods also make up for whatever their customer held against the hat.
 fn Town.keep(edit self, edit turn: Turn, promise: Promise) {
-  // allow(slow-guard): Only a few promises are open between any two hats.
-  @promises.fulfill(promise)
+  proved require if @promises.open.has(promise) { @has_met_terms(promise, @now) }
+  claim @now == old @now and identical(@crowd, old @crowd)
+  claim @promises.kept == old @promises.kept + [promise]
+  claim every it: Promise {
+    @promises.open.has(it) == ((old @promises.open).has(it) and it != promise)
+      and @promises.ready.has(it) == ((old @promises.ready).has(it) and it != promise)
+  }
+
+  @fulfill(promise)
   if promise.duty is :goods { @grudges.forgive(promise.creditor, promise.debtor) }
   @report_between(edit turn, :kept(promise), promise.debtor, promise.creditor)
 }
 
+fn Town.fulfill(edit self, promise: Promise) {
+  proved require if @promises.open.has(promise) { @has_met_terms(promise, @now) }
+
+  // allow(slow-guard): Only a few promises are open between any two hats.
+  @promises.fulfill(promise)
+}
+
 // What it takes to keep a promise. The claims use this, so that they don't share a slip with
 // `is_honored` or `deliver`.
-spec fn Town.has_met_terms(self, promise: Promise) -> Bool {
+spec fn Town.has_met_terms(self, promise: Promise, now: Int) -> Bool {
   hat = promise.debtor
   is_worn = @crowd.spot(hat) is :worn(_)
   place = @crowd.place_of_hat(hat)
@@ -77,7 +96,7 @@ spec fn Town.has_met_terms(self, promise: Promise) -> Bool {
     :goods =>
       is_worn and @promises.ready.has(promise) and place == @crowd.place_of_hat(promise.creditor)
     :loan => @crowd.spot(hat) is :lying(_) and place == hat.home
-    :appointment(venue) => is_worn and place == venue and @now == promise.due
+    :appointment(venue) => is_worn and place == venue and now == promise.due
   }
 }
 
@@ -103,8 +122,7 @@ fn Town.doff(edit self, edit turn: Turn, head: Head) {
   @take_off(edit turn, head)
   loan = @promises.owed_by(hat).first_where(it => it.duty is :loan and @is_honored(it)) else return
 
-  // allow(slow-guard): Only a few promises are open between any two hats.
-  @promises.fulfill(loan)
+  @fulfill(loan)
   @report(edit turn, :kept(loan), wearer)
 }
 

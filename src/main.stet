@@ -9,8 +9,13 @@ import server/listener
 import server/saved_state
 import ./bell
 import ./lobby { Lobby, Seats }
+import ./promises
 import ./state { database }
 import ./talk
+import ./town
+
+// A promise is recorded as kept in just one place, whose callers prove that its terms are met.
+claim never uses promises.Promises.fulfill except [town.Town.fulfill]
 
 type HourLength = Duration where it >= 10ms, "must be at least 10ms"
 

@@ -56,6 +56,7 @@ pub fn Promises.prepare(edit self, promise: Promise) {
 pub fn Promises.fulfill(edit self, promise: Promise) {
   require @open.has(promise)
   claim every it: Promise { @open.has(it) == ((old @open).has(it) and it != promise) }
+  claim every it: Promise { @ready.has(it) == ((old @ready).has(it) and it != promise) }
   claim @kept == old @kept + [promise]
 
   @open.retain(it => it != promise)
