@@ -26,6 +26,10 @@ fn job(hat: Hat, dawn: Time) -> Promise? {
 }
 
 pub fn for_day(dawn: Time) -> List<Promise> {
+  claim if calendar.is_dawn(dawn) {
+    every promise in result { dawn < promise.due }
+  }
+
   var agenda = Hat.all.filter_map(hat => job(hat, dawn))
   for Meeting { host, guest, place, hour } in meetings {
     due = dawn + hour - calendar.hour(dawn)

@@ -127,7 +127,30 @@ fn Town.doff(edit self, edit turn: Turn, head: Head) {
 }
 
 fn Town.settle_promises(edit self, edit turn: Turn) {
-  for promise in @promises.open.filter(it => @is_honored(it)) { @keep(edit turn, promise) }
+  claim @now == old @now
+  claim every it: Promise {
+    was_open = (old @promises.open).has(it)
+    is_kept = was_open and it.duty is not :goods and (old self).has_met_terms(it, @now)
+    @promises.kept.has(it) == (is_kept or (old @promises.kept).has(it))
+      and @promises.open.has(it) == (was_open and not is_kept and @now < it.due)
+  }
+
+  spec before = self
+  honored = @promises.open.filter(it => @is_honored(it))
+  prove every it: Promise {
+    honored.has(it)
+      == (@promises.open.has(it) and it.duty is not :goods and @has_met_terms(it, @now))
+  }
+
+  for done, promise in honored {
+    invariant @now == before.now and identical(@crowd, before.crowd)
+    invariant @promises.kept == before.promises.kept + honored[..done]
+    invariant every it: Promise {
+      @promises.open.has(it) == (before.promises.open.has(it) and not honored[..done].has(it))
+    }
+
+    @keep(edit turn, promise)
+  }
 
   for promise in @promises.expire(@now) {
     @grudges.take_offense(promise.creditor, promise.debtor, :broken_promise, @now)
@@ -142,11 +165,21 @@ fn Town.remind_wearers(self, edit turn: Turn) {
 }
 
 fn Town.hand_out_agenda(edit self, edit turn: Turn) {
+  proved require calendar.is_dawn(@now)
+  claim @now == old @now and @promises.kept == old @promises.kept
+  claim every promise in @promises.open {
+    (old @promises.open).has(promise) or (@now < promise.due and not @promises.kept.has(promise))
+  }
+
+  claim every promise in old @promises.open { @promises.open.has(promise) }
+
   for promise in agenda.for_day(@now) { @impose(edit turn, promise) }
 }
 
 // Binds a hat without asking its wearer, unless it's bound to the same thing already.
 fn Town.impose(edit self, edit turn: Turn, promise: Promise) {
+  proved require @now < promise.due
+
   if @promises.make(promise) {
     @confide(edit turn, :was_bound(promise), promise.debtor, promise.creditor)
   }

@@ -30,6 +30,16 @@ pub fn Town.end_hour(edit self, edit turn: Turn, fortune: Fortune) {
 
 // What comes with the bell, in the hour that it rings in.
 pub fn Town.begin_hour(edit self, edit turn: Turn, fortune: Fortune) {
+  claim @now == old @now + 1
+
+  // Goods have to be delivered. Any other promise is kept at the bell if its terms are met, and
+  // what's left stays open just if it isn't due.
+  claim every promise in old @promises.open {
+    is_kept = promise.duty is not :goods and (old self).has_met_terms(promise, @now)
+    @promises.kept.has(promise) == (is_kept or (old @promises.kept).has(promise))
+      and @promises.open.has(promise) == (not is_kept and @now < promise.due)
+  }
+
   @now += 1
   @grudges.fade(@now)
   @marks.wear_off(@now)

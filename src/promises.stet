@@ -86,3 +86,8 @@ pub fn Promises.forget_kept(edit self) {
 pub fn Promises.follow_from(self, before: Promises, now: Time) -> Bool {
   before.open.all(it => @open.has(it) or @kept.has(it) or it.due <= now)
 }
+
+// Whether no open promise is due, or has been kept already.
+pub spec fn Promises.are_pending(self, now: Int) -> Bool {
+  every promise in @open { now < promise.due and not @kept.has(promise) }
+}

@@ -32,11 +32,17 @@ pub type Town {
       @promises.open.has(promise) or @promises.kept.has(promise) or promise.due <= @now
     }
   }
+  // And a promise is gone once it's kept or due.
+  claim every method {
+    if (old self).promises.are_pending(old @now) { @promises.are_pending(@now) }
+  }
 
 pub Town is store.Row
 
 // There are fewer citizens than hats, so the humblest hats start on their pegs.
 pub fn Town.new() -> Town {
+  claim result.promises.are_pending(result.now)
+
   var town = Town {}
   for index, citizen in Citizen.all {
     hat = Hat.all[index]
