@@ -65,6 +65,15 @@ spec fn Town.would_fulfill(self, head: Head, action: Action, promise: Promise) -
   }
 }
 
+// Whether every player but `head` still has their hat on, unless it's the `taken` one.
+spec fn spares_others(before: Crowd, after: Crowd, head: Head, taken: Hat?) -> Bool {
+  every hat: Hat {
+    if before.wearer(hat) is some(:player(_)) and before.wearer(hat) != head and taken != hat {
+      after.wearer(hat) == before.wearer(hat)
+    }
+  }
+}
+
 fn Town.own_hat(self, head: Head) -> Hat { @crowd.hat_on(head) else fail Refusal.bareheaded }
 
 // Fails unless the hat is at the same place as the head, and isn't on it.
@@ -75,6 +84,9 @@ fn Town.check_near(self, head: Head, hat: Hat) {
 }
 
 fn Town.walk(edit self, edit turn: Turn, head: Head, place: Place) {
+  claim identical(@outward(turn), (old self).outward(old turn).walk((old self).guise(head), place))
+  claim @guise(head) == Guise { ..(old self).guise(head), place }
+
   if @crowd.place_of(head) == place { return }
   @report(edit turn, :set_off(place), @figure(head))
   @crowd.move(head, place)
@@ -82,6 +94,8 @@ fn Town.walk(edit self, edit turn: Turn, head: Head, place: Place) {
 }
 
 fn Town.greet(self, edit turn: Turn, head: Head, hat: Hat) {
+  claim identical(@outward(turn), @outward(old turn).greet(@guise(head), hat))
+
   @check_near(head, hat)
   @report(edit turn, :greeted, @figure(head), @figure_in(hat))
   if @crowd.wearer(hat) is some(:citizen(_)) {
@@ -101,13 +115,24 @@ fn Town.wear(edit self, edit turn: Turn, head: Head, hat: Hat) {
 
 // `deed` says how they came by the hat.
 fn Town.put_on(edit self, edit turn: Turn, head: Head, hat: Hat, deed: Deed) {
+  claim @crowd.wearer(hat) == head and spares_others(old @crowd, @crowd, head, hat)
+  claim identical(
+    @outward(turn),
+    (old self).outward(old turn).put_on((old self).guise(head), hat, deed),
+  )
+
   @take_off(edit turn, head)
   @report(edit turn, deed, :bareheaded(head), @figure_in(hat))
+  spec before = @crowd
   @crowd.put_on(head, hat)
+  proof only_this_moved(before, @crowd, hat)
   @marks.add(hat, :warm, @now)
 }
 
 fn Town.take_off(edit self, edit turn: Turn, head: Head) {
+  claim identical(@outward(turn), (old self).outward(old turn).take_off((old self).guise(head)))
+  claim @guise(head) == Guise { ..(old self).guise(head), hat: none }
+
   hat = @crowd.hat_on(head) else return
   @crowd.take_off(head)
   @marks.add(hat, :warm, @now)

@@ -25,6 +25,17 @@ fn Town.wearer_nearby(self, head: Head, hat: Hat) -> Head {
 
 // Two players swap once each has asked for the other's hat.
 fn Town.swap(edit self, edit turn: Turn, head: Head, wanted: Hat) {
+  claim every other, offer in @offers { other == head or (old @offers).get(other) == offer }
+  claim spares_others(old @crowd, @crowd, head, wanted)
+  claim if (old self).crowd.wearer(wanted) is some(other) and @crowd.wearer(wanted) != other {
+    @crowd.wearer(wanted) == head
+      and (other is :citizen(_) or (old self).would_trade(other, wanted, head))
+  }
+
+  claim if (old self).crowd.wearer(wanted) is not some(:player(_)) {
+    identical(@outward(turn), (old self).outward(old turn).swap((old self).guise(head), wanted))
+  }
+
   offered = @own_hat(head)
   wearer = @wearer_nearby(head, wanted)
   match wearer {
@@ -42,12 +53,27 @@ fn Town.swap(edit self, edit turn: Turn, head: Head, wanted: Hat) {
 }
 
 fn Town.exchange(edit self, first: Hat, second: Hat) {
+  claim every other, offer in @offers { (old @offers).get(other) == offer }
+  claim every turn: Turn {
+    identical(@outward(turn), (old self).outward(turn).exchange(first, second))
+  }
+
+  spec before = @crowd
   @crowd.exchange(first, second)
-  for hat in [first, second] { @marks.add(hat, :warm, @now) }
+  proof only_these_moved(before, @crowd, first, second)
+  @marks.add(first, :warm, @now)
+  @marks.add(second, :warm, @now)
   @offers.retain((_, offer) => offer.offered != first and offer.offered != second)
 }
 
 fn Town.borrow(edit self, edit turn: Turn, head: Head, wanted: Hat) {
+  claim every other, offer in @offers { other == head or (old @offers).get(other) == offer }
+  claim spares_others(old @crowd, @crowd, head, none)
+  claim @crowd.wearer(wanted) == head or @crowd.wearer(wanted) == (old self).crowd.wearer(wanted)
+  claim if (old self).crowd.wearer(wanted) is not some(:player(_)) {
+    identical(@outward(turn), (old self).outward(old turn).borrow((old self).guise(head), wanted))
+  }
+
   if @crowd.hat_on(head) is not none { fail Refusal.has_hat }
   wearer = @wearer_nearby(head, wanted)
   @check_lendable(wanted)
@@ -64,6 +90,8 @@ fn Town.borrow(edit self, edit turn: Turn, head: Head, wanted: Hat) {
 }
 
 fn Town.lend(edit self, edit turn: Turn, head: Head, name: Name) {
+  claim spares_others(old @crowd, @crowd, head, none)
+
   hat = @own_hat(head)
   borrower = Head.player(name)
   is_asking = @has_offered(borrower, none, hat)
@@ -76,17 +104,24 @@ fn Town.lend(edit self, edit turn: Turn, head: Head, name: Name) {
 
 // Neither borrower nor lender can be recognized without the hat. So it's the hat itself that
 // promises to be back on its peg, and the promise is made to the law.
-fn Town.loan_promise(self, hat: Hat) -> Promise {
+fn loan_promise(hat: Hat, now: Time) -> Promise {
   creditor: Hat = if hat is :helmet { :wig } else { :helmet }
-  Promise { debtor: hat, creditor, duty: :loan, due: @now + hours_on_loan }
+  Promise { debtor: hat, creditor, duty: :loan, due: now + hours_on_loan }
 }
 
 fn Town.check_lendable(self, hat: Hat) {
-  if @promises.would_repeat(@loan_promise(hat)) { fail Refusal.just_lent(hat) }
+  if @promises.would_repeat(loan_promise(hat, @now)) { fail Refusal.just_lent(hat) }
 }
 
 fn Town.hand_over(edit self, edit turn: Turn, borrower: Head, hat: Hat) {
-  _ = @promises.make(@loan_promise(hat))
+  claim identical(
+    @outward(turn),
+    (old self).outward(old turn)
+      .impose(loan_promise(hat, @now))
+      .put_on((old self).guise(borrower), hat, :borrowed(hat)),
+  )
+
+  _ = @promises.make(loan_promise(hat, @now))
   @offers.swap_remove(borrower)
   @put_on(edit turn, borrower, hat, :borrowed(hat))
 }

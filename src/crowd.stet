@@ -114,7 +114,7 @@ pub fn Crowd.leave(edit self, head: Head) {
 // Takes the hat from wherever it is. Any hat that they had on is left where they stand.
 pub fn Crowd.put_on(edit self, head: Head, hat: Hat) {
   require @has(head)
-  claim @wearer(hat) == head
+  claim @wearer(hat) == head and identical(@places, old @places)
   claim every other: Hat {
     if other != hat and (old self).wearer(other) != head { @spot(other) == (old self).spot(other) }
   }
@@ -135,6 +135,7 @@ pub fn Crowd.set_loose(edit self, hat: Hat, spot: Spot) {
 
 // Puts each of two hats where the other was.
 pub fn Crowd.exchange(edit self, first: Hat, second: Hat) {
+  claim identical(@places, old @places)
   claim @spot(first) == (old self).spot(second) and @spot(second) == (old self).spot(first)
   claim every other: Hat {
     if other != first and other != second { @spot(other) == (old self).spot(other) }

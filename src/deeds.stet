@@ -32,3 +32,9 @@ pub type Deed =
   | was_bound(Promise)
   | was_reminded(Promise)
   | wielded(power: Power, target: Hat)
+
+// Whether it's something that citizens say, or might tell the gazette.
+pub spec fn Deed.is_noticed(self) -> Bool {
+  self is :remarked(_) | :wielded(_, _) | :promised(_) | :kept(_) | :broke(_)
+    or self is :blew_away(_, _) | :caught(_) | :was_landed_on(_)
+}

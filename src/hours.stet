@@ -52,6 +52,8 @@ pub fn Town.begin_hour(edit self, edit turn: Turn, fortune: Fortune) {
 
 // The town as citizens see it.
 pub fn Town.scene(self) -> Scene {
+  claim every turn: Turn { identical(result, @outward(turn).scene()) }
+
   Scene {
     now: @now,
     sightings: Hat.all.map(hat => @sighting(hat)),

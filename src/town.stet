@@ -1,6 +1,7 @@
 // The kingdom as one value, and the rules by which it changes. Nothing here waits or does I/O.
-part actions, bargains, duties, hours, wielding, wind
+part actions, bargains, duties, hours, likeness, outward, wielding, wind
 
+import random
 import server/store
 import ./agenda
 import ./calendar { Time }
@@ -8,9 +9,10 @@ import ./citizens { Errand, Posture, Scene, Sighting, Whim }
 import ./crowd { Citizen, Crowd, Head }
 import ./deeds { Deed }
 import ./events { Event, Figure, Turn }
+import ./gazette { Report }
 import ./grudges { Grudges }
 import ./hats { Hat }
-import ./marks { Marks }
+import ./marks { Mark, Marks }
 import ./names { Name }
 import ./places { Place }
 import ./powers { Power }
@@ -94,13 +96,25 @@ pub fn Town.figure_in(self, hat: Hat) -> Figure {
   if @crowd.wearer(hat) is some(head) { :hatted(head, hat) } else { :empty(hat) }
 }
 
-// Records an event at the doer's place. It's heard there, and by whoever it's done to.
-fn Town.report(self, edit turn: Turn, deed: Deed, doer: Figure, other: Figure? = none) {
-  place = match doer {
+fn Town.place_of_figure(self, figure: Figure) -> Place {
+  match figure {
     :hatted(head, _) | :bareheaded(head) => @crowd.place_of(head)
     :empty(hat) => @crowd.place_of_hat(hat)
   }
+}
 
+// Records an event at the doer's place. It's heard there, and by whoever it's done to.
+fn Town.report(self, edit turn: Turn, deed: Deed, doer: Figure, other: Figure? = none) {
+  claim turn.rng == old turn.rng
+  claim noticed_in(turn.events)
+    == noticed_in(old turn.events)
+      + if deed.is_noticed() {
+        [Report { time: @now, place: @place_of_figure(doer), deed }]
+      } else {
+        []
+      }
+
+  place = @place_of_figure(doer)
   var audience = player_names(@crowd.heads_at(place))
   if other?.head() is some(:player(name)) { audience.push_unique(name) }
   turn.events.push(Event { time: @now, place, deed, doer, other, audience })

@@ -5,6 +5,13 @@ const hours_to_answer_summons = 3
 
 // Only a kind power can be used on its own hat.
 fn Town.wield(edit self, edit turn: Turn, head: Head, power: Power, target: Hat) {
+  claim spares_others(
+    old @crowd,
+    @crowd,
+    head,
+    if power is :pinch | :conjure { target } else { none },
+  )
+
   hat = @own_hat(head)
   if powers.of(hat) != power { fail Refusal.lacks_power(power) }
   if @marks.has(hat, :resting) { fail Refusal.is_resting }
@@ -40,6 +47,12 @@ fn Town.check_effect(self, hat: Hat, target: Hat) {
 }
 
 fn Town.take_effect(edit self, edit turn: Turn, hat: Hat, target: Hat) {
+  claim every other: Hat {
+    @crowd.wearer(other) == (old self).crowd.wearer(other)
+      or (hat is :cone | :hood and other == target)
+      or (hat is :hood and other == hat)
+  }
+
   match powers.of(hat) {
     :order => @impose(edit turn, @goods_promise(target, hat))
     :summon => @impose(edit turn, @summons(target, hat))

@@ -32,6 +32,8 @@ fn Town.tumble_on(edit self, edit turn: Turn, hat: Hat) {
 
 // Each miss uses up one of the hat's hops, so anyone who keeps at it gets the hat.
 fn Town.chase(edit self, edit turn: Turn, head: Head, hat: Hat) {
+  claim spares_others(old @crowd, @crowd, head, none)
+
   if @crowd.wearer(hat) == head { fail Refusal.own_hat }
   if @crowd.wearer(hat) is not none { fail Refusal.is_worn(hat) }
   @run_after(edit turn, head, hat)

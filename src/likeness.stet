@@ -1,0 +1,56 @@
+// Proves that it makes no difference which player is under a hat. Nothing calls this code.
+part of town
+
+// Whether the towns are the same but for their players. A hat that's on a player in one may be on
+// any player in the other, and the bareheaded players and the offers needn't match at all.
+pub spec fn are_alike(first: Town, second: Town) -> Bool {
+  first.now == second.now
+    and identical(first.promises, second.promises)
+    and identical(first.grudges, second.grudges)
+    and identical(first.marks, second.marks)
+    and every hat: Hat { sight_of(first.crowd, hat) == sight_of(second.crowd, hat) }
+}
+
+pub data Outcome { town: Town, turn: Turn }
+
+// The towns are still alike, citizens have seen and said the same, and the same luck is left.
+pub spec fn Outcome.is_like(self, other: Outcome) -> Bool {
+  are_alike(@town, other.town)
+    and noticed_in(@turn.events) == noticed_in(other.turn.events)
+    and @turn.rng == other.turn.rng
+}
+
+fn Town.after_command(self, turn: Turn, name: Name, action: Action) -> Outcome {
+  var outcome = Outcome { town: self, turn }
+  outcome.town.act(edit outcome.turn, :player(name), action) catch _ {}
+  outcome
+}
+
+// Take two players in the same hat, or in none, and in the same place. A citizen gives both the
+// same answer to a greeting, an offer to swap or a request to borrow, with the same results.
+pub proof fn citizens_deal_alike(
+  first: Town,
+  second: Town,
+  turn: Turn,
+  one: Name,
+  other: Name,
+  hat: Hat,
+  action: Action,
+) {
+  require are_alike(first, second)
+  require first.guise(:player(one)) == second.guise(:player(other))
+  require action == :greet(hat) or action == :swap(hat) or action == :borrow(hat)
+  require first.crowd.wearer(hat) is some(:citizen(_))
+  claim if first.after_command(turn, one, action) returns a
+      and second.after_command(turn, other, action) returns b {
+    a.is_like(b)
+      and (a.town.crowd.wearer(hat) == :player(one)) == (b.town.crowd.wearer(hat) == :player(other))
+  }
+
+  alike_towns_look_the_same(first, second, turn)
+}
+
+proof fn alike_towns_look_the_same(first: Town, second: Town, turn: Turn) {
+  require are_alike(first, second)
+  claim identical(first.outward(turn), second.outward(turn))
+}
