@@ -34,6 +34,12 @@ pub fn Town.act(edit self, edit turn: Turn, head: Head, action: Action) fails Re
     }
   }
 
+  // Unless it takes another player's agreement, what comes of it doesn't depend on who does it.
+  claim if action is :greet(_) | :swap(_) | :borrow(_) | :promise(_) | :work | :deliver | :doff
+      and not (old self).needs_agreement(action) {
+    identical(@outward(turn), (old self).outward(old turn).act((old self).guise(head), action))
+  }
+
   // Nobody can make an offer in someone else's name.
   claim every other, offer in @offers { other == head or (old @offers).get(other) == offer }
 
@@ -62,6 +68,13 @@ spec fn Town.would_fulfill(self, head: Head, action: Action, promise: Promise) -
     :goods => action is :deliver and @has_met_terms(promise, @now)
     :loan => action is :doff and @crowd.place_of_hat(promise.debtor) == promise.debtor.home
     :appointment(_) => false
+  }
+}
+
+pub spec fn Town.needs_agreement(self, action: Action) -> Bool {
+  match action {
+    :swap(hat) | :borrow(hat) => @crowd.wearer(hat) is some(:player(_))
+    else => action is :lend(_)
   }
 }
 

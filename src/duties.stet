@@ -3,29 +3,43 @@ part of town
 
 const hours_to_deliver = 8
 
-fn Town.goods_promise(self, debtor: Hat, creditor: Hat) -> Promise {
-  Promise { debtor, creditor, duty: :goods, due: @now + hours_to_deliver }
+fn goods_promise(debtor: Hat, creditor: Hat, now: Time) -> Promise {
+  Promise { debtor, creditor, duty: :goods, due: now + hours_to_deliver }
 }
 
 fn Town.promise(edit self, edit turn: Turn, head: Head, creditor: Hat) {
+  claim identical(
+    @outward(turn),
+    (old self).outward(old turn).promise((old self).guise(head), creditor),
+  )
+
   hat = @own_hat(head)
   @check_near(head, creditor)
-  promise = @goods_promise(hat, creditor)
+  promise = goods_promise(hat, creditor, @now)
   if not @promises.make(promise) { fail Refusal.already_promised(hat, creditor) }
   @report_between(edit turn, :promised(promise), hat, creditor)
 }
 
 fn Town.goods_owed_by(self, hat: Hat) -> List<Promise> {
+  claim every it: Promise {
+    result.has(it) == (@promises.open.has(it) and it.debtor == hat and it.duty is :goods)
+  }
+
   @promises.owed_by(hat).filter(promise => promise.duty is :goods)
 }
 
 // Makes everything that the hat owes. The goods stay under the hat, whoever wears it next.
 fn Town.work(edit self, edit turn: Turn, head: Head) {
+  claim identical(@outward(turn), (old self).outward(old turn).work((old self).guise(head)))
+
   hat = @own_hat(head)
   unmade = @goods_owed_by(hat).filter(promise => not @promises.ready.has(promise))
   if unmade.is_empty() { fail Refusal.nothing_to_make }
   if @crowd.place_of(head) != hat.home { fail Refusal.away_from_work(hat) }
-  for promise in unmade {
+  spec was = @outward(turn)
+  for done, promise in unmade {
+    invariant identical(@outward(turn), was.prepare(unmade[..done]))
+
     // allow(slow-guard): Only a few promises are open between any two hats.
     @promises.prepare(promise)
     @report(edit turn, :prepared(promise), @figure(head))
@@ -40,20 +54,60 @@ fn Town.deliver(edit self, edit turn: Turn, head: Head) {
     @promises.open.has(promise) != (old self).would_fulfill(head, :deliver, promise)
   }
 
+  claim identical(@outward(turn), (old self).outward(old turn).deliver((old self).guise(head)))
+
+  @keep_all(edit turn, @deliverable(head))
+}
+
+// Fails if there's nothing.
+fn Town.deliverable(self, head: Head) -> List<Promise> {
+  claim every it: Promise {
+    (succeeds and result.has(it)) == (@promises.open.has(it) and @would_fulfill(head, :deliver, it))
+  }
+
+  claim every turn: Turn {
+    @outward(turn).deliverable(@guise(head)) == if succeeds { result } else { [] }
+  }
+
   hat = @own_hat(head)
   made = @goods_owed_by(hat).filter(promise => @promises.ready.has(promise))
-  first = made.first() else fail Refusal.nothing_to_deliver
   here = made.filter(promise => @crowd.place_of_hat(promise.creditor) == @crowd.place_of(head))
+  prove every turn: Turn { @outward(turn).deliverable(@guise(head)) == here } by {
+    prove @guise(head).hat == hat and @guise(head).place == @crowd.place_of(head)
+    prove every it: Hat { @outward(turn).place(it) == @crowd.place_of_hat(it) }
+    prove @outward(turn).goods_owed_by(hat) == @goods_owed_by(hat)
+    filter_same(
+      made,
+      it => @crowd.place_of_hat(it.creditor) == @crowd.place_of(head),
+      it => @outward(turn).place(it.creditor) == @guise(head).place,
+    )
+  }
+
   if here.is_empty() {
+    first = made.first() else fail Refusal.nothing_to_deliver
     fail Refusal.elsewhere(first.creditor, @crowd.place_of_hat(first.creditor))
   }
 
+  here
+}
+
+fn Town.keep_all(edit self, edit turn: Turn, promises: [Promise]) {
+  proved require every promise in promises { @has_met_terms(promise, @now) }
+  claim identical(@outward(turn), (old self).outward(old turn).keep_all(promises))
+  claim @now == old @now and identical(@crowd, old @crowd)
+  claim @promises.kept == old @promises.kept + promises
+  claim every it: Promise {
+    @promises.open.has(it) == ((old @promises.open).has(it) and not promises.has(it))
+  }
+
   spec before = self
-  prove every promise in here { @has_met_terms(promise, @now) and promise.duty is :goods }
-  for done, promise in here {
-    invariant identical(@crowd, before.crowd)
+  spec was = @outward(turn)
+  for done, promise in promises {
+    invariant identical(@outward(turn), was.keep_all(promises[..done]))
+    invariant @now == before.now and identical(@crowd, before.crowd)
+    invariant @promises.kept == before.promises.kept + promises[..done]
     invariant every it: Promise {
-      @promises.open.has(it) == (before.promises.open.has(it) and not here[..done].has(it))
+      @promises.open.has(it) == (before.promises.open.has(it) and not promises[..done].has(it))
     }
 
     invariant every it: Promise {
@@ -67,6 +121,7 @@ fn Town.deliver(edit self, edit turn: Turn, head: Head) {
 // Goods also make up for whatever their customer held against the hat.
 fn Town.keep(edit self, edit turn: Turn, promise: Promise) {
   proved require if @promises.open.has(promise) { @has_met_terms(promise, @now) }
+  claim identical(@outward(turn), (old self).outward(old turn).keep(promise))
   claim @now == old @now and identical(@crowd, old @crowd)
   claim @promises.kept == old @promises.kept + [promise]
   claim every it: Promise {
@@ -81,6 +136,7 @@ fn Town.keep(edit self, edit turn: Turn, promise: Promise) {
 
 fn Town.fulfill(edit self, promise: Promise) {
   proved require if @promises.open.has(promise) { @has_met_terms(promise, @now) }
+  claim identical(self, Town { ..old self, promises: with_promise_kept(old @promises, promise) })
 
   // allow(slow-guard): Only a few promises are open between any two hats.
   @promises.fulfill(promise)
@@ -102,6 +158,8 @@ spec fn Town.has_met_terms(self, promise: Promise, now: Int) -> Bool {
 
 // Whether a promise is kept just by where its hat is at this moment.
 fn Town.is_honored(self, promise: Promise) -> Bool {
+  claim every turn: Turn { result == @outward(turn).is_honored(promise) }
+
   hat = promise.debtor
   match promise.duty {
     :goods => false
@@ -117,13 +175,28 @@ fn Town.doff(edit self, edit turn: Turn, head: Head) {
     @promises.open.has(promise) or (old self).would_fulfill(head, :doff, promise)
   }
 
+  claim identical(@outward(turn), (old self).outward(old turn).doff((old self).guise(head)))
+
   hat = @own_hat(head)
   wearer = @figure(head)
   @take_off(edit turn, head)
-  loan = @promises.owed_by(hat).first_where(it => it.duty is :loan and @is_honored(it)) else return
+  loan = @returned_loan(hat) else return
 
   @fulfill(loan)
   @report(edit turn, :kept(loan), wearer)
+}
+
+fn Town.returned_loan(self, hat: Hat) -> Promise? {
+  claim every turn: Turn { result == @outward(turn).returned_loan(hat) }
+  claim if result is some(loan) {
+    @promises.open.has(loan)
+      and loan.debtor == hat
+      and loan.duty is :loan
+      and @crowd.spot(hat) == :lying(hat.home)
+  }
+
+  if @crowd.spot(hat) != :lying(hat.home) { return none }
+  @promises.owed_by(hat).first_where(it => it.duty is :loan)
 }
 
 fn Town.settle_promises(edit self, edit turn: Turn) {
@@ -135,23 +208,13 @@ fn Town.settle_promises(edit self, edit turn: Turn) {
       and @promises.open.has(it) == (was_open and not is_kept and @now < it.due)
   }
 
-  spec before = self
   honored = @promises.open.filter(it => @is_honored(it))
   prove every it: Promise {
     honored.has(it)
       == (@promises.open.has(it) and it.duty is not :goods and @has_met_terms(it, @now))
   }
 
-  for done, promise in honored {
-    invariant @now == before.now and identical(@crowd, before.crowd)
-    invariant @promises.kept == before.promises.kept + honored[..done]
-    invariant every it: Promise {
-      @promises.open.has(it) == (before.promises.open.has(it) and not honored[..done].has(it))
-    }
-
-    @keep(edit turn, promise)
-  }
-
+  @keep_all(edit turn, honored)
   for promise in @promises.expire(@now) {
     @grudges.take_offense(promise.creditor, promise.debtor, :broken_promise, @now)
     @report_between(edit turn, :broke(promise), promise.debtor, promise.creditor)

@@ -50,6 +50,26 @@ pub proof fn citizens_deal_alike(
   alike_towns_look_the_same(first, second, turn)
 }
 
+// The same goes for their other commands, apart from those that ask another player.
+pub proof fn commands_go_alike(
+  first: Town,
+  second: Town,
+  turn: Turn,
+  one: Name,
+  other: Name,
+  action: Action,
+) {
+  require are_alike(first, second)
+  require first.guise(:player(one)) == second.guise(:player(other))
+  require action is :promise(_) | :work | :deliver | :doff
+  claim if first.after_command(turn, one, action) returns a
+      and second.after_command(turn, other, action) returns b {
+    a.is_like(b)
+  }
+
+  alike_towns_look_the_same(first, second, turn)
+}
+
 proof fn alike_towns_look_the_same(first: Town, second: Town, turn: Turn) {
   require are_alike(first, second)
   claim identical(first.outward(turn), second.outward(turn))

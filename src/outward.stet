@@ -124,6 +124,7 @@ spec fn Outward.mark(self, hat: Hat, mark: Mark) -> Outward {
 }
 
 spec fn Outward.report(self, place: Place, deed: Deed) -> Outward {
+  if not deed.is_noticed() { return self }
   Outward { ..self, noticed: @noticed + [Report { time: @now, place, deed }] }
 }
 
@@ -136,9 +137,10 @@ spec fn Outward.take_off(self, who: Guise) -> Outward {
 }
 
 spec fn Outward.put_on(self, who: Guise, hat: Hat, deed: Deed) -> Outward {
-  bare = @take_off(who)
-  seen = if deed.is_noticed() { bare.report(who.place, deed) } else { bare }
-  seen.with_sight(hat, :worn(who.citizen, who.place)).mark(hat, :warm)
+  @take_off(who)
+    .report(who.place, deed)
+    .with_sight(hat, :worn(who.citizen, who.place))
+    .mark(hat, :warm)
 }
 
 spec fn Outward.exchange(self, first: Hat, second: Hat) -> Outward {
@@ -187,4 +189,92 @@ spec fn Outward.impose(self, promise: Promise) -> Outward {
   var promises = @promises
   _ = promises.make(promise)
   Outward { ..self, promises }
+}
+
+spec fn Outward.promise(self, who: Guise, creditor: Hat) -> Outward {
+  hat = who.hat else return self
+  promise = goods_promise(hat, creditor, @now)
+  if not @is_near(who, creditor) or @promises.would_repeat(promise) { return self }
+  @impose(promise).report(who.place, :promised(promise))
+}
+
+spec fn Outward.goods_owed_by(self, hat: Hat) -> List<Promise> {
+  @promises.owed_by(hat).filter(promise => promise.duty is :goods)
+}
+
+spec fn Outward.work(self, who: Guise) -> Outward {
+  hat = who.hat else return self
+  if who.place != hat.home { return self }
+  @prepare(@goods_owed_by(hat).filter(promise => not @promises.ready.has(promise)))
+}
+
+spec fn Outward.prepare(self, unmade: [Promise]) -> Outward {
+  last = unmade.last() else return self
+  before = @prepare(unmade[..unmade.size - 1])
+  Outward { ..before, promises: with_goods_made(before.promises, last) }
+}
+
+fn with_goods_made(take promises: Promises, promise: Promise) -> Promises {
+  if promises.open.has(promise) { promises.prepare(promise) }
+  promises
+}
+
+spec fn Outward.deliver(self, who: Guise) -> Outward { @keep_all(@deliverable(who)) }
+
+spec fn Outward.deliverable(self, who: Guise) -> List<Promise> {
+  hat = who.hat else return []
+  made = @goods_owed_by(hat).filter(promise => @promises.ready.has(promise))
+  made.filter(promise => @place(promise.creditor) == who.place)
+}
+
+spec fn Outward.keep_all(self, promises: [Promise]) -> Outward {
+  last = promises.last() else return self
+  @keep_all(promises[..promises.size - 1]).keep(last)
+}
+
+spec fn Outward.keep(self, promise: Promise) -> Outward {
+  promises = with_promise_kept(@promises, promise)
+  var grudges = @grudges
+  if promise.duty is :goods { grudges.forgive(promise.creditor, promise.debtor) }
+  Outward { ..self, promises, grudges }.report(@place(promise.debtor), :kept(promise))
+}
+
+fn with_promise_kept(take promises: Promises, promise: Promise) -> Promises {
+  if promises.open.has(promise) { promises.fulfill(promise) }
+  promises
+}
+
+spec fn Outward.is_honored(self, promise: Promise) -> Bool {
+  sight = @sight(promise.debtor)
+  match promise.duty {
+    :goods => false
+    :loan => sight == :lying(promise.debtor.home)
+    :appointment(venue) => promise.due == @now and sight is :worn(_, place) and place == venue
+  }
+}
+
+spec fn Outward.doff(self, who: Guise) -> Outward {
+  hat = who.hat else return self
+  bare = @take_off(who)
+  if bare.returned_loan(hat) is some(loan) { bare.keep(loan) } else { bare }
+}
+
+spec fn Outward.returned_loan(self, hat: Hat) -> Promise? {
+  if @sight(hat) != :lying(hat.home) { return none }
+  @promises.owed_by(hat).first_where(it => it.duty is :loan)
+}
+
+// ## Commands
+
+spec fn Outward.act(self, who: Guise, action: Action) -> Outward {
+  match action {
+    :greet(hat) => @greet(who, hat)
+    :swap(hat) => @swap(who, hat)
+    :borrow(hat) => @borrow(who, hat)
+    :promise(creditor) => @promise(who, creditor)
+    :work => @work(who)
+    :deliver => @deliver(who)
+    :doff => @doff(who)
+    else => self
+  }
 }

@@ -121,6 +121,8 @@ fn Town.report(self, edit turn: Turn, deed: Deed, doer: Figure, other: Figure? =
 }
 
 fn Town.report_between(self, edit turn: Turn, deed: Deed, doer: Hat, other: Hat) {
+  claim identical(@outward(turn), @outward(old turn).report(@crowd.place_of_hat(doer), deed))
+
   @report(edit turn, deed, @figure_in(doer), @figure_in(other))
 }
 

@@ -229,7 +229,7 @@ test "a hat has to cool before a citizen will take it" {
 
 test "an overworked King takes any hat, except one that he resents" {
   var town = quiet_town(["ann"])
-  for creditor in [Hat.wig, :cone] { _ = town.promises.make(town.goods_promise(:crown, creditor)) }
+  for creditor in [Hat.wig, :cone] { _ = town.promises.make(goods_promise(:crown, creditor, 0)) }
   town.grudges.take_offense(:crown, :straw, :broken_promise, 0)
   hat = each(Hat.cap, Hat.straw)
   town.dress("ann", hat)

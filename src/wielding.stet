@@ -31,7 +31,7 @@ fn Town.check_effect(self, hat: Hat, target: Hat) {
   if power is :pinch | :goose and @crowd.wearer(target) is none { fail Refusal.is_not_worn(target) }
 
   match power {
-    :order => @check_new(@goods_promise(target, hat))
+    :order => @check_new(goods_promise(target, hat, @now))
     :summon => @check_new(@summons(target, hat))
     :pardon => if not @grudges.all.any(it => it.target == target) {
       fail Refusal.not_resented(target)
@@ -54,7 +54,7 @@ fn Town.take_effect(edit self, edit turn: Turn, hat: Hat, target: Hat) {
   }
 
   match powers.of(hat) {
-    :order => @impose(edit turn, @goods_promise(target, hat))
+    :order => @impose(edit turn, goods_promise(target, hat, @now))
     :summon => @impose(edit turn, @summons(target, hat))
     :pardon => for holder in Hat.all { @grudges.forgive(holder, target) }
     :treat => for offender in Hat.all { @grudges.forgive(target, offender) }
