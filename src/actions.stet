@@ -35,9 +35,13 @@ pub fn Town.act(edit self, edit turn: Turn, head: Head, action: Action) fails Re
   }
 
   // Unless it takes another player's agreement, what comes of it doesn't depend on who does it.
-  claim if action is :greet(_) | :swap(_) | :borrow(_) | :promise(_) | :work | :deliver | :doff
-      and not (old self).needs_agreement(action) {
+  claim if not (old self).needs_agreement(action) {
     identical(@outward(turn), (old self).outward(old turn).act((old self).guise(head), action))
+  }
+
+  // A hat that's asked for goes to whoever asked, or stays where it is.
+  claim if action is :swap(hat) | :borrow(hat) {
+    @crowd.wearer(hat) == head or @crowd.wearer(hat) == (old self).crowd.wearer(hat)
   }
 
   // Nobody can make an offer in someone else's name.
@@ -118,6 +122,9 @@ fn Town.greet(self, edit turn: Turn, head: Head, hat: Hat) {
 }
 
 fn Town.wear(edit self, edit turn: Turn, head: Head, hat: Hat) {
+  claim spares_others(old @crowd, @crowd, head, none)
+  claim identical(@outward(turn), (old self).outward(old turn).wear((old self).guise(head), hat))
+
   @check_near(head, hat)
   match @crowd.spot(hat) {
     :worn(_) => fail Refusal.is_worn(hat)

@@ -53,7 +53,6 @@ fn Town.swap(edit self, edit turn: Turn, head: Head, wanted: Hat) {
 }
 
 fn Town.exchange(edit self, first: Hat, second: Hat) {
-  claim every other, offer in @offers { (old @offers).get(other) == offer }
   claim every turn: Turn {
     identical(@outward(turn), (old self).outward(turn).exchange(first, second))
   }

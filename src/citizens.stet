@@ -31,6 +31,12 @@ pub data Scene {
 
 fn Scene.sighting(self, hat: Hat) -> Sighting { @sightings[Int(hat)] }
 
+// The hats that would hear one hat talk about another.
+pub fn Scene.listeners(self, speaker: Hat, subject: Hat) -> List<Hat> {
+  within_earshot = Sighting { place: @sighting(speaker).place, posture: :worn }
+  Hat.all.filter(hat => @sighting(hat) == within_earshot and hat != speaker and hat != subject)
+}
+
 // The stops on a hat's daily round, at each of which it spends an equal part of the day.
 pub table round(hat: Hat) -> [Place; 4] {
   :crown  => [:palace, :market, :chapel, :palace]
@@ -158,6 +164,8 @@ pub fn objection_to_lending(scene: Scene, hat: Hat) -> Remark? {
 
 // A bareheaded citizen goes for the grandest hat that's free, and only runs if they have to.
 pub fn hat_to_fetch(scene: Scene) -> Hat? {
+  claim if result is some(hat) { scene.sightings[Int(hat)].posture is not :worn }
+
   cool = Hat.all.filter(hat => not scene.marks.has(hat, :warm))
   cool.first_where(hat => scene.sighting(hat).posture is :lying)
     else cool.first_where(hat => scene.sighting(hat).posture is :tumbling)

@@ -126,6 +126,7 @@ pub fn Crowd.put_on(edit self, head: Head, hat: Hat) {
 // Takes the hat from wherever it is, and leaves it on nobody's head.
 pub fn Crowd.set_loose(edit self, hat: Hat, spot: Spot) {
   require spot is not :worn(_)
+  claim identical(@places, old @places)
   claim every other: Hat {
     @spot(other) == if other == hat { spot } else { (old self).spot(other) }
   }

@@ -242,6 +242,7 @@ fn Town.hand_out_agenda(edit self, edit turn: Turn) {
 // Binds a hat without asking its wearer, unless it's bound to the same thing already.
 fn Town.impose(edit self, edit turn: Turn, promise: Promise) {
   proved require @now < promise.due
+  claim identical(@outward(turn), (old self).outward(old turn).impose(promise))
 
   if @promises.make(promise) {
     @confide(edit turn, :was_bound(promise), promise.debtor, promise.creditor)

@@ -36,6 +36,14 @@ pub fn Grudges.forgive(edit self, holder: Hat, target: Hat) {
   @all.retain(it => it.holder != holder or it.target != target)
 }
 
+pub fn Grudges.pardon(edit self, target: Hat) { @all.retain(it => it.target != target) }
+
+pub fn Grudges.appease(edit self, holder: Hat) { @all.retain(it => it.holder != holder) }
+
+pub fn Grudges.spread_rumor(edit self, listeners: [Hat], target: Hat, now: Time) {
+  for listener in listeners { @take_offense(listener, target, :rumor, now) }
+}
+
 pub fn Grudges.fade(edit self, now: Time) { @all.retain(it => now < it.fades) }
 
 test "a grudge goes one way, and fades two days after the latest offense" {

@@ -15,12 +15,25 @@ pub data Outcome { town: Town, turn: Turn }
 
 // The towns are still alike, citizens have seen and said the same, and the same luck is left.
 pub spec fn Outcome.is_like(self, other: Outcome) -> Bool {
+  opaque
+
   are_alike(@town, other.town)
     and noticed_in(@turn.events) == noticed_in(other.turn.events)
     and @turn.rng == other.turn.rng
 }
 
+spec fn Outcome.outward(self) -> Outward { @town.outward(@turn) }
+
 fn Town.after_command(self, turn: Turn, name: Name, action: Action) -> Outcome {
+  claim if not @needs_agreement(action) {
+    identical(result.outward(), @outward(turn).act(@guise(:player(name)), action))
+  }
+
+  claim if action is :swap(hat) | :borrow(hat) {
+    wearer = result.town.crowd.wearer(hat)
+    wearer == :player(name) or wearer == @crowd.wearer(hat)
+  }
+
   var outcome = Outcome { town: self, turn }
   outcome.town.act(edit outcome.turn, :player(name), action) catch _ {}
   outcome
@@ -61,7 +74,7 @@ pub proof fn commands_go_alike(
 ) {
   require are_alike(first, second)
   require first.guise(:player(one)) == second.guise(:player(other))
-  require action is :promise(_) | :work | :deliver | :doff
+  require not first.needs_agreement(action)
   claim if first.after_command(turn, one, action) returns a
       and second.after_command(turn, other, action) returns b {
     a.is_like(b)
@@ -73,4 +86,9 @@ pub proof fn commands_go_alike(
 proof fn alike_towns_look_the_same(first: Town, second: Town, turn: Turn) {
   require are_alike(first, second)
   claim identical(first.outward(turn), second.outward(turn))
+}
+
+proof fn what_looks_the_same_is_alike(first: Outcome, second: Outcome) {
+  about first.is_like(second)
+  claim if identical(first.outward(), second.outward()) { first.is_like(second) }
 }

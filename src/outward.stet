@@ -118,9 +118,7 @@ spec fn Outward.with_sight(self, hat: Hat, sight: Sight) -> Outward {
 }
 
 spec fn Outward.mark(self, hat: Hat, mark: Mark) -> Outward {
-  var marks = @marks
-  marks.add(hat, mark, @now)
-  Outward { ..self, marks }
+  Outward { ..self, marks: with_mark(@marks, hat, mark, @now) }
 }
 
 spec fn Outward.report(self, place: Place, deed: Deed) -> Outward {
@@ -161,11 +159,15 @@ spec fn Outward.has_citizen_near(self, who: Guise, hat: Hat) -> Bool {
 }
 
 spec fn Outward.greet(self, who: Guise, hat: Hat) -> Outward {
+  opaque
+
   if not @has_citizen_near(who, hat) { return self }
   @report(who.place, :remarked(citizens.answer_greeting(@scene(), hat, who.hat)))
 }
 
 spec fn Outward.swap(self, who: Guise, wanted: Hat) -> Outward {
+  opaque
+
   offered = who.hat else return self
   if not @has_citizen_near(who, wanted) { return self }
   match citizens.objection_to_swap(@scene(), wanted, offered) {
@@ -175,6 +177,8 @@ spec fn Outward.swap(self, who: Guise, wanted: Hat) -> Outward {
 }
 
 spec fn Outward.borrow(self, who: Guise, wanted: Hat) -> Outward {
+  opaque
+
   if who.hat is not none or not @has_citizen_near(who, wanted) { return self }
   if @promises.would_repeat(loan_promise(wanted, @now)) { return self }
   match citizens.objection_to_lending(@scene(), wanted) {
@@ -186,15 +190,16 @@ spec fn Outward.borrow(self, who: Guise, wanted: Hat) -> Outward {
 // ## Promises
 
 spec fn Outward.impose(self, promise: Promise) -> Outward {
-  var promises = @promises
-  _ = promises.make(promise)
-  Outward { ..self, promises }
+  Outward { ..self, promises: with_promise(@promises, promise) }
 }
 
 spec fn Outward.promise(self, who: Guise, creditor: Hat) -> Outward {
+  opaque
+
   hat = who.hat else return self
+  if not @is_near(who, creditor) { return self }
   promise = goods_promise(hat, creditor, @now)
-  if not @is_near(who, creditor) or @promises.would_repeat(promise) { return self }
+  if @promises.would_repeat(promise) { return self }
   @impose(promise).report(who.place, :promised(promise))
 }
 
@@ -203,6 +208,8 @@ spec fn Outward.goods_owed_by(self, hat: Hat) -> List<Promise> {
 }
 
 spec fn Outward.work(self, who: Guise) -> Outward {
+  opaque
+
   hat = who.hat else return self
   if who.place != hat.home { return self }
   @prepare(@goods_owed_by(hat).filter(promise => not @promises.ready.has(promise)))
@@ -212,11 +219,6 @@ spec fn Outward.prepare(self, unmade: [Promise]) -> Outward {
   last = unmade.last() else return self
   before = @prepare(unmade[..unmade.size - 1])
   Outward { ..before, promises: with_goods_made(before.promises, last) }
-}
-
-fn with_goods_made(take promises: Promises, promise: Promise) -> Promises {
-  if promises.open.has(promise) { promises.prepare(promise) }
-  promises
 }
 
 spec fn Outward.deliver(self, who: Guise) -> Outward { @keep_all(@deliverable(who)) }
@@ -234,14 +236,8 @@ spec fn Outward.keep_all(self, promises: [Promise]) -> Outward {
 
 spec fn Outward.keep(self, promise: Promise) -> Outward {
   promises = with_promise_kept(@promises, promise)
-  var grudges = @grudges
-  if promise.duty is :goods { grudges.forgive(promise.creditor, promise.debtor) }
+  grudges = if promise.duty is :goods { with_forgiveness(@grudges, promise) } else { @grudges }
   Outward { ..self, promises, grudges }.report(@place(promise.debtor), :kept(promise))
-}
-
-fn with_promise_kept(take promises: Promises, promise: Promise) -> Promises {
-  if promises.open.has(promise) { promises.fulfill(promise) }
-  promises
 }
 
 spec fn Outward.is_honored(self, promise: Promise) -> Bool {
@@ -254,6 +250,8 @@ spec fn Outward.is_honored(self, promise: Promise) -> Bool {
 }
 
 spec fn Outward.doff(self, who: Guise) -> Outward {
+  opaque
+
   hat = who.hat else return self
   bare = @take_off(who)
   if bare.returned_loan(hat) is some(loan) { bare.keep(loan) } else { bare }
@@ -264,7 +262,96 @@ spec fn Outward.returned_loan(self, hat: Hat) -> Promise? {
   @promises.owed_by(hat).first_where(it => it.duty is :loan)
 }
 
+// ## Wind
+
+spec fn Outward.blow_away(self, hat: Hat) -> Outward {
+  if @posture(hat) is :tumbling or @marks.has(hat, :blessed) { return self }
+  toward = @place(hat).downwind()
+  @report(@place(hat), :blew_away(hat, toward)).with_sight(hat, :tumbling(toward, hops_per_gust))
+}
+
+spec fn Outward.chase(self, who: Guise, hat: Hat) -> Outward {
+  opaque
+
+  if @posture(hat) is :worn { return self }
+  there = @walk(who, @place(hat))
+  chaser = Guise { ..who, place: @place(hat) }
+  :tumbling(place, hops) = @sight(hat) else return there.put_on(chaser, hat, :put_on(hat))
+  if hops == 1 { return there.put_on(chaser, hat, :caught(hat)) }
+
+  (is_caught, rng) = try_to_catch(@rng)
+  tried = Outward { ..there, rng }
+  if is_caught {
+    tried.put_on(chaser, hat, :caught(hat))
+  } else {
+    tried.with_sight(hat, skip_on(place, hops))
+  }
+}
+
+fn skip_on(place: Place, hops: Int) -> Sight { :tumbling(place.downwind(), hops - 1) }
+
+// ## Powers
+
+spec fn Outward.wield(self, who: Guise, power: Power, target: Hat) -> Outward {
+  opaque
+
+  hat = who.hat else return self
+  is_in_reach = if target == hat {
+    power.is_kind
+  } else {
+    power.reaches_far or @is_near(who, target)
+  }
+
+  if powers.of(hat) != power or @marks.has(hat, :resting) or not is_in_reach { return self }
+  if not @has_effect(hat, target) { return self }
+  @report(who.place, :wielded(power, target)).mark(hat, :resting).take_effect(hat, target)
+}
+
+spec fn Outward.has_effect(self, hat: Hat, target: Hat) -> Bool {
+  is_blessed = @marks.has(target, :blessed)
+  match powers.of(hat) {
+    :order => not @promises.would_repeat(goods_promise(target, hat, @now))
+    :summon => not @promises.would_repeat(summons(target, hat, @now))
+    :pardon => @grudges.all.any(it => it.target == target)
+    :treat => @grudges.all.any(it => it.holder == target)
+    :conjure => @posture(target) is not :tumbling and not is_blessed
+    :pinch => @posture(target) is :worn and not is_blessed
+    :slander => not @scene().listeners(hat, target).is_empty()
+    :goose => @posture(target) is :worn and @place(target) != :meadow
+    :bless | :mock => true
+  }
+}
+
+spec fn Outward.take_effect(self, hat: Hat, target: Hat) -> Outward {
+  match powers.of(hat) {
+    :order => @impose(goods_promise(target, hat, @now))
+    :summon => @impose(summons(target, hat, @now))
+    :pardon => Outward { ..self, grudges: with_pardon(@grudges, target) }
+    :treat => Outward { ..self, grudges: with_treat(@grudges, target) }
+    :bless => @mark(target, :blessed)
+    :slander => {
+      grudges = with_rumor(@grudges, @scene().listeners(hat, target), target, @now)
+      Outward { ..self, grudges }
+    }
+    :conjure => @take_offense(target, hat, :gust).blow_away(target)
+    :pinch => @take_offense(target, hat, :theft).exchange(hat, target)
+    :mock => @take_offense(target, hat, :mockery).mark(target, :mocked)
+    :goose => {
+      :worn(by, _) = @sight(target) else return self
+      @take_offense(target, hat, :goose).with_sight(target, :worn(by, :meadow))
+    }
+  }
+}
+
+spec fn Outward.take_offense(self, holder: Hat, target: Hat, cause: Cause) -> Outward {
+  Outward { ..self, grudges: with_offense(@grudges, holder, target, cause, @now) }
+}
+
 // ## Commands
+
+spec fn Outward.wear(self, who: Guise, hat: Hat) -> Outward {
+  if @sight(hat) == :lying(who.place) { @put_on(who, hat, :put_on(hat)) } else { self }
+}
 
 spec fn Outward.act(self, who: Guise, action: Action) -> Outward {
   match action {
@@ -275,6 +362,70 @@ spec fn Outward.act(self, who: Guise, action: Action) -> Outward {
     :work => @work(who)
     :deliver => @deliver(who)
     :doff => @doff(who)
-    else => self
+    :go(place) => @walk(who, place)
+    :wear(hat) => @wear(who, hat)
+    :chase(hat) => @chase(who, hat)
+    :wield(power, target) => @wield(who, power, target)
+    :say(_) | :lend(_) => self
   }
+}
+
+// ## Edits
+
+// A spec function can't take it that an edit returns, so these make each one on a copy.
+
+fn with_mark(take marks: Marks, hat: Hat, mark: Mark, now: Time) -> Marks {
+  marks.add(hat, mark, now)
+  marks
+}
+
+fn with_promise(take promises: Promises, promise: Promise) -> Promises {
+  _ = promises.make(promise)
+  promises
+}
+
+fn with_goods_made(take promises: Promises, promise: Promise) -> Promises {
+  if promises.open.has(promise) { promises.prepare(promise) }
+  promises
+}
+
+fn with_promise_kept(take promises: Promises, promise: Promise) -> Promises {
+  if promises.open.has(promise) { promises.fulfill(promise) }
+  promises
+}
+
+fn with_offense(
+  take grudges: Grudges,
+  holder: Hat,
+  target: Hat,
+  cause: Cause,
+  now: Time,
+) -> Grudges {
+  grudges.take_offense(holder, target, cause, now)
+  grudges
+}
+
+fn with_forgiveness(take grudges: Grudges, promise: Promise) -> Grudges {
+  grudges.forgive(promise.creditor, promise.debtor)
+  grudges
+}
+
+fn with_pardon(take grudges: Grudges, target: Hat) -> Grudges {
+  grudges.pardon(target)
+  grudges
+}
+
+fn with_treat(take grudges: Grudges, holder: Hat) -> Grudges {
+  grudges.appease(holder)
+  grudges
+}
+
+fn with_rumor(take grudges: Grudges, listeners: [Hat], target: Hat, now: Time) -> Grudges {
+  grudges.spread_rumor(listeners, target, now)
+  grudges
+}
+
+fn try_to_catch(take rng: random.Rng) -> (Bool, random.Rng) {
+  is_caught = rng.chance(catch_chance)
+  (is_caught, rng)
 }

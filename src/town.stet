@@ -10,7 +10,7 @@ import ./crowd { Citizen, Crowd, Head }
 import ./deeds { Deed }
 import ./events { Event, Figure, Turn }
 import ./gazette { Report }
-import ./grudges { Grudges }
+import ./grudges { Cause, Grudges }
 import ./hats { Hat }
 import ./marks { Mark, Marks }
 import ./names { Name }
@@ -37,6 +37,10 @@ pub type Town {
   // And a promise is gone once it's kept or due.
   claim every method {
     if (old self).promises.are_pending(old @now) { @promises.are_pending(@now) }
+  }
+  // Only a request to swap or to borrow makes an offer.
+  claim every method except [act, swap, borrow] {
+    every other, offer in @offers { (old @offers).get(other) == offer }
   }
 
 pub Town is store.Row
@@ -78,8 +82,6 @@ pub fn Town.dismiss(edit self, edit turn: Turn, name: Name) {
   claim every hat: Hat {
     (old self).crowd.wearer(hat) == :player(name) or @crowd.spot(hat) == (old self).crowd.spot(hat)
   }
-
-  claim every other, offer in @offers { (old @offers).get(other) == offer }
 
   head = Head.player(name)
   @take_off(edit turn, head)
@@ -128,12 +130,16 @@ fn Town.report_between(self, edit turn: Turn, deed: Deed, doer: Hat, other: Hat)
 
 // Records an event that the whole town hears of.
 fn Town.proclaim(self, edit turn: Turn, deed: Deed, doer: Figure, other: Figure? = none) {
+  claim identical(@outward(turn), @outward(old turn).report(@place_of_figure(doer), deed))
+
   @report(edit turn, deed, doer, other)
   turn.events[turn.events.size - 1].audience = @players()
 }
 
 // Records an event that only the hat's wearer notices.
 fn Town.confide(self, edit turn: Turn, deed: Deed, hat: Hat, other: Hat) {
+  claim if not deed.is_noticed() { identical(@outward(turn), @outward(old turn)) }
+
   some(:player(name)) = @crowd.wearer(hat) else return
   @report_between(edit turn, deed, hat, other)
   turn.events[turn.events.size - 1].audience = [name]

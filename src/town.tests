@@ -1,6 +1,5 @@
 import random
 import ./bustle { step }
-import ./grudges { Cause }
 import ./staging { go_to, pass_hours, play, town_with }
 
 const ann = Head.player("ann")
@@ -300,7 +299,7 @@ test "a loan ends when the hat is left at its home, and otherwise the Constable 
 test "taking a hat off ends its loan only at its peg, and never ends another promise" {
   var town = town_with_loan()
   for action in [Action.promise(:helmet), :work] { _ = play(edit town, "ann", action) }
-  _ = town.promises.make(town.summons(:bonnet, :helmet))
+  _ = town.promises.make(summons(:bonnet, :helmet, 0))
   place = each(Place.all)
   town.crowd.move(ann, place)
   _ = play(edit town, "ann", :doff)

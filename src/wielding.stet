@@ -12,6 +12,11 @@ fn Town.wield(edit self, edit turn: Turn, head: Head, power: Power, target: Hat)
     if power is :pinch | :conjure { target } else { none },
   )
 
+  claim identical(
+    @outward(turn),
+    (old self).outward(old turn).wield((old self).guise(head), power, target),
+  )
+
   hat = @own_hat(head)
   if powers.of(hat) != power { fail Refusal.lacks_power(power) }
   if @marks.has(hat, :resting) { fail Refusal.is_resting }
@@ -26,13 +31,15 @@ fn Town.wield(edit self, edit turn: Turn, head: Head, power: Power, target: Hat)
 
 // Fails if the power would do nothing, so that it isn't wasted.
 fn Town.check_effect(self, hat: Hat, target: Hat) {
+  claim every turn: Turn { succeeds == @outward(turn).has_effect(hat, target) }
+
   power = powers.of(hat)
   if power is :conjure | :pinch and @marks.has(target, :blessed) { fail Refusal.is_blessed(target) }
   if power is :pinch | :goose and @crowd.wearer(target) is none { fail Refusal.is_not_worn(target) }
 
   match power {
     :order => @check_new(goods_promise(target, hat, @now))
-    :summon => @check_new(@summons(target, hat))
+    :summon => @check_new(summons(target, hat, @now))
     :pardon => if not @grudges.all.any(it => it.target == target) {
       fail Refusal.not_resented(target)
     }
@@ -40,7 +47,7 @@ fn Town.check_effect(self, hat: Hat, target: Hat) {
       fail Refusal.not_resentful(target)
     }
     :conjure => if @crowd.spot(target) is :tumbling(_, _) { fail Refusal.is_tumbling(target) }
-    :slander => if @listeners(hat, target).is_empty() { fail Refusal.nobody_listening }
+    :slander => if @scene().listeners(hat, target).is_empty() { fail Refusal.nobody_listening }
     :goose => if @crowd.place_of_hat(target) == :meadow { fail Refusal.already_there(:meadow) }
     :bless | :pinch | :mock => {}
   }
@@ -53,15 +60,15 @@ fn Town.take_effect(edit self, edit turn: Turn, hat: Hat, target: Hat) {
       or (hat is :hood and other == hat)
   }
 
+  claim identical(@outward(turn), (old self).outward(old turn).take_effect(hat, target))
+
   match powers.of(hat) {
     :order => @impose(edit turn, goods_promise(target, hat, @now))
-    :summon => @impose(edit turn, @summons(target, hat))
-    :pardon => for holder in Hat.all { @grudges.forgive(holder, target) }
-    :treat => for offender in Hat.all { @grudges.forgive(target, offender) }
+    :summon => @impose(edit turn, summons(target, hat, @now))
+    :pardon => @grudges.pardon(target)
+    :treat => @grudges.appease(target)
     :bless => @marks.add(target, :blessed, @now)
-    :slander => for listener in @listeners(hat, target) {
-      @grudges.take_offense(listener, target, :rumor, @now)
-    }
+    :slander => @grudges.spread_rumor(@scene().listeners(hat, target), target, @now)
     :conjure => {
       @grudges.take_offense(target, hat, :gust, @now)
       @blow_away(edit turn, target)
@@ -81,18 +88,12 @@ fn Town.take_effect(edit self, edit turn: Turn, hat: Hat, target: Hat) {
   }
 }
 
-fn Town.summons(self, debtor: Hat, creditor: Hat) -> Promise {
-  Promise { debtor, creditor, duty: :appointment(:court), due: @now + hours_to_answer_summons }
+fn summons(debtor: Hat, creditor: Hat, now: Time) -> Promise {
+  Promise { debtor, creditor, duty: :appointment(:court), due: now + hours_to_answer_summons }
 }
 
 fn Town.check_new(self, promise: Promise) {
   if @promises.would_repeat(promise) {
     fail Refusal.already_promised(promise.debtor, promise.creditor)
   }
-}
-
-// The hats that would hear one hat talk about another.
-fn Town.listeners(self, speaker: Hat, subject: Hat) -> List<Hat> {
-  present = @crowd.heads_at(@crowd.place_of_hat(speaker)).filter_map(head => @crowd.hat_on(head))
-  Hat.all.filter(hat => present.has(hat) and hat != speaker and hat != subject)
 }

@@ -10,10 +10,14 @@ fn Town.blow_wind(edit self, edit turn: Turn, gust: Hat?) {
 }
 
 fn Town.blow_away(edit self, edit turn: Turn, hat: Hat) {
+  claim identical(@outward(turn), (old self).outward(old turn).blow_away(hat))
+
   if @crowd.spot(hat) is :tumbling(_, _) or @marks.has(hat, :blessed) { return }
   place = @crowd.place_of_hat(hat).downwind()
   @proclaim(edit turn, :blew_away(hat, place), @figure_in(hat))
+  spec before = @crowd
   @crowd.set_loose(hat, :tumbling(place, hops_per_gust))
+  proof only_this_moved(before, @crowd, hat)
 }
 
 // A hat that tumbles into a place lands on a bare head if there is one.
@@ -33,6 +37,7 @@ fn Town.tumble_on(edit self, edit turn: Turn, hat: Hat) {
 // Each miss uses up one of the hat's hops, so anyone who keeps at it gets the hat.
 fn Town.chase(edit self, edit turn: Turn, head: Head, hat: Hat) {
   claim spares_others(old @crowd, @crowd, head, none)
+  claim identical(@outward(turn), (old self).outward(old turn).chase((old self).guise(head), hat))
 
   if @crowd.wearer(hat) == head { fail Refusal.own_hat }
   if @crowd.wearer(hat) is not none { fail Refusal.is_worn(hat) }
@@ -40,6 +45,10 @@ fn Town.chase(edit self, edit turn: Turn, head: Head, hat: Hat) {
 }
 
 fn Town.run_after(edit self, edit turn: Turn, head: Head, hat: Hat) {
+  proved require @crowd.wearer(hat) is none
+  claim spares_others(old @crowd, @crowd, head, none)
+  claim identical(@outward(turn), (old self).outward(old turn).chase((old self).guise(head), hat))
+
   @walk(edit turn, head, @crowd.place_of_hat(hat))
   :tumbling(place, hops) = @crowd.spot(hat) else return @put_on(edit turn, head, hat, :put_on(hat))
   if hops == 1 or turn.rng.chance(catch_chance) {
@@ -47,5 +56,7 @@ fn Town.run_after(edit self, edit turn: Turn, head: Head, hat: Hat) {
   }
 
   @report(edit turn, :missed(hat, place.downwind()), @figure(head))
+  spec before = @crowd
   @crowd.set_loose(hat, :tumbling(place.downwind(), hops - 1))
+  proof only_this_moved(before, @crowd, hat)
 }
