@@ -17,15 +17,9 @@ pub fn Town.end_hour(edit self, edit turn: Turn, fortune: Fortune) {
   @promises.forget_kept()
 
   // Citizens take their turns in the order of the hats, so it doesn't matter who is under which.
-  for hat in Hat.all {
-    if @crowd.wearer(hat) is some(head) and head is :citizen(_) {
-      @run_errand(edit turn, head, hat, citizens.errand(@scene(), hat, fortune.whim))
-    }
-  }
+  for hat in Hat.all { @do_job(edit turn, hat, fortune.whim) }
 
-  for citizen in Citizen.all {
-    if @crowd.hat_on(:citizen(citizen)) is none { @fetch_hat(edit turn, :citizen(citizen)) }
-  }
+  for citizen in Citizen.all { @fetch_hat(edit turn, citizen) }
 }
 
 // What comes with the bell, in the hour that it rings in.
@@ -90,7 +84,21 @@ fn Town.sighting(self, hat: Hat) -> Sighting {
   Sighting { place: @crowd.place_of_hat(hat), posture }
 }
 
+fn Town.do_job(edit self, edit turn: Turn, hat: Hat, whim: Whim?) {
+  claim identical(@outward(turn), (old self).outward(old turn).do_job(hat, whim))
+
+  if @crowd.wearer(hat) is some(head) and head is :citizen(_) {
+    @run_errand(edit turn, head, hat, citizens.errand(@scene(), hat, whim))
+  }
+}
+
 fn Town.run_errand(edit self, edit turn: Turn, head: Head, hat: Hat, errand: Errand) {
+  proved require @crowd.wearer(hat) == head
+  claim identical(
+    @outward(turn),
+    (old self).outward(old turn).run_errand((old self).guise(head), hat, errand),
+  )
+
   @walk(edit turn, head, errand.place)
   {
     match errand.business {
@@ -107,6 +115,10 @@ fn Town.run_errand(edit self, edit turn: Turn, head: Head, hat: Hat, errand: Err
   }
 }
 
-fn Town.fetch_hat(edit self, edit turn: Turn, head: Head) {
+fn Town.fetch_hat(edit self, edit turn: Turn, citizen: Citizen) {
+  claim identical(@outward(turn), (old self).outward(old turn).fetch_hat(citizen))
+
+  head = Head.citizen(citizen)
+  if @crowd.hat_on(head) is not none { return }
   if citizens.hat_to_fetch(@scene()) is some(hat) { @run_after(edit turn, head, hat) }
 }

@@ -83,6 +83,70 @@ pub proof fn commands_go_alike(
   alike_towns_look_the_same(first, second, turn)
 }
 
+fn Town.after_hour(self, turn: Turn, fortune: Fortune) -> Outcome {
+  var outcome = Outcome { town: self, turn }
+  outcome.town.end_hour(edit outcome.turn, fortune)
+  outcome
+}
+
+// Citizens spend the hour in the same way: their rounds, work, demands, reproaches and powers.
+pub proof fn citizens_spend_the_hour_alike(
+  first: Town,
+  second: Town,
+  turn: Turn,
+  fortune: Fortune,
+) {
+  require are_alike(first, second)
+  claim if first.after_hour(turn, fortune) returns a
+      and second.after_hour(turn, fortune) returns b {
+    a.is_like(b)
+  }
+
+  alike_towns_look_the_same(first, second, turn)
+  hours_stay_in_step(first, second, turn, fortune)
+}
+
+// The two runs look the same after each hat's job, and after each citizen has fetched a hat.
+proof fn hours_stay_in_step(first: Town, second: Town, turn: Turn, fortune: Fortune) {
+  require identical(first.outward(turn), second.outward(turn))
+  claim if first.after_hour(turn, fortune) returns a
+      and second.after_hour(turn, fortune) returns b {
+    identical(a.outward(), b.outward())
+  }
+
+  prove every i in 0..=Hat.all.size {
+    if Town.end_hour.given(first, turn, fortune).loop(1).reaches(i)
+        and Town.end_hour.given(second, turn, fortune).loop(1).reaches(i) {
+      identical(
+        Town.end_hour.given(first, turn, fortune)
+          .loop(1)
+          .after(i).self
+          .outward(Town.end_hour.given(first, turn, fortune).loop(1).after(i).turn),
+        Town.end_hour.given(second, turn, fortune)
+          .loop(1)
+          .after(i).self
+          .outward(Town.end_hour.given(second, turn, fortune).loop(1).after(i).turn),
+      )
+    }
+  }
+
+  prove every i in 0..=Citizen.all.size {
+    if Town.end_hour.given(first, turn, fortune).loop(2).reaches(i)
+        and Town.end_hour.given(second, turn, fortune).loop(2).reaches(i) {
+      identical(
+        Town.end_hour.given(first, turn, fortune)
+          .loop(2)
+          .after(i).self
+          .outward(Town.end_hour.given(first, turn, fortune).loop(2).after(i).turn),
+        Town.end_hour.given(second, turn, fortune)
+          .loop(2)
+          .after(i).self
+          .outward(Town.end_hour.given(second, turn, fortune).loop(2).after(i).turn),
+      )
+    }
+  }
+}
+
 proof fn alike_towns_look_the_same(first: Town, second: Town, turn: Turn) {
   require are_alike(first, second)
   claim identical(first.outward(turn), second.outward(turn))

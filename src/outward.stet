@@ -370,6 +370,40 @@ spec fn Outward.act(self, who: Guise, action: Action) -> Outward {
   }
 }
 
+// ## Hours
+
+spec fn Outward.do_job(self, hat: Hat, whim: Whim?) -> Outward {
+  opaque
+
+  :worn(some(citizen), place) = @sight(hat) else return self
+  @run_errand(Guise { citizen, hat, place }, hat, citizens.errand(@scene(), hat, whim))
+}
+
+spec fn Outward.run_errand(self, who: Guise, hat: Hat, errand: Errand) -> Outward {
+  opaque
+
+  there = @walk(who, errand.place)
+  arrival = Guise { ..who, place: errand.place }
+  match errand.business {
+    :stroll => there
+    :work => there.work(arrival)
+    :deliver => there.deliver(arrival)
+    :hang_up => there.doff(arrival)
+    :wield(target) => there.wield(arrival, powers.of(hat), target)
+    :accost(_, remark) => there.report(errand.place, :remarked(remark))
+  }
+}
+
+spec fn Outward.fetch_hat(self, citizen: Citizen) -> Outward {
+  opaque
+
+  if any hat: Hat { @sight(hat) is :worn(by, _) and by == citizen } { return self }
+  hat = citizens.hat_to_fetch(@scene()) else return self
+
+  // It makes no difference where a bare head sets off from.
+  @chase(Guise { citizen, hat: none, place: @place(hat) }, hat)
+}
+
 // ## Edits
 
 // A spec function can't take it that an edit returns, so these make each one on a copy.
