@@ -135,6 +135,13 @@ fn Town.wear(edit self, edit turn: Turn, head: Head, hat: Hat) {
 
 // `deed` says how they came by the hat.
 fn Town.put_on(edit self, edit turn: Turn, head: Head, hat: Hat, deed: Deed) {
+  claim @crowd.stands_as(old @crowd)
+  claim every other: Hat {
+    other == hat
+      or (old self).crowd.wearer(other) == head
+      or @crowd.wearer(other) == (old self).crowd.wearer(other)
+  }
+
   claim @crowd.wearer(hat) == head and spares_others(old @crowd, @crowd, head, hat)
   claim identical(
     @outward(turn),

@@ -60,6 +60,31 @@ pub fn Crowd.heads_at(self, place: Place) -> List<Head> {
   @heads().filter(head => @place_of(head) == place)
 }
 
+pub fn Crowd.bare_heads_at(self, place: Place) -> List<Head> {
+  claim are_distinct(result)
+  claim every head in result {
+    @has(head) and @place_of(head) == place and @hat_on(head) is none
+  }
+
+  proof filter_stays_distinct(@heads(), head => @place_of(head) == place)
+  proof filter_stays_distinct(@heads_at(place), head => @hat_on(head) is none)
+  @heads_at(place).filter(head => @hat_on(head) is none)
+}
+
+pub spec fn are_distinct(heads: [Head]) -> Bool {
+  every j in 0..heads.size {
+    every i in 0..j { heads[i] != heads[j] }
+  }
+}
+
+proof fn filter_stays_distinct(heads: [Head], is_wanted: fn(Head) -> Bool) {
+  require are_distinct(heads)
+  claim are_distinct(heads.filter(is_wanted))
+}
+
+// Whether the same heads are in the same places.
+pub spec fn Crowd.stands_as(self, other: Crowd) -> Bool { identical(@places, other.places) }
+
 pub fn Crowd.spot(self, hat: Hat) -> Spot { @spots.get(hat) else :lying(hat.home) }
 
 pub fn Crowd.wearer(self, hat: Hat) -> Head? {

@@ -200,7 +200,8 @@ fn Town.returned_loan(self, hat: Hat) -> Promise? {
 }
 
 fn Town.settle_promises(edit self, edit turn: Turn) {
-  claim @now == old @now
+  claim identical(@outward(turn), (old self).outward(old turn).settle_promises())
+  claim @now == old @now and identical(@crowd, old @crowd)
   claim every it: Promise {
     was_open = (old @promises.open).has(it)
     is_kept = was_open and it.duty is not :goods and (old self).has_met_terms(it, @now)
@@ -214,21 +215,34 @@ fn Town.settle_promises(edit self, edit turn: Turn) {
       == (@promises.open.has(it) and it.duty is not :goods and @has_met_terms(it, @now))
   }
 
+  proof filter_same(@promises.open, it => @is_honored(it), it => @outward(turn).is_honored(it))
   @keep_all(edit turn, honored)
-  for promise in @promises.expire(@now) {
-    @grudges.take_offense(promise.creditor, promise.debtor, :broken_promise, @now)
+
+  broken = @promises.expire(@now)
+  @grudges.lay_blame(broken, @now)
+  @report_broken(edit turn, broken)
+}
+
+fn Town.report_broken(self, edit turn: Turn, broken: [Promise]) {
+  claim identical(@outward(turn), @outward(old turn).report_broken(broken))
+
+  spec was = @outward(turn)
+  for done, promise in broken {
+    invariant identical(@outward(turn), was.report_broken(broken[..done]))
+
     @report_between(edit turn, :broke(promise), promise.debtor, promise.creditor)
   }
 }
 
 fn Town.remind_wearers(self, edit turn: Turn) {
+  claim identical(@outward(turn), @outward(old turn))
+
   for promise in @promises.open.filter(it => it.due == @now + 1) {
     @confide(edit turn, :was_reminded(promise), promise.debtor, promise.creditor)
   }
 }
 
 fn Town.hand_out_agenda(edit self, edit turn: Turn) {
-  proved require calendar.is_dawn(@now)
   claim @now == old @now and @promises.kept == old @promises.kept
   claim every promise in @promises.open {
     (old @promises.open).has(promise) or (@now < promise.due and not @promises.kept.has(promise))
@@ -236,7 +250,16 @@ fn Town.hand_out_agenda(edit self, edit turn: Turn) {
 
   claim every promise in old @promises.open { @promises.open.has(promise) }
 
-  for promise in agenda.for_day(@now) { @impose(edit turn, promise) }
+  claim identical(@outward(turn), (old self).outward(old turn).hand_out_agenda())
+
+  if not calendar.is_dawn(@now) { return }
+  duties = agenda.for_day(@now)
+  spec was = @outward(turn)
+  for done, promise in duties {
+    invariant identical(@outward(turn), was.impose_all(duties[..done]))
+
+    @impose(edit turn, promise)
+  }
 }
 
 // Binds a hat without asking its wearer, unless it's bound to the same thing already.

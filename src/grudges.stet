@@ -2,6 +2,7 @@
 import server/store
 import ./calendar { Time }
 import ./hats { Hat }
+import ./promises { Promise }
 
 const hours_to_fade = 2 * calendar.hours_per_day
 
@@ -39,6 +40,12 @@ pub fn Grudges.forgive(edit self, holder: Hat, target: Hat) {
 pub fn Grudges.pardon(edit self, target: Hat) { @all.retain(it => it.target != target) }
 
 pub fn Grudges.appease(edit self, holder: Hat) { @all.retain(it => it.holder != holder) }
+
+pub fn Grudges.lay_blame(edit self, broken: [Promise], now: Time) {
+  for promise in broken {
+    @take_offense(promise.creditor, promise.debtor, :broken_promise, now)
+  }
+}
 
 pub fn Grudges.spread_rumor(edit self, listeners: [Hat], target: Hat, now: Time) {
   for listener in listeners { @take_offense(listener, target, :rumor, now) }

@@ -34,13 +34,27 @@ pub fn Town.begin_hour(edit self, edit turn: Turn, fortune: Fortune) {
       and @promises.open.has(promise) == (not is_kept and @now < promise.due)
   }
 
+  @advance_clock(edit turn)
+  for hat in Hat.all { @tumble_on(edit turn, hat) }
+  @bring_news(edit turn, fortune.gust)
+}
+
+fn Town.advance_clock(edit self, edit turn: Turn) {
+  claim identical(@outward(turn), (old self).outward(old turn).advance_clock())
+  claim identical(@crowd, old @crowd)
+
   @now += 1
   @grudges.fade(@now)
   @marks.wear_off(@now)
   @offers.retain((_, offer) => @now < offer.lapses)
   @settle_promises(edit turn)
-  @blow_wind(edit turn, fortune.gust)
-  if calendar.is_dawn(@now) { @hand_out_agenda(edit turn) }
+}
+
+fn Town.bring_news(edit self, edit turn: Turn, gust: Hat?) {
+  claim identical(@outward(turn), (old self).outward(old turn).bring_news(gust))
+
+  if gust is some(hat) { @blow_away(edit turn, hat) }
+  @hand_out_agenda(edit turn)
   @remind_wearers(edit turn)
 }
 

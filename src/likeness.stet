@@ -147,6 +147,74 @@ proof fn hours_stay_in_step(first: Town, second: Town, turn: Turn, fortune: Fort
   }
 }
 
+fn Town.after_bell(self, turn: Turn, fortune: Fortune) -> Outcome {
+  var outcome = Outcome { town: self, turn }
+  outcome.town.begin_hour(edit outcome.turn, fortune)
+  outcome
+}
+
+// The bell keeps and breaks the same promises, and earns the same grudges. The wind blows the same
+// too, given as many bare heads for it to land a hat on.
+pub proof fn the_bell_rings_alike(first: Town, second: Town, turn: Turn, fortune: Fortune) {
+  require are_alike(first, second), have_same_bystanders(first.crowd, second.crowd)
+  claim if first.after_bell(turn, fortune) returns a
+      and second.after_bell(turn, fortune) returns b {
+    a.is_like(b)
+  }
+
+  alike_towns_look_the_same(first, second, turn)
+  bells_stay_in_step(first, second, turn, fortune)
+}
+
+pub spec fn have_same_bystanders(first: Crowd, second: Crowd) -> Bool {
+  every place: Place { bystanders(first, place) == bystanders(second, place) }
+}
+
+// The two runs look the same after each hat has tumbled on.
+proof fn bells_stay_in_step(first: Town, second: Town, turn: Turn, fortune: Fortune) {
+  require identical(first.outward(turn), second.outward(turn))
+  require have_same_bystanders(first.crowd, second.crowd)
+  claim if first.after_bell(turn, fortune) returns a
+      and second.after_bell(turn, fortune) returns b {
+    identical(a.outward(), b.outward())
+  }
+
+  prove every i in 0..=Hat.all.size {
+    if Town.begin_hour.given(first, turn, fortune).reaches(i)
+        and Town.begin_hour.given(second, turn, fortune).reaches(i) {
+      identical(
+        Town.begin_hour.given(first, turn, fortune)
+          .after(i).self
+          .outward(Town.begin_hour.given(first, turn, fortune).after(i).turn),
+        Town.begin_hour.given(second, turn, fortune)
+          .after(i).self
+          .outward(Town.begin_hour.given(second, turn, fortune).after(i).turn),
+      )
+        and have_same_bystanders(
+          Town.begin_hour.given(first, turn, fortune).after(i).self.crowd,
+          Town.begin_hour.given(second, turn, fortune).after(i).self.crowd,
+        )
+    }
+  }
+
+  bell_ends_with_news(first, turn, fortune)
+  bell_ends_with_news(second, turn, fortune)
+}
+
+proof fn bell_ends_with_news(town: Town, turn: Turn, fortune: Fortune) {
+  spec last = Hat.all.size
+  claim if town.after_bell(turn, fortune) returns outcome {
+    Town.begin_hour.given(town, turn, fortune).reaches(last)
+      and identical(
+        outcome.outward(),
+        Town.begin_hour.given(town, turn, fortune)
+          .after(last).self
+          .outward(Town.begin_hour.given(town, turn, fortune).after(last).turn)
+          .bring_news(fortune.gust),
+      )
+  }
+}
+
 proof fn alike_towns_look_the_same(first: Town, second: Town, turn: Turn) {
   require are_alike(first, second)
   claim identical(first.outward(turn), second.outward(turn))

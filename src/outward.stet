@@ -81,6 +81,79 @@ proof fn only_this_moved(before: Crowd, after: Crowd, moved: Hat) {
   claim sights_of(after) == sights_of(before).with_item_at(Int(moved), sight_of(after, moved))
 }
 
+// The bare heads at a place, any of which a windblown hat may land on.
+pub spec fn bystanders(crowd: Crowd, place: Place) -> List<Citizen?> {
+  crowd.bare_heads_at(place).map(head => citizen_of(head))
+}
+
+proof fn same_bystanders(before: Crowd, after: Crowd, place: Place) {
+  require after.stands_as(before)
+  require every head in before.heads_at(place) {
+    (after.hat_on(head) is none) == (before.hat_on(head) is none)
+  }
+
+  claim bystanders(after, place) == bystanders(before, place)
+
+  prove after.heads_at(place) == before.heads_at(place)
+
+  filter_same(
+    before.heads_at(place),
+    head => after.hat_on(head) is none,
+    head => before.hat_on(head) is none,
+  )
+}
+
+proof fn one_less_bystander(before: Crowd, after: Crowd, place: Place, index: Int) {
+  require after.stands_as(before), 0 <= index < before.bare_heads_at(place).size
+  require every head: Head {
+    (after.hat_on(head) is none)
+      == (before.hat_on(head) is none and head != before.bare_heads_at(place)[index])
+  }
+
+  claim bystanders(after, place) == bystanders(before, place).without(index)
+  claim every other: Place {
+    other == place or bystanders(after, other) == bystanders(before, other)
+  }
+
+  bare = before.bare_heads_at(place)
+  prove after.heads_at(place) == before.heads_at(place)
+  filter_twice(
+    before.heads_at(place),
+    head => before.hat_on(head) is none,
+    head => after.hat_on(head) is none,
+    bare[index],
+  )
+  filter_out_one(bare, index)
+  prove after.bare_heads_at(place) == bare.without(index)
+  prove before.place_of(bare[index]) == place
+  prove every other: Place {
+    if other != place { bystanders(after, other) == bystanders(before, other) }
+  } by {
+    same_bystanders(before, after, other)
+  }
+}
+
+proof fn filter_twice(
+  heads: [Head],
+  was_bare: fn(Head) -> Bool,
+  is_bare: fn(Head) -> Bool,
+  lucky: Head,
+) {
+  require every head in heads { is_bare(head) == (was_bare(head) and head != lucky) }
+  claim heads.filter(is_bare) == heads.filter(was_bare).filter(head => head != lucky)
+}
+
+proof fn filter_out_one(heads: [Head], index: Int) {
+  require 0 <= index < heads.size
+  require every i in 0..heads.size { i == index or heads[i] != heads[index] }
+  claim heads.filter(head => head != heads[index]) == heads.without(index)
+
+  prove heads == heads[..index] + [heads[index]] + heads[index + 1..]
+
+  filter_all(heads[..index], head => head != heads[index])
+  filter_all(heads[index + 1..], head => head != heads[index])
+}
+
 spec fn noticed_in(events: [Event]) -> List<Report> {
   opaque
 
@@ -262,12 +335,64 @@ spec fn Outward.returned_loan(self, hat: Hat) -> Promise? {
   @promises.owed_by(hat).first_where(it => it.duty is :loan)
 }
 
+spec fn Outward.settle_promises(self) -> Outward {
+  opaque
+
+  kept = @keep_all(@promises.open.filter(it => @is_honored(it)))
+  (promises, broken) = with_time_up(kept.promises, kept.now)
+  Outward { ..kept, promises, grudges: with_blame(kept.grudges, broken, kept.now) }.report_broken(
+    broken
+  )
+}
+
+spec fn Outward.report_broken(self, broken: [Promise]) -> Outward {
+  last = broken.last() else return self
+  before = @report_broken(broken[..broken.size - 1])
+  before.report(before.place(last.debtor), :broke(last))
+}
+
+spec fn Outward.hand_out_agenda(self) -> Outward {
+  opaque
+
+  if calendar.is_dawn(@now) { @impose_all(agenda.for_day(@now)) } else { self }
+}
+
+spec fn Outward.impose_all(self, promises: [Promise]) -> Outward {
+  last = promises.last() else return self
+  @impose_all(promises[..promises.size - 1]).impose(last)
+}
+
 // ## Wind
 
 spec fn Outward.blow_away(self, hat: Hat) -> Outward {
+  opaque
+
   if @posture(hat) is :tumbling or @marks.has(hat, :blessed) { return self }
   toward = @place(hat).downwind()
   @report(@place(hat), :blew_away(hat, toward)).with_sight(hat, :tumbling(toward, hops_per_gust))
+}
+
+spec fn Outward.tumble_on(self, hat: Hat, in_the_way: [Citizen?]) -> Outward {
+  opaque
+
+  :tumbling(from, hops) = @sight(hat) else return self
+  place = from.downwind()
+  if in_the_way.is_empty() {
+    return @with_sight(hat, if hops > 1 { skip_on(from, hops) } else { :lying(place) })
+  }
+
+  (index, rng) = draw_lots(@rng, in_the_way)
+  who = Guise { citizen: in_the_way[index], hat: none, place }
+  Outward { ..self, rng }.put_on(who, hat, :was_landed_on(hat))
+}
+
+// Those who were bareheaded at a place, and still are once the hat has tumbled on.
+spec fn Outward.still_bare(self, hat: Hat, place: Place, bare: [Citizen?]) -> List<Citizen?> {
+  opaque
+
+  lands_here =
+    @posture(hat) is :tumbling and @place(hat).downwind() == place and not bare.is_empty()
+  if lands_here { bare.without(draw_lots(@rng, bare).0) } else { bare }
 }
 
 spec fn Outward.chase(self, who: Guise, hat: Hat) -> Outward {
@@ -404,6 +529,20 @@ spec fn Outward.fetch_hat(self, citizen: Citizen) -> Outward {
   @chase(Guise { citizen, hat: none, place: @place(hat) }, hat)
 }
 
+spec fn Outward.advance_clock(self) -> Outward {
+  opaque
+
+  (now, grudges, marks) = an_hour_later(@now, @grudges, @marks)
+  Outward { ..self, now, grudges, marks }.settle_promises()
+}
+
+spec fn Outward.bring_news(self, gust: Hat?) -> Outward {
+  opaque
+
+  blown = if gust is some(hat) { @blow_away(hat) } else { self }
+  blown.hand_out_agenda()
+}
+
 // ## Edits
 
 // A spec function can't take it that an edit returns, so these make each one on a copy.
@@ -426,6 +565,22 @@ fn with_goods_made(take promises: Promises, promise: Promise) -> Promises {
 fn with_promise_kept(take promises: Promises, promise: Promise) -> Promises {
   if promises.open.has(promise) { promises.fulfill(promise) }
   promises
+}
+
+fn an_hour_later(now: Time, take grudges: Grudges, take marks: Marks) -> (Time, Grudges, Marks) {
+  grudges.fade(now + 1)
+  marks.wear_off(now + 1)
+  (now + 1, grudges, marks)
+}
+
+fn with_time_up(take promises: Promises, now: Time) -> (Promises, List<Promise>) {
+  broken = promises.expire(now)
+  (promises, broken)
+}
+
+fn with_blame(take grudges: Grudges, broken: [Promise], now: Time) -> Grudges {
+  grudges.lay_blame(broken, now)
+  grudges
 }
 
 fn with_offense(
@@ -462,4 +617,12 @@ fn with_rumor(take grudges: Grudges, listeners: [Hat], target: Hat, now: Time) -
 fn try_to_catch(take rng: random.Rng) -> (Bool, random.Rng) {
   is_caught = rng.chance(catch_chance)
   (is_caught, rng)
+}
+
+fn draw_lots(take rng: random.Rng, among: [Citizen?]) -> (Int, random.Rng) {
+  require not among.is_empty()
+  claim 0 <= result.0 < among.size
+
+  index = rng.below(among.size)
+  (index, rng)
 }

@@ -4,11 +4,6 @@ part of town
 const catch_chance = 0.4
 const hops_per_gust = 3
 
-fn Town.blow_wind(edit self, edit turn: Turn, gust: Hat?) {
-  for hat in Hat.all { @tumble_on(edit turn, hat) }
-  if gust is some(hat) { @blow_away(edit turn, hat) }
-}
-
 fn Town.blow_away(edit self, edit turn: Turn, hat: Hat) {
   claim identical(@outward(turn), (old self).outward(old turn).blow_away(hat))
 
@@ -22,16 +17,51 @@ fn Town.blow_away(edit self, edit turn: Turn, hat: Hat) {
 
 // A hat that tumbles into a place lands on a bare head if there is one.
 fn Town.tumble_on(edit self, edit turn: Turn, hat: Hat) {
-  :tumbling(from, hops) = @crowd.spot(hat) else return
-  place = from.downwind()
-  @crowd.set_loose(hat, if hops > 1 { :tumbling(place, hops - 1) } else { :lying(place) })
-
-  bare = @crowd.heads_at(place).filter(head => @crowd.hat_on(head) is none)
-  if turn.rng.choice(bare) is some(head) {
-    return @put_on(edit turn, head, hat, :was_landed_on(hat))
+  spec was = (old self).outward(old turn)
+  claim identical(
+    @outward(turn),
+    was.tumble_on(hat, bystanders(old @crowd, was.place(hat).downwind())),
+  )
+  claim every place: Place {
+    bystanders(@crowd, place) == was.still_bare(hat, place, bystanders(old @crowd, place))
   }
 
+  :tumbling(from, hops) = @crowd.spot(hat) else return
+  place = from.downwind()
+  bare = @crowd.bare_heads_at(place)
+  spec before = @crowd
+  if not bare.is_empty() {
+    index = turn.rng.below(bare.size)
+    @land_on(edit turn, bare[index], hat, place)
+    proof one_less_bystander(before, @crowd, place, index)
+    return
+  }
+
+  @crowd.set_loose(hat, if hops > 1 { :tumbling(place, hops - 1) } else { :lying(place) })
+  proof only_this_moved(before, @crowd, hat)
+  prove every head: Head { @crowd.hat_on(head) == before.hat_on(head) }
+  prove every it: Place { bystanders(@crowd, it) == bystanders(before, it) } by {
+    same_bystanders(before, @crowd, it)
+  }
+
+  prove sight_of(@crowd, hat) == if hops > 1 { skip_on(from, hops) } else { :lying(place) }
+  prove bystanders(before, place).is_empty() and was.place(hat) == from
   @report(edit turn, if hops > 1 { :tumbled_in(hat) } else { :came_to_rest(hat) }, :empty(hat))
+}
+
+fn Town.land_on(edit self, edit turn: Turn, head: Head, hat: Hat, place: Place) {
+  proved require @crowd.wearer(hat) is none and @crowd.bare_heads_at(place).has(head)
+  claim identical(
+    @outward(turn),
+    (old self).outward(old turn)
+      .put_on(Guise { citizen: citizen_of(head), hat: none, place }, hat, :was_landed_on(hat)),
+  )
+  claim @crowd.stands_as(old @crowd)
+  claim every other: Head {
+    (@crowd.hat_on(other) is none) == ((old self).crowd.hat_on(other) is none and other != head)
+  }
+
+  @put_on(edit turn, head, hat, :was_landed_on(hat))
 }
 
 // Each miss uses up one of the hat's hops, so anyone who keeps at it gets the hat.
