@@ -11,6 +11,18 @@ pub spec fn are_alike(first: Town, second: Town) -> Bool {
     and every hat: Hat { sight_of(first.crowd, hat) == sight_of(second.crowd, hat) }
 }
 
+// Any player can step into another's hat, and the town is still alike. So the proofs below do
+// apply.
+pub fn Town.with_stand_in(self, hat: Hat, name: Name) -> Town {
+  require @crowd.wearer(hat) is some(:player(_)) and @crowd.hat_on(:player(name)) is none
+  claim result.crowd.wearer(hat) == :player(name) and are_alike(self, result)
+
+  var town = copy self
+  town.crowd.move(:player(name), @crowd.place_of_hat(hat))
+  town.crowd.put_on(:player(name), hat)
+  town
+}
+
 pub data Outcome { town: Town, turn: Turn }
 
 // The towns are still alike, citizens have seen and said the same, and the same luck is left.

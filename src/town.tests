@@ -436,9 +436,7 @@ test "a stranger who steps into Ann's hat gets just what she would have, whateve
     _ = step(edit town, "ann", rng.below(1 << 62))
   }
 
-  var twin = copy town
-  twin.crowd.move(:player("stranger"), town.crowd.place_of(ann))
-  twin.crowd.put_on(:player("stranger"), town.crowd.hat_on(ann) else panic("she has one"))
+  var twin = town.with_stand_in(town.crowd.hat_on(ann) else panic("she has one"), "stranger")
   twin.crowd.leave(ann)
 
   for _ in 0..200 {
