@@ -27,6 +27,9 @@ pub fn story(report: Report) -> Story? {
   // Players can say anything, including who is under a hat, so their words are never printed.
   claim if report.deed is :said(_) { result is none }
 
+  // Nor is anything that citizens don't notice, such as a hat changing heads.
+  claim if not report.deed.is_noticed() { result is none }
+
   place = report.place.title
   match report.deed {
     :wielded(power, target) => power_story(power, target)
