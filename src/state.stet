@@ -158,8 +158,9 @@ fn State.publish_gazette(edit self) {
 // ## Goals
 
 fn State.dream_up_goals(edit self) {
-  var rng = random.new(fresh_seed())
   for name in @town.players() {
+    // Each has their own luck, or what one dreams up would depend on the goals of the last.
+    var rng = random.new(fresh_seed())
     for goal in @player_to_edit(name).ambitions.top_up(edit rng) {
       @notices.post([name], "* You woke with a new secret goal: {goal.describe()}.")
     }

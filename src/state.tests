@@ -4,6 +4,14 @@ import ./views
 // This is for other modules' tests, which can't build a State.
 pub fn new_kingdom() -> State { State {} }
 
+// Gives a player other goals, and adds up to a page to their diary.
+pub fn alter_secrets(edit state: State, name: Name, edit rng: random.Rng) {
+  state.player_to_edit(name).ambitions = Ambitions(edit rng)
+  for _ in 0..rng.below(20) {
+    state.diaries.write(name, state.town.now, "Dear diary, {rng.next()}.")
+  }
+}
+
 fn State.sign_up(edit self, name: Name) -> Visit { @begin_visit(@register(name, "{name}'s key")).0 }
 
 test "a player who comes back just as the bell rings isn't sent home" {
