@@ -8,6 +8,7 @@ import ./diaries
 import ./events { Turn }
 import ./hats { Hat }
 import ./names { Name }
+import ./notices
 import ./refusals { Refusal }
 import ./state { alter_secrets, new_kingdom, State, Visit }
 import ./town { Action }
@@ -119,4 +120,36 @@ test "nothing that a player is shown depends on another's diary or goals" {
     for index, text in one[name] { expect other[name].get(index) == text }
     expect one[name].size == other[name].size
   }
+}
+
+// Returns all that's left for a reader who has read nothing, each time that more has been dropped.
+fn backlogs(seed: Int, secret: Int) -> List<List<Text>> {
+  var game = play_with_secret(seed, "quentin", secret, (_, _, _) => {}), left = List<List<Text>>()
+  (reader, talker) = (game.visits[1], game.visits[2])
+  place = game.state.town.crowd.place_of(:player(reader.name))
+  game.state.act(talker, :go(place.downwind())) catch Refusal(_) {}
+  for count in 0..notices.max_kept {
+    game.state.act(talker, :say("Hats!"))
+    if count % 100 == 0 { left.push(game.state.notices_since(reader, 0)) }
+  }
+
+  left
+}
+
+test "a reader who falls behind can't count another's feathers by what's been dropped" {
+  seed = each(0..4)
+  (one, other) = (backlogs(seed, secret: 1), backlogs(seed, secret: 2))
+  expect one.last() is some(last) and last[0].contains("You daydreamed")
+  expect one == other
+}
+
+test "a player who reads at every step is told each of their secrets once, and in its place" {
+  var told = List<Text>()
+  game = play_with_secret(each(0..8), "quentin", 1, (game, _, first_notice) => {
+    told.append(game.state.notices_since(game.visits[0], first_notice))
+  })
+
+  arrivals = players.size
+  whole = game.state.notices_since(game.visits[0], 0)
+  expect told == whole[arrivals..]
 }

@@ -162,7 +162,7 @@ fn State.dream_up_goals(edit self) {
     // Each has their own luck, or what one dreams up would depend on the goals of the last.
     var rng = random.new(fresh_seed())
     for goal in @player_to_edit(name).ambitions.top_up(edit rng) {
-      @notices.post([name], "* You woke with a new secret goal: {goal.describe()}.")
+      @notices.confide(name, "* You woke with a new secret goal: {goal.describe()}.")
     }
   }
 }
@@ -177,7 +177,7 @@ fn State.pursue_goals(edit self, name: Name, step: fn(edit Ambitions) -> List<Go
 
   @player_to_edit(name).ambitions = ambitions
   for goal in achieved {
-    @notices.post([name], "*** A feather for you! Your secret goal was to {goal.describe()}.")
+    @notices.confide(name, "*** A feather for you! Your secret goal was to {goal.describe()}.")
     @diaries.write(name, @town.now, "I earned a feather, having set out to {goal.describe()}.")
   }
 }
