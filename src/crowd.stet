@@ -57,7 +57,7 @@ pub fn Crowd.place_of(self, head: Head) -> Place {
 pub fn Crowd.heads(self) -> List<Head> { @places.keys() }
 
 pub fn Crowd.heads_at(self, place: Place) -> List<Head> {
-  @heads().filter(head => @place_of(head) == place)
+  @heads().filter(head => @places.get(head) == place)
 }
 
 pub fn Crowd.bare_heads_at(self, place: Place) -> List<Head> {
@@ -66,7 +66,7 @@ pub fn Crowd.bare_heads_at(self, place: Place) -> List<Head> {
     @has(head) and @place_of(head) == place and @hat_on(head) is none
   }
 
-  proof filter_stays_distinct(@heads(), head => @place_of(head) == place)
+  proof filter_stays_distinct(@heads(), head => @places.get(head) == place)
   proof filter_stays_distinct(@heads_at(place), head => @hat_on(head) is none)
   @heads_at(place).filter(head => @hat_on(head) is none)
 }

@@ -23,12 +23,20 @@ pub Diaries is store.Tables
 pub fn Diaries.new() -> Diaries { Diaries {} }
 
 fn Diaries.next_number(self, name: Name) -> Int {
+  claim every number: Int { @entries.row((name, number)) is none or number < result }
+  claim @entries.row((name, result - 1)) is not none
+    or (result == 0 and every number: Int { @entries.row((name, number)) is none })
+
   (_, last) = @entries.all().under(name).reversed().limit(1).keys().first() else return 0
   last + 1
 }
 
 // Drops the oldest entry if the diary is full.
 pub fn Diaries.write(edit self, name: Name, time: Time, take text: Text) {
+  claim every key: (Name, Int) {
+    key.0 == name or @entries.row(key) == (old @entries).row(key)
+  }
+
   number = @next_number(name)
   @entries.insert((name, number), Entry { time, text })
   @entries.remove((name, number - max_pages * entries_per_page))
@@ -61,7 +69,19 @@ pub fn Diaries.correct_gazette(edit self, name: Name, now: Time, sources: [Sourc
 pub fn Diaries.read(self, name: Name, page: Page) -> Text {
   end = @next_number(name) - (page - 1) * entries_per_page
   start = end - entries_per_page
-  entries = @entries.all().from((name, start)).before((name, end)).values()
+  lay_out(name, page, @slots(name, start), has_earlier: @entries.has((name, start - 1)))
+}
+
+// A page's worth of entries, with none for any that's been dropped or was never written.
+fn Diaries.slots(self, name: Name, start: Int) -> List<Entry?> {
+  claim result.size == entries_per_page
+  claim every index in 0..entries_per_page { result[index] == @entries.row((name, start + index)) }
+
+  List.filled_by(entries_per_page, index => @entries.get((name, start + index)))
+}
+
+fn lay_out(name: Name, page: Page, slots: [Entry?], has_earlier: Bool) -> Text {
+  entries = slots.filter_map(slot => slot)
   if entries.is_empty() { return "That page is blank." }
 
   var lines: List<Text> = ["== The private diary of {name} =="]
@@ -70,8 +90,19 @@ pub fn Diaries.read(self, name: Name, page: Page) -> Text {
     for entry in hour { lines.push("  {entry.text}") }
   }
 
-  if @entries.has((name, start - 1)) { lines.push("(For earlier entries: diary {page + 1})") }
+  if has_earlier { lines.push("(For earlier entries: diary {page + 1})") }
   lines.join("\n")
+}
+
+// What a player reads doesn't depend on what's in any other diary, or on how much.
+pub proof fn a_diary_is_private(first: Diaries, second: Diaries, reader: Name, page: Page) {
+  require every number: Int {
+    first.entries.row((reader, number)) == second.entries.row((reader, number))
+  }
+
+  claim if first.read(reader, page) returns one and second.read(reader, page) returns other {
+    one == other
+  }
 }
 
 test "a diary has only its owner's latest entries, even beside a similar name" {

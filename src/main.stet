@@ -8,6 +8,8 @@ import tasks
 import server/listener
 import server/saved_state
 import ./bell
+import ./diaries
+import ./goals
 import ./lobby { Lobby, Seats }
 import ./promises
 import ./state { database }
@@ -16,6 +18,10 @@ import ./town
 
 // A promise is recorded as kept in just one place, whose callers prove that its terms are met.
 claim never uses promises.Promises.fulfill except [town.Town.fulfill]
+
+// A diary and a list of goals are only read out for a Visit, which takes their owner's key.
+claim never uses diaries.Diaries.read except [state.State.diary]
+claim never uses goals.Ambitions.describe except [state.State.goals]
 
 type HourLength = Duration where it >= 10ms, "must be at least 10ms"
 

@@ -55,6 +55,8 @@ pub table Turnaway | message: Str {
 }
 
 pub fn State.register(edit self, name: Name, key: Str) -> Pass {
+  claim if succeeds { result.name == name and (old self).players.row(name) is none }
+
   if @players.has(name) { fail Turnaway.name_taken }
   if @players.size() >= max_players { fail Turnaway.register_full }
   var rng = random.new(fresh_seed())
@@ -63,6 +65,9 @@ pub fn State.register(edit self, name: Name, key: Str) -> Pass {
 }
 
 pub fn State.check_key(self, name: Name, key: Str) -> Pass? {
+  claim (result is not none) == (@players.row(name)?.key_hash == sha256.sha256(key))
+  claim if result is some(pass) { pass.name == name }
+
   player = try @players.get(name)
   if sha256.constant_time_eq(sha256.sha256(key), player.key_hash) { Pass { name } } else { none }
 }
@@ -76,6 +81,8 @@ pub data VisitIsOver {}
 
 // Also returns the number of the visit's first notice.
 pub fn State.begin_visit(edit self, pass: Pass) -> (Visit, Int) {
+  claim if succeeds { result.0.name == pass.name }
+
   name = pass.name
   if not @town.crowd.has(:player(name)) and @town.players().size >= max_in_town {
     fail Turnaway.town_full
@@ -102,9 +109,17 @@ pub fn State.act(edit self, visit: Visit, action: Action) {
   @take_turn(visit.name, (town, turn) => town.act(edit turn, :player(visit.name), action))
 }
 
-pub fn State.diary(self, visit: Visit, page: Page) -> Text { @diaries.read(visit.name, page) }
+pub fn State.diary(self, visit: Visit, page: Page) -> Text {
+  claim result == @diaries.read(visit.name, page)
 
-pub fn State.goals(self, visit: Visit) -> Text { @player(visit.name).ambitions.describe() }
+  @diaries.read(visit.name, page)
+}
+
+pub fn State.goals(self, visit: Visit) -> Text {
+  claim @players.row(visit.name) is some(player) and result == player.ambitions.describe()
+
+  @player(visit.name).ambitions.describe()
+}
 
 pub fn State.next_notice(self) -> Int { @notices.next_number() }
 
