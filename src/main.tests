@@ -183,6 +183,17 @@ test "each diary tells its owner who was really under the hats" {
   })
 }
 
+test "a player's reading shows nobody else anything, and naming them gets only your own" {
+  with_server(() => {
+    for name in ["ann", "bob"] { _ = join(name) }
+    own_goals = enter("bob", "goals")
+    _ = enter("ann", "goals\ndiary")
+    expect receive("bob") == ""
+    expect enter("bob", "goals ann") == own_goals
+    expect enter("bob", "diary ann") == "Your diary's pages go from 1, the latest, to 15."
+  })
+}
+
 test "ordering a banquet as the King and then baking it earns a feather, in private" {
   with_server(() => {
     _ = join("ann")
