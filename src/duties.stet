@@ -134,6 +134,7 @@ fn Town.keep(edit self, edit turn: Turn, promise: Promise) {
   @report_between(edit turn, :kept(promise), promise.debtor, promise.creditor)
 }
 
+// Nothing else records a promise as kept. One that isn't open is a bug, and panics.
 fn Town.fulfill(edit self, promise: Promise) {
   proved require if @promises.open.has(promise) { @has_met_terms(promise, @now) }
   claim identical(self, Town { ..old self, promises: with_promise_kept(old @promises, promise) })
@@ -242,6 +243,7 @@ fn Town.remind_wearers(self, edit turn: Turn) {
   }
 }
 
+// Does nothing except at dawn.
 fn Town.hand_out_agenda(edit self, edit turn: Turn) {
   claim @now == old @now and @promises.kept == old @promises.kept
   claim every promise in @promises.open {

@@ -50,6 +50,7 @@ fn Town.advance_clock(edit self, edit turn: Turn) {
   @settle_promises(edit turn)
 }
 
+// The hour's gust, the dawn's duties and the reminders.
 fn Town.bring_news(edit self, edit turn: Turn, gust: Hat?) {
   claim identical(@outward(turn), (old self).outward(old turn).bring_news(gust))
 

@@ -1,4 +1,4 @@
-// Proves that it makes no difference which player is under a hat. Nothing calls this code.
+// Proves that it makes no difference which player is under a hat. The server never calls this code.
 part of town
 
 // Whether the towns are the same but for their players. A hat that's on a player in one may be on
@@ -11,8 +11,7 @@ pub spec fn are_alike(first: Town, second: Town) -> Bool {
     and every hat: Hat { sight_of(first.crowd, hat) == sight_of(second.crowd, hat) }
 }
 
-// Any player can step into another's hat, and the town is still alike. So the proofs below do
-// apply.
+// A town with another player in a player's hat is alike, so the proofs below apply to it.
 pub fn Town.with_stand_in(self, hat: Hat, name: Name) -> Town {
   require @crowd.wearer(hat) is some(:player(_)) and @crowd.hat_on(:player(name)) is none
   claim result.crowd.wearer(hat) == :player(name) and are_alike(self, result)

@@ -1,166 +1,9 @@
-// The town's rules over again, for a kingdom in which players have no names. It's never run. Each
-// of the town's methods claims to do what its namesake here does, and likeness.stet concludes that
-// it can't matter who is under a hat. Whatever is refused leaves everything as it was.
+// The town's rules over again, on the Outward of sights.stet, which has no names in it. This is
+// never run. The town's methods claim to do what their namesakes here do, and likeness.stet
+// concludes that it can't matter who is under a hat. So a change to a rule has to be made here too.
+//
+// Whatever is refused leaves everything as it was.
 part of town
-
-// Where a hat is. `by` is none for a player, whoever that may be.
-pub type Sight = worn(by: Citizen?, place: Place) | lying(Place) | tumbling(place: Place, hops: Int)
-
-// All that there is to someone, apart from a player's name.
-pub data Guise { citizen: Citizen?, hat: Hat?, place: Place }
-
-// A town partway through a turn. `sights` is in the order of Hat.all, and `noticed` is what
-// citizens have seen or said in this turn.
-pub data Outward {
-  now: Time,
-  sights: ProofOnly<List<Sight>>,
-  promises: Promises,
-  grudges: Grudges,
-  marks: Marks,
-  rng: random.Rng,
-  noticed: ProofOnly<List<Report>>,
-}
-
-// ## Leaving out the names
-
-pub spec fn Town.outward(self, turn: Turn) -> Outward {
-  Outward {
-    now: @now,
-    sights: sights_of(@crowd),
-    promises: @promises,
-    grudges: @grudges,
-    marks: @marks,
-    rng: turn.rng,
-    noticed: noticed_in(turn.events),
-  }
-}
-
-pub spec fn Town.guise(self, head: Head) -> Guise {
-  place = if @crowd.has(head) { @crowd.place_of(head) } else { :market }
-  Guise { citizen: citizen_of(head), hat: @crowd.hat_on(head), place }
-}
-
-spec fn citizen_of(head: Head) -> Citizen? {
-  if head is :citizen(citizen) { citizen } else { none }
-}
-
-spec fn sight_of(crowd: Crowd, hat: Hat) -> Sight {
-  match crowd.spot(hat) {
-    :worn(head) => :worn(citizen_of(head), crowd.place_of_hat(hat))
-    :lying(place) => :lying(place)
-    :tumbling(place, hops) => :tumbling(place, hops)
-  }
-}
-
-spec fn sights_of(crowd: Crowd) -> List<Sight> {
-  opaque
-
-  claim result.size == Hat.all.size
-  claim every hat: Hat { result[Int(hat)] == sight_of(crowd, hat) }
-
-  Hat.all.map(hat => sight_of(crowd, hat))
-}
-
-// A change to the crowd that only moves these two hats, which may be the same one.
-proof fn only_these_moved(before: Crowd, after: Crowd, first: Hat, second: Hat) {
-  require every hat: Hat {
-    hat == first or hat == second or sight_of(after, hat) == sight_of(before, hat)
-  }
-
-  claim sights_of(after)
-    == sights_of(before)
-      .with_item_at(Int(first), sight_of(after, first))
-      .with_item_at(Int(second), sight_of(after, second))
-}
-
-proof fn only_this_moved(before: Crowd, after: Crowd, moved: Hat) {
-  require every hat: Hat {
-    hat == moved or sight_of(after, hat) == sight_of(before, hat)
-  }
-
-  claim sights_of(after) == sights_of(before).with_item_at(Int(moved), sight_of(after, moved))
-}
-
-// The bare heads at a place, any of which a windblown hat may land on.
-pub spec fn bystanders(crowd: Crowd, place: Place) -> List<Citizen?> {
-  crowd.bare_heads_at(place).map(head => citizen_of(head))
-}
-
-proof fn same_bystanders(before: Crowd, after: Crowd, place: Place) {
-  require after.stands_as(before)
-  require every head in before.heads_at(place) {
-    (after.hat_on(head) is none) == (before.hat_on(head) is none)
-  }
-
-  claim bystanders(after, place) == bystanders(before, place)
-
-  prove after.heads_at(place) == before.heads_at(place)
-
-  filter_same(
-    before.heads_at(place),
-    head => after.hat_on(head) is none,
-    head => before.hat_on(head) is none,
-  )
-}
-
-proof fn one_less_bystander(before: Crowd, after: Crowd, place: Place, index: Int) {
-  require after.stands_as(before), 0 <= index < before.bare_heads_at(place).size
-  require every head: Head {
-    (after.hat_on(head) is none)
-      == (before.hat_on(head) is none and head != before.bare_heads_at(place)[index])
-  }
-
-  claim bystanders(after, place) == bystanders(before, place).without(index)
-  claim every other: Place {
-    other == place or bystanders(after, other) == bystanders(before, other)
-  }
-
-  bare = before.bare_heads_at(place)
-  prove after.heads_at(place) == before.heads_at(place)
-  filter_twice(
-    before.heads_at(place),
-    head => before.hat_on(head) is none,
-    head => after.hat_on(head) is none,
-    bare[index],
-  )
-  filter_out_one(bare, index)
-  prove after.bare_heads_at(place) == bare.without(index)
-  prove before.place_of(bare[index]) == place
-  prove every other: Place {
-    if other != place { bystanders(after, other) == bystanders(before, other) }
-  } by {
-    same_bystanders(before, after, other)
-  }
-}
-
-proof fn filter_twice(
-  heads: [Head],
-  was_bare: fn(Head) -> Bool,
-  is_bare: fn(Head) -> Bool,
-  lucky: Head,
-) {
-  require every head in heads { is_bare(head) == (was_bare(head) and head != lucky) }
-  claim heads.filter(is_bare) == heads.filter(was_bare).filter(head => head != lucky)
-}
-
-proof fn filter_out_one(heads: [Head], index: Int) {
-  require 0 <= index < heads.size
-  require every i in 0..heads.size { i == index or heads[i] != heads[index] }
-  claim heads.filter(head => head != heads[index]) == heads.without(index)
-
-  prove heads == heads[..index] + [heads[index]] + heads[index + 1..]
-
-  filter_all(heads[..index], head => head != heads[index])
-  filter_all(heads[index + 1..], head => head != heads[index])
-}
-
-spec fn noticed_in(events: [Event]) -> List<Report> {
-  opaque
-
-  events
-    .map(event => Report { time: event.time, place: event.place, deed: event.deed })
-    .filter(report => report.deed.is_noticed())
-}
 
 // ## Hats
 
@@ -340,9 +183,8 @@ spec fn Outward.settle_promises(self) -> Outward {
 
   kept = @keep_all(@promises.open.filter(it => @is_honored(it)))
   (promises, broken) = with_time_up(kept.promises, kept.now)
-  Outward { ..kept, promises, grudges: with_blame(kept.grudges, broken, kept.now) }.report_broken(
-    broken
-  )
+  grudges = with_blame(kept.grudges, broken, kept.now)
+  Outward { ..kept, promises, grudges }.report_broken(broken)
 }
 
 spec fn Outward.report_broken(self, broken: [Promise]) -> Outward {
@@ -412,8 +254,6 @@ spec fn Outward.chase(self, who: Guise, hat: Hat) -> Outward {
     tried.with_sight(hat, skip_on(place, hops))
   }
 }
-
-fn skip_on(place: Place, hops: Int) -> Sight { :tumbling(place.downwind(), hops - 1) }
 
 // ## Powers
 
@@ -543,9 +383,10 @@ spec fn Outward.bring_news(self, gust: Hat?) -> Outward {
   blown.hand_out_agenda()
 }
 
-// ## Edits
+// ## Ordinary code
 
-// A spec function can't take it that an edit returns, so these make each one on a copy.
+// A spec function can't assume that an edit returns, or that a number fits, so these do that for
+// it.
 
 fn with_mark(take marks: Marks, hat: Hat, mark: Mark, now: Time) -> Marks {
   marks.add(hat, mark, now)
@@ -626,3 +467,5 @@ fn draw_lots(take rng: random.Rng, among: [Citizen?]) -> (Int, random.Rng) {
   index = rng.below(among.size)
   (index, rng)
 }
+
+fn skip_on(place: Place, hops: Int) -> Sight { :tumbling(place.downwind(), hops - 1) }

@@ -1,5 +1,5 @@
 // The kingdom as one value, and the rules by which it changes. Nothing here waits or does I/O.
-part actions, bargains, duties, hours, likeness, outward, wielding, wind
+part actions, bargains, duties, hours, likeness, outward, sights, wielding, wind
 
 import random
 import server/store
