@@ -66,7 +66,6 @@ pub fn Crowd.bare_heads_at(self, place: Place) -> List<Head> {
     @has(head) and @place_of(head) == place and @hat_on(head) is none
   }
 
-  proof filter_stays_distinct(@heads(), head => @places.get(head) == place)
   proof filter_stays_distinct(@heads_at(place), head => @hat_on(head) is none)
   @heads_at(place).filter(head => @hat_on(head) is none)
 }

@@ -100,22 +100,7 @@ fn Town.keep_all(edit self, edit turn: Turn, promises: [Promise]) {
     @promises.open.has(it) == ((old @promises.open).has(it) and not promises.has(it))
   }
 
-  spec before = self
-  spec was = @outward(turn)
-  for done, promise in promises {
-    invariant identical(@outward(turn), was.keep_all(promises[..done]))
-    invariant @now == before.now and identical(@crowd, before.crowd)
-    invariant @promises.kept == before.promises.kept + promises[..done]
-    invariant every it: Promise {
-      @promises.open.has(it) == (before.promises.open.has(it) and not promises[..done].has(it))
-    }
-
-    invariant every it: Promise {
-      if @promises.open.has(it) { @promises.ready.has(it) == before.promises.ready.has(it) }
-    }
-
-    @keep(edit turn, promise)
-  }
+  for promise in promises { @keep(edit turn, promise) }
 }
 
 // Goods also make up for whatever their customer held against the hat.
@@ -255,13 +240,7 @@ fn Town.hand_out_agenda(edit self, edit turn: Turn) {
   claim identical(@outward(turn), (old self).outward(old turn).hand_out_agenda())
 
   if not calendar.is_dawn(@now) { return }
-  duties = agenda.for_day(@now)
-  spec was = @outward(turn)
-  for done, promise in duties {
-    invariant identical(@outward(turn), was.impose_all(duties[..done]))
-
-    @impose(edit turn, promise)
-  }
+  for promise in agenda.for_day(@now) { @impose(edit turn, promise) }
 }
 
 // Binds a hat without asking its wearer, unless it's bound to the same thing already.

@@ -113,7 +113,6 @@ pub proof fn citizens_spend_the_hour_alike(
     a.is_like(b)
   }
 
-  alike_towns_look_the_same(first, second, turn)
   hours_stay_in_step(first, second, turn, fortune)
 }
 
@@ -173,7 +172,6 @@ pub proof fn the_bell_rings_alike(first: Town, second: Town, turn: Turn, fortune
     a.is_like(b)
   }
 
-  alike_towns_look_the_same(first, second, turn)
   bells_stay_in_step(first, second, turn, fortune)
 }
 

@@ -101,8 +101,6 @@ proof fn same_bystanders(before: Crowd, after: Crowd, place: Place) {
 
   claim bystanders(after, place) == bystanders(before, place)
 
-  prove after.heads_at(place) == before.heads_at(place)
-
   filter_same(
     before.heads_at(place),
     head => after.hat_on(head) is none,
@@ -123,7 +121,6 @@ proof fn one_less_bystander(before: Crowd, after: Crowd, place: Place, index: In
   }
 
   bare = before.bare_heads_at(place)
-  prove after.heads_at(place) == before.heads_at(place)
   filter_twice(
     before.heads_at(place),
     head => before.hat_on(head) is none,
@@ -154,9 +151,4 @@ proof fn filter_out_one(heads: [Head], index: Int) {
   require 0 <= index < heads.size
   require every i in 0..heads.size { i == index or heads[i] != heads[index] }
   claim heads.filter(head => head != heads[index]) == heads.without(index)
-
-  prove heads == heads[..index] + [heads[index]] + heads[index + 1..]
-
-  filter_all(heads[..index], head => head != heads[index])
-  filter_all(heads[index + 1..], head => head != heads[index])
 }
