@@ -134,6 +134,20 @@ fn Town.fetch_hat(edit self, edit turn: Turn, citizen: Citizen) {
   claim identical(@outward(turn), (old self).outward(old turn).fetch_hat(citizen))
 
   head = Head.citizen(citizen)
+  spec was = @outward(turn)
+
+  // Without this step and the next, the proof needs the longer search.
+  prove every hat: Hat {
+    (was.sight(hat) is :worn(by, _) and by == citizen) == (@crowd.hat_on(head) == hat)
+  }
+
   if @crowd.hat_on(head) is not none { return }
+  prove every hat: Hat {
+    identical(
+      was.chase(@guise(head), hat),
+      was.chase(Guise { citizen, hat: none, place: was.place(hat) }, hat),
+    )
+  }
+
   if citizens.hat_to_fetch(@scene()) is some(hat) { @run_after(edit turn, head, hat) }
 }

@@ -30,8 +30,13 @@ fn Town.tumble_on(edit self, edit turn: Turn, hat: Hat) {
   place = from.downwind()
   bare = @crowd.bare_heads_at(place)
   spec before = @crowd
+
+  // Without this step and the next, the proof needs the longer search.
+  prove was.sight(hat) == :tumbling(from, hops) and bystanders(before, place).size == bare.size
   if not bare.is_empty() {
     index = turn.rng.below(bare.size)
+    prove draw_lots(was.rng, bystanders(before, place)) == (index, turn.rng)
+      and bystanders(before, place)[index] == citizen_of(bare[index])
     @land_on(edit turn, bare[index], hat, place)
     proof one_less_bystander(before, @crowd, place, index)
     return
