@@ -13,7 +13,7 @@ data Notice {
   readers: List<Name>,
   text: Text,
   is_bell: Bool = false,
-  asides: Map<Name, List<Text>> = Map(),
+  asides: List<(Name, Text)> = [],
 }
 
 // Notices are numbered in order.
@@ -35,7 +35,7 @@ pub fn Notices.post(edit self, take readers: List<Name>, take text: Text) {
 // the latest notice, so call this only in a change that has posted or announced something.
 pub fn Notices.confide(edit self, name: Name, take text: Text) {
   edit latest = @log.get_to_edit(@next_number() - 1) else panic("a secret follows a notice")
-  latest.asides.get_or_insert(name, []).push(text)
+  latest.asides.push((name, text))
 }
 
 pub fn Notices.ring_bell(edit self, take readers: List<Name>, time: Time) {
@@ -79,7 +79,9 @@ pub fn Notices.since(self, first: Int, name: Name) -> List<Text> {
   for row in @log.all().from(first) {
     notice = row.value()
     if notice.readers.has(name) { texts.push(notice.text) }
-    if notice.asides.get(name) is some(asides) { texts.extend(asides) }
+    for (owner, text) in notice.asides {
+      if owner == name { texts.push(text) }
+    }
   }
 
   texts
