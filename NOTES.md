@@ -8,7 +8,7 @@
 2. A promise stays with its hat until it's fulfilled or it expires, however often the hat changes hands.
 3. Citizens treat me just as they'd treat anyone else in this hat.
 4. The gazette tells what the hats did, and never who was underneath.
-5. Nobody else can read my diary or my goals, or play as me.
+5. Nobody else can read my diary or my goals, learn of them from what they're shown, or play as me.
 6. Another player can't swap or borrow my hat unless I agree. The Thief's pinch and the Wizard's gust are their only ways to take it.
 7. What the server has told me happened is still so after a crash.
 8. Every deadline that I'm told is the day and hour at which the promise really falls due.
