@@ -166,6 +166,43 @@ test "each dawn brings new jobs and appointments" {
   expect town.promises.open == agenda.for_day(12)
 }
 
+test "a promise that a citizen keeps as the hour ends can be made again after the bell" {
+  var town = quiet_town(["ann"])
+  _ = town.ann_wields(:order, :toque)
+  _ = pass_hours(edit town, 5)
+  expect pass_hours(edit town, 1)
+    .has("Fenella (the Baker) brought ann (the King) a banquet, as promised.")
+  expect play(edit town, "ann", :wield(:order, :toque)) succeeds
+}
+
+test "a delivery as the day ends doesn't cost the hat its order at dawn" {
+  var town = quiet_town(["ann"])
+  job = agenda.for_day(12).first_where(it => it.debtor == :toque) else panic("it has one on day 2")
+  _ = pass_hours(edit town, 6)
+  _ = town.promises.make(goods_promise(:toque, job.creditor, town.now))
+  _ = pass_hours(edit town, 5)
+  expect pass_hours(edit town, 1).any(line => line.starts_with("Fenella (the Baker) brought"))
+  expect town.promises.open.has(job)
+}
+
+test "a citizen can't order again what was delivered in the hour that's ending" {
+  var town = quiet_town(["ann"])
+  town.dress("ann", :toque)
+  for action in [
+    Action.go(:palace),
+    :promise(:crown),
+    :go(:bakery),
+    :work,
+    :go(:palace),
+    :deliver,
+  ] {
+    _ = play(edit town, "ann", action)
+  }
+
+  _ = pass_hours(edit town, 1, Fortune { whim: Whim { schemer: :crown, victim: :toque } })
+  expect town.promises.open.is_empty()
+}
+
 // ## Citizens
 
 test "left alone, citizens keep all the promises of the hats that they wear" {
