@@ -38,6 +38,14 @@ pub type Town {
   claim every method {
     if (old self).promises.are_pending(old @now) { @promises.are_pending(@now) }
   }
+  // What's been kept, and so can't be promised again, is remembered until the bell and no longer.
+  claim every method {
+    if @now == old @now {
+      every promise in old @promises.kept { @promises.kept.has(promise) }
+    } else {
+      every promise in @promises.kept { (old @promises.open).has(promise) }
+    }
+  }
   // Only a request to swap or to borrow makes an offer.
   claim every method except [act, swap, borrow] {
     every other, offer in @offers { (old @offers).get(other) == offer }
