@@ -14,8 +14,6 @@ pub fn Fortune.draw(edit turn: Turn) -> Fortune {
 
 // What citizens do before the bell, in the hour that's ending.
 pub fn Town.end_hour(edit self, edit turn: Turn, fortune: Fortune) {
-  @promises.forget_kept()
-
   // Citizens take their turns in the order of the hats, so it doesn't matter who is under which.
   for hat in Hat.all { @do_job(edit turn, hat, fortune.whim) }
 
@@ -30,7 +28,7 @@ pub fn Town.begin_hour(edit self, edit turn: Turn, fortune: Fortune) {
   // what's left stays open just if it isn't due.
   claim every promise in old @promises.open {
     is_kept = promise.duty is not :goods and (old self).has_met_terms(promise, @now)
-    @promises.kept.has(promise) == (is_kept or (old @promises.kept).has(promise))
+    @promises.kept.has(promise) == is_kept
       and @promises.open.has(promise) == (not is_kept and @now < promise.due)
   }
 
@@ -44,6 +42,7 @@ fn Town.advance_clock(edit self, edit turn: Turn) {
   claim identical(@crowd, old @crowd)
 
   @now += 1
+  @promises.begin_hour()
   @grudges.fade(@now)
   @marks.wear_off(@now)
   @offers.retain((_, offer) => @now < offer.lapses)

@@ -373,7 +373,7 @@ spec fn Outward.advance_clock(self) -> Outward {
   opaque
 
   (now, grudges, marks) = an_hour_later(@now, @grudges, @marks)
-  Outward { ..self, now, grudges, marks }.settle_promises()
+  Outward { ..self, now, promises: with_hour_begun(@promises), grudges, marks }.settle_promises()
 }
 
 spec fn Outward.bring_news(self, gust: Hat?) -> Outward {
@@ -412,6 +412,11 @@ fn an_hour_later(now: Time, take grudges: Grudges, take marks: Marks) -> (Time, 
   grudges.fade(now + 1)
   marks.wear_off(now + 1)
   (now + 1, grudges, marks)
+}
+
+fn with_hour_begun(take promises: Promises) -> Promises {
+  promises.begin_hour()
+  promises
 }
 
 fn with_time_up(take promises: Promises, now: Time) -> (Promises, List<Promise>) {

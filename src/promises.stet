@@ -16,6 +16,7 @@ pub type Promises {
   pub readonly open: List<Promise> = [],
   pub readonly ready: List<Promise> = [],  // those whose goods have been made
   pub readonly kept: List<Promise> = [],   // those that were fulfilled in this hour
+  kept_last_hour: List<Promise> = [],
 }
 
 pub Promises is store.Row
@@ -76,18 +77,26 @@ pub fn Promises.expire(edit self, now: Time) -> List<Promise> {
   broken
 }
 
-pub fn Promises.forget_kept(edit self) {
-  claim @open == old @open
+pub fn Promises.begin_hour(edit self) {
+  claim @open == old @open and @ready == old @ready and @kept.is_empty()
 
-  @kept.clear()
+  @kept_last_hour = replace(edit @kept, [])
 }
 
-// Whether every promise that was open is still open on the same terms, or was kept, or has expired.
-pub fn Promises.follow_from(self, before: Promises, now: Time) -> Bool {
-  before.open.all(it => @open.has(it) or @kept.has(it) or it.due <= now)
+// Whether every promise that was open `then`, at most an hour ago, is still open on the same terms,
+// or was kept, or has expired.
+pub fn Promises.follow_from(self, before: Promises, then: Time, now: Time) -> Bool {
+  kept_since = if now > then { @kept_last_hour + @kept } else { @kept }
+  before.open.all(it => @open.has(it) or kept_since.has(it) or it.due <= now)
 }
 
 // Whether no open promise is due, or has been kept already.
 pub spec fn Promises.are_pending(self, now: Int) -> Bool {
   every promise in @open { now < promise.due and not @kept.has(promise) }
+}
+
+test "a promise that was kept an hour ago doesn't excuse dropping its twin" {
+  banquet = Promise { debtor: :toque, creditor: :crown, duty: :goods, due: 10 }
+  before = Promises { open: [banquet], kept_last_hour: [banquet] }
+  expect not Promises { ..before, open: [] }.follow_from(before, 2, 2)
 }

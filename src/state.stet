@@ -38,7 +38,8 @@ pub State is saved_state.Stored {
     )
     tx.guard_rule("a name always belongs to the same key", keys_are_fixed)
 
-    promises_stay = after.town.promises.follow_from(before.town.promises, after.town.now)
+    promises_stay =
+      after.town.promises.follow_from(before.town.promises, before.town.now, after.town.now)
     tx.guard_rule("a promise stays with its hat until it's fulfilled or expires", promises_stay)
   }
 }

@@ -50,6 +50,19 @@ test "a change that drops a promise isn't saved" {
   expect tx.broken_rule is some(rule) and "{rule}".contains("a promise stays with its hat")
 }
 
+test "a day's bells are all saved, though citizens keep promises just before them" {
+  var state = State {}, tx = saved_state.fake_tx("", Moment.epoch())
+  _ = state.sign_up("ann")
+  for _ in 0..calendar.hours_per_day {
+    before = copy state
+    state.pass_calm_hours(1)
+    saved_state.run_rules(before, state, edit tx)
+    expect tx.broken_rule is none
+  }
+
+  expect state.press.latest is some(text) and text.contains(" BRINGS ")
+}
+
 test "goals that were achieved are replaced at dawn" {
   var state = State {}
   ann = state.sign_up("ann")
