@@ -123,6 +123,14 @@ test "a flood of commands is slowed, and none is dropped" {
   })
 }
 
+test "signing in again doesn't earn a new burst of commands" {
+  with_server(() => {
+    resume = join("ann")
+    _ = send("ann", "say hi\n".repeat(30))
+    expect send("again", "{resume}\n{"say hi\n".repeat(30)}").count("You said") < 15
+  })
+}
+
 test "the bell rings the hours, but not for an empty town" {
   with_server(() => {
     wait(hour * 3)
