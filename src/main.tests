@@ -131,6 +131,21 @@ test "signing in again doesn't earn a new burst of commands" {
   })
 }
 
+test "however a player comes and goes, they keep to the pace, and don't slow anyone else" {
+  with_server(() => {
+    resume = join("ann")
+    _ = join("bob")
+    visit = "{resume}\n{"say hi\n".repeat(each(0, 1, 20))}{each("", "quit\n")}"
+    since = checkpoint()
+    screens = tasks.map_index(60, max_tasks: each(1, 60), i => send("ann-{i}", visit)).join(" ")
+    seconds = (checkpoint().at - since.at).ceil_div(1000)
+
+    answers = ["Welcome to", "You said", "You slip out"].sum(words => screens.count(words))
+    expect 20 <= answers <= 30 + 4 * seconds
+    expect send("bob", "say ho\n".repeat(20)).count("You said") == 20
+  })
+}
+
 test "the bell rings the hours, but not for an empty town" {
   with_server(() => {
     wait(hour * 3)
