@@ -55,4 +55,4 @@
 - A player whose client falls more than 4,000 of the town's notices behind is told that they missed some, and is shown the last bell line among those. Feathers and new goals don't count toward that.
 - Signing in again closes the older connection. A lost key can't be recovered.
 - Before sign-in, a wrong key or a line that isn't `join` or `resume` closes the connection. So does silence, after 5 minutes at the gate or 30 in town.
-- The limits are 200 players in town, 10,000 names, 200 tries at joining per address per day, and 512 bytes in a line. After a burst of 30, a player's commands are slowed to four a second.
+- The limits are 200 players in town, 10,000 names, 200 tries at joining per address per day, and 512 bytes in a line. After a burst of 30, a player's commands are slowed to four a second, over all of their connections. Signing in counts as one.

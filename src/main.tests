@@ -146,6 +146,16 @@ test "however a player comes and goes, they keep to the pace, and don't slow any
   })
 }
 
+test "a player can take over from a connection that's using up their pace" {
+  with_server(() => {
+    resume = join("ann")
+    _ = send("ann", "say hi\n".repeat(1000))
+    expect enter("laptop", resume).contains("New here?")
+    wait(1s)
+    expect receive("ann").ends_with("You've signed in somewhere else.")
+  })
+}
+
 test "the bell rings the hours, but not for an empty town" {
   with_server(() => {
     wait(hour * 3)

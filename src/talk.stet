@@ -1,14 +1,15 @@
 // Handles one player's connection.
 import error
 import net
-import rate_limit { Bucket, BucketLimit }
 import tasks
 import server/listener
+import server/rate
 import server/rules
 import ./commands
 import ./door
 import ./hats { Hat }
 import ./lobby { Lobby }
+import ./names { Name }
 import ./refusals { Refusal }
 import ./screen
 import ./state { database, State, Turnaway, Visit, VisitIsOver }
@@ -16,7 +17,7 @@ import ./town { Action }
 import ./views
 
 const idle_timeout_in_town = 30m
-const command_pace = BucketLimit { n: 4, per: 1s, burst: 30 }
+const command_pace = rate.Rate { name: "commands", n: 4, per: 1s, burst: 30 }
 const no_gazette = "The first gazette comes out at 7 pm."
 const advice = "Type `town` to find a hat, and `help` for the rest."
 
@@ -40,6 +41,7 @@ type Session { visit: Visit, next_notice: Int, hat: Hat? = none }
 fn serve(edit connection: listener.Connection) {
   pass = door.sign_in(edit connection) else return
   _seat = Lobby.take_seat(pass.name)
+  wait_for_turn(edit connection, pass.name)
   ((visit, next_notice), greeting) = database.change(rules.no_caller(), (state, _) => {
     begun = state.begin_visit(pass)
     (begun, welcome(state, begun.0))
@@ -62,7 +64,6 @@ fn welcome(state: State, visit: Visit) -> Text {
 }
 
 fn Session.play(edit self, edit connection: listener.Connection) {
-  var pace = Bucket.full(command_pace, Clock.monotonic())
   loop {
     _ = @catch_up(edit connection)
     (visit, seen) = (@visit, @next_notice)
@@ -79,7 +80,7 @@ fn Session.play(edit self, edit connection: listener.Connection) {
     }
 
     typed = input else continue
-    wait_for_turn(edit connection, edit pace)
+    wait_for_turn(edit connection, visit.name)
     line = screen.clean(typed)
     if line.is_empty() { continue }
     command = commands.parse(line) catch puzzled {
@@ -102,9 +103,11 @@ fn Session.play(edit self, edit connection: listener.Connection) {
   }
 }
 
-// Slows a client that types faster than a person can, so that it can't flood the others.
-fn wait_for_turn(edit connection: listener.Connection, edit pace: Bucket) {
-  while pace.try_take(command_pace, Clock.monotonic()) is :wait(delay) {
+// Slows a player who types faster than a person can, so that they can't flood the others. All of a
+// player's connections share the pace.
+fn wait_for_turn(edit connection: listener.Connection, name: Name) {
+  while not rate.spend(command_pace, name, 1) {
+    delay = Duration.from_ms(rate.remaining(command_pace, name).wait_ms)
     connection.flush()
     if tasks.sleep(delay) is not :woke { fail listener.EndReason.aborted }
   }
