@@ -336,6 +336,19 @@ test "the morning's appointments aren't shown before the morning's bell line" {
   })
 }
 
+test "a refusal that's only true after the bell isn't shown before the bell line" {
+  with_server(() => {
+    _ = join("ann")
+    _ = enter("ann", "borrow helmet\nsummon king")
+    wait(hour * 4 - 6s)
+    _ = receive("ann")
+    (before, after) = repeat_across_bell("ann", "summon constable")
+    refusal = "That's the hat on your own head."
+    expect before.starts_with("Your hat's power is resting.") and after.contains(refusal)
+    expect not before.contains(refusal)
+  })
+}
+
 // Ann is alone, so only the end of the hour can change an answer.
 test "until the next bell line, every answer is the one for the hour that the screen is in" {
   with_server(() => {
