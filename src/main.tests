@@ -357,7 +357,9 @@ test "until the next bell line, every answer is the one for the hour that the sc
     wait(hour * each(11, 12) - 6s)
     _ = receive("ann")
 
-    command = each("look", "town", "hat", "hat king", "goals", "gazette", "diary")
+    reading: List<Text> = ["look", "town", "hat", "hat king", "goals", "gazette", "diary"]
+    refused: List<Text> = ["deliver", "lend bob", "wear crown", "wear wig", "wear mitre"]
+    command = each(reading + refused)
     answer = enter("ann", command)
     (before, _) = repeat_across_bell("ann", command)
     notices = before.replace(answer, "").trim()
