@@ -140,7 +140,7 @@ fn Session.catch_up(edit self, edit connection: listener.Connection) -> Frozen<S
 // The player hears of their own action from its notices, which only appear once it's saved.
 fn Session.act(edit self, edit connection: listener.Connection, action: Action) {
   database.change(rules.no_caller(), (state, _) => state.act(@visit, action)) catch Refusal(why) {
-    return screen.show(edit connection, why.message())
+    return @answer(edit connection, _ => why.message())
   }
 
   state = @catch_up(edit connection)
