@@ -32,6 +32,13 @@ fn Town.goods_owed_by(self, hat: Hat) -> List<Promise> {
 fn Town.work(edit self, edit turn: Turn, head: Head) {
   claim identical(@outward(turn), (old self).outward(old turn).work((old self).guise(head)))
 
+  // Goods are only made by the wearer of the hat that owes them, at its workplace.
+  claim every promise in @promises.ready {
+    (old @promises.ready).has(promise)
+      or ((old self).crowd.wearer(promise.debtor) == head
+        and (old self).crowd.place_of_hat(promise.debtor) == promise.debtor.home)
+  }
+
   hat = @own_hat(head)
   unmade = @goods_owed_by(hat).filter(promise => not @promises.ready.has(promise))
   if unmade.is_empty() { fail Refusal.nothing_to_make }

@@ -19,6 +19,9 @@ import ./town
 // A promise is recorded as kept in just one place, whose callers prove that its terms are met.
 claim never uses promises.Promises.fulfill except [town.Town.fulfill]
 
+// Likewise, only work records goods as made.
+claim never uses promises.Promises.prepare except [town.Town.work]
+
 // A diary and a list of goals are only read out for a Visit, which takes their owner's key.
 claim never uses diaries.Diaries.read except [state.State.diary]
 claim never uses goals.Ambitions.describe except [state.State.goals]

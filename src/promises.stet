@@ -18,10 +18,18 @@ pub type Promises {
   pub readonly kept: List<Promise> = [],   // those that were fulfilled in this hour
   kept_last_hour: List<Promise> = [],
 }
+  // Goods don't make themselves.
+  claim every method except [prepare] {
+    every promise in @ready { (old @ready).has(promise) }
+  }
 
 pub Promises is store.Row
 
-pub fn Promises.new() -> Promises { Promises {} }
+pub fn Promises.new() -> Promises {
+  claim result.ready.is_empty()
+
+  Promises {}
+}
 
 pub fn Promises.owed_by(self, hat: Hat) -> List<Promise> { @open.filter(it => it.debtor == hat) }
 
@@ -50,6 +58,7 @@ pub fn Promises.make(edit self, promise: Promise) -> Bool {
 pub fn Promises.prepare(edit self, promise: Promise) {
   require @open.has(promise)
   claim @open == old @open and @kept == old @kept
+  claim every it: Promise { @ready.has(it) == ((old @ready).has(it) or it == promise) }
 
   @ready.push_unique(promise)
 }
