@@ -2,6 +2,10 @@
 
 ## Open questions
 - **Should the gazette's "In brief" mark what happened yesterday?** Taken as no, since it gives only headlines and no times.
+- **Should a goal's progress survive leaving town?** Taken as no. So someone who orders the banquet, is away for a moment and then delivers it gets no feather, and isn't told why. The alternative is to keep the step while its promise is open.
+- **Should a loan end at once when its hat is left at its peg by `wear`, `chase` or `quit`?** Taken as no, and only `doff` does that. Otherwise it ends at the bell, if the hat is still lying there, and earns nobody a feather.
+- **Should a player be able to withdraw an offer?** Taken as no. It outlasts asking a citizen for a swap, and taking the hat off and putting it on again, so the other player can still accept. The alternative is to end it on either.
+- **Should joining be limited by address?** Taken as yes. But behind a proxy everyone has one address, so anyone can stop all joining for a day by asking 200 times for a name that's taken. And one address can fill the town's 200 places. The alternatives are to count only new names, to cap the players from one address, or to admit by invitation.
 
 ## Rules that must always hold
 1. No hat is on two heads, no head is under two hats, and no hat is ever lost.
@@ -22,17 +26,17 @@
 
 **Time**
 - Time doesn't pass while nobody is playing, so the kingdom is as the last player left it.
-- A day runs from 8 am to 7 pm. Players act at any moment, and citizens act once at the end of each hour.
+- A day runs from 8 am to 7 pm. Players act at any moment, and citizens act at the end of each hour, once for each hat. So one who changes hats just then may act in both.
 - What citizens do as an hour ends belongs to that hour, and is shown before the next bell's line, with any feather that it earns a player. What comes with the bell is shown after it: appointments kept, promises broken, the wind, the dawn's new duties and goals, reminders and the gazette.
 - A deadline says "tomorrow" only if it falls on the day after the one that the reader is in. On screen, that's the day of the last bell line, or of signing in if there's been none. In the diary, it's the day of the heading above.
-- About every other bell, a gust takes a hat. It tumbles one place an hour for three hours, and lands on any bare head in its way. Chasing it takes three tries at most.
+- About every other bell, a gust takes a hat. It's bowled to the next place, and then tumbles on a place at each of three bells, landing on any bare head that it comes to. Chasing it takes three tries at most.
 
 **Promises**
 - At dawn each hat gets an appointment, and on two days in three an order that's due at 6 pm. Other orders and loans are due in eight hours, and a summons in three.
 - Goods are made at the hat's workplace, stay with the hat, and can be delivered to an empty hat.
 - An appointment is kept if the hat is being worn at its place when that bell rings, whether or not the other hat comes.
 - A borrowed hat goes back to its own peg, and not to the lender. That's owed to the Constable, or for the helmet to the Judge.
-- A hat can't repeat a promise that's still open, or that it kept in this hour.
+- A hat can't repeat a promise that's still open, or that it kept in this hour. If the dawn's order would be a repeat, the hat goes without.
 - Citizens start on an order when four hours are left.
 
 **Grudges and powers**
