@@ -243,6 +243,24 @@ test "ordering a banquet as the King and then baking it earns a feather, in priv
   })
 }
 
+test "a banquet that was ordered before a time away still earns its feather" {
+  with_server(() => {
+    resume = join("ann")
+    _ = enter("ann", "chase cap\ngo palace\nmock king\ndoff\nborrow crown\norder banquet")
+    if each(true, false) { _ = enter("ann", "quit") } else { close("ann") }
+    if each(false, true) {
+      power_loss()
+      start([])
+    }
+
+    // By the next bell she's out of town, even if she didn't quit.
+    wait(hour)
+    expect enter("again", "{resume}\ngo bakery\nborrow toque\nwork\ngo palace")
+      .contains("baked a banquet for the King")
+    expect enter("again", "deliver").contains("Your secret goal was to order a banquet as the King")
+  })
+}
+
 test "when two players offer to swap at once, they swap exactly once" {
   with_server(() => {
     for name in ["ann", "bob"] { _ = join(name) }

@@ -1,4 +1,5 @@
 import ./citizens { Whim }
+import ./commands
 import ./views
 
 // This is for other modules' tests, which can't build a State.
@@ -87,6 +88,58 @@ test "goals that were achieved are replaced at dawn" {
   expect state.notices_since(ann, 0)
     .any(text => text.starts_with("* You woke with a new secret goal"))
   expect state.goals(ann).count("  - ") == 3
+}
+
+// ## Goals and time away
+
+const banquet_goal = "order a banquet as the King"
+const buck_goal = "have somebody else keep it"
+
+fn State.resume(edit self, name: Name) -> Visit { @begin_visit(Pass { name }).0 }
+
+// Carries out commands that are separated by commas.
+fn State.enter(edit self, visit: Visit, lines: Str) {
+  for line in lines.split_text(", ") {
+    :act(action) = commands.parse(line) else panic("{line} isn't an action")
+    @act(visit, action)
+  }
+}
+
+// Gives a player no feathers, both of the goals that hang on a promise, and one that needs a wind.
+fn State.reset_goals(edit self, name: Name) {
+  var rng = random.new(0), ambitions = Ambitions(edit rng)
+  while not [buck_goal, "windblown"].all(words => ambitions.describe().contains(words)) {
+    ambitions = Ambitions(edit rng)
+  }
+
+  @player_to_edit(name).ambitions = ambitions
+}
+
+test "a later banquet doesn't stand in for one that was delivered while its orderer was away" {
+  var state = State {}
+  (ann, bob) = (state.sign_up("ann"), state.sign_up("bob"))
+  state.enter(ann, "chase cap, go palace, mock king, doff, borrow crown, order banquet")
+  state.end_visit(ann)
+  state.enter(bob, "go bakery, borrow toque, work, go palace, deliver")
+  state.pass_calm_hours(1)
+  state.enter(bob, "promise crown, doff")
+
+  again = state.resume("ann")
+  state.enter(again, "chase toque, go bakery, work, go palace, deliver")
+  expect not state.notices_since(again, 0).any(text => text.contains(banquet_goal))
+  expect state.goals(again).contains("Order a banquet as the King")
+}
+
+test "a promise that was made before a time away can still be passed on" {
+  var state = State {}
+  (ann, bob) = (state.sign_up("ann"), state.sign_up("bob"))
+  state.reset_goals("ann")
+  state.enter(ann, "chase straw, go palace, promise king")
+  state.end_visit(ann)
+
+  again = state.resume("ann")
+  state.enter(bob, "chase straw, go meadow, work, go palace, deliver")
+  expect state.notices_since(again, 0).any(text => text.contains(buck_goal))
 }
 
 // ## The screen, the gazette and the diary
