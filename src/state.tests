@@ -1,5 +1,7 @@
 import ./citizens { Whim }
 import ./commands
+import ./hats { Hat }
+import ./refusals { Refusal }
 import ./views
 
 // This is for other modules' tests, which can't build a State.
@@ -140,6 +142,75 @@ test "a promise that was made before a time away can still be passed on" {
   again = state.resume("ann")
   state.enter(bob, "chase straw, go meadow, work, go palace, deliver")
   expect state.notices_since(again, 0).any(text => text.contains(buck_goal))
+}
+
+// Puts the player in the hat first. Returns false if the last command is refused.
+fn State.try_as(edit self, visit: Visit, hat: Hat, actions: [Action]) -> Bool {
+  town.dress(edit @town, visit.name, hat)
+  var is_done = false
+  for action in actions {
+    is_done = true
+    @act(visit, action) catch Refusal(_) { is_done = false }
+  }
+
+  is_done
+}
+
+fn State.is_banquet_owed(self) -> Bool {
+  @town.promises.owed_by(:toque).any(it => it.creditor == :crown and it.duty is :goods)
+}
+
+type Move = order | promise | deliver | quit | sign_in | wait
+
+// Every promise here is for a banquet, so that each has many others to be mistaken for.
+test "however players come and go, a feather is earned just by the promise that they began" {
+  var rng = random.new(each(0..8)), state = State {}, visits = Map<Name, Visit>()
+  players: List<Name> = ["ann", "bob"]
+  for name in players {
+    visits[name] = state.sign_up(name)
+    state.reset_goals(name)
+  }
+
+  // Who ordered or promised the banquet that's owed at present.
+  var origin: (Name, Move)? = none, feathers = 0
+  for _ in 0..600 {
+    (name, move) = (players[rng.below(players.size)], Move.all[rng.below(Move.all.size)])
+    visit = visits[name]
+    if not state.is_current(visit) and move is not :sign_in | :wait { continue }
+
+    to_king = Action.go(state.town.crowd.place_of_hat(:crown))
+    match move {
+      :order => if state.try_as(visit, :crown, [:wield(:order, :toque)]) { origin = (name, move) }
+      :promise => if state.try_as(visit, :toque, [to_king, :promise(:crown)]) {
+        origin = (name, move)
+      }
+      :deliver => _ = state.try_as(visit, :toque, [:go(:bakery), :work, to_king, :deliver])
+      :quit => state.end_visit(visit)
+      :sign_in => visits[name] = state.resume(name)
+      :wait => for _ in 0..=rng.below(8) {
+        state.pass_calm_hours(1)
+        if not state.is_banquet_owed() { break }
+      }
+    }
+
+    var winner: Name? = none
+    if not state.is_banquet_owed() and origin.take() is some((owner, how)) {
+      baker = state.town.crowd.wearer(:toque)
+      is_achieved = baker is not none and (baker == :player(owner)) == (how is :order)
+      if is_achieved and state.is_current(visits[owner]) { winner = owner }
+    }
+
+    for player in players {
+      expect state.player(player).ambitions.feathers == if winner == player { 1 } else { 0 }
+    }
+
+    if winner is some(player) {
+      state.reset_goals(player)
+      feathers += 1
+    }
+  }
+
+  expect feathers >= 10
 }
 
 // ## The screen, the gazette and the diary

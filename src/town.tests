@@ -17,6 +17,9 @@ fn Town.dress(edit self, name: Name, hat: Hat) {
   @crowd.put_on(:player(name), hat)
 }
 
+// This is for other modules' tests, which can't see a test's methods.
+pub fn dress(edit town: Town, name: Name, hat: Hat) { town.dress(name, hat) }
+
 // ## Rounds
 
 test "citizens follow the rounds of their hats" {
