@@ -2,7 +2,6 @@
 
 ## Open questions
 - **Should the gazette's "In brief" mark what happened yesterday?** Taken as no, since it gives only headlines and no times.
-- **Should a goal's progress survive leaving town?** Taken as no. So someone who orders the banquet, is away for a moment and then delivers it gets no feather, and isn't told why. The alternative is to keep the step while its promise is open.
 - **Should a loan end at once when its hat is left at its peg by `wear`, `chase` or `quit`?** Taken as no, and only `doff` does that. Otherwise it ends at the bell, if the hat is still lying there, and earns nobody a feather.
 - **Should a player be able to withdraw an offer?** Taken as no. It outlasts asking a citizen for a swap, and taking the hat off and putting it on again, so the other player can still accept. The alternative is to end it on either.
 - **Should joining be limited by address?** Taken as yes. But behind a proxy everyone has one address, so anyone can stop all joining for a day by asking 200 times for a name that's taken. And one address can fill the town's 200 places. The alternatives are to count only new names, to cap the players from one address, or to admit by invitation.
@@ -17,6 +16,7 @@
 7. What the server has told me happened is still so after a crash.
 8. Every deadline that I'm told is the day and hour at which the promise really falls due.
 9. The screen, the gazette and my diary give the same day and hour for the same deed.
+10. The banquet's feather, or the one for passing on a promise, comes only from the very promise that I ordered or made.
 
 ## Other rules
 **Hats and heads**
@@ -50,6 +50,7 @@
 
 **Goals, the gazette and diaries**
 - A player has three goals, and those that they achieve are replaced at the next dawn that they see.
+- A step toward the banquet, or toward passing on a promise, lasts as long as its promise is open, through a quit, a lost connection or a restart. If the promise ends while the player is out of town, the step is gone and earns nothing. One who left town under a build that didn't keep steps loses the banquet's.
 - Only the latest gazette is kept. It has up to seven stories, and ten more in brief.
 - What's done after the 7 pm bell goes in the next day's gazette, where its story is marked "(7 pm yesterday)".
 - A diary keeps its latest 300 entries: what its owner did or had done to them, and the truth behind the stories in each gazette that they were in town for.

@@ -48,28 +48,23 @@ fn hat_gained(event: Event, name: Name) -> Hat? {
   }
 }
 
+fn is_banquet(promise: Promise) -> Bool {
+  promise.debtor == :toque and promise.creditor == :crown and promise.duty == :goods
+}
+
 // Notes any step that the event takes toward the goal, and returns true if it achieves it.
 fn Goal.advance(edit self, name: Name, event: Event) -> Bool {
   is_mine = event.is_by(name)
   deed = event.deed
-
-  // A player who has been away doesn't know what became of their promises.
-  is_back = is_mine and deed is :came_to_town
   match edit self {
     :cater_own_banquet(is_ordered) => {
-      if is_back { is_ordered = false }
-
       // The Baker owes the King one banquet at a time, so it's the next to be kept or broken.
       if deed is :wielded(:order, :toque) { is_ordered = is_mine }
       (:kept(promise) | :broke(promise)) = deed else return false
-      if promise.debtor != :toque or promise.creditor != :crown or promise.duty != :goods {
-        return false
-      }
-
+      if not is_banquet(promise) { return false }
       replace(edit is_ordered, false) and is_mine and deed is :kept(_)
     }
     :pass_the_buck(made) => {
-      if is_back { made.clear() }
       if is_mine and deed is :promised(promise) { made.push(promise) }
       (:kept(promise) | :broke(promise)) = deed else return false
       index = made.find(promise) else return false
@@ -93,8 +88,13 @@ fn Goal.advance(edit self, name: Name, event: Event) -> Bool {
   }
 }
 
-// Each goal that's achieved earns a feather.
-pub type Ambitions { goals: List<Goal>, pub readonly feathers: Int = 0 }
+// Each goal that's achieved earns a feather. While the player is away, `banquet_left_owing` is the
+// one that the King was owed as they left.
+pub type Ambitions {
+  goals: List<Goal>,
+  pub readonly feathers: Int = 0,
+  banquet_left_owing: Promise? = none,
+}
 
 pub Ambitions is store.Row
 
@@ -134,6 +134,24 @@ pub fn Ambitions.top_up(edit self, edit rng: random.Rng) -> List<Goal> {
 // Returns the goals that the event achieves.
 pub fn Ambitions.observe(edit self, name: Name, event: Event) -> List<Goal> {
   @reward(goal => goal.advance(name, event))
+}
+
+// `open` is the promises that are open as the player leaves town.
+pub fn Ambitions.leave(edit self, open: [Promise]) {
+  @banquet_left_owing = open.first_where(is_banquet)
+}
+
+// A player who is away observes nothing, so this forgets the steps whose promises ended meanwhile.
+// A later promise between the same hats falls due later, and so can't be mistaken for theirs.
+pub fn Ambitions.come_back(edit self, open: [Promise]) {
+  is_still_owed = @banquet_left_owing.take() is some(promise) and open.has(promise)
+  for edit goal in @goals {
+    match edit goal {
+      :cater_own_banquet(is_ordered) => is_ordered = is_ordered and is_still_owed
+      :pass_the_buck(made) => made.retain(it => open.has(it))
+      else => {}
+    }
+  }
 }
 
 // Returns the goals that are achieved by ending the day in this hat.

@@ -24,7 +24,6 @@ test "the banquet has to be the one that you ordered" {
   (order, serve) = (Deed.wielded(:order, :toque), Deed.kept(banquet))
   expect achieved_at(goal, [by("ann", order), by("ann", serve)]) == 1
   expect achieved_at(goal, [by("bob", order), by("ann", serve)]) is none
-  expect achieved_at(goal, [by("ann", order), by("ann", :came_to_town), by("ann", serve)]) is none
   expect achieved_at(goal, [by("ann", order), by("bob", serve), by("ann", serve)]) is none
   expect achieved_at(goal, [by("ann", order), by("ann", :broke(banquet)), by("ann", serve)]) is none
 }
@@ -35,6 +34,27 @@ test "the buck is passed when another head settles your promise" {
   expect achieved_at(goal, [by("ann", promise), by("bob", ending)]) == 1
   expect achieved_at(goal, [by("ann", promise), by("ann", ending)]) is none
   expect achieved_at(goal, [by("cat", promise), by("bob", ending)]) is none
+}
+
+test "a step outlasts a time away just if its own promise does" {
+  (goal, step, baker) = each(
+    (Goal.cater_own_banquet(false), Deed.wielded(:order, :toque), "ann"),
+    (Goal.pass_the_buck([]), Deed.promised(banquet), "bob"),
+  )
+  var ambitions = Ambitions { goals: [goal] }
+  _ = ambitions.observe("ann", by("ann", step))
+  ambitions.leave([banquet])
+
+  owed = each(banquet, Promise { ..banquet, due: 9 })
+  ambitions.come_back([owed])
+  _ = ambitions.observe("ann", by(baker, :kept(owed)))
+  expect ambitions.feathers == if owed == banquet { 1 } else { 0 }
+}
+
+test "an order is forgotten if an older save doesn't say which banquet was left owing" {
+  var ambitions = Ambitions { goals: [:cater_own_banquet(true)] }
+  ambitions.come_back([banquet])
+  expect ambitions.observe("ann", by("ann", :kept(banquet))).is_empty()
 }
 
 test "a hat trick counts different hats, on one day, however they're come by" {

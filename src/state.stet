@@ -85,8 +85,9 @@ pub fn State.begin_visit(edit self, pass: Pass) -> (Visit, Int) {
   claim if succeeds { result.0.name == pass.name }
 
   name = pass.name
-  if not @town.crowd.has(:player(name)) and @town.players().size >= max_in_town {
-    fail Turnaway.town_full
+  if not @town.crowd.has(:player(name)) {
+    if @town.players().size >= max_in_town { fail Turnaway.town_full }
+    @player_to_edit(name).ambitions.come_back(@town.promises.open)
   }
 
   @take_turn(none, (town, turn) => town.admit(edit turn, name))
@@ -102,6 +103,7 @@ pub fn State.end_visit(edit self, visit: Visit) {
 
 fn State.send_home(edit self, name: Name) {
   @take_turn(none, (town, turn) => town.dismiss(edit turn, name))
+  @player_to_edit(name).ambitions.leave(@town.promises.open)
   @player_to_edit(name).visit += 1
 }
 

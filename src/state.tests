@@ -1,6 +1,7 @@
 import ./citizens { Whim }
 import ./commands
 import ./hats { Hat }
+import ./promises { Promise }
 import ./refusals { Refusal }
 import ./views
 
@@ -156,8 +157,8 @@ fn State.try_as(edit self, visit: Visit, hat: Hat, actions: [Action]) -> Bool {
   is_done
 }
 
-fn State.is_banquet_owed(self) -> Bool {
-  @town.promises.owed_by(:toque).any(it => it.creditor == :crown and it.duty is :goods)
+fn State.banquet_owed(self) -> Promise? {
+  @town.promises.owed_by(:toque).first_where(it => it.creditor == :crown and it.duty is :goods)
 }
 
 type Move = order | promise | deliver | quit | sign_in | wait
@@ -173,11 +174,12 @@ test "however players come and go, a feather is earned just by the promise that 
 
   // Who ordered or promised the banquet that's owed at present.
   var origin: (Name, Move)? = none, feathers = 0
-  for _ in 0..600 {
+  for _ in 0..1_500 {
     (name, move) = (players[rng.below(players.size)], Move.all[rng.below(Move.all.size)])
     visit = visits[name]
     if not state.is_current(visit) and move is not :sign_in | :wait { continue }
 
+    owed = state.banquet_owed()
     to_king = Action.go(state.town.crowd.place_of_hat(:crown))
     match move {
       :order => if state.try_as(visit, :crown, [:wield(:order, :toque)]) { origin = (name, move) }
@@ -189,14 +191,19 @@ test "however players come and go, a feather is earned just by the promise that 
       :sign_in => visits[name] = state.resume(name)
       :wait => for _ in 0..=rng.below(8) {
         state.pass_calm_hours(1)
-        if not state.is_banquet_owed() { break }
+        if state.banquet_owed() != owed { break }
       }
     }
 
     var winner: Name? = none
-    if not state.is_banquet_owed() and origin.take() is some((owner, how)) {
+    if owed is not none and state.banquet_owed() != owed and origin.take() is some((owner, how)) {
       baker = state.town.crowd.wearer(:toque)
-      is_achieved = baker is not none and (baker == :player(owner)) == (how is :order)
+      is_achieved = if how is :order {
+        move is :deliver and name == owner
+      } else {
+        baker is not none and baker != :player(owner)
+      }
+
       if is_achieved and state.is_current(visits[owner]) { winner = owner }
     }
 
