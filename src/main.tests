@@ -276,6 +276,55 @@ test "when two players offer to swap at once, they swap exactly once" {
   })
 }
 
+// Ann, as the Jester, offers to swap with Bob, as the Baker, at the Bakery.
+fn offer_cap_for_toque() {
+  for name in ["ann", "bob"] { _ = join(name) }
+  _ = enter("bob", "go bakery\nborrow toque")
+  expect enter("ann", "chase cap\ngo bakery\nswap toque").ends_with("who could `swap cap`.")
+}
+
+const fresh_offer =
+  "You (the Baker) offered to swap hats with ann (the Jester), who could `swap toque`."
+
+const not_asking = "Nobody here called ann is asking to borrow your hat."
+
+test "an offer doesn't come back when its hat is put on again" {
+  with_server(() => {
+    offer_cap_for_toque()
+    _ = enter("ann", "doff\nwear cap")
+    expect enter("bob", "swap cap").ends_with(fresh_offer)
+    town = enter("bob", "town")
+    expect town.contains("Jester rank 1 bakery on ann")
+      and town.contains("Baker rank 2 bakery on you")
+  })
+}
+
+test "asking a citizen for a swap ends an offer, though the citizen says no" {
+  with_server(() => {
+    offer_cap_for_toque()
+    expect enter("ann", "go palace\nswap crown").contains("Agnes (the King) told you")
+    expect enter("bob", "go palace\nswap cap").ends_with(fresh_offer)
+  })
+}
+
+test "a command that's refused outright leaves an offer standing" {
+  with_server(() => {
+    offer_cap_for_toque()
+    expect enter("ann", "swap crown") == "You'll find the crown at the Palace."
+    expect enter("bob", "swap cap").contains("You (the Baker) swapped hats with ann (the Jester).")
+  })
+}
+
+test "a request to borrow ends with any hat, or with asking a citizen" {
+  with_server(() => {
+    for name in ["ann", "bob"] { _ = join(name) }
+    _ = enter("bob", "chase cap")
+    expect enter("ann", "go tavern\nborrow cap").ends_with("who could `lend ann`.")
+    _ = enter("ann", each("chase straw\ndoff\ngo tavern", "go palace\nborrow crown\ngo tavern"))
+    expect enter("bob", "lend ann").ends_with(not_asking)
+  })
+}
+
 // This runs many times, with a crash, a power loss or a bad disk at each write in turn.
 test "whatever fails, a promise is saved with its diary entry, and a confirmed one is kept" {
   scenarios.run(main, settings: ["--listen", "127.0.0.1:8090", "--hour", "1000h"], () => {
