@@ -47,6 +47,13 @@ pub fn Town.act(edit self, edit turn: Turn, head: Head, action: Action) fails Re
   // Nobody can make an offer in someone else's name.
   claim every other, offer in @offers { other == head or (old @offers).get(other) == offer }
 
+  // Asking a citizen ends an offer, whatever they say. A refused command leaves it standing.
+  claim if action is :swap(hat) | :borrow(hat) {
+    if succeeds and (old self).crowd.wearer(hat) is some(:citizen(_)) { not @offers.has(head) }
+  }
+
+  claim if fails { identical(@offers, old @offers) }
+
   match action {
     :go(place) => {
       if @crowd.place_of(head) == place { fail Refusal.already_there(place) }

@@ -50,6 +50,13 @@ pub type Town {
   claim every method except [act, swap, borrow] {
     every other, offer in @offers { (old @offers).get(other) == offer }
   }
+  // No offer outlasts a change in what's on its maker's head, or their leaving town.
+  claim every method {
+    every head, _ in @offers {
+      @crowd.hat_on(head) == (old self).crowd.hat_on(head)
+        and (@crowd.has(head) or not (old self).crowd.has(head))
+    }
+  }
 
 pub Town is store.Row
 

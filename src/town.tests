@@ -1,5 +1,5 @@
 import random
-import ./bustle { step }
+import ./bustle { random_move, step }
 import ./staging { go_to, pass_hours, play, town_with }
 
 const ann = Head.player("ann")
@@ -365,6 +365,45 @@ test "a player's hat is lent only when one has asked and the other agrees" {
   _ = play(edit town, "bob", :lend("ann"))
   expect town.crowd.hat_on(ann) == :crown and town.crowd.hat_on(:player("bob")) is none
   expect play(edit town, "cat", :borrow(:crown)) fails :just_lent(:crown)
+}
+
+// ## Offers
+
+test "in random play, an offer stands until something ends it, and no longer" {
+  players: List<Name> = ["quentin", "roxanne", "xavier"]
+  var turn = Turn(each(0..8)), town = town_with(players), standing = Map<Head, Offer>(), made = 0
+  for _ in 0..2_000 {
+    name = turn.pick(players)
+    head = Head.player(name)
+    if not town.crowd.has(head) {
+      town.admit(edit turn, name)
+    } else if turn.rng.chance(0.05) {
+      _ = pass_hours(edit town, 1, Fortune.draw(edit turn))
+    } else if turn.rng.chance(0.02) {
+      town.dismiss(edit turn, name)
+    } else {
+      (place, action) = random_move(town, name, edit turn)
+      town.walk(edit turn, head, place)
+      before = copy town.crowd
+      town.act(edit turn, head, action) catch _ { continue }
+      if action is :swap(wanted) | :borrow(wanted) {
+        standing.swap_remove(head)
+        if before.wearer(wanted) is some(:player(_)) and town.crowd.wearer(wanted) != head {
+          standing[head] = Offer { offered: before.hat_on(head), wanted, lapses: town.now + 2 }
+          made += 1
+        }
+      }
+    }
+
+    standing.retain(
+      (maker, offer) => town.crowd.has(maker)
+        and town.crowd.hat_on(maker) == offer.offered
+        and town.now < offer.lapses
+    )
+    expect town.offers == standing
+  }
+
+  expect made >= 10
 }
 
 // ## Powers
