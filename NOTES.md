@@ -3,7 +3,6 @@
 ## Open questions
 - **Should the gazette's "In brief" mark what happened yesterday?** Taken as no, since it gives only headlines and no times.
 - **Should a loan end at once when its hat is left at its peg by `wear`, `chase` or `quit`?** Taken as no, and only `doff` does that. Otherwise it ends at the bell, if the hat is still lying there, and earns nobody a feather.
-- **Should a player be able to withdraw an offer?** Taken as no. It outlasts asking a citizen for a swap, and taking the hat off and putting it on again, so the other player can still accept. The alternative is to end it on either.
 - **Should joining be limited by address?** Taken as yes. But behind a proxy everyone has one address, so anyone can stop all joining for a day by asking 200 times for a name that's taken. And one address can fill the town's 200 places. The alternatives are to count only new names, to cap the players from one address, or to admit by invitation.
 
 ## Rules that must always hold
@@ -17,6 +16,7 @@
 8. Every deadline that I'm told is the day and hour at which the promise really falls due.
 9. The screen, the gazette and my diary give the same day and hour for the same deed.
 10. The banquet's feather, or the one for passing on a promise, comes only from the very promise that I ordered or made.
+11. Nobody gets my hat, or gives me theirs, on an offer that has ended.
 
 ## Other rules
 **Hats and heads**
@@ -46,7 +46,9 @@
 **Swapping and borrowing**
 - A citizen swaps for a hat that's at most one rank lower, or for any rank if their own owes two orders. They refuse a hat that theirs resents, or that has been put on or taken off since the last bell.
 - A citizen lends a hat of rank 1 or 2 to anyone bareheaded, unless it's on loan already or came back in this hour.
-- A player's offer to swap or request to borrow lapses at the second bell, and a new one replaces it.
+- A player's offer to swap or request to borrow lapses at the second bell, and a new one replaces it. It also ends when they leave town, or ask a citizen for a swap or a loan, whatever the citizen says. A command that's refused outright leaves it standing.
+- An offer to swap ends as soon as the offered hat leaves the player's head, however that happens, and a request to borrow as soon as they have any hat on.
+- Nothing is shown when an offer ends. The other player's `swap` is then a fresh offer, and their `lend` is refused as if nobody had asked.
 
 **Goals, the gazette and diaries**
 - A player has three goals, and those that they achieve are replaced at the next dawn that they see.

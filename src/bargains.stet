@@ -5,11 +5,17 @@ const hours_to_answer = 2
 const hours_on_loan = 8
 
 // A player's standing request for the `wanted` hat, in return for the one that they had on.
-// If they had none, it's a request to borrow.
+// If they had none, it's a request to borrow. It ends when what's on their head changes, or when
+// they ask anyone else.
 data Offer { offered: Hat?, wanted: Hat, lapses: Time }
 
 fn Town.has_offered(self, head: Head, offered: Hat?, wanted: Hat) -> Bool {
   @offers.get(head) is some(offer) and offer.offered == offered and offer.wanted == wanted
+}
+
+// Call this before taking a hat off whoever may be under it.
+fn Town.end_wearers_offer(edit self, hat: Hat) {
+  if @crowd.wearer(hat) is some(head) { @offers.swap_remove(head) }
 }
 
 // Whether `owner` has a standing offer of this hat for the one that's on `head`.
@@ -38,6 +44,7 @@ fn Town.swap(edit self, edit turn: Turn, head: Head, wanted: Hat) {
 
   offered = @own_hat(head)
   wearer = @wearer_nearby(head, wanted)
+  @offers.swap_remove(head)
   match wearer {
     :citizen(_) => if citizens.objection_to_swap(@scene(), wanted, offered) is some(remark) {
       return @report_between(edit turn, :remarked(remark), wanted, offered)
@@ -57,12 +64,13 @@ fn Town.exchange(edit self, first: Hat, second: Hat) {
     identical(@outward(turn), (old self).outward(turn).exchange(first, second))
   }
 
+  @end_wearers_offer(first)
+  @end_wearers_offer(second)
   spec before = @crowd
   @crowd.exchange(first, second)
   proof only_these_moved(before, @crowd, first, second)
   @marks.add(first, :warm, @now)
   @marks.add(second, :warm, @now)
-  @offers.retain((_, offer) => offer.offered != first and offer.offered != second)
 }
 
 fn Town.borrow(edit self, edit turn: Turn, head: Head, wanted: Hat) {
@@ -76,6 +84,7 @@ fn Town.borrow(edit self, edit turn: Turn, head: Head, wanted: Hat) {
   if @crowd.hat_on(head) is not none { fail Refusal.has_hat }
   wearer = @wearer_nearby(head, wanted)
   @check_lendable(wanted)
+  @offers.swap_remove(head)
   match wearer {
     :citizen(_) => match citizens.objection_to_lending(@scene(), wanted) {
       some(remark) => @report(edit turn, :remarked(remark), @figure(wearer), @figure(head))
@@ -121,6 +130,5 @@ fn Town.hand_over(edit self, edit turn: Turn, borrower: Head, hat: Hat) {
   )
 
   _ = @promises.make(loan_promise(hat, @now))
-  @offers.swap_remove(borrower)
   @put_on(edit turn, borrower, hat, :borrowed(hat))
 }

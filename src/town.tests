@@ -369,6 +369,15 @@ test "a player's hat is lent only when one has asked and the other agrees" {
 
 // ## Offers
 
+// Like `random_move`, but often asks for a player's hat.
+fn haggling_move(town: Town, name: Name, edit turn: Turn) -> (Place, Action) {
+  if turn.rng.chance(0.3) and town.crowd.hat_on(:player(turn.pick(town.players()))) is some(hat) {
+    return (town.crowd.place_of_hat(hat), turn.pick([Action.swap(hat), :borrow(hat)]))
+  }
+
+  random_move(town, name, edit turn)
+}
+
 test "in random play, an offer stands until something ends it, and no longer" {
   players: List<Name> = ["quentin", "roxanne", "xavier"]
   var turn = Turn(each(0..8)), town = town_with(players), standing = Map<Head, Offer>(), made = 0
@@ -378,11 +387,13 @@ test "in random play, an offer stands until something ends it, and no longer" {
     if not town.crowd.has(head) {
       town.admit(edit turn, name)
     } else if turn.rng.chance(0.05) {
-      _ = pass_hours(edit town, 1, Fortune.draw(edit turn))
+      // A hat can land on a head and blow off again at one bell.
+      lines = pass_hours(edit town, 1, Fortune.draw(edit turn))
+      standing.retain((maker, _) => not lines.any(it => it.contains("{maker.title()} looked up")))
     } else if turn.rng.chance(0.02) {
       town.dismiss(edit turn, name)
     } else {
-      (place, action) = random_move(town, name, edit turn)
+      (place, action) = haggling_move(town, name, edit turn)
       town.walk(edit turn, head, place)
       before = copy town.crowd
       town.act(edit turn, head, action) catch _ { continue }
@@ -403,7 +414,7 @@ test "in random play, an offer stands until something ends it, and no longer" {
     expect town.offers == standing
   }
 
-  expect made >= 10
+  expect made >= 30
 }
 
 // ## Powers
