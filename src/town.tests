@@ -513,6 +513,20 @@ test "a citizen uses their hat's power when the whim takes them" {
   expect town.crowd.hat_on(ann) == :hood
 }
 
+test "a citizen who pinches a hat doesn't run its errand until the next hour" {
+  var town = Town()
+  _ = pass_hours(edit town, 1)
+  lines = pass_hours(edit town, 1, Fortune { whim: Whim { schemer: :hood, victim: :bonnet } })
+  expect lines.filter(line => line.starts_with("Godfrey")) == [
+    "Godfrey (the Thief) set off for the Market.",
+    "Godfrey (the Thief) came by.",
+    "Godfrey (the Thief) jostled Hester (the Gossip), and came away in the bonnet.",
+  ]
+
+  expect town.crowd.place_of(:citizen(:godfrey)) == :market
+  expect pass_hours(edit town, 1).has("Godfrey (the Gossip) set off for the Bakery.")
+}
+
 // ## Wearers are all alike
 
 // Returns what was done, leaving out who did it and what they said.
