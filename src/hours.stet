@@ -14,6 +14,9 @@ pub fn Fortune.draw(edit turn: Turn) -> Fortune {
 
 // What citizens do before the bell, in the hour that's ending.
 pub fn Town.end_hour(edit self, edit turn: Turn, fortune: Fortune) {
+  // Nobody runs two errands, whatever hats they go through.
+  claim before Town.run_errand(head: runner) { Town.run_errand(head: runner) never returned _ }
+
   // Citizens take their turns in the order of the hats, so it doesn't matter who is under which.
   for hat in Hat.all { @do_job(edit turn, hat, fortune.whim) }
 
