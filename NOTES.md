@@ -26,7 +26,7 @@
 
 **Time**
 - Time doesn't pass while nobody is playing, so the kingdom is as the last player left it.
-- A day runs from 8 am to 7 pm. Players act at any moment, and citizens act at the end of each hour, once for each hat. So one who changes hats just then may act in both.
+- A day runs from 8 am to 7 pm. Players act at any moment, and citizens act at the end of each hour. A citizen runs one errand at most then, so one who pinches a hat doesn't run its errand too. One who is left bareheaded may still go for a hat.
 - What citizens do as an hour ends belongs to that hour, and is shown before the next bell's line, with any feather that it earns a player. What comes with the bell is shown after it: appointments kept, promises broken, the wind, the dawn's new duties and goals, reminders and the gazette.
 - A deadline says "tomorrow" only if it falls on the day after the one that the reader is in. On screen, that's the day of the last bell line, or of signing in if there's been none. In the diary, it's the day of the heading above.
 - About every other bell, a gust takes a hat. It's bowled to the next place, and then tumbles on a place at each of three bells, landing on any bare head that it comes to. Chasing it takes three tries at most.

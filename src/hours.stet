@@ -18,7 +18,17 @@ pub fn Town.end_hour(edit self, edit turn: Turn, fortune: Fortune) {
   claim before Town.run_errand(head: runner) { Town.run_errand(head: runner) never returned _ }
 
   // Citizens take their turns in the order of the hats, so it doesn't matter who is under which.
-  for hat in Hat.all { @do_job(edit turn, hat, fortune.whim) }
+  var busy = List<Citizen>()
+  for hat in Hat.all {
+    invariant every Town.run_errand(head: runner) returned _ {
+      runner is :citizen(it) and busy.has(it)
+    }
+
+    if @crowd.wearer(hat) is some(:citizen(citizen)) and not busy.has(citizen) {
+      busy.push(citizen)
+      @do_job(edit turn, :citizen(citizen), hat, fortune.whim)
+    }
+  }
 
   for citizen in Citizen.all { @fetch_hat(edit turn, citizen) }
 }
@@ -101,12 +111,11 @@ fn Town.sighting(self, hat: Hat) -> Sighting {
   Sighting { place: @crowd.place_of_hat(hat), posture }
 }
 
-fn Town.do_job(edit self, edit turn: Turn, hat: Hat, whim: Whim?) {
+fn Town.do_job(edit self, edit turn: Turn, head: Head, hat: Hat, whim: Whim?) {
+  proved require @crowd.wearer(hat) == head and head is :citizen(_)
   claim identical(@outward(turn), (old self).outward(old turn).do_job(hat, whim))
 
-  if @crowd.wearer(hat) is some(head) and head is :citizen(_) {
-    @run_errand(edit turn, head, hat, citizens.errand(@scene(), hat, whim))
-  }
+  @run_errand(edit turn, head, hat, citizens.errand(@scene(), hat, whim))
 }
 
 fn Town.run_errand(edit self, edit turn: Turn, head: Head, hat: Hat, errand: Errand) {

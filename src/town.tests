@@ -527,6 +527,12 @@ test "a citizen who pinches a hat doesn't run its errand until the next hour" {
   expect pass_hours(edit town, 1).has("Godfrey (the Gossip) set off for the Bakery.")
 }
 
+test "a citizen who is left bareheaded after their errand still goes for a hat" {
+  var town = quiet_town([])
+  _ = pass_hours(edit town, 1, Fortune { whim: Whim { schemer: :cone, victim: :crown } })
+  expect town.crowd.wearer(:cap) == :citizen(:agnes)
+}
+
 // ## Wearers are all alike
 
 // Returns what was done, leaving out who did it and what they said.
