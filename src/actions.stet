@@ -34,6 +34,11 @@ pub fn Town.act(edit self, edit turn: Turn, head: Head, action: Action) fails Re
     }
   }
 
+  // A bareheaded player is only lent a hat that they have a standing request for.
+  claim if action is :lend(name) {
+    if succeeds { (old self).would_borrow(:player(name), head) }
+  }
+
   // Unless it takes another player's agreement, what comes of it doesn't depend on who does it.
   claim if not (old self).needs_agreement(action) {
     identical(@outward(turn), (old self).outward(old turn).act((old self).guise(head), action))

@@ -23,6 +23,13 @@ spec fn Town.would_trade(self, owner: Head, hat: Hat, head: Head) -> Bool {
   @offers.get(owner) is some(offer) and offer.offered == hat and @crowd.wearer(offer.wanted) == head
 }
 
+// Whether `borrower` has a standing request for the loan of the hat that's on `head`.
+spec fn Town.would_borrow(self, borrower: Head, head: Head) -> Bool {
+  @offers.get(borrower) is some(offer)
+    and offer.offered is none
+    and @crowd.wearer(offer.wanted) == head
+}
+
 // Returns the wearer of a hat that's within reach.
 fn Town.wearer_nearby(self, head: Head, hat: Hat) -> Head {
   @check_near(head, hat)

@@ -325,6 +325,26 @@ test "a request to borrow ends with any hat, or with asking a citizen" {
   })
 }
 
+test "a request to borrow doesn't outlast leaving town" {
+  with_server(() => {
+    resume = join("ann")
+    _ = join("bob")
+    _ = enter("bob", "chase cap")
+    expect enter("ann", "go tavern\nborrow cap\nquit").contains("who could `lend ann`.")
+    expect enter("again", "{resume}\ngo tavern").contains("== The Tavern")
+    expect enter("bob", "lend ann").ends_with(not_asking)
+  })
+}
+
+test "an offer doesn't outlast its own swap" {
+  with_server(() => {
+    offer_cap_for_toque()
+    _ = enter("bob", "swap cap\nswap toque")
+    expect enter("ann", "swap cap").contains("You (the Baker) swapped hats with bob (the Jester).")
+    expect enter("bob", "swap cap").ends_with(fresh_offer)
+  })
+}
+
 // This runs many times, with a crash, a power loss or a bad disk at each write in turn.
 test "whatever fails, a promise is saved with its diary entry, and a confirmed one is kept" {
   scenarios.run(main, settings: ["--listen", "127.0.0.1:8090", "--hour", "1000h"], () => {
