@@ -121,6 +121,8 @@ fn Town.keep(edit self, edit turn: Turn, promise: Promise) {
       and @promises.ready.has(it) == ((old @promises.ready).has(it) and it != promise)
   }
 
+  claim @grudges.differ_only_between(old @grudges, promise.creditor, promise.debtor)
+
   @fulfill(promise)
   if promise.duty is :goods { @grudges.forgive(promise.creditor, promise.debtor) }
   @report_between(edit turn, :kept(promise), promise.debtor, promise.creditor)

@@ -28,12 +28,23 @@ pub fn Grudges.between(self, holder: Hat, target: Hat) -> Grudge? {
   @all.first_where(it => it.holder == holder and it.target == target)
 }
 
+// Whether the two are the same but for what `holder` holds against `target`.
+pub spec fn Grudges.differ_only_between(self, other: Grudges, holder: Hat, target: Hat) -> Bool {
+  every it: Grudge {
+    (it.holder == holder and it.target == target) or @all.has(it) == other.all.has(it)
+  }
+}
+
 pub fn Grudges.take_offense(edit self, holder: Hat, target: Hat, cause: Cause, now: Time) {
+  claim @differ_only_between(old self, holder, target) and @between(holder, target) is not none
+
   @forgive(holder, target)
   @all.push(Grudge { holder, target, cause, fades: now + hours_to_fade })
 }
 
 pub fn Grudges.forgive(edit self, holder: Hat, target: Hat) {
+  claim @differ_only_between(old self, holder, target) and @between(holder, target) is none
+
   @all.retain(it => it.holder != holder or it.target != target)
 }
 

@@ -1,6 +1,7 @@
 import random
 import ./bustle { random_move, step }
 import ./staging { go_to, pass_hours, play, town_with }
+import ./views
 
 const ann = Head.player("ann")
 
@@ -145,6 +146,20 @@ test "a broken promise earns the hat a grudge, which a delivery mends" {
   }
 
   expect town.grudges.between(:crown, :toque) is none
+}
+
+test "a new offense or a delivery leaves a hat's other grudges alone" {
+  var town = town_with(["ann"])
+  mockery: List<Action> = [:chase(:cap), :work, :go(:palace), :wield(:mock, :crown)]
+  goosing: List<Action> = [:chase(:straw), :go(:palace), :wield(:goose, :crown)]
+  for action in mockery + goosing { _ = play(edit town, "ann", action) }
+  (jester, farmer) = ("Resents: the Jester", "Resents: the Farmer")
+  before = views.describe(town, "ann", :hat(:crown))
+  expect before.contains(jester) and before.contains(farmer)
+
+  for action in [Action.chase(:cap), :deliver] { _ = play(edit town, "ann", action) }
+  after = views.describe(town, "ann", :hat(:crown))
+  expect after.contains(farmer) and after.count("Resents:") == 1
 }
 
 test "an appointment needs the hat on a head, at the right place, at the right bell" {
