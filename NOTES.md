@@ -21,6 +21,7 @@
 ## Other rules
 **Hats and heads**
 - Citizens wear the same hats that players do, and do the job of whichever hat they're under.
+- A bareheaded citizen goes for a free hat as the hour ends, but never one that's still warm.
 - Players can see who is underneath. Only the citizens and the gazette can't.
 - There are ten hats however many play, which suits up to about eight players. Any others wait bareheaded for the wind.
 
@@ -40,7 +41,7 @@
 - Citizens start on an order when four hours are left.
 
 **Grudges and powers**
-- A broken promise or a hostile power earns a grudge, except that an order or a summons doesn't, and slander turns the listeners against its subject. A grudge fades in two days, or ends with a delivery, a pardon or a bun.
+- A broken promise or a hostile power earns a grudge, except that an order or a summons doesn't, and slander turns the listeners against its subject. A grudge fades in two days, or ends with a delivery, a pardon or a bun. A delivery or a new offense touches only the grudge between those two hats.
 - A power rests for four hours after use. A blessing lasts three hours, and mockery four.
 
 **Swapping and borrowing**

@@ -165,6 +165,7 @@ pub fn objection_to_lending(scene: Scene, hat: Hat) -> Remark? {
 // A bareheaded citizen goes for the grandest hat that's free, and only runs if they have to.
 pub fn hat_to_fetch(scene: Scene) -> Hat? {
   claim if result is some(hat) { scene.sightings[Int(hat)].posture is not :worn }
+  claim if result is some(hat) { not scene.marks.has(hat, :warm) }
 
   cool = Hat.all.filter(hat => not scene.marks.has(hat, :warm))
   cool.first_where(hat => scene.sighting(hat).posture is :lying)

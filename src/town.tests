@@ -36,6 +36,15 @@ test "a citizen who has lost their hat finds another, and takes up its round" {
   expect town.crowd.hat_on(ann) == :crown and town.crowd.place_of(ann) == :palace
 }
 
+test "a bareheaded citizen passes over a hat that's still warm" {
+  var town = town_with(["ann"])
+  for action in [Action.borrow(:helmet), :doff] { _ = play(edit town, "ann", action) }
+  lines = pass_hours(edit town, 1)
+  expect lines.has("Edwin set off for the Tavern.")
+  expect lines.has("Edwin put on the jingling cap, and became the Jester.")
+  expect town.crowd.spot(:helmet) == :lying(:market)
+}
+
 test "a hat has to be here, and free, to be put on" {
   var town = quiet_town(["ann"])
   expect play(edit town, "ann", :wear(:straw)) fails :elsewhere(:straw, :meadow)
