@@ -173,6 +173,9 @@ fn Town.put_on(edit self, edit turn: Turn, head: Head, hat: Hat, deed: Deed) {
 fn Town.take_off(edit self, edit turn: Turn, head: Head) {
   claim identical(@outward(turn), (old self).outward(old turn).take_off((old self).guise(head)))
   claim @guise(head) == Guise { ..(old self).guise(head), hat: none }
+  claim every other: Hat {
+    (old self).crowd.wearer(other) == head or @crowd.wearer(other) == (old self).crowd.wearer(other)
+  }
 
   hat = @crowd.hat_on(head) else return
   @offers.swap_remove(head)

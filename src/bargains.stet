@@ -15,7 +15,16 @@ fn Town.has_offered(self, head: Head, offered: Hat?, wanted: Hat) -> Bool {
 
 // Call this before taking a hat off whoever may be under it.
 fn Town.end_wearers_offer(edit self, hat: Hat) {
+  claim every head: Head {
+    @offers.get(head) == if @crowd.wearer(hat) == head { none } else { (old @offers).get(head) }
+  }
+
   if @crowd.wearer(hat) is some(head) { @offers.swap_remove(head) }
+}
+
+// Whether the head is in the same hat as before, or still in none, and hasn't left town.
+spec fn is_undisturbed(before: Crowd, after: Crowd, head: Head) -> Bool {
+  after.hat_on(head) == before.hat_on(head) and (after.has(head) or not before.has(head))
 }
 
 // Whether `owner` has a standing offer of this hat for the one that's on `head`.
@@ -38,6 +47,11 @@ fn Town.wearer_nearby(self, head: Head, hat: Hat) -> Head {
 
 // Two players swap once each has asked for the other's hat.
 fn Town.swap(edit self, edit turn: Turn, head: Head, wanted: Hat) {
+  claim if fails { identical(@offers, old @offers) }
+  claim if succeeds and (old self).crowd.wearer(wanted) is some(:citizen(_)) {
+    not @offers.has(head)
+  }
+
   claim every other, offer in @offers { other == head or (old @offers).get(other) == offer }
   claim spares_others(old @crowd, @crowd, head, wanted)
   claim if (old self).crowd.wearer(wanted) is some(other) and @crowd.wearer(wanted) != other {
@@ -81,6 +95,11 @@ fn Town.exchange(edit self, first: Hat, second: Hat) {
 }
 
 fn Town.borrow(edit self, edit turn: Turn, head: Head, wanted: Hat) {
+  claim if fails { identical(@offers, old @offers) }
+  claim if succeeds and (old self).crowd.wearer(wanted) is some(:citizen(_)) {
+    not @offers.has(head)
+  }
+
   claim every other, offer in @offers { other == head or (old @offers).get(other) == offer }
   claim spares_others(old @crowd, @crowd, head, none)
   claim @crowd.wearer(wanted) == head or @crowd.wearer(wanted) == (old self).crowd.wearer(wanted)
@@ -105,6 +124,7 @@ fn Town.borrow(edit self, edit turn: Turn, head: Head, wanted: Hat) {
 }
 
 fn Town.lend(edit self, edit turn: Turn, head: Head, name: Name) {
+  claim if fails { identical(@offers, old @offers) }
   claim spares_others(old @crowd, @crowd, head, none)
 
   hat = @own_hat(head)

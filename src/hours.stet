@@ -24,10 +24,7 @@ pub fn Town.end_hour(edit self, edit turn: Turn, fortune: Fortune) {
       runner is :citizen(it) and busy.has(it)
     }
 
-    if @crowd.wearer(hat) is some(:citizen(citizen)) and not busy.has(citizen) {
-      busy.push(citizen)
-      @do_job(edit turn, :citizen(citizen), hat, fortune.whim)
-    }
+    @do_job(edit turn, edit busy, hat, fortune.whim)
   }
 
   for citizen in Citizen.all { @fetch_hat(edit turn, citizen) }
@@ -46,7 +43,12 @@ pub fn Town.begin_hour(edit self, edit turn: Turn, fortune: Fortune) {
   }
 
   @advance_clock(edit turn)
-  for hat in Hat.all { @tumble_on(edit turn, hat) }
+  for hat in Hat.all {
+    invariant every head, _ in @offers { is_undisturbed(old @crowd, @crowd, head) }
+
+    @tumble_on(edit turn, hat)
+  }
+
   @bring_news(edit turn, fortune.gust)
 }
 
@@ -111,11 +113,15 @@ fn Town.sighting(self, hat: Hat) -> Sighting {
   Sighting { place: @crowd.place_of_hat(hat), posture }
 }
 
-fn Town.do_job(edit self, edit turn: Turn, head: Head, hat: Hat, whim: Whim?) {
-  proved require @crowd.wearer(hat) == head and head is :citizen(_)
-  claim identical(@outward(turn), (old self).outward(old turn).do_job(hat, whim))
+// `busy` is the citizens who have had their errand in this hour.
+fn Town.do_job(edit self, edit turn: Turn, edit busy: List<Citizen>, hat: Hat, whim: Whim?) {
+  claim identical(@outward(turn), (old self).outward(old turn).do_job(old busy, hat, whim))
+  claim busy == (old self).outward(old turn).busy_after(old busy, hat)
 
-  @run_errand(edit turn, head, hat, citizens.errand(@scene(), hat, whim))
+  if @crowd.wearer(hat) is some(:citizen(citizen)) and not busy.has(citizen) {
+    busy.push(citizen)
+    @run_errand(edit turn, :citizen(citizen), hat, citizens.errand(@scene(), hat, whim))
+  }
 }
 
 fn Town.run_errand(edit self, edit turn: Turn, head: Head, hat: Hat, errand: Errand) {

@@ -137,6 +137,8 @@ proof fn hours_stay_in_step(first: Town, second: Town, turn: Turn, fortune: Fort
           .after(i).self
           .outward(Town.end_hour.given(second, turn, fortune).loop(1).after(i).turn),
       )
+        and Town.end_hour.given(first, turn, fortune).loop(1).after(i).busy
+          == Town.end_hour.given(second, turn, fortune).loop(1).after(i).busy
     }
   }
 

@@ -337,11 +337,22 @@ spec fn Outward.act(self, who: Guise, action: Action) -> Outward {
 
 // ## Hours
 
-spec fn Outward.do_job(self, hat: Hat, whim: Whim?) -> Outward {
+spec fn Outward.do_job(self, busy: [Citizen], hat: Hat, whim: Whim?) -> Outward {
   opaque
 
   :worn(some(citizen), place) = @sight(hat) else return self
+  if busy.has(citizen) { return self }
   @run_errand(Guise { citizen, hat, place }, hat, citizens.errand(@scene(), hat, whim))
+}
+
+spec fn Outward.busy_after(self, busy: [Citizen], hat: Hat) -> List<Citizen> {
+  opaque
+
+  if @sight(hat) is :worn(some(citizen), _) and not busy.has(citizen) {
+    busy + [citizen]
+  } else {
+    busy
+  }
 }
 
 spec fn Outward.run_errand(self, who: Guise, hat: Hat, errand: Errand) -> Outward {

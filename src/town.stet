@@ -52,10 +52,7 @@ pub type Town {
   }
   // No offer outlasts a change in what's on its maker's head, or their leaving town.
   claim every method {
-    every head, _ in @offers {
-      @crowd.hat_on(head) == (old self).crowd.hat_on(head)
-        and (@crowd.has(head) or not (old self).crowd.has(head))
-    }
+    every head, _ in @offers { is_undisturbed(old @crowd, @crowd, head) }
   }
 
 pub Town is store.Row

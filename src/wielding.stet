@@ -5,6 +5,7 @@ const hours_to_answer_summons = 3
 
 // Only a kind power can be used on its own hat.
 fn Town.wield(edit self, edit turn: Turn, head: Head, power: Power, target: Hat) {
+  claim if fails { identical(@offers, old @offers) }
   claim spares_others(
     old @crowd,
     @crowd,
