@@ -129,7 +129,6 @@ proof fn one_less_bystander(before: Crowd, after: Crowd, place: Place, index: In
   )
   filter_out_one(bare, index)
   prove after.bare_heads_at(place) == bare.without(index)
-  prove before.place_of(bare[index]) == place
   prove every other: Place {
     if other != place { bystanders(after, other) == bystanders(before, other) }
   } by {

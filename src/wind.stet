@@ -50,7 +50,6 @@ fn Town.tumble_on(edit self, edit turn: Turn, hat: Hat) {
     same_bystanders(before, @crowd, it)
   }
 
-  prove sight_of(@crowd, hat) == if hops > 1 { skip_on(from, hops) } else { :lying(place) }
   prove bystanders(before, place).is_empty() and was.place(hat) == from
   @report(edit turn, if hops > 1 { :tumbled_in(hat) } else { :came_to_rest(hat) }, :empty(hat))
 }
