@@ -1,9 +1,7 @@
 # Notes
 
 ## Open questions
-- **Should the gazette's "In brief" mark what happened yesterday?** Taken as no, since it gives only headlines and no times.
-- **Should a loan end at once when its hat is left at its peg by `wear`, `chase` or `quit`?** Taken as no, and only `doff` does that. Otherwise it ends at the bell, if the hat is still lying there, and earns nobody a feather.
-- **Should joining be limited by address?** Taken as yes. But behind a proxy everyone has one address, so anyone can stop all joining for a day by asking 200 times for a name that's taken. And one address can fill the town's 200 places. The alternatives are to count only new names, to cap the players from one address, or to admit by invitation.
+None.
 
 ## Rules that must always hold
 1. No hat is on two heads, no head is under two hats, and no hat is ever lost.
@@ -37,6 +35,7 @@
 - Goods are made at the hat's workplace, stay with the hat, and can be delivered to an empty hat.
 - An appointment is kept if the hat is being worn at its place when that bell rings, whether or not the other hat comes.
 - A borrowed hat goes back to its own peg, and not to the lender. That's owed to the Constable, or for the helmet to the Judge.
+- Only `doff` at the peg ends a loan at once. If the hat is left there by `wear`, `chase` or `quit`, the loan ends at the bell, if the hat is still lying there, and earns nobody a feather.
 - A hat can't repeat a promise that's still open, or that it kept in this hour. If the dawn's order would be a repeat, the hat goes without.
 - Citizens start on an order when four hours are left.
 
@@ -55,7 +54,7 @@
 - A player has three goals, and those that they achieve are replaced at the next dawn that they see.
 - A step toward the banquet, or toward passing on a promise, lasts as long as its promise is open, through a quit, a lost connection or a restart. If the promise ends while the player is out of town, the step is gone and earns nothing. One who left town under a build that didn't keep steps loses the banquet's.
 - Only the latest gazette is kept. It has up to seven stories, and ten more in brief.
-- What's done after the 7 pm bell goes in the next day's gazette, where its story is marked "(7 pm yesterday)".
+- What's done after the 7 pm bell goes in the next day's gazette, where its story is marked "(7 pm yesterday)". "In brief" gives no times, and so doesn't mark it.
 - A diary keeps its latest 300 entries: what its owner did or had done to them, and the truth behind the stories in each gazette that they were in town for.
 
 **Connections**
