@@ -1,7 +1,7 @@
 # Notes
 
 ## Open questions
-None.
+- **Should the Judge still resent a hat that the Judge accused, and that missed its trial?** A hat holds one grudge against another, so the grudge for the missed appointment is also the one that the verdict ends. For now the bell goes in order: the miss earns the grudge, the grudge convicts the hat even if it had made amends, and the verdict ends it. The same goes when the King accuses the wig.
 
 ## Rules that must always hold
 1. No hat is on two heads, no head is under two hats, and no hat is ever lost.
@@ -15,6 +15,9 @@ None.
 9. The screen, the gazette and my diary give the same day and hour for the same deed.
 10. The banquet's feather, or the one for passing on a promise, comes only from the very promise that I ordered or made.
 11. Nobody gets my hat, or gives me theirs, on an offer that has ended.
+12. Each accusation gets exactly one verdict, at the hour that was given and on the hat that was accused, however often either hat changes hands.
+13. A hat is in disgrace only by a guilty verdict, and its power never works until the time is served or it's pardoned.
+14. The Court treats any two wearers of a hat alike.
 
 ## Other rules
 **Hats and heads**
@@ -26,7 +29,7 @@ None.
 **Time**
 - Time doesn't pass while nobody is playing, so the kingdom is as the last player left it.
 - A day runs from 8 am to 7 pm. Players act at any moment, and citizens act at the end of each hour. A citizen runs one errand at most then, so one who pinches a hat doesn't run its errand too. One who is left bareheaded may still go for a hat.
-- What citizens do as an hour ends belongs to that hour, and is shown before the next bell's line, with any feather that it earns a player. What comes with the bell is shown after it: appointments kept, promises broken, the wind, the dawn's new duties and goals, reminders and the gazette.
+- What citizens do as an hour ends belongs to that hour, and is shown before the next bell's line, with any feather that it earns a player. What comes with the bell is shown after it: appointments kept, promises broken, verdicts, the wind, the dawn's new duties and goals, reminders and the gazette.
 - A deadline says "tomorrow" only if it falls on the day after the one that the reader is in. On screen, that's the day of the last bell line, or of signing in if there's been none. In the diary, it's the day of the heading above.
 - About every other bell, a gust takes a hat. It's bowled to the next place, and then tumbles on a place at each of three bells, landing on any bare head that it comes to. Chasing it takes three tries at most.
 
@@ -40,11 +43,20 @@ None.
 - Citizens start on an order when four hours are left.
 
 **Grudges and powers**
-- A broken promise or a hostile power earns a grudge, except that an order or a summons doesn't, and slander turns the listeners against its subject. A grudge fades in two days, or ends with a delivery, a pardon or a bun. A delivery or a new offense touches only the grudge between those two hats.
+- A broken promise or a hostile power earns a grudge, except that an order or a summons doesn't, and slander turns the listeners against its subject. A grudge fades in two days, or ends with a delivery, a pardon, a bun or a guilty verdict in a case that its holder brought. A delivery or a new offense touches only the grudge between those two hats.
 - A power rests for four hours after use. A blessing lasts three hours, and mockery four.
 
+**Trials and disgrace**
+- A hat that's worn at the Court can accuse one that it resents, wherever that is. It can't if either is in disgrace, or if the accused is awaiting trial or attended one in this hour. A hat that was acquitted in its absence can be accused again at once.
+- The trial is in four hours, and nothing calls it off. The accused owes the Judge an ordinary appointment at the Court for then, or for the wig the King. A citizen with two appointments at one bell keeps the older.
+- A citizen who would set out to reproach a hat accuses it instead, if that's allowed and no hat is awaiting trial.
+- Verdicts at one bell go in the order of the accused hats. A hat is guilty if its accuser then resents it, for any cause, and that grudge ends. It's in disgrace for six hours if it kept the appointment, and twelve if not.
+- A hat in disgrace is of rank 1, and can't use its power or accuse. A citizen in it ignores a whim, as when the power is resting. Disgrace and mockery each run their own time.
+- A pardon ends disgrace, even if nobody resents the hat. A citizen in the wig picks whom to pardon by grudges alone.
+- The accused's wearer is told how to make amends at the accusation, and `hat` repeats it.
+
 **Swapping and borrowing**
-- A citizen swaps for a hat that's at most one rank lower, or for any rank if their own owes two orders. They refuse a hat that theirs resents, or that has been put on or taken off since the last bell.
+- A citizen swaps for a hat that's at most one rank lower, or for any rank if their own owes two orders. They refuse a hat that theirs resents, or that has been put on or taken off since the last bell. They refuse a hat in disgrace too, and give that reason before any other. A citizen in the hood may still pinch one.
 - A citizen lends a hat of rank 1 or 2 to anyone bareheaded, unless it's on loan already or came back in this hour.
 - A player's offer to swap or request to borrow lapses at the second bell, and a new one replaces it. It also ends when they leave town, or ask a citizen for a swap or a loan, whatever the citizen says. A command that's refused outright leaves it standing.
 - An offer to swap ends as soon as the offered hat leaves the player's head, however that happens, and a request to borrow as soon as they have any hat on.
@@ -53,9 +65,11 @@ None.
 **Goals, the gazette and diaries**
 - A player has three goals, and those that they achieve are replaced at the next dawn that they see.
 - A step toward the banquet, or toward passing on a promise, lasts as long as its promise is open, through a quit, a lost connection or a restart. If the promise ends while the player is out of town, the step is gone and earns nothing. One who left town under a build that didn't keep steps loses the banquet's.
-- Only the latest gazette is kept. It has up to seven stories, and ten more in brief.
+- A step toward either of the Court's goals belongs to one trial, and lasts in the same way until its verdict. A citizen under the hat counts as somebody else, and an empty hat doesn't.
+- Only the latest gazette is kept. It has up to seven stories, and ten more in brief. The first verdict since the last edition is always among the stories.
 - What's done after the 7 pm bell goes in the next day's gazette, where its story is marked "(7 pm yesterday)". "In brief" gives no times, and so doesn't mark it.
 - A diary keeps its latest 300 entries: what its owner did or had done to them, and the truth behind the stories in each gazette that they were in town for.
+- A verdict goes once in the diary of each player who wore either hat at the accusation or at the verdict, even one who is out of town. If the gazette prints it, the truth behind that story is an entry of its own.
 
 **Connections**
 - A player who leaves drops their hat where they stand. After a lost connection or a restart, that happens at the next bell, unless they're back by then.
