@@ -15,6 +15,7 @@ pub type Action =
   | work
   | deliver
   | wield(power: Power, target: Hat)
+  | accuse(Hat)
 
 // An action that's refused changes nothing.
 pub fn Town.act(edit self, edit turn: Turn, head: Head, action: Action) fails Refusal {
@@ -76,6 +77,7 @@ pub fn Town.act(edit self, edit turn: Turn, head: Head, action: Action) fails Re
     :work => @work(edit turn, head)
     :deliver => @deliver(edit turn, head)
     :wield(power, target) => @wield(edit turn, head, power, target)
+    :accuse(hat) => @accuse(edit turn, head, hat)
   }
 }
 

@@ -7,7 +7,9 @@ import ./marks { Marks }
 import ./places { Place }
 import ./powers
 import ./promises { Promise, Promises }
+import ./refusals { Refusal }
 import ./remarks { Remark }
+import ./trials { Trial, Trials }
 
 // Citizens put off their work, which gives players time to take it on.
 const hours_left_when_work_starts = 4
@@ -27,6 +29,7 @@ pub data Scene {
   promises: Promises,
   grudges: Grudges,
   marks: Marks,
+  trials: Trials,
 }
 
 fn Scene.sighting(self, hat: Hat) -> Sighting { @sightings[Int(hat)] }
@@ -35,6 +38,13 @@ fn Scene.sighting(self, hat: Hat) -> Sighting { @sightings[Int(hat)] }
 pub fn Scene.listeners(self, speaker: Hat, subject: Hat) -> List<Hat> {
   within_earshot = Sighting { place: @sighting(speaker).place, posture: :worn }
   Hat.all.filter(hat => @sighting(hat) == within_earshot and hat != speaker and hat != subject)
+}
+
+// Returns none if the Court would take up a grudge between these hats.
+pub fn Scene.bar_to_accusing(self, accuser: Hat, accused: Hat) -> Refusal? {
+  if @trials.is_awaited_by(accused) { return :awaits_trial(accused) }
+  appointment = Trial(accuser, accused, @now).appointment()
+  if @promises.would_repeat(appointment) { :just_tried(accused) } else { none }
 }
 
 // The stops on a hat's daily round, at each of which it spends an equal part of the day.

@@ -27,6 +27,7 @@ table Verb | argument: Str | summary: Str {
   promise  | "HAT"         | "promise your hat's wares to a hat that's here"
   work     | ""            | "make what your hat owes, at its workplace"
   deliver  | ""            | "hand what you've made to the hats that are here"
+  accuse   | "HAT"         | "at the Court, put a hat that yours resents on trial"
   goals    | ""            | "see your secret goals"
   gazette  | ""            | "read the latest evening paper"
   diary    | "[PAGE]"      | "read what really happened"
@@ -73,6 +74,7 @@ pub fn parse(line: Str) -> Command fails Puzzled {
     :promise => :act(:promise(parse_hat(argument)))
     :work => :act(:work)
     :deliver => :act(:deliver)
+    :accuse => :act(:accuse(parse_hat(argument)))
     :goals => :goals
     :gazette => :gazette
     :diary => :diary(if argument.is_empty() { 1 } else { parse_page(argument) })

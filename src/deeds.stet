@@ -1,9 +1,11 @@
 // What can happen in town. A deed may name hats and places, but never a head.
+import ./grudges { Cause }
 import ./hats { Hat }
 import ./places { Place }
 import ./powers { Power }
 import ./promises { Promise }
 import ./remarks { Remark }
+import ./trials { Trial }
 
 pub type Deed =
   | came_to_town
@@ -32,9 +34,10 @@ pub type Deed =
   | was_bound(Promise)
   | was_reminded(Promise)
   | wielded(power: Power, target: Hat)
+  | accused(trial: Trial, cause: Cause)
 
 // Whether it's something that citizens say, or might tell the gazette.
 pub spec fn Deed.is_noticed(self) -> Bool {
   self is :remarked(_) | :wielded(_, _) | :promised(_) | :kept(_) | :broke(_)
-    or self is :blew_away(_, _) | :caught(_) | :was_landed_on(_)
+    or self is :blew_away(_, _) | :caught(_) | :was_landed_on(_) | :accused(_, _)
 }

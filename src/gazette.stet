@@ -50,6 +50,11 @@ pub fn story(report: Report) -> Story? {
       "{hat.role} lands safely",
       "Back on two feet at {place}, and not changed in the least.",
     )
+    :accused(trial, cause) => write(
+      :intrigue,
+      "{trial.accuser.role} accuses {trial.accused.role}",
+      "The Court was told all about {cause.title}, twice.",
+    )
     // No citizen notices a hat changing heads.
     :put_on(_) | :took_off(_) | :swapped(_, _) | :borrowed(_) => none
     :offered_swap(_) | :asked_to_borrow | :missed(_, _) | :tumbled_in(_) | :came_to_rest(_) => none

@@ -83,6 +83,7 @@ pub fn Town.scene(self) -> Scene {
     promises: @promises,
     grudges: @grudges,
     marks: @marks,
+    trials: @trials,
   }
 }
 
@@ -99,6 +100,7 @@ pub proof fn citizens_see_only_hats(first: Town, second: Town) {
   require every hat: Hat { looks_alike(first.crowd, second.crowd, hat) }
   require first.now == second.now and identical(first.promises, second.promises)
   require identical(first.grudges, second.grudges) and identical(first.marks, second.marks)
+  require identical(first.trials, second.trials)
 
   claim identical(first.scene(), second.scene())
 }

@@ -8,6 +8,7 @@ pub spec fn are_alike(first: Town, second: Town) -> Bool {
     and identical(first.promises, second.promises)
     and identical(first.grudges, second.grudges)
     and identical(first.marks, second.marks)
+    and identical(first.trials, second.trials)
     and every hat: Hat { sight_of(first.crowd, hat) == sight_of(second.crowd, hat) }
 }
 

@@ -92,6 +92,7 @@ pub fn Voice.tell(self, event: Event, now: Time) -> Text {
     :was_bound(promise) => "{doer} became bound to {terms(promise, other, now)}."
     :wielded(power, target) => "{doer} {tell_power(power, target, other)}."
     :was_reminded(promise) => "{doer} had one hour left to {terms(promise, other, now)}."
+    :accused(_, cause) => "{doer} accused {other} over {cause.title}."
   }
 }
 

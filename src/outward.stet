@@ -9,7 +9,14 @@ part of town
 
 spec fn Outward.scene(self) -> Scene {
   sightings = Hat.all.map(hat => Sighting { place: @place(hat), posture: @posture(hat) })
-  Scene { now: @now, sightings, promises: @promises, grudges: @grudges, marks: @marks }
+  Scene {
+    now: @now,
+    sightings,
+    promises: @promises,
+    grudges: @grudges,
+    marks: @marks,
+    trials: @trials,
+  }
 }
 
 spec fn Outward.sight(self, hat: Hat) -> Sight { @sights.get(Int(hat)) else :lying(hat.home) }
@@ -312,6 +319,21 @@ spec fn Outward.take_offense(self, holder: Hat, target: Hat, cause: Cause) -> Ou
   Outward { ..self, grudges: with_offense(@grudges, holder, target, cause, @now) }
 }
 
+// ## The Court
+
+spec fn Outward.accuse(self, who: Guise, accused: Hat) -> Outward {
+  opaque
+
+  hat = who.hat else return self
+  grudge = @grudges.between(hat, accused) else return self
+  if who.place != :court or @scene().bar_to_accusing(hat, accused) is not none { return self }
+  trial = Trial(hat, accused, @now)
+  Outward { ..self, trials: with_trial(@trials, trial) }.report(
+    :court,
+    :accused(trial, grudge.cause),
+  ).impose(trial.appointment())
+}
+
 // ## Commands
 
 spec fn Outward.wear(self, who: Guise, hat: Hat) -> Outward {
@@ -331,6 +353,7 @@ spec fn Outward.act(self, who: Guise, action: Action) -> Outward {
     :wear(hat) => @wear(who, hat)
     :chase(hat) => @chase(who, hat)
     :wield(power, target) => @wield(who, power, target)
+    :accuse(hat) => @accuse(who, hat)
     :say(_) | :lend(_) => self
   }
 }
@@ -469,6 +492,11 @@ fn with_treat(take grudges: Grudges, holder: Hat) -> Grudges {
 fn with_rumor(take grudges: Grudges, listeners: [Hat], target: Hat, now: Time) -> Grudges {
   grudges.spread_rumor(listeners, target, now)
   grudges
+}
+
+fn with_trial(take trials: Trials, trial: Trial) -> Trials {
+  trials.add(trial)
+  trials
 }
 
 fn try_to_catch(take rng: random.Rng) -> (Bool, random.Rng) {

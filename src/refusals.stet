@@ -25,6 +25,10 @@ pub type Refusal =
   | not_resented(Hat)
   | not_resentful(Hat)
   | nobody_listening
+  | away_from_court
+  | no_grudge(Hat)
+  | awaits_trial(Hat)
+  | just_tried(Hat)
 
 pub fn Refusal.message(self) -> Text {
   match self {
@@ -49,5 +53,9 @@ pub fn Refusal.message(self) -> Text {
     :not_resented(hat) => "Nobody holds anything against the {hat.role}."
     :not_resentful(hat) => "The {hat.role} has no grudge to sweeten."
     :nobody_listening => "There's no other hat here to tell."
+    :away_from_court => "Accusations are heard at the Court. (go court)"
+    :no_grudge(hat) => "Your hat holds no grudge against the {hat.role}."
+    :awaits_trial(hat) => "The {hat.role} is already awaiting trial."
+    :just_tried(hat) => "The {hat.role} has already attended a trial in this hour."
   }
 }

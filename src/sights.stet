@@ -15,6 +15,7 @@ pub data Outward {
   promises: Promises,
   grudges: Grudges,
   marks: Marks,
+  trials: Trials,
   rng: random.Rng,
   noticed: ProofOnly<List<Report>>,
 }
@@ -26,6 +27,7 @@ pub spec fn Town.outward(self, turn: Turn) -> Outward {
     promises: @promises,
     grudges: @grudges,
     marks: @marks,
+    trials: @trials,
     rng: turn.rng,
     noticed: noticed_in(turn.events),
   }

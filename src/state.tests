@@ -8,6 +8,9 @@ import ./views
 // This is for other modules' tests, which can't build a State.
 pub fn new_kingdom() -> State { State {} }
 
+// This lets them choose an hour's luck.
+pub fn pass_hour(edit state: State, fortune: Fortune) { state.pass_hour(fortune) }
+
 // Gives a player other goals, and adds up to a page to their diary.
 pub fn alter_secrets(edit state: State, name: Name, edit rng: random.Rng) {
   state.player_to_edit(name).ambitions = Ambitions(edit rng)

@@ -1,5 +1,5 @@
 // The kingdom as one value, and the rules by which it changes. Nothing here waits or does I/O.
-part actions, bargains, duties, hours, likeness, outward, sights, wielding, wind
+part actions, bargains, court, duties, hours, likeness, outward, sights, wielding, wind
 
 import random
 import server/store
@@ -18,6 +18,7 @@ import ./places { Place }
 import ./powers { Power }
 import ./promises { Promise, Promises }
 import ./refusals { Refusal }
+import ./trials { Trial, Trials }
 
 pub type Town {
   pub readonly now: Time = 0,
@@ -26,6 +27,7 @@ pub type Town {
   pub readonly grudges: Grudges = Grudges(),
   pub readonly marks: Marks = Marks(),
   offers: Map<Head, Offer> = Map(),
+  pub readonly trials: Trials = Trials(),
 }
   // Whatever happens, a promise stays open, on the same hat, until it's fulfilled or its time is
   // up.

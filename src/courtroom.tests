@@ -1,0 +1,134 @@
+// Trials as players see them, in kingdoms that have no gusts and no whims.
+import ./calendar
+import ./commands
+import ./names { Name }
+import ./refusals { Refusal }
+import ./state { new_kingdom, pass_hour, State, Visit }
+import ./town { Fortune }
+import ./trials { Trial }
+import ./views
+
+data Game { state: State, visits: Map<Name, Visit> = Map() }
+
+fn Game.new() -> Game {
+  var game = Game { state: new_kingdom() }
+  for name in ["ann", "bob", "cat"] {
+    game.visits[name] = game.state.begin_visit(game.state.register(name, "key")).0
+  }
+
+  game
+}
+
+fn Game.shown_since(self, name: Name, first: Int) -> Text {
+  @state.notices_since(@visits[name], first).join("\n")
+}
+
+// Carries out commands that are separated by commas, and returns what the last one shows.
+fn Game.enter(edit self, name: Name, lines: Str) -> Text {
+  var shown = ""
+  for line in lines.split_text(", ") {
+    (visit, first) = (@visits[name], @state.next_notice())
+    shown = match commands.parse(line) {
+      :act(action) => {
+        @state.act(visit, action)
+        @shown_since(name, first)
+      }
+      :view(view) => views.describe(@state.town, name, view)
+      :goals => @state.goals(visit)
+      :gazette => @state.press.latest else ""
+      :diary(page) => @state.diary(visit, page)
+      :help => commands.help()
+      :quit => {
+        @state.end_visit(visit)
+        ""
+      }
+    }
+  }
+
+  shown
+}
+
+// Returns why the command is refused, and checks that it changes nothing.
+fn Game.refusal(edit self, name: Name, line: Str) -> Text {
+  (before, first) = (copy @state.town, @state.next_notice())
+  _ = @enter(name, line) catch Refusal(why) {
+    expect @state.town == before and @state.next_notice() == first
+    return why.message()
+  }
+
+  panic("{line} wasn't refused")
+}
+
+// Rings bells up to the next one for this hour. Returns what Cat, who is usually a bystander at the
+// Market, was shown meanwhile.
+fn Game.wait_until(edit self, clock: Str) -> Text {
+  first = @state.next_notice()
+  loop {
+    pass_hour(edit @state, Fortune {})
+    if calendar.clock(@state.town.now) == clock { return @shown_since("cat", first) }
+  }
+}
+
+// Ann, as the Gossip, resents Bob, as the Jester. Both are at the Market.
+fn gossip_is_mocked() -> Game {
+  var game = Game()
+  _ = game.enter("ann", "borrow bonnet")
+  _ = game.enter("bob", "chase cap, go market, mock gossip")
+  game
+}
+
+// Ann has gone on to accuse him, for a trial at noon.
+fn jester_is_accused() -> Game {
+  var game = gossip_is_mocked()
+  _ = game.enter("ann", "go court, accuse jester")
+  game
+}
+
+// ## Accusing
+
+test "the whole town hears an accusation, which binds the accused to come in four hours" {
+  var game = jester_is_accused()
+  expect game.shown_since("cat", 0)
+    .ends_with("* ann (the Gossip) accused bob (the Jester) over that song.")
+  expect game.enter("bob", "hat").contains("Owes: meet the Judge at the Court at noon.")
+  expect game.state.town.trials.pending == [Trial { accuser: :bonnet, accused: :cap, due: 4 }]
+  expect game.enter("cat", "help").contains("accuse HAT")
+}
+
+test "an accusation is in the gazette, and in both wearers' diaries" {
+  var game = jester_is_accused()
+  expect game.enter("ann", "diary").contains("I (the Gossip) accused bob (the Jester) over")
+  expect game.enter("bob", "diary").contains("ann (the Gossip) accused me (the Jester) over")
+  expect not game.enter("cat", "diary").contains("accused")
+  expect game.wait_until("7 pm").contains("\nGOSSIP ACCUSES JESTER (8 am)\n")
+}
+
+test "an accusation takes a hat, the Court, a grudge and a hat that isn't awaiting trial" {
+  var game = gossip_is_mocked()
+  expect game.refusal("ann", "accuse jester") == "Accusations are heard at the Court. (go court)"
+  _ = game.enter("ann", "go court, accuse jester")
+  expect game.refusal("ann", "accuse jester") == "The Jester is already awaiting trial."
+  expect game.refusal("ann", "accuse king") == "Your hat holds no grudge against the King."
+  expect game.refusal("ann", "accuse gossip") == "Your hat holds no grudge against the Gossip."
+
+  for name in ["bob", "cat"] { _ = game.enter(name, "go court") }
+  expect game.refusal("bob", "accuse gossip") == "Your hat holds no grudge against the Gossip."
+  expect game.refusal("cat", "accuse jester") == "You have no hat, so you're nobody."
+}
+
+test "an empty hat can be accused, even if it's been summoned already" {
+  var game = gossip_is_mocked()
+  _ = game.enter("bob", "doff, borrow helmet, summon jester")
+  expect game.enter("ann", "go court, accuse jester")
+    == "You (the Gossip) accused the Jester (an empty hat) over that song."
+  dossier = game.enter("ann", "hat jester")
+  expect dossier.contains("meet the Constable at the Court at 11 am")
+  expect dossier.contains("meet the Judge at the Court at noon")
+}
+
+test "the Judge answers to the King" {
+  var game = Game()
+  _ = game.enter("ann", "borrow bonnet, slander judge")
+  _ = game.enter("bob", "borrow helmet, go court, accuse judge")
+  expect game.enter("bob", "hat judge").contains("Owes: meet the King at the Court at noon.")
+}
