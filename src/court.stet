@@ -17,3 +17,28 @@ fn Town.accuse(edit self, edit turn: Turn, head: Head, accused: Hat) {
   @proclaim(edit turn, :accused(trial, grudge.cause), @figure(head), @figure_in(accused))
   @impose(edit turn, trial.appointment())
 }
+
+fn Town.hold_trials(edit self, edit turn: Turn) {
+  claim identical(@outward(turn), (old self).outward(old turn).hold_trials())
+
+  called = @trials.call(@now)
+  @judge_all(edit turn, called)
+}
+
+fn Town.judge_all(edit self, edit turn: Turn, called: [Trial]) {
+  claim identical(@outward(turn), (old self).outward(old turn).judge_all(called))
+
+  for trial in called { @judge(edit turn, trial) }
+}
+
+fn Town.judge(edit self, edit turn: Turn, trial: Trial) {
+  claim identical(@outward(turn), (old self).outward(old turn).judge(trial))
+
+  Trial { accuser, accused, .. } = trial
+  verdict = trial.verdict(@grudges, @promises)
+  @proclaim(edit turn, :was_tried(trial, verdict), @figure_in(accused), @figure_in(accuser))
+  if verdict is :guilty(until) {
+    @grudges.forgive(accuser, accused)
+    @marks.add_until(accused, :disgraced, until)
+  }
+}

@@ -132,3 +132,63 @@ test "the Judge answers to the King" {
   _ = game.enter("bob", "borrow helmet, go court, accuse judge")
   expect game.enter("bob", "hat judge").contains("Owes: meet the King at the Court at noon.")
 }
+
+// ## The verdict
+
+test "a hat that attends and is still resented is disgraced for six hours, which ends the grudge" {
+  var game = jester_is_accused()
+  _ = game.enter("bob", "go court")
+  expect not game.wait_until("11 am").contains("guilty")
+  expect game.wait_until("noon")
+    .contains("* bob (the Jester) was found guilty, and disgraced until 6 pm.")
+
+  (before, after) = game.shown_since("bob", 0).cut_text("* You (the Jester) were found guilty,")
+  expect before.contains("You (the Jester) kept an appointment with Barnaby") and after is not none
+  dossier = game.enter("bob", "hat")
+  expect dossier.contains("Until 6 pm: in disgrace") and not dossier.contains("Resented by")
+}
+
+test "a hat that stays away is disgraced for twelve hours, and the Judge resents it" {
+  var game = jester_is_accused()
+  _ = game.enter("bob", "quit")
+  expect game.wait_until("noon")
+    .contains("* The Jester (an empty hat) was found guilty, and disgraced until noon tomorrow.")
+  dossier = game.enter("ann", "hat jester")
+  expect dossier.contains("Resented by: the Judge") and dossier.count("Resented by") == 1
+
+  _ = game.wait_until("11 am")
+  expect game.enter("ann", "hat jester").contains("Until noon: in disgrace")
+  _ = game.wait_until("noon")
+  expect not game.enter("ann", "hat jester").contains("disgrace")
+}
+
+const amends = "go court, promise gossip, go tavern, work, go court, deliver"
+
+test "a hat that makes amends is acquitted, and can't be accused in the hour that it attended" {
+  var game = jester_is_accused()
+  expect game.enter("bob", "{amends}, hat").contains("Owes: meet the Judge at the Court at noon.")
+  expect game.wait_until("noon").contains("* bob (the Jester) was acquitted.")
+
+  _ = game.enter("bob", "mock gossip")
+  expect game.refusal("ann", "accuse jester")
+    == "The Jester has already attended a trial in this hour."
+  _ = game.wait_until("1 pm")
+  expect game.enter("ann", "accuse jester, hat jester").contains("at the Court at 5 pm.")
+}
+
+test "a hat that's acquitted in its absence earns the Judge's grudge, and can be accused at once" {
+  var game = jester_is_accused()
+  _ = game.enter("bob", "{amends}, go tower")
+  expect game.wait_until("noon").contains("* bob (the Jester) was acquitted.")
+  expect game.enter("bob", "go court, mock gossip, hat").contains("Resented by: the Judge")
+  expect game.enter("ann", "accuse jester, hat jester").contains("at the Court at 4 pm.")
+}
+
+test "the verdict comes before the wind" {
+  var game = jester_is_accused()
+  _ = game.enter("bob", "go court")
+  _ = game.wait_until("11 am")
+  pass_hour(edit game.state, Fortune { gust: :cap })
+  expect game.shown_since("cat", 0)
+    .contains("bob (the Jester) was found guilty, and disgraced until 6 pm.\n* A gust took")
+}

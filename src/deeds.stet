@@ -5,7 +5,7 @@ import ./places { Place }
 import ./powers { Power }
 import ./promises { Promise }
 import ./remarks { Remark }
-import ./trials { Trial }
+import ./trials { Trial, Verdict }
 
 pub type Deed =
   | came_to_town
@@ -35,9 +35,11 @@ pub type Deed =
   | was_reminded(Promise)
   | wielded(power: Power, target: Hat)
   | accused(trial: Trial, cause: Cause)
+  | was_tried(trial: Trial, verdict: Verdict)
 
 // Whether it's something that citizens say, or might tell the gazette.
 pub spec fn Deed.is_noticed(self) -> Bool {
   self is :remarked(_) | :wielded(_, _) | :promised(_) | :kept(_) | :broke(_)
-    or self is :blew_away(_, _) | :caught(_) | :was_landed_on(_) | :accused(_, _)
+    or self is :blew_away(_, _) | :caught(_) | :was_landed_on(_)
+    or self is :accused(_, _) | :was_tried(_, _)
 }

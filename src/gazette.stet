@@ -13,8 +13,8 @@ const max_briefs = 10
 
 pub data Report { time: Time, place: Place, deed: Deed }
 
-// The columns are in order of interest.
-type Column = royal | rescue | pledge | intrigue | scandal | trade | weather | society
+// The columns are in order of interest. Verdicts come early enough that the first always has room.
+type Column = royal | verdict | rescue | pledge | intrigue | scandal | trade | weather | society
 
 pub data Story { column: Column, headline: Text, comment: Text }
 
@@ -55,6 +55,10 @@ pub fn story(report: Report) -> Story? {
       "{trial.accuser.role} accuses {trial.accused.role}",
       "The Court was told all about {cause.title}, twice.",
     )
+    :was_tried(trial, :guilty(_)) =>
+      write(:verdict, "{trial.accused.role} found guilty", "The hat showed no remorse.")
+    :was_tried(trial, :acquitted) =>
+      write(:verdict, "{trial.accused.role} acquitted", "There is not a stain on the brim.")
     // No citizen notices a hat changing heads.
     :put_on(_) | :took_off(_) | :swapped(_, _) | :borrowed(_) => none
     :offered_swap(_) | :asked_to_borrow | :missed(_, _) | :tumbled_in(_) | :came_to_rest(_) => none

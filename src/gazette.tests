@@ -1,3 +1,6 @@
+import ./agenda
+import ./trials { Trial, Verdict }
+
 const first_evening = 11
 
 fn at(time: Time, deed: Deed) -> Report { Report { time, place: :market, deed } }
@@ -36,4 +39,16 @@ test "a busy day doesn't crowd out the King, or repeat a headline" (busy: List<R
 test "what doesn't fit in its column is mentioned in brief" {
   reports = [Hat.crown, :wig, :mitre, :mitre, :crown].map(hat => at(0, :wielded(:mock, hat)))
   expect print(first_evening, reports).text.contains("\nIn brief: JESTER MOCKS BISHOP\n")
+}
+
+test "a busy day doesn't crowd out its first verdict" (earlier: List<Report>, later: List<Report>) {
+  (verdict, headline) =
+    each((Verdict.guilty(10), "JESTER FOUND GUILTY"), (Verdict.acquitted, "JESTER ACQUITTED"))
+  rivals = Hat.all.flat_map(hat => [at(0, :wielded(:order, hat)), at(0, :caught(hat))])
+    + agenda.for_day(0).flat_map(it => [at(0, :promised(it)), at(0, :broke(it))])
+    + earlier.filter(report => report.deed is not :was_tried(_, _))
+  first = at(4, :was_tried(Trial(:bonnet, :cap, 0), verdict))
+  edition = print(first_evening, rivals + [first] + later)
+  expect edition.sources.has((rivals.size, headline)) and edition.sources.size == max_stories
+  expect edition.text.contains("\n{headline} (noon)\n")
 }

@@ -62,6 +62,7 @@ fn Town.advance_clock(edit self, edit turn: Turn) {
   @marks.wear_off(@now)
   @offers.retain((_, offer) => @now < offer.lapses)
   @settle_promises(edit turn)
+  @hold_trials(edit turn)
 }
 
 // The hour's gust, the dawn's duties and the reminders.

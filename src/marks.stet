@@ -8,6 +8,7 @@ pub table Mark | hours: Int | description: Str {
   resting      | 4          | "its power is resting"
   blessed      | 3          | "blessed, and so safe from wind and thieves"
   mocked       | 4          | "a laughingstock, and so only of rank 1"
+  disgraced    | 6          | "in disgrace, and so of rank 1, with no power and no right to accuse"
 }
 
 pub type Marks { ends: Map<(Hat, Mark), Time> = Map() }
@@ -26,7 +27,9 @@ pub fn Marks.rank_of(self, hat: Hat) -> Int {
 }
 
 pub fn Marks.add(edit self, hat: Hat, mark: Mark, now: Time) {
-  @ends[(hat, mark)] = now + mark.hours
+  @add_until(hat, mark, now + mark.hours)
 }
+
+pub fn Marks.add_until(edit self, hat: Hat, mark: Mark, end: Time) { @ends[(hat, mark)] = end }
 
 pub fn Marks.wear_off(edit self, now: Time) { @ends.retain((_, end) => now < end) }

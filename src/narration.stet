@@ -1,5 +1,5 @@
 // Puts events into words for players, who can see who is under a hat. It's all in the past tense,
-// where a verb is the same for "I", "you" and "Agnes".
+// where any verb but "was" is the same for "I", "you" and "Agnes".
 import ./calendar { Time }
 import ./crowd { Head }
 import ./events { Event, Figure }
@@ -7,6 +7,7 @@ import ./hats { Hat }
 import ./names { Name }
 import ./powers { Power }
 import ./promises { Promise }
+import ./trials { Verdict }
 
 pub type Voice = onlooker | first_person(Name) | second_person(Name)
 
@@ -34,6 +35,10 @@ fn Voice.begin_with(self, figure: Figure) -> Text {
   some(:player(name)) = figure.head() else return capitalize(words)
   if self == :first_person(name) { return "I" + words.trim_prefix("me") }
   if self == :second_person(name) { capitalize(words) } else { words }
+}
+
+fn Voice.past_of_be(self, event: Event) -> Str {
+  if self is :second_person(name) and event.is_by(name) { "were" } else { "was" }
 }
 
 // Says what the debtor has promised to do. `creditor` is how to refer to the other hat.
@@ -93,6 +98,7 @@ pub fn Voice.tell(self, event: Event, now: Time) -> Text {
     :wielded(power, target) => "{doer} {tell_power(power, target, other)}."
     :was_reminded(promise) => "{doer} had one hour left to {terms(promise, other, now)}."
     :accused(_, cause) => "{doer} accused {other} over {cause.title}."
+    :was_tried(_, verdict) => "{doer} {@past_of_be(event)} {tell_verdict(verdict, now)}."
   }
 }
 
@@ -108,5 +114,12 @@ fn tell_power(power: Power, target: Hat, other: Str) -> Text {
     :slander => "spread a dreadful story about {other}"
     :mock => "sang a rude song about {other}"
     :goose => "set the goose on {other}"
+  }
+}
+
+fn tell_verdict(verdict: Verdict, now: Time) -> Text {
+  match verdict {
+    :acquitted => "acquitted"
+    :guilty(until) => "found guilty, and disgraced until {calendar.relative(until, now)}"
   }
 }

@@ -334,6 +334,28 @@ spec fn Outward.accuse(self, who: Guise, accused: Hat) -> Outward {
   ).impose(trial.appointment())
 }
 
+spec fn Outward.hold_trials(self) -> Outward {
+  opaque
+
+  (trials, called) = with_trials_called(@trials, @now)
+  Outward { ..self, trials }.judge_all(called)
+}
+
+spec fn Outward.judge_all(self, called: [Trial]) -> Outward {
+  last = called.last() else return self
+  @judge_all(called[..called.size - 1]).judge(last)
+}
+
+spec fn Outward.judge(self, trial: Trial) -> Outward {
+  opaque
+
+  verdict = trial.verdict(@grudges, @promises)
+  told = @report(@place(trial.accused), :was_tried(trial, verdict))
+  :guilty(until) = verdict else return told
+  (grudges, marks) = with_sentence(@grudges, @marks, trial, until)
+  Outward { ..told, grudges, marks }
+}
+
 // ## Commands
 
 spec fn Outward.wear(self, who: Guise, hat: Hat) -> Outward {
@@ -408,6 +430,7 @@ spec fn Outward.advance_clock(self) -> Outward {
 
   (now, grudges, marks) = an_hour_later(@now, @grudges, @marks)
   Outward { ..self, now, promises: with_hour_begun(@promises), grudges, marks }.settle_promises()
+    .hold_trials()
 }
 
 spec fn Outward.bring_news(self, gust: Hat?) -> Outward {
@@ -497,6 +520,22 @@ fn with_rumor(take grudges: Grudges, listeners: [Hat], target: Hat, now: Time) -
 fn with_trial(take trials: Trials, trial: Trial) -> Trials {
   trials.add(trial)
   trials
+}
+
+fn with_trials_called(take trials: Trials, now: Time) -> (Trials, List<Trial>) {
+  called = trials.call(now)
+  (trials, called)
+}
+
+fn with_sentence(
+  take grudges: Grudges,
+  take marks: Marks,
+  trial: Trial,
+  until: Time,
+) -> (Grudges, Marks) {
+  grudges.forgive(trial.accuser, trial.accused)
+  marks.add_until(trial.accused, :disgraced, until)
+  (grudges, marks)
 }
 
 fn try_to_catch(take rng: random.Rng) -> (Bool, random.Rng) {

@@ -557,6 +557,71 @@ test "a citizen who is left bareheaded after their errand still goes for a hat" 
   expect town.crowd.wearer(:cap) == :citizen(:agnes)
 }
 
+// ## Trials
+
+// Puts Ann in the accuser's hat, with a grudge if it has none, and has her accuse the other.
+fn Town.ann_accuses(edit self, accuser: Hat, accused: Hat) {
+  if @grudges.between(accuser, accused) is none {
+    @grudges.take_offense(accuser, accused, :rumor, @now)
+  }
+
+  @dress("ann", accuser)
+  @crowd.move(ann, :court)
+  _ = play(edit self, "ann", :accuse(accused))
+}
+
+fn verdicts_in(lines: [Text]) -> List<Text> {
+  lines.filter(line => line.contains(" was found guilty") or line.contains(" was acquitted"))
+}
+
+test "trials at one bell go in the order of the accused, and two hats can convict each other" {
+  var town = quiet_town(["ann"])
+  for (accuser, accused) in [(Hat.mitre, Hat.toque), (:toque, :mitre), (:toque, :hood)] {
+    town.ann_accuses(accuser, accused)
+  }
+
+  town.grudges.take_offense(:toque, :crown, :rumor, 0)
+  town.grudges.take_offense(:cone, :toque, :rumor, 0)
+  expect verdicts_in(pass_hours(edit town, 4)) == [
+    "Cuthbert (the Bishop) was found guilty, and disgraced until 6 pm.",
+    "ann (the Baker) was found guilty, and disgraced until 6 pm.",
+    "Godfrey (the Thief) was found guilty, and disgraced until 6 pm.",
+  ]
+  expect town.grudges.all.map(it => (it.holder, it.target))
+    == [(Hat.toque, Hat.crown), (:cone, :toque)]
+}
+
+test "a bun saves the accused, unless there's a new offense" {
+  var town = quiet_town(["ann"])
+  town.ann_accuses(:cap, :crown)
+  _ = town.ann_wields(:treat, :cap)
+  offends_again = each(false, true)
+  if offends_again { town.grudges.take_offense(:cap, :crown, :broken_promise, 0) }
+  expect verdicts_in(pass_hours(edit town, 4)).size == 1
+  expect town.marks.has(:crown, :disgraced) == offends_again
+}
+
+test "a grudge that fades by the trial's bell saves the accused" {
+  var town = quiet_town(["ann"])
+  town.dress("ann", :cap)
+  town.grudges.take_offense(:cap, :crown, :rumor, 0)
+  hours = each(19, 20)
+  _ = pass_hours(edit town, hours)
+  town.ann_accuses(:cap, :crown)
+  expect pass_hours(edit town, 4).has("Agnes (the King) was acquitted.") == (hours == 20)
+  expect town.marks.has(:crown, :disgraced) == (hours == 19)
+}
+
+test "a hat that stands up the Judge who accused it is guilty of that, and the grudge ends" {
+  var town = quiet_town(["ann", "bob"])
+  town.dress("bob", :cap)
+  town.ann_accuses(:wig, :cap)
+  _ = play(edit town, "ann", :wield(:pardon, :cap))
+  expect pass_hours(edit town, 4)
+    .has("bob (the Jester) was found guilty, and disgraced until noon tomorrow.")
+  expect town.grudges.all.is_empty()
+}
+
 // ## Wearers are all alike
 
 // Returns what was done, leaving out who did it and what they said.

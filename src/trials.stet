@@ -1,8 +1,10 @@
 // The cases that are before the Court. Nothing here knows who is under a hat.
 import server/store
 import ./calendar { Time }
+import ./grudges { Grudges }
 import ./hats { Hat }
-import ./promises { Promise }
+import ./marks { Mark }
+import ./promises { Promise, Promises }
 
 const hours_to_trial = 4
 
@@ -19,6 +21,16 @@ pub fn Trial.appointment(self) -> Promise {
   Promise { debtor: @accused, creditor, duty: :appointment(:court), due: @due }
 }
 
+// `until` is when the disgrace ends.
+pub type Verdict = acquitted | guilty(until: Time)
+
+// Call this once the trial's bell has kept and broken its promises.
+pub fn Trial.verdict(self, grudges: Grudges, promises: Promises) -> Verdict {
+  if grudges.between(@accuser, @accused) is none { return :acquitted }
+  hours = Mark.disgraced.hours
+  :guilty(@due + if promises.kept.has(@appointment()) { hours } else { 2 * hours })
+}
+
 pub type Trials { pub readonly pending: List<Trial> = [] }
 
 pub Trials is store.Row
@@ -28,3 +40,10 @@ pub fn Trials.new() -> Trials { Trials {} }
 pub fn Trials.is_awaited_by(self, hat: Hat) -> Bool { @pending.any(it => it.accused == hat) }
 
 pub fn Trials.add(edit self, trial: Trial) { @pending.push(trial) }
+
+// Removes and returns the trials whose hour has come, in the order of the accused hats.
+pub fn Trials.call(edit self, now: Time) -> List<Trial> {
+  called = @pending.filter(it => it.due <= now)
+  @pending.retain(it => now < it.due)
+  called.sorted_by(it => Int(it.accused))
+}
