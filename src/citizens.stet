@@ -42,6 +42,8 @@ pub fn Scene.listeners(self, speaker: Hat, subject: Hat) -> List<Hat> {
 
 // Returns none if the Court would take up a grudge between these hats.
 pub fn Scene.bar_to_accusing(self, accuser: Hat, accused: Hat) -> Refusal? {
+  if @marks.has(accuser, :disgraced) { return :is_disgraced(accuser) }
+  if @marks.has(accused, :disgraced) { return :is_disgraced(accused) }
   if @trials.is_awaited_by(accused) { return :awaits_trial(accused) }
   appointment = Trial(accuser, accused, @now).appointment()
   if @promises.would_repeat(appointment) { :just_tried(accused) } else { none }
@@ -111,7 +113,7 @@ fn Scene.is_turn_of(self, hat: Hat, period: Int) -> Bool { (@now + Int(hat)) % p
 // A hostile power is aimed at a resented hat if there is one.
 fn Scene.power_to_wield(self, hat: Hat, whim: Whim?) -> Errand? {
   Whim { schemer, victim } = try whim
-  if schemer != hat or @marks.has(hat, :resting) { return none }
+  if schemer != hat or @marks.has(hat, :resting) or @marks.has(hat, :disgraced) { return none }
   target = match powers.of(hat) {
     :pardon => (try @grudges.all.first()).target
     :treat => (try @grudges.all.first()).holder
@@ -160,6 +162,7 @@ pub fn answer_greeting(scene: Scene, hat: Hat, caller: Hat?) -> Remark {
 // Returns none if the citizen under `hat` will swap it for `offered`. They'll step down by one
 // rank, or by any number to be rid of an overworked hat.
 pub fn objection_to_swap(scene: Scene, hat: Hat, offered: Hat) -> Remark? {
+  if scene.marks.has(offered, :disgraced) { return :in_disgrace(offered) }
   if scene.grudges.between(hat, offered) is some(grudge) { return :reproach(grudge) }
   is_overworked = scene.promises.owed_by(hat).count(it => it.duty is :goods) >= orders_too_many
   is_beneath = scene.marks.rank_of(offered) < scene.marks.rank_of(hat) - 1

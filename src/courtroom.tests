@@ -192,3 +192,65 @@ test "the verdict comes before the wind" {
   expect game.shown_since("cat", 0)
     .contains("bob (the Jester) was found guilty, and disgraced until 6 pm.\n* A gust took")
 }
+
+// ## Disgrace
+
+const in_disgrace = "The Jester is in disgrace. Type `hat cap` to see until when."
+
+test "a hat in disgrace has no power until its time is served, and no citizen swaps for it" {
+  var game = jester_is_accused()
+  _ = game.enter("bob", "go court")
+  _ = game.wait_until("noon")
+  expect game.refusal("bob", "mock gossip") == in_disgrace
+  expect game.enter("bob", "go tower, swap straw")
+    .starts_with("Hester (the Farmer) told you (the Jester): \"Swap with a Jester in disgrace?")
+
+  _ = game.enter("bob", "go court")
+  _ = game.wait_until("5 pm")
+  expect game.refusal("bob", "mock gossip") == in_disgrace
+  _ = game.wait_until("6 pm")
+  expect game.enter("bob", "mock gossip").contains("sang a rude song")
+}
+
+// It's 9 am. Cat is the Judge, and all three are at the Court.
+fn cat_is_judge() -> Game {
+  var game = jester_is_accused()
+  _ = game.enter("bob", "go court")
+  _ = game.enter("cat", "go bakery, borrow toque")
+  _ = game.wait_until("9 am")
+  _ = game.enter("cat", "go court, swap wig")
+  game
+}
+
+test "a pardon ends disgrace at once, though nobody resents the hat" {
+  var game = cat_is_judge()
+  expect game.wait_until("noon").contains("* bob (the Jester) was found guilty")
+  expect not game.enter("bob", "hat").contains("Resented by")
+  expect not game.enter("cat", "pardon jester, hat jester").contains("disgrace")
+  expect game.enter("bob", "mock gossip").contains("sang a rude song")
+}
+
+test "a pardon before the trial doesn't call it off, but saves the hat" {
+  var game = cat_is_judge()
+  _ = game.enter("cat", "pardon jester")
+  expect game.wait_until("noon").contains("* bob (the Jester) was acquitted.")
+}
+
+test "a King in disgrace is of rank 1 and lends his crown, whose promises go on" {
+  var game = Game()
+  _ = game.enter("ann", "borrow bonnet")
+  _ = game.enter("bob", "borrow helmet")
+  _ = game.enter("ann", "slander king")
+  _ = game.enter("bob", "go court, accuse king")
+  for (place, clock) in [("palace", "11 am"), ("court", "noon")] {
+    _ = game.enter("cat", "go {place}")
+    expect game.wait_until(clock).contains("* Agnes (the King) kept an appointment with Barnaby")
+  }
+
+  expect game.shown_since("cat", 0)
+    .contains("* Agnes (the King) was found guilty, and disgraced until 6 pm.")
+  expect game.enter("bob", "town").contains("King       rank 1")
+  expect game.enter("bob", "doff, borrow crown") == "You borrowed the crown from Agnes (the King)."
+  expect game.refusal("bob", "order banquet").starts_with("The King is in disgrace.")
+  expect game.enter("bob", "hat").contains("Owes: bring the Bishop a knighthood")
+}

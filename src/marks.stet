@@ -23,7 +23,7 @@ pub fn Marks.end_of(self, hat: Hat, mark: Mark) -> Time? { @ends.get((hat, mark)
 
 // The rank that citizens give the hat at present.
 pub fn Marks.rank_of(self, hat: Hat) -> Int {
-  if @has(hat, :mocked) { 1 } else { hat.rank() }
+  if @has(hat, :mocked) or @has(hat, :disgraced) { 1 } else { hat.rank() }
 }
 
 pub fn Marks.add(edit self, hat: Hat, mark: Mark, now: Time) {
@@ -31,5 +31,7 @@ pub fn Marks.add(edit self, hat: Hat, mark: Mark, now: Time) {
 }
 
 pub fn Marks.add_until(edit self, hat: Hat, mark: Mark, end: Time) { @ends[(hat, mark)] = end }
+
+pub fn Marks.pardon(edit self, hat: Hat) { @ends.swap_remove((hat, :disgraced)) }
 
 pub fn Marks.wear_off(edit self, now: Time) { @ends.retain((_, end) => now < end) }

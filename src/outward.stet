@@ -275,7 +275,7 @@ spec fn Outward.wield(self, who: Guise, power: Power, target: Hat) -> Outward {
   }
 
   if powers.of(hat) != power or @marks.has(hat, :resting) or not is_in_reach { return self }
-  if not @has_effect(hat, target) { return self }
+  if @marks.has(hat, :disgraced) or not @has_effect(hat, target) { return self }
   @report(who.place, :wielded(power, target)).mark(hat, :resting).take_effect(hat, target)
 }
 
@@ -284,7 +284,7 @@ spec fn Outward.has_effect(self, hat: Hat, target: Hat) -> Bool {
   match powers.of(hat) {
     :order => not @promises.would_repeat(goods_promise(target, hat, @now))
     :summon => not @promises.would_repeat(summons(target, hat, @now))
-    :pardon => @grudges.all.any(it => it.target == target)
+    :pardon => @grudges.all.any(it => it.target == target) or @marks.has(target, :disgraced)
     :treat => @grudges.all.any(it => it.holder == target)
     :conjure => @posture(target) is not :tumbling and not is_blessed
     :pinch => @posture(target) is :worn and not is_blessed
@@ -298,7 +298,10 @@ spec fn Outward.take_effect(self, hat: Hat, target: Hat) -> Outward {
   match powers.of(hat) {
     :order => @impose(goods_promise(target, hat, @now))
     :summon => @impose(summons(target, hat, @now))
-    :pardon => Outward { ..self, grudges: with_pardon(@grudges, target) }
+    :pardon => {
+      (grudges, marks) = with_pardon(@grudges, @marks, target)
+      Outward { ..self, grudges, marks }
+    }
     :treat => Outward { ..self, grudges: with_treat(@grudges, target) }
     :bless => @mark(target, :blessed)
     :slander => {
@@ -502,9 +505,10 @@ fn with_forgiveness(take grudges: Grudges, promise: Promise) -> Grudges {
   grudges
 }
 
-fn with_pardon(take grudges: Grudges, target: Hat) -> Grudges {
+fn with_pardon(take grudges: Grudges, take marks: Marks, target: Hat) -> (Grudges, Marks) {
   grudges.pardon(target)
-  grudges
+  marks.pardon(target)
+  (grudges, marks)
 }
 
 fn with_treat(take grudges: Grudges, holder: Hat) -> Grudges {

@@ -3,7 +3,7 @@ import ./hats { Hat }
 
 pub table Power | reaches_far: Bool | is_kind: Bool | summary: Str {
   order         | true              | false         | "make any hat owe you its wares, as in `order banquet`"
-  pardon        | true              | true          | "end every grudge against any hat"
+  pardon        | true              | true          | "end any hat's disgrace, and every grudge against it"
   bless         | false             | true          | "make a hat that's here safe from wind and thieves"
   conjure       | true              | false         | "send a gust after any hat"
   summon        | true              | false         | "make any hat appear at the Court in three hours"

@@ -29,6 +29,7 @@ pub type Refusal =
   | no_grudge(Hat)
   | awaits_trial(Hat)
   | just_tried(Hat)
+  | is_disgraced(Hat)
 
 pub fn Refusal.message(self) -> Text {
   match self {
@@ -57,5 +58,6 @@ pub fn Refusal.message(self) -> Text {
     :no_grudge(hat) => "Your hat holds no grudge against the {hat.role}."
     :awaits_trial(hat) => "The {hat.role} is already awaiting trial."
     :just_tried(hat) => "The {hat.role} has already attended a trial in this hour."
+    :is_disgraced(hat) => "The {hat.role} is in disgrace. Type `hat {hat.name}` to see until when."
   }
 }

@@ -13,6 +13,7 @@ pub type Remark =
   | too_warm
   | too_grand(Hat)
   | too_lowly(Hat)
+  | in_disgrace(Hat)
 
 table address(hat: Hat) -> Str {
   :crown  => "Your Majesty"
@@ -57,6 +58,7 @@ pub fn Remark.words(self, now: Time) -> Text {
     :too_grand(hat) => "Lend {hat.title} to a nobody? Try someone humbler."
     :too_warm => "Swap? That one's still warm! Ask me after the bell."
     :too_lowly(offered) => "Swap with a mere {offered.role}? Come back in something grander."
+    :in_disgrace(offered) => "Swap with a {offered.role} in disgrace? Not until the time is served."
     :reproach(Grudge { target, cause, .. }) =>
       "I'd know you anywhere, {address(target)}, and I haven't forgotten {cause.title}."
   }

@@ -622,6 +622,68 @@ test "a hat that stands up the Judge who accused it is guilty of that, and the g
   expect town.grudges.all.is_empty()
 }
 
+// ## Disgrace
+
+test "a hat in disgrace can't accuse or be accused, but a case that it has brought goes on" {
+  var town = quiet_town(["ann"])
+  town.ann_accuses(:straw, :cap)
+  _ = pass_hours(edit town, 1)
+  town.ann_accuses(:cap, :crown)
+  _ = pass_hours(edit town, 3)
+
+  expect town.ann_accuses(:cap, :straw) fails :is_disgraced(:cap)
+  expect town.ann_accuses(:straw, :cap) fails :is_disgraced(:cap)
+  expect verdicts_in(pass_hours(edit town, 1))
+    == ["Agnes (the King) was found guilty, and disgraced until 7 pm."]
+}
+
+test "no power works in disgrace, not even the Judge's on the wig" {
+  var town = quiet_town(["ann"])
+  power = each(Power.all)
+  town.marks.add(power.hat(), :disgraced, 0)
+  expect town.ann_wields(power, :wig) fails :is_disgraced(_)
+}
+
+test "a citizen in disgrace ignores a whim" {
+  var town = quiet_town([])
+  town.marks.add(:hood, :disgraced, 0)
+  var twin = copy town
+  whim = Whim { schemer: :hood, victim: :crown }
+  expect pass_hours(edit town, 1, Fortune { whim }) == pass_hours(edit twin, 1)
+}
+
+test "even an overworked citizen won't swap for a hat in disgrace, and gives that reason first" {
+  var town = quiet_town(["ann"])
+  for creditor in [Hat.wig, :cone] { _ = town.promises.make(goods_promise(:crown, creditor, 0)) }
+  if each(false, true) { town.grudges.take_offense(:crown, :cap, :mockery, 0) }
+  town.marks.add(:cap, :disgraced, 0)
+  town.dress("ann", :cap)
+  go_to(edit town, "ann", :crown)
+  expect play(edit town, "ann", :swap(:crown))[0].contains("Swap with a Jester in disgrace?")
+  expect town.crowd.hat_on(ann) == :cap
+}
+
+test "a bareheaded citizen still fetches a hat in disgrace" {
+  var town = town_with_loan()
+  town.marks.add(:cap, :disgraced, 0)
+  expect pass_hours(edit town, 1).has("Hester put on the jingling cap, and became the Jester.")
+}
+
+test "disgrace and mockery each run their own time, and a pardon ends only the disgrace" {
+  var town = quiet_town(["ann"])
+  town.marks.add(:crown, :disgraced, 0)
+  _ = town.ann_wields(:mock, :crown)
+  if each(false, true) {
+    _ = town.ann_wields(:pardon, :crown)
+    expect not town.marks.has(:crown, :disgraced) and town.marks.end_of(:crown, :mocked) == 4
+  } else {
+    _ = pass_hours(edit town, 4)
+    expect not town.marks.has(:crown, :mocked) and town.marks.end_of(:crown, :disgraced) == 6
+  }
+
+  expect town.marks.rank_of(:crown) == 1
+}
+
 // ## Wearers are all alike
 
 // Returns what was done, leaving out who did it and what they said.

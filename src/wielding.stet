@@ -20,6 +20,7 @@ fn Town.wield(edit self, edit turn: Turn, head: Head, power: Power, target: Hat)
 
   hat = @own_hat(head)
   if powers.of(hat) != power { fail Refusal.lacks_power(power) }
+  if @marks.has(hat, :disgraced) { fail Refusal.is_disgraced(hat) }
   if @marks.has(hat, :resting) { fail Refusal.is_resting }
   if target == hat and not power.is_kind { fail Refusal.own_hat }
   if target != hat and not power.reaches_far { @check_near(head, target) }
@@ -41,8 +42,11 @@ fn Town.check_effect(self, hat: Hat, target: Hat) {
   match power {
     :order => @check_new(goods_promise(target, hat, @now))
     :summon => @check_new(summons(target, hat, @now))
-    :pardon => if not @grudges.all.any(it => it.target == target) {
-      fail Refusal.not_resented(target)
+    :pardon => {
+      is_resented = @grudges.all.any(it => it.target == target)
+      if not is_resented and not @marks.has(target, :disgraced) {
+        fail Refusal.not_resented(target)
+      }
     }
     :treat => if not @grudges.all.any(it => it.holder == target) {
       fail Refusal.not_resentful(target)
@@ -66,7 +70,10 @@ fn Town.take_effect(edit self, edit turn: Turn, hat: Hat, target: Hat) {
   match powers.of(hat) {
     :order => @impose(edit turn, goods_promise(target, hat, @now))
     :summon => @impose(edit turn, summons(target, hat, @now))
-    :pardon => @grudges.pardon(target)
+    :pardon => {
+      @grudges.pardon(target)
+      @marks.pardon(target)
+    }
     :treat => @grudges.appease(target)
     :bless => @marks.add(target, :blessed, @now)
     :slander => @grudges.spread_rumor(@scene().listeners(hat, target), target, @now)
