@@ -71,7 +71,14 @@ pub fn stop_on_round(hat: Hat, time: Time) -> Place {
 // A sudden urge for one hat to use its power on another.
 pub data Whim { schemer: Hat, victim: Hat }
 
-pub type Business = stroll | work | deliver | hang_up | wield(Hat) | accost(Hat, Remark)
+pub type Business =
+  | stroll
+  | work
+  | deliver
+  | hang_up
+  | wield(Hat)
+  | accost(Hat, Remark)
+  | accuse(Hat)
 
 pub data Errand { place: Place, business: Business }
 
@@ -137,9 +144,14 @@ fn Scene.debt_to_pursue(self, hat: Hat) -> Errand? {
   @accost(promise.debtor, :demand(promise))
 }
 
+// Citizens go to law only while the Court has nothing else to hear.
 fn Scene.grudge_to_pursue(self, hat: Hat) -> Errand? {
   if not @is_turn_of(hat, hours_between_reproaches) { return none }
   grudge = try @grudges.all.last_where(it => it.holder == hat)
+  if @trials.pending.is_empty() and @bar_to_accusing(hat, grudge.target) is none {
+    return Errand { place: :court, business: :accuse(grudge.target) }
+  }
+
   @accost(grudge.target, :reproach(grudge))
 }
 

@@ -133,6 +133,33 @@ test "the Judge answers to the King" {
   expect game.enter("bob", "hat judge").contains("Owes: meet the King at the Court at noon.")
 }
 
+test "a citizen who would reproach a hat goes to the Court and accuses it" {
+  var game = Game()
+  _ = game.enter("ann", "chase cap, go palace, mock king")
+  expect game.wait_until("9 am")
+    .cut_text("-- The bell rings").0
+    .contains("* Agnes (the King) accused ann (the Jester) over that song.")
+  expect game.enter("ann", "town").contains("King       rank 1  court")
+  expect game.enter("ann", "hat").contains("Owes: meet the Judge at the Court at noon.")
+
+  _ = game.wait_until("11 am")
+  expect game.enter("ann", "town").contains("King       rank 1")
+  _ = game.wait_until("noon")
+  expect game.enter("ann", "town").contains("King       rank 4")
+}
+
+test "a citizen only reproaches a hat while another is awaiting trial" {
+  var game = Game()
+  _ = game.enter("ann", "chase cap, go palace, mock king")
+  _ = game.enter("bob", "borrow bonnet")
+  _ = game.enter("cat", "chase straw, go market, goose gossip")
+  _ = game.enter("bob", "go court, accuse farmer")
+  expect not game.wait_until("9 am").contains("accused")
+  expect game.shown_since("ann", 0)
+    .contains("* Agnes (the King) told you (the Jester): \"I'd know you anywhere")
+  expect game.enter("ann", "town").contains("King       rank 1  palace")
+}
+
 // ## The verdict
 
 test "a hat that attends and is still resented is disgraced for six hours, which ends the grudge" {

@@ -144,6 +144,7 @@ fn Town.run_errand(edit self, edit turn: Turn, head: Head, hat: Hat, errand: Err
       // A citizen doesn't know beforehand whether a power will work, and shrugs if it doesn't.
       :wield(target) => @wield(edit turn, head, powers.of(hat), target) catch _ {}
       :accost(other, remark) => @report_between(edit turn, :remarked(remark), hat, other)
+      :accuse(other) => @accuse(edit turn, head, other)
     }
   } catch _ {
     panic("a citizen only sets out to do what's allowed")

@@ -415,6 +415,7 @@ spec fn Outward.run_errand(self, who: Guise, hat: Hat, errand: Errand) -> Outwar
     :hang_up => there.doff(arrival)
     :wield(target) => there.wield(arrival, powers.of(hat), target)
     :accost(_, remark) => there.report(errand.place, :remarked(remark))
+    :accuse(other) => there.accuse(arrival, other)
   }
 }
 

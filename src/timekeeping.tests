@@ -14,8 +14,8 @@ const players: List<Name> = ["quentin", "roxanne", "xavier"]
 
 data Hour { day: Int, clock: Text }
 
-// The text is just the words. It calls its reader READER, and has each deadline in full, as in
-// "by <day 2, 3 pm>".
+// The text is just the words. It calls its reader READER, who "was" as anyone else is, and has each
+// deadline in full, as in "by <day 2, 3 pm>".
 data Line { hour: Hour, text: Text }
 
 // Reads a stamp such as "day 2, 3 pm".
@@ -25,7 +25,8 @@ fn read_hour(stamp: Str) -> Hour {
 }
 
 fn read_line(hour: Hour, text: Str) -> Line {
-  words = text.trim_prefix("* ").words().map(word => word.trim_suffix(".").trim_suffix(","))
+  prose = text.trim_prefix("* ").replace(") were ", ") was ")
+  words = prose.words().map(word => word.trim_suffix(".").trim_suffix(","))
   var read = List<Text>(), at = 0
   while at < words.size {
     word = words[at]

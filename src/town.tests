@@ -236,7 +236,10 @@ test "left alone, citizens keep all the promises of the hats that they wear" {
   var town = Town()
   lines = pass_hours(edit town, 11)
   expect lines.has("Fenella (the Baker) brought Hester (the Gossip) a banquet, as promised.")
-  expect town.promises.open.is_empty()
+
+  // Nobody wears the straw hat, so it has broken its promises and been accused.
+  expect town.promises.open
+    == [Promise { debtor: :straw, creditor: :wig, duty: :appointment(:court), due: 13 }]
   expect town.grudges.all.all(it => it.target is :cap | :straw)
 }
 
@@ -252,6 +255,11 @@ test "a citizen tracks down whoever has the hat that owes them" {
   expect pass_hours(edit town, 1).has("Agnes (the King) told bob (the Farmer): \"{demand}\"")
   expect town.crowd.place_of_hat(:crown) == :tower
 
+  var twin = copy town
+  expect pass_hours(edit twin, 12)
+    .has("Agnes (the King) accused bob (the Farmer) over that broken promise.")
+
+  town.trials.add(Trial { accuser: :wig, accused: :hood, due: 14 })
   reproach = "I'd know you anywhere, neighbor, and I haven't forgotten that broken promise."
   expect pass_hours(edit town, 12).has("Agnes (the King) told bob (the Farmer): \"{reproach}\"")
 }
@@ -642,6 +650,14 @@ test "no power works in disgrace, not even the Judge's on the wig" {
   power = each(Power.all)
   town.marks.add(power.hat(), :disgraced, 0)
   expect town.ann_wields(power, :wig) fails :is_disgraced(_)
+}
+
+test "a citizen only reproaches a hat if either is in disgrace" {
+  var town = quiet_town(["ann"])
+  _ = town.ann_wields(:mock, :crown)
+  town.marks.add(each(Hat.crown, Hat.cap), :disgraced, 0)
+  expect pass_hours(edit town, 1)[0].ends_with("I haven't forgotten that song.\"")
+  expect town.trials.pending.is_empty()
 }
 
 test "a citizen in disgrace ignores a whim" {
