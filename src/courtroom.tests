@@ -84,6 +84,8 @@ fn jester_is_accused() -> Game {
   game
 }
 
+const amends = "go court, promise gossip, go tavern, work, go court, deliver"
+
 // ## Accusing
 
 test "the whole town hears an accusation, which binds the accused to come in four hours" {
@@ -93,6 +95,30 @@ test "the whole town hears an accusation, which binds the accused to come in fou
   expect game.enter("bob", "hat").contains("Owes: meet the Judge at the Court at noon.")
   expect game.state.town.trials.pending == [Trial { accuser: :bonnet, accused: :cap, due: 4 }]
   expect game.enter("cat", "help").contains("accuse HAT")
+}
+
+test "both hats show a coming trial, and no other does" {
+  var game = gossip_is_mocked()
+  _ = game.wait_until("9 am")
+  expect game.enter("ann", "go court, accuse jester, hat")
+    .contains("\nAccuses: the Jester, for trial at 1 pm.")
+  expect game.enter("bob", "hat").contains("\nAccused by: the Gossip, for trial at 1 pm.")
+  expect not game.enter("cat", "hat judge").contains("trial")
+
+  _ = game.wait_until("1 pm")
+  expect not game.enter(each("ann", "bob"), "hat").contains("trial")
+}
+
+test "the accused's wearer is told how to make amends, until they're made" {
+  var game = jester_is_accused()
+  advice =
+    "make amends: bring the Gossip a new joke before the trial (promise bonnet, work, deliver)"
+  expect game.shown_since("bob", 0).contains("* You (the Jester) could still {advice}")
+  expect not game.shown_since(each("ann", "cat"), 0).contains("amends")
+  expect game.enter("bob", "hat").contains("\nTo {advice}")
+
+  dossier = game.enter("bob", "{amends}, hat")
+  expect dossier.contains("Accused by: the Gossip") and not dossier.contains("amends")
 }
 
 test "an accusation is in the gazette, and in both wearers' diaries" {
@@ -188,8 +214,6 @@ test "a hat that stays away is disgraced for twelve hours, and the Judge resents
   _ = game.wait_until("noon")
   expect not game.enter("ann", "hat jester").contains("disgrace")
 }
-
-const amends = "go court, promise gossip, go tavern, work, go court, deliver"
 
 test "a hat that makes amends is acquitted, and can't be accused in the hour that it attended" {
   var game = jester_is_accused()

@@ -35,6 +35,7 @@ pub type Deed =
   | was_reminded(Promise)
   | wielded(power: Power, target: Hat)
   | accused(trial: Trial, cause: Cause)
+  | was_counseled(Trial)
   | was_tried(trial: Trial, verdict: Verdict)
 
 // Whether it's something that citizens say, or might tell the gazette.

@@ -50,6 +50,7 @@ fn is_memorable(deed: Deed) -> Bool {
     :accused(_, _) | :was_tried(_, _) => true
     :set_off(_) | :arrived | :said(_) | :greeted | :remarked(_) | :was_reminded(_) => false
     :offered_swap(_) | :asked_to_borrow | :tumbled_in(_) | :came_to_rest(_) | :missed(_, _) => false
+    :was_counseled(_) => false
   }
 }
 

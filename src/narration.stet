@@ -7,7 +7,7 @@ import ./hats { Hat }
 import ./names { Name }
 import ./powers { Power }
 import ./promises { Promise }
-import ./trials { Verdict }
+import ./trials { Trial, Verdict }
 
 pub type Voice = onlooker | first_person(Name) | second_person(Name)
 
@@ -49,6 +49,14 @@ pub fn terms(promise: Promise, creditor: Str, now: Time) -> Text {
     :appointment(place) => "meet {creditor} at {place.title} at {due}"
     :loan => "return the borrowed hat to {promise.debtor.home.title} by {due}"
   }
+}
+
+// Says what would end the grudge that a trial is about.
+pub fn amends(trial: Trial) -> Text {
+  Trial { accuser, accused, .. } = trial
+  delivery = "bring the {accuser.role} {accused.trade().goods} before the trial"
+  favors = "have the Baker treat the {accuser.role}, or the Judge pardon the {accused.role}"
+  "{delivery} (promise {accuser.name}, work, deliver), or {favors}"
 }
 
 // `now` is the time of the bell line or the heading that the words will be under.
@@ -98,6 +106,7 @@ pub fn Voice.tell(self, event: Event, now: Time) -> Text {
     :wielded(power, target) => "{doer} {tell_power(power, target, other)}."
     :was_reminded(promise) => "{doer} had one hour left to {terms(promise, other, now)}."
     :accused(_, cause) => "{doer} accused {other} over {cause.title}."
+    :was_counseled(trial) => "{doer} could still make amends: {amends(trial)}."
     :was_tried(_, verdict) => "{doer} {@past_of_be(event)} {tell_verdict(verdict, now)}."
   }
 }

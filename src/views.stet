@@ -89,6 +89,20 @@ fn dossier(town: Town, hat: Hat) -> Text {
     lines.push("Expects: {promise.debtor.trade().goods} from the {promise.debtor.role} by {due}.")
   }
 
+  for trial in town.trials.pending {
+    due = calendar.relative(trial.due, town.now)
+    if trial.accuser == hat {
+      lines.push("Accuses: the {trial.accused.role}, for trial at {due}.")
+    }
+
+    if trial.accused == hat {
+      lines.push("Accused by: the {trial.accuser.role}, for trial at {due}.")
+      if town.grudges.between(trial.accuser, hat) is not none {
+        lines.push("To make amends: {narration.amends(trial)}.")
+      }
+    }
+  }
+
   for mark in Mark.all {
     end = town.marks.end_of(hat, mark) else continue
     lines.push("Until {calendar.relative(end, town.now)}: {mark.description}.")
