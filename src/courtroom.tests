@@ -69,6 +69,17 @@ fn Game.wait_until(edit self, clock: Str) -> Text {
   }
 }
 
+fn Game.resume(edit self, name: Name) {
+  pass = @state.check_key(name, "key") else panic("everyone has that key")
+  @visits[name] = @state.begin_visit(pass).0
+}
+
+// Returns the entries under this hour's heading, on the diary's latest page.
+fn Game.written_at(self, name: Name, stamp: Str) -> Text {
+  (_, rest) = @state.diary(@visits[name], 1).cut_text("On {stamp}:\n")
+  (rest else "").cut_text("\nOn day").0
+}
+
 // Ann, as the Gossip, resents Bob, as the Jester. Both are at the Market.
 fn gossip_is_mocked() -> Game {
   var game = Game()
@@ -304,4 +315,35 @@ test "a King in disgrace is of rank 1 and lends his crown, whose promises go on"
   expect game.enter("bob", "doff, borrow crown") == "You borrowed the crown from Agnes (the King)."
   expect game.refusal("bob", "order banquet").starts_with("The King is in disgrace.")
   expect game.enter("bob", "hat").contains("Owes: bring the Bishop a knighthood")
+}
+
+// ## Diaries
+
+test "the verdict reaches the diary of a wearer who is out of town" {
+  var game = jester_is_accused()
+  _ = game.enter("bob", "quit")
+  _ = game.wait_until("1 pm")
+  game.resume("bob")
+  expect game.written_at("bob", "day 1, noon")
+    == "  The Jester (an empty hat) was found guilty, and disgraced until noon tomorrow."
+  expect not game.enter("cat", "diary").contains("guilty")
+}
+
+test "the verdict is written once for each wearer at either end, and not for one in between" {
+  var game = jester_is_accused()
+  _ = game.enter("bob", "go court, doff")
+  _ = game.enter("cat", "chase cap")
+  is_handed_back = each(false, true)
+  if is_handed_back {
+    _ = game.enter("cat", "doff")
+    _ = game.enter("bob", "wear cap")
+  }
+
+  _ = game.wait_until("noon")
+  wearer = if is_handed_back { "bob" } else { "cat" }
+  for name in ["ann", "bob", "cat"] {
+    verdict = "{if name == wearer { "I" } else { wearer }} (the Jester) was found guilty"
+    expect game.written_at(name, "day 1, noon").count(verdict)
+      == if name == "cat" and is_handed_back { 0 } else { 1 }
+  }
 }

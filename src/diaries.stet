@@ -3,6 +3,7 @@ import server/store
 import ./calendar { Time }
 import ./deeds { Deed }
 import ./events { Event }
+import ./hats { Hat }
 import ./names { Name }
 import ./narration { Voice }
 import ./press { Source }
@@ -15,8 +16,12 @@ pub type Page = Int where 1 <= it <= max_pages
 
 data Entry { time: Time, text: Text }
 
-// A player's entries are numbered in order.
-pub type Diaries { entries: store.Table<(Name, Int), Entry> = store.Table() }
+// A player's entries are numbered in order. For each hat that's awaiting trial, `litigants` has the
+// players who wore it or its accuser at the accusation. The Court itself mustn't know them.
+pub type Diaries {
+  entries: store.Table<(Name, Int), Entry> = store.Table(),
+  litigants: Map<Hat, List<Name>> = Map(),
+}
 
 pub Diaries is store.Tables
 
@@ -54,10 +59,18 @@ fn is_memorable(deed: Deed) -> Bool {
   }
 }
 
-// Writes an event in the diary of each player who did it, or had it done to them.
+// Writes an event in the diary of each player who did it, or had it done to them. A verdict is also
+// written for those who wore either hat at the accusation, wherever they are now.
 pub fn Diaries.note(edit self, event: Event) {
   if not is_memorable(event.deed) { return }
-  for name in event.audience.filter(name => event.involves(name)) {
+  var writers = event.audience.filter(name => event.involves(name))
+  if event.deed is :accused(trial, _) { @litigants[trial.accused] = writers }
+  if event.deed is :was_tried(trial, _) {
+    litigants = @litigants.swap_remove(trial.accused) else panic("a verdict follows its accusation")
+    for name in litigants { writers.push_unique(name) }
+  }
+
+  for name in writers {
     @write(name, event.time, Voice.first_person(name).tell(event, event.time))
   }
 }
