@@ -3,17 +3,19 @@ import ./calendar
 import ./commands
 import ./names { Name }
 import ./refusals { Refusal }
-import ./state { new_kingdom, pass_hour, State, Visit }
+import ./state { new_kingdom, pass_hour, set_goals, State, Visit }
 import ./town { Fortune }
 import ./trials { Trial }
 import ./views
 
 data Game { state: State, visits: Map<Name, Visit> = Map() }
 
+// Every player has both of the Court's goals.
 fn Game.new() -> Game {
   var game = Game { state: new_kingdom() }
   for name in ["ann", "bob", "cat"] {
     game.visits[name] = game.state.begin_visit(game.state.register(name, "key")).0
+    set_goals(edit game.state, name, [:win_a_case([]), :find_a_scapegoat([])])
   }
 
   game
@@ -346,4 +348,48 @@ test "the verdict is written once for each wearer at either end, and not for one
     expect game.written_at(name, "day 1, noon").count(verdict)
       == if name == "cat" and is_handed_back { 0 } else { 1 }
   }
+}
+
+// ## Goals
+
+const accusers_feather = "accuse a hat, and see it found guilty."
+const scapegoat_feather = "be accused, and have somebody else under the hat when it's found guilty."
+
+fn Game.feathers(self, name: Name) -> List<Text> {
+  @shown_since(name, 0)
+    .lines()
+    .filter_map(line => line.strip_prefix("*** A feather for you! Your secret goal was to "))
+    .map(goal => "{goal}")
+}
+
+test "players who swap hats before the verdict each earn the feather for the part that they began" {
+  var game = jester_is_accused()
+  _ = game.enter("bob", "go court, swap bonnet")
+  _ = game.enter("ann", "swap cap")
+  _ = game.wait_until("noon")
+  expect game.shown_since("bob", 0)
+    .contains("* ann (the Jester) was found guilty, and disgraced until 6 pm.")
+  expect game.feathers("ann") == [accusers_feather] and game.feathers("bob") == [scapegoat_feather]
+  for name in ["ann", "bob"] {
+    expect game.written_at(name, "day 1, noon").count("(the Jester) was found guilty") == 1
+  }
+
+  _ = game.wait_until("7 pm")
+  gazette = game.enter("ann", "gazette")
+  expect gazette.contains("\nJESTER FOUND GUILTY (noon)\n")
+  expect not gazette.lower_ascii().contains(each("ann", "bob"))
+}
+
+test "a step toward a verdict outlasts a time away, but earns nothing while its player is out" {
+  var game = jester_is_accused()
+  _ = game.enter("bob", "doff")
+  _ = game.enter("cat", "wear cap")
+  (name, feather) = each(("ann", accusers_feather), ("bob", scapegoat_feather))
+  _ = game.enter(name, "quit")
+  back = each("11 am", "noon")
+  _ = game.wait_until(back)
+  game.resume(name)
+  _ = game.wait_until("1 pm")
+  expect game.written_at(name, "day 1, noon").contains("cat (the Jester) was found guilty")
+  expect game.feathers(name) == if back == "noon" { [] } else { [feather] }
 }

@@ -8,6 +8,7 @@ import ./names { Name }
 import ./narration
 import ./powers
 import ./promises { Promise }
+import ./trials { Trial }
 
 const goals_at_once = 3
 
@@ -22,6 +23,8 @@ pub type Goal =
   | wield(Hat)
   | deliver_as(Hat)
   | end_day_in(Hat)
+  | win_a_case(brought: List<Trial>)
+  | find_a_scapegoat(faced: List<Trial>)
 
 pub fn Goal.describe(self) -> Text {
   match self {
@@ -34,6 +37,9 @@ pub fn Goal.describe(self) -> Text {
     :wield(hat) => "use the {hat.role}'s power to {powers.of(hat).name}"
     :deliver_as(hat) => "deliver {hat.trade().goods} as the {hat.role}"
     :end_day_in(hat) => "be the {hat.role} when the gazette comes out"
+    :win_a_case(_) => "accuse a hat, and see it found guilty"
+    :find_a_scapegoat(_) =>
+      "be accused, and have somebody else under the hat when it's found guilty"
   }
 }
 
@@ -50,6 +56,15 @@ fn hat_gained(event: Event, name: Name) -> Hat? {
 
 fn is_banquet(promise: Promise) -> Bool {
   promise.debtor == :toque and promise.creditor == :crown and promise.duty == :goods
+}
+
+// If the event is the verdict in one of these trials, removes that one. Returns true if it's
+// guilty.
+fn ends_in_conviction(edit trials: List<Trial>, event: Event) -> Bool {
+  :was_tried(trial, verdict) = event.deed else return false
+  index = trials.find(trial) else return false
+  _ = trials.remove(index)
+  verdict is :guilty(_)
 }
 
 // Notes any step that the event takes toward the goal, and returns true if it achieves it.
@@ -85,6 +100,14 @@ fn Goal.advance(edit self, name: Name, event: Event) -> Bool {
     :deliver_as(hat) =>
       is_mine and deed is :kept(promise) and promise.duty is :goods and promise.debtor == hat
     :end_day_in(_) => false
+    :win_a_case(brought) => {
+      if is_mine and deed is :accused(trial, _) { brought.push(trial) }
+      ends_in_conviction(edit brought, event)
+    }
+    :find_a_scapegoat(faced) => {
+      if deed is :accused(trial, _) and event.involves(name) and not is_mine { faced.push(trial) }
+      ends_in_conviction(edit faced, event) and not is_mine and event.doer.head() is not none
+    }
   }
 }
 
@@ -120,6 +143,8 @@ pub fn Ambitions.top_up(edit self, edit rng: random.Rng) -> List<Goal> {
       :wield(hat),
       :deliver_as(hat),
       :end_day_in(hat),
+      :win_a_case([]),
+      :find_a_scapegoat([]),
     ]
 
     goal = choices[rng.below(choices.size)]
@@ -141,14 +166,16 @@ pub fn Ambitions.leave(edit self, open: [Promise]) {
   @banquet_left_owing = open.first_where(is_banquet)
 }
 
-// A player who is away observes nothing, so this forgets the steps whose promises ended meanwhile.
-// A later promise between the same hats falls due later, and so can't be mistaken for theirs.
-pub fn Ambitions.come_back(edit self, open: [Promise]) {
+// A player who is away observes nothing, so this forgets the steps whose promises or trials ended
+// meanwhile. A later one between the same hats falls due later, and so can't be mistaken for
+// theirs.
+pub fn Ambitions.come_back(edit self, open: [Promise], pending: [Trial]) {
   is_still_owed = @banquet_left_owing.take() is some(promise) and open.has(promise)
   for edit goal in @goals {
     match edit goal {
       :cater_own_banquet(is_ordered) => is_ordered = is_ordered and is_still_owed
       :pass_the_buck(made) => made.retain(it => open.has(it))
+      :win_a_case(trials) | :find_a_scapegoat(trials) => trials.retain(it => pending.has(it))
       else => {}
     }
   }

@@ -3,6 +3,9 @@ import ./events { Figure }
 
 const banquet = Promise { debtor: :toque, creditor: :crown, duty: :goods, due: 8 }
 
+// This is for other modules' tests, which can't choose a player's goals.
+pub fn ambitions_of(goals: [Goal]) -> Ambitions { Ambitions { goals } }
+
 fn by(name: Name, deed: Deed, day: Int = 1, other: Figure? = none) -> Event {
   time = (day - 1) * calendar.hours_per_day
   Event { time, place: :market, deed, doer: :bareheaded(:player(name)), other, audience: [] }
@@ -46,15 +49,59 @@ test "a step outlasts a time away just if its own promise does" {
   ambitions.leave([banquet])
 
   owed = each(banquet, Promise { ..banquet, due: 9 })
-  ambitions.come_back([owed])
+  ambitions.come_back([owed], [])
   _ = ambitions.observe("ann", by(baker, :kept(owed)))
   expect ambitions.feathers == if owed == banquet { 1 } else { 0 }
 }
 
 test "an order is forgotten if an older save doesn't say which banquet was left owing" {
   var ambitions = Ambitions { goals: [:cater_own_banquet(true)] }
-  ambitions.come_back([banquet])
+  ambitions.come_back([banquet], [])
   expect ambitions.observe("ann", by("ann", :kept(banquet))).is_empty()
+}
+
+const trial = Trial { accuser: :bonnet, accused: :cap, due: 4 }
+
+fn accusation(accuser: Name, accused: Name, case: Trial = trial) -> Event {
+  by(accuser, :accused(case, :mockery), other: :hatted(:player(accused), case.accused))
+}
+
+fn conviction(wearer: Name, case: Trial = trial) -> Event {
+  by(wearer, :was_tried(case, :guilty(case.due + 6)))
+}
+
+test "a case is won by whoever brought it, whoever is under the hat by then" {
+  (goal, wearer) = (Goal.win_a_case([]), each("ann", "bob"))
+  expect achieved_at(goal, [accusation("ann", "bob"), conviction(wearer)]) == 1
+  expect achieved_at(goal, [accusation("bob", "ann"), conviction(wearer)]) is none
+}
+
+test "a scapegoat is another head under the hat that you were accused in" {
+  (goal, accused) = (Goal.find_a_scapegoat([]), accusation("bob", "ann"))
+  expect achieved_at(goal, [accused, conviction("bob")]) == 1
+  expect achieved_at(goal, [accused, conviction("ann")]) is none
+  expect achieved_at(goal, [accusation(each("ann", "cat"), "bob"), conviction("cat")]) is none
+
+  doer = each(Figure.hatted(:citizen(:agnes), :cap), Figure.empty(:cap))
+  index = achieved_at(goal, [accused, Event { ..conviction("bob"), doer }])
+  expect (index is none) == (doer is :empty(_))
+}
+
+test "a step belongs to its own trial, and outlasts a time away just if that does" {
+  (goal, accuser, accused) =
+    each((Goal.win_a_case([]), "ann", "bob"), (Goal.find_a_scapegoat([]), "bob", "ann"))
+  (step, acquittal) = (accusation(accuser, accused), by("cat", :was_tried(trial, :acquitted)))
+  (retrial, another) = (Trial { ..trial, due: 9 }, Trial { ..trial, accused: :straw })
+  expect achieved_at(goal, [step, acquittal, conviction("cat", retrial)]) is none
+  expect achieved_at(goal, [step, conviction("cat", another), conviction("cat")]) == 2
+  expect achieved_at(goal, [step, accusation(accuser, accused, another), conviction("cat")]) == 2
+
+  var ambitions = Ambitions { goals: [goal] }
+  _ = ambitions.observe("ann", step)
+  pending = each(trial, retrial)
+  ambitions.come_back([], [pending])
+  _ = ambitions.observe("ann", conviction("cat", pending))
+  expect ambitions.goals == if pending == trial { [] } else { [goal] }
 }
 
 test "a hat trick counts different hats, on one day, however they're come by" {

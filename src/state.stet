@@ -87,7 +87,7 @@ pub fn State.begin_visit(edit self, pass: Pass) -> (Visit, Int) {
   name = pass.name
   if not @town.crowd.has(:player(name)) {
     if @town.players().size >= max_in_town { fail Turnaway.town_full }
-    @player_to_edit(name).ambitions.come_back(@town.promises.open)
+    @player_to_edit(name).ambitions.come_back(@town.promises.open, @town.trials.pending)
   }
 
   @take_turn(none, (town, turn) => town.admit(edit turn, name))

@@ -11,6 +11,10 @@ pub fn new_kingdom() -> State { State {} }
 // This lets them choose an hour's luck.
 pub fn pass_hour(edit state: State, fortune: Fortune) { state.pass_hour(fortune) }
 
+pub fn set_goals(edit state: State, name: Name, chosen: [Goal]) {
+  state.player_to_edit(name).ambitions = goals.ambitions_of(chosen)
+}
+
 // Gives a player other goals, and adds up to a page to their diary.
 pub fn alter_secrets(edit state: State, name: Name, edit rng: random.Rng) {
   state.player_to_edit(name).ambitions = Ambitions(edit rng)
