@@ -11,6 +11,7 @@ import ./powers
 import ./press { Press }
 import ./staging { town_with }
 import ./town { Action, Fortune, Town }
+import ./trials { Trial }
 
 const players: List<Name> = ["quentin", "roxanne", "xavier"]
 
@@ -19,6 +20,7 @@ pub fn random_move(town: Town, name: Name, edit turn: Turn) -> (Place, Action) {
   hat = turn.pick(Hat.all)
   own = town.crowd.hat_on(:player(name)) else hat
   there = town.crowd.place_of_hat(hat)
+  resented = town.grudges.all.last_where(it => it.holder == own)?.target else hat
   moves: List<(Place, Action)> = [
     (there, :say("I am {name}")),
     (there, :greet(hat)),
@@ -32,6 +34,7 @@ pub fn random_move(town: Town, name: Name, edit turn: Turn) -> (Place, Action) {
     (there, :wield(powers.of(own), hat)),
     (own.home, :work),
     (own.home, :doff),
+    (:court, :accuse(resented)),
   ]
 
   turn.pick(moves)
@@ -94,4 +97,63 @@ test "hats and promises are always accounted for, and the gazette names nobody" 
       expect not Citizen.all.any(citizen => gazette.contains(citizen.name))
     }
   }
+}
+
+// The Court's rules over again, from what an onlooker sees. Each map is by the accused hat.
+data Docket {
+  cases: Map<Hat, (Hat, Int)> = Map(),  // the accuser, and the trial's hour
+  sentences: Map<Hat, Int> = Map(),     // when the latest disgrace ends
+  attended: Map<Hat, Int> = Map(),      // when it last came to a trial
+  verdicts: Int = 0,
+}
+
+fn Docket.is_disgraced(self, hat: Hat, now: Int) -> Bool {
+  @sentences.get(hat) is some(end) and now < end
+}
+
+fn Docket.follow(edit self, event: Event) {
+  now = event.time
+  match event.deed {
+    :accused(Trial { accuser, accused, .. }, _) => {
+      expect event.place == :court and event.doer is :hatted(_, hat) and hat == accuser
+      expect not @is_disgraced(accuser, now) and not @is_disgraced(accused, now)
+      expect not @cases.has(accused) and @attended.get(accused) != now
+      expect event.doer.head() is some(:player(_)) or @cases.is_empty()
+      @cases[accused] = (accuser, now + 4)
+    }
+    :kept(promise) if promise.duty == :appointment(:court) and promise.creditor != :helmet =>
+      @attended[promise.debtor] = now
+    :was_tried(Trial { accuser, accused, .. }, verdict) => {
+      expect @cases.swap_remove(accused) == (accuser, now)
+      expect event.doer is :hatted(_, hat) | :empty(hat) and hat == accused
+      @verdicts += 1
+      if verdict is :guilty(until) {
+        expect until == now + if @attended.get(accused) == now { 6 } else { 12 }
+        @sentences[accused] = until
+      }
+    }
+    :wielded(power, target) => {
+      expect not @is_disgraced(power.hat(), now)
+      if power is :pardon { @sentences.swap_remove(target) }
+    }
+    :swapped(gave, _) if event.other?.head() is some(:citizen(_)) =>
+      expect not @is_disgraced(gave, now)
+    else => {}
+  }
+}
+
+test "each accusation gets one verdict on time, and nothing else disgraces a hat" {
+  var rng = random.new(each(0..8)), town = town_with(players), docket = Docket {}
+  for _ in 0..2_000 {
+    events = step(edit town, players[rng.below(players.size)], rng.below(1 << 62))
+    for event in events { docket.follow(event) }
+
+    expect docket.cases.all((_, case) => town.now < case.1)
+    for hat in Hat.all {
+      expect town.trials.is_awaited_by(hat) == docket.cases.has(hat)
+      expect town.marks.has(hat, :disgraced) == docket.is_disgraced(hat, town.now)
+    }
+  }
+
+  expect docket.verdicts >= 50
 }

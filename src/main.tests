@@ -3,6 +3,8 @@ import tasks
 import server/scenarios {
   checkpoint, close, power_loss, send_sigterm, set_disk_fault, start, wait, write_bytes,
 }
+import ./events { Turn }
+import ./town { Fortune }
 
 with scenarios
 
@@ -342,6 +344,100 @@ test "an offer doesn't outlast its own swap" {
     _ = enter("bob", "swap cap\nswap toque")
     expect enter("ann", "swap cap").contains("You (the Baker) swapped hats with bob (the Jester).")
     expect enter("bob", "swap cap").ends_with(fresh_offer)
+  })
+}
+
+// Ann, as the Gossip, is at the Court with a grudge against Bob, as the Jester. Returns the lines
+// that sign them in again.
+fn bring_grudge_to_court() -> (Text, Text) {
+  resumes = (join("ann"), join("bob"))
+  _ = enter("ann", "borrow bonnet")
+  _ = enter("bob", "chase cap\ngo market\nmock gossip")
+  _ = enter("ann", "go court")
+  resumes
+}
+
+// Gives every hour the same luck: no gust, and a whim only for the cap, which no citizen has.
+type Calm { seed: Size }
+
+fn Calm.new() -> Calm {
+  var seed = 0
+  loop {
+    var turn = Turn(seed)
+    fortune = Fortune.draw(edit turn)
+    if fortune.gust is none and fortune.whim?.schemer == :cap { return Calm { seed } }
+    seed += 1
+  }
+}
+
+Calm is Random {
+  fn below(self, n: Int) -> Int {
+    if n > 0 { @seed % n } else { 0 }
+  }
+
+  fn bytes(self, n: Int) -> List<u8> { List.filled(n, u8(7)) }
+}
+
+fn calm_main() -> u8 {
+  with Random = Calm() { main() }
+}
+
+fn with_calm_server(scenario: fn()) {
+  scenarios.run(calm_main, settings: ["--listen", "127.0.0.1:8090", "--hour", "{hour}"], scenario)
+}
+
+test "a trial and its verdict are the same after a restart" {
+  with_calm_server(() => {
+    (ann, bob) = bring_grudge_to_court()
+    _ = enter("ann", "accuse jester")
+    _ = enter("bob", "quit")
+    wait(hour * 2)
+    if each(false, true) {
+      power_loss()
+      start([])
+    }
+
+    expect enter("ann again", ann).contains("== The Court, day 1, 10 am ==")
+    wait(hour * 2)
+    verdict = "The Jester (an empty hat) was found guilty, and disgraced until noon tomorrow."
+    (_, noon) = receive("ann again").cut_text("-- The bell rings: day 1, noon --")
+    expect noon is some(text) and text.count(verdict) == 1
+    dossier = enter("ann again", "hat jester")
+    expect dossier.contains("Resented by: the Judge") and not dossier.contains("the Gossip")
+
+    wait(hour)
+    diary = enter("bob again", "{bob}\ndiary")
+    expect diary.contains("On day 1, noon: {verdict} On day 1, 1 pm:")
+  })
+}
+
+test "when two hats accuse a third at once, there's one trial" {
+  with_calm_server(() => {
+    for name in ["ann", "bob", "cat"] { _ = join(name) }
+    _ = enter("ann", "chase cap\ngo court")
+    _ = enter("bob", "chase straw\ngo court")
+    _ = enter("cat", "borrow bonnet\ngo court\nslander king")
+    replies =
+      simulate(only: [], () => tasks.map(["ann", "bob"], name => enter(name, "accuse king")))
+    expect replies.count(reply => reply.contains("The King is already awaiting trial.")) == 1
+
+    wait(hour * 4)
+    heard = receive("cat")
+    expect heard.count("accused Agnes") == 1 and heard.count("(the King) was found guilty") == 1
+  })
+}
+
+test "whatever fails, a trial is saved with its appointment, and a confirmed one is kept" {
+  scenarios.run(main, settings: ["--listen", "127.0.0.1:8090", "--hour", "1000h"], () => {
+    (resume, _) = bring_grudge_to_court()
+    reply = simulate(() => enter("ann", "accuse jester"))
+
+    after = enter("again", "{resume}\nhat jester\ndiary")
+    is_accused = after.contains("Accused by: the Gossip, for trial at noon.")
+    expect after.contains("The private diary of ann")
+    expect is_accused == after.contains("Owes: meet the Judge at the Court at noon.")
+    expect is_accused == after.contains("I (the Gossip) accused bob (the Jester)")
+    expect is_accused or not reply.contains("You (the Gossip) accused")
   })
 }
 
