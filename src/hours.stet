@@ -123,7 +123,16 @@ fn Town.do_job(edit self, edit turn: Turn, edit busy: List<Citizen>, hat: Hat, w
 
   if @crowd.wearer(hat) is some(:citizen(citizen)) and not busy.has(citizen) {
     busy.push(citizen)
+    spec was = @outward(turn)
+    spec who = @guise(:citizen(citizen))
+    prove was.sight(hat) == :worn(citizen, who.place)
+      and who == Guise { citizen, hat, place: who.place }
+    prove identical(@scene(), was.scene())
     @run_errand(edit turn, :citizen(citizen), hat, citizens.errand(@scene(), hat, whim))
+    prove identical(
+      @outward(turn),
+      was.run_errand(who, hat, citizens.errand(was.scene(), hat, whim)),
+    )
   }
 }
 

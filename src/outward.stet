@@ -352,11 +352,15 @@ spec fn Outward.judge_all(self, called: [Trial]) -> Outward {
 spec fn Outward.judge(self, trial: Trial) -> Outward {
   opaque
 
-  verdict = trial.verdict(@grudges, @promises)
-  told = @report(@place(trial.accused), :was_tried(trial, verdict))
-  :guilty(until) = verdict else return told
+  place = @place(trial.accused)
+  if @grudges.between(trial.accuser, trial.accused) is none {
+    return @report(place, :was_tried(trial, :acquitted))
+  }
+
+  hours = if @promises.kept.has(trial.appointment()) { 6 } else { 12 }
+  until = trial.due.checked_add(hours) else return self
   (grudges, marks) = with_sentence(@grudges, @marks, trial, until)
-  Outward { ..told, grudges, marks }
+  Outward { ..self, grudges, marks }.report(place, :was_tried(trial, :guilty(until)))
 }
 
 // ## Commands
