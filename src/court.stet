@@ -2,6 +2,20 @@
 part of town
 
 fn Town.accuse(edit self, edit turn: Turn, head: Head, accused: Hat) {
+  // Only a hat that's at the Court with a grudge can start a trial, and that's in four hours.
+  claim if fails { identical(self, old self) }
+  claim if succeeds {
+    @trials.pending.last() is some(trial)
+      and @trials.pending == old @trials.pending + [trial]
+      and trial.accused == accused
+      and trial.due == @now + 4
+      and @crowd.wearer(trial.accuser) == head
+      and @crowd.place_of_hat(trial.accuser) == :court
+      and @grudges.between(trial.accuser, accused) is not none
+      and not @marks.has(trial.accuser, :disgraced)
+      and not @marks.has(accused, :disgraced)
+  }
+
   claim identical(
     @outward(turn),
     (old self).outward(old turn).accuse((old self).guise(head), accused),
@@ -19,7 +33,20 @@ fn Town.accuse(edit self, edit turn: Turn, head: Head, accused: Hat) {
   @confide(edit turn, :was_counseled(trial), accused, hat)
 }
 
+// How many verdicts have been announced for the trial in this turn.
+spec fn verdict_count(turn: Turn, trial: Trial) -> Int {
+  noticed_in(turn.events).count(report => report.deed is :was_tried(it, _) and it == trial)
+}
+
 fn Town.hold_trials(edit self, edit turn: Turn) {
+  claim @trials.pending == (old @trials.pending).filter(it => @now < it.due)
+
+  // Each trial that stops being pending gets one verdict, and no other gets any.
+  claim every trial: Trial {
+    verdict_count(turn, trial) - verdict_count(old turn, trial)
+      == (old @trials.pending).count(it => it == trial) - @trials.pending.count(it => it == trial)
+  }
+
   claim identical(@outward(turn), (old self).outward(old turn).hold_trials())
 
   called = @trials.call(@now)
@@ -27,12 +54,20 @@ fn Town.hold_trials(edit self, edit turn: Turn) {
 }
 
 fn Town.judge_all(edit self, edit turn: Turn, called: [Trial]) {
+  claim every trial: Trial {
+    verdict_count(turn, trial) == verdict_count(old turn, trial) + called.count(it => it == trial)
+  }
+
   claim identical(@outward(turn), (old self).outward(old turn).judge_all(called))
 
   for trial in called { @judge(edit turn, trial) }
 }
 
 fn Town.judge(edit self, edit turn: Turn, trial: Trial) {
+  claim every it: Trial {
+    verdict_count(turn, it) == verdict_count(old turn, it) + if it == trial { 1 } else { 0 }
+  }
+
   claim identical(@outward(turn), (old self).outward(old turn).judge(trial))
 
   Trial { accuser, accused, .. } = trial

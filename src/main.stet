@@ -15,12 +15,18 @@ import ./promises
 import ./state { database }
 import ./talk
 import ./town
+import ./trials
 
 // A promise is recorded as kept in just one place, whose callers prove that its terms are met.
 claim never uses promises.Promises.fulfill except [town.Town.fulfill]
 
 // Likewise, only work records goods as made.
 claim never uses promises.Promises.prepare except [town.Town.work]
+
+// A trial begins only with an accusation, and is ended and judged in just one place.
+claim never uses trials.Trials.add except [town.Town.accuse]
+claim never uses trials.Trials.call except [town.Town.hold_trials]
+claim never uses town.Town.judge except [town.Town.hold_trials]
 
 // A diary and a list of goals are only read out for a Visit, which takes their owner's key.
 claim never uses diaries.Diaries.read except [state.State.diary]

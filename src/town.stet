@@ -56,12 +56,25 @@ pub type Town {
   claim every method {
     every head, _ in @offers { is_undisturbed(old @crowd, @crowd, head) }
   }
+  // Whatever happens, a trial stays pending, between the same hats, until its hour.
+  claim every method {
+    every trial in old @trials.pending { @trials.pending.has(trial) or trial.due <= @now }
+  }
+  // And then it's gone.
+  claim every method {
+    if (old self).trials.are_all_after(old @now) { @trials.are_all_after(@now) }
+  }
+  // No hat awaits two trials.
+  claim every method {
+    if (old self).trials.are_of_different_hats() { @trials.are_of_different_hats() }
+  }
 
 pub Town is store.Row
 
 // There are fewer citizens than hats, so the humblest hats start on their pegs.
 pub fn Town.new() -> Town {
   claim result.promises.are_pending(result.now)
+  claim result.trials.pending.is_empty()
 
   var town = Town {}
   for index, citizen in Citizen.all {

@@ -39,10 +39,24 @@ pub fn Trials.new() -> Trials { Trials {} }
 
 pub fn Trials.is_awaited_by(self, hat: Hat) -> Bool { @pending.any(it => it.accused == hat) }
 
+pub spec fn Trials.are_all_after(self, now: Int) -> Bool {
+  every trial in @pending { now < trial.due }
+}
+
+pub spec fn Trials.are_of_different_hats(self) -> Bool {
+  every hat: Hat { @pending.count(it => it.accused == hat) <= 1 }
+}
+
 pub fn Trials.add(edit self, trial: Trial) { @pending.push(trial) }
 
 // Removes and returns the trials whose hour has come, in the order of the accused hats.
 pub fn Trials.call(edit self, now: Time) -> List<Trial> {
+  claim @pending == (old @pending).filter(it => now < it.due)
+  claim every trial: Trial {
+    result.count(it => it == trial)
+      == if trial.due <= now { (old @pending).count(it => it == trial) } else { 0 }
+  }
+
   called = @pending.filter(it => it.due <= now)
   @pending.retain(it => now < it.due)
   called.sorted_by(it => Int(it.accused))
