@@ -50,6 +50,18 @@ pub fn Town.act(edit self, edit turn: Turn, head: Head, action: Action) fails Re
     @crowd.wearer(hat) == head or @crowd.wearer(hat) == (old self).crowd.wearer(hat)
   }
 
+  // No power works in disgrace, and no command but a pardon ends that.
+  claim if action is :wield(power, _) and (old self).crowd.hat_on(head) is some(hat) {
+    if succeeds {
+      power == powers.of(hat) and (old @marks).sentence(hat) is none
+    }
+  }
+
+  claim every hat: Hat {
+    @marks.sentence(hat) == (old @marks).sentence(hat)
+      or (succeeds and action == :wield(:pardon, hat))
+  }
+
   // Nobody can make an offer in someone else's name.
   claim every other, offer in @offers { other == head or (old @offers).get(other) == offer }
 

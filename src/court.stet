@@ -40,6 +40,9 @@ spec fn verdict_count(turn: Turn, trial: Trial) -> Int {
 
 fn Town.hold_trials(edit self, edit turn: Turn) {
   claim @trials.pending == (old @trials.pending).filter(it => @now < it.due)
+  claim every hat: Hat {
+    @marks.sentence(hat) == (old @marks).sentence(hat) or (old @trials).is_due(hat, @now)
+  }
 
   // Each trial that stops being pending gets one verdict, and no other gets any.
   claim every trial: Trial {
@@ -54,6 +57,10 @@ fn Town.hold_trials(edit self, edit turn: Turn) {
 }
 
 fn Town.judge_all(edit self, edit turn: Turn, called: [Trial]) {
+  claim every hat: Hat {
+    @marks.sentence(hat) == (old @marks).sentence(hat) or called.any(it => it.accused == hat)
+  }
+
   claim every trial: Trial {
     verdict_count(turn, trial) == verdict_count(old turn, trial) + called.count(it => it == trial)
   }
@@ -64,6 +71,22 @@ fn Town.judge_all(edit self, edit turn: Turn, called: [Trial]) {
 }
 
 fn Town.judge(edit self, edit turn: Turn, trial: Trial) {
+  // The accused is guilty just if its accuser resents it. Then it's disgraced for as long as the
+  // town is told, and that grudge ends. No other hat or grudge is touched.
+  spec is_resented = (old @grudges).between(trial.accuser, trial.accused) is not none
+  spec hours = if (old @promises.kept).has(trial.appointment()) { 6 } else { 12 }
+  claim noticed_in(turn.events).last()?.deed is some(:was_tried(_, told)) and match told {
+    :guilty(until) =>
+      is_resented and until == trial.due + hours and @marks.sentence(trial.accused) == until
+    :acquitted => not is_resented and identical(@marks, old @marks)
+  }
+
+  claim every hat: Hat {
+    hat == trial.accused or @marks.sentence(hat) == (old @marks).sentence(hat)
+  }
+
+  claim @grudges.differ_only_between(old @grudges, trial.accuser, trial.accused)
+  claim @grudges.between(trial.accuser, trial.accused) is none
   claim every it: Trial {
     verdict_count(turn, it) == verdict_count(old turn, it) + if it == trial { 1 } else { 0 }
   }

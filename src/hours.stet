@@ -42,6 +42,8 @@ pub fn Town.begin_hour(edit self, edit turn: Turn, fortune: Fortune) {
       and @promises.open.has(promise) == (not is_kept and @now < promise.due)
   }
 
+  claim @has_served_an_hour(old self)
+
   @advance_clock(edit turn)
   for hat in Hat.all {
     invariant every head, _ in @offers { is_undisturbed(old @crowd, @crowd, head) }
@@ -52,7 +54,17 @@ pub fn Town.begin_hour(edit self, edit turn: Turn, fortune: Fortune) {
   @bring_news(edit turn, fortune.gust)
 }
 
+// Unless a hat was due for trial, its disgrace is as it was, or gone if the time is up.
+spec fn Town.has_served_an_hour(self, before: Town) -> Bool {
+  every hat: Hat {
+    is_running = before.marks.sentence(hat) is some(end) and @now < end
+    before.trials.is_due(hat, @now)
+      or @marks.sentence(hat) == if is_running { before.marks.sentence(hat) } else { none }
+  }
+}
+
 fn Town.advance_clock(edit self, edit turn: Turn) {
+  claim @has_served_an_hour(old self)
   claim identical(@outward(turn), (old self).outward(old turn).advance_clock())
   claim identical(@crowd, old @crowd)
 
@@ -62,6 +74,8 @@ fn Town.advance_clock(edit self, edit turn: Turn) {
   @marks.wear_off(@now)
   @offers.retain((_, offer) => @now < offer.lapses)
   @settle_promises(edit turn)
+  prove identical(@trials, old @trials)
+  prove @has_served_an_hour(old self)
   @hold_trials(edit turn)
 }
 
@@ -138,6 +152,11 @@ fn Town.do_job(edit self, edit turn: Turn, edit busy: List<Citizen>, hat: Hat, w
 
 fn Town.run_errand(edit self, edit turn: Turn, head: Head, hat: Hat, errand: Errand) {
   proved require @crowd.wearer(hat) == head
+  claim every other: Hat {
+    @marks.sentence(other) == (old @marks).sentence(other)
+      or (hat is :wig and errand.business == :wield(other))
+  }
+
   claim identical(
     @outward(turn),
     (old self).outward(old turn).run_errand((old self).guise(head), hat, errand),

@@ -11,6 +11,7 @@ import ./bell
 import ./diaries
 import ./goals
 import ./lobby { Lobby, Seats }
+import ./marks
 import ./promises
 import ./state { database }
 import ./talk
@@ -27,6 +28,13 @@ claim never uses promises.Promises.prepare except [town.Town.work]
 claim never uses trials.Trials.add except [town.Town.accuse]
 claim never uses trials.Trials.call except [town.Town.hold_trials]
 claim never uses town.Town.judge except [town.Town.hold_trials]
+
+// Nothing uses a power but the one method that refuses a hat in disgrace.
+claim never uses town.Town.take_effect except [town.Town.wield]
+
+// Disgrace is ended only by a power, or by the clock.
+claim never uses marks.Marks.pardon except [town.Town.take_effect]
+claim never uses marks.Marks.wear_off except [town.Town.advance_clock]
 
 // A diary and a list of goals are only read out for a Visit, which takes their owner's key.
 claim never uses diaries.Diaries.read except [state.State.diary]

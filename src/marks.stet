@@ -21,6 +21,9 @@ pub fn Marks.has(self, hat: Hat, mark: Mark) -> Bool { @ends.has((hat, mark)) }
 
 pub fn Marks.end_of(self, hat: Hat, mark: Mark) -> Time? { @ends.get((hat, mark)) }
 
+// When the hat's disgrace ends, if it's in disgrace.
+pub spec fn Marks.sentence(self, hat: Hat) -> Time? { @ends.get((hat, :disgraced)) }
+
 // The rank that citizens give the hat at present.
 pub fn Marks.rank_of(self, hat: Hat) -> Int {
   if @has(hat, :mocked) or @has(hat, :disgraced) { 1 } else { hat.rank() }
@@ -34,4 +37,10 @@ pub fn Marks.add_until(edit self, hat: Hat, mark: Mark, end: Time) { @ends[(hat,
 
 pub fn Marks.pardon(edit self, hat: Hat) { @ends.swap_remove((hat, :disgraced)) }
 
-pub fn Marks.wear_off(edit self, now: Time) { @ends.retain((_, end) => now < end) }
+pub fn Marks.wear_off(edit self, now: Time) {
+  claim every hat: Hat {
+    @sentence(hat) == if (old self).sentence(hat) is some(end) and now < end { end } else { none }
+  }
+
+  @ends.retain((_, end) => now < end)
+}

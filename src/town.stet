@@ -68,13 +68,35 @@ pub type Town {
   claim every method {
     if (old self).trials.are_of_different_hats() { @trials.are_of_different_hats() }
   }
+  // Only the bell's trials can disgrace a hat, or change when that ends.
+  claim every method except [begin_hour, advance_clock, hold_trials, judge_all, judge] {
+    every hat: Hat {
+      @marks.sentence(hat) is none or @marks.sentence(hat) == (old @marks).sentence(hat)
+    }
+  }
+  // Only the bell or a power can end it.
+  claim every method except [
+    begin_hour,
+    advance_clock,
+    hold_trials,
+    judge_all,
+    judge,
+    act,
+    end_hour,
+    do_job,
+    run_errand,
+    wield,
+    take_effect,
+  ] {
+    every hat: Hat { @marks.sentence(hat) == (old @marks).sentence(hat) }
+  }
 
 pub Town is store.Row
 
 // There are fewer citizens than hats, so the humblest hats start on their pegs.
 pub fn Town.new() -> Town {
   claim result.promises.are_pending(result.now)
-  claim result.trials.pending.is_empty()
+  claim result.trials.pending.is_empty() and every hat: Hat { result.marks.sentence(hat) is none }
 
   var town = Town {}
   for index, citizen in Citizen.all {

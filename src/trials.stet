@@ -39,6 +39,10 @@ pub fn Trials.new() -> Trials { Trials {} }
 
 pub fn Trials.is_awaited_by(self, hat: Hat) -> Bool { @pending.any(it => it.accused == hat) }
 
+pub spec fn Trials.is_due(self, hat: Hat, now: Int) -> Bool {
+  @pending.any(it => it.accused == hat and it.due <= now)
+}
+
 pub spec fn Trials.are_all_after(self, now: Int) -> Bool {
   every trial in @pending { now < trial.due }
 }

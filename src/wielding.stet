@@ -5,6 +5,15 @@ const hours_to_answer_summons = 3
 
 // Only a kind power can be used on its own hat.
 fn Town.wield(edit self, edit turn: Turn, head: Head, power: Power, target: Hat) {
+  claim if (old self).crowd.hat_on(head) is some(hat) and (old @marks).sentence(hat) is not none {
+    fails and identical(self, old self)
+  }
+
+  claim every hat: Hat {
+    is_pardoned = succeeds and power is :pardon and hat == target
+    @marks.sentence(hat) == if is_pardoned { none } else { (old @marks).sentence(hat) }
+  }
+
   claim if fails { identical(@offers, old @offers) }
   claim spares_others(
     old @crowd,
@@ -59,6 +68,11 @@ fn Town.check_effect(self, hat: Hat, target: Hat) {
 }
 
 fn Town.take_effect(edit self, edit turn: Turn, hat: Hat, target: Hat) {
+  claim every other: Hat {
+    @marks.sentence(other)
+      == if hat is :wig and other == target { none } else { (old @marks).sentence(other) }
+  }
+
   claim every other: Hat {
     @crowd.wearer(other) == (old self).crowd.wearer(other)
       or (hat is :cone | :hood and other == target)
