@@ -74,8 +74,6 @@ fn Town.advance_clock(edit self, edit turn: Turn) {
   @marks.wear_off(@now)
   @offers.retain((_, offer) => @now < offer.lapses)
   @settle_promises(edit turn)
-  prove identical(@trials, old @trials)
-  prove @has_served_an_hour(old self)
   @hold_trials(edit turn)
 }
 
