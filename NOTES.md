@@ -1,7 +1,8 @@
 # Notes
 
 ## Open questions
-- **Should the Judge still resent a hat that the Judge accused, and that missed its trial?** A hat holds one grudge against another, so the grudge for the missed appointment is also the one that the verdict ends. For now the bell goes in order: the miss earns the grudge, the grudge convicts the hat even if it had made amends, and the verdict ends it. The same goes when the King accuses the wig.
+- **Should `unswap` take a hat off another player who hasn't agreed?** The ticket says "somebody here" and "no haggling", but rule 6 says that only a pinch or a gust can do that, and the ticket doesn't name that rule. For now the rule wins: `unswap` is refused unless that player has a standing offer of the hat for mine. Having agreed to the first swap isn't agreeing to undo it.
+- **Should the chance to `unswap` go with the hat?** For now it's the player's own, as the ticket says, so the next wearer of the hat that I got can't take my swap back. I take rule 3 to be about what citizens decide, and a citizen has no say in an `unswap`. If it's meant to cover this too, any wearer of that hat would have to be allowed.
 
 ## Rules that must always hold
 1. No hat is on two heads, no head is under two hats, and no hat is ever lost.
@@ -18,6 +19,8 @@
 12. Each accusation gets exactly one verdict, at the hour that was given and on the hat that was accused, however often either hat changes hands.
 13. A hat is in disgrace only by a guilty verdict, and its power never works until the time is served or it's pardoned.
 14. The Court treats any two wearers of a hat alike.
+15. A swap is taken back once at most, and never after the bell.
+16. Taking a swap back undoes nothing that either hat did in between.
 
 ## Other rules
 **Hats and heads**
@@ -51,6 +54,7 @@
 - The trial is in four hours, and nothing calls it off. The accused owes the Judge an ordinary appointment at the Court for then, or for the wig the King. A citizen with two appointments at one bell keeps the older.
 - A citizen who would set out to reproach a hat accuses it instead, if that's allowed and no hat is awaiting trial.
 - Verdicts at one bell go in the order of the accused hats. A hat is guilty if its accuser then resents it, for any cause, and that grudge ends. It's in disgrace for six hours if it kept the appointment, and twelve if not.
+- If the Judge is the accuser and the hat misses its trial, the miss earns the grudge, the grudge convicts the hat even if it had made amends, and the verdict ends it. The same goes when the King accuses the wig.
 - A hat in disgrace is of rank 1, and can't use its power or accuse. A citizen in it ignores a whim, as when the power is resting. Disgrace and mockery each run their own time.
 - A pardon ends disgrace, even if nobody resents the hat. A citizen in the wig picks whom to pardon by grudges alone.
 - The accused's wearer is told how to make amends at the accusation, and `hat` repeats it.
@@ -61,6 +65,13 @@
 - A player's offer to swap or request to borrow lapses at the second bell, and a new one replaces it. It also ends when they leave town, or ask a citizen for a swap or a loan, whatever the citizen says. A command that's refused outright leaves it standing.
 - An offer to swap ends as soon as the offered hat leaves the player's head, however that happens, and a request to borrow as soon as they have any hat on.
 - Nothing is shown when an offer ends. The other player's `swap` is then a fresh offer, and their `lend` is refused as if nobody had asked.
+
+**Taking a swap back**
+- `unswap` takes back a player's last swap, if the bell hasn't rung since. They have to be in the hat that they got, and the one that they gave has to be on somebody here, who needn't be the one that they swapped with. Warmth, rank, grudges and disgrace don't count.
+- A refusal gives the first reason that applies: there's no swap to take back, they're not in the hat that they got, the other hat is elsewhere, it's on nobody, or it's on a player who hasn't offered it for theirs.
+- The chance lasts through a refusal, a spell out of the hat, leaving town and a restart.
+- A pinch, a loan or an `unswap` isn't a swap. None can be taken back, and none reopens an earlier swap. For warmth, diaries, goals and the gazette, an `unswap` counts as a swap does.
+- A swap between two players is the last swap of both. Once either has taken it back, the other can't.
 
 **Goals, the gazette and diaries**
 - A player has three goals, and those that they achieve are replaced at the next dawn that they see.
