@@ -1,90 +1,16 @@
 // Trials as players see them, in kingdoms that have no gusts and no whims.
-import ./calendar
-import ./commands
 import ./names { Name }
-import ./refusals { Refusal }
-import ./state { new_kingdom, pass_hour, set_goals, State, Visit }
+import ./playing { Game }
+import ./state { pass_hour }
 import ./town { Fortune }
 import ./trials { Trial }
-import ./views
-
-data Game { state: State, visits: Map<Name, Visit> = Map() }
 
 // Every player has both of the Court's goals.
-fn Game.new() -> Game {
-  var game = Game { state: new_kingdom() }
-  for name in ["ann", "bob", "cat"] {
-    game.visits[name] = game.state.begin_visit(game.state.register(name, "key")).0
-    set_goals(edit game.state, name, [:win_a_case([]), :find_a_scapegoat([])])
-  }
-
-  game
-}
-
-fn Game.shown_since(self, name: Name, first: Int) -> Text {
-  @state.notices_since(@visits[name], first).join("\n")
-}
-
-// Carries out commands that are separated by commas, and returns what the last one shows.
-fn Game.enter(edit self, name: Name, lines: Str) -> Text {
-  var shown = ""
-  for line in lines.split_text(", ") {
-    (visit, first) = (@visits[name], @state.next_notice())
-    shown = match commands.parse(line) {
-      :act(action) => {
-        @state.act(visit, action)
-        @shown_since(name, first)
-      }
-      :view(view) => views.describe(@state.town, name, view)
-      :goals => @state.goals(visit)
-      :gazette => @state.press.latest else ""
-      :diary(page) => @state.diary(visit, page)
-      :help => commands.help()
-      :quit => {
-        @state.end_visit(visit)
-        ""
-      }
-    }
-  }
-
-  shown
-}
-
-// Returns why the command is refused, and checks that it changes nothing.
-fn Game.refusal(edit self, name: Name, line: Str) -> Text {
-  (before, first) = (copy @state.town, @state.next_notice())
-  _ = @enter(name, line) catch Refusal(why) {
-    expect @state.town == before and @state.next_notice() == first
-    return why.message()
-  }
-
-  panic("{line} wasn't refused")
-}
-
-// Rings bells up to the next one for this hour. Returns what Cat, who is usually a bystander at the
-// Market, was shown meanwhile.
-fn Game.wait_until(edit self, clock: Str) -> Text {
-  first = @state.next_notice()
-  loop {
-    pass_hour(edit @state, Fortune {})
-    if calendar.clock(@state.town.now) == clock { return @shown_since("cat", first) }
-  }
-}
-
-fn Game.resume(edit self, name: Name) {
-  pass = @state.check_key(name, "key") else panic("everyone has that key")
-  @visits[name] = @state.begin_visit(pass).0
-}
-
-// Returns the entries under this hour's heading, on the diary's latest page.
-fn Game.written_at(self, name: Name, stamp: Str) -> Text {
-  (_, rest) = @state.diary(@visits[name], 1).cut_text("On {stamp}:\n")
-  (rest else "").cut_text("\nOn day").0
-}
+fn new_game() -> Game { Game([:win_a_case([]), :find_a_scapegoat([])]) }
 
 // Ann, as the Gossip, resents Bob, as the Jester. Both are at the Market.
 fn gossip_is_mocked() -> Game {
-  var game = Game()
+  var game = new_game()
   _ = game.enter("ann", "borrow bonnet")
   _ = game.enter("bob", "chase cap, go market, mock gossip")
   game
@@ -166,14 +92,14 @@ test "an empty hat can be accused, even if it's been summoned already" {
 }
 
 test "the Judge answers to the King" {
-  var game = Game()
+  var game = new_game()
   _ = game.enter("ann", "borrow bonnet, slander judge")
   _ = game.enter("bob", "borrow helmet, go court, accuse judge")
   expect game.enter("bob", "hat judge").contains("Owes: meet the King at the Court at noon.")
 }
 
 test "a citizen who would reproach a hat goes to the Court and accuses it" {
-  var game = Game()
+  var game = new_game()
   _ = game.enter("ann", "chase cap, go palace, mock king")
   expect game.wait_until("9 am")
     .cut_text("-- The bell rings").0
@@ -188,7 +114,7 @@ test "a citizen who would reproach a hat goes to the Court and accuses it" {
 }
 
 test "a citizen only reproaches a hat while another is awaiting trial" {
-  var game = Game()
+  var game = new_game()
   _ = game.enter("ann", "chase cap, go palace, mock king")
   _ = game.enter("bob", "borrow bonnet")
   _ = game.enter("cat", "chase straw, go market, goose gossip")
@@ -301,7 +227,7 @@ test "a pardon before the trial doesn't call it off, but saves the hat" {
 }
 
 test "a King in disgrace is of rank 1 and lends his crown, whose promises go on" {
-  var game = Game()
+  var game = new_game()
   _ = game.enter("ann", "borrow bonnet")
   _ = game.enter("bob", "borrow helmet")
   _ = game.enter("ann", "slander king")
