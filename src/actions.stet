@@ -9,6 +9,7 @@ pub type Action =
   | doff
   | chase(Hat)
   | swap(Hat)
+  | unswap
   | borrow(Hat)
   | lend(Name)
   | promise(Hat)
@@ -83,6 +84,7 @@ pub fn Town.act(edit self, edit turn: Turn, head: Head, action: Action) fails Re
     :doff => @doff(edit turn, head)
     :chase(hat) => @chase(edit turn, head, hat)
     :swap(hat) => @swap(edit turn, head, hat)
+    :unswap => @unswap(edit turn, head)
     :borrow(hat) => @borrow(edit turn, head, hat)
     :lend(name) => @lend(edit turn, head, name)
     :promise(creditor) => @promise(edit turn, head, creditor)

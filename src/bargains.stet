@@ -9,6 +9,9 @@ const hours_on_loan = 8
 // they ask anyone else.
 data Offer { offered: Hat?, wanted: Hat, lapses: Time }
 
+// One side of a swap that was made in this hour.
+data Swap { gave: Hat, got: Hat, partner: Head }
+
 fn Town.has_offered(self, head: Head, offered: Hat?, wanted: Hat) -> Bool {
   @offers.get(head) is some(offer) and offer.offered == offered and offer.wanted == wanted
 }
@@ -78,6 +81,25 @@ fn Town.swap(edit self, edit turn: Turn, head: Head, wanted: Hat) {
 
   @report_between(edit turn, :swapped(offered, wanted), offered, wanted)
   @exchange(offered, wanted)
+  @last_swaps[head] = Swap { gave: offered, got: wanted, partner: wearer }
+  @last_swaps[wearer] = Swap { gave: wanted, got: offered, partner: head }
+}
+
+// A citizen has no say in this. A player does, since nobody can swap their hat unless they agree.
+fn Town.unswap(edit self, edit turn: Turn, head: Head) {
+  Swap { gave, got, partner } = copy @last_swaps.get(head) else fail Refusal.no_swap
+  if @crowd.hat_on(head) != got { fail Refusal.is_not_in(got) }
+  wearer = @wearer_nearby(head, gave)
+  if wearer is :player(name) and not @has_offered(wearer, gave, got) {
+    fail Refusal.has_not_agreed(name, gave)
+  }
+
+  @report_between(edit turn, :swapped_back(got, gave), got, gave)
+  @exchange(got, gave)
+  @last_swaps.swap_remove(head)
+
+  // The partner's side goes too, unless they've swapped with someone else since.
+  if @last_swaps.get(partner)?.partner == head { @last_swaps.swap_remove(partner) }
 }
 
 fn Town.exchange(edit self, first: Hat, second: Hat) {

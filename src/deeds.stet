@@ -19,6 +19,7 @@ pub type Deed =
   | took_off(Hat)
   | offered_swap(Hat)
   | swapped(gave: Hat, got: Hat)
+  | swapped_back(gave: Hat, got: Hat)
   | asked_to_borrow
   | borrowed(Hat)
   | blew_away(hat: Hat, toward: Place)

@@ -52,7 +52,7 @@ fn is_memorable(deed: Deed) -> Bool {
     :came_to_town | :left_town | :put_on(_) | :took_off(_) | :swapped(_, _) | :borrowed(_) => true
     :blew_away(_, _) | :was_landed_on(_) | :caught(_) | :wielded(_, _) => true
     :promised(_) | :was_bound(_) | :prepared(_) | :kept(_) | :broke(_) => true
-    :accused(_, _) | :was_tried(_, _) => true
+    :swapped_back(_, _) | :accused(_, _) | :was_tried(_, _) => true
     :set_off(_) | :arrived | :said(_) | :greeted | :remarked(_) | :was_reminded(_) => false
     :offered_swap(_) | :asked_to_borrow | :tumbled_in(_) | :came_to_rest(_) | :missed(_, _) => false
     :was_counseled(_) => false

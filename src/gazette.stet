@@ -60,7 +60,7 @@ pub fn story(report: Report) -> Story? {
     :was_tried(trial, :acquitted) =>
       write(:verdict, "{trial.accused.role} acquitted", "There is not a stain on the brim.")
     // No citizen notices a hat changing heads.
-    :put_on(_) | :took_off(_) | :swapped(_, _) | :borrowed(_) => none
+    :put_on(_) | :took_off(_) | :swapped(_, _) | :swapped_back(_, _) | :borrowed(_) => none
     :offered_swap(_) | :asked_to_borrow | :missed(_, _) | :tumbled_in(_) | :came_to_rest(_) => none
     :came_to_town | :left_town | :set_off(_) | :arrived | :said(_) | :greeted | :remarked(_) => none
     :prepared(_) | :was_bound(_) | :was_reminded(_) | :was_counseled(_) => none

@@ -48,7 +48,11 @@ fn hat_gained(event: Event, name: Name) -> Hat? {
   is_doer = event.is_by(name)
   match event.deed {
     :put_on(hat) | :caught(hat) | :was_landed_on(hat) | :borrowed(hat) if is_doer => hat
-    :swapped(gave, got) if event.involves(name) => if is_doer { got } else { gave }
+    :swapped(gave, got) | :swapped_back(gave, got) if event.involves(name) => if is_doer {
+      got
+    } else {
+      gave
+    }
     :wielded(:pinch, target) if event.involves(name) => if is_doer { target } else { :hood }
     else => none
   }

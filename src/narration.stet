@@ -76,6 +76,7 @@ pub fn Voice.tell(self, event: Event, now: Time) -> Text {
     :offered_swap(offered) =>
       "{doer} offered to swap hats with {other}, who could `swap {offered.name}`."
     :swapped(_, _) => "{doer} swapped hats with {other}."
+    :swapped_back(_, _) => "{doer} swapped back with {other}."
     :asked_to_borrow => {
       asker = event.doer.head() else panic("an empty hat asks for nothing")
       "{doer} asked to borrow a hat from {other}, who could `lend {asker.title()}`."

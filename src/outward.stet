@@ -383,7 +383,7 @@ spec fn Outward.act(self, who: Guise, action: Action) -> Outward {
     :chase(hat) => @chase(who, hat)
     :wield(power, target) => @wield(who, power, target)
     :accuse(hat) => @accuse(who, hat)
-    :say(_) | :lend(_) => self
+    :say(_) | :lend(_) | :unswap => self
   }
 }
 

@@ -16,6 +16,9 @@ pub type Refusal =
   | has_hat
   | just_lent(Hat)
   | is_not_asking(Name)
+  | no_swap
+  | is_not_in(Hat)
+  | has_not_agreed(Name, Hat)
   | nothing_to_make
   | away_from_work(Hat)
   | nothing_to_deliver
@@ -45,6 +48,10 @@ pub fn Refusal.message(self) -> Text {
     :has_hat => "Only the bareheaded can borrow. You could `doff`, or ask to `swap`."
     :just_lent(hat) => "The {hat.role} is on loan already, or only just back."
     :is_not_asking(name) => "Nobody here called {name} is asking to borrow your hat."
+    :no_swap => "You have no swap to take back. It can be done once, and only before the bell."
+    :is_not_in(hat) => "You're not in {hat.title}, which is the hat that you got."
+    :has_not_agreed(name, hat) =>
+      "Under {hat.title} is {name}, and a player has to agree. (swap {hat.name})"
     :nothing_to_make => "Your hat owes nothing that has yet to be made."
     :away_from_work(hat) => "The {hat.role} works at {hat.home.title}."
     :nothing_to_deliver => "There's nothing under your hat to deliver."

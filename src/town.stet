@@ -28,6 +28,7 @@ pub type Town {
   pub readonly marks: Marks = Marks(),
   offers: Map<Head, Offer> = Map(),
   pub readonly trials: Trials = Trials(),
+  last_swaps: Map<Head, Swap> = Map(),  // those that can still be taken back
 }
   // Whatever happens, a promise stays open, on the same hat, until it's fulfilled or its time is
   // up.
