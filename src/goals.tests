@@ -118,6 +118,14 @@ test "a hat trick counts different hats, on one day, however they're come by" {
   expect achieved_at(goal, three + [by("ann", :caught(:wig), day: 2)]) is none
 }
 
+test "a swap that's taken back counts toward a hat trick, for either side" {
+  three = [Hat.cap, :straw, :hood].map(hat => by("ann", :put_on(hat)))
+  ann = Figure.bareheaded(:player("ann"))
+  back =
+    each(by("ann", :swapped_back(:hood, :wig)), by("bob", :swapped_back(:wig, :hood), other: ann))
+  expect achieved_at(:hat_trick(0, []), three + [back]) == 3
+}
+
 test "a one-step goal is achieved by its own deed, and only by its owner" {
   cases: List<(Goal, Deed)> = [
     (:catch_a_hat, :caught(:cap)),

@@ -679,6 +679,17 @@ test "even an overworked citizen won't swap for a hat in disgrace, and gives tha
   expect town.crowd.hat_on(ann) == :cap
 }
 
+test "a swap is taken back though either hat is in disgrace, which it stays in" {
+  var town = quiet_town(["ann"])
+  town.dress("ann", :cap)
+  go_to(edit town, "ann", :toque)
+  _ = play(edit town, "ann", :swap(:toque))
+  hat = each(Hat.cap, Hat.toque)
+  town.marks.add(hat, :disgraced, 0)
+  _ = play(edit town, "ann", :unswap)
+  expect town.crowd.hat_on(ann) == :cap and town.marks.end_of(hat, :disgraced) == 6
+}
+
 test "a bareheaded citizen still fetches a hat in disgrace" {
   var town = town_with_loan()
   town.marks.add(:cap, :disgraced, 0)

@@ -7,9 +7,6 @@ import ./playing { Game }
 const no_swap = "You have no swap to take back. It can be done once, and only before the bell."
 const swapped_back = "You (the Judge) swapped back with Barnaby (the Baker)."
 
-// Every player's goal is to get into four hats.
-fn new_game() -> Game { Game([:hat_trick(0, [])]) }
-
 fn Game.hat_of(self, name: Name) -> Hat? { @state.town.crowd.hat_on(:player(name)) }
 
 fn Game.wearer(self, hat: Hat) -> Head? { @state.town.crowd.wearer(hat) }
@@ -17,7 +14,7 @@ fn Game.wearer(self, hat: Hat) -> Head? { @state.town.crowd.wearer(hat) }
 // At 9 am, at the Court, Ann has swapped a borrowed toque for Barnaby's wig. `bobs_start` is what
 // Bob types before the first bell.
 fn ann_has_swapped(bobs_start: Str = "look") -> Game {
-  var game = new_game()
+  var game = Game([])
   _ = game.enter("ann", "go bakery, borrow toque")
   _ = game.enter("bob", bobs_start)
   _ = game.wait_until("9 am")
@@ -96,7 +93,7 @@ test "a grudge doesn't count, and isn't ended, and only those who are there are 
 }
 
 test "a loan or a pinch isn't a swap" {
-  var game = new_game()
+  var game = Game([])
   for commands in ["look", "go tavern, borrow hood", "go market, pinch bonnet"] {
     _ = game.enter("ann", commands)
     expect game.refusal("ann", "unswap") == no_swap
@@ -105,8 +102,43 @@ test "a loan or a pinch isn't a swap" {
   expect game.hat_of("ann") == :bonnet
 }
 
+test "only the last of an hour's swaps can be taken back" {
+  var game = ann_has_swapped()
+  _ = game.enter("bob", "chase straw, go court, swap wig")
+  _ = game.enter("ann", "swap straw")
+  _ = game.enter("bob", "swap straw")
+  expect game.enter("ann", "unswap") == "You (the Farmer) swapped back with bob (the Judge)."
+  expect game.refusal("ann", "unswap") == no_swap and game.hat_of("ann") == :wig
+}
+
+test "the chance outlasts a spell out of the hat or the town, and isn't the next wearer's" {
+  var game = ann_has_swapped()
+  _ = game.enter("ann", each("doff", "chase straw, go court", "quit"))
+  game.resume("ann")
+  expect game.refusal("ann", "unswap") == "You're not in the wig, which is the hat that you got."
+  _ = game.enter("bob", "chase wig, go market, go court")
+  expect game.refusal("bob", "unswap") == no_swap
+
+  _ = game.enter("bob", "doff")
+  expect game.enter("ann", "chase wig, unswap") == swapped_back
+}
+
+test "the other hat has to be on somebody, who needn't be the one that got it" {
+  var game = Game([])
+  _ = game.enter("ann", "go tavern, borrow hood")
+  _ = game.enter("bob", "chase straw, go tavern, swap hood")
+  _ = game.enter("ann", "swap straw")
+  _ = game.enter("bob", "doff")
+  expect game.refusal("ann", "unswap") == "Nobody is under the hood. (chase hood)"
+
+  // Cat pinches the bonnet, which leaves Hester in the hood.
+  _ = game.enter("cat", "chase hood, go market, pinch bonnet")
+  expect game.enter("ann", "go market, unswap")
+    == "You (the Farmer) swapped back with Hester (the Thief)."
+}
+
 test "help gives the command" {
-  var game = new_game()
+  var game = Game([])
   expect game.enter("ann", "help").contains("\n  unswap        take back your last swap")
 }
 
@@ -114,7 +146,7 @@ test "help gives the command" {
 
 // Ann has swapped the cap for Bob's straw hat, at the Market. Either of them asked first.
 fn players_have_swapped() -> Game {
-  var game = new_game()
+  var game = Game([])
   _ = game.enter("ann", "chase cap, go market")
   _ = game.enter("bob", "chase straw, go market")
   asks = [("ann", "swap straw"), ("bob", "swap cap")]
@@ -135,6 +167,27 @@ test "a player keeps the hat that they swapped for, unless they offer it back" {
   expect game.hat_of("ann") == :cap and game.hat_of("bob") == :straw
   expect game.written_at("bob", "day 1, 8 am")
     .ends_with("ann (the Farmer) swapped back with me (the Jester).")
+}
+
+test "a player who has come by the hat since keeps it too, whatever else they've offered" {
+  var game = ann_has_swapped("chase cap")
+  _ = game.enter("bob", "go court, swap toque")
+  _ = game.enter("cat", "borrow bonnet, go court")
+  _ = game.enter("bob", each("look", "swap bonnet", "swap wig, doff, wear toque"))
+  expect game.refusal("ann", "unswap")
+    == "Under the toque is bob, and a player has to agree. (swap toque)"
+
+  _ = game.enter("bob", "swap wig")
+  expect game.enter("ann", "unswap") == "You (the Judge) swapped back with bob (the Baker)."
+}
+
+test "taking a swap back leaves the partner a later swap of their own" {
+  var game = players_have_swapped()
+  _ = game.enter("cat", "borrow bonnet, swap cap")
+  _ = game.enter("bob", "swap bonnet")
+  _ = game.enter("cat", "swap straw")
+  _ = game.enter("ann", "unswap, swap bonnet")
+  expect game.enter("bob", "unswap") == "You (the Gossip) swapped back with ann (the Jester)."
 }
 
 test "once one player has taken a swap back, the other can't" {
