@@ -27,6 +27,7 @@ pub fn random_move(town: Town, name: Name, edit turn: Turn) -> (Place, Action) {
     (there, :wear(hat)),
     (there, :chase(hat)),
     (there, :swap(hat)),
+    (there, :unswap),
     (there, :borrow(hat)),
     (there, :lend(turn.pick(players))),
     (there, :promise(hat)),

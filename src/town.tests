@@ -449,6 +449,78 @@ test "in random play, an offer stands until something ends it, and no longer" {
   expect made >= 30
 }
 
+// ## Taking a swap back
+
+// Like `random_move`, but mostly swaps, and takes swaps back.
+fn fickle_move(town: Town, name: Name, edit turn: Turn) -> (Place, Action) {
+  if turn.rng.chance(0.3) { return random_move(town, name, edit turn) }
+  if turn.rng.chance(0.4) { return (town.crowd.place_of(:player(name)), :unswap) }
+  hat = town.crowd.hat_on(:player(turn.pick(town.players()))) else turn.pick(Hat.all)
+  wanted = if town.crowd.wearer(hat) == :player(name) { turn.pick(Hat.all) } else { hat }
+  (town.crowd.place_of_hat(wanted), :swap(wanted))
+}
+
+// A swap as an onlooker would note it. `sides` has what each head gave and got.
+data SeenSwap { time: Time, sides: Map<Head, (Hat, Hat)>, is_taken_back: Bool = false }
+
+// Returns what the head would get back and give up, if the ticket's rule and rule 6 allow it.
+fn Town.allowed_unswap(self, seen: [SeenSwap], head: Head) -> (Hat, Hat)? {
+  last = try seen.last_where(it => it.sides.has(head))
+  (gave, got) = last.sides[head]
+  wearer = try @crowd.wearer(gave)
+  is_allowed = last.time == @now
+    and not last.is_taken_back
+    and @crowd.wearer(got) == head
+    and @crowd.place_of(wearer) == @crowd.place_of(head)
+    and (wearer is :citizen(_) or @offers.get(wearer)?.wanted == got)
+  if is_allowed { (gave, got) } else { none }
+}
+
+test "in random play, a swap is taken back just when it's allowed, and nothing else is undone" {
+  players: List<Name> = ["quentin", "roxanne", "xavier"]
+  var rng = random.new(each(0..8)), town = town_with(players), seen = List<SeenSwap>()
+  var from_players = 0, from_citizens = 0
+  for _ in 0..8_000 {
+    var turn = Turn(rng.below(1 << 62))
+    name = turn.pick(players)
+    head = Head.player(name)
+    town.admit(edit turn, name)
+    if turn.rng.chance(0.03) { _ = pass_hours(edit town, 1, Fortune.draw(edit turn)) }
+    (place, action) = fickle_move(town, name, edit turn)
+    town.walk(edit turn, head, place)
+
+    before = copy town
+    town.act(edit turn, head, action) catch _ {}
+    if action is :unswap {
+      some((gave, got)) = before.allowed_unswap(seen, head) else {
+        expect town == before
+        continue
+      }
+
+      var undone = copy before
+      undone.crowd.exchange(gave, got)
+      for hat in [gave, got] { undone.marks.add(hat, :warm, town.now) }
+      expect Town { ..copy town, offers: undone.offers, last_swaps: undone.last_swaps } == undone
+
+      index = seen.find_last_where(it => it.sides.has(head)) else panic("it was allowed")
+      seen[index].is_taken_back = true
+      if town.crowd.wearer(got) is some(:player(_)) {
+        from_players += 1
+      } else {
+        from_citizens += 1
+      }
+    } else if turn.events.last()?.deed is some(:swapped(gave, got)) {
+      partner = town.crowd.wearer(gave) else panic("a swap takes two heads")
+      sides = Map.of_pairs([(head, (gave, got)), (partner, (got, gave))])
+      seen.push(SeenSwap { time: town.now, sides })
+    }
+
+    if turn.rng.chance(0.01) { town.dismiss(edit turn, name) }
+  }
+
+  expect from_players >= 5 and from_citizens >= 20
+}
+
 // ## Powers
 
 // Puts Ann in the power's hat, takes her to the target, and uses it.
