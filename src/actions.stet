@@ -30,7 +30,8 @@ pub fn Town.act(edit self, edit turn: Turn, head: Head, action: Action) fails Re
   claim every hat: Hat {
     if (old self).crowd.wearer(hat) is some(other) and other is :player(_) and other != head {
       @crowd.wearer(hat) == other
-        or (action == :swap(hat) and (old self).would_trade(other, hat, head))
+        or ((action == :swap(hat) or action is :unswap)
+          and (old self).would_trade(other, hat, head))
         or action == :wield(:pinch, hat)
         or action == :wield(:conjure, hat)
     }
@@ -42,8 +43,16 @@ pub fn Town.act(edit self, edit turn: Turn, head: Head, action: Action) fails Re
   }
 
   // Unless it takes another player's agreement, what comes of it doesn't depend on who does it.
-  claim if not (old self).needs_agreement(action) {
+  claim if action is not :unswap and not (old self).needs_agreement(action) {
     identical(@outward(turn), (old self).outward(old turn).act((old self).guise(head), action))
+  }
+
+  // For `unswap`, it also depends on the hats of the swap that they have to take back.
+  claim if action is :unswap and not (old self).gave_to_player(head) {
+    identical(
+      @outward(turn),
+      (old self).outward(old turn).unswap((old self).guise(head), (old self).swapped_hats(head)),
+    )
   }
 
   // A hat that's asked for goes to whoever asked, or stays where it is.
@@ -108,6 +117,17 @@ pub spec fn Town.needs_agreement(self, action: Action) -> Bool {
     :swap(hat) | :borrow(hat) => @crowd.wearer(hat) is some(:player(_))
     else => action is :lend(_)
   }
+}
+
+// The hat that the head gave and the one that it got, in the swap that it could take back.
+pub spec fn Town.swapped_hats(self, head: Head) -> (Hat, Hat)? {
+  swap = try @last_swaps.get(head)
+  (swap.gave, swap.got)
+}
+
+// Whether the hat that the head gave in that swap is on a player.
+pub spec fn Town.gave_to_player(self, head: Head) -> Bool {
+  @last_swaps.get(head) is some(swap) and @crowd.wearer(swap.gave) is some(:player(_))
 }
 
 // Whether every player but `head` still has their hat on, unless it's the `taken` one.

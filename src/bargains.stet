@@ -87,6 +87,20 @@ fn Town.swap(edit self, edit turn: Turn, head: Head, wanted: Hat) {
 
 // A citizen has no say in this. A player does, since nobody can swap their hat unless they agree.
 fn Town.unswap(edit self, edit turn: Turn, head: Head) {
+  claim if fails { identical(self, old self) }
+  claim every hat: Hat {
+    if (old self).crowd.wearer(hat) is some(other) and other is :player(_) and other != head {
+      @crowd.wearer(hat) == other or (old self).would_trade(other, hat, head)
+    }
+  }
+
+  claim if not (old self).gave_to_player(head) {
+    identical(
+      @outward(turn),
+      (old self).outward(old turn).unswap((old self).guise(head), (old self).swapped_hats(head)),
+    )
+  }
+
   Swap { gave, got, partner } = copy @last_swaps.get(head) else fail Refusal.no_swap
   if @crowd.hat_on(head) != got { fail Refusal.is_not_in(got) }
   wearer = @wearer_nearby(head, gave)

@@ -37,8 +37,15 @@ pub spec fn Outcome.is_like(self, other: Outcome) -> Bool {
 spec fn Outcome.outward(self) -> Outward { @town.outward(@turn) }
 
 fn Town.after_command(self, turn: Turn, name: Name, action: Action) -> Outcome {
-  claim if not @needs_agreement(action) {
+  claim if action is not :unswap and not @needs_agreement(action) {
     identical(result.outward(), @outward(turn).act(@guise(:player(name)), action))
+  }
+
+  claim if action is :unswap and not @gave_to_player(:player(name)) {
+    identical(
+      result.outward(),
+      @outward(turn).unswap(@guise(:player(name)), @swapped_hats(:player(name))),
+    )
   }
 
   claim if action is :swap(hat) | :borrow(hat) {
@@ -75,7 +82,7 @@ pub proof fn citizens_deal_alike(
   alike_towns_look_the_same(first, second, turn)
 }
 
-// The same goes for their other commands, apart from those that ask another player.
+// The same goes for their other commands, apart from `unswap` and those that ask another player.
 pub proof fn commands_go_alike(
   first: Town,
   second: Town,
@@ -86,9 +93,29 @@ pub proof fn commands_go_alike(
 ) {
   require are_alike(first, second)
   require first.guise(:player(one)) == second.guise(:player(other))
-  require not first.needs_agreement(action)
+  require action is not :unswap and not first.needs_agreement(action)
   claim if first.after_command(turn, one, action) returns a
       and second.after_command(turn, other, action) returns b {
+    a.is_like(b)
+  }
+
+  alike_towns_look_the_same(first, second, turn)
+}
+
+// And for `unswap`, if they have swaps of the same hats to take back, or neither has one.
+pub proof fn swaps_are_taken_back_alike(
+  first: Town,
+  second: Town,
+  turn: Turn,
+  one: Name,
+  other: Name,
+) {
+  require are_alike(first, second)
+  require first.guise(:player(one)) == second.guise(:player(other))
+  require first.swapped_hats(:player(one)) == second.swapped_hats(:player(other))
+  require not first.gave_to_player(:player(one))
+  claim if first.after_command(turn, one, :unswap) returns a
+      and second.after_command(turn, other, :unswap) returns b {
     a.is_like(b)
   }
 

@@ -99,6 +99,13 @@ spec fn Outward.swap(self, who: Guise, wanted: Hat) -> Outward {
   }
 }
 
+spec fn Outward.unswap(self, who: Guise, swapped_hats: (Hat, Hat)?) -> Outward {
+  opaque
+
+  (gave, got) = swapped_hats else return self
+  if who.hat == got and @has_citizen_near(who, gave) { @exchange(got, gave) } else { self }
+}
+
 spec fn Outward.borrow(self, who: Guise, wanted: Hat) -> Outward {
   opaque
 
@@ -383,7 +390,8 @@ spec fn Outward.act(self, who: Guise, action: Action) -> Outward {
     :chase(hat) => @chase(who, hat)
     :wield(power, target) => @wield(who, power, target)
     :accuse(hat) => @accuse(who, hat)
-    :say(_) | :lend(_) | :unswap => self
+    :say(_) | :lend(_) => self
+    :unswap => self  // It takes more than a Guise, so the claims call `unswap` themselves.
   }
 }
 
