@@ -82,6 +82,17 @@ pub fn Town.act(edit self, edit turn: Turn, head: Head, action: Action) fails Re
 
   claim if fails { identical(@offers, old @offers) }
 
+  // No other command, such as a pinch or a loan, gives anyone a swap to take back, or costs them
+  // one.
+  claim @now == old @now
+  claim match action {
+    :swap(hat) => @has_noted_swap(old self, head, hat)
+    :unswap => if succeeds { @has_taken_back(old self, head) } else { identical(self, old self) }
+    else => identical(@last_swaps, old @last_swaps)
+  }
+
+  claim if action is :unswap { succeeds == (old self).may_take_back(head) }
+
   match action {
     :go(place) => {
       if @crowd.place_of(head) == place { fail Refusal.already_there(place) }

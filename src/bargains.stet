@@ -66,6 +66,8 @@ fn Town.swap(edit self, edit turn: Turn, head: Head, wanted: Hat) {
     identical(@outward(turn), (old self).outward(old turn).swap((old self).guise(head), wanted))
   }
 
+  claim @has_noted_swap(old self, head, wanted)
+
   offered = @own_hat(head)
   wearer = @wearer_nearby(head, wanted)
   @offers.swap_remove(head)
@@ -85,9 +87,68 @@ fn Town.swap(edit self, edit turn: Turn, head: Head, wanted: Hat) {
   @last_swaps[wearer] = Swap { gave: wanted, got: offered, partner: head }
 }
 
+// If the wanted hat has changed heads, that's now the last swap of both. No other is touched.
+spec fn Town.has_noted_swap(self, before: Town, head: Head, wanted: Hat) -> Bool {
+  if @crowd.wearer(wanted) == before.crowd.wearer(wanted) {
+    return identical(@last_swaps, before.last_swaps)
+  }
+
+  before.crowd.wearer(wanted) is some(partner)
+    and before.crowd.hat_on(head) is some(offered)
+    and @last_swaps.get(head) == Swap { gave: offered, got: wanted, partner }
+    and @last_swaps.get(partner) == Swap { gave: wanted, got: offered, partner: head }
+    and every other: Head {
+      other == head or other == partner or @last_swaps.get(other) == before.last_swaps.get(other)
+    }
+}
+
+spec fn Town.may_take_back(self, head: Head) -> Bool {
+  @last_swaps.get(head) is some(swap)
+    and @crowd.wearer(swap.got) == head
+    and @crowd.wearer(swap.gave) is some(wearer)
+    and wearer != head
+    and @crowd.place_of_hat(swap.gave) == @crowd.place_of_hat(swap.got)
+    and (wearer is :citizen(_) or @would_trade(wearer, swap.gave, head))
+}
+
+spec fn Town.has_taken_back(self, before: Town, head: Head) -> Bool {
+  Swap { gave, got, partner } = before.last_swaps.get(head) else return false
+
+  // The two hats have changed heads and are warm. No other has moved, and nor has any head.
+  are_exchanged = @crowd.stands_as(before.crowd) and every hat: Hat {
+    @crowd.spot(hat)
+      == before.crowd.spot(if hat == gave { got } else if hat == got { gave } else { hat })
+  }
+
+  // Nothing that a hat did is undone.
+  is_rest_alone = identical(@promises, before.promises)
+    and identical(@grudges, before.grudges)
+    and identical(@trials, before.trials)
+    and every hat: Hat {
+      every mark: Mark {
+        is_warmed = mark is :warm and (hat == gave or hat == got)
+        if is_warmed {
+          @marks.has(hat, mark)
+        } else {
+          @marks.end_of(hat, mark) == before.marks.end_of(hat, mark)
+        }
+      }
+    }
+
+  // Neither side of this swap is left, and nobody has gained or lost another.
+  is_used_up = every other: Head {
+    was = before.last_swaps.get(other)
+    is_same_swap = other == head or (other == partner and was?.partner == head)
+    @last_swaps.get(other) == if is_same_swap { none } else { was }
+  }
+
+  are_exchanged and is_rest_alone and is_used_up
+}
+
 // A citizen has no say in this. A player does, since nobody can swap their hat unless they agree.
 fn Town.unswap(edit self, edit turn: Turn, head: Head) {
-  claim if fails { identical(self, old self) }
+  claim succeeds == (old self).may_take_back(head)
+  claim if succeeds { @has_taken_back(old self, head) } else { identical(self, old self) }
   claim every hat: Hat {
     if (old self).crowd.wearer(hat) is some(other) and other is :player(_) and other != head {
       @crowd.wearer(hat) == other or (old self).would_trade(other, hat, head)

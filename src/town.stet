@@ -57,6 +57,11 @@ pub type Town {
   claim every method {
     every head, _ in @offers { is_undisturbed(old @crowd, @crowd, head) }
   }
+  // The bell leaves nobody a swap to take back. Until then, only swapping and taking back change
+  // who has one.
+  claim every method except [act, swap, unswap] {
+    if @now == old @now { identical(@last_swaps, old @last_swaps) } else { @last_swaps.is_empty() }
+  }
   // Whatever happens, a trial stays pending, between the same hats, until its hour.
   claim every method {
     every trial in old @trials.pending { @trials.pending.has(trial) or trial.due <= @now }
