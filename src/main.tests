@@ -1,7 +1,7 @@
 // These tests run the real main on a simulated network, disk and clock.
 import tasks
 import server/scenarios {
-  checkpoint, close, power_loss, send_sigterm, set_disk_fault, start, wait, write_bytes,
+  checkpoint, close, kill, power_loss, send_sigterm, set_disk_fault, start, wait, write_bytes,
 }
 import ./events { Turn }
 import ./town { Fortune }
@@ -463,6 +463,21 @@ test "a restart neither costs the chance to take a swap back, nor gives it again
     power_loss()
     start([])
     expect enter("once more", "{resume}\nunswap").contains("You have no swap to take back.")
+  })
+}
+
+test "a hat that's lying about keeps its swap through a restart, for whoever puts it on" {
+  with_calm_server(() => {
+    bob = join("bob")
+    ann = swap_toque_for_wig()
+    _ = enter("ann", "doff")
+    kill()
+    start([])
+    expect enter("ann again", "{ann}\nunswap").contains("You have no swap to take back.")
+    reply = enter("bob again", "{bob}\ngo court\nwear wig\nunswap")
+    expect reply.contains("You (the Judge) swapped back with Barnaby (the Baker).")
+    expect reply.contains("Owes: return the borrowed hat to the Bakery by 4 pm.")
+    expect enter("bob again", "unswap").starts_with("You have no swap to take back.")
   })
 }
 

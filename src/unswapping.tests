@@ -123,6 +123,25 @@ test "the chance outlasts a spell out of the hat or the town, and isn't the next
   expect game.enter("ann", "chase wig, unswap") == swapped_back
 }
 
+test "the hat's next wearer takes its swap back, and the last one can't" {
+  var game = ann_has_swapped()
+  _ = game.enter("ann", "doff")
+  expect game.refusal("ann", "unswap") == no_swap
+  expect game.enter("bob", "go court, wear wig, unswap") == swapped_back
+  expect game.hat_of("bob") == :toque
+  expect game.enter("bob", "hat").contains("Owes: return the borrowed hat to the Bakery by 4 pm.")
+  expect game.refusal("bob", "unswap") == no_swap
+}
+
+test "a thief gets a hat's swap with it, and taking that back doesn't undo the pinch" {
+  var game = ann_has_swapped("go tavern, borrow hood")
+  _ = game.enter("bob", "go court, pinch wig")
+  expect game.hat_of("ann") == :hood and game.refusal("ann", "unswap") == no_swap
+  expect game.enter("bob", "unswap") == swapped_back
+  expect game.hat_of("bob") == :toque and game.wearer(:wig) == :citizen(:barnaby)
+  expect game.enter("bob", "hat judge").contains("Resents: the Thief")
+}
+
 test "the other hat has to be on somebody, who needn't be the one that got it" {
   var game = Game([])
   _ = game.enter("ann", "go tavern, borrow hood")
