@@ -102,7 +102,7 @@ pub proof fn commands_go_alike(
   alike_towns_look_the_same(first, second, turn)
 }
 
-// And for `unswap`, if they have swaps of the same hats to take back, or neither has one.
+// And for `unswap`, whoever made the swap.
 pub proof fn swaps_are_taken_back_alike(
   first: Town,
   second: Town,
@@ -112,7 +112,6 @@ pub proof fn swaps_are_taken_back_alike(
 ) {
   require are_alike(first, second)
   require first.guise(:player(one)) == second.guise(:player(other))
-  require first.swapped_hats(:player(one)) == second.swapped_hats(:player(other))
   require not first.gave_to_player(:player(one))
   claim if first.after_command(turn, one, :unswap) returns a
       and second.after_command(turn, other, :unswap) returns b {
