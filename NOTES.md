@@ -1,13 +1,12 @@
 # Notes
 
 ## Open questions
-- **Should `unswap` take a hat off another player who hasn't agreed?** The ticket says "somebody here" and "no haggling", but rule 6 says that only a pinch or a gust can do that, and the ticket doesn't name that rule. For now the rule wins: `unswap` is refused unless that player has a standing offer of the hat for mine. Having agreed to the first swap isn't agreeing to undo it.
-- **Should the chance to `unswap` go with the hat?** For now it's the player's own, as the ticket says, so the next wearer of the hat that I got can't take my swap back. I take rule 3 to be about what citizens decide, and a citizen has no say in an `unswap`. If it's meant to cover this too, any wearer of that hat would have to be allowed.
+None.
 
 ## Rules that must always hold
 1. No hat is on two heads, no head is under two hats, and no hat is ever lost.
 2. A promise stays with its hat until it's fulfilled or it expires, however often the hat changes hands.
-3. Citizens treat me just as they'd treat anyone else in this hat.
+3. Citizens treat me just as they'd treat anyone else in this hat, in `unswap` too.
 4. The gazette tells what the hats did, and never who was underneath.
 5. Nobody else can read my diary or my goals, learn of them from what they're shown, or play as me.
 6. Another player can't swap or borrow my hat unless I agree. The Thief's pinch and the Wizard's gust are their only ways to take it.
@@ -67,11 +66,11 @@
 - Nothing is shown when an offer ends. The other player's `swap` is then a fresh offer, and their `lend` is refused as if nobody had asked.
 
 **Taking a swap back**
-- `unswap` takes back a player's last swap, if the bell hasn't rung since. They have to be in the hat that they got, and the one that they gave has to be on somebody here, who needn't be the one that they swapped with. Warmth, rank, grudges and disgrace don't count.
-- A refusal gives the first reason that applies: there's no swap to take back, they're not in the hat that they got, the other hat is elsewhere, it's on nobody, or it's on a player who hasn't offered it for theirs.
-- The chance lasts through a refusal, a spell out of the hat, leaving town and a restart.
+- `unswap` takes back the last swap of the hat that the player is in, whoever made it, if the bell hasn't rung since. The other hat has to be on somebody here, who needn't be the one that got it. Warmth, rank, grudges and disgrace don't count.
+- A refusal gives the first reason that applies: there's no swap to take back, which is also what the bareheaded are told, the other hat is elsewhere, it's on nobody, or it's on a player who hasn't offered it for this one. Having agreed to the swap isn't agreeing to undo it.
+- A hat keeps its chance through a refusal, a change of wearer, a spell on nobody and a restart. In a kingdom that was saved while the chance was a player's own, it goes to the hat that they got.
 - A pinch, a loan or an `unswap` isn't a swap. None can be taken back, and none reopens an earlier swap. For warmth, diaries, goals and the gazette, an `unswap` counts as a swap does.
-- A swap between two players is the last swap of both. Once either has taken it back, the other can't.
+- A swap is the last swap of both hats, and once it's taken back neither has it. If one of them is swapped again first, the other's wearer can still take the earlier swap back, and that leaves the later one standing.
 
 **Goals, the gazette and diaries**
 - A player has three goals, and those that they achieve are replaced at the next dawn that they see.

@@ -43,20 +43,12 @@ pub fn Town.act(edit self, edit turn: Turn, head: Head, action: Action) fails Re
   }
 
   // Unless it takes another player's agreement, what comes of it doesn't depend on who does it.
-  claim if action is not :unswap and not (old self).needs_agreement(action) {
+  claim if not (old self).needs_agreement(head, action) {
     identical(@outward(turn), (old self).outward(old turn).act((old self).guise(head), action))
   }
 
-  // For `unswap`, it also depends on the hats of the swap that they have to take back.
-  claim if action is :unswap and not (old self).gave_to_player(head) {
-    identical(
-      @outward(turn),
-      (old self).outward(old turn).unswap((old self).guise(head), (old self).swapped_hats(head)),
-    )
-  }
-
   // A hat that's asked for goes to whoever asked, or stays where it is.
-  claim if action is :swap(hat) | :borrow(hat) {
+  claim if (old self).hat_asked_for(head, action) is some(hat) {
     @crowd.wearer(hat) == head or @crowd.wearer(hat) == (old self).crowd.wearer(hat)
   }
 
@@ -82,13 +74,12 @@ pub fn Town.act(edit self, edit turn: Turn, head: Head, action: Action) fails Re
 
   claim if fails { identical(@offers, old @offers) }
 
-  // No other command, such as a pinch or a loan, gives anyone a swap to take back, or costs them
-  // one.
+  // No other command, such as a pinch or a loan, gives a hat a swap to take back, or costs it one.
   claim @now == old @now
   claim match action {
     :swap(hat) => @has_noted_swap(old self, head, hat)
     :unswap => if succeeds { @has_taken_back(old self, head) } else { identical(self, old self) }
-    else => identical(@last_swaps, old @last_swaps)
+    else => identical(@swaps, old @swaps)
   }
 
   claim if action is :unswap { succeeds == (old self).may_take_back(head) }
@@ -123,22 +114,17 @@ spec fn Town.would_fulfill(self, head: Head, action: Action, promise: Promise) -
   }
 }
 
-pub spec fn Town.needs_agreement(self, action: Action) -> Bool {
+pub spec fn Town.hat_asked_for(self, head: Head, action: Action) -> Hat? {
   match action {
-    :swap(hat) | :borrow(hat) => @crowd.wearer(hat) is some(:player(_))
-    else => action is :lend(_)
+    :swap(hat) | :borrow(hat) => hat
+    :unswap => @swaps.partner_of(try @crowd.hat_on(head))
+    else => none
   }
 }
 
-// The hat that the head gave and the one that it got, in the swap that it could take back.
-pub spec fn Town.swapped_hats(self, head: Head) -> (Hat, Hat)? {
-  swap = try @last_swaps.get(head)
-  (swap.gave, swap.got)
-}
-
-// Whether the hat that the head gave in that swap is on a player.
-pub spec fn Town.gave_to_player(self, head: Head) -> Bool {
-  @last_swaps.get(head) is some(swap) and @crowd.wearer(swap.gave) is some(:player(_))
+pub spec fn Town.needs_agreement(self, head: Head, action: Action) -> Bool {
+  action is :lend(_)
+    or (@hat_asked_for(head, action) is some(hat) and @crowd.wearer(hat) is some(:player(_)))
 }
 
 // Whether every player but `head` still has their hat on, unless it's the `taken` one.
@@ -165,7 +151,9 @@ fn Town.walk(edit self, edit turn: Turn, head: Head, place: Place) {
 
   if @crowd.place_of(head) == place { return }
   @report(edit turn, :set_off(place), @figure(head))
+  spec before = @crowd
   @crowd.move(head, place)
+  proof only_their_hat_moved(before, @crowd, head)
   @report(edit turn, :arrived, @figure(head))
 }
 

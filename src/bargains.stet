@@ -9,9 +9,6 @@ const hours_on_loan = 8
 // they ask anyone else.
 data Offer { offered: Hat?, wanted: Hat, lapses: Time }
 
-// One side of a swap that was made in this hour.
-data Swap { gave: Hat, got: Hat, partner: Head }
-
 fn Town.has_offered(self, head: Head, offered: Hat?, wanted: Hat) -> Bool {
   @offers.get(head) is some(offer) and offer.offered == offered and offer.wanted == wanted
 }
@@ -83,36 +80,35 @@ fn Town.swap(edit self, edit turn: Turn, head: Head, wanted: Hat) {
 
   @report_between(edit turn, :swapped(offered, wanted), offered, wanted)
   @exchange(offered, wanted)
-  @last_swaps[head] = Swap { gave: offered, got: wanted, partner: wearer }
-  @last_swaps[wearer] = Swap { gave: wanted, got: offered, partner: head }
+  @swaps.add(offered, wanted)
 }
 
-// If the wanted hat has changed heads, that's now the last swap of both. No other is touched.
+// If the wanted hat has changed heads, that's now the last swap of both hats. No other is touched.
 spec fn Town.has_noted_swap(self, before: Town, head: Head, wanted: Hat) -> Bool {
-  if @crowd.wearer(wanted) == before.crowd.wearer(wanted) {
-    return identical(@last_swaps, before.last_swaps)
-  }
+  if @crowd.wearer(wanted) == before.crowd.wearer(wanted) { return identical(@swaps, before.swaps) }
 
-  before.crowd.wearer(wanted) is some(partner)
-    and before.crowd.hat_on(head) is some(offered)
-    and @last_swaps.get(head) == Swap { gave: offered, got: wanted, partner }
-    and @last_swaps.get(partner) == Swap { gave: wanted, got: offered, partner: head }
-    and every other: Head {
-      other == head or other == partner or @last_swaps.get(other) == before.last_swaps.get(other)
+  before.crowd.hat_on(head) is some(offered)
+    and @swaps.partner_of(offered) == wanted
+    and @swaps.partner_of(wanted) == offered
+    and every other: Hat {
+      other == offered
+        or other == wanted
+        or @swaps.partner_of(other) == before.swaps.partner_of(other)
     }
 }
 
 spec fn Town.may_take_back(self, head: Head) -> Bool {
-  @last_swaps.get(head) is some(swap)
-    and @crowd.wearer(swap.got) == head
-    and @crowd.wearer(swap.gave) is some(wearer)
+  @crowd.hat_on(head) is some(got)
+    and @swaps.partner_of(got) is some(gave)
+    and @crowd.wearer(gave) is some(wearer)
     and wearer != head
-    and @crowd.place_of_hat(swap.gave) == @crowd.place_of_hat(swap.got)
-    and (wearer is :citizen(_) or @would_trade(wearer, swap.gave, head))
+    and @crowd.place_of_hat(gave) == @crowd.place_of_hat(got)
+    and (wearer is :citizen(_) or @would_trade(wearer, gave, head))
 }
 
 spec fn Town.has_taken_back(self, before: Town, head: Head) -> Bool {
-  Swap { gave, got, partner } = before.last_swaps.get(head) else return false
+  got = before.crowd.hat_on(head) else return false
+  gave = before.swaps.partner_of(got) else return false
 
   // The two hats have changed heads and are warm. No other has moved, and nor has any head.
   are_exchanged = @crowd.stands_as(before.crowd) and every hat: Hat {
@@ -135,11 +131,11 @@ spec fn Town.has_taken_back(self, before: Town, head: Head) -> Bool {
       }
     }
 
-  // Neither side of this swap is left, and nobody has gained or lost another.
-  is_used_up = every other: Head {
-    was = before.last_swaps.get(other)
-    is_same_swap = other == head or (other == partner and was?.partner == head)
-    @last_swaps.get(other) == if is_same_swap { none } else { was }
+  // Neither hat has this swap, and none has gained or lost another.
+  is_used_up = every hat: Hat {
+    was = before.swaps.partner_of(hat)
+    is_same_swap = hat == got or (hat == gave and was == got)
+    @swaps.partner_of(hat) == if is_same_swap { none } else { was }
   }
 
   are_exchanged and is_rest_alone and is_used_up
@@ -155,15 +151,12 @@ fn Town.unswap(edit self, edit turn: Turn, head: Head) {
     }
   }
 
-  claim if not (old self).gave_to_player(head) {
-    identical(
-      @outward(turn),
-      (old self).outward(old turn).unswap((old self).guise(head), (old self).swapped_hats(head)),
-    )
+  claim if not (old self).needs_agreement(head, :unswap) {
+    identical(@outward(turn), (old self).outward(old turn).unswap((old self).guise(head)))
   }
 
-  Swap { gave, got, partner } = copy @last_swaps.get(head) else fail Refusal.no_swap
-  if @crowd.hat_on(head) != got { fail Refusal.is_not_in(got) }
+  got = @crowd.hat_on(head) else fail Refusal.no_swap
+  gave = @swaps.partner_of(got) else fail Refusal.no_swap
   wearer = @wearer_nearby(head, gave)
   if wearer is :player(name) and not @has_offered(wearer, gave, got) {
     fail Refusal.has_not_agreed(name, gave)
@@ -171,10 +164,7 @@ fn Town.unswap(edit self, edit turn: Turn, head: Head) {
 
   @report_between(edit turn, :swapped_back(got, gave), got, gave)
   @exchange(got, gave)
-  @last_swaps.swap_remove(head)
-
-  // The partner's side goes too, unless they've swapped with someone else since.
-  if @last_swaps.get(partner)?.partner == head { @last_swaps.swap_remove(partner) }
+  @swaps.remove(got)
 }
 
 fn Town.exchange(edit self, first: Hat, second: Hat) {

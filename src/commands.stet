@@ -22,7 +22,7 @@ table Verb | argument: Str | summary: Str {
   doff     | ""            | "take your hat off, and leave it here"
   chase    | "HAT"         | "run after a windblown hat, wherever it is"
   swap     | "HAT"         | "offer your hat for one that's here, or accept an offer"
-  unswap   | ""            | "take back your last swap, before the bell rings"
+  unswap   | ""            | "take back your hat's last swap, before the bell rings"
   borrow   | "HAT"         | "ask for the loan of a hat, if you have none"
   lend     | "NAME"        | "lend your hat to a player who has asked for it"
   promise  | "HAT"         | "promise your hat's wares to a hat that's here"

@@ -73,7 +73,7 @@ fn Town.advance_clock(edit self, edit turn: Turn) {
   @grudges.fade(@now)
   @marks.wear_off(@now)
   @offers.retain((_, offer) => @now < offer.lapses)
-  @last_swaps.clear()
+  @swaps = Swaps()
   @settle_promises(edit turn)
   @hold_trials(edit turn)
 }

@@ -9,6 +9,7 @@ pub spec fn are_alike(first: Town, second: Town) -> Bool {
     and identical(first.grudges, second.grudges)
     and identical(first.marks, second.marks)
     and identical(first.trials, second.trials)
+    and identical(first.swaps, second.swaps)
     and every hat: Hat { sight_of(first.crowd, hat) == sight_of(second.crowd, hat) }
 }
 
@@ -37,18 +38,11 @@ pub spec fn Outcome.is_like(self, other: Outcome) -> Bool {
 spec fn Outcome.outward(self) -> Outward { @town.outward(@turn) }
 
 fn Town.after_command(self, turn: Turn, name: Name, action: Action) -> Outcome {
-  claim if action is not :unswap and not @needs_agreement(action) {
+  claim if not @needs_agreement(:player(name), action) {
     identical(result.outward(), @outward(turn).act(@guise(:player(name)), action))
   }
 
-  claim if action is :unswap and not @gave_to_player(:player(name)) {
-    identical(
-      result.outward(),
-      @outward(turn).unswap(@guise(:player(name)), @swapped_hats(:player(name))),
-    )
-  }
-
-  claim if action is :swap(hat) | :borrow(hat) {
+  claim if @hat_asked_for(:player(name), action) is some(hat) {
     wearer = result.town.crowd.wearer(hat)
     wearer == :player(name) or wearer == @crowd.wearer(hat)
   }
@@ -59,7 +53,8 @@ fn Town.after_command(self, turn: Turn, name: Name, action: Action) -> Outcome {
 }
 
 // Take two players in the same hat, or in none, and in the same place. A citizen gives both the
-// same answer to a greeting, an offer to swap or a request to borrow, with the same results.
+// same answer to a greeting, an offer to swap, an `unswap` or a request to borrow, with the same
+// results.
 pub proof fn citizens_deal_alike(
   first: Town,
   second: Town,
@@ -71,7 +66,7 @@ pub proof fn citizens_deal_alike(
 ) {
   require are_alike(first, second)
   require first.guise(:player(one)) == second.guise(:player(other))
-  require action == :greet(hat) or action == :swap(hat) or action == :borrow(hat)
+  require action == :greet(hat) or first.hat_asked_for(:player(one), action) == hat
   require first.crowd.wearer(hat) is some(:citizen(_))
   claim if first.after_command(turn, one, action) returns a
       and second.after_command(turn, other, action) returns b {
@@ -82,7 +77,7 @@ pub proof fn citizens_deal_alike(
   alike_towns_look_the_same(first, second, turn)
 }
 
-// The same goes for their other commands, apart from `unswap` and those that ask another player.
+// The same goes for their other commands, apart from those that ask another player.
 pub proof fn commands_go_alike(
   first: Town,
   second: Town,
@@ -93,28 +88,9 @@ pub proof fn commands_go_alike(
 ) {
   require are_alike(first, second)
   require first.guise(:player(one)) == second.guise(:player(other))
-  require action is not :unswap and not first.needs_agreement(action)
+  require not first.needs_agreement(:player(one), action)
   claim if first.after_command(turn, one, action) returns a
       and second.after_command(turn, other, action) returns b {
-    a.is_like(b)
-  }
-
-  alike_towns_look_the_same(first, second, turn)
-}
-
-// And for `unswap`, whoever made the swap.
-pub proof fn swaps_are_taken_back_alike(
-  first: Town,
-  second: Town,
-  turn: Turn,
-  one: Name,
-  other: Name,
-) {
-  require are_alike(first, second)
-  require first.guise(:player(one)) == second.guise(:player(other))
-  require not first.gave_to_player(:player(one))
-  claim if first.after_command(turn, one, :unswap) returns a
-      and second.after_command(turn, other, :unswap) returns b {
     a.is_like(b)
   }
 

@@ -95,15 +95,17 @@ spec fn Outward.swap(self, who: Guise, wanted: Hat) -> Outward {
   if not @has_citizen_near(who, wanted) { return self }
   match citizens.objection_to_swap(@scene(), wanted, offered) {
     some(remark) => @report(who.place, :remarked(remark))
-    none => @exchange(offered, wanted)
+    none => Outward { ..@exchange(offered, wanted), swaps: with_swap(@swaps, offered, wanted) }
   }
 }
 
-spec fn Outward.unswap(self, who: Guise, swapped_hats: (Hat, Hat)?) -> Outward {
+spec fn Outward.unswap(self, who: Guise) -> Outward {
   opaque
 
-  (gave, got) = swapped_hats else return self
-  if who.hat == got and @has_citizen_near(who, gave) { @exchange(got, gave) } else { self }
+  got = who.hat else return self
+  gave = @swaps.partner_of(got) else return self
+  if not @has_citizen_near(who, gave) { return self }
+  Outward { ..@exchange(got, gave), swaps: without_swap(@swaps, got) }
 }
 
 spec fn Outward.borrow(self, who: Guise, wanted: Hat) -> Outward {
@@ -380,6 +382,7 @@ spec fn Outward.act(self, who: Guise, action: Action) -> Outward {
   match action {
     :greet(hat) => @greet(who, hat)
     :swap(hat) => @swap(who, hat)
+    :unswap => @unswap(who)
     :borrow(hat) => @borrow(who, hat)
     :promise(creditor) => @promise(who, creditor)
     :work => @work(who)
@@ -391,7 +394,6 @@ spec fn Outward.act(self, who: Guise, action: Action) -> Outward {
     :wield(power, target) => @wield(who, power, target)
     :accuse(hat) => @accuse(who, hat)
     :say(_) | :lend(_) => self
-    :unswap => self  // It takes more than a Guise, so the claims call `unswap` themselves.
   }
 }
 
@@ -445,8 +447,8 @@ spec fn Outward.advance_clock(self) -> Outward {
   opaque
 
   (now, grudges, marks) = an_hour_later(@now, @grudges, @marks)
-  Outward { ..self, now, promises: with_hour_begun(@promises), grudges, marks }.settle_promises()
-    .hold_trials()
+  promises = with_hour_begun(@promises)
+  Outward { ..self, now, promises, grudges, marks, swaps: Swaps() }.settle_promises().hold_trials()
 }
 
 spec fn Outward.bring_news(self, gust: Hat?) -> Outward {
@@ -464,6 +466,16 @@ spec fn Outward.bring_news(self, gust: Hat?) -> Outward {
 fn with_mark(take marks: Marks, hat: Hat, mark: Mark, now: Time) -> Marks {
   marks.add(hat, mark, now)
   marks
+}
+
+fn with_swap(take swaps: Swaps, first: Hat, second: Hat) -> Swaps {
+  swaps.add(first, second)
+  swaps
+}
+
+fn without_swap(take swaps: Swaps, hat: Hat) -> Swaps {
+  swaps.remove(hat)
+  swaps
 }
 
 fn with_promise(take promises: Promises, promise: Promise) -> Promises {

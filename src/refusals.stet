@@ -17,7 +17,6 @@ pub type Refusal =
   | just_lent(Hat)
   | is_not_asking(Name)
   | no_swap
-  | is_not_in(Hat)
   | has_not_agreed(Name, Hat)
   | nothing_to_make
   | away_from_work(Hat)
@@ -49,7 +48,6 @@ pub fn Refusal.message(self) -> Text {
     :just_lent(hat) => "The {hat.role} is on loan already, or only just back."
     :is_not_asking(name) => "Nobody here called {name} is asking to borrow your hat."
     :no_swap => "You have no swap to take back. It can be done once, and only before the bell."
-    :is_not_in(hat) => "You're not in {hat.title}, which is the hat that you got."
     :has_not_agreed(name, hat) =>
       "Under {hat.title} is {name}, and a player has to agree. (swap {hat.name})"
     :nothing_to_make => "Your hat owes nothing that has yet to be made."

@@ -16,6 +16,7 @@ pub data Outward {
   grudges: Grudges,
   marks: Marks,
   trials: Trials,
+  swaps: Swaps,
   rng: random.Rng,
   noticed: ProofOnly<List<Report>>,
 }
@@ -28,6 +29,7 @@ pub spec fn Town.outward(self, turn: Turn) -> Outward {
     grudges: @grudges,
     marks: @marks,
     trials: @trials,
+    swaps: @swaps,
     rng: turn.rng,
     noticed: noticed_in(turn.events),
   }
@@ -93,6 +95,17 @@ proof fn only_this_moved(before: Crowd, after: Crowd, moved: Hat) {
   }
 
   claim sights_of(after) == sights_of(before).with_item_at(Int(moved), sight_of(after, moved))
+}
+
+proof fn only_their_hat_moved(before: Crowd, after: Crowd, head: Head) {
+  require every hat: Hat {
+    before.hat_on(head) == hat or sight_of(after, hat) == sight_of(before, hat)
+  }
+
+  claim sights_of(after) == match before.hat_on(head) {
+    some(hat) => sights_of(before).with_item_at(Int(hat), sight_of(after, hat))
+    none => sights_of(before)
+  }
 }
 
 proof fn same_bystanders(before: Crowd, after: Crowd, place: Place) {

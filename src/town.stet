@@ -1,5 +1,5 @@
 // The kingdom as one value, and the rules by which it changes. Nothing here waits or does I/O.
-part actions, bargains, court, duties, hours, likeness, outward, sights, wielding, wind
+part actions, bargains, court, duties, hours, likeness, outward, sights, upgrade, wielding, wind
 
 import random
 import server/store
@@ -18,6 +18,7 @@ import ./places { Place }
 import ./powers { Power }
 import ./promises { Promise, Promises }
 import ./refusals { Refusal }
+import ./swaps { Swaps }
 import ./trials { Trial, Trials }
 
 pub type Town {
@@ -28,7 +29,7 @@ pub type Town {
   pub readonly marks: Marks = Marks(),
   offers: Map<Head, Offer> = Map(),
   pub readonly trials: Trials = Trials(),
-  last_swaps: Map<Head, Swap> = Map(),  // those that can still be taken back
+  swaps: Swaps = Swaps(),
 }
   // Whatever happens, a promise stays open, on the same hat, until it's fulfilled or its time is
   // up.
@@ -57,10 +58,14 @@ pub type Town {
   claim every method {
     every head, _ in @offers { is_undisturbed(old @crowd, @crowd, head) }
   }
-  // The bell leaves nobody a swap to take back. Until then, only swapping and taking back change
-  // who has one.
+  // The bell leaves no hat a swap to take back. Until then, only swapping and taking back change
+  // which has one.
   claim every method except [act, swap, unswap] {
-    if @now == old @now { identical(@last_swaps, old @last_swaps) } else { @last_swaps.is_empty() }
+    if @now == old @now {
+      identical(@swaps, old @swaps)
+    } else {
+      every hat: Hat { @swaps.partner_of(hat) is none }
+    }
   }
   // Whatever happens, a trial stays pending, between the same hats, until its hour.
   claim every method {
@@ -97,7 +102,10 @@ pub type Town {
     every hat: Hat { @marks.sentence(hat) == (old @marks).sentence(hat) }
   }
 
-pub Town is store.Row
+pub Town is store.Row {
+  version = 2
+  fn upgrade(take old: TownV1) -> Town { old.upgraded() }
+}
 
 // There are fewer citizens than hats, so the humblest hats start on their pegs.
 pub fn Town.new() -> Town {

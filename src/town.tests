@@ -460,17 +460,17 @@ fn fickle_move(town: Town, name: Name, edit turn: Turn) -> (Place, Action) {
   (town.crowd.place_of_hat(wanted), :swap(wanted))
 }
 
-// A swap as an onlooker would note it. `sides` has what each head gave and got.
-data SeenSwap { time: Time, sides: Map<Head, (Hat, Hat)>, is_taken_back: Bool = false }
+// A swap as an onlooker would note it. `sides` has what each of its two hats was swapped for.
+data SeenSwap { time: Time, sides: Map<Hat, Hat>, is_taken_back: Bool = false }
 
-// Returns what the head would get back and give up, if the ticket's rule and rule 6 allow it.
+// Returns what the head would get back and give up, if the rules allow it.
 fn Town.allowed_unswap(self, seen: [SeenSwap], head: Head) -> (Hat, Hat)? {
-  last = try seen.last_where(it => it.sides.has(head))
-  (gave, got) = last.sides[head]
+  got = try @crowd.hat_on(head)
+  last = try seen.last_where(it => it.sides.has(got))
+  gave = last.sides[got]
   wearer = try @crowd.wearer(gave)
   is_allowed = last.time == @now
     and not last.is_taken_back
-    and @crowd.wearer(got) == head
     and @crowd.place_of(wearer) == @crowd.place_of(head)
     and (wearer is :citizen(_) or @offers.get(wearer)?.wanted == got)
   if is_allowed { (gave, got) } else { none }
@@ -500,9 +500,9 @@ test "in random play, a swap is taken back just when it's allowed, and nothing e
       var undone = copy before
       undone.crowd.exchange(gave, got)
       for hat in [gave, got] { undone.marks.add(hat, :warm, town.now) }
-      expect Town { ..copy town, offers: undone.offers, last_swaps: undone.last_swaps } == undone
+      expect Town { ..copy town, offers: undone.offers, swaps: undone.swaps } == undone
 
-      index = seen.find_last_where(it => it.sides.has(head)) else panic("it was allowed")
+      index = seen.find_last_where(it => it.sides.has(got)) else panic("it was allowed")
       seen[index].is_taken_back = true
       if town.crowd.wearer(got) is some(:player(_)) {
         from_players += 1
@@ -510,8 +510,7 @@ test "in random play, a swap is taken back just when it's allowed, and nothing e
         from_citizens += 1
       }
     } else if turn.events.last()?.deed is some(:swapped(gave, got)) {
-      partner = town.crowd.wearer(gave) else panic("a swap takes two heads")
-      sides = Map.of_pairs([(head, (gave, got)), (partner, (got, gave))])
+      sides = Map.of_pairs([(gave, got), (got, gave)])
       seen.push(SeenSwap { time: town.now, sides })
     }
 
@@ -519,6 +518,23 @@ test "in random play, a swap is taken back just when it's allowed, and nothing e
   }
 
   expect from_players >= 5 and from_citizens >= 20
+}
+
+test "a town that was saved with its swaps by player has them by hat" {
+  var town = town_with(["ann", "bob"])
+  town.dress("bob", :wig)
+  (bob, barnaby) = (Head.player("bob"), Head.citizen(:barnaby))
+
+  // Ann got the wig first, and Bob has got it since.
+  sides = [
+    (ann, Swap { gave: :toque, got: :wig, partner: barnaby }),
+    (barnaby, Swap { gave: :wig, got: :toque, partner: ann }),
+    (bob, Swap { gave: :hood, got: :wig, partner: :citizen(:godfrey) }),
+  ]
+  last_swaps = Map.of_pairs(each(copy sides[..], sides.reversed()))
+  swaps = TownV1 { crowd: town.crowd, last_swaps }.upgraded().swaps
+  expect swaps.partner_of(:wig) == :hood and swaps.partner_of(:toque) == :wig
+  expect Hat.all.count(hat => swaps.partner_of(hat) is not none) == 2
 }
 
 // ## Powers

@@ -102,7 +102,7 @@ test "a loan or a pinch isn't a swap" {
   expect game.hat_of("ann") == :bonnet
 }
 
-test "only the last of an hour's swaps can be taken back" {
+test "only a hat's last swap can be taken back" {
   var game = ann_has_swapped()
   _ = game.enter("bob", "chase straw, go court, swap wig")
   _ = game.enter("ann", "swap straw")
@@ -111,16 +111,20 @@ test "only the last of an hour's swaps can be taken back" {
   expect game.refusal("ann", "unswap") == no_swap and game.hat_of("ann") == :wig
 }
 
-test "the chance outlasts a spell out of the hat or the town, and isn't the next wearer's" {
+test "a hat keeps its swap however it's left, and whoever has it next may take that back" {
   var game = ann_has_swapped()
   _ = game.enter("ann", each("doff", "chase straw, go court", "quit"))
   game.resume("ann")
-  expect game.refusal("ann", "unswap") == "You're not in the wig, which is the hat that you got."
+  expect game.refusal("ann", "unswap") == no_swap
   _ = game.enter("bob", "chase wig, go market, go court")
-  expect game.refusal("bob", "unswap") == no_swap
 
-  _ = game.enter("bob", "doff")
-  expect game.enter("ann", "chase wig, unswap") == swapped_back
+  taker: Name = each("ann", "bob")
+  if taker == "ann" {
+    _ = game.enter("bob", "doff")
+    _ = game.enter("ann", "chase wig")
+  }
+
+  expect game.enter(taker, "unswap") == swapped_back
 }
 
 test "the hat's next wearer takes its swap back, and the last one can't" {
@@ -158,7 +162,7 @@ test "the other hat has to be on somebody, who needn't be the one that got it" {
 
 test "help gives the command" {
   var game = Game([])
-  expect game.enter("ann", "help").contains("\n  unswap        take back your last swap")
+  expect game.enter("ann", "help").contains("\n  unswap        take back your hat's last swap")
 }
 
 // ## With a player
