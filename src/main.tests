@@ -386,6 +386,29 @@ fn with_calm_server(scenario: fn()) {
   scenarios.run(calm_main, settings: ["--listen", "127.0.0.1:8090", "--hour", "{hour}"], scenario)
 }
 
+test "a line with extra words is refused, and isn't taken for another command" {
+  with_calm_server(() => {
+    _ = join("ann")
+    _ = enter("ann", "chase cap\ngo palace\nmock king\ndoff\nborrow crown")
+    for line in [
+      "order a banquet for the judge",
+      "order a banquet, for the judge",
+      "slander the thief to the king",
+    ] {
+      expect enter("ann", line) == "Name just one hat."
+    }
+
+    expect enter("ann", "go from the palace to the court") == "Name just one place."
+    expect enter("ann", "doff the bonnet") == "Type: doff"
+    expect enter("ann", "quit stealing my hat") == "Type: quit"
+
+    expect enter("ann", "look around").starts_with("== The Palace")
+    expect enter("ann", "order a banquet from the baker")
+      .starts_with("You (the King) ordered a banquet from Fenella (the Baker).")
+    expect enter("ann", "go to the bakery").contains("== The Bakery")
+  })
+}
+
 test "a trial and its verdict are the same after a restart" {
   with_calm_server(() => {
     (ann, bob) = bring_grudge_to_court()
