@@ -1,4 +1,5 @@
 // Turns a line that a player typed into a command.
+import unicode
 import ./diaries { Page }
 import ./hats { Hat }
 import ./names
@@ -38,7 +39,11 @@ table Verb | argument: Str | summary: Str {
 
 fn Verb.usage(self) -> Text { "{@name} {@argument}".trim_end() }
 
-fn Verb.needs_argument(self) -> Bool { not (@argument.is_empty() or @argument.starts_with("[")) }
+// A verb that takes no words ignores any, as in "look around", unless it would change something.
+fn Verb.accepts(self, argument: Str) -> Bool {
+  if argument.is_empty() { return @argument.is_empty() or @argument.starts_with("[") }
+  self is not :doff | :unswap | :work | :deliver | :quit
+}
 
 pub fn help() -> Text {
   lines = Verb.all.map(verb => "  {verb.usage().pad_end(14)}{verb.summary}")
@@ -56,7 +61,7 @@ pub fn parse(line: Str) -> Command fails Puzzled {
   if Power.from_name(word) is some(power) { return :act(:wield(power, parse_hat(argument))) }
 
   verb = Verb.from_name(word) else fail Puzzled { hint: "Eh? Type `help`." }
-  if argument.is_empty() and verb.needs_argument() { fail Puzzled { hint: "Type: {verb.usage()}" } }
+  if not verb.accepts(argument) { fail Puzzled { hint: "Type: {verb.usage()}" } }
 
   match verb {
     :look => :view(:look)
@@ -90,17 +95,34 @@ fn noun(phrase: Str) -> Text {
   phrase.lower_ascii().words().list().last_where(word => word != "hat") else ""
 }
 
+// Every word that might name something, whatever punctuation is attached to it.
+fn bare_words(phrase: Str) -> List<Text> {
+  unicode
+    .split_where(phrase, char => char.is_space() or unicode.is_punctuation_or_symbol(char))
+    .map(word => word.lower_ascii())
+}
+
 fn parse_page(word: Str) -> Page {
   if word.to_int() is some(number) and Page.of(number) is some(page) { return page }
   fail Puzzled { hint: "Your diary's pages go from 1, the latest, to {diaries.max_pages}." }
 }
 
 fn parse_place(phrase: Str) -> Place {
+  words = bare_words(phrase)
+  if Place.all.count(place => words.has(place.name)) > 1 {
+    fail Puzzled { hint: "Name just one place." }
+  }
+
   Place.from_name(noun(phrase))
     else fail Puzzled { hint: "The places are: {Place.all.map(place => place.name).join(", ")}." }
 }
 
 fn parse_hat(phrase: Str) -> Hat {
+  words = bare_words(phrase)
+  if Hat.all.count(hat => words.any(it => hat.is_called(it))) > 1 {
+    fail Puzzled { hint: "Name just one hat." }
+  }
+
   word = noun(phrase)
   Hat.all.first_where(hat => hat.is_called(word))
     else fail Puzzled { hint: "The hats are: {Hat.all.map(hat => hat.name).join(", ")}." }
@@ -111,7 +133,7 @@ expect parse(each("wear straw", "wear the straw hat", "WEAR Farmer")) == :act(:w
 expect parse("say  Hats OFF") == :act(:say("Hats OFF"))
 
 expect parse(
-  each("dance", "go", "go moon", "wear hat", "say", "diary 0", "diary bob")
+  each("dance", "go", "go moon", "wear hat", "wear cap.", "say", "diary 0", "diary bob")
 ) fails Puzzled { .. }
 
 expect parse("order a banquet") == :act(:wield(:order, :toque))
