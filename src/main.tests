@@ -347,6 +347,39 @@ test "an offer doesn't outlast its own swap" {
   })
 }
 
+test "an offer can't be taken up by a thief who has pinched the wanted hat" {
+  with_server(() => {
+    for name in ["ann", "bob", "cat"] { _ = join(name) }
+    _ = enter("ann", "borrow bonnet")
+    _ = enter("bob", "borrow helmet")
+    _ = enter("cat", "go tavern\nborrow hood")
+    expect enter("ann", "swap helmet").contains("offered to swap hats with bob")
+
+    expect enter("cat", "go market\npinch helmet\nswap bonnet")
+      .ends_with("offered to swap hats with ann (the Gossip), who could `swap helmet`.")
+    expect enter("ann", "town").contains("Gossip rank 1 market on you")
+    expect enter("ann", "swap helmet")
+      .starts_with("You (the Gossip) swapped hats with cat (the Constable).")
+    expect enter("ann", "unswap").starts_with("Under the bonnet is cat, and a player has to agree.")
+  })
+}
+
+test "a request to borrow ends when the hat comes off, and doesn't come back with it" {
+  with_server(() => {
+    for name in ["ann", "bob", "cat"] { _ = join(name) }
+    _ = enter("bob", "chase cap")
+    _ = enter("ann", "go tavern\nborrow cap")
+    _ = enter("bob", "doff")
+    expect enter("cat", "go tavern\nwear cap\nlend ann").ends_with(not_asking)
+    _ = enter("cat", "doff")
+    expect enter("bob", "wear cap\nlend ann").ends_with(not_asking)
+
+    _ = enter("ann", "borrow cap")
+    _ = enter("bob", "lend ann")
+    expect enter("ann", "town").contains("Jester rank 1 tavern on you")
+  })
+}
+
 // Ann, as the Gossip, is at the Court with a grudge against Bob, as the Jester. Returns the lines
 // that sign them in again.
 fn bring_grudge_to_court() -> (Text, Text) {
