@@ -58,6 +58,12 @@ pub type Town {
   claim every method {
     every head, _ in @offers { is_undisturbed(old @crowd, @crowd, head) }
   }
+  // Nor does it outlast the wanted hat's leaving the head of the player who was asked.
+  claim every method {
+    every _, offer in @offers {
+      @crowd.wearer(offer.wanted) == (old self).crowd.wearer(offer.wanted)
+    }
+  }
   // The bell leaves no hat a swap to take back. Until then, only swapping and taking back change
   // which has one.
   claim every method except [act, swap, unswap] {

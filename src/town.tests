@@ -413,15 +413,18 @@ fn haggling_move(town: Town, name: Name, edit turn: Turn) -> (Place, Action) {
 test "in random play, an offer stands until something ends it, and no longer" {
   players: List<Name> = ["quentin", "roxanne", "xavier"]
   var turn = Turn(each(0..8)), town = town_with(players), standing = Map<Head, Offer>(), made = 0
+  var asked = Map<Head, Head>()
   for _ in 0..2_000 {
     name = turn.pick(players)
     head = Head.player(name)
     if not town.crowd.has(head) {
       town.admit(edit turn, name)
     } else if turn.rng.chance(0.05) {
-      // A hat can land on a head and blow off again at one bell.
+      // In one hour, a hat can land on a head and blow off again, or blow off and land again.
       lines = pass_hours(edit town, 1, Fortune.draw(edit turn))
-      standing.retain((maker, _) => not lines.any(it => it.contains("{maker.title()} looked up")))
+      for lucky in players.filter(it => lines.any(line => line.contains("{it} looked up"))) {
+        standing.retain((maker, _) => maker != :player(lucky) and asked[maker] != :player(lucky))
+      }
     } else if turn.rng.chance(0.02) {
       town.dismiss(edit turn, name)
     } else {
@@ -431,7 +434,8 @@ test "in random play, an offer stands until something ends it, and no longer" {
       town.act(edit turn, head, action) catch _ { continue }
       if action is :swap(wanted) | :borrow(wanted) {
         standing.swap_remove(head)
-        if before.wearer(wanted) is some(:player(_)) and town.crowd.wearer(wanted) != head {
+        if before.wearer(wanted) is some(:player(other)) and town.crowd.wearer(wanted) != head {
+          asked[head] = :player(other)
           standing[head] = Offer { offered: before.hat_on(head), wanted, lapses: town.now + 2 }
           made += 1
         }
@@ -441,6 +445,7 @@ test "in random play, an offer stands until something ends it, and no longer" {
     standing.retain(
       (maker, offer) => town.crowd.has(maker)
         and town.crowd.hat_on(maker) == offer.offered
+        and town.crowd.wearer(offer.wanted) == asked[maker]
         and town.now < offer.lapses
     )
     expect town.offers == standing
