@@ -14,7 +14,7 @@ None.
 8. Every deadline that I'm told is the day and hour at which the promise really falls due.
 9. The screen, the gazette and my diary give the same day and hour for the same deed.
 10. The banquet's feather, or the one for passing on a promise, comes only from the very promise that I ordered or made.
-11. Nobody gets my hat, or gives me theirs, on an offer that has ended.
+11. Nobody gets my hat, or gives me theirs, on an offer that has ended. Only the player whom I asked can take up my offer or request.
 12. Each accusation gets exactly one verdict, at the hour that was given and on the hat that was accused, however often either hat changes hands.
 13. A hat is in disgrace only by a guilty verdict, and its power never works until the time is served or it's pardoned.
 14. The Court treats any two wearers of a hat alike.
@@ -63,6 +63,7 @@ None.
 - A citizen lends a hat of rank 1 or 2 to anyone bareheaded, unless it's on loan already or came back in this hour.
 - A player's offer to swap or request to borrow lapses at the second bell, and a new one replaces it. It also ends when they leave town, or ask a citizen for a swap or a loan, whatever the citizen says. A command that's refused outright leaves it standing.
 - An offer to swap ends as soon as the offered hat leaves the player's head, however that happens, and a request to borrow as soon as they have any hat on.
+- Either kind also ends as soon as the wanted hat leaves the head of the player who was asked, however that happens, and stays ended if they get it back. Those in a kingdom that was saved before this rule end as it's opened.
 - Nothing is shown when an offer ends. The other player's `swap` is then a fresh offer, and their `lend` is refused as if nobody had asked.
 
 **Taking a swap back**

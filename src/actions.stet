@@ -198,7 +198,7 @@ fn Town.put_on(edit self, edit turn: Turn, head: Head, hat: Hat, deed: Deed) {
   @take_off(edit turn, head)
   @report(edit turn, deed, :bareheaded(head), @figure_in(hat))
   @offers.swap_remove(head)
-  @end_wearers_offer(hat)
+  @end_offers_about(hat)
   spec before = @crowd
   @crowd.put_on(head, hat)
   proof only_this_moved(before, @crowd, hat)
@@ -213,7 +213,7 @@ fn Town.take_off(edit self, edit turn: Turn, head: Head) {
   }
 
   hat = @crowd.hat_on(head) else return
-  @offers.swap_remove(head)
+  @end_offers_about(hat)
   @crowd.take_off(head)
   @marks.add(hat, :warm, @now)
   @report(edit turn, :took_off(hat), :bareheaded(head))

@@ -5,8 +5,9 @@ const hours_to_answer = 2
 const hours_on_loan = 8
 
 // A player's standing request for the `wanted` hat, in return for the one that they had on.
-// If they had none, it's a request to borrow. It ends when what's on their head changes, or when
-// they ask anyone else.
+// If they had none, it's a request to borrow. It ends when what's on their head changes, when they
+// ask anyone else, or when the wanted hat leaves the player who was asked. So whoever is under that
+// hat is the one who was asked.
 data Offer { offered: Hat?, wanted: Hat, lapses: Time }
 
 fn Town.has_offered(self, head: Head, offered: Hat?, wanted: Hat) -> Bool {
@@ -14,12 +15,14 @@ fn Town.has_offered(self, head: Head, offered: Hat?, wanted: Hat) -> Bool {
 }
 
 // Call this before taking a hat off whoever may be under it.
-fn Town.end_wearers_offer(edit self, hat: Hat) {
+fn Town.end_offers_about(edit self, hat: Hat) {
   claim every head: Head {
-    @offers.get(head) == if @crowd.wearer(hat) == head { none } else { (old @offers).get(head) }
+    is_ended = @crowd.wearer(hat) == head or (old @offers).get(head)?.wanted == hat
+    @offers.get(head) == if is_ended { none } else { (old @offers).get(head) }
   }
 
-  if @crowd.wearer(hat) is some(head) { @offers.swap_remove(head) }
+  wearer = @crowd.wearer(hat)
+  @offers.retain((maker, offer) => wearer != maker and offer.wanted != hat)
 }
 
 // Whether the head is in the same hat as before, or still in none, and hasn't left town.
@@ -172,8 +175,8 @@ fn Town.exchange(edit self, first: Hat, second: Hat) {
     identical(@outward(turn), (old self).outward(turn).exchange(first, second))
   }
 
-  @end_wearers_offer(first)
-  @end_wearers_offer(second)
+  @end_offers_about(first)
+  @end_offers_about(second)
   spec before = @crowd
   @crowd.exchange(first, second)
   proof only_these_moved(before, @crowd, first, second)

@@ -454,6 +454,12 @@ test "in random play, an offer stands until something ends it, and no longer" {
   expect made >= 30
 }
 
+test "an offer that an older build saved has ended, since its hat may have changed heads" {
+  town = town_with_offer()
+  expect town.offers.has(ann)
+  expect TownV1 { crowd: town.crowd, offers: town.offers }.upgraded().offers.is_empty()
+}
+
 // ## Taking a swap back
 
 // Like `random_move`, but mostly swaps, and takes swaps back.

@@ -1,4 +1,4 @@
-// Reads a town that was saved while swaps were kept by player.
+// Reads a town from when swaps were kept by player, and an offer was to whoever had the hat.
 part of town
 
 data TownV1 {
@@ -31,7 +31,7 @@ fn TownV1.upgraded(self) -> Town {
     promises: @promises,
     grudges: @grudges,
     marks: @marks,
-    offers: @offers,
+    offers: Map(),  // They don't say whether the wanted hat is still on the player who was asked.
     trials: @trials,
     swaps,
   }
