@@ -2,6 +2,7 @@
 import tasks
 import server/scenarios {
   checkpoint, close, kill, power_loss, send_sigterm, set_disk_fault, start, wait, write_bytes,
+  write_bytes_until,
 }
 import ./events { Turn }
 import ./town { Fortune }
@@ -165,6 +166,43 @@ test "the bell rings the hours, but not for an empty town" {
     wait(hour)
     (_, first_bell) = receive("ann").cut_text("-- The bell rings: ")
     expect first_bell is some(text) and text.starts_with("day 1, 9 am --")
+  })
+}
+
+// Returns when the bell for this hour rings, in milliseconds.
+fn time_of_bell(connection: Str, clock: Str) -> Int {
+  line = "-- The bell rings: day 1, {clock} --"
+  expect write_bytes_until(connection, "", 1m, it => it.bytes().contains(line))
+    .bytes()
+    .contains(line)
+  checkpoint().at
+}
+
+// A reply is only read once it has paused for 100 ms, so these times aren't exact.
+fn is_20s_after(later: Int, earlier: Int) -> Bool { 20_000 <= later - earlier <= 20_200 }
+
+test "whoever enters an empty town gets a whole hour, and nobody else delays the bell" {
+  scenarios.run(main, settings: ["--listen", "127.0.0.1:8090", "--hour", "20s"], () => {
+    wait(18s)
+    joined = checkpoint().at
+    resume = join("ann")
+    wait(10s)
+    _ = join("bob")
+    nine = time_of_bell("ann", "9 am")
+    expect is_20s_after(nine, joined)
+    expect is_20s_after(time_of_bell("ann", "10 am"), nine)
+
+    for name in ["ann", "bob"] { _ = enter(name, "quit") }
+    wait(15s)
+    returned = checkpoint().at
+    _ = enter("again", resume)
+    if each(false, true) {
+      close("again")
+      wait(10s)
+      _ = enter("again", resume)
+    }
+
+    expect is_20s_after(time_of_bell("again", "11 am"), returned)
   })
 }
 
