@@ -1,9 +1,11 @@
 // These tests run the real main on a simulated network, disk and clock.
+import random
 import tasks
 import server/scenarios {
   checkpoint, close, kill, power_loss, send_sigterm, set_disk_fault, start, wait, write_bytes,
   write_bytes_until,
 }
+import ./calendar
 import ./events { Turn }
 import ./town { Fortune }
 
@@ -203,6 +205,91 @@ test "whoever enters an empty town gets a whole hour, and nobody else delays the
     }
 
     expect is_20s_after(time_of_bell("again", "11 am"), returned)
+  })
+}
+
+// The bell's rules over again. `due` is in milliseconds, and `in_town` says who is still connected.
+data Belfry { now: Int = 0, due: Int = 0, in_town: Map<Text, Bool> = Map() }
+
+fn Belfry.catch_up(edit self) {
+  while not @in_town.is_empty() and @due <= checkpoint().at {
+    @in_town.retain((_, is_connected) => is_connected)
+    if not @in_town.is_empty() { @now += 1 }
+    @due += hour.ms()
+  }
+}
+
+test "however players come and go, an hour runs from a bell or from entering an empty town" {
+  with_server(() => {
+    var rng = random.new(each(0..6)), belfry = Belfry {}, resumes = Map<Text, Text>(), openings = 0
+    for _ in 0..100 {
+      // A step is taken just before a bell, just after one or at any time, but never as it rings.
+      wait(Duration.from_ms(match rng.below(4) {
+        0 => max(belfry.due - checkpoint().at - 1_500, 0)
+        1 => max(belfry.due - checkpoint().at + 1_500, 0)
+        else => rng.below(hour.ms() / 2)
+      }))
+
+      belfry.catch_up()
+      if [belfry.due, belfry.due - hour.ms()].any(it => (it - checkpoint().at).abs() < 1_000) {
+        wait(2s)
+        belfry.catch_up()
+      }
+
+      name = if rng.chance(0.7) { "ann" } else { "bob" }
+      is_connected = belfry.in_town.get(name) == true
+      if not is_connected {
+        if belfry.in_town.is_empty() {
+          belfry.due = checkpoint().at + hour.ms()
+          openings += 1
+        }
+
+        belfry.in_town[name] = true
+        if resumes.get(name) is some(resume) {
+          _ = enter(name, resume)
+        } else {
+          resumes[name] = join(name)
+        }
+      }
+
+      expect enter(name, "look").contains(", {calendar.stamp(belfry.now)} ==")
+      if rng.chance(0.3) {
+        _ = enter(name, "quit")
+        close(name)
+        belfry.in_town.swap_remove(name)
+      } else if rng.chance(0.4) {
+        close(name)
+        belfry.in_town[name] = false
+      }
+    }
+
+    expect openings >= 5 and belfry.now >= 5
+  })
+}
+
+test "a player who enters as the last one leaves and the bell falls due still gets a whole hour" {
+  with_server(() => {
+    bob = join("bob")
+    _ = enter("bob", "quit")
+    _ = join("ann")
+    _ = time_of_bell("ann", "9 am")
+    wait(hour - 1s)
+
+    // The bell falls due while both changes are still being saved.
+    set_disk_fault(:slow(4s))
+    (_, welcome) = tasks.all(
+      () => enter("ann", "quit"),
+      () => {
+        _ = tasks.sleep(200ms)
+        enter("again", bob)
+      },
+    )
+    set_disk_fault(:ok)
+    wait(hour - 10s)
+    screen = welcome + receive("again")
+    expect screen.contains("== The Market, day 1, 9 am ==")
+      and not screen.contains("The bell rings")
+    _ = time_of_bell("again", "10 am")
   })
 }
 
