@@ -30,6 +30,7 @@ None.
 
 **Time**
 - Time doesn't pass while nobody is playing, so the kingdom is as the last player left it.
+- When a player enters a town that has no players in it, the next bell rings one whole hour later. No other coming or going delays a bell, and a player whose connection was lost is still in town until it rings. The part of an hour that has gone by isn't saved, so a restart begins the hour again.
 - A day runs from 8 am to 7 pm. Players act at any moment, and citizens act at the end of each hour. A citizen runs one errand at most then, so one who pinches a hat doesn't run its errand too. One who is left bareheaded may still go for a hat.
 - What citizens do as an hour ends belongs to that hour, and is shown before the next bell's line, with any feather that it earns a player. What comes with the bell is shown after it: appointments kept, promises broken, verdicts, the wind, the dawn's new duties and goals, reminders and the gazette.
 - A deadline says "tomorrow" only if it falls on the day after the one that the reader is in. On screen, that's the day of the last bell line, or of signing in if there's been none. In the diary, it's the day of the heading above.

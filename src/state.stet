@@ -24,6 +24,7 @@ pub type State {
   pub readonly press: Press = Press(),
   diaries: Diaries = Diaries(),
   notices: Notices = Notices(),
+  pub readonly openings: Int = 0,  // how many times a player has entered an empty town
 }
 
 pub State is store.Tables
@@ -87,6 +88,7 @@ pub fn State.begin_visit(edit self, pass: Pass) -> (Visit, Int) {
   name = pass.name
   if not @town.crowd.has(:player(name)) {
     if @town.players().size >= max_in_town { fail Turnaway.town_full }
+    if @town.players().is_empty() { @openings += 1 }
     @player_to_edit(name).ambitions.come_back(@town.promises.open, @town.trials.pending)
   }
 
