@@ -567,6 +567,20 @@ test "a line with extra words is refused, and isn't taken for another command" {
   })
 }
 
+test "a tumbling hat can't be blessed, and trying doesn't spend the power" {
+  with_calm_server(() => {
+    for name in ["ann", "bob"] { _ = join(name) }
+    _ = enter("ann", "chase cap\ngo tower\nmock wizard\ndoff\nborrow cone")
+    _ = enter("bob", "go tavern\nborrow hood\ngo chapel\npinch mitre")
+    expect enter("ann", "conjure crown").contains("bowled it to the Chapel")
+    _ = receive("bob")
+
+    expect enter("bob", "bless crown") == "It won't hold still. (chase crown)"
+    expect not enter("bob", "hat crown").contains("blessed")
+    expect enter("bob", "bless mitre\nhat").contains("Until 11 am: blessed")
+  })
+}
+
 test "a trial and its verdict are the same after a restart" {
   with_calm_server(() => {
     (ann, bob) = bring_grudge_to_court()

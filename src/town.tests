@@ -613,6 +613,28 @@ test "wind and thieves can take any hat that isn't blessed" {
   expect town.grudges.between(:wig, power.hat()) is not none
 }
 
+test "a citizen doesn't bless a tumbling hat, but does one that's worn or lying" {
+  var town = quiet_town([])
+  victim = each(Hat.crown, Hat.straw)
+  is_tumbling = each(true, false)
+  if is_tumbling { town.gust(victim) }
+
+  var turn = Turn(0)
+  town.end_hour(edit turn, Fortune { whim: Whim { schemer: :mitre, victim } })
+  expect town.marks.has(victim, :blessed) != is_tumbling
+  expect town.marks.has(:mitre, :resting) != is_tumbling
+}
+
+test "a tumbling hat is the last reason for refusing a blessing" {
+  var town = quiet_town(["ann"])
+  town.dress("ann", :mitre)
+  town.gust(:straw)
+  expect play(edit town, "ann", :wield(:bless, :straw)) fails :elsewhere(:straw, :tavern)
+  expect town.ann_wields(:bless, :straw) fails :is_tumbling(:straw)
+  _ = town.ann_wields(:bless, :cap)
+  expect town.ann_wields(:bless, :straw) fails :is_resting
+}
+
 test "slander is believed by the hats that hear it" {
   var town = quiet_town(["ann"])
   town.dress("ann", :bonnet)
