@@ -171,6 +171,7 @@ fn Town.unswap(edit self, edit turn: Turn, head: Head) {
 }
 
 fn Town.exchange(edit self, first: Hat, second: Hat) {
+  proved require @crowd.wearer(first) is not none and @crowd.wearer(second) is not none
   claim every turn: Turn {
     identical(@outward(turn), (old self).outward(turn).exchange(first, second))
   }

@@ -43,10 +43,15 @@ pub fn Town.begin_hour(edit self, edit turn: Turn, fortune: Fortune) {
   }
 
   claim @has_served_an_hour(old self)
+  claim @has_kept_blessed_still(old self)
 
   @advance_clock(edit turn)
   for hat in Hat.all {
     invariant every head, _ in @offers { is_undisturbed(old @crowd, @crowd, head) }
+    invariant @has_kept_blessed_still(old self)
+    invariant every it: Hat {
+      (old @marks).has(it, :blessed) or not @marks.has(it, :blessed)
+    }
 
     @tumble_on(edit turn, hat)
   }
@@ -81,6 +86,7 @@ fn Town.advance_clock(edit self, edit turn: Turn) {
 // The hour's gust, the dawn's duties and the reminders.
 fn Town.bring_news(edit self, edit turn: Turn, gust: Hat?) {
   claim identical(@outward(turn), (old self).outward(old turn).bring_news(gust))
+  claim @has_kept_blessed_still(old self)
 
   if gust is some(hat) { @blow_away(edit turn, hat) }
   @hand_out_agenda(edit turn)

@@ -73,6 +73,18 @@ pub type Town {
       every hat: Hat { @swaps.partner_of(hat) is none }
     }
   }
+  // Only a power blesses a hat.
+  claim every method except [act, end_hour, do_job, run_errand, wield, take_effect] {
+    every hat: Hat {
+      (old @marks).has(hat, :blessed) or not @marks.has(hat, :blessed)
+    }
+  }
+  // No hat comes to be both blessed and in the wind.
+  claim every method {
+    every hat: Hat {
+      (old self).is_blessed_in_wind(hat) or not @is_blessed_in_wind(hat)
+    }
+  }
   // Whatever happens, a trial stays pending, between the same hats, until its hour.
   claim every method {
     every trial in old @trials.pending { @trials.pending.has(trial) or trial.due <= @now }
@@ -117,6 +129,7 @@ pub Town is store.Row {
 pub fn Town.new() -> Town {
   claim result.promises.are_pending(result.now)
   claim result.trials.pending.is_empty() and every hat: Hat { result.marks.sentence(hat) is none }
+  claim every hat: Hat { not result.is_blessed_in_wind(hat) }
 
   var town = Town {}
   for index, citizen in Citizen.all {

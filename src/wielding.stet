@@ -14,6 +14,12 @@ fn Town.wield(edit self, edit turn: Turn, head: Head, power: Power, target: Hat)
     @marks.sentence(hat) == if is_pardoned { none } else { (old @marks).sentence(hat) }
   }
 
+  // No gust is sent after a blessed hat, and no blessing is spent on one that's in the wind.
+  claim if (power is :conjure and (old @marks).has(target, :blessed))
+      or (power is :bless and (old self).crowd.spot(target) is :tumbling(_, _)) {
+    fails and identical(self, old self)
+  }
+
   claim if fails { identical(@offers, old @offers) }
   claim spares_others(
     old @crowd,
@@ -68,6 +74,11 @@ fn Town.check_effect(self, hat: Hat, target: Hat) {
 }
 
 fn Town.take_effect(edit self, edit turn: Turn, hat: Hat, target: Hat) {
+  proved require if hat is :hood {
+    @crowd.wearer(hat) is not none and @crowd.wearer(target) is not none
+  }
+
+  proved require if hat is :mitre { @crowd.spot(target) is not :tumbling(_, _) }
   claim every other: Hat {
     @marks.sentence(other)
       == if hat is :wig and other == target { none } else { (old @marks).sentence(other) }

@@ -4,8 +4,23 @@ part of town
 const catch_chance = 0.4
 const hops_per_gust = 3
 
+// Only an older build could have left a hat like this.
+pub spec fn Town.is_blessed_in_wind(self, hat: Hat) -> Bool {
+  @marks.has(hat, :blessed) and @crowd.spot(hat) is :tumbling(_, _)
+}
+
+// Whether each hat whose blessing is still running is where it was.
+spec fn Town.has_kept_blessed_still(self, before: Town) -> Bool {
+  every hat: Hat {
+    if @marks.has(hat, :blessed) and not before.is_blessed_in_wind(hat) {
+      @crowd.spot(hat) == before.crowd.spot(hat)
+    }
+  }
+}
+
 fn Town.blow_away(edit self, edit turn: Turn, hat: Hat) {
   claim identical(@outward(turn), (old self).outward(old turn).blow_away(hat))
+  claim @has_kept_blessed_still(old self)
 
   if @crowd.spot(hat) is :tumbling(_, _) or @marks.has(hat, :blessed) { return }
   place = @crowd.place_of_hat(hat).downwind()
@@ -26,6 +41,8 @@ fn Town.tumble_on(edit self, edit turn: Turn, hat: Hat) {
   claim every place: Place {
     bystanders(@crowd, place) == was.still_bare(hat, place, bystanders(old @crowd, place))
   }
+
+  claim @has_kept_blessed_still(old self)
 
   :tumbling(from, hops) = @crowd.spot(hat) else return
   place = from.downwind()
@@ -62,6 +79,10 @@ fn Town.land_on(edit self, edit turn: Turn, head: Head, hat: Hat, place: Place) 
       .put_on(Guise { citizen: citizen_of(head), hat: none, place }, hat, :was_landed_on(hat)),
   )
   claim @crowd.stands_as(old @crowd)
+  claim every other: Hat {
+    other == hat or @crowd.spot(other) == (old self).crowd.spot(other)
+  }
+
   claim every other: Head {
     (@crowd.hat_on(other) is none) == ((old self).crowd.hat_on(other) is none and other != head)
   }
