@@ -20,6 +20,7 @@ None.
 14. The Court treats any two wearers of a hat alike.
 15. A swap is taken back once at most, and never after the bell.
 16. Taking a swap back undoes nothing that either hat did in between.
+17. The wind never moves a blessed hat while the blessing lasts, unless an older build blessed it as it tumbled.
 
 ## Other rules
 **Hats and heads**
@@ -48,6 +49,7 @@ None.
 **Grudges and powers**
 - A broken promise or a hostile power earns a grudge, except that an order or a summons doesn't, and slander turns the listeners against its subject. A grudge fades in two days, or ends with a delivery, a pardon, a bun or a guilty verdict in a case that its holder brought. A delivery or a new offense touches only the grudge between those two hats.
 - A power rests for four hours after use. A blessing lasts three hours, and mockery four.
+- Blessing a tumbling hat is refused, if nothing else refuses it first, and doesn't spend the power. A citizen in the mitre who has a whim to bless one walks over to it, and does nothing.
 
 **Trials and disgrace**
 - A hat that's worn at the Court can accuse one that it resents, wherever that is. It can't if either is in disgrace, or if the accused is awaiting trial or attended one in this hour. A hat that was acquitted in its absence can be accused again at once.

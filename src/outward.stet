@@ -299,7 +299,8 @@ spec fn Outward.has_effect(self, hat: Hat, target: Hat) -> Bool {
     :pinch => @posture(target) is :worn and not is_blessed
     :slander => not @scene().listeners(hat, target).is_empty()
     :goose => @posture(target) is :worn and @place(target) != :meadow
-    :bless | :mock => true
+    :bless => @posture(target) is not :tumbling
+    :mock => true
   }
 }
 

@@ -66,10 +66,12 @@ fn Town.check_effect(self, hat: Hat, target: Hat) {
     :treat => if not @grudges.all.any(it => it.holder == target) {
       fail Refusal.not_resentful(target)
     }
-    :conjure => if @crowd.spot(target) is :tumbling(_, _) { fail Refusal.is_tumbling(target) }
+    :conjure | :bless => if @crowd.spot(target) is :tumbling(_, _) {
+      fail Refusal.is_tumbling(target)
+    }
     :slander => if @scene().listeners(hat, target).is_empty() { fail Refusal.nobody_listening }
     :goose => if @crowd.place_of_hat(target) == :meadow { fail Refusal.already_there(:meadow) }
-    :bless | :pinch | :mock => {}
+    :pinch | :mock => {}
   }
 }
 
