@@ -1,12 +1,11 @@
 // Trials as players see them, in kingdoms that have no gusts and no whims.
 import ./names { Name }
 import ./playing { Game }
-import ./state { pass_hour }
 import ./town { Fortune }
 import ./trials { Trial }
 
 // Every player has both of the Court's goals.
-fn new_game() -> Game { Game([:win_a_case([]), :find_a_scapegoat([])]) }
+fn new_game() -> Game { Game.with_goals([:win_a_case([]), :find_a_scapegoat([])]) }
 
 // Ann, as the Gossip, resents Bob, as the Jester. Both are at the Market.
 fn gossip_is_mocked() -> Game {
@@ -178,7 +177,7 @@ test "the verdict comes before the wind" {
   var game = jester_is_accused()
   _ = game.enter("bob", "go court")
   _ = game.wait_until("11 am")
-  pass_hour(edit game.state, Fortune { gust: :cap })
+  game.pass_hours(1, Fortune { gust: :cap })
   expect game.shown_since("cat", 0)
     .contains("bob (the Jester) was found guilty, and disgraced until 6 pm.\n* A gust took")
 }

@@ -1,7 +1,9 @@
-// Helpers for the tests that type commands, in a kingdom that has no gusts and no whims.
+// The kit for tests that type commands into a whole kingdom and read what each player is shown,
+// with no server. There are no gusts and no whims unless a test asks for them.
 import ./calendar
 import ./commands
 import ./goals { Goal }
+import ./hats { Hat }
 import ./names { Name }
 import ./refusals { Refusal }
 import ./state { new_kingdom, pass_hour, set_goals, State, Visit }
@@ -10,19 +12,32 @@ import ./views
 
 pub data Game { state: State, visits: Map<Name, Visit> = Map() }
 
-// Ann, Bob and Cat are in a new kingdom, and each has these goals.
-pub fn Game.new(goals: [Goal]) -> Game {
+// These players have joined a new kingdom, and have the goals that chance gave them.
+pub fn Game.new(players: [Name]) -> Game {
   var game = Game { state: new_kingdom() }
-  for name in ["ann", "bob", "cat"] {
-    game.visits[name] = game.state.begin_visit(game.state.register(name, "key")).0
-    set_goals(edit game.state, name, goals)
-  }
-
+  for name in players { game.join(name) }
   game
 }
 
-pub fn Game.shown_since(self, name: Name, first: Int) -> Text {
-  @state.notices_since(@visits[name], first).join("\n")
+// Ann, Bob and Cat have joined a new kingdom, and each has just these goals.
+pub fn Game.with_goals(goals: [Goal]) -> Game {
+  var game = Game(["ann", "bob", "cat"])
+  for name in game.players() { set_goals(edit game.state, name, goals) }
+  game
+}
+
+// Everyone who has joined, in that order.
+pub fn Game.players(self) -> List<Name> { @visits.keys() }
+
+// ## Playing
+
+pub fn Game.join(edit self, name: Name) {
+  @visits[name] = @state.begin_visit(@state.register(name, "key")).0
+}
+
+pub fn Game.resume(edit self, name: Name) {
+  pass = @state.check_key(name, "key") else panic("everyone has that key")
+  @visits[name] = @state.begin_visit(pass).0
 }
 
 // Carries out commands that are separated by commas, and returns what the last one shows.
@@ -61,19 +76,38 @@ pub fn Game.refusal(edit self, name: Name, line: Str) -> Text {
   panic("{line} wasn't refused")
 }
 
+pub fn Game.pass_hours(edit self, count: Int, fortune: Fortune = Fortune {}) {
+  for _ in 0..count { pass_hour(edit @state, fortune) }
+}
+
 // Rings bells up to the next one for this hour. Returns what Cat, who is usually a bystander at the
 // Market, was shown meanwhile.
 pub fn Game.wait_until(edit self, clock: Str) -> Text {
   first = @state.next_notice()
   loop {
-    pass_hour(edit @state, Fortune {})
+    @pass_hours(1)
     if calendar.clock(@state.town.now) == clock { return @shown_since("cat", first) }
   }
 }
 
-pub fn Game.resume(edit self, name: Name) {
-  pass = @state.check_key(name, "key") else panic("everyone has that key")
-  @visits[name] = @state.begin_visit(pass).0
+// ## Looking
+
+pub fn Game.is_in_town(self, name: Name) -> Bool { @state.is_current(@visits[name]) }
+
+pub fn Game.hat_of(self, name: Name) -> Hat? { @state.town.crowd.hat_on(:player(name)) }
+
+pub fn Game.notices_since(self, name: Name, first: Int) -> List<Text> {
+  @state.notices_since(@visits[name], first)
+}
+
+pub fn Game.shown_since(self, name: Name, first: Int) -> Text {
+  @notices_since(name, first).join("\n")
+}
+
+// Returns what's on the screen from the bell line for this hour up to the next one.
+pub fn Game.shown_at(self, name: Name, stamp: Str) -> Text {
+  (_, rest) = @shown_since(name, 0).cut_text("-- The bell rings: {stamp} --\n")
+  (rest else "").cut_text("-- The bell rings").0
 }
 
 // Returns the entries under this hour's heading, on the diary's latest page.

@@ -1,19 +1,26 @@
 import ./citizens { Whim }
-import ./commands
 import ./hats { Hat }
+import ./playing { Game }
 import ./promises { Promise }
 import ./refusals { Refusal }
-import ./views
 
-// This is for other modules' tests, which can't build a State.
+// ## Helpers
+
+// These reach what State keeps private, for other modules' tests.
+
 pub fn new_kingdom() -> State { State {} }
 
-// This lets them choose an hour's luck.
 pub fn pass_hour(edit state: State, fortune: Fortune) { state.pass_hour(fortune) }
 
+// This also takes away the player's feathers.
 pub fn set_goals(edit state: State, name: Name, chosen: [Goal]) {
   state.player_to_edit(name).ambitions = goals.ambitions_of(chosen)
 }
+
+pub fn feathers_of(state: State, name: Name) -> Int { state.player(name).ambitions.feathers }
+
+// Puts a hat on a player, wherever it was, without asking anyone.
+pub fn dress(edit state: State, name: Name, hat: Hat) { town.dress(edit state.town, name, hat) }
 
 // Gives a player other goals, and adds up to a page to their diary.
 pub fn alter_secrets(edit state: State, name: Name, edit rng: random.Rng) {
@@ -23,81 +30,50 @@ pub fn alter_secrets(edit state: State, name: Name, edit rng: random.Rng) {
   }
 }
 
-fn State.sign_up(edit self, name: Name) -> Visit { @begin_visit(@register(name, "{name}'s key")).0 }
+// ## Visits
 
 test "a player who comes back just as the bell rings isn't sent home" {
-  var state = State {}
-  first = state.sign_up("ann")
-  abandoned = state.stays()
-  (second, _) = state.begin_visit(state.check_key("ann", "ann's key") else panic("it's her key"))
+  var game = Game(["ann"])
+  (first, abandoned) = (game.visits["ann"], game.state.stays())
+  game.resume("ann")
 
-  state.ring_bell(abandoned)
-  expect state.is_current(second) and state.town.players() == ["ann"]
-  expect state.act(first, :go(:tower)) fails VisitIsOver {}
+  game.state.ring_bell(abandoned)
+  expect game.is_in_town("ann") and game.state.town.players() == ["ann"]
+  expect game.state.act(first, :go(:tower)) fails VisitIsOver {}
 }
 
 test "a full town turns newcomers away, until someone leaves" {
-  var state = State {}
-  first = state.sign_up("ann")
-  for n in 1..max_in_town {
-    _ = state.sign_up("{Char(u8(97 + n / 26))}{Char(u8(97 + n % 26))}")
-  }
+  var game = Game(["ann"])
+  for n in 1..max_in_town { game.join("{Char(u8(97 + n / 26))}{Char(u8(97 + n % 26))}") }
+  expect game.join("late") fails :town_full
 
-  late = state.register("late", "key")
-  expect state.begin_visit(late) fails :town_full
-
-  state.end_visit(first)
-  expect state.is_current(state.begin_visit(late).0)
+  _ = game.enter("ann", "quit")
+  game.resume("late")
+  expect game.is_in_town("late")
 }
 
+// ## What may be saved
+
 test "a change that drops a promise isn't saved" {
-  var before = State {}
-  ann = before.sign_up("ann")
-  for action in [Action.go(:tavern), :wear(:cap), :promise(:hood)] { before.act(ann, action) }
+  var game = Game(["ann"])
+  _ = game.enter("ann", "go tavern, wear cap, promise hood")
 
   var tx = saved_state.fake_tx("", Moment.epoch())
-  after = State { ..copy before, town: Town() }
-  saved_state.run_rules(before, after, edit tx)
+  after = State { ..copy game.state, town: Town() }
+  saved_state.run_rules(game.state, after, edit tx)
   expect tx.broken_rule is some(rule) and "{rule}".contains("a promise stays with its hat")
 }
 
 test "a day's bells are all saved, though citizens keep promises just before them" {
-  var state = State {}, tx = saved_state.fake_tx("", Moment.epoch())
-  _ = state.sign_up("ann")
+  var game = Game(["ann"]), tx = saved_state.fake_tx("", Moment.epoch())
   for _ in 0..calendar.hours_per_day {
-    before = copy state
-    state.pass_calm_hours(1)
-    saved_state.run_rules(before, state, edit tx)
+    before = copy game.state
+    game.pass_hours(1)
+    saved_state.run_rules(before, game.state, edit tx)
     expect tx.broken_rule is none
   }
 
-  expect state.press.latest is some(text) and text.contains(" BRINGS ")
-}
-
-test "goals that were achieved are replaced at dawn" {
-  var state = State {}
-  ann = state.sign_up("ann")
-  banquet: List<Action> = [
-    :chase(:cap),
-    :go(:palace),
-    :wield(:mock, :crown),
-    :doff,
-    :borrow(:crown),
-    :wield(:order, :toque),
-    :go(:bakery),
-    :doff,
-    :borrow(:toque),
-    :work,
-    :deliver,
-  ]
-
-  for action in banquet { state.act(ann, action) }
-  for _ in 0..11 { state.ring_bell([]) }
-  expect state.goals(ann).ends_with("You'll think of more at dawn.")
-  state.ring_bell([])
-  expect state.notices_since(ann, 0)
-    .any(text => text.starts_with("* You woke with a new secret goal"))
-  expect state.goals(ann).count("  - ") == 3
+  expect game.state.press.latest is some(text) and text.contains(" BRINGS ")
 }
 
 // ## Goals and time away
@@ -105,121 +81,107 @@ test "goals that were achieved are replaced at dawn" {
 const banquet_goal = "order a banquet as the King"
 const buck_goal = "have somebody else keep it"
 
-fn State.resume(edit self, name: Name) -> Visit { @begin_visit(Pass { name }).0 }
+// Both of the goals that hang on a promise, and one that needs a wind.
+const promising_goals: List<Goal> = [:cater_own_banquet(false), :pass_the_buck([]), :catch_a_hat]
 
-// Carries out commands that are separated by commas.
-fn State.enter(edit self, visit: Visit, lines: Str) {
-  for line in lines.split_text(", ") {
-    :act(action) = commands.parse(line) else panic("{line} isn't an action")
-    @act(visit, action)
-  }
-}
-
-// Gives a player no feathers, both of the goals that hang on a promise, and one that needs a wind.
-fn State.reset_goals(edit self, name: Name) {
-  var rng = random.new(0), ambitions = Ambitions(edit rng)
-  while not [buck_goal, "windblown"].all(words => ambitions.describe().contains(words)) {
-    ambitions = Ambitions(edit rng)
-  }
-
-  @player_to_edit(name).ambitions = ambitions
+test "goals that were achieved are replaced at dawn" {
+  var game = Game(["ann"])
+  _ = game.enter("ann", "chase cap, go palace, mock king, doff, borrow crown, order banquet")
+  _ = game.enter("ann", "go bakery, doff, borrow toque, work, deliver")
+  for _ in 0..11 { game.state.ring_bell([]) }
+  expect game.enter("ann", "goals").ends_with("You'll think of more at dawn.")
+  game.state.ring_bell([])
+  expect game.notices_since("ann", 0)
+    .any(text => text.starts_with("* You woke with a new secret goal"))
+  expect game.enter("ann", "goals").count("  - ") == 3
 }
 
 test "a later banquet doesn't stand in for one that was delivered while its orderer was away" {
-  var state = State {}
-  (ann, bob) = (state.sign_up("ann"), state.sign_up("bob"))
-  state.enter(ann, "chase cap, go palace, mock king, doff, borrow crown, order banquet")
-  state.end_visit(ann)
-  state.enter(bob, "go bakery, borrow toque, work, go palace, deliver")
-  state.pass_calm_hours(1)
-  state.enter(bob, "promise crown, doff")
+  var game = Game(["ann", "bob"])
+  _ = game.enter("ann", "chase cap, go palace, mock king, doff, borrow crown, order banquet, quit")
+  _ = game.enter("bob", "go bakery, borrow toque, work, go palace, deliver")
+  game.pass_hours(1)
+  _ = game.enter("bob", "promise crown, doff")
 
-  again = state.resume("ann")
-  state.enter(again, "chase toque, go bakery, work, go palace, deliver")
-  expect not state.notices_since(again, 0).any(text => text.contains(banquet_goal))
-  expect state.goals(again).contains("Order a banquet as the King")
+  game.resume("ann")
+  _ = game.enter("ann", "chase toque, go bakery, work, go palace, deliver")
+  expect not game.shown_since("ann", 0).contains(banquet_goal)
+  expect game.enter("ann", "goals").contains("Order a banquet as the King")
 }
 
 test "a promise that was made before a time away can still be passed on" {
-  var state = State {}
-  (ann, bob) = (state.sign_up("ann"), state.sign_up("bob"))
-  state.reset_goals("ann")
-  state.enter(ann, "chase straw, go palace, promise king")
-  state.end_visit(ann)
+  var game = Game(["ann", "bob"])
+  set_goals(edit game.state, "ann", promising_goals)
+  _ = game.enter("ann", "chase straw, go palace, promise king, quit")
 
-  again = state.resume("ann")
-  state.enter(bob, "chase straw, go meadow, work, go palace, deliver")
-  expect state.notices_since(again, 0).any(text => text.contains(buck_goal))
+  game.resume("ann")
+  _ = game.enter("bob", "chase straw, go meadow, work, go palace, deliver")
+  expect game.shown_since("ann", 0).contains(buck_goal)
 }
 
 // Puts the player in the hat first. Returns false if the last command is refused.
-fn State.try_as(edit self, visit: Visit, hat: Hat, actions: [Action]) -> Bool {
-  town.dress(edit @town, visit.name, hat)
+fn Game.try_as(edit self, name: Name, hat: Hat, lines: Str) -> Bool {
+  dress(edit @state, name, hat)
   var is_done = false
-  for action in actions {
+  for line in lines.split_text(", ") {
     is_done = true
-    @act(visit, action) catch Refusal(_) { is_done = false }
+    _ = @enter(name, line) catch Refusal(_) { is_done = false }
   }
 
   is_done
 }
 
-fn State.banquet_owed(self) -> Promise? {
-  @town.promises.owed_by(:toque).first_where(it => it.creditor == :crown and it.duty is :goods)
+fn Game.banquet_owed(self) -> Promise? {
+  @state.town.promises.owed_by(:toque)
+    .first_where(it => it.creditor == :crown and it.duty is :goods)
 }
 
 type Move = order | promise | deliver | quit | sign_in | wait
 
 // Every promise here is for a banquet, so that each has many others to be mistaken for.
 test "however players come and go, a feather is earned just by the promise that they began" {
-  var rng = random.new(each(0..8)), state = State {}, visits = Map<Name, Visit>()
-  players: List<Name> = ["ann", "bob"]
-  for name in players {
-    visits[name] = state.sign_up(name)
-    state.reset_goals(name)
-  }
+  var rng = random.new(each(0..8)), game = Game(["ann", "bob"])
+  players = game.players()
+  for name in players { set_goals(edit game.state, name, promising_goals) }
 
   // Who ordered or promised the banquet that's owed at present.
   var origin: (Name, Move)? = none, feathers = 0
   for _ in 0..1_500 {
     (name, move) = (players[rng.below(players.size)], Move.all[rng.below(Move.all.size)])
-    visit = visits[name]
-    if not state.is_current(visit) and move is not :sign_in | :wait { continue }
+    if not game.is_in_town(name) and move is not :sign_in | :wait { continue }
 
-    owed = state.banquet_owed()
-    to_king = Action.go(state.town.crowd.place_of_hat(:crown))
+    owed = game.banquet_owed()
+    to_king = "go {game.state.town.crowd.place_of_hat(:crown).name}"
     match move {
-      :order => if state.try_as(visit, :crown, [:wield(:order, :toque)]) { origin = (name, move) }
-      :promise => if state.try_as(visit, :toque, [to_king, :promise(:crown)]) {
-        origin = (name, move)
-      }
-      :deliver => _ = state.try_as(visit, :toque, [:go(:bakery), :work, to_king, :deliver])
-      :quit => state.end_visit(visit)
-      :sign_in => visits[name] = state.resume(name)
+      :order => if game.try_as(name, :crown, "order banquet") { origin = (name, move) }
+      :promise => if game.try_as(name, :toque, "{to_king}, promise king") { origin = (name, move) }
+      :deliver => _ = game.try_as(name, :toque, "go bakery, work, {to_king}, deliver")
+      :quit => _ = game.enter(name, "quit")
+      :sign_in => game.resume(name)
       :wait => for _ in 0..=rng.below(8) {
-        state.pass_calm_hours(1)
-        if state.banquet_owed() != owed { break }
+        game.pass_hours(1)
+        if game.banquet_owed() != owed { break }
       }
     }
 
     var winner: Name? = none
-    if owed is not none and state.banquet_owed() != owed and origin.take() is some((owner, how)) {
-      baker = state.town.crowd.wearer(:toque)
+    if owed is not none and game.banquet_owed() != owed and origin.take() is some((owner, how)) {
+      baker = game.state.town.crowd.wearer(:toque)
       is_achieved = if how is :order {
         move is :deliver and name == owner
       } else {
         baker is not none and baker != :player(owner)
       }
 
-      if is_achieved and state.is_current(visits[owner]) { winner = owner }
+      if is_achieved and game.is_in_town(owner) { winner = owner }
     }
 
     for player in players {
-      expect state.player(player).ambitions.feathers == if winner == player { 1 } else { 0 }
+      expect feathers_of(game.state, player) == if winner == player { 1 } else { 0 }
     }
 
     if winner is some(player) {
-      state.reset_goals(player)
+      set_goals(edit game.state, player, promising_goals)
       feathers += 1
     }
   }
@@ -230,124 +192,101 @@ test "however players come and go, a feather is earned just by the promise that 
 // ## The screen, the gazette and the diary
 
 // Returns a new kingdom in which Ann has the Jester's cap, and these hours have gone by.
-fn jester_after(hours: Int) -> (State, Visit) {
-  var state = State {}
-  ann = state.sign_up("ann")
-  state.act(ann, :chase(:cap))
-  state.pass_calm_hours(hours)
-  (state, ann)
-}
-
-fn State.pass_calm_hours(edit self, count: Int) {
-  for _ in 0..count { @pass_hour(Fortune {}) }
-}
-
-// Returns what's on the screen from the bell line for this hour up to the next one.
-fn State.shown_at(self, visit: Visit, stamp: Str) -> Text {
-  (_, rest) = @notices_since(visit, 0).join("\n").cut_text("-- The bell rings: {stamp} --\n")
-  (rest else "").cut_text("-- The bell rings").0
-}
-
-// Returns the entries under this hour's heading, on the diary's latest page.
-fn State.written_at(self, visit: Visit, stamp: Str) -> Text {
-  (_, rest) = @diary(visit, 1).cut_text("On {stamp}:\n")
-  (rest else "").cut_text("\nOn day").0
+fn jester_after(hours: Int) -> Game {
+  var game = Game(["ann"])
+  _ = game.enter("ann", "chase cap")
+  game.pass_hours(hours)
+  game
 }
 
 // On day 1 at 7 pm, Ann promises the Baker a joke.
-fn evening_promise() -> (State, Visit) {
-  var (state, ann) = jester_after(11)
-  state.act(ann, :go(state.town.crowd.place_of_hat(:toque)))
-  state.act(ann, :promise(:toque))
-  (state, ann)
+fn evening_promise() -> Game {
+  var game = jester_after(11)
+  _ = game.enter("ann", "go {game.state.town.crowd.place_of_hat(:toque).name}, promise baker")
+  game
 }
 
 test "a demand that's made as the day ends is shown before the morning's bell" {
-  var (state, ann) = evening_promise()
-  state.pass_calm_hours(1)
+  var game = evening_promise()
+  game.pass_hours(1)
 
-  evening = state.shown_at(ann, "day 1, 7 pm")
+  evening = game.shown_at("ann", "day 1, 7 pm")
   expect evening.contains("promised to bring Fenella (the Baker) a new joke by 3 pm tomorrow.")
   expect evening.contains(
     "You promised me a new joke by 3 pm tomorrow, you fool. I remember it well."
   )
-  expect state.shown_at(ann, "day 2, 8 am")
+  expect game.shown_at("ann", "day 2, 8 am")
     .contains("became bound to meet Fenella (the Baker) at the Market at 2 pm.")
-  expect views.describe(state.town, "ann", :own_hat)
-    .contains("Owes: bring the Baker a new joke by 3 pm.")
+  expect game.enter("ann", "hat").contains("Owes: bring the Baker a new joke by 3 pm.")
 }
 
 test "a promise that's made after the gazette opens the next one, as yesterday's news" {
-  var (state, ann) = evening_promise()
-  state.pass_calm_hours(12)
-  expect state.shown_at(ann, "day 2, 7 pm")
+  var game = evening_promise()
+  game.pass_hours(12)
+  expect game.shown_at("ann", "day 2, 7 pm")
     .contains("evening of day 2 ========\nJESTER PROMISES BAKER A NEW JOKE (7 pm yesterday)\n")
 }
 
 test "a deadline in the diary is worded for the day of its heading" {
-  var (state, ann) = evening_promise()
-  state.pass_calm_hours(12)
+  var game = evening_promise()
+  game.pass_hours(12)
 
   promised = "I (the Jester) promised to bring Fenella (the Baker) a new joke by 3 pm"
-  expect state.written_at(ann, "day 2, 7 pm")
+  expect game.written_at("ann", "day 2, 7 pm")
     .contains("\"JESTER PROMISES BAKER A NEW JOKE\"? Really: {promised}.")
-  expect state.written_at(ann, "day 1, 7 pm").ends_with("{promised} tomorrow.")
+  expect game.written_at("ann", "day 1, 7 pm").ends_with("{promised} tomorrow.")
 }
 
 test "an order that's given as the day ends falls due when it said" {
-  var (state, ann) = jester_after(11)
-  state.pass_hour(Fortune { whim: Whim { schemer: :crown, victim: :cap } })
-  state.pass_calm_hours(11)
+  var game = jester_after(11)
+  game.pass_hours(1, Fortune { whim: Whim { schemer: :crown, victim: :cap } })
+  game.pass_hours(11)
 
-  expect state.shown_at(ann, "day 1, 7 pm")
+  expect game.shown_at("ann", "day 1, 7 pm")
     .contains("became bound to bring Agnes (the King) a new joke by 3 pm tomorrow.")
-  expect state.shown_at(ann, "day 2, 3 pm")
+  expect game.shown_at("ann", "day 2, 3 pm")
     .starts_with("* You (the Jester) failed to bring Agnes (the King) a new joke by 3 pm,")
-  expect state.shown_at(ann, "day 2, 7 pm").contains("KING ORDERS A NEW JOKE (7 pm yesterday)")
+  expect game.shown_at("ann", "day 2, 7 pm").contains("KING ORDERS A NEW JOKE (7 pm yesterday)")
 }
 
 test "a citizen's pinch has the same hour on the screen, in the diary and in the gazette" {
-  var (state, ann) = jester_after(3)
-  state.pass_hour(Fortune { whim: Whim { schemer: :hood, victim: :cap } })
-  expect state.shown_at(ann, "day 1, 11 am").contains("Godfrey (the Thief) jostled you")
-  expect state.written_at(ann, "day 1, 11 am").contains("Godfrey (the Thief) jostled me")
+  var game = jester_after(3)
+  game.pass_hours(1, Fortune { whim: Whim { schemer: :hood, victim: :cap } })
+  expect game.shown_at("ann", "day 1, 11 am").contains("Godfrey (the Thief) jostled you")
+  expect game.written_at("ann", "day 1, 11 am").contains("Godfrey (the Thief) jostled me")
 
-  state.pass_calm_hours(7)
-  expect state.shown_at(ann, "day 1, 7 pm").contains("THIEF JOSTLES JESTER (11 am)")
+  game.pass_hours(7)
+  expect game.shown_at("ann", "day 1, 7 pm").contains("THIEF JOSTLES JESTER (11 am)")
 }
 
 test "a feather for a citizen's deed has that deed's hour" {
-  var (state, ann) = jester_after(3)
-  var rng = random.new(0), ambitions = Ambitions(edit rng)
-  while not ambitions.describe().contains("four different hats") { ambitions = Ambitions(edit rng) }
-  state.player_to_edit("ann").ambitions = ambitions
-  for action in [Action.chase(:straw), :chase(:cap), :doff, :go(:bakery), :borrow(:bonnet)] {
-    state.act(ann, action)
-  }
+  var game = jester_after(3)
+  set_goals(edit game.state, "ann", [:hat_trick(0, [])])
+  _ = game.enter("ann", "chase straw, chase cap, doff, go bakery, borrow bonnet")
 
-  state.pass_hour(Fortune { whim: Whim { schemer: :hood, victim: :bonnet } })
-  expect state.written_at(ann, "day 1, 11 am").contains("having set out to get into four")
-  expect state.shown_at(ann, "day 1, 11 am").contains("Your secret goal was to get into four")
+  game.pass_hours(1, Fortune { whim: Whim { schemer: :hood, victim: :bonnet } })
+  expect game.written_at("ann", "day 1, 11 am").contains("having set out to get into four")
+  expect game.shown_at("ann", "day 1, 11 am").contains("Your secret goal was to get into four")
 }
 
 test "a gust at the evening's bell is in that evening's gazette, and no other" {
-  var (state, ann) = jester_after(10)
-  state.pass_hour(Fortune { gust: :cap })
-  state.pass_calm_hours(12)
+  var game = jester_after(10)
+  game.pass_hours(1, Fortune { gust: :cap })
+  game.pass_hours(12)
 
-  (news, gazette) = state.shown_at(ann, "day 1, 7 pm").cut_text("THE BRIMSTEAD GAZETTE")
+  (news, gazette) = game.shown_at("ann", "day 1, 7 pm").cut_text("THE BRIMSTEAD GAZETTE")
   expect news.contains("A gust took the jingling cap off you")
   expect gazette is some(text) and text.contains("JESTER TAKES TO THE AIR (7 pm)\n")
-  expect state.press.latest is some(next) and not next.contains("JESTER TAKES TO THE AIR")
+  expect game.state.press.latest is some(next) and not next.contains("JESTER TAKES TO THE AIR")
 }
 
 test "a player who misses the dawn by falling behind is still shown its bell line" {
-  var (state, ann) = jester_after(11)
-  seen = state.next_notice()
-  state.pass_calm_hours(1)
-  for _ in 0..4_000 { state.act(ann, :say("Hats!")) }
+  var game = jester_after(11)
+  seen = game.state.next_notice()
+  game.pass_hours(1)
+  for _ in 0..4_000 { _ = game.enter("ann", "say Hats!") }
 
-  expect state.notices_since(ann, seen)[..3] == [
+  expect game.notices_since("ann", seen)[..3] == [
     "* You daydreamed, and missed a few things.",
     "-- The bell rings: day 2, 8 am --",
     "You (the Jester) said: Hats!",

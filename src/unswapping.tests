@@ -7,14 +7,12 @@ import ./playing { Game }
 const no_swap = "You have no swap to take back. It can be done once, and only before the bell."
 const swapped_back = "You (the Judge) swapped back with Barnaby (the Baker)."
 
-fn Game.hat_of(self, name: Name) -> Hat? { @state.town.crowd.hat_on(:player(name)) }
-
 fn Game.wearer(self, hat: Hat) -> Head? { @state.town.crowd.wearer(hat) }
 
 // At 9 am, at the Court, Ann has swapped a borrowed toque for Barnaby's wig. `bobs_start` is what
 // Bob types before the first bell.
 fn ann_has_swapped(bobs_start: Str = "look") -> Game {
-  var game = Game([])
+  var game = Game.with_goals([])
   _ = game.enter("ann", "go bakery, borrow toque")
   _ = game.enter("bob", bobs_start)
   _ = game.wait_until("9 am")
@@ -93,7 +91,7 @@ test "a grudge doesn't count, and isn't ended, and only those who are there are 
 }
 
 test "a loan or a pinch isn't a swap" {
-  var game = Game([])
+  var game = Game.with_goals([])
   for commands in ["look", "go tavern, borrow hood", "go market, pinch bonnet"] {
     _ = game.enter("ann", commands)
     expect game.refusal("ann", "unswap") == no_swap
@@ -147,7 +145,7 @@ test "a thief gets a hat's swap with it, and taking that back doesn't undo the p
 }
 
 test "the other hat has to be on somebody, who needn't be the one that got it" {
-  var game = Game([])
+  var game = Game.with_goals([])
   _ = game.enter("ann", "go tavern, borrow hood")
   _ = game.enter("bob", "chase straw, go tavern, swap hood")
   _ = game.enter("ann", "swap straw")
@@ -161,7 +159,7 @@ test "the other hat has to be on somebody, who needn't be the one that got it" {
 }
 
 test "help gives the command" {
-  var game = Game([])
+  var game = Game.with_goals([])
   expect game.enter("ann", "help").contains("\n  unswap        take back your hat's last swap")
 }
 
@@ -169,7 +167,7 @@ test "help gives the command" {
 
 // Ann has swapped the cap for Bob's straw hat, at the Market. Either of them asked first.
 fn players_have_swapped() -> Game {
-  var game = Game([])
+  var game = Game.with_goals([])
   _ = game.enter("ann", "chase cap, go market")
   _ = game.enter("bob", "chase straw, go market")
   asks = [("ann", "swap straw"), ("bob", "swap cap")]
