@@ -8,15 +8,23 @@ import ./names { Name }
 import ./narration { Voice }
 import ./places { Place }
 import ./powers
+import ./playing { Game }
 import ./press { Press }
+import ./refusals { Refusal }
 import ./staging { town_with }
 import ./town { Action, Fortune, Town }
 import ./trials { Trial }
 
-const players: List<Name> = ["quentin", "roxanne", "xavier"]
+// None of these names is part of a word that the game prints.
+pub const players: List<Name> = ["quentin", "roxanne", "xavier"]
 
 // Picks an action, and the place where it's likeliest to be allowed.
-pub fn random_move(town: Town, name: Name, edit turn: Turn) -> (Place, Action) {
+pub fn random_move(
+  town: Town,
+  name: Name,
+  edit turn: Turn,
+  cast: [Name] = players,
+) -> (Place, Action) {
   hat = turn.pick(Hat.all)
   own = town.crowd.hat_on(:player(name)) else hat
   there = town.crowd.place_of_hat(hat)
@@ -29,7 +37,7 @@ pub fn random_move(town: Town, name: Name, edit turn: Turn) -> (Place, Action) {
     (there, :swap(hat)),
     (there, :unswap),
     (there, :borrow(hat)),
-    (there, :lend(turn.pick(players))),
+    (there, :lend(turn.pick(cast))),
     (there, :promise(hat)),
     (there, :deliver),
     (there, :wield(powers.of(own), hat)),
@@ -49,7 +57,7 @@ fn try_action(edit town: Town, edit turn: Turn, name: Name, action: Action) {
 }
 
 // Either an hour passes, or the player comes, goes or tries something.
-pub fn step(edit town: Town, name: Name, seed: Int) -> List<Event> {
+pub fn step_town(edit town: Town, name: Name, seed: Int) -> List<Event> {
   var turn = Turn(seed)
   if not town.players().has(name) {
     town.admit(edit turn, name)
@@ -68,11 +76,35 @@ pub fn step(edit town: Town, name: Name, seed: Int) -> List<Event> {
   turn.events
 }
 
+// Either an hour passes or one of the game's players tries something. Nobody comes or goes. Returns
+// whatever was refused.
+pub fn step_game(edit game: Game, edit turn: Turn) -> List<Text> {
+  var refusals = List<Text>()
+  if turn.rng.chance(0.2) {
+    game.state.ring_bell([])
+    return refusals
+  }
+
+  name = turn.pick(game.players())
+  (place, move) = random_move(game.state.town, name, edit turn, game.players())
+  for action in [Action.go(place), move] {
+    game.state.act(game.visits[name], action) catch Refusal(why) { refusals.push(why.message()) }
+  }
+
+  refusals
+}
+
+// Sends the talker where the reader won't hear them, so that their talk only fills the log.
+pub fn send_out_of_earshot(edit game: Game, talker: Name, reader: Name) {
+  place = game.state.town.crowd.place_of(:player(reader)).downwind()
+  _ = game.enter(talker, "go {place.name}") catch Refusal(_) {}
+}
+
 test "hats and promises are always accounted for, and the gazette names nobody" {
   var rng = random.new(each(0..8)), town = town_with(players), press = Press()
   for _ in 0..600 {
     before = copy town
-    events = step(edit town, players[rng.below(players.size)], rng.below(1 << 62))
+    events = step_town(edit town, players[rng.below(players.size)], rng.below(1 << 62))
 
     wearers = Hat.all.filter_map(hat => town.crowd.wearer(hat))
     expect Set.of(wearers).size == wearers.size and wearers.all(head => town.crowd.has(head))
@@ -103,7 +135,7 @@ test "hats and promises are always accounted for, and the gazette names nobody" 
 test "the wind never moves a hat while its blessing lasts" {
   var rng = random.new(each(0..8)), town = town_with(players), ends = Map<Hat, Int>()
   for _ in 0..2_000 {
-    for event in step(edit town, players[rng.below(players.size)], rng.below(1 << 62)) {
+    for event in step_town(edit town, players[rng.below(players.size)], rng.below(1 << 62)) {
       match event.deed {
         :wielded(:bless, hat) => ends[hat] = event.time + 3
         :blew_away(hat, _)
@@ -165,7 +197,7 @@ fn Docket.follow(edit self, event: Event) {
 test "each accusation gets one verdict on time, and nothing else disgraces a hat" {
   var rng = random.new(each(0..8)), town = town_with(players), docket = Docket {}
   for _ in 0..2_000 {
-    events = step(edit town, players[rng.below(players.size)], rng.below(1 << 62))
+    events = step_town(edit town, players[rng.below(players.size)], rng.below(1 << 62))
     for event in events { docket.follow(event) }
 
     expect docket.cases.all((_, case) => town.now < case.1)

@@ -1,16 +1,13 @@
 // Games of random play, read as a player would read them: each line belongs to the bell line or the
 // heading above it.
-import ./bustle { random_move }
+import ./bustle { players, send_out_of_earshot, step_game }
 import ./calendar
 import ./diaries
 import ./events { Turn }
 import ./names { Name }
 import ./notices
+import ./playing { Game }
 import ./promises { Promise }
-import ./refusals { Refusal }
-import ./state { new_kingdom, State, Visit }
-
-const players: List<Name> = ["quentin", "roxanne", "xavier"]
 
 data Hour { day: Int, clock: Text }
 
@@ -52,32 +49,21 @@ fn read_line(hour: Hour, text: Str) -> Line {
 expect read_line(read_hour("day 1, 7 pm"), "* You came by. Be here at noon tomorrow.").text
   == "READER came by Be here at <day 2, noon>"
 
-// `promises` has every one that was ever open.
-data Game { state: State, visits: List<Visit>, promises: Set<Promise> }
-
-// Everyone signs in on day 1 at 8 am, and stays for four days.
-fn play(seed: Int) -> Game {
-  var state = new_kingdom(), turn = Turn(seed), promises = Set<Promise>()
-  visits = players.map(name => state.begin_visit(state.register(name, "key")).0)
-  while state.town.now < 4 * calendar.hours_per_day {
-    if turn.rng.chance(0.2) {
-      state.ring_bell([])
-    } else {
-      visit = turn.pick(visits)
-      (place, action) = random_move(state.town, visit.name, edit turn)
-      state.act(visit, :go(place)) catch Refusal(_) {}
-      state.act(visit, action) catch Refusal(_) {}
-    }
-
-    promises.extend(state.town.promises.open)
+// Everyone signs in on day 1 at 8 am, and stays for four days. Also returns every promise that was
+// ever open.
+fn play_four_days(seed: Int) -> (Game, Set<Promise>) {
+  var game = Game(players), turn = Turn(seed), promises = Set<Promise>()
+  while game.state.town.now < 4 * calendar.hours_per_day {
+    _ = step_game(edit game, edit turn)
+    promises.extend(game.state.town.promises.open)
   }
 
-  Game { state, visits, promises }
+  (game, promises)
 }
 
-fn Game.screen(self, visit: Visit) -> List<Line> {
+fn Game.screen(self, name: Name) -> List<Line> {
   var hour = read_hour("day 1, 8 am"), lines = List<Line>()
-  for text in @state.notices_since(visit, 0).join("\n").lines() {
+  for text in @shown_since(name, 0).lines() {
     match text.strip_prefix("-- The bell rings: ") {
       some(stamp) => hour = read_hour(stamp.trim_suffix(" --"))
       none => lines.push(read_line(hour, text))
@@ -87,10 +73,10 @@ fn Game.screen(self, visit: Visit) -> List<Line> {
   lines
 }
 
-fn Game.diary(self, visit: Visit) -> List<Line> {
+fn Game.diary(self, name: Name) -> List<Line> {
   var lines = List<Line>()
   for page in 1..=diaries.max_pages {
-    for section in @state.diary(visit, page).split_text("\nOn ").list()[1..] {
+    for section in @state.diary(@visits[name], page).split_text("\nOn ").list()[1..] {
       texts = section.lines()
       hour = read_hour(texts[0].trim_suffix(":"))
       for text in texts.filter(it => it.starts_with("  ")) { lines.push(read_line(hour, text)) }
@@ -112,8 +98,8 @@ fn hour_of_story(screen: [Line], day: Int, headline: Str) -> Hour {
 }
 
 // Whether a promise of the kind that the line speaks of really falls due when it says.
-fn Game.has_true_deadline(self, line: Line) -> Bool {
-  @promises.any(promise => {
+fn has_true_deadline(line: Line, promises: Set<Promise>) -> Bool {
+  promises.any(promise => {
     subject = match promise.duty {
       :goods => "{promise.debtor.trade().goods} by"
       :appointment(place) => "{place.title} at"
@@ -125,20 +111,20 @@ fn Game.has_true_deadline(self, line: Line) -> Bool {
 }
 
 test "every deadline that a player is told is when the promise falls due" {
-  game = play(each(0..24))
-  for visit in game.visits {
-    lines = game.screen(visit) + game.diary(visit)
+  (game, promises) = play_four_days(each(0..24))
+  for name in players {
+    lines = game.screen(name) + game.diary(name)
     deadlines = lines.filter(line => line.text.contains("<day"))
     expect not deadlines.is_empty()
-    for line in deadlines { expect game.has_true_deadline(line) }
+    for line in deadlines { expect has_true_deadline(line, promises) }
   }
 }
 
 test "a deed has the same day and hour wherever it's told" {
-  game = play(each(0..24))
-  for visit in game.visits {
-    screen = game.screen(visit)
-    for Line { hour, text } in game.diary(visit) {
+  (game, _) = play_four_days(each(0..24))
+  for name in players {
+    screen = game.screen(name)
+    for Line { hour, text } in game.diary(name) {
       if text.contains("Really:") { continue }
       shown = text.replace(
         "READER earned a feather having set out to",
@@ -150,10 +136,10 @@ test "a deed has the same day and hour wherever it's told" {
 }
 
 test "a gazette story has the day and hour at which its players saw it happen" {
-  game = play(each(0..24))
-  for visit in game.visits {
-    screen = game.screen(visit)
-    for entry in game.diary(visit) {
+  (game, _) = play_four_days(each(0..24))
+  for name in players {
+    screen = game.screen(name)
+    for entry in game.diary(name) {
       (quoted, some(truth)) = entry.text.cut_text("\"? Really: ") else continue
       if not truth.contains("READER") { continue }
       hour = hour_of_story(screen, entry.hour.day, quoted.trim_prefix("\""))
@@ -164,17 +150,14 @@ test "a gazette story has the day and hour at which its players saw it happen" {
 
 test "however many lines a slow reader misses, the rest have the same day and hour" {
   seed = each(0..24)
-  var game = play(seed), turn = Turn(seed)
-  (reader, talker) = (game.visits[0], game.visits[1])
+  var game = play_four_days(seed).0, turn = Turn(seed)
+  (reader, talker) = (players[0], players[1])
 
   // Another player talks, out of earshot, until the start of the game has been dropped.
-  place = game.state.town.crowd.place_of(:player(reader.name))
-  game.state.act(talker, :go(place.downwind())) catch Refusal(_) {}
+  send_out_of_earshot(edit game, talker, reader)
   whole = game.screen(reader)
   missed = 1 + turn.rng.below(game.state.next_notice())
-  while game.state.next_notice() < notices.max_kept + missed {
-    game.state.act(talker, :say("Hats!"))
-  }
+  while game.state.next_notice() < notices.max_kept + missed { _ = game.enter(talker, "say Hats!") }
 
   rest = game.screen(reader)[1..]
   expect rest == whole.last_items(rest.size)

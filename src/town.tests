@@ -1,13 +1,13 @@
 import random
-import ./bustle { random_move, step }
+import ./bustle { players, random_move, step_town }
 import ./staging { go_to, pass_hours, play, town_with }
 import ./views
 
 const ann = Head.player("ann")
 
 // A town where nobody owes anything yet.
-fn quiet_town(players: [Name]) -> Town {
-  var town = town_with(players)
+fn quiet_town(visitors: [Name]) -> Town {
+  var town = town_with(visitors)
   town.promises = Promises()
   town
 }
@@ -411,7 +411,6 @@ fn haggling_move(town: Town, name: Name, edit turn: Turn) -> (Place, Action) {
 }
 
 test "in random play, an offer stands until something ends it, and no longer" {
-  players: List<Name> = ["quentin", "roxanne", "xavier"]
   var turn = Turn(each(0..8)), town = town_with(players), standing = Map<Head, Offer>(), made = 0
   var asked = Map<Head, Head>()
   for _ in 0..2_000 {
@@ -488,7 +487,6 @@ fn Town.allowed_unswap(self, seen: [SeenSwap], head: Head) -> (Hat, Hat)? {
 }
 
 test "in random play, a swap is taken back just when it's allowed, and nothing else is undone" {
-  players: List<Name> = ["quentin", "roxanne", "xavier"]
   var rng = random.new(each(0..8)), town = town_with(players), seen = List<SeenSwap>()
   var from_players = 0, from_citizens = 0
   for _ in 0..8_000 {
@@ -842,7 +840,7 @@ fn deeds_of(events: [Event]) -> List<(Place, Deed)> {
 test "a stranger who steps into Ann's hat gets just what she would have, whatever her past" {
   var rng = random.new(each(0..8)), town = town_with(["ann"])
   while town.now < 30 or town.crowd.hat_on(ann) is none {
-    _ = step(edit town, "ann", rng.below(1 << 62))
+    _ = step_town(edit town, "ann", rng.below(1 << 62))
   }
 
   var twin = town.with_stand_in(town.crowd.hat_on(ann) else panic("she has one"), "stranger")
@@ -850,6 +848,7 @@ test "a stranger who steps into Ann's hat gets just what she would have, whateve
 
   for _ in 0..200 {
     seed = rng.below(1 << 62)
-    expect deeds_of(step(edit town, "ann", seed)) == deeds_of(step(edit twin, "stranger", seed))
+    expect deeds_of(step_town(edit town, "ann", seed))
+      == deeds_of(step_town(edit twin, "stranger", seed))
   }
 }
