@@ -6,32 +6,12 @@ import server/scenarios {
   write_bytes_until,
 }
 import ./calendar
-import ./events { Turn }
-import ./town { Fortune }
+import ./serving {
+  enter, hour, join, receive, send, with_calm_server, with_hours_of, with_server,
+  with_timeless_server,
+}
 
 with scenarios
-
-const hour = 30s
-
-fn with_server(scenario: fn()) {
-  scenarios.run(main, settings: ["--listen", "127.0.0.1:8090", "--hour", "{hour}"], scenario)
-}
-
-// Sends text on the named connection, which stays open, and returns what arrives. Line breaks
-// become spaces, so that a test doesn't depend on where the prose is wrapped.
-fn send(connection: Str, text: Str) -> Text {
-  write_bytes(connection, text, 1s).bytes().utf8_lossy().words().list().join(" ")
-}
-
-fn enter(connection: Str, line: Str) -> Text { send(connection, "{line}\n") }
-
-fn receive(connection: Str) -> Text { send(connection, "") }
-
-// Joins on a connection with the player's name, and returns the line that signs them in again.
-fn join(name: Str) -> Text {
-  (_, rest) = enter(name, "join {name}").cut_text("resume {name} ")
-  "resume {name} {(rest else panic("{name} couldn't join")).first_bytes(32)}"
-}
 
 test "a name and its key survive a power failure" {
   with_server(() => {
@@ -184,7 +164,7 @@ fn time_of_bell(connection: Str, clock: Str) -> Int {
 fn is_20s_after(later: Int, earlier: Int) -> Bool { 20_000 <= later - earlier <= 20_200 }
 
 test "whoever enters an empty town gets a whole hour, and nobody else delays the bell" {
-  scenarios.run(main, settings: ["--listen", "127.0.0.1:8090", "--hour", "20s"], () => {
+  with_hours_of(20s, () => {
     wait(18s)
     joined = checkpoint().at
     resume = join("ann")
@@ -515,35 +495,6 @@ fn bring_grudge_to_court() -> (Text, Text) {
   resumes
 }
 
-// Gives every hour the same luck: no gust, and a whim only for the cap, which no citizen has.
-type Calm { seed: Size }
-
-fn Calm.new() -> Calm {
-  var seed = 0
-  loop {
-    var turn = Turn(seed)
-    fortune = Fortune.draw(edit turn)
-    if fortune.gust is none and fortune.whim?.schemer == :cap { return Calm { seed } }
-    seed += 1
-  }
-}
-
-Calm is Random {
-  fn below(self, n: Int) -> Int {
-    if n > 0 { @seed % n } else { 0 }
-  }
-
-  fn bytes(self, n: Int) -> List<u8> { List.filled(n, u8(7)) }
-}
-
-fn calm_main() -> u8 {
-  with Random = Calm() { main() }
-}
-
-fn with_calm_server(scenario: fn()) {
-  scenarios.run(calm_main, settings: ["--listen", "127.0.0.1:8090", "--hour", "{hour}"], scenario)
-}
-
 test "a line with extra words is refused, and isn't taken for another command" {
   with_calm_server(() => {
     _ = join("ann")
@@ -623,7 +574,7 @@ test "when two hats accuse a third at once, there's one trial" {
 }
 
 test "whatever fails, a trial is saved with its appointment, and a confirmed one is kept" {
-  scenarios.run(main, settings: ["--listen", "127.0.0.1:8090", "--hour", "1000h"], () => {
+  with_timeless_server(() => {
     (resume, _) = bring_grudge_to_court()
     reply = simulate(() => enter("ann", "accuse jester"))
 
@@ -694,7 +645,7 @@ test "when a swap is taken back just as another player asks for the hat, only on
 }
 
 test "whatever fails, a swap is taken back with its diary entry, and just once" {
-  scenarios.run(main, settings: ["--listen", "127.0.0.1:8090", "--hour", "1000h"], () => {
+  with_timeless_server(() => {
     resume = join("ann")
     _ = join("bob")
     _ = enter("ann", "go tavern\nborrow hood")
@@ -716,7 +667,7 @@ test "whatever fails, a swap is taken back with its diary entry, and just once" 
 
 // This runs many times, with a crash, a power loss or a bad disk at each write in turn.
 test "whatever fails, a promise is saved with its diary entry, and a confirmed one is kept" {
-  scenarios.run(main, settings: ["--listen", "127.0.0.1:8090", "--hour", "1000h"], () => {
+  with_timeless_server(() => {
     resume = join("ann")
     _ = enter("ann", "chase straw\ngo palace")
     reply = simulate(() => enter("ann", "promise king"))
