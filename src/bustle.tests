@@ -11,8 +11,7 @@ import ./powers
 import ./playing { Game }
 import ./press { Press }
 import ./refusals { Refusal }
-import ./staging { town_with }
-import ./town { Action, Fortune, Town }
+import ./town { Action, Fortune, Town, town_with }
 import ./trials { Trial }
 
 // None of these names is part of a word that the game prints.

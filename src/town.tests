@@ -1,9 +1,19 @@
+// The kit for tests that set up a Town by hand, and read what an onlooker would be told. The tests
+// of the town's parts can use all of it, and other tests what's `pub`.
 import random
 import ./bustle { players, random_move, step_town }
-import ./staging { go_to, pass_hours, play, town_with }
+import ./narration { Voice }
 import ./views
 
 const ann = Head.player("ann")
+
+// ## Setting the scene
+
+pub fn town_with(visitors: [Name]) -> Town {
+  var town = Town(), turn = Turn(0)
+  for name in visitors { town.admit(edit turn, name) }
+  town
+}
 
 // A town where nobody owes anything yet.
 fn quiet_town(visitors: [Name]) -> Town {
@@ -13,13 +23,51 @@ fn quiet_town(visitors: [Name]) -> Town {
 }
 
 // Puts a hat on a player, wherever it was, without asking anyone.
-fn Town.dress(edit self, name: Name, hat: Hat) {
-  go_to(edit self, name, hat)
-  @crowd.put_on(:player(name), hat)
+pub fn dress(edit town: Town, name: Name, hat: Hat) {
+  go_to(edit town, name, hat)
+  town.crowd.put_on(:player(name), hat)
 }
 
-// This is for other modules' tests, which can't see a test's methods.
-pub fn dress(edit town: Town, name: Name, hat: Hat) { town.dress(name, hat) }
+fn Town.gust(edit self, hat: Hat) {
+  var turn = Turn(0)
+  @blow_away(edit turn, hat)
+}
+
+// ## Playing
+
+fn told(turn: Turn) -> List<Text> {
+  turn.events.map(event => Voice.onlooker.tell(event, event.time))
+}
+
+// Returns what an onlooker would be told.
+fn play(edit town: Town, name: Name, action: Action, seed: Int = 0) -> List<Text> {
+  var turn = Turn(seed)
+  town.act(edit turn, :player(name), action)
+  told(turn)
+}
+
+// By default, there are no gusts and no whims.
+fn pass_hours(edit town: Town, count: Int, fortune: Fortune = Fortune {}) -> List<Text> {
+  var turn = Turn(0)
+  for _ in 0..count {
+    town.end_hour(edit turn, fortune)
+    town.begin_hour(edit turn, fortune)
+  }
+
+  told(turn)
+}
+
+fn go_to(edit town: Town, name: Name, hat: Hat) {
+  place = town.crowd.place_of_hat(hat)
+  if town.crowd.place_of(:player(name)) != place { _ = play(edit town, name, :go(place)) }
+}
+
+// Puts Ann in the power's hat, takes her to the target, and uses it.
+fn Town.ann_wields(edit self, power: Power, target: Hat) -> List<Text> {
+  dress(edit self, "ann", power.hat())
+  go_to(edit self, "ann", target)
+  play(edit self, "ann", :wield(power, target))
+}
 
 // ## Rounds
 
@@ -31,7 +79,7 @@ test "citizens follow the rounds of their hats" {
 
 test "a citizen who has lost their hat finds another, and takes up its round" {
   var town = quiet_town(["ann"])
-  town.dress("ann", :crown)
+  dress(edit town, "ann", :crown)
   expect pass_hours(edit town, 3).has("Agnes (the Jester) set off for the Palace.")
   expect town.crowd.hat_on(ann) == :crown and town.crowd.place_of(ann) == :palace
 }
@@ -53,11 +101,6 @@ test "a hat has to be here, and free, to be put on" {
 }
 
 // ## Wind
-
-fn Town.gust(edit self, hat: Hat) {
-  var turn = Turn(0)
-  @blow_away(edit turn, hat)
-}
 
 test "a windblown hat tumbles along the road, and comes to rest" {
   var town = Town()
@@ -93,8 +136,8 @@ test "a windblown hat can't just be put on, but three tries always catch it" (se
 // Ann, as the Baker, promises a banquet to Bob, as the King. Cat looks on.
 fn town_with_banquet() -> Town {
   var town = quiet_town(["ann", "bob", "cat"])
-  town.dress("ann", :toque)
-  town.dress("bob", :crown)
+  dress(edit town, "ann", :toque)
+  dress(edit town, "bob", :crown)
   go_to(edit town, "ann", :crown)
   expect play(edit town, "ann", :promise(:crown))
     == ["ann (the Baker) promised to bring bob (the King) a banquet by 4 pm."]
@@ -136,7 +179,7 @@ test "a promise and its goods pass to the next wearer, and are owed even to an e
 
 test "a promise expires at its hour and not before, and whoever has the hat then is blamed" {
   var town = town_with_banquet()
-  town.dress("cat", :toque)
+  dress(edit town, "cat", :toque)
   _ = pass_hours(edit town, 7)
   expect town.promises.open.has(banquet)
   expect pass_hours(edit town, 1)
@@ -173,7 +216,7 @@ test "a new offense or a delivery leaves a hat's other grudges alone" {
 
 test "an appointment needs the hat on a head, at the right place, at the right bell" {
   var town = town_with(["ann"])
-  town.dress("ann", :straw)
+  dress(edit town, "ann", :straw)
   _ = play(edit town, "ann", :go(:tower))
   expect pass_hours(edit town, 3)
     .any(line => line.starts_with("ann (the Farmer) had one hour left"))
@@ -214,7 +257,7 @@ test "a delivery as the day ends doesn't cost the hat its order at dawn" {
 
 test "a citizen can't order again what was delivered in the hour that's ending" {
   var town = quiet_town(["ann"])
-  town.dress("ann", :toque)
+  dress(edit town, "ann", :toque)
   for action in [
     Action.go(:palace),
     :promise(:crown),
@@ -245,10 +288,10 @@ test "left alone, citizens keep all the promises of the hats that they wear" {
 
 test "a citizen tracks down whoever has the hat that owes them" {
   var town = quiet_town(["ann", "bob"])
-  town.dress("ann", :straw)
+  dress(edit town, "ann", :straw)
   go_to(edit town, "ann", :crown)
   _ = play(edit town, "ann", :promise(:crown))
-  town.dress("bob", :straw)
+  dress(edit town, "bob", :straw)
   _ = play(edit town, "bob", :go(:tower))
 
   demand = "You promised me a prize turnip by 4 pm, neighbor. I remember it well."
@@ -268,7 +311,7 @@ test "a citizen answers the hat that greets them" {
   var town = quiet_town(["ann"])
   expect play(edit town, "ann", :greet(:bonnet))[1].contains("sworn that somebody spoke")
 
-  town.dress("ann", :crown)
+  dress(edit town, "ann", :crown)
   go_to(edit town, "ann", :bonnet)
   expect play(edit town, "ann", :greet(:bonnet))[1].contains("Good day, Your Majesty.")
   _ = play(edit town, "ann", :promise(:bonnet))
@@ -279,7 +322,7 @@ test "a citizen answers the hat that greets them" {
 
 test "a citizen swaps for a hat that's at most one rank down" {
   var town = quiet_town(["ann"])
-  town.dress("ann", :cap)
+  dress(edit town, "ann", :cap)
   go_to(edit town, "ann", :wig)
   expect play(edit town, "ann", :swap(:wig))[0].contains("Swap with a mere Jester?")
 
@@ -303,7 +346,7 @@ test "an overworked King takes any hat, except one that he resents" {
   for creditor in [Hat.wig, :cone] { _ = town.promises.make(goods_promise(:crown, creditor, 0)) }
   town.grudges.take_offense(:crown, :straw, :broken_promise, 0)
   hat = each(Hat.cap, Hat.straw)
-  town.dress("ann", hat)
+  dress(edit town, "ann", hat)
   go_to(edit town, "ann", :crown)
   _ = play(edit town, "ann", :swap(:crown))
   expect (town.crowd.hat_on(ann) == :crown) == (hat == :cap)
@@ -312,8 +355,8 @@ test "an overworked King takes any hat, except one that he resents" {
 // Ann, as the Jester, has offered to swap with Bob, as the King.
 fn town_with_offer() -> Town {
   var town = quiet_town(["ann", "bob"])
-  town.dress("ann", :cap)
-  town.dress("bob", :crown)
+  dress(edit town, "ann", :cap)
+  dress(edit town, "bob", :crown)
   go_to(edit town, "ann", :crown)
   _ = play(edit town, "ann", :swap(:crown))
   town
@@ -333,7 +376,7 @@ test "players swap only when both have asked" {
 
 test "an offer is no good for another hat, or two hours later" {
   var town = town_with_offer()
-  if each(true, false) { town.dress("ann", :wig) } else { _ = pass_hours(edit town, 2) }
+  if each(true, false) { dress(edit town, "ann", :wig) } else { _ = pass_hours(edit town, 2) }
   hat = town.crowd.hat_on(ann) else panic("there was no wind")
   go_to(edit town, "bob", hat)
   _ = play(edit town, "bob", :swap(hat))
@@ -388,7 +431,7 @@ test "a citizen who ends up in a borrowed hat takes it back" {
 
 test "a player's hat is lent only when one has asked and the other agrees" {
   var town = quiet_town(["ann", "bob", "cat"])
-  town.dress("bob", :crown)
+  dress(edit town, "bob", :crown)
   _ = play(edit town, "bob", :go(:market))
   expect play(edit town, "bob", :lend(each("ann", "bob", "nobody"))) fails :is_not_asking(_)
 
@@ -531,7 +574,7 @@ test "in random play, a swap is taken back just when it's allowed, and nothing e
 
 test "a town that was saved with its swaps by player has them by hat" {
   var town = town_with(["ann", "bob"])
-  town.dress("bob", :wig)
+  dress(edit town, "bob", :wig)
   (bob, barnaby) = (Head.player("bob"), Head.citizen(:barnaby))
 
   // Ann got the wig first, and Bob has got it since.
@@ -547,13 +590,6 @@ test "a town that was saved with its swaps by player has them by hat" {
 }
 
 // ## Powers
-
-// Puts Ann in the power's hat, takes her to the target, and uses it.
-fn Town.ann_wields(edit self, power: Power, target: Hat) -> List<Text> {
-  @dress("ann", power.hat())
-  go_to(edit self, "ann", target)
-  play(edit self, "ann", :wield(power, target))
-}
 
 test "the King orders a banquet, and then finds that she has to bake it" {
   var town = quiet_town(["ann"])
@@ -571,7 +607,7 @@ test "the King orders a banquet, and then finds that she has to bake it" {
 test "a power rests for four hours, whoever has the hat" {
   var town = quiet_town(["ann", "bob"])
   _ = town.ann_wields(:summon, :crown)
-  town.dress("bob", :helmet)
+  dress(edit town, "bob", :helmet)
   _ = pass_hours(edit town, 3)
   expect town.promises.kept.has(Promise {
     debtor: :crown,
@@ -625,7 +661,7 @@ test "a citizen doesn't bless a tumbling hat, but does one that's worn or lying"
 
 test "a tumbling hat is the last reason for refusing a blessing" {
   var town = quiet_town(["ann"])
-  town.dress("ann", :mitre)
+  dress(edit town, "ann", :mitre)
   town.gust(:straw)
   expect play(edit town, "ann", :wield(:bless, :straw)) fails :elsewhere(:straw, :tavern)
   expect town.ann_wields(:bless, :straw) fails :is_tumbling(:straw)
@@ -635,7 +671,7 @@ test "a tumbling hat is the last reason for refusing a blessing" {
 
 test "slander is believed by the hats that hear it" {
   var town = quiet_town(["ann"])
-  town.dress("ann", :bonnet)
+  dress(edit town, "ann", :bonnet)
   _ = play(edit town, "ann", :wield(:slander, :crown))
   expect town.grudges.all.map(it => (it.holder, it.target)) == [(Hat.helmet, Hat.crown)]
 }
@@ -649,7 +685,7 @@ test "a King who has been mocked will lend his crown to anyone" {
 
 test "the goose only chases those who are near" {
   var town = quiet_town(["ann"])
-  town.dress("ann", :straw)
+  dress(edit town, "ann", :straw)
   expect play(edit town, "ann", :wield(:goose, :crown)) fails :elsewhere(:crown, :palace)
   expect play(edit town, "ann", :wield(:goose, :straw)) fails :own_hat
   _ = town.ann_wields(:goose, :crown)
@@ -658,7 +694,7 @@ test "the goose only chases those who are near" {
 
 test "a citizen uses their hat's power when the whim takes them" {
   var town = quiet_town(["ann"])
-  town.dress("ann", :crown)
+  dress(edit town, "ann", :crown)
   lines = pass_hours(edit town, 1, Fortune { whim: Whim { schemer: :hood, victim: :crown } })
   expect lines.has("Godfrey (the Thief) jostled ann (the King), and came away in the crown.")
   expect town.crowd.hat_on(ann) == :hood
@@ -692,7 +728,7 @@ fn Town.ann_accuses(edit self, accuser: Hat, accused: Hat) {
     @grudges.take_offense(accuser, accused, :rumor, @now)
   }
 
-  @dress("ann", accuser)
+  dress(edit self, "ann", accuser)
   @crowd.move(ann, :court)
   _ = play(edit self, "ann", :accuse(accused))
 }
@@ -730,7 +766,7 @@ test "a bun saves the accused, unless there's a new offense" {
 
 test "a grudge that fades by the trial's bell saves the accused" {
   var town = quiet_town(["ann"])
-  town.dress("ann", :cap)
+  dress(edit town, "ann", :cap)
   town.grudges.take_offense(:cap, :crown, :rumor, 0)
   hours = each(19, 20)
   _ = pass_hours(edit town, hours)
@@ -741,7 +777,7 @@ test "a grudge that fades by the trial's bell saves the accused" {
 
 test "a hat that stands up the Judge who accused it is guilty of that, and the grudge ends" {
   var town = quiet_town(["ann", "bob"])
-  town.dress("bob", :cap)
+  dress(edit town, "bob", :cap)
   town.ann_accuses(:wig, :cap)
   _ = play(edit town, "ann", :wield(:pardon, :cap))
   expect pass_hours(edit town, 4)
@@ -792,7 +828,7 @@ test "even an overworked citizen won't swap for a hat in disgrace, and gives tha
   for creditor in [Hat.wig, :cone] { _ = town.promises.make(goods_promise(:crown, creditor, 0)) }
   if each(false, true) { town.grudges.take_offense(:crown, :cap, :mockery, 0) }
   town.marks.add(:cap, :disgraced, 0)
-  town.dress("ann", :cap)
+  dress(edit town, "ann", :cap)
   go_to(edit town, "ann", :crown)
   expect play(edit town, "ann", :swap(:crown))[0].contains("Swap with a Jester in disgrace?")
   expect town.crowd.hat_on(ann) == :cap
@@ -800,7 +836,7 @@ test "even an overworked citizen won't swap for a hat in disgrace, and gives tha
 
 test "a swap is taken back though either hat is in disgrace, which it stays in" {
   var town = quiet_town(["ann"])
-  town.dress("ann", :cap)
+  dress(edit town, "ann", :cap)
   go_to(edit town, "ann", :toque)
   _ = play(edit town, "ann", :swap(:toque))
   hat = each(Hat.cap, Hat.toque)
