@@ -12,7 +12,6 @@ import ./playing { Game }
 import ./press { Press }
 import ./refusals { Refusal }
 import ./town { Action, Fortune, Town, town_with }
-import ./trials { Trial }
 
 // None of these names is part of a word that the game prints.
 pub const players: List<Name> = ["quentin", "roxanne", "xavier"]
@@ -148,63 +147,4 @@ test "the wind never moves a hat while its blessing lasts" {
   }
 
   expect ends.size >= 5
-}
-
-// The Court's rules over again, from what an onlooker sees. Each map is by the accused hat.
-data Docket {
-  cases: Map<Hat, (Hat, Int)> = Map(),  // the accuser, and the trial's hour
-  sentences: Map<Hat, Int> = Map(),     // when the latest disgrace ends
-  attended: Map<Hat, Int> = Map(),      // when it last came to a trial
-  verdicts: Int = 0,
-}
-
-fn Docket.is_disgraced(self, hat: Hat, now: Int) -> Bool {
-  @sentences.get(hat) is some(end) and now < end
-}
-
-fn Docket.follow(edit self, event: Event) {
-  now = event.time
-  match event.deed {
-    :accused(Trial { accuser, accused, .. }, _) => {
-      expect event.place == :court and event.doer is :hatted(_, hat) and hat == accuser
-      expect not @is_disgraced(accuser, now) and not @is_disgraced(accused, now)
-      expect not @cases.has(accused) and @attended.get(accused) != now
-      expect event.doer.head() is some(:player(_)) or @cases.is_empty()
-      @cases[accused] = (accuser, now + 4)
-    }
-    :kept(promise) if promise.duty == :appointment(:court) and promise.creditor != :helmet =>
-      @attended[promise.debtor] = now
-    :was_tried(Trial { accuser, accused, .. }, verdict) => {
-      expect @cases.swap_remove(accused) == (accuser, now)
-      expect event.doer is :hatted(_, hat) | :empty(hat) and hat == accused
-      @verdicts += 1
-      if verdict is :guilty(until) {
-        expect until == now + if @attended.get(accused) == now { 6 } else { 12 }
-        @sentences[accused] = until
-      }
-    }
-    :wielded(power, target) => {
-      expect not @is_disgraced(power.hat(), now)
-      if power is :pardon { @sentences.swap_remove(target) }
-    }
-    :swapped(gave, _) if event.other?.head() is some(:citizen(_)) =>
-      expect not @is_disgraced(gave, now)
-    else => {}
-  }
-}
-
-test "each accusation gets one verdict on time, and nothing else disgraces a hat" {
-  var rng = random.new(each(0..8)), town = town_with(players), docket = Docket {}
-  for _ in 0..2_000 {
-    events = step_town(edit town, players[rng.below(players.size)], rng.below(1 << 62))
-    for event in events { docket.follow(event) }
-
-    expect docket.cases.all((_, case) => town.now < case.1)
-    for hat in Hat.all {
-      expect town.trials.is_awaited_by(hat) == docket.cases.has(hat)
-      expect town.marks.has(hat, :disgraced) == docket.is_disgraced(hat, town.now)
-    }
-  }
-
-  expect docket.verdicts >= 50
 }

@@ -485,16 +485,6 @@ test "a request to borrow ends when the hat comes off, and doesn't come back wit
   })
 }
 
-// Ann, as the Gossip, is at the Court with a grudge against Bob, as the Jester. Returns the lines
-// that sign them in again.
-fn bring_grudge_to_court() -> (Text, Text) {
-  resumes = (join("ann"), join("bob"))
-  _ = enter("ann", "borrow bonnet")
-  _ = enter("bob", "chase cap\ngo market\nmock gossip")
-  _ = enter("ann", "go court")
-  resumes
-}
-
 test "a line with extra words is refused, and isn't taken for another command" {
   with_calm_server(() => {
     _ = join("ann")
@@ -529,61 +519,6 @@ test "a tumbling hat can't be blessed, and trying doesn't spend the power" {
     expect enter("bob", "bless crown") == "It won't hold still. (chase crown)"
     expect not enter("bob", "hat crown").contains("blessed")
     expect enter("bob", "bless mitre\nhat").contains("Until 11 am: blessed")
-  })
-}
-
-test "a trial and its verdict are the same after a restart" {
-  with_calm_server(() => {
-    (ann, bob) = bring_grudge_to_court()
-    _ = enter("ann", "accuse jester")
-    _ = enter("bob", "quit")
-    wait(hour * 2)
-    if each(false, true) {
-      power_loss()
-      start([])
-    }
-
-    expect enter("ann again", ann).contains("== The Court, day 1, 10 am ==")
-    wait(hour * 2)
-    verdict = "The Jester (an empty hat) was found guilty, and disgraced until noon tomorrow."
-    (_, noon) = receive("ann again").cut_text("-- The bell rings: day 1, noon --")
-    expect noon is some(text) and text.count(verdict) == 1
-    dossier = enter("ann again", "hat jester")
-    expect dossier.contains("Resented by: the Judge") and not dossier.contains("the Gossip")
-
-    wait(hour)
-    diary = enter("bob again", "{bob}\ndiary")
-    expect diary.contains("On day 1, noon: {verdict} On day 1, 1 pm:")
-  })
-}
-
-test "when two hats accuse a third at once, there's one trial" {
-  with_calm_server(() => {
-    for name in ["ann", "bob", "cat"] { _ = join(name) }
-    _ = enter("ann", "chase cap\ngo court")
-    _ = enter("bob", "chase straw\ngo court")
-    _ = enter("cat", "borrow bonnet\ngo court\nslander king")
-    replies =
-      simulate(only: [], () => tasks.map(["ann", "bob"], name => enter(name, "accuse king")))
-    expect replies.count(reply => reply.contains("The King is already awaiting trial.")) == 1
-
-    wait(hour * 4)
-    heard = receive("cat")
-    expect heard.count("accused Agnes") == 1 and heard.count("(the King) was found guilty") == 1
-  })
-}
-
-test "whatever fails, a trial is saved with its appointment, and a confirmed one is kept" {
-  with_timeless_server(() => {
-    (resume, _) = bring_grudge_to_court()
-    reply = simulate(() => enter("ann", "accuse jester"))
-
-    after = enter("again", "{resume}\nhat jester\ndiary")
-    is_accused = after.contains("Accused by: the Gossip, for trial at noon.")
-    expect after.contains("The private diary of ann")
-    expect is_accused == after.contains("Owes: meet the Judge at the Court at noon.")
-    expect is_accused == after.contains("I (the Gossip) accused bob (the Jester)")
-    expect is_accused or not reply.contains("You (the Gossip) accused")
   })
 }
 

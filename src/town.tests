@@ -589,6 +589,17 @@ test "a town that was saved with its swaps by player has them by hat" {
   expect Hat.all.count(hat => swaps.partner_of(hat) is not none) == 2
 }
 
+test "a swap is taken back though either hat is in disgrace, which it stays in" {
+  var town = quiet_town(["ann"])
+  dress(edit town, "ann", :cap)
+  go_to(edit town, "ann", :toque)
+  _ = play(edit town, "ann", :swap(:toque))
+  hat = each(Hat.cap, Hat.toque)
+  town.marks.add(hat, :disgraced, 0)
+  _ = play(edit town, "ann", :unswap)
+  expect town.crowd.hat_on(ann) == :cap and town.marks.end_of(hat, :disgraced) == 6
+}
+
 // ## Powers
 
 test "the King orders a banquet, and then finds that she has to bake it" {
@@ -718,152 +729,6 @@ test "a citizen who is left bareheaded after their errand still goes for a hat" 
   var town = quiet_town([])
   _ = pass_hours(edit town, 1, Fortune { whim: Whim { schemer: :cone, victim: :crown } })
   expect town.crowd.wearer(:cap) == :citizen(:agnes)
-}
-
-// ## Trials
-
-// Puts Ann in the accuser's hat, with a grudge if it has none, and has her accuse the other.
-fn Town.ann_accuses(edit self, accuser: Hat, accused: Hat) {
-  if @grudges.between(accuser, accused) is none {
-    @grudges.take_offense(accuser, accused, :rumor, @now)
-  }
-
-  dress(edit self, "ann", accuser)
-  @crowd.move(ann, :court)
-  _ = play(edit self, "ann", :accuse(accused))
-}
-
-fn verdicts_in(lines: [Text]) -> List<Text> {
-  lines.filter(line => line.contains(" was found guilty") or line.contains(" was acquitted"))
-}
-
-test "trials at one bell go in the order of the accused, and two hats can convict each other" {
-  var town = quiet_town(["ann"])
-  for (accuser, accused) in [(Hat.mitre, Hat.toque), (:toque, :mitre), (:toque, :hood)] {
-    town.ann_accuses(accuser, accused)
-  }
-
-  town.grudges.take_offense(:toque, :crown, :rumor, 0)
-  town.grudges.take_offense(:cone, :toque, :rumor, 0)
-  expect verdicts_in(pass_hours(edit town, 4)) == [
-    "Cuthbert (the Bishop) was found guilty, and disgraced until 6 pm.",
-    "ann (the Baker) was found guilty, and disgraced until 6 pm.",
-    "Godfrey (the Thief) was found guilty, and disgraced until 6 pm.",
-  ]
-  expect town.grudges.all.map(it => (it.holder, it.target))
-    == [(Hat.toque, Hat.crown), (:cone, :toque)]
-}
-
-test "a bun saves the accused, unless there's a new offense" {
-  var town = quiet_town(["ann"])
-  town.ann_accuses(:cap, :crown)
-  _ = town.ann_wields(:treat, :cap)
-  offends_again = each(false, true)
-  if offends_again { town.grudges.take_offense(:cap, :crown, :broken_promise, 0) }
-  expect verdicts_in(pass_hours(edit town, 4)).size == 1
-  expect town.marks.has(:crown, :disgraced) == offends_again
-}
-
-test "a grudge that fades by the trial's bell saves the accused" {
-  var town = quiet_town(["ann"])
-  dress(edit town, "ann", :cap)
-  town.grudges.take_offense(:cap, :crown, :rumor, 0)
-  hours = each(19, 20)
-  _ = pass_hours(edit town, hours)
-  town.ann_accuses(:cap, :crown)
-  expect pass_hours(edit town, 4).has("Agnes (the King) was acquitted.") == (hours == 20)
-  expect town.marks.has(:crown, :disgraced) == (hours == 19)
-}
-
-test "a hat that stands up the Judge who accused it is guilty of that, and the grudge ends" {
-  var town = quiet_town(["ann", "bob"])
-  dress(edit town, "bob", :cap)
-  town.ann_accuses(:wig, :cap)
-  _ = play(edit town, "ann", :wield(:pardon, :cap))
-  expect pass_hours(edit town, 4)
-    .has("bob (the Jester) was found guilty, and disgraced until noon tomorrow.")
-  expect town.grudges.all.is_empty()
-}
-
-// ## Disgrace
-
-test "a hat in disgrace can't accuse or be accused, but a case that it has brought goes on" {
-  var town = quiet_town(["ann"])
-  town.ann_accuses(:straw, :cap)
-  _ = pass_hours(edit town, 1)
-  town.ann_accuses(:cap, :crown)
-  _ = pass_hours(edit town, 3)
-
-  expect town.ann_accuses(:cap, :straw) fails :is_disgraced(:cap)
-  expect town.ann_accuses(:straw, :cap) fails :is_disgraced(:cap)
-  expect verdicts_in(pass_hours(edit town, 1))
-    == ["Agnes (the King) was found guilty, and disgraced until 7 pm."]
-}
-
-test "no power works in disgrace, not even the Judge's on the wig" {
-  var town = quiet_town(["ann"])
-  power = each(Power.all)
-  town.marks.add(power.hat(), :disgraced, 0)
-  expect town.ann_wields(power, :wig) fails :is_disgraced(_)
-}
-
-test "a citizen only reproaches a hat if either is in disgrace" {
-  var town = quiet_town(["ann"])
-  _ = town.ann_wields(:mock, :crown)
-  town.marks.add(each(Hat.crown, Hat.cap), :disgraced, 0)
-  expect pass_hours(edit town, 1)[0].ends_with("I haven't forgotten that song.\"")
-  expect town.trials.pending.is_empty()
-}
-
-test "a citizen in disgrace ignores a whim" {
-  var town = quiet_town([])
-  town.marks.add(:hood, :disgraced, 0)
-  var twin = copy town
-  whim = Whim { schemer: :hood, victim: :crown }
-  expect pass_hours(edit town, 1, Fortune { whim }) == pass_hours(edit twin, 1)
-}
-
-test "even an overworked citizen won't swap for a hat in disgrace, and gives that reason first" {
-  var town = quiet_town(["ann"])
-  for creditor in [Hat.wig, :cone] { _ = town.promises.make(goods_promise(:crown, creditor, 0)) }
-  if each(false, true) { town.grudges.take_offense(:crown, :cap, :mockery, 0) }
-  town.marks.add(:cap, :disgraced, 0)
-  dress(edit town, "ann", :cap)
-  go_to(edit town, "ann", :crown)
-  expect play(edit town, "ann", :swap(:crown))[0].contains("Swap with a Jester in disgrace?")
-  expect town.crowd.hat_on(ann) == :cap
-}
-
-test "a swap is taken back though either hat is in disgrace, which it stays in" {
-  var town = quiet_town(["ann"])
-  dress(edit town, "ann", :cap)
-  go_to(edit town, "ann", :toque)
-  _ = play(edit town, "ann", :swap(:toque))
-  hat = each(Hat.cap, Hat.toque)
-  town.marks.add(hat, :disgraced, 0)
-  _ = play(edit town, "ann", :unswap)
-  expect town.crowd.hat_on(ann) == :cap and town.marks.end_of(hat, :disgraced) == 6
-}
-
-test "a bareheaded citizen still fetches a hat in disgrace" {
-  var town = town_with_loan()
-  town.marks.add(:cap, :disgraced, 0)
-  expect pass_hours(edit town, 1).has("Hester put on the jingling cap, and became the Jester.")
-}
-
-test "disgrace and mockery each run their own time, and a pardon ends only the disgrace" {
-  var town = quiet_town(["ann"])
-  town.marks.add(:crown, :disgraced, 0)
-  _ = town.ann_wields(:mock, :crown)
-  if each(false, true) {
-    _ = town.ann_wields(:pardon, :crown)
-    expect not town.marks.has(:crown, :disgraced) and town.marks.end_of(:crown, :mocked) == 4
-  } else {
-    _ = pass_hours(edit town, 4)
-    expect not town.marks.has(:crown, :mocked) and town.marks.end_of(:crown, :disgraced) == 6
-  }
-
-  expect town.marks.rank_of(:crown) == 1
 }
 
 // ## Wearers are all alike

@@ -1,8 +1,10 @@
-// Trials as players see them, in kingdoms that have no gusts and no whims.
-import ./names { Name }
+// Accusations, verdicts and disgrace.
+import random
+import tasks
+import server/scenarios { power_loss, start, wait }
+import ./bustle { players, step_town }
 import ./playing { Game }
-import ./town { Fortune }
-import ./trials { Trial }
+import ./serving { enter, hour, join, receive, with_calm_server, with_timeless_server }
 
 // Every player has both of the Court's goals.
 fn new_game() -> Game { Game.with_goals([:win_a_case([]), :find_a_scapegoat([])]) }
@@ -23,6 +25,21 @@ fn jester_is_accused() -> Game {
 }
 
 const amends = "go court, promise gossip, go tavern, work, go court, deliver"
+
+// Puts Ann in the accuser's hat, with a grudge if it has none, and has her accuse the other.
+fn Town.ann_accuses(edit self, accuser: Hat, accused: Hat) {
+  if @grudges.between(accuser, accused) is none {
+    @grudges.take_offense(accuser, accused, :rumor, @now)
+  }
+
+  dress(edit self, "ann", accuser)
+  @crowd.move(ann, :court)
+  _ = play(edit self, "ann", :accuse(accused))
+}
+
+fn verdicts_in(lines: [Text]) -> List<Text> {
+  lines.filter(line => line.contains(" was found guilty") or line.contains(" was acquitted"))
+}
 
 // ## Accusing
 
@@ -182,6 +199,54 @@ test "the verdict comes before the wind" {
     .contains("bob (the Jester) was found guilty, and disgraced until 6 pm.\n* A gust took")
 }
 
+test "trials at one bell go in the order of the accused, and two hats can convict each other" {
+  var town = quiet_town(["ann"])
+  for (accuser, accused) in [(Hat.mitre, Hat.toque), (:toque, :mitre), (:toque, :hood)] {
+    town.ann_accuses(accuser, accused)
+  }
+
+  town.grudges.take_offense(:toque, :crown, :rumor, 0)
+  town.grudges.take_offense(:cone, :toque, :rumor, 0)
+  expect verdicts_in(pass_hours(edit town, 4)) == [
+    "Cuthbert (the Bishop) was found guilty, and disgraced until 6 pm.",
+    "ann (the Baker) was found guilty, and disgraced until 6 pm.",
+    "Godfrey (the Thief) was found guilty, and disgraced until 6 pm.",
+  ]
+  expect town.grudges.all.map(it => (it.holder, it.target))
+    == [(Hat.toque, Hat.crown), (:cone, :toque)]
+}
+
+test "a bun saves the accused, unless there's a new offense" {
+  var town = quiet_town(["ann"])
+  town.ann_accuses(:cap, :crown)
+  _ = town.ann_wields(:treat, :cap)
+  offends_again = each(false, true)
+  if offends_again { town.grudges.take_offense(:cap, :crown, :broken_promise, 0) }
+  expect verdicts_in(pass_hours(edit town, 4)).size == 1
+  expect town.marks.has(:crown, :disgraced) == offends_again
+}
+
+test "a grudge that fades by the trial's bell saves the accused" {
+  var town = quiet_town(["ann"])
+  dress(edit town, "ann", :cap)
+  town.grudges.take_offense(:cap, :crown, :rumor, 0)
+  hours = each(19, 20)
+  _ = pass_hours(edit town, hours)
+  town.ann_accuses(:cap, :crown)
+  expect pass_hours(edit town, 4).has("Agnes (the King) was acquitted.") == (hours == 20)
+  expect town.marks.has(:crown, :disgraced) == (hours == 19)
+}
+
+test "a hat that stands up the Judge who accused it is guilty of that, and the grudge ends" {
+  var town = quiet_town(["ann", "bob"])
+  dress(edit town, "bob", :cap)
+  town.ann_accuses(:wig, :cap)
+  _ = play(edit town, "ann", :wield(:pardon, :cap))
+  expect pass_hours(edit town, 4)
+    .has("bob (the Jester) was found guilty, and disgraced until noon tomorrow.")
+  expect town.grudges.all.is_empty()
+}
+
 // ## Disgrace
 
 const in_disgrace = "The Jester is in disgrace. Type `hat cap` to see until when."
@@ -242,6 +307,75 @@ test "a King in disgrace is of rank 1 and lends his crown, whose promises go on"
   expect game.enter("bob", "doff, borrow crown") == "You borrowed the crown from Agnes (the King)."
   expect game.refusal("bob", "order banquet").starts_with("The King is in disgrace.")
   expect game.enter("bob", "hat").contains("Owes: bring the Bishop a knighthood")
+}
+
+test "a hat in disgrace can't accuse or be accused, but a case that it has brought goes on" {
+  var town = quiet_town(["ann"])
+  town.ann_accuses(:straw, :cap)
+  _ = pass_hours(edit town, 1)
+  town.ann_accuses(:cap, :crown)
+  _ = pass_hours(edit town, 3)
+
+  expect town.ann_accuses(:cap, :straw) fails :is_disgraced(:cap)
+  expect town.ann_accuses(:straw, :cap) fails :is_disgraced(:cap)
+  expect verdicts_in(pass_hours(edit town, 1))
+    == ["Agnes (the King) was found guilty, and disgraced until 7 pm."]
+}
+
+test "no power works in disgrace, not even the Judge's on the wig" {
+  var town = quiet_town(["ann"])
+  power = each(Power.all)
+  town.marks.add(power.hat(), :disgraced, 0)
+  expect town.ann_wields(power, :wig) fails :is_disgraced(_)
+}
+
+test "a citizen only reproaches a hat if either is in disgrace" {
+  var town = quiet_town(["ann"])
+  _ = town.ann_wields(:mock, :crown)
+  town.marks.add(each(Hat.crown, Hat.cap), :disgraced, 0)
+  expect pass_hours(edit town, 1)[0].ends_with("I haven't forgotten that song.\"")
+  expect town.trials.pending.is_empty()
+}
+
+test "a citizen in disgrace ignores a whim" {
+  var town = quiet_town([])
+  town.marks.add(:hood, :disgraced, 0)
+  var twin = copy town
+  whim = Whim { schemer: :hood, victim: :crown }
+  expect pass_hours(edit town, 1, Fortune { whim }) == pass_hours(edit twin, 1)
+}
+
+test "even an overworked citizen won't swap for a hat in disgrace, and gives that reason first" {
+  var town = quiet_town(["ann"])
+  for creditor in [Hat.wig, :cone] { _ = town.promises.make(goods_promise(:crown, creditor, 0)) }
+  if each(false, true) { town.grudges.take_offense(:crown, :cap, :mockery, 0) }
+  town.marks.add(:cap, :disgraced, 0)
+  dress(edit town, "ann", :cap)
+  go_to(edit town, "ann", :crown)
+  expect play(edit town, "ann", :swap(:crown))[0].contains("Swap with a Jester in disgrace?")
+  expect town.crowd.hat_on(ann) == :cap
+}
+
+test "a bareheaded citizen still fetches a hat in disgrace" {
+  var town = quiet_town(["ann"])
+  _ = play(edit town, "ann", :borrow(:bonnet))
+  town.marks.add(:cap, :disgraced, 0)
+  expect pass_hours(edit town, 1).has("Hester put on the jingling cap, and became the Jester.")
+}
+
+test "disgrace and mockery each run their own time, and a pardon ends only the disgrace" {
+  var town = quiet_town(["ann"])
+  town.marks.add(:crown, :disgraced, 0)
+  _ = town.ann_wields(:mock, :crown)
+  if each(false, true) {
+    _ = town.ann_wields(:pardon, :crown)
+    expect not town.marks.has(:crown, :disgraced) and town.marks.end_of(:crown, :mocked) == 4
+  } else {
+    _ = pass_hours(edit town, 4)
+    expect not town.marks.has(:crown, :mocked) and town.marks.end_of(:crown, :disgraced) == 6
+  }
+
+  expect town.marks.rank_of(:crown) == 1
 }
 
 // ## Diaries
@@ -317,4 +451,133 @@ test "a step toward a verdict outlasts a time away, but earns nothing while its 
   _ = game.wait_until("1 pm")
   expect game.written_at(name, "day 1, noon").contains("cat (the Jester) was found guilty")
   expect game.feathers(name) == if back == "noon" { [] } else { [feather] }
+}
+
+// ## In random play
+
+// The Court's rules over again, from what an onlooker sees. Each map is by the accused hat.
+data Docket {
+  cases: Map<Hat, (Hat, Int)> = Map(),  // the accuser, and the trial's hour
+  sentences: Map<Hat, Int> = Map(),     // when the latest disgrace ends
+  attended: Map<Hat, Int> = Map(),      // when it last came to a trial
+  verdicts: Int = 0,
+}
+
+fn Docket.is_disgraced(self, hat: Hat, now: Int) -> Bool {
+  @sentences.get(hat) is some(end) and now < end
+}
+
+fn Docket.follow(edit self, event: Event) {
+  now = event.time
+  match event.deed {
+    :accused(Trial { accuser, accused, .. }, _) => {
+      expect event.place == :court and event.doer is :hatted(_, hat) and hat == accuser
+      expect not @is_disgraced(accuser, now) and not @is_disgraced(accused, now)
+      expect not @cases.has(accused) and @attended.get(accused) != now
+      expect event.doer.head() is some(:player(_)) or @cases.is_empty()
+      @cases[accused] = (accuser, now + 4)
+    }
+    :kept(promise) if promise.duty == :appointment(:court) and promise.creditor != :helmet =>
+      @attended[promise.debtor] = now
+    :was_tried(Trial { accuser, accused, .. }, verdict) => {
+      expect @cases.swap_remove(accused) == (accuser, now)
+      expect event.doer is :hatted(_, hat) | :empty(hat) and hat == accused
+      @verdicts += 1
+      if verdict is :guilty(until) {
+        expect until == now + if @attended.get(accused) == now { 6 } else { 12 }
+        @sentences[accused] = until
+      }
+    }
+    :wielded(power, target) => {
+      expect not @is_disgraced(power.hat(), now)
+      if power is :pardon { @sentences.swap_remove(target) }
+    }
+    :swapped(gave, _) if event.other?.head() is some(:citizen(_)) =>
+      expect not @is_disgraced(gave, now)
+    else => {}
+  }
+}
+
+test "each accusation gets one verdict on time, and nothing else disgraces a hat" {
+  var rng = random.new(each(0..8)), town = town_with(players), docket = Docket {}
+  for _ in 0..2_000 {
+    events = step_town(edit town, players[rng.below(players.size)], rng.below(1 << 62))
+    for event in events { docket.follow(event) }
+
+    expect docket.cases.all((_, case) => town.now < case.1)
+    for hat in Hat.all {
+      expect town.trials.is_awaited_by(hat) == docket.cases.has(hat)
+      expect town.marks.has(hat, :disgraced) == docket.is_disgraced(hat, town.now)
+    }
+  }
+
+  expect docket.verdicts >= 50
+}
+
+// ## On the server
+
+// Ann, as the Gossip, is at the Court with a grudge against Bob, as the Jester. Returns the lines
+// that sign them in again.
+fn bring_grudge_to_court() -> (Text, Text) {
+  resumes = (join("ann"), join("bob"))
+  _ = enter("ann", "borrow bonnet")
+  _ = enter("bob", "chase cap\ngo market\nmock gossip")
+  _ = enter("ann", "go court")
+  resumes
+}
+
+test "a trial and its verdict are the same after a restart" with scenarios {
+  with_calm_server(() => {
+    (ann_resumes, bob_resumes) = bring_grudge_to_court()
+    _ = enter("ann", "accuse jester")
+    _ = enter("bob", "quit")
+    wait(hour * 2)
+    if each(false, true) {
+      power_loss()
+      start([])
+    }
+
+    expect enter("ann again", ann_resumes).contains("== The Court, day 1, 10 am ==")
+    wait(hour * 2)
+    verdict = "The Jester (an empty hat) was found guilty, and disgraced until noon tomorrow."
+    (_, noon) = receive("ann again").cut_text("-- The bell rings: day 1, noon --")
+    expect noon is some(text) and text.count(verdict) == 1
+    dossier = enter("ann again", "hat jester")
+    expect dossier.contains("Resented by: the Judge") and not dossier.contains("the Gossip")
+
+    wait(hour)
+    diary = enter("bob again", "{bob_resumes}\ndiary")
+    expect diary.contains("On day 1, noon: {verdict} On day 1, 1 pm:")
+  })
+}
+
+test "when two hats accuse a third at once, there's one trial" with scenarios {
+  with_calm_server(() => {
+    for name in ["ann", "bob", "cat"] { _ = join(name) }
+    _ = enter("ann", "chase cap\ngo court")
+    _ = enter("bob", "chase straw\ngo court")
+    _ = enter("cat", "borrow bonnet\ngo court\nslander king")
+    replies =
+      simulate(only: [], () => tasks.map(["ann", "bob"], name => enter(name, "accuse king")))
+    expect replies.count(reply => reply.contains("The King is already awaiting trial.")) == 1
+
+    wait(hour * 4)
+    heard = receive("cat")
+    expect heard.count("accused Agnes") == 1 and heard.count("(the King) was found guilty") == 1
+  })
+}
+
+test "whatever fails, a trial is saved with its appointment, and a confirmed one is kept"
+    with scenarios {
+  with_timeless_server(() => {
+    (resume, _) = bring_grudge_to_court()
+    reply = simulate(() => enter("ann", "accuse jester"))
+
+    after = enter("again", "{resume}\nhat jester\ndiary")
+    is_accused = after.contains("Accused by: the Gossip, for trial at noon.")
+    expect after.contains("The private diary of ann")
+    expect is_accused == after.contains("Owes: meet the Judge at the Court at noon.")
+    expect is_accused == after.contains("I (the Gossip) accused bob (the Jester)")
+    expect is_accused or not reply.contains("You (the Gossip) accused")
+  })
 }
