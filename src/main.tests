@@ -522,84 +522,6 @@ test "a tumbling hat can't be blessed, and trying doesn't spend the power" {
   })
 }
 
-// At 9 am, at the Court, Ann has swapped the toque for Barnaby's wig. Returns the line that signs
-// her in again.
-fn swap_toque_for_wig() -> Text {
-  resume = join("ann")
-  _ = enter("ann", "go bakery\nborrow toque")
-  wait(hour)
-  expect enter("ann", "go court\nswap wig").contains("swapped hats with Barnaby (the Judge).")
-  resume
-}
-
-test "a restart neither costs the chance to take a swap back, nor gives it again" {
-  with_calm_server(() => {
-    resume = swap_toque_for_wig()
-    power_loss()
-    start([])
-    reply = enter("again", "{resume}\nunswap\ntown")
-    expect reply.contains("You (the Judge) swapped back with Barnaby (the Baker).")
-    expect reply.contains("Baker rank 2 court on you")
-
-    power_loss()
-    start([])
-    expect enter("once more", "{resume}\nunswap").contains("You have no swap to take back.")
-  })
-}
-
-test "a hat that's lying about keeps its swap through a restart, for whoever puts it on" {
-  with_calm_server(() => {
-    bob = join("bob")
-    ann = swap_toque_for_wig()
-    _ = enter("ann", "doff")
-    kill()
-    start([])
-    expect enter("ann again", "{ann}\nunswap").contains("You have no swap to take back.")
-    reply = enter("bob again", "{bob}\ngo court\nwear wig\nunswap")
-    expect reply.contains("You (the Judge) swapped back with Barnaby (the Baker).")
-    expect reply.contains("Owes: return the borrowed hat to the Bakery by 4 pm.")
-    expect enter("bob again", "unswap").starts_with("You have no swap to take back.")
-  })
-}
-
-test "when a swap is taken back just as another player asks for the hat, only one gets it" {
-  with_calm_server(() => {
-    _ = join("bob")
-    _ = enter("bob", "chase straw\ngo court")
-    _ = swap_toque_for_wig()
-    (anns, bobs) = simulate(
-      only: [],
-      () => tasks.all(() => enter("ann", "unswap"), () => enter("bob", "swap toque")),
-    )
-    is_back = anns.contains("You (the Judge) swapped back with Barnaby")
-    expect is_back != anns.contains("Under the toque is bob")
-    expect is_back != bobs.contains("You (the Farmer) swapped hats with Barnaby")
-    expect enter("ann", "town")
-      .contains("Baker rank 2 court on {if is_back { "you" } else { "bob" }}")
-  })
-}
-
-test "whatever fails, a swap is taken back with its diary entry, and just once" {
-  with_timeless_server(() => {
-    resume = join("ann")
-    _ = join("bob")
-    _ = enter("ann", "go tavern\nborrow hood")
-    _ = enter("bob", "chase straw\ngo tavern\nswap hood")
-    _ = enter("ann", "swap straw\ngo market")
-    _ = enter("bob", "go market\npinch bonnet")
-    reply = simulate(() => enter("ann", "unswap"))
-
-    after = enter("again", "{resume}\ntown\ndiary")
-    is_back = after.contains("Thief rank 2 market on you")
-    expect after.contains("The private diary of ann")
-    expect is_back == after.contains("I (the Farmer) swapped back with Hester (the Thief).")
-    expect is_back or not reply.contains("swapped back")
-
-    retry = enter("again", "unswap")
-    expect retry.contains(if is_back { "You have no swap" } else { "swapped back with Hester" })
-  })
-}
-
 // This runs many times, with a crash, a power loss or a bad disk at each write in turn.
 test "whatever fails, a promise is saved with its diary entry, and a confirmed one is kept" {
   with_timeless_server(() => {

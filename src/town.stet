@@ -1,5 +1,16 @@
 // The kingdom as one value, and the rules by which it changes. Nothing here waits or does I/O.
-part actions, bargains, court, duties, hours, likeness, outward, sights, upgrade, wielding, wind
+part actions
+part bargains
+part court
+part duties
+part hours
+part likeness
+part outward
+part sights
+part unswapping
+part upgrade
+part wielding
+part wind
 
 import random
 import server/store

@@ -496,110 +496,6 @@ test "in random play, an offer stands until something ends it, and no longer" {
   expect made >= 30
 }
 
-test "an offer that an older build saved has ended, since its hat may have changed heads" {
-  town = town_with_offer()
-  expect town.offers.has(ann)
-  expect TownV1 { crowd: town.crowd, offers: town.offers }.upgraded().offers.is_empty()
-}
-
-// ## Taking a swap back
-
-// Like `random_move`, but mostly swaps, and takes swaps back.
-fn fickle_move(town: Town, name: Name, edit turn: Turn) -> (Place, Action) {
-  if turn.rng.chance(0.3) { return random_move(town, name, edit turn) }
-  if turn.rng.chance(0.4) { return (town.crowd.place_of(:player(name)), :unswap) }
-  hat = town.crowd.hat_on(:player(turn.pick(town.players()))) else turn.pick(Hat.all)
-  wanted = if town.crowd.wearer(hat) == :player(name) { turn.pick(Hat.all) } else { hat }
-  (town.crowd.place_of_hat(wanted), :swap(wanted))
-}
-
-// A swap as an onlooker would note it. `sides` has what each of its two hats was swapped for.
-data SeenSwap { time: Time, sides: Map<Hat, Hat>, is_taken_back: Bool = false }
-
-// Returns what the head would get back and give up, if the rules allow it.
-fn Town.allowed_unswap(self, seen: [SeenSwap], head: Head) -> (Hat, Hat)? {
-  got = try @crowd.hat_on(head)
-  last = try seen.last_where(it => it.sides.has(got))
-  gave = last.sides[got]
-  wearer = try @crowd.wearer(gave)
-  is_allowed = last.time == @now
-    and not last.is_taken_back
-    and @crowd.place_of(wearer) == @crowd.place_of(head)
-    and (wearer is :citizen(_) or @offers.get(wearer)?.wanted == got)
-  if is_allowed { (gave, got) } else { none }
-}
-
-test "in random play, a swap is taken back just when it's allowed, and nothing else is undone" {
-  var rng = random.new(each(0..8)), town = town_with(players), seen = List<SeenSwap>()
-  var from_players = 0, from_citizens = 0
-  for _ in 0..8_000 {
-    var turn = Turn(rng.below(1 << 62))
-    name = turn.pick(players)
-    head = Head.player(name)
-    town.admit(edit turn, name)
-    if turn.rng.chance(0.03) { _ = pass_hours(edit town, 1, Fortune.draw(edit turn)) }
-    (place, action) = fickle_move(town, name, edit turn)
-    town.walk(edit turn, head, place)
-
-    before = copy town
-    town.act(edit turn, head, action) catch _ {}
-    if action is :unswap {
-      some((gave, got)) = before.allowed_unswap(seen, head) else {
-        expect town == before
-        continue
-      }
-
-      var undone = copy before
-      undone.crowd.exchange(gave, got)
-      for hat in [gave, got] { undone.marks.add(hat, :warm, town.now) }
-      expect Town { ..copy town, offers: undone.offers, swaps: undone.swaps } == undone
-
-      index = seen.find_last_where(it => it.sides.has(got)) else panic("it was allowed")
-      seen[index].is_taken_back = true
-      if town.crowd.wearer(got) is some(:player(_)) {
-        from_players += 1
-      } else {
-        from_citizens += 1
-      }
-    } else if turn.events.last()?.deed is some(:swapped(gave, got)) {
-      sides = Map.of_pairs([(gave, got), (got, gave)])
-      seen.push(SeenSwap { time: town.now, sides })
-    }
-
-    if turn.rng.chance(0.01) { town.dismiss(edit turn, name) }
-  }
-
-  expect from_players >= 5 and from_citizens >= 20
-}
-
-test "a town that was saved with its swaps by player has them by hat" {
-  var town = town_with(["ann", "bob"])
-  dress(edit town, "bob", :wig)
-  (bob, barnaby) = (Head.player("bob"), Head.citizen(:barnaby))
-
-  // Ann got the wig first, and Bob has got it since.
-  sides = [
-    (ann, Swap { gave: :toque, got: :wig, partner: barnaby }),
-    (barnaby, Swap { gave: :wig, got: :toque, partner: ann }),
-    (bob, Swap { gave: :hood, got: :wig, partner: :citizen(:godfrey) }),
-  ]
-  last_swaps = Map.of_pairs(each(copy sides[..], sides.reversed()))
-  swaps = TownV1 { crowd: town.crowd, last_swaps }.upgraded().swaps
-  expect swaps.partner_of(:wig) == :hood and swaps.partner_of(:toque) == :wig
-  expect Hat.all.count(hat => swaps.partner_of(hat) is not none) == 2
-}
-
-test "a swap is taken back though either hat is in disgrace, which it stays in" {
-  var town = quiet_town(["ann"])
-  dress(edit town, "ann", :cap)
-  go_to(edit town, "ann", :toque)
-  _ = play(edit town, "ann", :swap(:toque))
-  hat = each(Hat.cap, Hat.toque)
-  town.marks.add(hat, :disgraced, 0)
-  _ = play(edit town, "ann", :unswap)
-  expect town.crowd.hat_on(ann) == :cap and town.marks.end_of(hat, :disgraced) == 6
-}
-
 // ## Powers
 
 test "the King orders a banquet, and then finds that she has to bake it" {

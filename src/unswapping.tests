@@ -1,8 +1,10 @@
-// Taking a swap back as players see it, in kingdoms that have no gusts and no whims.
-import ./crowd { Head }
-import ./hats { Hat }
-import ./names { Name }
+// Taking a swap back.
+import random
+import tasks
+import server/scenarios { kill, power_loss, start, wait }
+import ./bustle { players, random_move }
 import ./playing { Game }
+import ./serving { enter, hour, join, with_calm_server, with_timeless_server }
 
 const no_swap = "You have no swap to take back. It can be done once, and only before the bell."
 const swapped_back = "You (the Judge) swapped back with Barnaby (the Baker)."
@@ -88,6 +90,17 @@ test "a grudge doesn't count, and isn't ended, and only those who are there are 
     .ends_with("* ann (the Judge) swapped back with Barnaby (the Baker).")
   expect not game.shown_since("cat", 0).contains("swapped back")
   expect game.enter("bob", "hat baker").contains("Resents: the Judge")
+}
+
+test "a swap is taken back though either hat is in disgrace, which it stays in" {
+  var town = quiet_town(["ann"])
+  dress(edit town, "ann", :cap)
+  go_to(edit town, "ann", :toque)
+  _ = play(edit town, "ann", :swap(:toque))
+  hat = each(Hat.cap, Hat.toque)
+  town.marks.add(hat, :disgraced, 0)
+  _ = play(edit town, "ann", :unswap)
+  expect town.crowd.hat_on(ann) == :cap and town.marks.end_of(hat, :disgraced) == 6
 }
 
 test "a loan or a pinch isn't a swap" {
@@ -218,4 +231,156 @@ test "once one player has taken a swap back, the other can't" {
   _ = game.enter("bob", "wear cap")
   _ = game.enter("ann", "wear straw, swap cap")
   expect game.refusal(each("ann", "bob"), "unswap") == no_swap
+}
+
+// ## In random play
+
+// Like `random_move`, but mostly swaps, and takes swaps back.
+fn fickle_move(town: Town, name: Name, edit turn: Turn) -> (Place, Action) {
+  if turn.rng.chance(0.3) { return random_move(town, name, edit turn) }
+  if turn.rng.chance(0.4) { return (town.crowd.place_of(:player(name)), :unswap) }
+  hat = town.crowd.hat_on(:player(turn.pick(town.players()))) else turn.pick(Hat.all)
+  wanted = if town.crowd.wearer(hat) == :player(name) { turn.pick(Hat.all) } else { hat }
+  (town.crowd.place_of_hat(wanted), :swap(wanted))
+}
+
+// A swap as an onlooker would note it. `sides` has what each of its two hats was swapped for.
+data SeenSwap { time: Time, sides: Map<Hat, Hat>, is_taken_back: Bool = false }
+
+// Returns what the head would get back and give up, if the rules allow it.
+fn Town.allowed_unswap(self, seen: [SeenSwap], head: Head) -> (Hat, Hat)? {
+  got = try @crowd.hat_on(head)
+  last = try seen.last_where(it => it.sides.has(got))
+  gave = last.sides[got]
+  wearer = try @crowd.wearer(gave)
+  is_allowed = last.time == @now
+    and not last.is_taken_back
+    and @crowd.place_of(wearer) == @crowd.place_of(head)
+    and (wearer is :citizen(_) or @offers.get(wearer)?.wanted == got)
+  if is_allowed { (gave, got) } else { none }
+}
+
+test "in random play, a swap is taken back just when it's allowed, and nothing else is undone" {
+  var rng = random.new(each(0..8)), town = town_with(players), seen = List<SeenSwap>()
+  var from_players = 0, from_citizens = 0
+  for _ in 0..8_000 {
+    var turn = Turn(rng.below(1 << 62))
+    name = turn.pick(players)
+    head = Head.player(name)
+    town.admit(edit turn, name)
+    if turn.rng.chance(0.03) { _ = pass_hours(edit town, 1, Fortune.draw(edit turn)) }
+    (place, action) = fickle_move(town, name, edit turn)
+    town.walk(edit turn, head, place)
+
+    before = copy town
+    town.act(edit turn, head, action) catch _ {}
+    if action is :unswap {
+      some((gave, got)) = before.allowed_unswap(seen, head) else {
+        expect town == before
+        continue
+      }
+
+      var undone = copy before
+      undone.crowd.exchange(gave, got)
+      for hat in [gave, got] { undone.marks.add(hat, :warm, town.now) }
+      expect Town { ..copy town, offers: undone.offers, swaps: undone.swaps } == undone
+
+      index = seen.find_last_where(it => it.sides.has(got)) else panic("it was allowed")
+      seen[index].is_taken_back = true
+      if town.crowd.wearer(got) is some(:player(_)) {
+        from_players += 1
+      } else {
+        from_citizens += 1
+      }
+    } else if turn.events.last()?.deed is some(:swapped(gave, got)) {
+      sides = Map.of_pairs([(gave, got), (got, gave)])
+      seen.push(SeenSwap { time: town.now, sides })
+    }
+
+    if turn.rng.chance(0.01) { town.dismiss(edit turn, name) }
+  }
+
+  expect from_players >= 5 and from_citizens >= 20
+}
+
+// ## On the server
+
+// At 9 am, at the Court, Ann has swapped the toque for Barnaby's wig. Returns the line that signs
+// her in again.
+fn swap_toque_for_wig() -> Text {
+  resume = join("ann")
+  _ = enter("ann", "go bakery\nborrow toque")
+  wait(hour)
+  expect enter("ann", "go court\nswap wig").contains("swapped hats with Barnaby (the Judge).")
+  resume
+}
+
+test "a restart neither costs the chance to take a swap back, nor gives it again" with scenarios {
+  with_calm_server(() => {
+    resume = swap_toque_for_wig()
+    power_loss()
+    start([])
+    reply = enter("again", "{resume}\nunswap\ntown")
+    expect reply.contains("You (the Judge) swapped back with Barnaby (the Baker).")
+    expect reply.contains("Baker rank 2 court on you")
+
+    power_loss()
+    start([])
+    expect enter("once more", "{resume}\nunswap").contains("You have no swap to take back.")
+  })
+}
+
+test "a hat that's lying about keeps its swap through a restart, for whoever puts it on"
+    with scenarios {
+  with_calm_server(() => {
+    bob_resumes = join("bob")
+    ann_resumes = swap_toque_for_wig()
+    _ = enter("ann", "doff")
+    kill()
+    start([])
+    expect enter("ann again", "{ann_resumes}\nunswap").contains("You have no swap to take back.")
+    reply = enter("bob again", "{bob_resumes}\ngo court\nwear wig\nunswap")
+    expect reply.contains("You (the Judge) swapped back with Barnaby (the Baker).")
+    expect reply.contains("Owes: return the borrowed hat to the Bakery by 4 pm.")
+    expect enter("bob again", "unswap").starts_with("You have no swap to take back.")
+  })
+}
+
+test "when a swap is taken back just as another player asks for the hat, only one gets it"
+    with scenarios {
+  with_calm_server(() => {
+    _ = join("bob")
+    _ = enter("bob", "chase straw\ngo court")
+    _ = swap_toque_for_wig()
+    (anns, bobs) = simulate(
+      only: [],
+      () => tasks.all(() => enter("ann", "unswap"), () => enter("bob", "swap toque")),
+    )
+    is_back = anns.contains("You (the Judge) swapped back with Barnaby")
+    expect is_back != anns.contains("Under the toque is bob")
+    expect is_back != bobs.contains("You (the Farmer) swapped hats with Barnaby")
+    expect enter("ann", "town")
+      .contains("Baker rank 2 court on {if is_back { "you" } else { "bob" }}")
+  })
+}
+
+test "whatever fails, a swap is taken back with its diary entry, and just once" with scenarios {
+  with_timeless_server(() => {
+    resume = join("ann")
+    _ = join("bob")
+    _ = enter("ann", "go tavern\nborrow hood")
+    _ = enter("bob", "chase straw\ngo tavern\nswap hood")
+    _ = enter("ann", "swap straw\ngo market")
+    _ = enter("bob", "go market\npinch bonnet")
+    reply = simulate(() => enter("ann", "unswap"))
+
+    after = enter("again", "{resume}\ntown\ndiary")
+    is_back = after.contains("Thief rank 2 market on you")
+    expect after.contains("The private diary of ann")
+    expect is_back == after.contains("I (the Farmer) swapped back with Hester (the Thief).")
+    expect is_back or not reply.contains("swapped back")
+
+    retry = enter("again", "unswap")
+    expect retry.contains(if is_back { "You have no swap" } else { "swapped back with Hester" })
+  })
 }
