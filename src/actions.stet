@@ -145,6 +145,12 @@ fn Town.check_near(self, head: Head, hat: Hat) {
   if place != @crowd.place_of(head) { fail Refusal.elsewhere(hat, place) }
 }
 
+// Returns the wearer of a hat that's within reach.
+fn Town.wearer_nearby(self, head: Head, hat: Hat) -> Head {
+  @check_near(head, hat)
+  @crowd.wearer(hat) else fail Refusal.is_not_worn(hat)
+}
+
 fn Town.walk(edit self, edit turn: Turn, head: Head, place: Place) {
   claim identical(@outward(turn), (old self).outward(old turn).walk((old self).guise(head), place))
   claim @guise(head) == Guise { ..(old self).guise(head), place }

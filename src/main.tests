@@ -368,123 +368,6 @@ test "a banquet that was ordered before a time away still earns its feather" {
   })
 }
 
-test "when two players offer to swap at once, they swap exactly once" {
-  with_server(() => {
-    for name in ["ann", "bob"] { _ = join(name) }
-    _ = enter("ann", "chase straw\ngo tower")
-    _ = enter("bob", "chase cap\ngo tower")
-    _ = simulate(
-      only: [],
-      () => tasks.all(() => enter("ann", "swap cap"), () => enter("bob", "swap straw")),
-    )
-    town = enter("ann", "town")
-    expect town.contains("Jester rank 1 tower on you")
-      and town.contains("Farmer rank 1 tower on bob")
-  })
-}
-
-// Ann, as the Jester, offers to swap with Bob, as the Baker, at the Bakery.
-fn offer_cap_for_toque() {
-  for name in ["ann", "bob"] { _ = join(name) }
-  _ = enter("bob", "go bakery\nborrow toque")
-  expect enter("ann", "chase cap\ngo bakery\nswap toque").ends_with("who could `swap cap`.")
-}
-
-const fresh_offer =
-  "You (the Baker) offered to swap hats with ann (the Jester), who could `swap toque`."
-
-const not_asking = "Nobody here called ann is asking to borrow your hat."
-
-test "an offer doesn't come back when its hat is put on again" {
-  with_server(() => {
-    offer_cap_for_toque()
-    _ = enter("ann", "doff\nwear cap")
-    expect enter("bob", "swap cap").ends_with(fresh_offer)
-    town = enter("bob", "town")
-    expect town.contains("Jester rank 1 bakery on ann")
-      and town.contains("Baker rank 2 bakery on you")
-  })
-}
-
-test "asking a citizen for a swap ends an offer, though the citizen says no" {
-  with_server(() => {
-    offer_cap_for_toque()
-    expect enter("ann", "go palace\nswap crown").contains("Agnes (the King) told you")
-    expect enter("bob", "go palace\nswap cap").ends_with(fresh_offer)
-  })
-}
-
-test "a command that's refused outright leaves an offer standing" {
-  with_server(() => {
-    offer_cap_for_toque()
-    expect enter("ann", "swap crown") == "You'll find the crown at the Palace."
-    expect enter("bob", "swap cap").contains("You (the Baker) swapped hats with ann (the Jester).")
-  })
-}
-
-test "a request to borrow ends with any hat, or with asking a citizen" {
-  with_server(() => {
-    for name in ["ann", "bob"] { _ = join(name) }
-    _ = enter("bob", "chase cap")
-    expect enter("ann", "go tavern\nborrow cap").ends_with("who could `lend ann`.")
-    _ = enter("ann", each("chase straw\ndoff\ngo tavern", "go palace\nborrow crown\ngo tavern"))
-    expect enter("bob", "lend ann").ends_with(not_asking)
-  })
-}
-
-test "a request to borrow doesn't outlast leaving town" {
-  with_server(() => {
-    resume = join("ann")
-    _ = join("bob")
-    _ = enter("bob", "chase cap")
-    expect enter("ann", "go tavern\nborrow cap\nquit").contains("who could `lend ann`.")
-    expect enter("again", "{resume}\ngo tavern").contains("== The Tavern")
-    expect enter("bob", "lend ann").ends_with(not_asking)
-  })
-}
-
-test "an offer doesn't outlast its own swap" {
-  with_server(() => {
-    offer_cap_for_toque()
-    _ = enter("bob", "swap cap\nswap toque")
-    expect enter("ann", "swap cap").contains("You (the Baker) swapped hats with bob (the Jester).")
-    expect enter("bob", "swap cap").ends_with(fresh_offer)
-  })
-}
-
-test "an offer can't be taken up by a thief who has pinched the wanted hat" {
-  with_server(() => {
-    for name in ["ann", "bob", "cat"] { _ = join(name) }
-    _ = enter("ann", "borrow bonnet")
-    _ = enter("bob", "borrow helmet")
-    _ = enter("cat", "go tavern\nborrow hood")
-    expect enter("ann", "swap helmet").contains("offered to swap hats with bob")
-
-    expect enter("cat", "go market\npinch helmet\nswap bonnet")
-      .ends_with("offered to swap hats with ann (the Gossip), who could `swap helmet`.")
-    expect enter("ann", "town").contains("Gossip rank 1 market on you")
-    expect enter("ann", "swap helmet")
-      .starts_with("You (the Gossip) swapped hats with cat (the Constable).")
-    expect enter("ann", "unswap").starts_with("Under the bonnet is cat, and a player has to agree.")
-  })
-}
-
-test "a request to borrow ends when the hat comes off, and doesn't come back with it" {
-  with_server(() => {
-    for name in ["ann", "bob", "cat"] { _ = join(name) }
-    _ = enter("bob", "chase cap")
-    _ = enter("ann", "go tavern\nborrow cap")
-    _ = enter("bob", "doff")
-    expect enter("cat", "go tavern\nwear cap\nlend ann").ends_with(not_asking)
-    _ = enter("cat", "doff")
-    expect enter("bob", "wear cap\nlend ann").ends_with(not_asking)
-
-    _ = enter("ann", "borrow cap")
-    _ = enter("bob", "lend ann")
-    expect enter("ann", "town").contains("Jester rank 1 tavern on you")
-  })
-}
-
 test "a line with extra words is refused, and isn't taken for another command" {
   with_calm_server(() => {
     _ = join("ann")

@@ -1,16 +1,7 @@
 // The kingdom as one value, and the rules by which it changes. Nothing here waits or does I/O.
-part actions
-part bargains
-part court
-part duties
-part hours
-part likeness
-part outward
-part sights
-part unswapping
+part actions, court, duties, hours, loans, offers, swapping, unswapping, wielding, wind
+part likeness, outward, sights
 part upgrade
-part wielding
-part wind
 
 import random
 import server/store

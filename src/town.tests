@@ -318,184 +318,6 @@ test "a citizen answers the hat that greets them" {
   expect play(edit town, "ann", :greet(:bonnet))[1].contains("You promised me a knighthood")
 }
 
-// ## Swapping
-
-test "a citizen swaps for a hat that's at most one rank down" {
-  var town = quiet_town(["ann"])
-  dress(edit town, "ann", :cap)
-  go_to(edit town, "ann", :wig)
-  expect play(edit town, "ann", :swap(:wig))[0].contains("Swap with a mere Jester?")
-
-  go_to(edit town, "ann", :toque)
-  expect play(edit town, "ann", :swap(:toque))
-    == ["ann (the Jester) swapped hats with Fenella (the Baker)."]
-  expect town.crowd.hat_on(ann) == :toque and town.crowd.wearer(:cap) == :citizen(:fenella)
-}
-
-test "a hat has to cool before a citizen will take it" {
-  var town = quiet_town(["ann"])
-  for action in [Action.chase(:cap), :go(:market)] { _ = play(edit town, "ann", action) }
-  expect play(edit town, "ann", :swap(:bonnet))[0].contains("still warm")
-  _ = pass_hours(edit town, 1)
-  _ = play(edit town, "ann", :swap(:bonnet))
-  expect town.crowd.hat_on(ann) == :bonnet
-}
-
-test "an overworked King takes any hat, except one that he resents" {
-  var town = quiet_town(["ann"])
-  for creditor in [Hat.wig, :cone] { _ = town.promises.make(goods_promise(:crown, creditor, 0)) }
-  town.grudges.take_offense(:crown, :straw, :broken_promise, 0)
-  hat = each(Hat.cap, Hat.straw)
-  dress(edit town, "ann", hat)
-  go_to(edit town, "ann", :crown)
-  _ = play(edit town, "ann", :swap(:crown))
-  expect (town.crowd.hat_on(ann) == :crown) == (hat == :cap)
-}
-
-// Ann, as the Jester, has offered to swap with Bob, as the King.
-fn town_with_offer() -> Town {
-  var town = quiet_town(["ann", "bob"])
-  dress(edit town, "ann", :cap)
-  dress(edit town, "bob", :crown)
-  go_to(edit town, "ann", :crown)
-  _ = play(edit town, "ann", :swap(:crown))
-  town
-}
-
-test "players swap only when both have asked" {
-  var town = town_with_offer()
-  _ = play(edit town, "ann", :swap(:crown))
-  expect town.crowd.hat_on(ann) == :cap
-  _ = play(edit town, "bob", :swap(:cap))
-  expect town.crowd.hat_on(ann) == :crown
-
-  // The offer is used up, so swapping back takes both of them too.
-  _ = play(edit town, "ann", :swap(:cap))
-  expect town.crowd.hat_on(ann) == :crown
-}
-
-test "an offer is no good for another hat, or two hours later" {
-  var town = town_with_offer()
-  if each(true, false) { dress(edit town, "ann", :wig) } else { _ = pass_hours(edit town, 2) }
-  hat = town.crowd.hat_on(ann) else panic("there was no wind")
-  go_to(edit town, "bob", hat)
-  _ = play(edit town, "bob", :swap(hat))
-  expect town.crowd.hat_on(ann) == hat
-}
-
-// ## Borrowing
-
-fn town_with_loan() -> Town {
-  var town = quiet_town(["ann"])
-  expect play(edit town, "ann", :borrow(:bonnet))
-    == ["ann borrowed the bonnet from Hester (the Gossip)."]
-  town
-}
-
-test "citizens lend only humble hats, and only to the bareheaded" {
-  var town = town_with_loan()
-  expect play(edit town, "ann", :borrow(:helmet)) fails :has_hat
-  for action in [Action.go(:palace), :doff] { _ = play(edit town, "ann", action) }
-  expect play(edit town, "ann", :borrow(:crown))[0].contains("Lend the crown to a nobody?")
-  expect town.crowd.hat_on(ann) is none
-}
-
-test "a loan ends when the hat is left at its home, and otherwise the Constable resents it" {
-  var town = town_with_loan()
-  is_returned = each(true, false)
-  if is_returned {
-    expect play(edit town, "ann", :doff)[1].ends_with("the loan was over.")
-  }
-
-  _ = pass_hours(edit town, 8)
-  expect (town.grudges.between(:helmet, :bonnet) is none) == is_returned
-}
-
-test "taking a hat off ends its loan only at its peg, and never ends another promise" {
-  var town = town_with_loan()
-  for action in [Action.promise(:helmet), :work] { _ = play(edit town, "ann", action) }
-  _ = town.promises.make(summons(:bonnet, :helmet, 0))
-  place = each(Place.all)
-  town.crowd.move(ann, place)
-  _ = play(edit town, "ann", :doff)
-  expect town.promises.open.count(it => it.duty is :loan) == if place is :market { 0 } else { 1 }
-  expect town.promises.open.count(it => it.duty is not :loan) == 2
-}
-
-test "a citizen who ends up in a borrowed hat takes it back" {
-  var town = town_with_loan()
-  town.crowd.exchange(:bonnet, :crown)
-  expect pass_hours(edit town, 8).has("Agnes left the bonnet at the Market.")
-  expect town.grudges.all.is_empty() and town.promises.open.is_empty()
-}
-
-test "a player's hat is lent only when one has asked and the other agrees" {
-  var town = quiet_town(["ann", "bob", "cat"])
-  dress(edit town, "bob", :crown)
-  _ = play(edit town, "bob", :go(:market))
-  expect play(edit town, "bob", :lend(each("ann", "bob", "nobody"))) fails :is_not_asking(_)
-
-  _ = play(edit town, "ann", :borrow(:crown))
-  expect town.crowd.hat_on(ann) is none
-  _ = play(edit town, "bob", :lend("ann"))
-  expect town.crowd.hat_on(ann) == :crown and town.crowd.hat_on(:player("bob")) is none
-  expect play(edit town, "cat", :borrow(:crown)) fails :just_lent(:crown)
-}
-
-// ## Offers
-
-// Like `random_move`, but often asks for a player's hat.
-fn haggling_move(town: Town, name: Name, edit turn: Turn) -> (Place, Action) {
-  if turn.rng.chance(0.3) and town.crowd.hat_on(:player(turn.pick(town.players()))) is some(hat) {
-    return (town.crowd.place_of_hat(hat), turn.pick([Action.swap(hat), :borrow(hat)]))
-  }
-
-  random_move(town, name, edit turn)
-}
-
-test "in random play, an offer stands until something ends it, and no longer" {
-  var turn = Turn(each(0..8)), town = town_with(players), standing = Map<Head, Offer>(), made = 0
-  var asked = Map<Head, Head>()
-  for _ in 0..2_000 {
-    name = turn.pick(players)
-    head = Head.player(name)
-    if not town.crowd.has(head) {
-      town.admit(edit turn, name)
-    } else if turn.rng.chance(0.05) {
-      // In one hour, a hat can land on a head and blow off again, or blow off and land again.
-      lines = pass_hours(edit town, 1, Fortune.draw(edit turn))
-      for lucky in players.filter(it => lines.any(line => line.contains("{it} looked up"))) {
-        standing.retain((maker, _) => maker != :player(lucky) and asked[maker] != :player(lucky))
-      }
-    } else if turn.rng.chance(0.02) {
-      town.dismiss(edit turn, name)
-    } else {
-      (place, action) = haggling_move(town, name, edit turn)
-      town.walk(edit turn, head, place)
-      before = copy town.crowd
-      town.act(edit turn, head, action) catch _ { continue }
-      if action is :swap(wanted) | :borrow(wanted) {
-        standing.swap_remove(head)
-        if before.wearer(wanted) is some(:player(other)) and town.crowd.wearer(wanted) != head {
-          asked[head] = :player(other)
-          standing[head] = Offer { offered: before.hat_on(head), wanted, lapses: town.now + 2 }
-          made += 1
-        }
-      }
-    }
-
-    standing.retain(
-      (maker, offer) => town.crowd.has(maker)
-        and town.crowd.hat_on(maker) == offer.offered
-        and town.crowd.wearer(offer.wanted) == asked[maker]
-        and town.now < offer.lapses
-    )
-    expect town.offers == standing
-  }
-
-  expect made >= 30
-}
-
 // ## Powers
 
 test "the King orders a banquet, and then finds that she has to bake it" {

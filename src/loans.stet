@@ -1,0 +1,70 @@
+// Borrowing a hat. A citizen answers at once, and a player when they like.
+part of town
+
+const hours_on_loan = 8
+
+fn Town.borrow(edit self, edit turn: Turn, head: Head, wanted: Hat) {
+  claim if fails { identical(@offers, old @offers) }
+  claim if succeeds and (old self).crowd.wearer(wanted) is some(:citizen(_)) {
+    not @offers.has(head)
+  }
+
+  claim every other, offer in @offers { other == head or (old @offers).get(other) == offer }
+  claim spares_others(old @crowd, @crowd, head, none)
+  claim @crowd.wearer(wanted) == head or @crowd.wearer(wanted) == (old self).crowd.wearer(wanted)
+  claim if (old self).crowd.wearer(wanted) is not some(:player(_)) {
+    identical(@outward(turn), (old self).outward(old turn).borrow((old self).guise(head), wanted))
+  }
+
+  if @crowd.hat_on(head) is not none { fail Refusal.has_hat }
+  wearer = @wearer_nearby(head, wanted)
+  @check_lendable(wanted)
+  @offers.swap_remove(head)
+  match wearer {
+    :citizen(_) => match citizens.objection_to_lending(@scene(), wanted) {
+      some(remark) => @report(edit turn, :remarked(remark), @figure(wearer), @figure(head))
+      none => @hand_over(edit turn, head, wanted)
+    }
+    :player(_) => {
+      @offers[head] = Offer { offered: none, wanted, lapses: @now + hours_to_answer }
+      @report(edit turn, :asked_to_borrow, @figure(head), @figure(wearer))
+    }
+  }
+}
+
+fn Town.lend(edit self, edit turn: Turn, head: Head, name: Name) {
+  claim if fails { identical(@offers, old @offers) }
+  claim spares_others(old @crowd, @crowd, head, none)
+
+  hat = @own_hat(head)
+  borrower = Head.player(name)
+  is_asking = @has_offered(borrower, none, hat)
+    and @crowd.hat_on(borrower) is none
+    and @crowd.place_of(borrower) == @crowd.place_of(head)
+  if not is_asking { fail Refusal.is_not_asking(name) }
+  @check_lendable(hat)
+  @hand_over(edit turn, borrower, hat)
+}
+
+// Neither borrower nor lender can be recognized without the hat. So it's the hat itself that
+// promises to be back on its peg, and the promise is made to the law.
+fn loan_promise(hat: Hat, now: Time) -> Promise {
+  creditor: Hat = if hat is :helmet { :wig } else { :helmet }
+  Promise { debtor: hat, creditor, duty: :loan, due: now + hours_on_loan }
+}
+
+fn Town.check_lendable(self, hat: Hat) {
+  if @promises.would_repeat(loan_promise(hat, @now)) { fail Refusal.just_lent(hat) }
+}
+
+fn Town.hand_over(edit self, edit turn: Turn, borrower: Head, hat: Hat) {
+  claim identical(
+    @outward(turn),
+    (old self).outward(old turn)
+      .impose(loan_promise(hat, @now))
+      .put_on((old self).guise(borrower), hat, :borrowed(hat)),
+  )
+
+  _ = @promises.make(loan_promise(hat, @now))
+  @put_on(edit turn, borrower, hat, :borrowed(hat))
+}
