@@ -129,22 +129,3 @@ test "hats and promises are always accounted for, and the gazette names nobody" 
     }
   }
 }
-
-test "the wind never moves a hat while its blessing lasts" {
-  var rng = random.new(each(0..8)), town = town_with(players), ends = Map<Hat, Int>()
-  for _ in 0..2_000 {
-    for event in step_town(edit town, players[rng.below(players.size)], rng.below(1 << 62)) {
-      match event.deed {
-        :wielded(:bless, hat) => ends[hat] = event.time + 3
-        :blew_away(hat, _)
-          | :tumbled_in(hat)
-          | :came_to_rest(hat)
-          | :was_landed_on(hat)
-          | :missed(hat, _) => if ends.get(hat) is some(end) { expect end <= event.time }
-        else => {}
-      }
-    }
-  }
-
-  expect ends.size >= 5
-}

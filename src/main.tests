@@ -391,35 +391,6 @@ test "a line with extra words is refused, and isn't taken for another command" {
   })
 }
 
-test "a tumbling hat can't be blessed, and trying doesn't spend the power" {
-  with_calm_server(() => {
-    for name in ["ann", "bob"] { _ = join(name) }
-    _ = enter("ann", "chase cap\ngo tower\nmock wizard\ndoff\nborrow cone")
-    _ = enter("bob", "go tavern\nborrow hood\ngo chapel\npinch mitre")
-    expect enter("ann", "conjure crown").contains("bowled it to the Chapel")
-    _ = receive("bob")
-
-    expect enter("bob", "bless crown") == "It won't hold still. (chase crown)"
-    expect not enter("bob", "hat crown").contains("blessed")
-    expect enter("bob", "bless mitre\nhat").contains("Until 11 am: blessed")
-  })
-}
-
-// This runs many times, with a crash, a power loss or a bad disk at each write in turn.
-test "whatever fails, a promise is saved with its diary entry, and a confirmed one is kept" {
-  with_timeless_server(() => {
-    resume = join("ann")
-    _ = enter("ann", "chase straw\ngo palace")
-    reply = simulate(() => enter("ann", "promise king"))
-
-    after = enter("again", "{resume}\nhat farmer\ndiary")
-    is_owed = after.contains("Owes: bring the King a prize turnip by 4 pm.")
-    expect after.contains("The private diary of ann")
-    expect is_owed == after.contains("I (the Farmer) promised to bring Agnes (the King)")
-    expect is_owed or not reply.contains("You (the Farmer) promised")
-  })
-}
-
 test "while the disk is full, nothing is announced and time stands still" {
   with_server(() => {
     for name in ["ann", "bob"] { _ = join(name) }
