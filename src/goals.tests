@@ -1,5 +1,10 @@
+import server/scenarios { close, power_loss, start, wait }
 import ./deeds { Deed }
 import ./events { Figure }
+import ./playing { Game }
+import ./refusals { Refusal }
+import ./serving { enter, hour, join, with_server }
+import ./state { dress, feathers_of, set_goals }
 
 const banquet = Promise { debtor: :toque, creditor: :crown, duty: :goods, due: 8 }
 
@@ -151,4 +156,154 @@ test "only the right hat will do at the end of the day" {
   var ambitions = Ambitions { goals: [:end_day_in(:wig), :catch_a_hat] }
   expect ambitions.end_day(:crown).is_empty()
   expect ambitions.end_day(:wig) == [Goal.end_day_in(:wig)] and ambitions.feathers == 1
+}
+
+// ## In a kingdom
+
+const banquet_goal = "order a banquet as the King"
+const buck_goal = "have somebody else keep it"
+
+// Both of the goals that hang on a promise, and one that needs a wind.
+const promising_goals: List<Goal> = [:cater_own_banquet(false), :pass_the_buck([]), :catch_a_hat]
+
+test "goals that were achieved are replaced at dawn" {
+  var game = Game(["ann"])
+  _ = game.enter("ann", "chase cap, go palace, mock king, doff, borrow crown, order banquet")
+  _ = game.enter("ann", "go bakery, doff, borrow toque, work, deliver")
+  for _ in 0..11 { game.state.ring_bell([]) }
+  expect game.enter("ann", "goals").ends_with("You'll think of more at dawn.")
+  game.state.ring_bell([])
+  expect game.notices_since("ann", 0)
+    .any(text => text.starts_with("* You woke with a new secret goal"))
+  expect game.enter("ann", "goals").count("  - ") == 3
+}
+
+test "a later banquet doesn't stand in for one that was delivered while its orderer was away" {
+  var game = Game(["ann", "bob"])
+  _ = game.enter("ann", "chase cap, go palace, mock king, doff, borrow crown, order banquet, quit")
+  _ = game.enter("bob", "go bakery, borrow toque, work, go palace, deliver")
+  game.pass_hours(1)
+  _ = game.enter("bob", "promise crown, doff")
+
+  game.resume("ann")
+  _ = game.enter("ann", "chase toque, go bakery, work, go palace, deliver")
+  expect not game.shown_since("ann", 0).contains(banquet_goal)
+  expect game.enter("ann", "goals").contains("Order a banquet as the King")
+}
+
+test "a promise that was made before a time away can still be passed on" {
+  var game = Game(["ann", "bob"])
+  set_goals(edit game.state, "ann", promising_goals)
+  _ = game.enter("ann", "chase straw, go palace, promise king, quit")
+
+  game.resume("ann")
+  _ = game.enter("bob", "chase straw, go meadow, work, go palace, deliver")
+  expect game.shown_since("ann", 0).contains(buck_goal)
+}
+
+// Puts the player in the hat first. Returns false if the last command is refused.
+fn Game.try_as(edit self, name: Name, hat: Hat, lines: Str) -> Bool {
+  dress(edit @state, name, hat)
+  var is_done = false
+  for line in lines.split_text(", ") {
+    is_done = true
+    _ = @enter(name, line) catch Refusal(_) { is_done = false }
+  }
+
+  is_done
+}
+
+fn Game.banquet_owed(self) -> Promise? {
+  @state.town.promises.owed_by(:toque)
+    .first_where(it => it.creditor == :crown and it.duty is :goods)
+}
+
+type Move = order | promise | deliver | quit | sign_in | wait
+
+// Every promise here is for a banquet, so that each has many others to be mistaken for.
+test "however players come and go, a feather is earned just by the promise that they began" {
+  var rng = random.new(each(0..8)), game = Game(["ann", "bob"])
+  players = game.players()
+  for name in players { set_goals(edit game.state, name, promising_goals) }
+
+  // Who ordered or promised the banquet that's owed at present.
+  var origin: (Name, Move)? = none, feathers = 0
+  for _ in 0..1_500 {
+    (name, move) = (players[rng.below(players.size)], Move.all[rng.below(Move.all.size)])
+    if not game.is_in_town(name) and move is not :sign_in | :wait { continue }
+
+    owed = game.banquet_owed()
+    to_king = "go {game.state.town.crowd.place_of_hat(:crown).name}"
+    match move {
+      :order => if game.try_as(name, :crown, "order banquet") { origin = (name, move) }
+      :promise => if game.try_as(name, :toque, "{to_king}, promise king") { origin = (name, move) }
+      :deliver => _ = game.try_as(name, :toque, "go bakery, work, {to_king}, deliver")
+      :quit => _ = game.enter(name, "quit")
+      :sign_in => game.resume(name)
+      :wait => for _ in 0..=rng.below(8) {
+        game.pass_hours(1)
+        if game.banquet_owed() != owed { break }
+      }
+    }
+
+    var winner: Name? = none
+    if owed is not none and game.banquet_owed() != owed and origin.take() is some((owner, how)) {
+      baker = game.state.town.crowd.wearer(:toque)
+      is_achieved = if how is :order {
+        move is :deliver and name == owner
+      } else {
+        baker is not none and baker != :player(owner)
+      }
+
+      if is_achieved and game.is_in_town(owner) { winner = owner }
+    }
+
+    for player in players {
+      expect feathers_of(game.state, player) == if winner == player { 1 } else { 0 }
+    }
+
+    if winner is some(player) {
+      set_goals(edit game.state, player, promising_goals)
+      feathers += 1
+    }
+  }
+
+  expect feathers >= 10
+}
+
+// ## On the server
+
+test "ordering a banquet as the King and then baking it earns a feather, in private"
+    with scenarios {
+  with_server(() => {
+    _ = join("ann")
+    _ = join("bob")
+    _ = enter("bob", "go palace")
+    _ = enter("ann", "chase cap\ngo palace\nmock king\ndoff\nborrow crown\norder banquet")
+    _ = enter("ann", "go bakery\ndoff\nborrow toque\nwork")
+    expect enter("ann", "deliver").contains("Your secret goal was to order a banquet as the King")
+    expect enter("ann", "diary").contains("I earned a feather, having set out to order a banquet")
+
+    seen = enter("bob", "goals")
+    expect seen.contains("* ann (the King) ordered a banquet from Fenella (the Baker).")
+    expect seen.contains("(0 feathers earned)") and not seen.contains("A feather")
+  })
+}
+
+test "a banquet that was ordered before a time away still earns its feather" with scenarios {
+  with_server(() => {
+    resume = join("ann")
+    _ = enter("ann", "chase cap\ngo palace\nmock king\ndoff\nborrow crown\norder banquet")
+    if each(true, false) { _ = enter("ann", "quit") } else { close("ann") }
+    if each(false, true) {
+      power_loss()
+      start([])
+    }
+
+    // By the next bell she's out of town, even if she didn't quit.
+    wait(hour)
+    expect enter("again", "{resume}\ngo bakery\nborrow toque\nwork\ngo palace")
+      .contains("baked a banquet for the King")
+    expect enter("again", "deliver").contains("Your secret goal was to order a banquet as the King")
+  })
 }

@@ -334,40 +334,6 @@ test "a player's reading shows nobody else anything, and naming them gets only y
   })
 }
 
-test "ordering a banquet as the King and then baking it earns a feather, in private" {
-  with_server(() => {
-    _ = join("ann")
-    _ = join("bob")
-    _ = enter("bob", "go palace")
-    _ = enter("ann", "chase cap\ngo palace\nmock king\ndoff\nborrow crown\norder banquet")
-    _ = enter("ann", "go bakery\ndoff\nborrow toque\nwork")
-    expect enter("ann", "deliver").contains("Your secret goal was to order a banquet as the King")
-    expect enter("ann", "diary").contains("I earned a feather, having set out to order a banquet")
-
-    seen = enter("bob", "goals")
-    expect seen.contains("* ann (the King) ordered a banquet from Fenella (the Baker).")
-    expect seen.contains("(0 feathers earned)") and not seen.contains("A feather")
-  })
-}
-
-test "a banquet that was ordered before a time away still earns its feather" {
-  with_server(() => {
-    resume = join("ann")
-    _ = enter("ann", "chase cap\ngo palace\nmock king\ndoff\nborrow crown\norder banquet")
-    if each(true, false) { _ = enter("ann", "quit") } else { close("ann") }
-    if each(false, true) {
-      power_loss()
-      start([])
-    }
-
-    // By the next bell she's out of town, even if she didn't quit.
-    wait(hour)
-    expect enter("again", "{resume}\ngo bakery\nborrow toque\nwork\ngo palace")
-      .contains("baked a banquet for the King")
-    expect enter("again", "deliver").contains("Your secret goal was to order a banquet as the King")
-  })
-}
-
 test "a line with extra words is refused, and isn't taken for another command" {
   with_calm_server(() => {
     _ = join("ann")

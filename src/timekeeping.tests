@@ -1,13 +1,122 @@
-// Games of random play, read as a player would read them: each line belongs to the bell line or the
-// heading above it.
+// The days and hours that the screen, the gazette and the diary give. They're read as a player
+// would read them: each line belongs to the bell line or the heading above it.
 import ./bustle { players, send_out_of_earshot, step_game }
 import ./calendar
+import ./citizens { Whim }
 import ./diaries
 import ./events { Turn }
 import ./names { Name }
 import ./notices
 import ./playing { Game }
 import ./promises { Promise }
+import ./state { set_goals }
+import ./town { Fortune }
+
+// ## Deeds near a bell
+
+// Returns a new kingdom in which Ann has the Jester's cap, and these hours have gone by.
+fn jester_after(hours: Int) -> Game {
+  var game = Game(["ann"])
+  _ = game.enter("ann", "chase cap")
+  game.pass_hours(hours)
+  game
+}
+
+// On day 1 at 7 pm, Ann promises the Baker a joke.
+fn evening_promise() -> Game {
+  var game = jester_after(11)
+  _ = game.enter("ann", "go {game.state.town.crowd.place_of_hat(:toque).name}, promise baker")
+  game
+}
+
+test "a demand that's made as the day ends is shown before the morning's bell" {
+  var game = evening_promise()
+  game.pass_hours(1)
+
+  evening = game.shown_at("ann", "day 1, 7 pm")
+  expect evening.contains("promised to bring Fenella (the Baker) a new joke by 3 pm tomorrow.")
+  expect evening.contains(
+    "You promised me a new joke by 3 pm tomorrow, you fool. I remember it well."
+  )
+  expect game.shown_at("ann", "day 2, 8 am")
+    .contains("became bound to meet Fenella (the Baker) at the Market at 2 pm.")
+  expect game.enter("ann", "hat").contains("Owes: bring the Baker a new joke by 3 pm.")
+}
+
+test "a promise that's made after the gazette opens the next one, as yesterday's news" {
+  var game = evening_promise()
+  game.pass_hours(12)
+  expect game.shown_at("ann", "day 2, 7 pm")
+    .contains("evening of day 2 ========\nJESTER PROMISES BAKER A NEW JOKE (7 pm yesterday)\n")
+}
+
+test "a deadline in the diary is worded for the day of its heading" {
+  var game = evening_promise()
+  game.pass_hours(12)
+
+  promised = "I (the Jester) promised to bring Fenella (the Baker) a new joke by 3 pm"
+  expect game.written_at("ann", "day 2, 7 pm")
+    .contains("\"JESTER PROMISES BAKER A NEW JOKE\"? Really: {promised}.")
+  expect game.written_at("ann", "day 1, 7 pm").ends_with("{promised} tomorrow.")
+}
+
+test "an order that's given as the day ends falls due when it said" {
+  var game = jester_after(11)
+  game.pass_hours(1, Fortune { whim: Whim { schemer: :crown, victim: :cap } })
+  game.pass_hours(11)
+
+  expect game.shown_at("ann", "day 1, 7 pm")
+    .contains("became bound to bring Agnes (the King) a new joke by 3 pm tomorrow.")
+  expect game.shown_at("ann", "day 2, 3 pm")
+    .starts_with("* You (the Jester) failed to bring Agnes (the King) a new joke by 3 pm,")
+  expect game.shown_at("ann", "day 2, 7 pm").contains("KING ORDERS A NEW JOKE (7 pm yesterday)")
+}
+
+test "a citizen's pinch has the same hour on the screen, in the diary and in the gazette" {
+  var game = jester_after(3)
+  game.pass_hours(1, Fortune { whim: Whim { schemer: :hood, victim: :cap } })
+  expect game.shown_at("ann", "day 1, 11 am").contains("Godfrey (the Thief) jostled you")
+  expect game.written_at("ann", "day 1, 11 am").contains("Godfrey (the Thief) jostled me")
+
+  game.pass_hours(7)
+  expect game.shown_at("ann", "day 1, 7 pm").contains("THIEF JOSTLES JESTER (11 am)")
+}
+
+test "a feather for a citizen's deed has that deed's hour" {
+  var game = jester_after(3)
+  set_goals(edit game.state, "ann", [:hat_trick(0, [])])
+  _ = game.enter("ann", "chase straw, chase cap, doff, go bakery, borrow bonnet")
+
+  game.pass_hours(1, Fortune { whim: Whim { schemer: :hood, victim: :bonnet } })
+  expect game.written_at("ann", "day 1, 11 am").contains("having set out to get into four")
+  expect game.shown_at("ann", "day 1, 11 am").contains("Your secret goal was to get into four")
+}
+
+test "a gust at the evening's bell is in that evening's gazette, and no other" {
+  var game = jester_after(10)
+  game.pass_hours(1, Fortune { gust: :cap })
+  game.pass_hours(12)
+
+  (news, gazette) = game.shown_at("ann", "day 1, 7 pm").cut_text("THE BRIMSTEAD GAZETTE")
+  expect news.contains("A gust took the jingling cap off you")
+  expect gazette is some(text) and text.contains("JESTER TAKES TO THE AIR (7 pm)\n")
+  expect game.state.press.latest is some(next) and not next.contains("JESTER TAKES TO THE AIR")
+}
+
+test "a player who misses the dawn by falling behind is still shown its bell line" {
+  var game = jester_after(11)
+  seen = game.state.next_notice()
+  game.pass_hours(1)
+  for _ in 0..4_000 { _ = game.enter("ann", "say Hats!") }
+
+  expect game.notices_since("ann", seen)[..3] == [
+    "* You daydreamed, and missed a few things.",
+    "-- The bell rings: day 2, 8 am --",
+    "You (the Jester) said: Hats!",
+  ]
+}
+
+// ## In random play
 
 data Hour { day: Int, clock: Text }
 
