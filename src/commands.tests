@@ -1,5 +1,7 @@
 // Lines of several words, drawn at random, for each command that takes a hat, a place or nothing.
 import random
+import server/scenarios
+import ./serving { enter, join, with_calm_server }
 
 // None of these names a hat or a place, though some begin or end like one.
 const fillers: List<Text> = ["the", "for", "hat", "captain", "baking", "wigé", "courtly", "cone2"]
@@ -66,4 +68,27 @@ test "a command that takes no words is refused with any, unless it only shows so
   } else {
     expect parse(line) == command
   }
+}
+
+test "a line with extra words is refused, and isn't taken for another command" with scenarios {
+  with_calm_server(() => {
+    _ = join("ann")
+    _ = enter("ann", "chase cap\ngo palace\nmock king\ndoff\nborrow crown")
+    for line in [
+      "order a banquet for the judge",
+      "order a banquet, for the judge",
+      "slander the thief to the king",
+    ] {
+      expect enter("ann", line) == "Name just one hat."
+    }
+
+    expect enter("ann", "go from the palace to the court") == "Name just one place."
+    expect enter("ann", "doff the bonnet") == "Type: doff"
+    expect enter("ann", "quit stealing my hat") == "Type: quit"
+
+    expect enter("ann", "look around").starts_with("== The Palace")
+    expect enter("ann", "order a banquet from the baker")
+      .starts_with("You (the King) ordered a banquet from Fenella (the Baker).")
+    expect enter("ann", "go to the bakery").contains("== The Bakery")
+  })
 }

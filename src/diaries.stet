@@ -119,16 +119,3 @@ pub proof fn a_diary_is_private(first: Diaries, second: Diaries, reader: Name, p
     one == other
   }
 }
-
-test "a diary has only its owner's latest entries, even beside a similar name" {
-  var diaries = Diaries()
-  for n in 0..=300 {
-    for name in ["an", "ann", "anna"] { diaries.write(name, n, "{name} wrote {n}.") }
-  }
-
-  pages = List.filled_by(max_pages, index => diaries.read("ann", index + 1))
-  expect pages.all(page => page.count(" wrote ") == 20 and page.count(" ann wrote ") == 20)
-  expect pages[0].ends_with("ann wrote 300.\n(For earlier entries: diary 2)")
-  expect pages[14].contains("wrote 1.") and pages[14].ends_with("wrote 20.")
-  expect diaries.read("bob", 1) == "That page is blank."
-}

@@ -1,4 +1,6 @@
+import server/scenarios { wait }
 import ./agenda
+import ./serving { enter, hour, join, receive, with_server }
 import ./trials { Trial, Verdict }
 
 const first_evening = 11
@@ -51,4 +53,18 @@ test "a busy day doesn't crowd out its first verdict" (earlier: List<Report>, la
   edition = print(first_evening, rivals + [first] + later)
   expect edition.sources.has((rivals.size, headline)) and edition.sources.size == max_stories
   expect edition.text.contains("\n{headline} (noon)\n")
+}
+
+test "the gazette comes out in the evening, and names no one" with scenarios {
+  with_server(() => {
+    _ = join("ann")
+    expect enter("ann", "gazette").ends_with("The first gazette comes out at 7 pm.")
+    _ = enter("ann", "chase straw\nsay I am ann\ngo palace\npromise king")
+    wait(hour * 11)
+    expect receive("ann").contains("THE BRIMSTEAD GAZETTE, evening of day 1")
+
+    gazette = enter("ann", "gazette")
+    expect gazette.contains("FARMER PROMISES KING A PRIZE TURNIP (8 am)")
+    expect not gazette.lower_ascii().words().any(word => word is "ann" | "agnes")
+  })
 }

@@ -2,6 +2,7 @@
 // hidden. Whoever it's hidden from has to be shown exactly the same in both.
 import clock { FakeRandom }
 import random
+import server/scenarios
 import ./bustle { players, send_out_of_earshot, step_game }
 import ./calendar
 import ./diaries
@@ -10,6 +11,7 @@ import ./hats { Hat }
 import ./names { Name }
 import ./notices
 import ./playing { Game }
+import ./serving { enter, join, receive, with_server }
 import ./state { alter_secrets }
 import ./views { View }
 
@@ -115,4 +117,16 @@ test "a player who reads at every step is told each of their secrets once, and i
   arrivals = players.size
   whole = game.notices_since(players[0], 0)
   expect told == whole[arrivals..]
+}
+
+test "a player's reading shows nobody else anything, and naming them gets only your own"
+    with scenarios {
+  with_server(() => {
+    for name in ["ann", "bob"] { _ = join(name) }
+    own_goals = enter("bob", "goals")
+    _ = enter("ann", "goals\ndiary")
+    expect receive("bob") == ""
+    expect enter("bob", "goals ann") == own_goals
+    expect enter("bob", "diary ann") == "Your diary's pages go from 1, the latest, to 15."
+  })
 }
