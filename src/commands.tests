@@ -92,3 +92,19 @@ test "a line with extra words is refused, and isn't taken for another command" w
     expect enter("ann", "go to the bakery").contains("== The Bakery")
   })
 }
+
+test "a newcomer's slips each get their own answer" with scenarios {
+  with_calm_server(() => {
+    _ = join("ann")
+    for (line, answer) in [
+      ("go to the market", "You're already at the Market."),
+      ("lend r2d2", "That's no player's name."),
+      ("lend you", "That's no player's name."),
+      ("lend", "Type: lend NAME"),
+      ("lend bob", "You have no hat, so you're nobody."),
+      ("diary 2", "That page is blank."),
+    ] {
+      expect enter("ann", line) == answer
+    }
+  })
+}

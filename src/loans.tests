@@ -1,3 +1,5 @@
+import ./playing { Game }
+
 fn town_with_loan() -> Town {
   var town = quiet_town(["ann"])
   expect play(edit town, "ann", :borrow(:bonnet))
@@ -22,6 +24,32 @@ test "a loan ends when the hat is left at its home, and otherwise the Constable 
 
   _ = pass_hours(edit town, 8)
   expect (town.grudges.between(:helmet, :bonnet) is none) == is_returned
+}
+
+test "the helmet is owed to the Judge, who resents it if it's late" {
+  var game = Game.with_goals([])
+  _ = game.enter("ann", "borrow helmet")
+  _ = game.wait_until("4 pm")
+  expect game.shown_at("ann", "day 1, 4 pm").contains(
+    "You (the Constable) failed to return the borrowed hat to the Court by 4 pm, and earned a grudge."
+  )
+  expect game.enter("ann", "hat wig").contains("Resents: the Constable, for that broken promise.")
+}
+
+test "a hat that's left at its peg by quitting is back at the bell, and earns nobody a feather" {
+  var game = Game.with_goals([:return_a_loan])
+  _ = game.enter("ann", "go bakery, borrow toque, quit")
+  owed = "Owes: return the borrowed hat to the Bakery by 4 pm."
+  expect game.enter("bob", "hat toque").contains(owed)
+
+  _ = game.wait_until("9 am")
+  expect game.state.town.crowd.spot(:toque) == :lying(:bakery)
+  expect not game.enter("bob", "hat toque").contains(owed)
+  expect not game.enter("bob", "hat helmet").contains("Resents")
+  game.resume("ann")
+  for name in game.players() {
+    expect game.enter(name, "goals").contains("(0 feathers earned)")
+  }
 }
 
 test "taking a hat off ends its loan only at its peg, and never ends another promise" {

@@ -1,4 +1,5 @@
 // The hats' powers. Blessings and gusts are in wind.tests.
+import ./playing { Game }
 
 test "the King orders a banquet, and then finds that she has to bake it" {
   var town = quiet_town(["ann"])
@@ -50,6 +51,14 @@ test "slander is believed by the hats that hear it" {
   expect town.grudges.all.map(it => (it.holder, it.target)) == [(Hat.helmet, Hat.crown)]
 }
 
+test "slander needs a listener, and isn't spent without one" {
+  var game = Game.with_goals([])
+  _ = game.enter("ann", "borrow bonnet, go meadow")
+  expect game.refusal("ann", "slander king") == "There's no other hat here to tell."
+  expect game.enter("ann", "go market, slander king, hat helmet")
+    .contains("Resents: the King, for what the Gossip said.")
+}
+
 test "a King who has been mocked will lend his crown to anyone" {
   var town = quiet_town(["ann"])
   _ = town.ann_wields(:mock, :crown)
@@ -64,4 +73,16 @@ test "the goose only chases those who are near" {
   expect play(edit town, "ann", :wield(:goose, :straw)) fails :own_hat
   _ = town.ann_wields(:goose, :crown)
   expect town.crowd.place_of_hat(:crown) == :meadow
+}
+
+test "the goose isn't set on anyone who is at the Meadow already" {
+  var game = Game.with_goals([])
+  _ = game.enter("ann", "chase straw")
+  _ = game.enter("bob", "borrow bonnet, go meadow")
+  expect game.refusal("ann", "goose gossip") == "You're already at the Meadow."
+  expect not game.enter("bob", "hat").contains("Resents")
+
+  for name in ["ann", "bob"] { _ = game.enter(name, "go market") }
+  expect game.enter("ann", "goose gossip").contains("set the goose on bob (the Gossip).")
+  expect game.enter("bob", "look").starts_with("== The Meadow")
 }

@@ -2,6 +2,7 @@
 import random
 import server/scenarios
 import ./bustle { players, step_town }
+import ./playing { Game }
 import ./serving { enter, join, receive, with_calm_server }
 
 test "a windblown hat tumbles along the road, and comes to rest" {
@@ -31,6 +32,14 @@ test "a windblown hat can't just be put on, but three tries always catch it" (se
   }
 
   expect town.crowd.hat_on(ann) == :crown
+}
+
+test "no gust is conjured after a tumbling hat, and trying doesn't spend the power" {
+  var game = Game.with_goals([])
+  _ = game.enter("ann", "chase cap, go tower, mock wizard, doff, borrow cone")
+  game.pass_hours(1, Fortune { gust: :mitre })
+  expect game.refusal("ann", "conjure mitre") == "It won't hold still. (chase mitre)"
+  expect game.enter("ann", "conjure cap").contains("and bowled it to the Meadow!")
 }
 
 // ## Blessings
