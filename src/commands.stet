@@ -12,37 +12,49 @@ pub type Command = view(View) | act(Action) | goals | gazette | diary(Page) | he
 
 pub data Puzzled { hint: Text }
 
-table Verb | argument: Str | summary: Str {
-  look     | ""            | "see who and what is here"
-  hat      | "[HAT]"       | "see what your hat, or another, can do and owes"
-  town     | ""            | "see where every hat is"
-  go       | "PLACE"       | "walk to another place"
-  say      | "WORDS"       | "talk to the players who are here"
-  greet    | "HAT"         | "hear what a citizen has to say to your hat"
-  wear     | "HAT"         | "put on a hat that's lying here"
-  doff     | ""            | "take your hat off, and leave it here"
-  chase    | "HAT"         | "run after a windblown hat, wherever it is"
-  swap     | "HAT"         | "offer your hat for one that's here, or accept an offer"
-  unswap   | ""            | "take back your hat's last swap, before the bell rings"
-  borrow   | "HAT"         | "ask for the loan of a hat, if you have none"
-  lend     | "NAME"        | "lend your hat to a player who has asked for it"
-  promise  | "HAT"         | "promise your hat's wares to a hat that's here"
-  work     | ""            | "make what your hat owes, at its workplace"
-  deliver  | ""            | "hand what you've made to the hats that are here"
-  accuse   | "HAT"         | "at the Court, put a hat that yours resents on trial"
-  goals    | ""            | "see your secret goals"
-  gazette  | ""            | "read the latest evening paper"
-  diary    | "[PAGE]"      | "read what really happened"
-  help     | ""            | "show this list"
-  quit     | ""            | "go home, leaving your hat behind"
+// What a verb makes of the words after it. One that has no use for any ignores them, as in "look
+// around", unless it would change something, as in "quit stealing my hat".
+type Words = required | optional | ignored | refused
+
+table Verb | words: Words | argument: Str | summary: Str {
+  look     | :ignored     | ""            | "see who and what is here"
+  hat      | :optional    | "HAT"         | "see what your hat, or another, can do and owes"
+  town     | :ignored     | ""            | "see where every hat is"
+  go       | :required    | "PLACE"       | "walk to another place"
+  say      | :required    | "WORDS"       | "talk to the players who are here"
+  greet    | :required    | "HAT"         | "hear what a citizen has to say to your hat"
+  wear     | :required    | "HAT"         | "put on a hat that's lying here"
+  doff     | :refused     | ""            | "take your hat off, and leave it here"
+  chase    | :required    | "HAT"         | "run after a windblown hat, wherever it is"
+  swap     | :required    | "HAT"         | "offer your hat for one that's here, or accept an offer"
+  unswap   | :refused     | ""            | "take back your hat's last swap, before the bell rings"
+  borrow   | :required    | "HAT"         | "ask for the loan of a hat, if you have none"
+  lend     | :required    | "NAME"        | "lend your hat to a player who has asked for it"
+  promise  | :required    | "HAT"         | "promise your hat's wares to a hat that's here"
+  work     | :refused     | ""            | "make what your hat owes, at its workplace"
+  deliver  | :refused     | ""            | "hand what you've made to the hats that are here"
+  accuse   | :required    | "HAT"         | "at the Court, put a hat that yours resents on trial"
+  goals    | :ignored     | ""            | "see your secret goals"
+  gazette  | :ignored     | ""            | "read the latest evening paper"
+  diary    | :optional    | "PAGE"        | "read what really happened"
+  help     | :ignored     | ""            | "show this list"
+  quit     | :refused     | ""            | "go home, leaving your hat behind"
 }
 
-fn Verb.usage(self) -> Text { "{@name} {@argument}".trim_end() }
+fn Verb.usage(self) -> Text {
+  match @words {
+    :required => "{@name} {@argument}"
+    :optional => "{@name} [{@argument}]"
+    :ignored | :refused => @name
+  }
+}
 
-// A verb that takes no words ignores any, as in "look around", unless it would change something.
 fn Verb.accepts(self, argument: Str) -> Bool {
-  if argument.is_empty() { return @argument.is_empty() or @argument.starts_with("[") }
-  self is not :doff | :unswap | :work | :deliver | :quit
+  match @words {
+    :required => not argument.is_empty()
+    :refused => argument.is_empty()
+    :optional | :ignored => true
+  }
 }
 
 pub fn help() -> Text {
@@ -90,42 +102,47 @@ pub fn parse(line: Str) -> Command fails Puzzled {
   }
 }
 
-// Picks out the word that matters in "to the Bakery" or "the straw hat".
-fn noun(phrase: Str) -> Text {
-  phrase.lower_ascii().words().list().last_where(word => word != "hat") else ""
-}
-
-// Every word that might name something, whatever punctuation is attached to it.
-fn bare_words(phrase: Str) -> List<Text> {
-  unicode
-    .split_where(phrase, char => char.is_space() or unicode.is_punctuation_or_symbol(char))
-    .map(word => word.lower_ascii())
-}
-
 fn parse_page(word: Str) -> Page {
   if word.to_int() is some(number) and Page.of(number) is some(page) { return page }
   fail Puzzled { hint: "Your diary's pages go from 1, the latest, to {diaries.max_pages}." }
 }
 
 fn parse_place(phrase: Str) -> Place {
-  words = bare_words(phrase)
-  if Place.all.count(place => words.has(place.name)) > 1 {
-    fail Puzzled { hint: "Name just one place." }
-  }
-
-  Place.from_name(noun(phrase))
-    else fail Puzzled { hint: "The places are: {Place.all.map(place => place.name).join(", ")}." }
+  parse_choice(phrase, "place", Place.all, place => place.name, (place, word) => word == place.name)
 }
 
 fn parse_hat(phrase: Str) -> Hat {
-  words = bare_words(phrase)
-  if Hat.all.count(hat => words.any(it => hat.is_called(it))) > 1 {
-    fail Puzzled { hint: "Name just one hat." }
+  parse_choice(phrase, "hat", Hat.all, hat => hat.name, (hat, word) => hat.is_called(word))
+}
+
+// The phrase is split in two ways, so that the game never guesses. Any mention of a second choice
+// is enough to refuse it, even in "the judge's banquet", but only a plain word can make the choice.
+fn parse_choice<T: Copy>(
+  phrase: Str,
+  kind: Str,
+  choices: [T],
+  name_of: fn(T) -> Text,
+  is_called: fn(T, Str) -> Bool,
+) -> T {
+  mentions = words_without_punctuation(phrase)
+  if choices.count(choice => mentions.any(it => is_called(choice, it))) > 1 {
+    fail Puzzled { hint: "Name just one {kind}." }
   }
 
-  word = noun(phrase)
-  Hat.all.first_where(hat => hat.is_called(word))
-    else fail Puzzled { hint: "The hats are: {Hat.all.map(hat => hat.name).join(", ")}." }
+  word = last_word_as_typed(phrase)
+  choices.first_where(choice => is_called(choice, word))
+    else fail Puzzled { hint: "The {kind}s are: {choices.map(name_of).join(", ")}." }
+}
+
+fn words_without_punctuation(phrase: Str) -> List<Text> {
+  unicode
+    .split_where(phrase, char => char.is_space() or unicode.is_punctuation_or_symbol(char))
+    .map(word => word.lower_ascii())
+}
+
+// Only its case is changed. "hat" is passed over, for "the straw hat".
+fn last_word_as_typed(phrase: Str) -> Text {
+  phrase.lower_ascii().words().list().last_where(word => word != "hat") else ""
 }
 
 expect parse("Go to the Bakery") == :act(:go(:bakery))
@@ -137,3 +154,8 @@ expect parse(
 ) fails Puzzled { .. }
 
 expect parse("order a banquet") == :act(:wield(:order, :toque))
+
+expect parse("go moon") fails Puzzled { hint }
+  and hint.starts_with("The places are: market, bakery,")
+
+expect parse("wear cap.") fails Puzzled { hint } and hint.starts_with("The hats are: crown, wig,")
