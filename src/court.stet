@@ -30,7 +30,7 @@ fn Town.accuse(edit self, edit turn: Turn, head: Head, accused: Hat) {
   @trials.add(trial)
   @proclaim(edit turn, :accused(trial, grudge.cause), @figure(head), @figure_in(accused))
   @impose(edit turn, trial.appointment())
-  @confide(edit turn, :was_counseled(trial), accused, hat)
+  @tell_wearer(edit turn, :was_counseled(trial), accused, hat)
 }
 
 // How many verdicts have been announced for the trial in this turn.

@@ -233,7 +233,7 @@ fn Town.remind_wearers(self, edit turn: Turn) {
   claim identical(@outward(turn), @outward(old turn))
 
   for promise in @promises.open.filter(it => it.due == @now + 1) {
-    @confide(edit turn, :was_reminded(promise), promise.debtor, promise.creditor)
+    @tell_wearer(edit turn, :was_reminded(promise), promise.debtor, promise.creditor)
   }
 }
 
@@ -258,6 +258,6 @@ fn Town.impose(edit self, edit turn: Turn, promise: Promise) {
   claim identical(@outward(turn), (old self).outward(old turn).impose(promise))
 
   if @promises.make(promise) {
-    @confide(edit turn, :was_bound(promise), promise.debtor, promise.creditor)
+    @tell_wearer(edit turn, :was_bound(promise), promise.debtor, promise.creditor)
   }
 }

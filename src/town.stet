@@ -189,8 +189,17 @@ fn Town.place_of_figure(self, figure: Figure) -> Place {
   }
 }
 
-// Records an event at the doer's place. It's heard there, and by whoever it's done to.
-fn Town.report(self, edit turn: Turn, deed: Deed, doer: Figure, other: Figure? = none) {
+// ## Recording events
+
+// Records an event at the doer's place, to be told to the `audience`.
+fn Town.record(
+  self,
+  edit turn: Turn,
+  deed: Deed,
+  doer: Figure,
+  other: Figure?,
+  take audience: List<Name>,
+) {
   claim turn.rng == old turn.rng
   claim noticed_in(turn.events)
     == noticed_in(old turn.events)
@@ -200,10 +209,16 @@ fn Town.report(self, edit turn: Turn, deed: Deed, doer: Figure, other: Figure? =
         []
       }
 
-  place = @place_of_figure(doer)
-  var audience = player_names(@crowd.heads_at(place))
+  turn.events.push(Event { time: @now, place: @place_of_figure(doer), deed, doer, other, audience })
+}
+
+// Records an event that's heard where it happens, and by whoever it's done to.
+fn Town.report(self, edit turn: Turn, deed: Deed, doer: Figure, other: Figure? = none) {
+  claim identical(@outward(turn), @outward(old turn).report(@place_of_figure(doer), deed))
+
+  var audience = player_names(@crowd.heads_at(@place_of_figure(doer)))
   if other?.head() is some(:player(name)) { audience.push_unique(name) }
-  turn.events.push(Event { time: @now, place, deed, doer, other, audience })
+  @record(edit turn, deed, doer, other, audience)
 }
 
 fn Town.report_between(self, edit turn: Turn, deed: Deed, doer: Hat, other: Hat) {
@@ -216,15 +231,13 @@ fn Town.report_between(self, edit turn: Turn, deed: Deed, doer: Hat, other: Hat)
 fn Town.proclaim(self, edit turn: Turn, deed: Deed, doer: Figure, other: Figure? = none) {
   claim identical(@outward(turn), @outward(old turn).report(@place_of_figure(doer), deed))
 
-  @report(edit turn, deed, doer, other)
-  turn.events[turn.events.size - 1].audience = @players()
+  @record(edit turn, deed, doer, other, @players())
 }
 
-// Records an event that only the hat's wearer notices.
-fn Town.confide(self, edit turn: Turn, deed: Deed, hat: Hat, other: Hat) {
+// Records an event that only the hat's wearer hears of, if that's a player.
+fn Town.tell_wearer(self, edit turn: Turn, deed: Deed, hat: Hat, other: Hat) {
   claim if not deed.is_noticed() { identical(@outward(turn), @outward(old turn)) }
 
   some(:player(name)) = @crowd.wearer(hat) else return
-  @report_between(edit turn, deed, hat, other)
-  turn.events[turn.events.size - 1].audience = [name]
+  @record(edit turn, deed, @figure_in(hat), @figure_in(other), [name])
 }
