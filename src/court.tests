@@ -325,21 +325,21 @@ test "a hat in disgrace can't accuse or be accused, but a case that it has broug
 test "no power works in disgrace, not even the Judge's on the wig" {
   var town = quiet_town(["ann"])
   power = each(Power.all)
-  town.marks.add(power.hat(), :disgraced, 0)
+  town.marks.add_until(power.hat(), :disgraced, 6)
   expect town.ann_wields(power, :wig) fails :is_disgraced(_)
 }
 
 test "a citizen only reproaches a hat if either is in disgrace" {
   var town = quiet_town(["ann"])
   _ = town.ann_wields(:mock, :crown)
-  town.marks.add(each(Hat.crown, Hat.cap), :disgraced, 0)
+  town.marks.add_until(each(Hat.crown, Hat.cap), :disgraced, 6)
   expect pass_hours(edit town, 1)[0].ends_with("I haven't forgotten that song.\"")
   expect town.trials.pending.is_empty()
 }
 
 test "a citizen in disgrace ignores a whim" {
   var town = quiet_town([])
-  town.marks.add(:hood, :disgraced, 0)
+  town.marks.add_until(:hood, :disgraced, 6)
   var twin = copy town
   whim = Whim { schemer: :hood, victim: :crown }
   expect pass_hours(edit town, 1, Fortune { whim }) == pass_hours(edit twin, 1)
@@ -349,7 +349,7 @@ test "even an overworked citizen won't swap for a hat in disgrace, and gives tha
   var town = quiet_town(["ann"])
   for creditor in [Hat.wig, :cone] { _ = town.promises.make(goods_promise(:crown, creditor, 0)) }
   if each(false, true) { town.grudges.take_offense(:crown, :cap, :mockery, 0) }
-  town.marks.add(:cap, :disgraced, 0)
+  town.marks.add_until(:cap, :disgraced, 6)
   dress(edit town, "ann", :cap)
   go_to(edit town, "ann", :crown)
   expect play(edit town, "ann", :swap(:crown))[0].contains("Swap with a Jester in disgrace?")
@@ -359,13 +359,13 @@ test "even an overworked citizen won't swap for a hat in disgrace, and gives tha
 test "a bareheaded citizen still fetches a hat in disgrace" {
   var town = quiet_town(["ann"])
   _ = play(edit town, "ann", :borrow(:bonnet))
-  town.marks.add(:cap, :disgraced, 0)
+  town.marks.add_until(:cap, :disgraced, 6)
   expect pass_hours(edit town, 1).has("Hester put on the jingling cap, and became the Jester.")
 }
 
 test "disgrace and mockery each run their own time, and a pardon ends only the disgrace" {
   var town = quiet_town(["ann"])
-  town.marks.add(:crown, :disgraced, 0)
+  town.marks.add_until(:crown, :disgraced, 6)
   _ = town.ann_wields(:mock, :crown)
   if each(false, true) {
     _ = town.ann_wields(:pardon, :crown)

@@ -12,7 +12,9 @@ import ./trials { Trial }
 
 const goals_at_once = 3
 
-// Some goals remember the steps that have been taken toward them.
+// Some goals remember the steps that have been taken toward them, as the promises or trials that
+// they wait for. The banquet's step is only a flag, because it's saved that way, and an upgrade
+// reads a player's row without the town, which has the promise. See `banquet_left_owing`.
 pub type Goal =
   | cater_own_banquet(is_ordered: Bool)
   | pass_the_buck(made: List<Promise>)
@@ -115,11 +117,13 @@ fn Goal.advance(edit self, name: Name, event: Event) -> Bool {
   }
 }
 
-// Each goal that's achieved earns a feather. While the player is away, `banquet_left_owing` is the
-// one that the King was owed as they left.
+// Each goal that's achieved earns a feather.
 pub type Ambitions {
   goals: List<Goal>,
   pub readonly feathers: Int = 0,
+  // The banquet that the King was owed as the player left town. In town the goal's flag is enough,
+  // since they see their banquet end. When they come back, this says whether it's still the same
+  // one.
   banquet_left_owing: Promise? = none,
 }
 

@@ -3,12 +3,13 @@ import server/store
 import ./calendar { Time }
 import ./hats { Hat }
 
-pub table Mark | hours: Int | description: Str {
-  warm         | 1          | "still warm from its last head, so no citizen will take it"
-  resting      | 4          | "its power is resting"
-  blessed      | 3          | "blessed, and so safe from wind and thieves"
-  mocked       | 4          | "a laughingstock, and so only of rank 1"
-  disgraced    | 6          | "in disgrace, and so of rank 1, with no power and no right to accuse"
+// `hours` is how long a mark lasts. A disgrace has no set length, since that's up to its verdict.
+pub table Mark | hours: Int? | description: Str {
+  warm         | 1           | "still warm from its last head, so no citizen will take it"
+  resting      | 4           | "its power is resting"
+  blessed      | 3           | "blessed, and so safe from wind and thieves"
+  mocked       | 4           | "a laughingstock, and so only of rank 1"
+  disgraced    | none        | "in disgrace, and so of rank 1, with no power and no right to accuse"
 }
 
 pub type Marks { ends: Map<(Hat, Mark), Time> = Map() }
@@ -30,7 +31,8 @@ pub fn Marks.rank_of(self, hat: Hat) -> Int {
 }
 
 pub fn Marks.add(edit self, hat: Hat, mark: Mark, now: Time) {
-  @add_until(hat, mark, now + mark.hours)
+  hours = mark.hours else panic("a disgrace is added with its end")
+  @add_until(hat, mark, now + hours)
 }
 
 pub fn Marks.add_until(edit self, hat: Hat, mark: Mark, end: Time) { @ends[(hat, mark)] = end }

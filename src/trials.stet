@@ -3,10 +3,11 @@ import server/store
 import ./calendar { Time }
 import ./grudges { Grudges }
 import ./hats { Hat }
-import ./marks { Mark }
 import ./promises { Promise, Promises }
 
 const hours_to_trial = 4
+const hours_of_disgrace_if_present = 6
+const hours_of_disgrace_if_absent = 12
 
 // Trials are told apart by their terms, which never change.
 pub data Trial { accuser: Hat, accused: Hat, due: Time }
@@ -27,8 +28,10 @@ pub type Verdict = acquitted | guilty(until: Time)
 // Call this once the trial's bell has kept and broken its promises.
 pub fn Trial.verdict(self, grudges: Grudges, promises: Promises) -> Verdict {
   if grudges.between(@accuser, @accused) is none { return :acquitted }
-  hours = Mark.disgraced.hours
-  :guilty(@due + if promises.kept.has(@appointment()) { hours } else { 2 * hours })
+  is_present = promises.kept.has(@appointment())
+  :guilty(
+    @due + if is_present { hours_of_disgrace_if_present } else { hours_of_disgrace_if_absent }
+  )
 }
 
 pub type Trials { pub readonly pending: List<Trial> = [] }

@@ -98,7 +98,7 @@ test "a swap is taken back though either hat is in disgrace, which it stays in" 
   go_to(edit town, "ann", :toque)
   _ = play(edit town, "ann", :swap(:toque))
   hat = each(Hat.cap, Hat.toque)
-  town.marks.add(hat, :disgraced, 0)
+  town.marks.add_until(hat, :disgraced, 6)
   _ = play(edit town, "ann", :unswap)
   expect town.crowd.hat_on(ann) == :cap and town.marks.end_of(hat, :disgraced) == 6
 }
