@@ -203,10 +203,8 @@ fn Town.put_on(edit self, edit turn: Turn, head: Head, hat: Hat, deed: Deed) {
 
   @take_off(edit turn, head)
   @report(edit turn, deed, :bareheaded(head), @figure_in(hat))
-  @offers.swap_remove(head)
-  @end_offers_about(hat)
   spec before = @crowd
-  @crowd.put_on(head, hat)
+  @move_hat(hat, :worn(head))
   proof only_this_moved(before, @crowd, hat)
   @marks.add(hat, :warm, @now)
 }
@@ -219,8 +217,7 @@ fn Town.take_off(edit self, edit turn: Turn, head: Head) {
   }
 
   hat = @crowd.hat_on(head) else return
-  @end_offers_about(hat)
-  @crowd.take_off(head)
+  @move_hat(hat, :lying(@crowd.place_of(head)))
   @marks.add(hat, :warm, @now)
   @report(edit turn, :took_off(hat), :bareheaded(head))
 }

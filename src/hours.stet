@@ -77,7 +77,7 @@ fn Town.advance_clock(edit self, edit turn: Turn) {
   @promises.begin_hour()
   @grudges.fade(@now)
   @marks.wear_off(@now)
-  @offers.retain((_, offer) => @now < offer.lapses)
+  @let_offers_lapse()
   @swaps = Swaps()
   @settle_promises(edit turn)
   @hold_trials(edit turn)

@@ -18,31 +18,35 @@ fn Town.borrow(edit self, edit turn: Turn, head: Head, wanted: Hat) {
 
   if @crowd.hat_on(head) is not none { fail Refusal.has_hat }
   wearer = @wearer_nearby(head, wanted)
-  @check_lendable(wanted)
-  @offers.swap_remove(head)
+  if @promises.would_repeat(loan_promise(wanted, @now)) { fail Refusal.just_lent(wanted) }
+  @withdraw_offer(head)
   match wearer {
     :citizen(_) => match citizens.objection_to_lending(@scene(), wanted) {
       some(remark) => @report(edit turn, :remarked(remark), @figure(wearer), @figure(head))
       none => @hand_over(edit turn, head, wanted)
     }
     :player(_) => {
-      @offers[head] = Offer { offered: none, wanted, lapses: @now + hours_to_answer }
+      @ask_to_borrow(head, wanted)
       @report(edit turn, :asked_to_borrow, @figure(head), @figure(wearer))
     }
   }
 }
 
+// The hat was free to lend when it was asked for, and lending it since would have ended the
+// request.
 fn Town.lend(edit self, edit turn: Turn, head: Head, name: Name) {
   claim if fails { identical(@offers, old @offers) }
   claim spares_others(old @crowd, @crowd, head, none)
 
   hat = @own_hat(head)
   borrower = Head.player(name)
-  is_asking = @has_offered(borrower, none, hat)
+
+  // In play, whoever is asking is bareheaded. But the claims are about any Town, and without this
+  // check, a loan could knock a hat off the borrower.
+  is_asking = @has_asked_to_borrow(borrower, hat)
     and @crowd.hat_on(borrower) is none
     and @crowd.place_of(borrower) == @crowd.place_of(head)
   if not is_asking { fail Refusal.is_not_asking(name) }
-  @check_lendable(hat)
   @hand_over(edit turn, borrower, hat)
 }
 
@@ -51,10 +55,6 @@ fn Town.lend(edit self, edit turn: Turn, head: Head, name: Name) {
 fn loan_promise(hat: Hat, now: Time) -> Promise {
   creditor: Hat = if hat is :helmet { :wig } else { :helmet }
   Promise { debtor: hat, creditor, duty: :loan, due: now + hours_on_loan }
-}
-
-fn Town.check_lendable(self, hat: Hat) {
-  if @promises.would_repeat(loan_promise(hat, @now)) { fail Refusal.just_lent(hat) }
 }
 
 fn Town.hand_over(edit self, edit turn: Turn, borrower: Head, hat: Hat) {

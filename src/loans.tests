@@ -82,3 +82,17 @@ test "a player's hat is lent only when one has asked and the other agrees" {
   expect town.crowd.hat_on(ann) == :crown and town.crowd.hat_on(:player("bob")) is none
   expect play(edit town, "cat", :borrow(:crown)) fails :just_lent(:crown)
 }
+
+test "a hat that two players ask for is lent once, even if its lender gets it back" {
+  var game = Game.with_goals([])
+  _ = game.enter("bob", "chase cap, go market")
+  for name in ["ann", "cat"] { _ = game.enter(name, "borrow cap") }
+  _ = game.enter("bob", "lend ann")
+  not_asking = "Nobody here called cat is asking to borrow your hat."
+  expect game.refusal("ann", "lend cat") == not_asking
+
+  _ = game.enter("ann", each("doff", "go tavern, doff"))
+  _ = game.enter("bob", "chase cap, go tower, go market")
+  expect game.refusal("bob", "lend cat") == not_asking
+  expect game.refusal("cat", "borrow cap") == "The Jester is on loan already, or only just back."
+}

@@ -1,19 +1,62 @@
-// A player's offer to swap with another player, or request to borrow from one.
+// A player's offer to swap with another player, or request to borrow from one. Only this file
+// makes or ends them.
 part of town
 
 const hours_to_answer = 2
 
-// A player's standing request for the `wanted` hat, in return for the one that they had on.
-// If they had none, it's a request to borrow. It ends when what's on their head changes, when they
-// ask anyone else, or when the wanted hat leaves the player who was asked. So whoever is under that
-// hat is the one who was asked.
+// A player has one at most. Both kinds are saved in this shape, in which a request to borrow has
+// no `offered` hat. It doesn't say who was asked, since it ends when the wanted hat leaves them.
 data Offer { offered: Hat?, wanted: Hat, lapses: Time }
 
-fn Town.has_offered(self, head: Head, offered: Hat?, wanted: Hat) -> Bool {
+// ## Making an offer
+
+fn Town.offer_swap(edit self, head: Head, offered: Hat, wanted: Hat) {
+  @offers[head] = Offer { offered, wanted, lapses: @now + hours_to_answer }
+}
+
+fn Town.ask_to_borrow(edit self, head: Head, wanted: Hat) {
+  @offers[head] = Offer { offered: none, wanted, lapses: @now + hours_to_answer }
+}
+
+fn Town.has_offered_swap(self, head: Head, offered: Hat, wanted: Hat) -> Bool {
   @offers.get(head) is some(offer) and offer.offered == offered and offer.wanted == wanted
 }
 
-// Call this before taking a hat off whoever may be under it.
+fn Town.has_asked_to_borrow(self, head: Head, wanted: Hat) -> Bool {
+  @offers.get(head) is some(offer) and offer.offered is none and offer.wanted == wanted
+}
+
+// ## Ending one
+
+// For a player who asks again or leaves town, or whose bare head gets a hat.
+fn Town.withdraw_offer(edit self, head: Head) { @offers.swap_remove(head) }
+
+fn Town.let_offers_lapse(edit self) { @offers.retain((_, offer) => @now < offer.lapses) }
+
+// A hat goes onto a head or comes off one only here and in `trade_places`. They end the offers that
+// the move makes stale, so their callers needn't.
+fn Town.move_hat(edit self, hat: Hat, spot: Spot) {
+  proved require if spot is :worn(head) { @crowd.hat_on(head) is none }
+  proved require if spot is :tumbling(_, _) { not @marks.has(hat, :blessed) }
+
+  @end_offers_about(hat)
+  if spot is :worn(head) {
+    @withdraw_offer(head)
+    @crowd.put_on(head, hat)
+  } else {
+    @crowd.set_loose(hat, spot)
+  }
+}
+
+fn Town.trade_places(edit self, first: Hat, second: Hat) {
+  proved require @crowd.wearer(first) is not none and @crowd.wearer(second) is not none
+
+  @end_offers_about(first)
+  @end_offers_about(second)
+  @crowd.exchange(first, second)
+}
+
+// Ends the offer of whoever is under the hat, and every offer that asks for it.
 fn Town.end_offers_about(edit self, hat: Hat) {
   claim every head: Head {
     is_ended = @crowd.wearer(hat) == head or (old @offers).get(head)?.wanted == hat

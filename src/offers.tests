@@ -84,6 +84,12 @@ test "in random play, an offer stands until something ends it, and no longer" {
         and town.now < offer.lapses
     )
     expect town.offers == standing
+
+    // `lend` relies on this.
+    for _, offer in town.offers {
+      expect offer.offered is not none
+        or not town.promises.would_repeat(loan_promise(offer.wanted, town.now))
+    }
   }
 
   expect made >= 30

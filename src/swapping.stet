@@ -23,13 +23,13 @@ fn Town.swap(edit self, edit turn: Turn, head: Head, wanted: Hat) {
 
   offered = @own_hat(head)
   wearer = @wearer_nearby(head, wanted)
-  @offers.swap_remove(head)
+  @withdraw_offer(head)
   match wearer {
     :citizen(_) => if citizens.objection_to_swap(@scene(), wanted, offered) is some(remark) {
       return @report_between(edit turn, :remarked(remark), wanted, offered)
     }
-    :player(_) => if not @has_offered(wearer, wanted, offered) {
-      @offers[head] = Offer { offered, wanted, lapses: @now + hours_to_answer }
+    :player(_) => if not @has_offered_swap(wearer, wanted, offered) {
+      @offer_swap(head, offered, wanted)
       return @report_between(edit turn, :offered_swap(offered), offered, wanted)
     }
   }
@@ -45,10 +45,8 @@ fn Town.exchange(edit self, first: Hat, second: Hat) {
     identical(@outward(turn), (old self).outward(turn).exchange(first, second))
   }
 
-  @end_offers_about(first)
-  @end_offers_about(second)
   spec before = @crowd
-  @crowd.exchange(first, second)
+  @trade_places(first, second)
   proof only_these_moved(before, @crowd, first, second)
   @marks.add(first, :warm, @now)
   @marks.add(second, :warm, @now)

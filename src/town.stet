@@ -8,7 +8,7 @@ import server/store
 import ./agenda
 import ./calendar { Time }
 import ./citizens { Errand, Posture, Scene, Sighting, Whim }
-import ./crowd { Citizen, Crowd, Head }
+import ./crowd { Citizen, Crowd, Head, Spot }
 import ./deeds { Deed }
 import ./events { Event, Figure, Turn }
 import ./gazette { Report }
@@ -53,7 +53,7 @@ pub type Town {
     }
   }
   // Only a request to swap or to borrow makes an offer.
-  claim every method except [act, swap, borrow] {
+  claim every method except [act, swap, borrow, offer_swap, ask_to_borrow] {
     every other, offer in @offers { (old @offers).get(other) == offer }
   }
   // No offer outlasts a change in what's on its maker's head, or their leaving town.
@@ -171,7 +171,7 @@ pub fn Town.dismiss(edit self, edit turn: Turn, name: Name) {
   @take_off(edit turn, head)
   @report(edit turn, :left_town, @figure(head))
   @crowd.leave(head)
-  @offers.swap_remove(head)
+  @withdraw_offer(head)
 }
 
 pub fn Town.figure(self, head: Head) -> Figure {

@@ -18,7 +18,7 @@ fn Town.unswap(edit self, edit turn: Turn, head: Head) {
   got = @crowd.hat_on(head) else fail Refusal.no_swap
   gave = @swaps.partner_of(got) else fail Refusal.no_swap
   wearer = @wearer_nearby(head, gave)
-  if wearer is :player(name) and not @has_offered(wearer, gave, got) {
+  if wearer is :player(name) and not @has_offered_swap(wearer, gave, got) {
     fail Refusal.has_not_agreed(name, gave)
   }
 

@@ -25,9 +25,8 @@ fn Town.blow_away(edit self, edit turn: Turn, hat: Hat) {
   if @crowd.spot(hat) is :tumbling(_, _) or @marks.has(hat, :blessed) { return }
   place = @crowd.place_of_hat(hat).downwind()
   @proclaim(edit turn, :blew_away(hat, place), @figure_in(hat))
-  @end_offers_about(hat)
   spec before = @crowd
-  @crowd.set_loose(hat, :tumbling(place, hops_per_gust))
+  @move_hat(hat, :tumbling(place, hops_per_gust))
   proof only_this_moved(before, @crowd, hat)
 }
 
