@@ -20,11 +20,18 @@ pub type Action =
 
 // An action that's refused changes nothing.
 pub fn Town.act(edit self, edit turn: Turn, head: Head, action: Action) fails Refusal {
+  // No command takes any time.
+  claim @now == old @now
+
+  // ## Promises
+
   // Nobody gets out of a promise by changing hats. It ends early only if its hat's wearer delivers
   // the goods, or hangs a borrowed hat on its peg.
   claim every promise in old @promises.open {
     @promises.open.has(promise) or (old self).would_fulfill(head, action, promise)
   }
+
+  // ## Who gets a hat
 
   // Another player keeps their hat, unless they offered it for this head's, or a power takes it.
   claim every hat: Hat {
@@ -42,47 +49,58 @@ pub fn Town.act(edit self, edit turn: Turn, head: Head, action: Action) fails Re
     if succeeds { (old self).would_borrow(:player(name), head) }
   }
 
-  // Unless it takes another player's agreement, what comes of it doesn't depend on who does it.
-  claim if not (old self).needs_agreement(head, action) {
-    identical(@outward(turn), (old self).outward(old turn).act((old self).guise(head), action))
-  }
-
   // A hat that's asked for goes to whoever asked, or stays where it is.
   claim if (old self).hat_asked_for(head, action) is some(hat) {
     @crowd.wearer(hat) == head or @crowd.wearer(hat) == (old self).crowd.wearer(hat)
   }
 
-  // No power works in disgrace, and no command but a pardon ends that.
-  claim if action is :wield(power, _) and (old self).crowd.hat_on(head) is some(hat) {
-    if succeeds {
-      power == powers.of(hat) and (old @marks).sentence(hat) is none
-    }
-  }
-
-  claim every hat: Hat {
-    @marks.sentence(hat) == (old @marks).sentence(hat)
-      or (succeeds and action == :wield(:pardon, hat))
-  }
+  // ## Offers
 
   // Nobody can make an offer in someone else's name.
   claim every other, offer in @offers { other == head or (old @offers).get(other) == offer }
 
-  // Asking a citizen ends an offer, whatever they say. A refused command leaves it standing.
+  // Asking a citizen ends an offer, whatever they say.
   claim if action is :swap(hat) | :borrow(hat) {
     if succeeds and (old self).crowd.wearer(hat) is some(:citizen(_)) { not @offers.has(head) }
   }
 
+  // A refused command leaves every offer standing.
   claim if fails { identical(@offers, old @offers) }
 
-  // No other command, such as a pinch or a loan, gives a hat a swap to take back, or costs it one.
-  claim @now == old @now
+  // ## Swaps to take back
+
+  // Only `swap` and `unswap` give a hat a swap to take back, or cost it one. A pinch or a loan
+  // doesn't.
   claim match action {
     :swap(hat) => @has_noted_swap(old self, head, hat)
     :unswap => if succeeds { @has_taken_back(old self, head) } else { identical(self, old self) }
     else => identical(@swaps, old @swaps)
   }
 
+  // `unswap` works just when it's allowed.
   claim if action is :unswap { succeeds == (old self).may_take_back(head) }
+
+  // ## Disgrace
+
+  // No power works in disgrace.
+  claim if action is :wield(power, _) and (old self).crowd.hat_on(head) is some(hat) {
+    if succeeds {
+      power == powers.of(hat) and (old @marks).sentence(hat) is none
+    }
+  }
+
+  // No command but a pardon ends that.
+  claim every hat: Hat {
+    @marks.sentence(hat) == (old @marks).sentence(hat)
+      or (succeeds and action == :wield(:pardon, hat))
+  }
+
+  // ## Wearers are alike
+
+  // Unless it takes another player's agreement, what comes of it doesn't depend on who does it.
+  claim if not (old self).needs_agreement(head, action) {
+    identical(@outward(turn), (old self).outward(old turn).act((old self).guise(head), action))
+  }
 
   match action {
     :go(place) => {
@@ -103,36 +121,6 @@ pub fn Town.act(edit self, edit turn: Turn, head: Head, action: Action) fails Re
     :deliver => @deliver(edit turn, head)
     :wield(power, target) => @wield(edit turn, head, power, target)
     :accuse(hat) => @accuse(edit turn, head, hat)
-  }
-}
-
-spec fn Town.would_fulfill(self, head: Head, action: Action, promise: Promise) -> Bool {
-  @crowd.wearer(promise.debtor) == head and match promise.duty {
-    :goods => action is :deliver and @has_met_terms(promise, @now)
-    :loan => action is :doff and @crowd.place_of_hat(promise.debtor) == promise.debtor.home
-    :appointment(_) => false
-  }
-}
-
-pub spec fn Town.hat_asked_for(self, head: Head, action: Action) -> Hat? {
-  match action {
-    :swap(hat) | :borrow(hat) => hat
-    :unswap => @swaps.partner_of(try @crowd.hat_on(head))
-    else => none
-  }
-}
-
-pub spec fn Town.needs_agreement(self, head: Head, action: Action) -> Bool {
-  action is :lend(_)
-    or (@hat_asked_for(head, action) is some(hat) and @crowd.wearer(hat) is some(:player(_)))
-}
-
-// Whether every player but `head` still has their hat on, unless it's the `taken` one.
-spec fn spares_others(before: Crowd, after: Crowd, head: Head, taken: Hat?) -> Bool {
-  every hat: Hat {
-    if before.wearer(hat) is some(:player(_)) and before.wearer(hat) != head and taken != hat {
-      after.wearer(hat) == before.wearer(hat)
-    }
   }
 }
 
@@ -220,4 +208,36 @@ fn Town.take_off(edit self, edit turn: Turn, head: Head) {
   @move_hat(hat, :lying(@crowd.place_of(head)))
   @marks.add(hat, :warm, @now)
   @report(edit turn, :took_off(hat), :bareheaded(head))
+}
+
+// ## Terms for the claims
+
+spec fn Town.would_fulfill(self, head: Head, action: Action, promise: Promise) -> Bool {
+  @crowd.wearer(promise.debtor) == head and match promise.duty {
+    :goods => action is :deliver and @has_met_terms(promise, @now)
+    :loan => action is :doff and @crowd.place_of_hat(promise.debtor) == promise.debtor.home
+    :appointment(_) => false
+  }
+}
+
+pub spec fn Town.hat_asked_for(self, head: Head, action: Action) -> Hat? {
+  match action {
+    :swap(hat) | :borrow(hat) => hat
+    :unswap => @swaps.partner_of(try @crowd.hat_on(head))
+    else => none
+  }
+}
+
+pub spec fn Town.needs_agreement(self, head: Head, action: Action) -> Bool {
+  action is :lend(_)
+    or (@hat_asked_for(head, action) is some(hat) and @crowd.wearer(hat) is some(:player(_)))
+}
+
+// Whether every player but `head` still has their hat on, unless it's the `taken` one.
+spec fn spares_others(before: Crowd, after: Crowd, head: Head, taken: Hat?) -> Bool {
+  every hat: Hat {
+    if before.wearer(hat) is some(:player(_)) and before.wearer(hat) != head and taken != hat {
+      after.wearer(hat) == before.wearer(hat)
+    }
+  }
 }

@@ -33,6 +33,10 @@ pub type Town {
   pub readonly trials: Trials = Trials(),
   swaps: Swaps = Swaps(),
 }
+  // Each claim compares the town before and after a method. One that lets a method off has to let
+  // off its callers too, so an `except` list is a chain of calls down to the one method that may
+  // make the change. The claims on those methods say when they do.
+  // ## Promises
   // Whatever happens, a promise stays open, on the same hat, until it's fulfilled or its time is
   // up.
   claim every method {
@@ -40,10 +44,12 @@ pub type Town {
       @promises.open.has(promise) or @promises.kept.has(promise) or promise.due <= @now
     }
   }
+
   // And a promise is gone once it's kept or due.
   claim every method {
     if (old self).promises.are_pending(old @now) { @promises.are_pending(@now) }
   }
+
   // What's been kept, and so can't be promised again, is remembered until the bell and no longer.
   claim every method {
     if @now == old @now {
@@ -52,22 +58,31 @@ pub type Town {
       every promise in @promises.kept { (old @promises.open).has(promise) }
     }
   }
-  // Only a request to swap or to borrow makes an offer.
+
+  // ## Offers
+
+  // Only a request to swap or to borrow makes an offer. `act` calls `swap` and `borrow`, which call
+  // the last two.
   claim every method except [act, swap, borrow, offer_swap, ask_to_borrow] {
     every other, offer in @offers { (old @offers).get(other) == offer }
   }
+
   // No offer outlasts a change in what's on its maker's head, or their leaving town.
   claim every method {
     every head, _ in @offers { is_undisturbed(old @crowd, @crowd, head) }
   }
+
   // Nor does it outlast the wanted hat's leaving the head of the player who was asked.
   claim every method {
     every _, offer in @offers {
       @crowd.wearer(offer.wanted) == (old self).crowd.wearer(offer.wanted)
     }
   }
-  // The bell leaves no hat a swap to take back. Until then, only swapping and taking back change
-  // which has one.
+
+  // ## Swaps to take back
+
+  // The bell leaves no hat a swap to take back. Until then, only `swap` and `unswap`, which `act`
+  // calls, change which has one.
   claim every method except [act, swap, unswap] {
     if @now == old @now {
       identical(@swaps, old @swaps)
@@ -75,37 +90,53 @@ pub type Town {
       every hat: Hat { @swaps.partner_of(hat) is none }
     }
   }
-  // Only a power blesses a hat.
+
+  // ## Blessings
+
+  // Only a power blesses a hat. That's `take_effect`, by way of `wield`, which a player reaches
+  // through `act`, and a citizen through `end_hour`, `do_job` and `run_errand`.
   claim every method except [act, end_hour, do_job, run_errand, wield, take_effect] {
     every hat: Hat {
       (old @marks).has(hat, :blessed) or not @marks.has(hat, :blessed)
     }
   }
+
   // No hat comes to be both blessed and in the wind.
   claim every method {
     every hat: Hat {
       (old self).is_blessed_in_wind(hat) or not @is_blessed_in_wind(hat)
     }
   }
+
+  // ## Trials
+
   // Whatever happens, a trial stays pending, between the same hats, until its hour.
   claim every method {
     every trial in old @trials.pending { @trials.pending.has(trial) or trial.due <= @now }
   }
+
   // And then it's gone.
   claim every method {
     if (old self).trials.are_all_after(old @now) { @trials.are_all_after(@now) }
   }
+
   // No hat awaits two trials.
   claim every method {
     if (old self).trials.are_of_different_hats() { @trials.are_of_different_hats() }
   }
-  // Only the bell's trials can disgrace a hat, or change when that ends.
+
+  // ## Disgrace
+
+  // Only a verdict can disgrace a hat, or change when that ends. The list goes from the bell down
+  // to `judge`.
   claim every method except [begin_hour, advance_clock, hold_trials, judge_all, judge] {
     every hat: Hat {
       @marks.sentence(hat) is none or @marks.sentence(hat) == (old @marks).sentence(hat)
     }
   }
-  // Only the bell or a power can end it.
+
+  // Only the bell or a power can end it. The list is the bell's, just above, and then the powers',
+  // as for a blessing.
   claim every method except [
     begin_hour,
     advance_clock,
