@@ -205,7 +205,9 @@ fn Town.take_off(edit self, edit turn: Turn, head: Head) {
   }
 
   hat = @crowd.hat_on(head) else return
+  spec before = @crowd
   @move_hat(hat, :lying(@crowd.place_of(head)))
+  proof only_this_moved(before, @crowd, hat)
   @marks.add(hat, :warm, @now)
   @report(edit turn, :took_off(hat), :bareheaded(head))
 }

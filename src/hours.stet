@@ -107,24 +107,6 @@ pub fn Town.scene(self) -> Scene {
   }
 }
 
-// Whether the hat is in the same place in both towns, and is on some head in both or in neither.
-pub spec fn looks_alike(first: Crowd, second: Crowd, hat: Hat) -> Bool {
-  match (first.spot(hat), second.spot(hat)) {
-    (:worn(one), :worn(other)) => first.place_of(one) == second.place_of(other)
-    (one, other) => one == other
-  }
-}
-
-// Two towns that differ only in who is under the hats look exactly the same to a citizen.
-pub proof fn citizens_see_only_hats(first: Town, second: Town) {
-  require every hat: Hat { looks_alike(first.crowd, second.crowd, hat) }
-  require first.now == second.now and identical(first.promises, second.promises)
-  require identical(first.grudges, second.grudges) and identical(first.marks, second.marks)
-  require identical(first.trials, second.trials)
-
-  claim identical(first.scene(), second.scene())
-}
-
 fn Town.sighting(self, hat: Hat) -> Sighting {
   posture: Posture = match @crowd.spot(hat) {
     :worn(_) => :worn

@@ -1,5 +1,30 @@
 // Proves that it makes no difference which player is under a hat. The server never calls this code.
+//
+// Towns that are alike have the same Outward, which has no names in it. Each command, and each step
+// of an hour or a bell, claims to do to that just what outward.stet does. So they stay alike.
 part of town
+
+// ## What citizens see
+
+// Whether the hat is in the same place in both towns, and is on some head in both or in neither.
+pub spec fn looks_alike(first: Crowd, second: Crowd, hat: Hat) -> Bool {
+  match (first.spot(hat), second.spot(hat)) {
+    (:worn(one), :worn(other)) => first.place_of(one) == second.place_of(other)
+    (one, other) => one == other
+  }
+}
+
+// Two towns that differ only in who is under the hats look exactly the same to a citizen.
+pub proof fn citizens_see_only_hats(first: Town, second: Town) {
+  require every hat: Hat { looks_alike(first.crowd, second.crowd, hat) }
+  require first.now == second.now and identical(first.promises, second.promises)
+  require identical(first.grudges, second.grudges) and identical(first.marks, second.marks)
+  require identical(first.trials, second.trials)
+
+  claim identical(first.scene(), second.scene())
+}
+
+// ## Towns that are alike
 
 // Whether the towns are the same but for their players. A hat that's on a player in one may be on
 // any player in the other, and the bareheaded players and the offers needn't match at all.
@@ -36,6 +61,8 @@ pub spec fn Outcome.is_like(self, other: Outcome) -> Bool {
 }
 
 spec fn Outcome.outward(self) -> Outward { @town.outward(@turn) }
+
+// ## Commands
 
 fn Town.after_command(self, turn: Turn, name: Name, action: Action) -> Outcome {
   claim if not @needs_agreement(:player(name), action) {
@@ -97,6 +124,8 @@ pub proof fn commands_go_alike(
   alike_towns_look_the_same(first, second, turn)
 }
 
+// ## Hours and bells
+
 fn Town.after_hour(self, turn: Turn, fortune: Fortune) -> Outcome {
   var outcome = Outcome { town: self, turn }
   outcome.town.end_hour(edit outcome.turn, fortune)
@@ -117,49 +146,6 @@ pub proof fn citizens_spend_the_hour_alike(
   }
 
   hours_stay_in_step(first, second, turn, fortune)
-}
-
-// The two runs look the same after each hat's job, and after each citizen has fetched a hat.
-proof fn hours_stay_in_step(first: Town, second: Town, turn: Turn, fortune: Fortune) {
-  require identical(first.outward(turn), second.outward(turn))
-  claim if first.after_hour(turn, fortune) returns a
-      and second.after_hour(turn, fortune) returns b {
-    identical(a.outward(), b.outward())
-  }
-
-  prove every i in 0..=Hat.all.size {
-    if Town.end_hour.given(first, turn, fortune).loop(1).reaches(i)
-        and Town.end_hour.given(second, turn, fortune).loop(1).reaches(i) {
-      identical(
-        Town.end_hour.given(first, turn, fortune)
-          .loop(1)
-          .after(i).self
-          .outward(Town.end_hour.given(first, turn, fortune).loop(1).after(i).turn),
-        Town.end_hour.given(second, turn, fortune)
-          .loop(1)
-          .after(i).self
-          .outward(Town.end_hour.given(second, turn, fortune).loop(1).after(i).turn),
-      )
-        and Town.end_hour.given(first, turn, fortune).loop(1).after(i).busy
-          == Town.end_hour.given(second, turn, fortune).loop(1).after(i).busy
-    }
-  }
-
-  prove every i in 0..=Citizen.all.size {
-    if Town.end_hour.given(first, turn, fortune).loop(2).reaches(i)
-        and Town.end_hour.given(second, turn, fortune).loop(2).reaches(i) {
-      identical(
-        Town.end_hour.given(first, turn, fortune)
-          .loop(2)
-          .after(i).self
-          .outward(Town.end_hour.given(first, turn, fortune).loop(2).after(i).turn),
-        Town.end_hour.given(second, turn, fortune)
-          .loop(2)
-          .after(i).self
-          .outward(Town.end_hour.given(second, turn, fortune).loop(2).after(i).turn),
-      )
-    }
-  }
 }
 
 fn Town.after_bell(self, turn: Turn, fortune: Fortune) -> Outcome {
@@ -184,7 +170,53 @@ pub spec fn have_same_bystanders(first: Crowd, second: Crowd) -> Bool {
   every place: Place { bystanders(first, place) == bystanders(second, place) }
 }
 
-// The two runs look the same after each hat has tumbled on.
+// ## Lemmas
+
+// Whether two towns' runs of one loop look the same at some stage, if both get that far.
+spec fn are_in_step<T: Exact>(first: Town, second: Town, stage_of: fn(Town) -> T?) -> Bool {
+  if stage_of(first) is some(one) and stage_of(second) is some(other) { identical(one, other) }
+}
+
+proof fn hours_stay_in_step(first: Town, second: Town, turn: Turn, fortune: Fortune) {
+  require identical(first.outward(turn), second.outward(turn))
+  claim if first.after_hour(turn, fortune) returns a
+      and second.after_hour(turn, fortune) returns b {
+    identical(a.outward(), b.outward())
+  }
+
+  hour_runs_in_full(first, turn, fortune)
+  hour_runs_in_full(second, turn, fortune)
+
+  // After each hat's job, they look the same, and the same citizens have had their errand.
+  prove every jobs in 0..=Hat.all.size {
+    are_in_step(first, second, start => {
+      if not Town.end_hour.given(start, turn, fortune).loop(1).reaches(jobs) { return none }
+      town = Town.end_hour.given(start, turn, fortune).loop(1).after(jobs).self
+      so_far = Town.end_hour.given(start, turn, fortune).loop(1).after(jobs).turn
+      busy = Town.end_hour.given(start, turn, fortune).loop(1).after(jobs).busy
+      some((town.outward(so_far), busy))
+    })
+  }
+
+  // They still look the same after each citizen has had the chance to fetch a hat.
+  prove every fetches in 0..=Citizen.all.size {
+    are_in_step(first, second, start => {
+      if not Town.end_hour.given(start, turn, fortune).loop(2).reaches(fetches) { return none }
+      town = Town.end_hour.given(start, turn, fortune).loop(2).after(fetches).self
+      so_far = Town.end_hour.given(start, turn, fortune).loop(2).after(fetches).turn
+      some(town.outward(so_far))
+    })
+  }
+}
+
+// An hour that ends has been through every hat and every citizen.
+proof fn hour_runs_in_full(start: Town, turn: Turn, fortune: Fortune) {
+  claim if start.after_hour(turn, fortune) returns _ {
+    Town.end_hour.given(start, turn, fortune).loop(1).reaches(Hat.all.size)
+      and Town.end_hour.given(start, turn, fortune).loop(2).reaches(Citizen.all.size)
+  }
+}
+
 proof fn bells_stay_in_step(first: Town, second: Town, turn: Turn, fortune: Fortune) {
   require identical(first.outward(turn), second.outward(turn))
   require have_same_bystanders(first.crowd, second.crowd)
@@ -193,21 +225,15 @@ proof fn bells_stay_in_step(first: Town, second: Town, turn: Turn, fortune: Fort
     identical(a.outward(), b.outward())
   }
 
-  prove every i in 0..=Hat.all.size {
-    if Town.begin_hour.given(first, turn, fortune).reaches(i)
-        and Town.begin_hour.given(second, turn, fortune).reaches(i) {
-      identical(
-        Town.begin_hour.given(first, turn, fortune)
-          .after(i).self
-          .outward(Town.begin_hour.given(first, turn, fortune).after(i).turn),
-        Town.begin_hour.given(second, turn, fortune)
-          .after(i).self
-          .outward(Town.begin_hour.given(second, turn, fortune).after(i).turn),
-      )
-        and have_same_bystanders(
-          Town.begin_hour.given(first, turn, fortune).after(i).self.crowd,
-          Town.begin_hour.given(second, turn, fortune).after(i).self.crowd,
-        )
+  // After each hat has tumbled on, they look the same, and have the same bare heads in each place.
+  prove every hats in 0..=Hat.all.size {
+    every place: Place {
+      are_in_step(first, second, start => {
+        if not Town.begin_hour.given(start, turn, fortune).reaches(hats) { return none }
+        town = Town.begin_hour.given(start, turn, fortune).after(hats).self
+        so_far = Town.begin_hour.given(start, turn, fortune).after(hats).turn
+        some((town.outward(so_far), bystanders(town.crowd, place)))
+      })
     }
   }
 
@@ -215,17 +241,13 @@ proof fn bells_stay_in_step(first: Town, second: Town, turn: Turn, fortune: Fort
   bell_ends_with_news(second, turn, fortune)
 }
 
-proof fn bell_ends_with_news(town: Town, turn: Turn, fortune: Fortune) {
-  spec last = Hat.all.size
-  claim if town.after_bell(turn, fortune) returns outcome {
-    Town.begin_hour.given(town, turn, fortune).reaches(last)
-      and identical(
-        outcome.outward(),
-        Town.begin_hour.given(town, turn, fortune)
-          .after(last).self
-          .outward(Town.begin_hour.given(town, turn, fortune).after(last).turn)
-          .bring_news(fortune.gust),
-      )
+// Once every hat has tumbled on, all that's left of a bell is its news.
+proof fn bell_ends_with_news(start: Town, turn: Turn, fortune: Fortune) {
+  spec all = Hat.all.size
+  claim if start.after_bell(turn, fortune) returns outcome {
+    town = Town.begin_hour.given(start, turn, fortune).after(all).self
+    so_far = Town.begin_hour.given(start, turn, fortune).after(all).turn
+    identical(outcome.outward(), town.outward(so_far).bring_news(fortune.gust))
   }
 }
 

@@ -29,7 +29,13 @@ fn Town.has_asked_to_borrow(self, head: Head, wanted: Hat) -> Bool {
 // ## Ending one
 
 // For a player who asks again or leaves town, or whose bare head gets a hat.
-fn Town.withdraw_offer(edit self, head: Head) { @offers.swap_remove(head) }
+fn Town.withdraw_offer(edit self, head: Head) {
+  claim every other: Head {
+    @offers.get(other) == if other == head { none } else { (old @offers).get(other) }
+  }
+
+  @offers.swap_remove(head)
+}
 
 fn Town.let_offers_lapse(edit self) { @offers.retain((_, offer) => @now < offer.lapses) }
 
@@ -38,6 +44,10 @@ fn Town.let_offers_lapse(edit self) { @offers.retain((_, offer) => @now < offer.
 fn Town.move_hat(edit self, hat: Hat, spot: Spot) {
   proved require if spot is :worn(head) { @crowd.hat_on(head) is none }
   proved require if spot is :tumbling(_, _) { not @marks.has(hat, :blessed) }
+  claim @crowd.stands_as(old @crowd)
+  claim every other: Hat {
+    @crowd.spot(other) == if other == hat { spot } else { (old self).crowd.spot(other) }
+  }
 
   @end_offers_about(hat)
   if spot is :worn(head) {
@@ -50,6 +60,11 @@ fn Town.move_hat(edit self, hat: Hat, spot: Spot) {
 
 fn Town.trade_places(edit self, first: Hat, second: Hat) {
   proved require @crowd.wearer(first) is not none and @crowd.wearer(second) is not none
+  claim @crowd.stands_as(old @crowd)
+  claim every hat: Hat {
+    source = if hat == first { second } else if hat == second { first } else { hat }
+    @crowd.spot(hat) == (old self).crowd.spot(source)
+  }
 
   @end_offers_about(first)
   @end_offers_about(second)
