@@ -222,10 +222,11 @@ fn Town.place_of_figure(self, figure: Figure) -> Place {
 
 // ## Recording events
 
-// Records an event at the doer's place, to be told to the `audience`.
+// Records an event, to be told to the `audience`.
 fn Town.record(
   self,
   edit turn: Turn,
+  place: Place,
   deed: Deed,
   doer: Figure,
   other: Figure?,
@@ -234,22 +235,19 @@ fn Town.record(
   claim turn.rng == old turn.rng
   claim noticed_in(turn.events)
     == noticed_in(old turn.events)
-      + if deed.is_noticed() {
-        [Report { time: @now, place: @place_of_figure(doer), deed }]
-      } else {
-        []
-      }
+      + if deed.is_noticed() { [Report { time: @now, place, deed }] } else { [] }
 
-  turn.events.push(Event { time: @now, place: @place_of_figure(doer), deed, doer, other, audience })
+  turn.events.push(Event { time: @now, place, deed, doer, other, audience })
 }
 
 // Records an event that's heard where it happens, and by whoever it's done to.
 fn Town.report(self, edit turn: Turn, deed: Deed, doer: Figure, other: Figure? = none) {
   claim identical(@outward(turn), @outward(old turn).report(@place_of_figure(doer), deed))
 
-  var audience = player_names(@crowd.heads_at(@place_of_figure(doer)))
+  place = @place_of_figure(doer)
+  var audience = player_names(@crowd.heads_at(place))
   if other?.head() is some(:player(name)) { audience.push_unique(name) }
-  @record(edit turn, deed, doer, other, audience)
+  @record(edit turn, place, deed, doer, other, audience)
 }
 
 fn Town.report_between(self, edit turn: Turn, deed: Deed, doer: Hat, other: Hat) {
@@ -262,7 +260,7 @@ fn Town.report_between(self, edit turn: Turn, deed: Deed, doer: Hat, other: Hat)
 fn Town.proclaim(self, edit turn: Turn, deed: Deed, doer: Figure, other: Figure? = none) {
   claim identical(@outward(turn), @outward(old turn).report(@place_of_figure(doer), deed))
 
-  @record(edit turn, deed, doer, other, @players())
+  @record(edit turn, @place_of_figure(doer), deed, doer, other, @players())
 }
 
 // Records an event that only the hat's wearer hears of, if that's a player.
@@ -270,5 +268,5 @@ fn Town.tell_wearer(self, edit turn: Turn, deed: Deed, hat: Hat, other: Hat) {
   claim if not deed.is_noticed() { identical(@outward(turn), @outward(old turn)) }
 
   some(:player(name)) = @crowd.wearer(hat) else return
-  @record(edit turn, deed, @figure_in(hat), @figure_in(other), [name])
+  @record(edit turn, @crowd.place_of_hat(hat), deed, @figure_in(hat), @figure_in(other), [name])
 }
