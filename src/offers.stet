@@ -39,8 +39,8 @@ fn Town.withdraw_offer(edit self, head: Head) {
 
 fn Town.let_offers_lapse(edit self) { @offers.retain((_, offer) => @now < offer.lapses) }
 
-// A hat goes onto a head or comes off one only here and in `trade_places`. They end the offers that
-// the move makes stale, so their callers needn't.
+// In play, a hat goes onto a head or comes off one only here and in `trade_places`. They end the
+// offers that the move makes stale, so their callers needn't.
 fn Town.move_hat(edit self, hat: Hat, spot: Spot) {
   proved require if spot is :worn(head) { @crowd.hat_on(head) is none }
   proved require if spot is :tumbling(_, _) { not @marks.has(hat, :blessed) }

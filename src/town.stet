@@ -23,6 +23,9 @@ import ./refusals { Refusal }
 import ./swaps { Swaps }
 import ./trials { Trial, Trials }
 
+// Each claim below compares the town before and after a method. One that lets a method off has to
+// let off its callers too, so an `except` list is the chain of calls down to the methods that may
+// make the change. The claims on those methods say when they do.
 pub type Town {
   pub readonly now: Time = 0,
   pub readonly crowd: Crowd = Crowd(),
@@ -33,9 +36,6 @@ pub type Town {
   pub readonly trials: Trials = Trials(),
   swaps: Swaps = Swaps(),
 }
-  // Each claim compares the town before and after a method. One that lets a method off has to let
-  // off its callers too, so an `except` list is a chain of calls down to the one method that may
-  // make the change. The claims on those methods say when they do.
   // ## Promises
   // Whatever happens, a promise stays open, on the same hat, until it's fulfilled or its time is
   // up.
